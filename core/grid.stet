@@ -1,0 +1,45 @@
+// Places on the table, and maps of its pins' heights.
+
+// The pin in column x of row y. Both count from 0.
+pub data Place { x: Int, y: Int }
+
+// The four places that share a side with this one. Some may be off the table.
+pub fn Place.neighbors(self) -> [Place; 4] {
+  [
+    Place { x: @x - 1, y: @y },
+    Place { x: @x + 1, y: @y },
+    Place { x: @x, y: @y - 1 },
+    Place { x: @x, y: @y + 1 },
+  ]
+}
+
+// The fewest moves from pin to pin that lead to the other place.
+pub fn Place.distance_to(self, other: Place) -> Int { (@x - other.x).abs() + (@y - other.y).abs() }
+
+pub type Count = Int where it >= 1
+
+pub data Grid { columns: Count, rows: Count }
+
+pub fn Grid.pin_count(self) -> Int { @columns * @rows }
+
+pub fn Grid.has(self, place: Place) -> Bool { 0 <= place.x < @columns and 0 <= place.y < @rows }
+
+// Where a pin is in a list that has one row after another.
+pub fn Grid.index_of(self, place: Place) -> Int {
+  require @has(place)
+
+  place.y * @columns + place.x
+}
+
+// One byte for each pin, with one row after another.
+pub data HeightMap { grid: Grid, bytes: List<u8> }
+
+pub fn HeightMap.flat(grid: Grid, height: u8) -> HeightMap {
+  HeightMap { grid, bytes: List.filled(grid.pin_count(), height) }
+}
+
+pub fn HeightMap.at(self, place: Place) -> u8 { @bytes[@grid.index_of(place)] }
+
+pub fn HeightMap.row(self, y: Int) -> edit [u8] {
+  @bytes[y * @grid.columns..(y + 1) * @grid.columns]
+}
