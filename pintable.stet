@@ -31,6 +31,9 @@ pub data Settings {
 
   // The furthest that a motor can move its pin in one tick.
   max_travel: MaxTravel = 255,
+
+  // How far below the relief a ball sits. On a slope it sits deeper if it has to.
+  hollow_depth: u8 = 24,
 }
 
 // A call that's refused changes nothing.
@@ -75,7 +78,10 @@ pub fn Table.new(settings: Settings) -> Table fails Refusal {
 
   layout = Grid { columns: settings.columns, rows: settings.rows }
   limits = Limits { max_step: settings.max_step, max_travel: settings.max_travel }
-  Table { settings, surface: Surface.new(layout, limits, settings.rows_per_tick) }
+  Table {
+    settings,
+    surface: Surface.new(layout, limits, settings.rows_per_tick, settings.hollow_depth),
+  }
 }
 
 // Starts an animation in place of the one that's playing. A frame has a height for each pin, with

@@ -1,0 +1,89 @@
+import random
+import ./relief
+import ./samples { rough_picture }
+
+const layout = Grid { columns: 6, rows: 9 }
+
+// The rows that have a move to make, found without the dirty mask.
+fn Surface.movable_rows(self) -> List<Int> {
+  var target = @shape, next = List.filled(layout.columns, u8(0)), rows = List<Int>()
+  target.set_hollows(@hollows, _ => {})
+  for y in 0..layout.rows {
+    motion.next_row(@pins, target.target, y, @limits, edit next)
+    for each in @hollows { each.keep_walls(@pins, y, edit next) }
+    if next != @pins.row(y) { rows.push(y) }
+  }
+
+  rows
+}
+
+fn Surface.is_holding(self, y: Int) -> Bool {
+  @hollows.any(each => {
+    (each.ball.y - y).abs() <= 1
+      or (each.stage is :digging(to) | :tipping(to) and (to.y - y).abs() <= 1)
+  })
+}
+
+// The bus is as full as it could be, with the holding rows at the front and none left behind.
+fn Surface.checked_tick(edit self) {
+  movable = @movable_rows()
+  holding = movable.filter(y => @is_holding(y))
+  @tick()
+  expect @bus.sent.size == min(movable.size, @bus.allowance)
+  expect @bus.sent.first_items(holding.size).all(y => holding.has(y))
+}
+
+fn Surface.start_random_hop(edit self, edit rng: random.Rng) {
+  ball = rng.below(@hollows.size)
+  to = @hollows[ball].ball.neighbors()[rng.below(4)]
+  if @hollows[ball].stage is not :resting or not layout.has(to) { return }
+  for other, each in @hollows {
+    pins = [each.bottom(), each.shelf() else each.ball]
+    if other != ball and pins.any(pin => pin.distance_to(to) < 2) { return }
+  }
+
+  @start_hop(ball, to)
+}
+
+test "a hop passes the ball to the next pin, and the relief heals behind it" {
+  var surface = Surface.new(layout, Limits { max_step: 10, max_travel: 255 }, 9, 10)
+  (from, to) = (Place { x: 2, y: 4 }, Place { x: 3, y: 4 })
+  surface.add_hollow(from)
+  surface.checked_tick()
+  expect surface.pins.row(4) == [128, 128, 118, 128, 128, 128]
+  surface.start_hop(0, to)
+  surface.checked_tick()
+  expect surface.pins.row(4) == [128, 128, 118, 119, 128, 128] and surface.hollows[0].ball == from
+  surface.checked_tick()
+  expect surface.pins.row(4) == [128, 128, 119, 118, 128, 128] and surface.hollows[0].ball == to
+  surface.checked_tick()
+  expect surface.pins.row(4) == [128, 128, 128, 118, 128, 128]
+}
+
+type Step = u8 where it >= 2
+type Travel = u8 where it >= 1
+type Allowance = Int where 1 <= it <= 9
+
+test "holding rows go first while balls wander, and then the pins reach their target" (
+  max_step: Step,
+  max_travel: Travel,
+  allowance: Allowance,
+  depth: u8,
+  seed: u16,
+) {
+  var rng = random.new(seed)
+  var surface = Surface.new(layout, Limits { max_step, max_travel }, allowance, depth)
+  for (x, y) in [(0, 0), (1, 1), (3, 2)] { surface.add_hollow(Place { x, y }) }
+  for _ in 0..60 {
+    if rng.below(8) == 0 {
+      surface.show(relief.fit(rough_picture(layout, edit rng), max_step))
+    }
+
+    surface.start_random_hop(edit rng)
+    surface.checked_tick()
+  }
+
+  while surface.is_stale or not surface.bus.sent.is_empty() { surface.tick() }
+  expect surface.pins == surface.shape.target
+  expect surface.hollows.all(each => each.stage is :resting)
+}
