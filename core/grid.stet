@@ -3,7 +3,8 @@
 // The pin in column x of row y. Both count from 0.
 pub data Place { x: Int, y: Int }
 
-// The four places that share a side with this one. Some may be off the table.
+// The four places that share a side with this one. Some may be off the table. Opposite ones are
+// in pairs, so flipping a position's lowest bit reverses its direction.
 pub fn Place.neighbors(self) -> [Place; 4] {
   [
     Place { x: @x - 1, y: @y },
@@ -11,6 +12,11 @@ pub fn Place.neighbors(self) -> [Place; 4] {
     Place { x: @x, y: @y - 1 },
     Place { x: @x, y: @y + 1 },
   ]
+}
+
+pub fn Place.with_neighbors(self) -> [Place; 5] {
+  around = @neighbors()
+  [self, around[0], around[1], around[2], around[3]]
 }
 
 // The fewest moves from pin to pin that lead to the other place.

@@ -1,0 +1,71 @@
+import random
+import ./samples { places }
+
+fn at(x: Int, y: Int) -> Place { Place { x, y } }
+
+test "on an empty table, a route runs along the longer side and then cuts the corner" {
+  terrain = Terrain.new(Grid { columns: 9, rows: 9 })
+  expect terrain.route_to(at(4, 4), at(4, 4)) is some([])
+  route = terrain.route_to(at(0, 0), at(5, 3)) else panic("the table is empty")
+  expect route.size == 8 and route[1] == at(2, 0) and route[3] == at(3, 1) and route[5] == at(4, 2)
+}
+
+test "a route keeps a pin's distance from a ball, or there's no route" {
+  var terrain = Terrain.new(Grid { columns: 7, rows: 3 })
+  terrain.mark_around(at(3, 0), :closed)
+  terrain.mark_around(at(3, 1), :busy)
+  expect terrain.route_to(at(0, 0), at(6, 0)) is some(route) and route.has(at(3, 2))
+  terrain.mark_around(at(3, 2), :closed)
+  expect terrain.route_to(at(0, 0), at(6, 0)) is none
+  expect terrain.route_to_any(at(0, 0), place => place.y == 2) is some([_, _])
+}
+
+fn Terrain.cost_of(self, place: Place) -> Int? {
+  match @ground[@grid.index_of(place)] {
+    :open => 1
+    :busy => 2
+    :closed => none
+  }
+}
+
+// Improves the cost of reaching each pin, until none gets better.
+fn Terrain.plain_costs(self, from: Place) -> Map<Place, Int> {
+  var costs = Map.of_pairs([(from, 0)])
+  loop {
+    before = costs
+    for place in places(@grid) {
+      step = @cost_of(place) else continue
+      cheapest = place.neighbors().filter_map(near => before.get(near)).min() else continue
+      if place != from { costs[place] = cheapest + step }
+    }
+
+    if costs == before { return costs }
+  }
+}
+
+type Side = Int where 1 <= it <= 7
+
+test "a route is found if there is one, and is the cheapest" (
+  columns: Side,
+  rows: Side,
+  seed: u16,
+) {
+  layout = Grid { columns, rows }
+  var rng = random.new(seed), terrain = Terrain.new(layout)
+  for edit ground in terrain.ground { ground = Ground.all[[0, 0, 1, 1, 2][rng.below(5)]] }
+  from = at(rng.below(columns), rng.below(rows))
+  costs = terrain.plain_costs(from)
+  for to in places(layout) {
+    route = terrain.route_to(from, to)
+    expect (route is not none) == costs.has(to)
+
+    var last = from, total = 0
+    for place in route else continue {
+      expect place.distance_to(last) == 1
+      total += terrain.cost_of(place) else panic("the route crosses a closed pin")
+      last = place
+    }
+
+    expect last == to and costs.get(to) == total
+  }
+}
