@@ -24,6 +24,8 @@ pub fn Terrain.mark_around(edit self, place: Place, mark: Ground) {
 
 // Returns the cheapest route, without its start, or none if there's no way through.
 pub fn Terrain.route_to(self, from: Place, to: Place) -> List<Place>? {
+  // A search would only find this out after it had covered the table.
+  if from != to and @ground[@grid.index_of(to)] is :closed { return none }
   @search(from, to, place => place == to)
 }
 

@@ -38,3 +38,16 @@ pub fn steepest_step(map: HeightMap) -> Int {
 
   steepest
 }
+
+// As many places as fit, up to `count`, of which no two are neighbors.
+pub fn spaced_places(grid: Grid, count: Int, edit rng: random.Rng) -> List<Place> {
+  var candidates = places(grid), chosen = List<Place>()
+  rng.shuffle(edit candidates)
+  for place in candidates {
+    if chosen.size < count and chosen.all(other => other.distance_to(place) >= 2) {
+      chosen.push(place)
+    }
+  }
+
+  chosen
+}

@@ -1,0 +1,73 @@
+import random
+import ./grid { Grid }
+import ./samples { spaced_places }
+
+fn trip(x: Int, y: Int, to_x: Int, to_y: Int) -> Trip {
+  Trip { from: Place { x, y }, to: Place { x: to_x, y: to_y } }
+}
+
+// Plays a plan one move at a time, and returns the balls that it doesn't deliver. None of those
+// may have a way through at the end.
+fn stranded(columns: Int, rows: Int, trips: [Trip]) -> List<Int> {
+  layout = Grid { columns, rows }
+  var balls = trips.map(each => each.from)
+  for leg in plan(Terrain.new(layout), trips) {
+    expect trips[leg.ball].from != trips[leg.ball].to
+    for place in leg.route {
+      expect layout.has(place) and place.distance_to(balls[leg.ball]) == 1
+      balls[leg.ball] = place
+      expect balls.count(other => other.distance_to(place) < 2) == 1
+    }
+  }
+
+  left = List.filled_by(trips.size, ball => ball).filter(ball => balls[ball] != trips[ball].to)
+  for ball in left {
+    var terrain = Terrain.new(layout)
+    for other in balls.filter(place => place != balls[ball]) { terrain.mark_around(other, :closed) }
+    expect terrain.route_to(balls[ball], trips[ball].to) is none
+  }
+
+  left
+}
+
+test "balls can swap places, even between corners" {
+  expect stranded(9, 9, [trip(2, 4, 6, 4), trip(6, 4, 2, 4)]) == []
+  expect stranded(9, 9, [trip(0, 0, 8, 8), trip(8, 8, 0, 0)]) == []
+  expect stranded(9, 9, [trip(0, 0, 1, 1), trip(1, 1, 0, 0)]) == []
+}
+
+test "a ball isn't shut into a corner, or out of one, by a ball that could have gone later" {
+  expect stranded(9, 9, [trip(5, 5, 1, 1), trip(0, 0, 8, 4)]) == []
+  expect stranded(9, 9, [trip(5, 5, 1, 1), trip(8, 4, 0, 0)]) == []
+}
+
+test "a ball with no way through is left, and the others still go" {
+  expect stranded(9, 1, [trip(0, 0, 8, 0), trip(4, 0, 4, 0), trip(6, 0, 7, 0)]) == [0]
+  expect stranded(9, 9, [trip(0, 0, 4, 4), trip(8, 8, 4, 5)]) == [1]
+}
+
+type Side = Int where 1 <= it <= 8
+
+fn random_trips(layout: Grid, count: Int, edit rng: random.Rng) -> List<Trip> {
+  starts = spaced_places(layout, count, edit rng)
+  ends = spaced_places(layout, count, edit rng)
+  List.filled_by(min(starts.size, ends.size), i => Trip { from: starts[i], to: ends[i] })
+}
+
+test "a plan keeps the balls apart, however crowded they are" (
+  columns: Side,
+  rows: Side,
+  seed: u16,
+) {
+  var rng = random.new(seed)
+  _ = stranded(columns, rows, random_trips(Grid { columns, rows }, rng.below(9), edit rng))
+}
+
+// Not every such puzzle has an answer, since a ball that stays put can seal a corner.
+test "on a roomy table, a sample of trips for four balls are all delivered" {
+  layout = Grid { columns: each(8, 11), rows: each(8, 10) }
+  for seed in 0..50 {
+    var rng = random.new(u16(seed))
+    expect stranded(layout.columns, layout.rows, random_trips(layout, 4, edit rng)) == []
+  }
+}
