@@ -1,7 +1,7 @@
-// A simulated kinetic table, whose pins show moving reliefs.
+// A simulated kinetic table, whose pins show moving reliefs and carry balls in little valleys.
 //
-// Make a Table, give it frames to play, and call tick. After each tick it has the pins' heights,
-// and the commands that its bus carried.
+// Make a Table, give it frames to play and balls to deliver, and call tick. After each tick it has
+// the pins' heights, the balls' places, and the commands that its bus carried.
 
 pub module
 
@@ -10,6 +10,11 @@ import ./core/grid { Grid, HeightMap }
 import ./core/motion { Limits }
 import ./core/relief
 import ./core/surface { Surface }
+import ./core/traffic { Traffic }
+
+// The ticks that a hop, or a new hollow, may take before the animation is held for it. Pins always
+// reach a shape that keeps still, but might chase a moving one forever.
+const patience = 16
 
 pub type Place = grid.Place
 pub type Command = bus.Command
@@ -34,10 +39,20 @@ pub data Settings {
 
   // How far below the relief a ball sits. On a slope it sits deeper if it has to.
   hollow_depth: u8 = 24,
+
+  // The fewest ticks from the start of one of a ball's hops to the next. A hop takes at least two.
+  // A slower pace leaves more of the bus to the animation.
+  ticks_per_pin: Count = 8,
 }
 
 // A call that's refused changes nothing.
-pub type Refusal = too_many_pins | no_frames | wrong_frame_size(Int)
+pub type Refusal =
+  | too_many_pins
+  | no_frames
+  | wrong_frame_size(Int)
+  | off_table(Place)
+  | too_near_a_ball(Place)
+  | no_such_ball(Int)
 
 Refusal is Shown {
   fn text(self) -> Text {
@@ -45,9 +60,36 @@ Refusal is Shown {
       :too_many_pins => "the table has more pins than a list can hold"
       :no_frames => "an animation needs at least one frame"
       :wrong_frame_size(frame) => "frame {frame} doesn't have exactly one height for each pin"
+      :off_table(place) => "({place.x}, {place.y}) is off the table"
+      :too_near_a_ball(place) => "a ball is on or beside ({place.x}, {place.y}), or is about to be"
+      :no_such_ball(ball) => "the table has no ball {ball}"
     }
   }
 }
+
+pub type Status =
+  // Its hollow is being pressed, and the ball is set down in it when that's done.
+  | placing
+
+  // It hasn't been sent anywhere.
+  | idle
+  | traveling
+
+  // No way was found past the other balls. It's tried again when one is added or sent elsewhere.
+  | blocked
+
+  // It arrived in this tick, and stays until it's sent somewhere else.
+  | delivered(Int)
+
+pub data Ball { place: Place, status: Status }
+
+// The times are values of `Table.now`.
+pub data Delivery { ball: Int, place: Place, sent_at: Int, delivered_at: Int }
+
+type Errand = none_yet | sent(Int) | delivered(Int)
+
+// `moved_at` is when the ball's last hop began, or else when it was added.
+type BallRecord { errand: Errand, moved_at: Int }
 
 type Animation {
   frames: List<HeightMap>,
@@ -68,7 +110,11 @@ pub type Table {
   // How many ticks have run.
   pub readonly now: Int = 0,
   surface: Surface,
+  traffic: Traffic,
   animation: Animation? = none,
+
+  // A ball has the same number here, in the surface and in the traffic.
+  records: List<BallRecord> = [],
 }
 
 // Returns a flat table, with every pin at height 128.
@@ -81,6 +127,7 @@ pub fn Table.new(settings: Settings) -> Table fails Refusal {
   Table {
     settings,
     surface: Surface.new(layout, limits, settings.rows_per_tick, settings.hollow_depth),
+    traffic: Traffic.new(layout),
   }
 }
 
@@ -110,11 +157,64 @@ pub fn Table.play(
 // Shows one frame. To make an animation as it plays, call this with each new frame.
 pub fn Table.show(edit self, take frame: List<u8>) fails Refusal { @play([frame], 1) }
 
-// Runs the table for one tick.
-pub fn Table.tick(edit self) {
-  if @surface.is_ready_for_relief() { @show_due_frame() }
+// Adds a ball, and returns its number. The first is 0.
+pub fn Table.add_ball(edit self, place: Place) -> Int fails Refusal {
+  if not @surface.pins.grid.has(place) { fail :off_table(place) }
+  if not @traffic.add(place) { fail :too_near_a_ball(place) }
+  @surface.add_hollow(place)
+  @records.push(BallRecord { errand: :none_yet, moved_at: @now })
+  @records.size - 1
+}
+
+// Gives a ball a destination, in place of any that it has. Routes are planned in the next tick, so
+// balls that are sent together can take each other's places.
+pub fn Table.send(edit self, ball: Int, destination: Place) fails Refusal {
+  if not 0 <= ball < @records.size { fail :no_such_ball(ball) }
+  if not @surface.pins.grid.has(destination) { fail :off_table(destination) }
+  @traffic.send(ball, destination)
+  @records[ball].errand = :sent(@now)
+}
+
+// Runs the table for one tick, and returns the deliveries that were made in it.
+pub fn Table.tick(edit self) -> ignorable List<Delivery> {
+  @traffic.plan()
+  @start_hops()
+  if @surface.is_ready_for_relief() and not @has_late_ball() { @show_due_frame() }
   @surface.tick()
   @now += 1
+  @note_arrivals()
+}
+
+fn Table.start_hops(edit self) {
+  for ball, edit record in @records {
+    is_due = @now - record.moved_at >= @settings.ticks_per_pin
+    if is_due and @surface.hollows[ball].stage is :resting and @traffic.next_hop(ball) is some(to) {
+      @surface.start_hop(ball, to)
+      record.moved_at = @now
+    }
+  }
+}
+
+fn Table.has_late_ball(self) -> Bool {
+  for ball, hollow in @surface.hollows {
+    if hollow.stage is not :resting and @now - @records[ball].moved_at >= patience { return true }
+  }
+
+  false
+}
+
+fn Table.note_arrivals(edit self) -> List<Delivery> {
+  var deliveries = List<Delivery>()
+  for ball, hollow in @surface.hollows {
+    if hollow.stage is not :resting { continue }
+    if hollow.ball != @traffic.place_of(ball) { @traffic.finish_hop(ball) }
+    if @records[ball].errand is :sent(sent_at) and @traffic.has_arrived(ball) {
+      deliveries.push(Delivery { ball, place: hollow.ball, sent_at, delivered_at: @now })
+      @records[ball].errand = :delivered(@now)
+    }
+  }
+
+  deliveries
 }
 
 fn Table.show_due_frame(edit self) {
@@ -138,4 +238,31 @@ pub fn Table.commands(self) -> List<Command> {
   claim result.size <= @surface.bus.allowance
 
   List.filled_by(@surface.bus.sent.size, position => @surface.bus.command(position))
+}
+
+// Each ball's place and status, by its number.
+pub fn Table.balls(self) -> List<Ball> {
+  List.filled_by(@records.size, ball => {
+    Ball { place: @surface.hollows[ball].ball, status: @status_of(ball) }
+  })
+}
+
+// Whether any ball is being placed or moved. If nothing more is added or sent, this becomes false
+// in the end, and each ball that was sent is then either delivered or blocked.
+pub fn Table.is_carrying(self) -> Bool {
+  for ball in 0..@records.size {
+    if @status_of(ball) is :placing | :traveling { return true }
+  }
+
+  // A blocked ball may still be making way.
+  @traffic.is_busy()
+}
+
+fn Table.status_of(self, ball: Int) -> Status {
+  if @surface.hollows[ball].stage is :forming { return :placing }
+  match @records[ball].errand {
+    :none_yet => :idle
+    :sent(_) => if @traffic.is_blocked(ball) { :blocked } else { :traveling }
+    :delivered(tick) => :delivered(tick)
+  }
 }

@@ -120,6 +120,8 @@ pub fn Traffic.finish_hop(edit self, ball: Int) {
 // Whether any ball is going to move, or may yet be found a route.
 pub fn Traffic.is_busy(self) -> Bool { @needs_plan or not @bookings.is_empty() }
 
+pub fn Traffic.place_of(self, ball: Int) -> Place { @journeys[ball].at }
+
 pub fn Traffic.has_arrived(self, ball: Int) -> Bool {
   @journeys[ball].ahead.is_empty() and @journeys[ball].at == @journeys[ball].destination
 }

@@ -1,12 +1,16 @@
 // Checks NOTES.md's rules from outside, with only what a caller can see.
-import pintable { Table }
+import pintable { Ball, Delivery, Place, Table }
 
 // Runs one tick, and checks it.
-pub fn checked_tick(edit table: Table) {
+pub fn checked_tick(edit table: Table) -> ignorable List<Delivery> {
   before = copy table.heights()
-  table.tick()
+  balls_before = table.balls()
+  deliveries = table.tick()
   check_bus(table, before)
   check_steps(table, before)
+  check_balls(table, balls_before)
+  check_deliveries(table, balls_before, deliveries)
+  deliveries
 }
 
 pub fn run(edit table: Table, ticks: Int) {
@@ -57,3 +61,42 @@ fn widest_gap(before: [u8], after: [u8], a: Int, b: Int) -> Int {
     Int(max(before[b], after[b])) - min(before[a], after[a]),
   )
 }
+
+// A ball moves only by rolling to a lower pin beside it, and is left where it can't roll further.
+fn check_balls(table: Table, before: [Ball]) {
+  balls = table.balls()
+  for number, ball in balls {
+    expect balls.count(other => distance(other.place, ball.place) < 2) == 1
+    if ball.status is :placing { continue }
+
+    from = before[number].place
+    if from != ball.place {
+      expect distance(from, ball.place) == 1 and before[number].status is :traveling | :blocked
+      expect lower_neighbors(table, from) == [ball.place]
+    }
+
+    expect lower_neighbors(table, ball.place) == []
+  }
+}
+
+fn check_deliveries(table: Table, before: [Ball], deliveries: [Delivery]) {
+  for number, ball in table.balls() {
+    is_new = ball.status is :delivered(_) and before[number].status is not :delivered(_)
+    expect deliveries.count(delivery => delivery.ball == number) == Int(is_new)
+  }
+
+  for delivery in deliveries {
+    expect delivery.delivered_at == table.now
+    expect table.balls()[delivery.ball]
+      == Ball { place: delivery.place, status: :delivered(table.now) }
+  }
+}
+
+fn lower_neighbors(table: Table, place: Place) -> List<Place> {
+  height = table.height_at(place) else panic("a ball is off the table")
+  [(0, -1), (-1, 0), (1, 0), (0, 1)]
+    .map(((dx, dy)) => Place { x: place.x + dx, y: place.y + dy })
+    .filter(near => table.height_at(near) is some(other) and other < height)
+}
+
+fn distance(a: Place, b: Place) -> Int { (a.x - b.x).abs() + (a.y - b.y).abs() }

@@ -1,0 +1,153 @@
+import pintable { Ball, Delivery, MaxStep, MaxTravel, Place, Settings, Status, Table }
+import random
+import ./inspector { checked_tick, run }
+
+const roomy = Settings { columns: 9, rows: 9, max_step: 16, rows_per_tick: 9, hollow_depth: 8 }
+
+fn at(x: Int, y: Int) -> Place { Place { x, y } }
+
+fn statuses(table: Table) -> List<Status> { table.balls().map(ball => ball.status) }
+
+fn finish(edit table: Table) -> List<Delivery> {
+  var deliveries = List<Delivery>()
+  while table.is_carrying() { deliveries.append(checked_tick(edit table)) }
+  deliveries
+}
+
+test "a ball is set down, carried at its pace, and delivered in the tick that it arrives" {
+  var table = Table.new(roomy)
+  ball = table.add_ball(at(1, 4))
+  expect statuses(table) == [:placing]
+  run(edit table, 10)
+  expect statuses(table) == [:idle] and table.height_at(at(1, 4)) == 120
+
+  // Hops begin after 10, 18 and 26 ticks, and each takes two.
+  table.send(ball, at(4, 4))
+  run(edit table, 17)
+  expect table.balls() == [Ball { place: at(3, 4), status: :traveling }]
+  expect table.tick() == [Delivery { ball, place: at(4, 4), sent_at: 10, delivered_at: 28 }]
+  expect statuses(table) == [:delivered(28)] and not table.is_carrying()
+}
+
+test "a ball's rows go before the relief's, and the relief's still get their turns" {
+  var table = Table.new(Settings { ..roomy, rows_per_tick: 3 })
+  _ = table.add_ball(at(4, 6))
+  table.play([List.filled(81, u8(130)), List.filled(81, u8(134))], 1)
+  checked_tick(edit table)
+  expect table.commands().map(command => command.row) == [5, 6, 7]
+  run(edit table, 2)
+  expect table.height_at(at(0, 0)) == 130 and table.height_at(at(8, 8)) == 130
+}
+
+test "a ball that's sent to its own place is delivered at once, even on a table of one pin" {
+  var table = Table.new(Settings { ..roomy, columns: each(1, 9), rows: 1 })
+  table.send(table.add_ball(at(0, 0)), at(0, 0))
+  expect finish(edit table) == [Delivery { ball: 0, place: at(0, 0), sent_at: 0, delivered_at: 1 }]
+}
+
+test "a ball can be redirected on its way" {
+  var table = Table.new(roomy)
+  table.send(table.add_ball(at(0, 0)), at(8, 8))
+  run(edit table, 25)
+  table.send(0, at(0, 5))
+  expect finish(edit table).map(delivery => (delivery.place, delivery.sent_at)) == [(at(0, 5), 25)]
+}
+
+test "a ball is blocked until the one at its destination is sent away" {
+  var table = Table.new(roomy)
+  table.send(table.add_ball(at(0, 0)), at(4, 5))
+  other = table.add_ball(at(4, 4))
+  expect finish(edit table) == [] and statuses(table) == [:blocked, :idle]
+  table.send(other, at(0, 0))
+  expect finish(edit table).size == 2
+  expect table.balls().map(ball => ball.place) == [at(4, 5), at(0, 0)]
+}
+
+test "bad places and numbers are refused" {
+  var table = Table.new(roomy)
+  ball = table.add_ball(at(4, 4))
+  outside = each(at(-1, 0), at(0, 9), at(Int.max_value(), Int.min_value()))
+  expect table.add_ball(outside) fails :off_table(_)
+  expect table.add_ball(each(at(4, 4), at(4, 5))) fails :too_near_a_ball(_)
+  expect table.send(ball, outside) fails :off_table(_)
+  expect table.send(each(-1, 1), at(0, 0)) fails :no_such_ball(_)
+  expect finish(edit table) == [] and statuses(table) == [:idle]
+}
+
+// A frame of noise, or of one extreme, or of a steep slope.
+fn wild_frame(settings: Settings, edit rng: random.Rng) -> List<u8> {
+  kind = rng.below(5)
+  List.filled_by(settings.columns * settings.rows, i => match kind {
+    0 => u8(rng.below(256))
+    1 => 0
+    2 => 255
+    3 => u8(min(255, i % settings.columns * 60))
+    else => u8(max(0, 255 - i / settings.columns * 60))
+  })
+}
+
+type Allowance = Int where 1 <= it <= 6
+type Pace = Int where 1 <= it <= 4
+
+test "three balls take each other's places, whatever is playing" (
+  max_step: MaxStep,
+  max_travel: MaxTravel,
+  rows_per_tick: Allowance,
+  hollow_depth: u8,
+  ticks_per_pin: Pace,
+  seed: u16,
+) {
+  settings = Settings {
+    columns: 6,
+    rows: 6,
+    max_step,
+    max_travel,
+    rows_per_tick,
+    hollow_depth,
+    ticks_per_pin,
+  }
+
+  var rng = random.new(seed), table = Table.new(settings)
+  table.play(
+    List.filled_by(1 + rng.below(5), _ => wild_frame(settings, edit rng)),
+    1 + rng.below(9),
+  )
+  stations = [at(0, 0), at(5, 2), at(2, 4)]
+  for i, station in stations { table.send(table.add_ball(station), stations[(i + 1) % 3]) }
+
+  expect finish(edit table).size == 3
+  expect table.balls().map(ball => ball.place) == [stations[1], stations[2], stations[0]]
+}
+
+type Side = Int where 1 <= it <= 7
+
+test "the rules hold when balls, destinations and frames come at any time" (
+  columns: Side,
+  rows: Side,
+  max_step: MaxStep,
+  rows_per_tick: Allowance,
+  hollow_depth: u8,
+  seed: u16,
+) {
+  settings = Settings { columns, rows, max_step, rows_per_tick, hollow_depth, ticks_per_pin: 1 }
+  var rng = random.new(seed), table = Table.new(settings), wanted = Map<Int, Place>()
+  for _ in 0..100 {
+    place = at(rng.below(columns), rng.below(rows))
+    match rng.below(12) {
+      0 => _ = table.add_ball(place) catch :too_near_a_ball(_) { continue }
+      1 => table.show(wild_frame(settings, edit rng))
+      2 | 3 => if not table.balls().is_empty() {
+        ball = rng.below(table.balls().size)
+        table.send(ball, place)
+        wanted[ball] = place
+      }
+      else => checked_tick(edit table)
+    }
+  }
+
+  _ = finish(edit table)
+  for number, place in wanted {
+    ball = table.balls()[number]
+    expect if ball.place == place { ball.status is :delivered(_) } else { ball.status is :blocked }
+  }
+}
