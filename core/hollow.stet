@@ -45,7 +45,8 @@ fn Hollow.each_wall(self, grid: Grid, visit: fn(Place, Place)) {
 
 // Shortens any move in row y's command that would open a wall. This works as the step limit does,
 // by where the pins stand now, so it too holds whichever other rows move.
-pub fn Hollow.keep_walls(self, pins: HeightMap, y: Int, edit next: [u8]) {
+pub inline fn Hollow.keep_walls(self, pins: HeightMap, y: Int, edit next: [u8]) {
+  if (y - @ball.y).abs() > 2 { return }  // No wall is further from the ball than this.
   @each_wall(pins.grid, (floor, wall) => {
     if floor.y == y { next[floor.x] = kept_below(next[floor.x], pins.at(wall)) }
     if wall.y == y { next[wall.x] = kept_above(next[wall.x], pins.at(floor)) }

@@ -35,21 +35,32 @@ pub fn Terrain.route_to_any(self, from: Place, is_goal: fn(Place) -> Bool) -> Li
 }
 
 // A pin that the search has reached, by a move in one of the directions of `Place.neighbors`.
-data Lead { place: Place, direction: u8, cost: Int, estimate: Int, tie_break: Int }
+data Lead { place: Place, direction: u8 }
 
 const unvisited: u8 = 255
 
-// An A* search, which has no estimate of the cost that's left if `toward` is none.
-fn Terrain.search(self, from: Place, toward: Place?, is_goal: fn(Place) -> Bool) -> List<Place>? {
-  var entered_by = List.filled(@grid.pin_count(), unvisited), leads = Heap<Lead>()
-  leads.push(new_lead(from, 0, 0, toward), is_better)
-  while leads.pop(is_better) is some(lead) {
-    index = @grid.index_of(lead.place)
-    if entered_by[index] != unvisited { continue }
-    entered_by[index] = lead.direction
-    if is_goal(lead.place) { return @trace_back(entered_by, from, lead.place) }
+// A move adds at most its cost, and 1 for heading away, to the estimate of a route's whole cost.
+const bucket_count = busy_cost + 2
 
-    for direction, next in lead.place.neighbors() {
+// An A* search, which has no estimate of the cost that's left if `toward` is none. Its queue is a
+// ring of stacks, one for each estimate, so among equals it follows the newest lead.
+fn Terrain.search(self, from: Place, toward: Place?, is_goal: fn(Place) -> Bool) -> List<Place>? {
+  var entered_by = List.filled(@grid.pin_count(), unvisited)
+  var buckets = List.filled(bucket_count, List<Lead>()), current = 0
+  buckets[current].push(Lead { place: from, direction: 0 })
+  loop {
+    Lead { place, direction } = buckets[current].pop() else {
+      if buckets.all(bucket => bucket.is_empty()) { return none }
+      current = (current + 1) % bucket_count
+      continue
+    }
+
+    if entered_by[@grid.index_of(place)] != unvisited { continue }
+    entered_by[@grid.index_of(place)] = direction
+    if is_goal(place) { return @trace_back(entered_by, from, place) }
+
+    for onward in directions_at(place, toward) {
+      next = place.neighbors()[onward]
       if not @grid.has(next) or entered_by[@grid.index_of(next)] != unvisited { continue }
       cost = match @ground[@grid.index_of(next)] {
         :open => 1
@@ -57,23 +68,26 @@ fn Terrain.search(self, from: Place, toward: Place?, is_goal: fn(Place) -> Bool)
         :closed => continue
       }
 
-      leads.push(new_lead(next, u8(direction), lead.cost + cost, toward), is_better)
+      detour = if toward is some(goal) {
+        next.distance_to(goal) - place.distance_to(goal)
+      } else {
+        0
+      }
+
+      buckets[(current + cost + detour) % bucket_count].push(Lead {
+        place: next,
+        direction: onward,
+      })
     }
   }
-
-  none
 }
 
-// Ties go to the pin that's nearest as the crow flies, roughly. That takes the search straight
-// across an empty table, and makes a ball cut the corner where it could have gone around it.
-fn new_lead(place: Place, direction: u8, cost: Int, toward: Place?) -> Lead {
+// The axis with further to go comes last, and so is followed first. That makes a ball cut a corner
+// where it could have gone around it.
+fn directions_at(place: Place, toward: Place?) -> [u8; 4] {
   goal = toward else place
-  (across, down) = ((goal.x - place.x).abs(), (goal.y - place.y).abs())
-  left = across + down
-  Lead { place, direction, cost, estimate: cost + left, tie_break: left + max(across, down) }
+  if (goal.x - place.x).abs() >= (goal.y - place.y).abs() { [2, 3, 0, 1] } else { [0, 1, 2, 3] }
 }
-
-fn is_better(a: Lead, b: Lead) -> Bool { (a.estimate, a.tie_break) < (b.estimate, b.tie_break) }
 
 fn Terrain.trace_back(self, entered_by: [u8], from: Place, to: Place) -> List<Place> {
   var route = List<Place>(), place = to
