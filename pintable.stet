@@ -116,6 +116,7 @@ pub type Table {
   // A ball has the same number here, in the surface and in the traffic.
   records: List<BallRecord> = [],
 }
+  claim @surface.bus.allowance == @settings.rows_per_tick
 
 // Returns a flat table, with every pin at height 128.
 pub fn Table.new(settings: Settings) -> Table fails Refusal {
@@ -235,7 +236,7 @@ pub fn Table.height_at(self, place: Place) -> u8? {
 
 // What the bus carried in the last tick, in order.
 pub fn Table.commands(self) -> List<Command> {
-  claim result.size <= @surface.bus.allowance
+  claim result.size <= @settings.rows_per_tick
 
   List.filled_by(@surface.bus.sent.size, position => @surface.bus.command(position))
 }
