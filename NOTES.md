@@ -6,11 +6,26 @@ SPEC.md is silent on these. Each has the answer that the package gives today.
 - **Which rows hold a ball?** The rows of the pin under it, of the pin that it's being passed to, and of their neighbors, which are its walls.
 - **What if a holding row can't move until a decorative row has?** The step limit wins. The holding row isn't sent, since its command would change nothing, and the decorative row may go.
 - **What is the bus's allowance counted in?** Whole rows in each tick. What a tick doesn't use isn't saved up.
+- **What gives way when the bus is too slow?** The animation. It skips frames, and may stand still while the balls need the whole bus.
 
 ## Rules that must always hold
 1. No two neighboring pins ever differ by more than the allowed step, however fast or late each motor moves.
 2. The bus never carries more rows in a tick than its allowance, and no pin moves without a command.
 3. A row that holds a ball never waits while a decorative row is sent.
 4. A ball never escapes from its hollow, and never touches another ball.
-5. A ball with a way to its destination gets there, whatever is playing, and its delivery time is the tick in which it arrived.
+5. A ball that's sent gets there, whatever is playing, and its delivery time is the tick in which it arrived. It's only left, and reported as blocked, if other balls end up barring every way.
 6. A still relief ends up shown as it was given, apart from hollows and slopes that are too steep.
+
+## Other rules
+- The pins start at height 128, and the first tick is tick 1.
+- `max_step` is at least 2, since with 1 a hollow's walls would have no slack to move in.
+- Heights 0 and 1 in a frame are shown as 2, to leave room for a hollow. In a low relief, hollows are shallower than `hollow_depth`.
+- A slope that's too steep becomes a ramp centered on it, so peaks are lowered and pits are raised alike.
+- A new frame is taken only after every row has had a turn at the last one, and not while a ball's hop or new hollow has taken 16 ticks or more.
+- A row is sent at most once in a tick, and only if one of its pins will move. The motors finish their moves within the tick.
+- A ball sits on one pin, and two balls are never on neighboring pins. The table's edge is a fence.
+- A new ball's first hop starts no sooner than `ticks_per_pin` after it was added. A ball can't be taken off the table.
+- A ball that's idle or delivered is never moved, so it can block others. One that's traveling or blocked may be moved aside for another.
+- Of the balls that are sent together to the same or neighboring pins, one is delivered and the rest are blocked.
+- The planner tries a few orders, and not every one. On a crowded table it can leave a ball blocked that cleverer moves would have delivered.
+- A redirected ball first finishes the stretch that it has been cleared for, which is usually one pin. `add_ball` refuses a place on or beside that stretch.
