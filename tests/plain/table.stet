@@ -1,0 +1,155 @@
+// The plain version of the package, which the tests compare it with. It does all of a tick's work
+// afresh, in the most direct way. Its callers don't make mistakes, so it refuses very little.
+import pintable { Ball, Command, Count, Delivery, Place, Settings, Status }
+import /core/grid { Grid, HeightMap }
+import /core/traffic { Traffic }
+import ./motion { Limits }
+import ./relief
+import ./surface { Surface }
+
+const patience = 16
+
+type Errand = none_yet | sent(Int) | delivered(Int)
+
+type BallRecord { errand: Errand, moved_at: Int }
+
+type Animation {
+  frames: List<HeightMap>,
+  ticks_per_frame: Count,
+  repeats: Bool,
+  started_at: Int,
+  shown: Int? = none,
+}
+
+fn Animation.frame_due(self, now: Int) -> Int {
+  elapsed = (now - @started_at) / @ticks_per_frame
+  if @repeats { elapsed % @frames.size } else { min(elapsed, @frames.size - 1) }
+}
+
+pub type PlainTable {
+  pub readonly settings: Settings,
+
+  pub readonly now: Int = 0,
+  surface: Surface,
+  traffic: Traffic,
+  animation: Animation? = none,
+
+  records: List<BallRecord> = [],
+}
+
+pub fn PlainTable.new(settings: Settings) -> PlainTable {
+  layout = Grid { columns: settings.columns, rows: settings.rows }
+  limits = Limits { max_step: settings.max_step, max_travel: settings.max_travel }
+  PlainTable {
+    settings,
+    surface: Surface.new(layout, limits, settings.rows_per_tick, settings.hollow_depth),
+    traffic: Traffic.new(layout),
+  }
+}
+
+pub fn PlainTable.play(
+  edit self,
+  take frames: List<List<u8>>,
+  ticks_per_frame: Count,
+  repeats: Bool = true,
+) {
+  layout = @surface.pins.grid
+  var fitted = List<HeightMap>()
+  for bytes in take frames {
+    fitted.push(relief.fit(HeightMap { grid: layout, bytes }, @settings.max_step))
+  }
+
+  @animation = Animation { frames: fitted, ticks_per_frame, repeats, started_at: @now }
+}
+
+pub fn PlainTable.show(edit self, take frame: List<u8>) { @play([frame], 1) }
+
+pub fn PlainTable.add_ball(edit self, place: Place) -> Int? {
+  if not @traffic.add(place) { return none }
+  @surface.add_hollow(place)
+  @records.push(BallRecord { errand: :none_yet, moved_at: @now })
+  @records.size - 1
+}
+
+pub fn PlainTable.send(edit self, ball: Int, destination: Place) {
+  @traffic.send(ball, destination)
+  @records[ball].errand = :sent(@now)
+}
+
+pub fn PlainTable.tick(edit self) -> ignorable List<Delivery> {
+  @traffic.plan()
+  @start_hops()
+  if @surface.is_ready_for_relief() and not @has_late_ball() { @show_due_frame() }
+  @surface.tick()
+  @now += 1
+  @note_arrivals()
+}
+
+fn PlainTable.start_hops(edit self) {
+  for ball, edit record in @records {
+    is_due = @now - record.moved_at >= @settings.ticks_per_pin
+    if is_due and @surface.hollows[ball].stage is :resting and @traffic.next_hop(ball) is some(to) {
+      @surface.start_hop(ball, to)
+      record.moved_at = @now
+    }
+  }
+}
+
+fn PlainTable.has_late_ball(self) -> Bool {
+  for ball, hollow in @surface.hollows {
+    if hollow.stage is not :resting and @now - @records[ball].moved_at >= patience { return true }
+  }
+
+  false
+}
+
+fn PlainTable.note_arrivals(edit self) -> List<Delivery> {
+  var deliveries = List<Delivery>()
+  for ball, hollow in @surface.hollows {
+    if hollow.stage is not :resting { continue }
+    if hollow.ball != @traffic.place_of(ball) { @traffic.finish_hop(ball) }
+    if @records[ball].errand is :sent(sent_at) and @traffic.has_arrived(ball) {
+      deliveries.push(Delivery { ball, place: hollow.ball, sent_at, delivered_at: @now })
+      @records[ball].errand = :delivered(@now)
+    }
+  }
+
+  deliveries
+}
+
+fn PlainTable.show_due_frame(edit self) {
+  edit animation = @animation else return
+  due = animation.frame_due(@now)
+  if animation.shown == due { return }
+  @surface.show(animation.frames[due])
+  animation.shown = due
+}
+
+pub fn PlainTable.heights(self) -> [u8] { @surface.pins.bytes }
+
+pub fn PlainTable.commands(self) -> List<Command> {
+  List.filled_by(@surface.bus.sent.size, position => @surface.bus.command(position))
+}
+
+pub fn PlainTable.balls(self) -> List<Ball> {
+  List.filled_by(@records.size, ball => {
+    Ball { place: @surface.hollows[ball].ball, status: @status_of(ball) }
+  })
+}
+
+pub fn PlainTable.is_carrying(self) -> Bool {
+  for ball in 0..@records.size {
+    if @status_of(ball) is :placing | :traveling { return true }
+  }
+
+  @traffic.is_busy()
+}
+
+fn PlainTable.status_of(self, ball: Int) -> Status {
+  if @surface.hollows[ball].stage is :forming { return :placing }
+  match @records[ball].errand {
+    :none_yet => :idle
+    :sent(_) => if @traffic.is_blocked(ball) { :blocked } else { :traveling }
+    :delivered(tick) => :delivered(tick)
+  }
+}

@@ -1,0 +1,124 @@
+// Gives the same random calls to a table and to the plain version, and panics if a caller could
+// tell them apart.
+import pintable { Place, Settings, Table }
+import random
+import ./plain/table { PlainTable }
+
+pub type Twins { table: Table, plain: PlainTable, rng: random.Rng }
+
+pub fn Twins.new(settings: Settings, seed: Int) -> Twins {
+  Twins { table: Table.new(settings), plain: PlainTable.new(settings), rng: random.new(seed) }
+}
+
+// The numbers that matter most are small, so those come up more often.
+pub fn random_settings(columns: Int, rows: Int, edit rng: random.Rng) -> Settings {
+  Settings {
+    columns,
+    rows,
+    max_step: u8(2 + rng.below([3, 30, 254][rng.below(3)])),
+    rows_per_tick: 1 + rng.below(rows + 1),
+    max_travel: u8([255, 1 + rng.below(40)][rng.below(2)]),
+    hollow_depth: u8(rng.below([3, 40, 256][rng.below(3)])),
+    ticks_per_pin: 1 + rng.below(5),
+  }
+}
+
+// About one tick in `calm` has a call before it. A ball that arrives is usually sent on.
+pub fn Twins.run(edit self, ticks: Int, most_balls: Int, calm: Int) {
+  for _ in 0..1 + most_balls / 2 { @add_ball() }
+  @send_all()
+  for _ in 0..ticks {
+    while @rng.below(calm) == 0 {
+      match @rng.below(12) {
+        0 | 1 | 2 => if @table.balls().size < most_balls { @add_ball() }
+        3 | 4 | 5 | 6 => @send(@rng.below(@table.balls().size), @any_place())
+        7 => @send_all()
+        8 | 9 => @play()
+        else => @show()
+      }
+
+      @compare()
+    }
+
+    deliveries = @table.tick()
+    if deliveries != @plain.tick() { panic("the deliveries differ") }
+    @compare()
+    for delivery in deliveries {
+      if @rng.below(4) > 0 { @send(delivery.ball, @any_place()) }
+    }
+  }
+}
+
+fn Twins.compare(self) {
+  if @table.commands() != @plain.commands() { panic("the commands differ") }
+  if @table.heights() != @plain.heights() { panic("the heights differ") }
+  if @table.balls() != @plain.balls() { panic("the balls differ") }
+  if @table.is_carrying() != @plain.is_carrying() { panic("only one table is carrying") }
+}
+
+// Some places are close to a ball's, so that balls meet even on a large table.
+fn Twins.any_place(edit self) -> Place {
+  Settings { columns, rows, .. } = @table.settings
+  if @rng.below(3) == 0 and @rng.choice(@table.balls()) is some(ball) {
+    return Place {
+      x: (ball.place.x + @rng.between(-4, 4)).clamp(0, columns - 1),
+      y: (ball.place.y + @rng.between(-4, 4)).clamp(0, rows - 1),
+    }
+  }
+
+  Place { x: @rng.below(columns), y: @rng.below(rows) }
+}
+
+fn Twins.add_ball(edit self) {
+  place = @any_place()
+  ball = @table.add_ball(place) catch _ { -1 }
+  if ball != (@plain.add_ball(place) else -1) { panic("only one table took the ball") }
+}
+
+fn Twins.send(edit self, ball: Int, place: Place) {
+  @table.send(ball, place)
+  @plain.send(ball, place)
+}
+
+fn Twins.send_all(edit self) {
+  for ball in 0..@table.balls().size { @send(ball, @any_place()) }
+}
+
+fn Twins.play(edit self) {
+  frames = List.filled_by(1 + @rng.below(3), _ => @any_frame())
+  (ticks_per_frame, repeats) = (1 + @rng.below(6), @rng.chance(0.7))
+  @table.play(frames, ticks_per_frame, repeats)
+  @plain.play(frames, ticks_per_frame, repeats)
+}
+
+fn Twins.show(edit self) {
+  frame = @any_frame()
+  @table.show(frame)
+  @plain.show(frame)
+}
+
+// Noise, a level, steep or gentle waves, blocks with cliffs, or what's there with one pin changed.
+fn Twins.any_frame(edit self) -> List<u8> {
+  columns = @table.settings.columns
+  var frame = copy @table.heights()
+  kind = @rng.below(6)
+  (across, down) = (@rng.below(40), @rng.below(40))
+  level = u8([0, 255, @rng.below(256)][@rng.below(3)])
+  if kind == 5 {
+    frame[@rng.below(frame.size)] = level
+    return frame
+  }
+
+  for i, edit height in frame {
+    (x, y) = (i % columns, i / columns)
+    height = match kind {
+      0 => u8(@rng.below(256))
+      1 => level
+      2 => u8(((x * across + y * down) % 510 - 255).abs())
+      3 => u8(((x * across + y * down) / 8 % 510 - 255).abs())
+      else => if (x / (1 + across) + y / (1 + down)) % 2 == 0 { level } else { ~level }
+    }
+  }
+
+  frame
+}
