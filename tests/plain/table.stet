@@ -2,7 +2,7 @@
 // afresh, in the most direct way. Its callers don't make mistakes, so it refuses very little.
 import pintable { Ball, Command, Count, Delivery, Place, Settings, Status }
 import /core/grid { Grid, HeightMap }
-import /core/traffic { Traffic }
+import ./traffic { Traffic }
 import ./motion { Limits }
 import ./relief
 import ./surface { Surface }

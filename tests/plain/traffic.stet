@@ -1,0 +1,165 @@
+// Runs the planner's legs at the same time, like trains on a line with signals.
+//
+// Legs are numbered in the order they were planned, and each has booked its pins. A ball may only
+// move onto pins that it holds, and nobody holds a pin on or beside another ball's. So balls never
+// touch, however long each hop takes.
+//
+// A ball takes hold of a whole stretch at once, up to the first pin that's clear of the bookings of
+// earlier legs. So it can cross ahead of an earlier leg, but never stops in its way. The earliest
+// leg then only ever waits for balls that are moving, so there's no deadlock.
+import /core/grid { Grid, Place }
+import ./planner { Trip }
+import ./route { Terrain }
+
+data Waypoint { place: Place, leg: Int }
+data Booking { ball: Int, leg: Int }
+
+type Journey {
+  // During a hop, this is the pin that the ball is leaving.
+  at: Place,
+  destination: Place,
+  ahead: Deque<Waypoint> = Deque(),
+
+  // How many of the waypoints ahead the ball holds.
+  held_count: Size = 0,
+}
+
+// Where the ball will be when it has done all that's planned.
+fn Journey.end(self) -> Place { @ahead.last()?.place else @at }
+
+pub type Traffic {
+  grid: Grid,
+  journeys: List<Journey> = [],
+  holders: Map<Place, Int> = Map(),
+  bookings: Map<Place, List<Booking>> = Map(),
+  next_leg: Int = 0,
+  needs_plan: Bool = false,
+}
+
+pub fn Traffic.new(grid: Grid) -> Traffic { Traffic { grid } }
+
+// Adds the next ball, or returns false if another holds the place or one beside it.
+pub fn Traffic.add(edit self, place: Place) -> Bool {
+  ball = @journeys.size
+  if @is_near_other(ball, place) { return false }
+  if @earliest_booking_near(ball, place) is some(leg) { @cancel_legs_from(leg) }
+  @journeys.push(Journey { at: place, destination: place })
+  @holders[place] = ball
+  true
+}
+
+// Replaces a ball's destination. It still goes to the end of the stretch that it holds.
+pub fn Traffic.send(edit self, ball: Int, destination: Place) {
+  edit journey = @journeys[ball]
+  if journey.destination == destination { return }
+  journey.destination = destination
+  @needs_plan = true
+  if journey.ahead.get(journey.held_count)?.leg is some(leg) { @cancel_legs_from(leg) }
+}
+
+// Later legs go too, since they relied on where that one would leave its ball.
+fn Traffic.cancel_legs_from(edit self, leg: Int) {
+  for ball, edit journey in @journeys {
+    while journey.ahead.size > journey.held_count
+        and journey.ahead.last() is some(last)
+        and last.leg >= leg {
+      unbook(edit @bookings, ball, last)
+      _ = journey.ahead.pop_back()
+    }
+  }
+
+  @needs_plan = true
+}
+
+// Adds legs for the balls that need them. It only has work to do after an `add` or a `send`.
+pub fn Traffic.plan(edit self) {
+  if not @needs_plan { return }
+  @needs_plan = false
+
+  var terrain = Terrain.new(@grid)
+  for place, _ in @bookings { terrain.mark_around(place, :busy) }
+  trips = @journeys.map(journey => Trip { from: journey.end(), to: journey.destination })
+  for leg in planner.plan(terrain, trips) {
+    for place in leg.route {
+      @journeys[leg.ball].ahead.push_back(Waypoint { place, leg: @next_leg })
+      @bookings.get_or_insert(place, []).push(Booking { ball: leg.ball, leg: @next_leg })
+    }
+
+    @next_leg += 1
+  }
+}
+
+// Returns the pin that a ball may hop to, or none if it has to wait or has nowhere to go.
+pub fn Traffic.next_hop(edit self, ball: Int) -> Place? {
+  if @journeys[ball].held_count == 0 {
+    length = try @free_stretch(ball)
+    for i in 0..length { @holders[@journeys[ball].ahead[i].place] = ball }
+    @journeys[ball].held_count = length
+  }
+
+  @journeys[ball].ahead[0].place
+}
+
+// Records that a ball has rolled onto the pin that `next_hop` gave it.
+pub fn Traffic.finish_hop(edit self, ball: Int) {
+  edit journey = @journeys[ball]
+  reached = journey.ahead.pop_front() else panic("the ball was given a hop")
+  left = journey.at
+  journey.at = reached.place
+  journey.held_count -= 1
+  unbook(edit @bookings, ball, reached)
+
+  // A ball that steps aside may come back over the same pins, within the one stretch.
+  for i in 0..journey.held_count {
+    if journey.ahead[i].place == left { return }
+  }
+
+  _ = @holders.swap_remove(left)
+}
+
+// Whether any ball is going to move, or may yet be found a route.
+pub fn Traffic.is_busy(self) -> Bool { @needs_plan or not @bookings.is_empty() }
+
+pub fn Traffic.place_of(self, ball: Int) -> Place { @journeys[ball].at }
+
+pub fn Traffic.has_arrived(self, ball: Int) -> Bool {
+  @journeys[ball].ahead.is_empty() and @journeys[ball].at == @journeys[ball].destination
+}
+
+// Whether the planner has looked for a way to the ball's destination, and found none.
+pub fn Traffic.is_blocked(self, ball: Int) -> Bool {
+  not @needs_plan and @journeys[ball].end() != @journeys[ball].destination
+}
+
+// How many waypoints it is to the next one where the ball may stop, if nobody is in the way.
+fn Traffic.free_stretch(self, ball: Int) -> Size? {
+  for i, waypoint in @journeys[ball].ahead {
+    if @is_near_other(ball, waypoint.place) { return none }
+    earliest = @earliest_booking_near(ball, waypoint.place) else return i + 1
+    if earliest > waypoint.leg { return i + 1 }
+  }
+
+  none
+}
+
+fn Traffic.is_near_other(self, ball: Int, place: Place) -> Bool {
+  place.with_neighbors().any(near => @holders.get(near) is some(holder) and holder != ball)
+}
+
+// The earliest leg of another ball that has still to pass this pin or one beside it.
+fn Traffic.earliest_booking_near(self, ball: Int, place: Place) -> Int? {
+  var earliest: Int? = none
+  for near in place.with_neighbors() {
+    for booking in @bookings.get(near) else continue {
+      if booking.ball != ball { earliest = min(booking.leg, earliest else booking.leg) }
+    }
+  }
+
+  earliest
+}
+
+fn unbook(edit bookings: Map<Place, List<Booking>>, ball: Int, waypoint: Waypoint) {
+  edit here = bookings.get(waypoint.place) else panic("every waypoint is booked")
+  here.retain(booking => booking != Booking { ball, leg: waypoint.leg })
+  if here.is_empty() { _ = bookings.swap_remove(waypoint.place) }
+}
