@@ -91,8 +91,11 @@ type Errand = none_yet | sent(Int) | delivered(Int)
 // `moved_at` is when the ball's last hop began, or else when it was added.
 type BallRecord { errand: Errand, moved_at: Int }
 
+// A frame is only fitted to the step when it's first shown, since a busy bus skips most of them.
+type Frame { map: HeightMap, is_fitted: Bool = false }
+
 type Animation {
-  frames: List<HeightMap>,
+  frames: List<Frame>,
   ticks_per_frame: Count,
   repeats: Bool,
   started_at: Int,
@@ -147,12 +150,12 @@ pub fn Table.play(
     fail :wrong_frame_size(position)
   }
 
-  var fitted = List<HeightMap>()
+  var animation = Animation { frames: [], ticks_per_frame, repeats, started_at: @now }
   for bytes in take frames {
-    fitted.push(relief.fit(HeightMap { grid: layout, bytes }, @settings.max_step))
+    animation.frames.push(Frame { map: HeightMap { grid: layout, bytes } })
   }
 
-  @animation = Animation { frames: fitted, ticks_per_frame, repeats, started_at: @now }
+  @animation = animation
 }
 
 // Shows one frame. To make an animation as it plays, call this with each new frame.
@@ -222,7 +225,10 @@ fn Table.show_due_frame(edit self) {
   edit animation = @animation else return
   due = animation.frame_due(@now)
   if animation.shown == due { return }
-  @surface.show(animation.frames[due])
+  edit frame = animation.frames[due]
+  if not frame.is_fitted { relief.fit_in_place(edit frame.map, @settings.max_step) }
+  frame.is_fitted = true
+  @surface.show(frame.map)
   animation.shown = due
 }
 

@@ -7,8 +7,12 @@ pub const lowest_height: u8 = 2
 // Returns a relief in which neighbors differ by at most max_step. It lies halfway between the
 // picture with its peaks cut down and the picture with its pits filled in, so a cliff becomes a
 // ramp that's centered on it, and a picture with no cliffs stays as it is.
-pub simd fn fit(take picture: HeightMap, max_step: u8) -> HeightMap {
-  var cut = picture
+pub fn fit(take picture: HeightMap, max_step: u8) -> HeightMap {
+  fit_in_place(edit picture, max_step)
+  picture
+}
+
+pub simd fn fit_in_place(edit cut: HeightMap, max_step: u8) {
   for edit height in cut.bytes { height = max(height, lowest_height) }
 
   // Filling a pit is cutting a peak upside down.
@@ -18,8 +22,6 @@ pub simd fn fit(take picture: HeightMap, max_step: u8) -> HeightMap {
   for i in 0..cut.bytes.size {
     cut.bytes[i] = u8((u16(cut.bytes[i]) + u16(~filled.bytes[i])) / 2)
   }
-
-  cut
 }
 
 // Lowers each pin as little as it takes to be at most max_step above its neighbors. Any two pins
