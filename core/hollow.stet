@@ -91,6 +91,23 @@ pub fn lowest_neighbor(map: HeightMap, place: Place, except: Place?) -> (Place, 
   (lowest, try u8.of(lowest_height))
 }
 
+// The height of the lowest pin beside a place, leaving out one of them. It's 256 if there's none.
+pub inline fn lowest_wall(
+  grid: Grid,
+  place: Place,
+  except: Place,
+  height_at: fn(Place) -> Int,
+) -> Int {
+  var lowest = 256
+  for other in place.neighbors() {
+    if not grid.has(other) { continue }
+    is_left_out = (other.x == except.x) & (other.y == except.y)
+    lowest = min(lowest, height_at(other) + 256 * Int(is_left_out))
+  }
+
+  lowest
+}
+
 inline fn each_neighbor(grid: Grid, place: Place, except: Place?, visit: fn(Place)) {
   for other in place.neighbors() {
     if grid.has(other) and other != except { visit(other) }

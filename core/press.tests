@@ -5,9 +5,13 @@ import ./relief
 import ./samples { places, rough_picture }
 
 fn pressed_strip(take bytes: List<u8>, depth: u8, stage: Stage) -> List<u8> {
-  var press = Press.new(HeightMap { grid: Grid { columns: bytes.size, rows: 1 }, bytes }, 10, depth)
-  press.set_hollows([Hollow { ball: Place { x: 2, y: 0 }, stage }], _ => {})
-  press.target.bytes
+  strip = HeightMap { grid: Grid { columns: bytes.size, rows: 1 }, bytes }
+  hollow = Hollow { ball: Place { x: 2, y: 0 }, stage }
+  var press = Press.flat(strip.grid, 128, 10, depth)
+  press.set_relief(strip, _ => {})
+  press.add(hollow.ball)
+  press.update([hollow], (_, _, _) => {})
+  copy press.target.row(0)
 }
 
 const next = Place { x: 3, y: 0 }
@@ -41,20 +45,29 @@ fn plain_press(shape: HeightMap, hollows: [Hollow], max_step: Int, depth: Int) -
   }
 }
 
-// As many as 12 hollows, as close together as they may be.
-fn random_hollows(layout: Grid, edit rng: random.Rng) -> List<Hollow> {
-  var hollows = List<Hollow>(), taken = List<Place>()
+// Adds or replaces as many as 12 hollows, as close together as they may be.
+fn change_hollows(edit press: Press, edit hollows: List<Hollow>, edit rng: random.Rng) {
+  layout = press.target.grid
   for _ in 0..rng.below(13) {
+    number = min(rng.below(2 * hollows.size + 1), hollows.size)
     ball = Place { x: rng.below(layout.columns), y: rng.below(layout.rows) }
     to = ball.neighbors()[rng.below(4)]
+    var taken = List<Place>()
+    for other, each in hollows {
+      if other != number { taken.extend([each.bottom(), each.shelf() else each.ball]) }
+    }
+
     if not layout.has(to) { continue }
     if taken.any(other => other.distance_to(ball) < 2 or other.distance_to(to) < 2) { continue }
     stages: [Stage; 3] = [:resting, :digging(to), :tipping(to)]
-    hollows.push(Hollow { ball, stage: stages[rng.below(3)] })
-    taken.extend([ball, to])
-  }
+    if number == hollows.size {
+      hollows.push(Hollow { ball })
+      press.add(ball)
+    }
 
-  hollows
+    hollows[number] = Hollow { ball, stage: stages[rng.below(3)] }
+    press.note_change(number)
+  }
 }
 
 type Side = Int where 1 <= it <= 8
@@ -69,21 +82,24 @@ test "pressing agrees with the plain version, and reports each row that it chang
 ) {
   layout = Grid { columns, rows }
   var rng = random.new(seed), shape = HeightMap.flat(layout, 128)
-  var press = Press.new(shape, max_step, depth)
+  var press = Press.flat(layout, 128, max_step, depth), hollows = List<Hollow>()
   for _ in 0..3 {
     before = press.target
     var reported = Set<Int>()
     if rng.below(3) > 0 {
       shape = relief.fit(rough_picture(layout, edit rng), max_step)
+      press.set_relief(shape, y => { reported.add(y) })
     }
 
-    hollows = random_hollows(layout, edit rng)
-    press.set_relief(shape, y => { reported.add(y) })
-    press.set_hollows(hollows, y => { reported.add(y) })
+    change_hollows(edit press, edit hollows, edit rng)
+    press.update(hollows, (y, _, has_changed) => {
+      if has_changed { reported.add(y) }
+    })
 
-    expect press.target.bytes == plain_press(shape, hollows, max_step, depth)
+    expect press.target.bytes[..shape.bytes.size] == plain_press(shape, hollows, max_step, depth)
     for y in 0..rows {
       expect reported.has(y) or press.target.row(y) == before.row(y)
+      expect ((press.dented.mask(0) >> y) & 1 == 1) == (press.target.row(y) != shape.row(y))
     }
   }
 }

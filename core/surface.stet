@@ -1,5 +1,6 @@
 // The pins, the shape that they're heading for, and the bus that gets them there.
 import bitset { BitSet }
+import ./block
 import ./bus { Bus, Command }
 import ./grid { Count, Grid, HeightMap, Place }
 import ./hollow { Hollow }
@@ -30,7 +31,7 @@ pub fn Surface.new(grid: Grid, limits: Limits, rows_per_tick: Count, hollow_dept
     pins: flat,
     bus: Bus.new(grid.columns, rows_per_tick),
     limits,
-    shape: Press.new(flat, limits.max_step, hollow_depth),
+    shape: Press.flat(grid, rest_height, limits.max_step, hollow_depth),
     next_row: List.filled(grid.columns, u8(0)),
   }
 }
@@ -49,6 +50,7 @@ pub fn Surface.is_ready_for_relief(self) -> Bool { not @bus.is_sweeping() }
 // The place mustn't be on or beside a pin of another hollow.
 pub fn Surface.add_hollow(edit self, place: Place) {
   @hollows.push(Hollow { ball: place })
+  @shape.add(place)
   @is_stale = true
 }
 
@@ -57,6 +59,7 @@ pub fn Surface.start_hop(edit self, ball: Int, to: Place) {
   require @hollows[ball].stage is :resting, @hollows[ball].ball.distance_to(to) == 1
 
   @hollows[ball].stage = :digging(to)
+  @shape.note_change(ball)
   @is_stale = true
 }
 
@@ -64,14 +67,16 @@ pub fn Surface.tick(edit self) {
   if @is_stale { @reshape() }
   @fill_bus()
   @run_motors()
-  for edit each in @hollows {
+  for ball, edit each in @hollows {
     stage = each.stage
     each.settle(@pins)
-    if each.stage != stage { @is_stale = true }
+    if each.stage == stage { continue }
+    @shape.note_change(ball)
+    @is_stale = true
   }
 }
 
-fn Surface.reshape(edit self) {
+simd fn Surface.reshape(edit self) {
   // A pin that was held up as a wall may be free to move now.
   for y in @holding_rows.iter() { @bus.mark_dirty(y) }
   @holding_rows.clear()
@@ -80,8 +85,16 @@ fn Surface.reshape(edit self) {
     for y in first..=last { @holding_rows.add(y) }
   }
 
-  @shape.set_hollows(@hollows, y => @bus.mark_dirty(y))
+  @mark_dented_rows()
+  @shape.update(@hollows, (_, _, _) => {})
+  @mark_dented_rows()
   @is_stale = false
+}
+
+inline fn Surface.mark_dented_rows(edit self) {
+  for word in 0..@pins.grid.rows.ceil_div(64) {
+    block.each_bit(@shape.dented.mask(word), bit => @bus.mark_dirty(64 * word + bit))
+  }
 }
 
 // Every command is worked out before any pin moves, since the motors all run at once.

@@ -7,7 +7,7 @@ const layout = Grid { columns: 6, rows: 9 }
 // The rows that have a move to make, found without the dirty mask.
 fn Surface.movable_rows(self) -> List<Int> {
   var target = @shape, next = List.filled(layout.columns, u8(0)), rows = List<Int>()
-  target.set_hollows(@hollows, _ => {})
+  target.update(@hollows, (_, _, _) => {})
   for y in 0..layout.rows {
     motion.next_row(@pins, target.target, y, @limits, edit next)
     for each in @hollows { each.keep_walls(@pins, y, edit next) }
@@ -84,6 +84,6 @@ test "holding rows go first while balls wander, and then the pins reach their ta
   }
 
   while surface.is_stale or not surface.bus.sent.is_empty() { surface.tick() }
-  expect surface.pins == surface.shape.target
+  expect surface.pins.bytes == surface.shape.target.bytes[..layout.pin_count()]
   expect surface.hollows.all(each => each.stage is :resting)
 }

@@ -1,0 +1,43 @@
+// A block is 64 pins of a row, which are worked on at once. A mask has a bit for each of them.
+
+pub const block_size = 64
+
+pub type Block = [u8; block_size]
+
+pub inline fn load(bytes: [u8], at: Int) -> Block {
+  part = bytes[at..][..block_size]
+  var block = [u8(0); block_size]
+  for k in 0..block_size { block[k] = part[k] }
+  block
+}
+
+pub inline fn store(edit bytes: [u8], at: Int, block: Block) {
+  edit part = bytes[at..][..block_size]
+  for k in 0..block_size { part[k] = block[k] }
+}
+
+// The mask of the pins at which two blocks differ.
+pub inline fn differences(a: Block, b: Block) -> u64 {
+  var mask: u64 = 0
+  for k in 0..block_size {
+    mask |= if a[k] != b[k] { u64(1) << k } else { 0 }
+  }
+
+  mask
+}
+
+// The mask of the positions that are less than a number, which may be outside the block.
+pub inline fn bits_below(end: Int) -> u64 {
+  (u64(Int(end > 0)) *% u64.max_value()) >> (64 - end.clamp(1, 64))
+}
+
+// A number's bit in its own word of a long mask.
+pub inline fn bit_for(number: Int) -> u64 { u64(1) << (number & 63) }
+
+pub inline fn each_bit(mask: u64, visit: fn(Int)) {
+  var rest = mask
+  while rest != 0 {
+    visit(rest.trailing_zeros())
+    rest &= rest - 1
+  }
+}
