@@ -119,7 +119,7 @@ pub type Table {
   // A ball has the same number here, in the surface and in the traffic.
   records: List<BallRecord> = [],
 }
-  claim @surface.bus.allowance == @settings.rows_per_tick
+  tested claim @surface.bus.allowance == @settings.rows_per_tick
 
 // Returns a flat table, with every pin at height 128.
 pub fn Table.new(settings: Settings) -> Table fails Refusal {
@@ -189,7 +189,7 @@ pub fn Table.tick(edit self) -> ignorable List<Delivery> {
   @note_arrivals()
 }
 
-fn Table.start_hops(edit self) {
+simd fn Table.start_hops(edit self) {
   for ball, edit record in @records {
     is_due = @now - record.moved_at >= @settings.ticks_per_pin
     if is_due and @surface.hollows[ball].stage is :resting and @traffic.next_hop(ball) is some(to) {
@@ -233,7 +233,7 @@ fn Table.show_due_frame(edit self) {
 }
 
 // The height map: each pin's height, with one row after another.
-pub fn Table.heights(self) -> [u8] { @surface.pins.bytes }
+pub fn Table.heights(self) -> [u8] { @surface.pins.heights() }
 
 // Returns none if the place is off the table.
 pub fn Table.height_at(self, place: Place) -> u8? {
@@ -242,9 +242,9 @@ pub fn Table.height_at(self, place: Place) -> u8? {
 
 // What the bus carried in the last tick, in order.
 pub fn Table.commands(self) -> List<Command> {
-  claim result.size <= @settings.rows_per_tick
+  tested claim result.size <= @settings.rows_per_tick
 
-  List.filled_by(@surface.bus.sent.size, position => @surface.bus.command(position))
+  List.filled_by(@surface.bus.sent.size, position => @surface.command(position))
 }
 
 // Each ball's place and status, by its number.

@@ -27,9 +27,7 @@ pub inline fn differences(a: Block, b: Block) -> u64 {
 }
 
 // The mask of the positions that are less than a number, which may be outside the block.
-pub inline fn bits_below(end: Int) -> u64 {
-  (u64(Int(end > 0)) *% u64.max_value()) >> (64 - end.clamp(1, 64))
-}
+pub inline fn bits_below(end: Int) -> u64 { all_if(end > 0) >> (64 - end.clamp(1, 64)) }
 
 // A number's bit in its own word of a long mask.
 pub inline fn bit_for(number: Int) -> u64 { u64(1) << (number & 63) }
@@ -41,3 +39,15 @@ pub inline fn each_bit(mask: u64, visit: fn(Int)) {
     rest &= rest - 1
   }
 }
+
+// Takes the pins in the mask from the first block, and the rest from the second.
+pub inline fn blend(mask: u64, chosen: Block, others: Block) -> Block {
+  var block = others
+  for k in 0..block_size {
+    block[k] = if (mask >> k) & 1 != 0 { chosen[k] } else { others[k] }
+  }
+
+  block
+}
+
+pub inline fn all_if(condition: Bool) -> u64 { 0 -% u64(condition) }

@@ -1,99 +1,103 @@
 // The bus to the pins' motors, and the order in which rows get to use it.
-import bitset { BitSet }
+import ./block { bit_for, bits_below, each_bit }
 import ./grid { Count }
 
 // Tells the motors of one row where to go. It has a height for each column.
 pub data Command { row: Int, heights: [u8] }
 
-pub type Bus {
-  columns: Count,
-  pub readonly allowance: Count,
+// Masks with a bit for each of 64 rows.
+pub data Band {
+  // The rows that are on the table.
+  rows: u64,
 
-  // The rows that may have a move to make. No other row has one.
-  dirty: BitSet = BitSet.new(),
+  // The rows that are waiting for a turn. No other row has a move to make.
+  dirty: u64 = 0,
 
   // The rows that were dirty when the sweep began, and haven't had a turn since.
-  unswept: BitSet = BitSet.new(),
+  unswept: u64 = 0,
+  holding: u64 = 0,
+
+  // A dirty row that isn't awake is known to have no move. Its turn passes without a look at it.
+  awake: u64 = 0,
+
+  // The rows of this tick's commands.
+  sent: u64 = 0,
+}
+
+pub type Bus {
+  pub readonly allowance: Count,
+  pub bands: List<Band>,
 
   // Each kind of row takes turns, starting after the last of its kind that had one.
   next_holding: Size = 0,
   next_decorative: Size = 0,
 
-  // The rows of this tick's commands, and their heights end to end.
+  // The rows of this tick's commands, in order.
   pub readonly sent: List<Int> = [],
-  payload: List<u8> = [],
 }
-  claim @sent.size <= @allowance
+  tested claim @sent.size <= @allowance
 
-pub fn Bus.new(columns: Count, allowance: Count) -> Bus { Bus { columns, allowance } }
+pub fn Bus.new(rows: Count, allowance: Count) -> Bus {
+  bands = List.filled_by(rows.ceil_div(64), band => Band { rows: bits_below(rows - 64 * band) })
+  Bus { allowance, bands }
+}
 
-pub fn Bus.mark_dirty(edit self, row: Size) { @dirty.add(row) }
+pub fn Bus.mark_dirty(edit self, row: Size) { @bands[row / 64].dirty |= bit_for(row) }
 
 // A sweep lasts until each row that's dirty now has had a turn.
-pub fn Bus.start_sweep(edit self) { @unswept.add_all(@dirty) }
+pub fn Bus.start_sweep(edit self) {
+  for edit band in @bands { band.unswept |= band.dirty }
+}
 
-pub fn Bus.is_sweeping(self) -> Bool { not @unswept.is_empty() }
+pub fn Bus.is_sweeping(self) -> Bool { @bands.any(band => band.unswept != 0) }
 
-pub fn Bus.start_tick(edit self) {
+// Some rows of a band that are to have their turns in order, until `room` of them have been sent.
+pub data Offer { first_row: Size, rows: u64, room: Count, is_holding: Bool }
+
+// Gives the dirty rows their turns for a tick, and marks them clean. `accept` returns the mask of
+// the offered rows that are to be sent.
+pub inline fn Bus.fill(edit self, accept: fn(Offer) -> u64) {
   @sent.clear()
-  @payload.clear()
+  for edit band in @bands { band.sent = 0 }
+  @next_holding = @take_turns(true, @next_holding, accept)
+  @next_decorative = @take_turns(false, @next_decorative, accept)
 }
 
-// Returns the dirty row whose turn it is, and marks it clean. The caller sends it if it can move.
-pub fn Bus.take_turn(edit self, holding: BitSet) -> Size? {
-  // No turn is given beyond the allowance, and none of the allowance is left while a row waits.
-  claim if result is some(row) { @sent.size < @allowance and (old @dirty).has(row) }
-  claim if result is none and @sent.size < @allowance {
-    every row: Size { not @dirty.has(row) }
+// Goes once around the rows of one kind, or until the bus is full, and returns where to start next.
+inline fn Bus.take_turns(
+  edit self,
+  is_holding: Bool,
+  start: Size,
+  accept: fn(Offer) -> u64,
+) -> Size {
+  var next = start, position = start / 64, reached = ~bits_below(start % 64)
+  for _ in 0..=@bands.size {
+    room = @allowance - @sent.size
+    if room == 0 { break }
+    if position == @bands.size { position = 0 }
+    edit band = @bands[position]
+    first_row = 64 * position
+    var turns = band.dirty & reached & (if is_holding { band.holding } else { ~band.holding })
+    rows = turns & band.awake
+    sent = if rows == 0 { 0 } else { accept(Offer { first_row, rows, room, is_holding }) }
+    if sent.count_ones() > room { panic("an offer's room was exceeded") }
+    if sent.count_ones() == room { turns &= bits_below(sent.bit_width()) }
+    each_bit(sent, bit => @sent.push(first_row + bit))
+    band.sent |= sent
+    band.dirty &= ~turns
+    band.unswept &= ~turns
+    if turns != 0 { next = first_row + turns.bit_width() }
+    position += 1
+    reached = u64.max_value()
   }
 
-  // A decorative row only gets a turn when no holding row is waiting for one.
-  claim if result is some(row) and not holding.has(row) {
-    every other: Size { not (holding.has(other) and (old @dirty).has(other)) }
-  }
-
-  // No other row loses its place in the queue.
-  claim every row: Size { @dirty.has(row) == ((old @dirty).has(row) and result != row) }
-
-  if @sent.size == @allowance { return none }
-  var row: Size = 0
-  if holding.has_any(@dirty) {
-    row = first_in_both(holding, @dirty, @next_holding)
-      else first_in_both(holding, @dirty, 0)
-      else panic("the masks have a row in common")
-    @next_holding = row + 1
-  } else {
-    row = try (@dirty.first_from(@next_decorative) else @dirty.first_from(0))
-    @next_decorative = row + 1
-  }
-
-  @dirty.remove(row)
-  @unswept.remove(row)
-  row
+  next
 }
 
-fn first_in_both(a: BitSet, b: BitSet, from: Size) -> Size? {
-  claim if result is some(row) { a.has(row) and b.has(row) }
-
-  for row in a.iter_from(from) {
-    if b.has(row) { return row }
-  }
-
-  none
-}
-
-pub fn Bus.send(edit self, command: Command) {
-  proved require @sent.size < @allowance
-  require command.heights.size == @columns
-
-  @sent.push(command.row)
-  @payload.extend(command.heights)
-}
-
-// The command at a position among this tick's.
-pub fn Bus.command(self, position: Int) -> Command {
-  Command {
-    row: @sent[position],
-    heights: @payload[position * @columns..(position + 1) * @columns],
-  }
+// The rows of a band that were sent in this tick, or are beside one that was.
+pub inline fn Bus.near_sent(self, position: Size) -> u64 {
+  Band { rows, sent, .. } = @bands[position]
+  before = if position > 0 { @bands[position - 1].sent >> 63 } else { 0 }
+  after = if position + 1 < @bands.size { @bands[position + 1].sent <<% 63 } else { 0 }
+  (sent | (sent <<% 1) | (sent >> 1) | before | after) & rows
 }

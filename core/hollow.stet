@@ -3,7 +3,8 @@
 // A ball rolls to the lowest pin beside it, if that's lower than its own. So it's held as long as
 // the pins around it, its walls, stay higher. To move it, the hollow is dug out to two pins, and
 // only tipped toward the second once that has walls of its own.
-import ./grid { Grid, HeightMap, Place }
+import ./cover { Span }
+import ./grid { Grid, Place }
 
 // A hollow that's forming doesn't have its ball yet.
 pub type Stage = forming | resting | digging(Place) | tipping(Place)
@@ -24,71 +25,36 @@ pub fn Hollow.shelf(self) -> Place? {
   }
 }
 
-// The first and last rows that have the hollow's pins or its walls.
-pub fn Hollow.row_span(self, grid: Grid) -> (Int, Int) {
+// The rows that have the hollow's pins or its walls.
+pub inline fn Hollow.rows(self, grid: Grid) -> Span {
   a = @bottom().y
   b = @shelf()?.y else a
-  (max(min(a, b) - 1, 0), min(max(a, b) + 1, grid.rows - 1))
+  Span { start: max(min(a, b) - 1, 0), end: min(max(a, b) + 2, grid.rows) }
 }
 
-// Visits each pair of a pin and a wall that must stay above it.
-fn Hollow.each_wall(self, grid: Grid, visit: fn(Place, Place)) {
-  match @stage {
-    :forming => {}
-    :resting | :digging(_) => each_neighbor(grid, @ball, none, wall => visit(@ball, wall))
-    :tipping(to) => {
-      each_neighbor(grid, @ball, to, wall => visit(@ball, wall))
-      each_neighbor(grid, to, @ball, wall => visit(to, wall))
-    }
-  }
-}
+// A floor is the pin under a ball, or the one that it's being tipped toward. These two shorten a
+// move that would bring a floor up to its wall, or a wall down to its floor.
+pub inline fn kept_below(next: u8, wall: u8) -> u8 { min(next, wall.saturating_sub(1)) }
 
-// Shortens any move in row y's command that would open a wall. This works as the step limit does,
-// by where the pins stand now, so it too holds whichever other rows move.
-pub inline fn Hollow.keep_walls(self, pins: HeightMap, y: Int, edit next: [u8]) {
-  if (y - @ball.y).abs() > 2 { return }  // No wall is further from the ball than this.
-  @each_wall(pins.grid, (floor, wall) => {
-    if floor.y == y { next[floor.x] = kept_below(next[floor.x], pins.at(wall)) }
-    if wall.y == y { next[wall.x] = kept_above(next[wall.x], pins.at(floor)) }
-  })
-}
+pub inline fn kept_above(next: u8, floor: u8) -> u8 { max(next, floor.saturating_add(1)) }
 
-fn kept_below(next: u8, wall: u8) -> u8 { min(next, wall - 1) }
-
-fn kept_above(next: u8, floor: u8) -> u8 { max(next, floor + 1) }
-
-// Lets the ball roll, and goes on to the next stage if the pins are ready for it.
-pub fn Hollow.settle(edit self, pins: HeightMap) {
+// Lets the ball roll, and returns the hollow at its next stage if the pins are ready for that.
+pub inline fn Hollow.settled(self, grid: Grid, height_at: fn(Place) -> Int) -> Hollow? {
+  here = height_at(@ball)
   if @stage is :forming {
-    if is_walled(pins, @ball, none) { @stage = :resting }
-  } else if downhill_from(pins, @ball) is some(to) {
-    if @stage != :tipping(to) { panic("a ball's walls stay above it") }
-    @ball = to
-    @stage = :resting
-  } else if @stage is :digging(to) and is_walled(pins, to, @ball) {
-    @stage = :tipping(to)
+    if lowest_wall(grid, @ball, @ball, height_at) <= here { return none }
+    return Hollow { ball: @ball, stage: :resting }
   }
-}
 
-// Where gravity takes a ball. It knows nothing of the plan.
-fn downhill_from(pins: HeightMap, place: Place) -> Place? {
-  (lowest, height) = try lowest_neighbor(pins, place, none)
-  if height < pins.at(place) { lowest } else { none }
-}
+  // Gravity knows nothing of the plan, and takes the ball to its lowest neighbor.
+  to = if @stage is :tipping(place) { place } else { @ball }
+  wall = lowest_wall(grid, @ball, to, height_at)
+  if wall < here { panic("a ball's walls stay above it") }
+  if height_at(to) < here { return Hollow { ball: to, stage: :resting } }
 
-fn is_walled(pins: HeightMap, place: Place, except: Place?) -> Bool {
-  (_, height) = lowest_neighbor(pins, place, except) else return true
-  height > pins.at(place)
-}
-
-// Returns the neighbor and its height, or none on a table so small that there isn't one.
-pub fn lowest_neighbor(map: HeightMap, place: Place, except: Place?) -> (Place, u8)? {
-  var lowest = place, lowest_height = 256
-  each_neighbor(map.grid, place, except, other => {
-    if map.at(other) < lowest_height { (lowest, lowest_height) = (other, Int(map.at(other))) }
-  })
-
-  (lowest, try u8.of(lowest_height))
+  :digging(next) = @stage else return none
+  if lowest_wall(grid, next, @ball, height_at) <= height_at(next) { return none }
+  Hollow { ball: @ball, stage: :tipping(next) }
 }
 
 // The height of the lowest pin beside a place, leaving out one of them. It's 256 if there's none.
@@ -106,12 +72,6 @@ pub inline fn lowest_wall(
   }
 
   lowest
-}
-
-inline fn each_neighbor(grid: Grid, place: Place, except: Place?, visit: fn(Place)) {
-  for other in place.neighbors() {
-    if grid.has(other) and other != except { visit(other) }
-  }
 }
 
 // A pin that goes no further than `next`, on its way from `height` to `target`.

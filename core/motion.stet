@@ -7,7 +7,6 @@
 // It can't jam either. A pin that's kept from rising has a neighbor a whole step below it, which
 // must be below its own target too. So the lowest pin that has to rise always can, and likewise
 // the highest that has to sink.
-import ./grid { HeightMap }
 
 pub data Limits { max_step: u8, max_travel: u8 }
 
@@ -30,37 +29,7 @@ pub inline fn next_height(height: u8, target: u8, lowest: u8, highest: u8, limit
   max(min(target, ceiling), floor)
 }
 
-// Writes the heights that row y can go to in this tick.
-pub simd fn next_row(pins: HeightMap, target: HeightMap, y: Int, limits: Limits, edit next: [u8]) {
-  // At an edge of the table, a pin stands in for its missing neighbor.
-  above = pins.row(max(y - 1, 0))
-  below = pins.row(min(y + 1, pins.grid.rows - 1))
-  move_row(above, pins.row(y), below, target.row(y), limits, edit next)
-}
-
-inline fn move_row(
-  above: [u8],
-  row: [u8],
-  below: [u8],
-  goal: [u8],
-  limits: Limits,
-  edit next: [u8],
-) {
-  require row.size >= 1, above.size == row.size, below.size == row.size
-  require goal.size == row.size, next.size == row.size
-
-  last = row.size - 1
-  for x in 1..last {
-    next[x] = move_pin(row[x], goal[x], [row[x - 1], row[x + 1], above[x], below[x]], limits)
-  }
-
-  for x in [0, last] {
-    around = [row[max(x - 1, 0)], row[min(x + 1, last)], above[x], below[x]]
-    next[x] = move_pin(row[x], goal[x], around, limits)
-  }
-}
-
-inline fn move_pin(height: u8, target: u8, around: [u8; 4], limits: Limits) -> u8 {
+pub inline fn move_pin(height: u8, target: u8, around: [u8; 4], limits: Limits) -> u8 {
   lowest = min(min(around[0], around[1]), min(around[2], around[3]))
   highest = max(max(around[0], around[1]), max(around[2], around[3]))
   next_height(height, target, lowest, highest, limits)

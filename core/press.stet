@@ -1,5 +1,5 @@
 // Presses hollows into a relief, and presses again only those that change.
-import ./block { Block, bits_below, block_size, differences, load, store }
+import ./block { Block, bits_below, blend, block_size, differences, load, store }
 import ./cover { Cover, Span }
 import ./dent { Dent, Funnel, Patch }
 import ./grid { Grid, HeightMap, Place }
@@ -144,10 +144,7 @@ inline fn Press.paint(edit self, number: Size, on_block: fn(Size, Size, Bool)) {
       }
 
       before = load(@target.bytes, at)
-      for k in 0..block_size {
-        heights[k] = if (inside >> k) & 1 != 0 { heights[k] } else { before[k] }
-      }
-
+      heights = blend(inside, heights, before)
       store(edit @target.bytes, at, heights)
       on_block(y, column, differences(heights, before) != 0)
     }

@@ -2,7 +2,7 @@
 import random
 import ./grid { Grid, HeightMap, Place }
 
-// Wide enough for a row to fill two vectors and leave some pins over.
+// Wide enough for a row to fill a block and leave some pins over.
 pub type Columns = Int where 1 <= it <= 70
 pub type Rows = Int where 1 <= it <= 6
 

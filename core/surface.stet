@@ -1,44 +1,46 @@
 // The pins, the shape that they're heading for, and the bus that gets them there.
-import bitset { BitSet }
-import ./block
 import ./bus { Bus, Command }
+import ./cover { Cover, Span }
 import ./grid { Count, Grid, HeightMap, Place }
 import ./hollow { Hollow }
 import ./motion { Limits }
+import ./pins { Pins }
 import ./press { Press }
 
 // The pins start halfway up.
 pub const rest_height: u8 = 128
 
 pub type Surface {
-  pub readonly pins: HeightMap,
+  pub readonly pins: Pins,
   pub readonly bus: Bus,
   pub readonly hollows: List<Hollow> = [],
-  limits: Limits,
   shape: Press,
-  holding_rows: BitSet = BitSet.new(),
+  holding_rows: Cover,
 
-  // Whether the relief or a hollow has changed since the hollows were last pressed.
+  // Masks of the rows that the hollows dented when they were last pressed.
+  dented_rows: List<u64>,
+
+  // Whether the relief or a hollow has changed since then.
   is_stale: Bool = false,
-
-  // Room to work out one row's command.
-  next_row: List<u8>,
 }
 
 pub fn Surface.new(grid: Grid, limits: Limits, rows_per_tick: Count, hollow_depth: u8) -> Surface {
-  flat = HeightMap.flat(grid, rest_height)
   Surface {
-    pins: flat,
-    bus: Bus.new(grid.columns, rows_per_tick),
-    limits,
+    pins: Pins.flat(grid, rest_height, limits, rows_per_tick),
+    bus: Bus.new(grid.rows, rows_per_tick),
     shape: Press.flat(grid, rest_height, limits.max_step, hollow_depth),
-    next_row: List.filled(grid.columns, u8(0)),
+    holding_rows: Cover.new(grid.rows),
+    dented_rows: List.filled(grid.rows.ceil_div(64), u64(0)),
   }
 }
 
 // Starts the pins toward a relief, which must have been fitted to the step.
 pub fn Surface.show(edit self, relief: HeightMap) {
-  @shape.set_relief(relief, y => @bus.mark_dirty(y))
+  @shape.set_relief(relief, y => {
+    @bus.mark_dirty(y)
+    @pins.note_new_target(y)
+  })
+
   @bus.start_sweep()
   @is_stale = true
 }
@@ -49,74 +51,69 @@ pub fn Surface.is_ready_for_relief(self) -> Bool { not @bus.is_sweeping() }
 
 // The place mustn't be on or beside a pin of another hollow.
 pub fn Surface.add_hollow(edit self, place: Place) {
-  @hollows.push(Hollow { ball: place })
+  hollow = Hollow { ball: place }
+  @hollows.push(hollow)
   @shape.add(place)
+  @holding_rows.move(Span { start: place.y, end: place.y }, hollow.rows(@pins.grid))
   @is_stale = true
 }
 
 // Starts passing a ball to the pin beside it, which mustn't be beside a pin of another hollow.
-pub fn Surface.start_hop(edit self, ball: Int, to: Place) {
+pub inline fn Surface.start_hop(edit self, ball: Int, to: Place) {
   require @hollows[ball].stage is :resting, @hollows[ball].ball.distance_to(to) == 1
 
-  @hollows[ball].stage = :digging(to)
+  @change_hollow(ball, Hollow { ball: @hollows[ball].ball, stage: :digging(to) })
+}
+
+inline fn Surface.change_hollow(edit self, ball: Int, hollow: Hollow) {
+  before = replace(edit @hollows[ball], hollow)
+  @holding_rows.move(before.rows(@pins.grid), hollow.rows(@pins.grid))
   @shape.note_change(ball)
   @is_stale = true
 }
 
-pub fn Surface.tick(edit self) {
+pub simd fn Surface.tick(edit self) {
   if @is_stale { @reshape() }
-  @fill_bus()
-  @run_motors()
-  for ball, edit each in @hollows {
-    stage = each.stage
-    each.settle(@pins)
-    if each.stage == stage { continue }
-    @shape.note_change(ball)
-    @is_stale = true
-  }
+  @move_pins()
+  for ball in 0..@hollows.size { @settle(ball) }
 }
 
 simd fn Surface.reshape(edit self) {
-  // A pin that was held up as a wall may be free to move now.
-  for y in @holding_rows.iter() { @bus.mark_dirty(y) }
-  @holding_rows.clear()
-  for each in @hollows {
-    (first, last) = each.row_span(@pins.grid)
-    for y in first..=last { @holding_rows.add(y) }
+  @shape.update(@hollows, (y, block, has_changed) => @pins.wake(y, block, has_changed))
+
+  // The dented rows may have changed, and a pin that was held up as a wall may be free to move now.
+  for position, edit band in @bus.bands {
+    dented = @shape.dented.mask(position)
+    band.dirty |= band.holding | dented | replace(edit @dented_rows[position], dented)
+    band.holding = @holding_rows.mask(position)
   }
 
-  @mark_dented_rows()
-  @shape.update(@hollows, (_, _, _) => {})
-  @mark_dented_rows()
   @is_stale = false
 }
 
-inline fn Surface.mark_dented_rows(edit self) {
-  for word in 0..@pins.grid.rows.ceil_div(64) {
-    block.each_bit(@shape.dented.mask(word), bit => @bus.mark_dirty(64 * word + bit))
+simd fn Surface.move_pins(edit self) {
+  for position, edit band in @bus.bands {
+    if band.dirty != 0 { band.awake = @pins.awake_rows(position) }
   }
+
+  @bus.fill(offer => @pins.plan_rows(offer, @shape.target.bytes))
+  @pins.run_motors()
+
+  // A row may have further to go, and may have made room for the rows beside it.
+  for position in 0..@bus.bands.size { @bus.bands[position].dirty |= @bus.near_sent(position) }
 }
 
-// Every command is worked out before any pin moves, since the motors all run at once.
-fn Surface.fill_bus(edit self) {
-  @bus.start_tick()
-  while @bus.take_turn(@holding_rows) is some(y) {
-    motion.next_row(@pins, @shape.target, y, @limits, edit @next_row)
-    if @holding_rows.has(y) {
-      for each in @hollows { each.keep_walls(@pins, y, edit @next_row) }
-    }
-
-    if @next_row != @pins.row(y) { @bus.send(Command { row: y, heights: @next_row }) }
-  }
+inline fn Surface.settle(edit self, ball: Int) {
+  before = @hollows[ball]
+  after = before.settled(@pins.grid, place => @pins.at(place)) else return
+  @pins.floors.add(after.bottom())
+  if after.ball != before.ball { @pins.floors.remove(before.ball) }
+  @change_hollow(ball, after)
 }
 
-fn Surface.run_motors(edit self) {
-  for position in 0..@bus.sent.size {
-    command = @bus.command(position)
-    y = command.row
-    @pins.row(y).copy_from(command.heights)
-
-    // The row may have further to go, and may have made room for the rows beside it.
-    for near in max(y - 1, 0)..min(y + 2, @pins.grid.rows) { @bus.mark_dirty(near) }
-  }
+// The command at a position among this tick's. The motors have finished it, so it's the row as it
+// stands.
+pub inline fn Surface.command(self, position: Int) -> Command {
+  row = @bus.sent[position]
+  Command { row, heights: @pins.row(row) }
 }

@@ -1,20 +1,20 @@
 import random
+import ./bus { Offer }
 import ./relief
 import ./samples { rough_picture }
 
 const layout = Grid { columns: 6, rows: 9 }
 
-// The rows that have a move to make, found without the dirty mask.
+// The rows that have a move to make, found without the masks of dirty rows and awake blocks.
 fn Surface.movable_rows(self) -> List<Int> {
-  var target = @shape, next = List.filled(layout.columns, u8(0)), rows = List<Int>()
-  target.update(@hollows, (_, _, _) => {})
-  for y in 0..layout.rows {
-    motion.next_row(@pins, target.target, y, @limits, edit next)
-    for each in @hollows { each.keep_walls(@pins, y, edit next) }
-    if next != @pins.row(y) { rows.push(y) }
-  }
-
-  rows
+  var shape = @shape
+  shape.update(@hollows, (_, _, _) => {})
+  List.filled_by(layout.rows, y => y).filter(y => {
+    var pins = @pins
+    pins.note_new_target(y)
+    offer = Offer { first_row: y, rows: 1, room: 1, is_holding: true }
+    pins.plan_rows(offer, shape.target.bytes) != 0
+  })
 }
 
 fn Surface.is_holding(self, y: Int) -> Bool {
@@ -60,6 +60,15 @@ test "a hop passes the ball to the next pin, and the relief heals behind it" {
   expect surface.pins.row(4) == [128, 128, 128, 118, 128, 128]
 }
 
+test "each command has its own row's heights" {
+  var surface =
+    Surface.new(Grid { columns: 2, rows: 3 }, Limits { max_step: 9, max_travel: 9 }, 2, 1)
+  surface.show(HeightMap { grid: surface.pins.grid, bytes: [129, 130, 128, 128, 131, 132] })
+  surface.tick()
+  expect surface.command(0) == Command { row: 0, heights: [129, 130] }
+  expect surface.command(1) == Command { row: 2, heights: [131, 132] }
+}
+
 type Step = u8 where it >= 2
 type Travel = u8 where it >= 1
 type Allowance = Int where 1 <= it <= 9
@@ -84,6 +93,6 @@ test "holding rows go first while balls wander, and then the pins reach their ta
   }
 
   while surface.is_stale or not surface.bus.sent.is_empty() { surface.tick() }
-  expect surface.pins.bytes == surface.shape.target.bytes[..layout.pin_count()]
+  expect surface.pins.heights() == surface.shape.target.bytes[..layout.pin_count()]
   expect surface.hollows.all(each => each.stage is :resting)
 }

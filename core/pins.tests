@@ -1,0 +1,93 @@
+import random
+import ./grid { HeightMap }
+import ./relief
+import ./samples { Columns, Rows, rough_picture, steepest_step }
+
+type Positive = u8 where it >= 1
+
+fn pins_at(map: HeightMap, limits: Limits) -> Pins {
+  var pins = Pins.flat(map.grid, 0, limits, map.grid.rows)
+  pins.bytes[block_size..][..map.bytes.size].copy_from(map.bytes)
+  for y in 0..map.grid.rows { pins.note_new_target(y) }
+  pins
+}
+
+fn Pins.move_row(edit self, y: Int, target: HeightMap) {
+  offer = Offer { first_row: y, rows: 1, room: 1, is_holding: true }
+  _ = @plan_rows(offer, target.bytes + List.filled(block_size, u8(0)))
+  @run_motors()
+}
+
+fn Pins.map(self) -> HeightMap { HeightMap { grid: @grid, bytes: copy @heights() } }
+
+// Moves one pin a unit at a time, until the next unit would break a limit.
+fn plain_next_height(pins: HeightMap, place: Place, target: Int, limits: Limits) -> u8 {
+  start = Int(pins.at(place))
+  around =
+    place.neighbors().map(other => if pins.grid.has(other) { Int(pins.at(other)) } else { start })
+  var height = start
+  while height != target {
+    next = height + (target - height).sign()
+    if (next - start).abs() > limits.max_travel { break }
+    if around.any(other => (next - other).abs() > limits.max_step) { break }
+    height = next
+  }
+
+  u8(height)
+}
+
+test "a row moves as the plain version's does" (
+  columns: Columns,
+  rows: Rows,
+  limits: Limits,
+  seed: u16,
+) {
+  var rng = random.new(seed)
+  grid = Grid { columns, rows }
+  pins = relief.fit(rough_picture(grid, edit rng), limits.max_step)
+  target = relief.fit(rough_picture(grid, edit rng), limits.max_step)
+  y = rng.below(rows)
+  var moved = pins_at(pins, limits)
+  moved.move_row(y, target)
+  for x, height in moved.row(y) {
+    place = Place { x, y }
+    expect height == plain_next_height(pins, place, target.at(place), limits)
+  }
+}
+
+test "rows that move in any order reach the target" (
+  max_step: Positive,
+  max_travel: Positive,
+  seed: u16,
+) {
+  grid = Grid { columns: 5, rows: 4 }
+  var rng = random.new(seed), order: List<Int> = [0, 1, 2, 3]
+  start = relief.fit(rough_picture(grid, edit rng), max_step)
+  var pins = pins_at(start, Limits { max_step, max_travel })
+  target = relief.fit(rough_picture(grid, edit rng), max_step)
+  while pins.map() != target {
+    before = pins.map()
+    rng.shuffle(edit order)
+    for y in order {
+      pins.move_row(y, target)
+      expect steepest_step(pins.map()) <= max_step
+    }
+
+    expect pins.map() != before
+  }
+}
+
+// Where a row of pins goes if nothing but its floors holds it back.
+fn kept(floors: [Int], take heights: List<u8>, take goals: List<u8>) -> List<u8> {
+  grid = Grid { columns: heights.size, rows: 1 }
+  var pins = pins_at(HeightMap { grid, bytes: heights }, Limits { max_step: 99, max_travel: 99 })
+  for x in floors { pins.floors.add(Place { x, y: 0 }) }
+  pins.move_row(0, HeightMap { grid, bytes: goals })
+  copy pins.heights()
+}
+
+test "a command can't lift a ball to its walls, or sink the walls to the ball" {
+  expect kept([1], [9, 5, 8, 9], [12, 11, 12, 12]) == [12, 7, 12, 12]
+  expect kept([1], [9, 5, 8, 9], [3, 1, 2, 3]) == [6, 1, 6, 3]
+  expect kept([1, 2], [9, 5, 7, 9], [3, 2, 1, 3]) == [6, 2, 1, 8]
+}
