@@ -2,16 +2,16 @@
 import ./block { bit_for, block_size }
 import ./grid { Grid, Place }
 
-// There's an empty row above the table and another below, so the masks around any block can be read
-// without a test.
-pub type PinSet { pub readonly blocks_per_row: Size, masks: List<u64> }
+// Each row's masks come after an empty one, and there's an empty row above the table and another
+// below. So a place or a block that's just off the table can be read like any other.
+pub type PinSet { pub readonly grid: Grid, stride: Size, masks: List<u64> }
 
 pub fn PinSet.new(grid: Grid) -> PinSet {
-  blocks_per_row = grid.columns.ceil_div(block_size)
-  PinSet { blocks_per_row, masks: List.filled((grid.rows + 2) * blocks_per_row, u64(0)) }
+  stride = grid.columns.ceil_div(block_size) + 1
+  PinSet { grid, stride, masks: List.filled((grid.rows + 2) * stride + 1, u64(0)) }
 }
 
-inline fn PinSet.position_of(self, y: Int, block: Int) -> Int { (y + 1) * @blocks_per_row + block }
+inline fn PinSet.position_of(self, y: Int, block: Int) -> Int { (y + 1) * @stride + block + 1 }
 
 pub inline fn PinSet.add(edit self, place: Place) {
   @masks[@position_of(place.y, place.x >> 6)] |= bit_for(place.x)
@@ -21,5 +21,21 @@ pub inline fn PinSet.remove(edit self, place: Place) {
   @masks[@position_of(place.y, place.x >> 6)] &= ~bit_for(place.x)
 }
 
-// The block may be one past either end of the row, and then has junk.
+pub inline fn PinSet.has(self, place: Place) -> Bool {
+  @masks[@position_of(place.y, place.x >> 6)] & bit_for(place.x) != 0
+}
+
+// Whether the set has a pin or any of its neighbors.
+pub inline fn PinSet.has_near(self, place: Place) -> Bool {
+  @near_mask(place.y, place.x >> 6) & bit_for(place.x) != 0
+}
+
 pub inline fn PinSet.mask(self, y: Int, block: Int) -> u64 { @masks[@position_of(y, block)] }
+
+// The pins of a block that are in the set, or beside one that is.
+pub inline fn PinSet.near_mask(self, y: Int, block: Int) -> u64 {
+  at = @position_of(y, block)
+  row = @masks[at - 1..][..3]
+  sideways = (row[0] >> 63) | (row[1] <<% 1) | (row[1] >> 1) | (row[2] <<% 63)
+  row[1] | sideways | @masks[at - @stride] | @masks[at + @stride]
+}

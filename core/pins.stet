@@ -45,11 +45,11 @@ pub type Pins {
 }
 
 pub fn Pins.flat(grid: Grid, height: u8, limits: Limits, rows_per_tick: Int) -> Pins {
-  floors = PinSet.new(grid)
+  blocks_per_row = grid.columns.ceil_div(block_size)
   masks = List.filled(grid.rows.round_up(64) + 2, u64(0))
   most_rows = min(rows_per_tick, grid.rows)
-  most_moves = most_rows * floors.blocks_per_row
-  edges = List.filled_by(floors.blocks_per_row, block => {
+  most_moves = most_rows * blocks_per_row
+  edges = List.filled_by(blocks_per_row, block => {
     left = grid.columns - block * block_size
     Edges { inside: bits_below(left), has_left: ~u64(block == 0), has_right: bits_below(left - 1) }
   })
@@ -58,7 +58,7 @@ pub fn Pins.flat(grid: Grid, height: u8, limits: Limits, rows_per_tick: Int) -> 
     grid,
     limits,
     bytes: List.filled(grid.pin_count() + 2 * block_size, height),
-    floors,
+    floors: PinSet.new(grid),
     off_target: masks,
     awake: masks,
     edges,
@@ -78,7 +78,7 @@ pub inline fn Pins.row(self, y: Int) -> [u8] {
 }
 
 pub fn Pins.note_new_target(edit self, y: Size) {
-  @off_target[y + 1] = bits_below(@floors.blocks_per_row)
+  @off_target[y + 1] = bits_below(@edges.size)
   @awake[y + 1] = @off_target[y + 1]
 }
 

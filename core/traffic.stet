@@ -7,12 +7,14 @@
 // A ball takes hold of a whole stretch at once, up to the first pin that's clear of the bookings of
 // earlier legs. So it can cross ahead of an earlier leg, but never stops in its way. The earliest
 // leg then only ever waits for balls that are moving, so there's no deadlock.
+import ./bookings { Booking, Bookings }
 import ./grid { Grid, Place }
+import ./pin_set { PinSet }
 import ./planner { Trip }
 import ./route { Terrain }
 
-data Waypoint { place: Place, leg: Int }
-data Booking { ball: Int, leg: Int }
+// A waypoint that had no booking near it when it was planned can never meet an earlier leg.
+data Waypoint { place: Place, leg: Int, may_meet: Bool }
 
 type Journey {
   // During a hop, this is the pin that the ball is leaving.
@@ -28,23 +30,26 @@ type Journey {
 fn Journey.end(self) -> Place { @ahead.last()?.place else @at }
 
 pub type Traffic {
-  grid: Grid,
   journeys: List<Journey> = [],
-  holders: Map<Place, Int> = Map(),
-  bookings: Map<Place, List<Booking>> = Map(),
+
+  // The pins that balls are on, or have been cleared to pass.
+  held: PinSet,
+  bookings: Bookings,
   next_leg: Int = 0,
   needs_plan: Bool = false,
 }
 
-pub fn Traffic.new(grid: Grid) -> Traffic { Traffic { grid } }
+pub fn Traffic.new(grid: Grid) -> Traffic {
+  Traffic { held: PinSet.new(grid), bookings: Bookings.new(grid) }
+}
 
 // Adds the next ball, or returns false if another holds the place or one beside it.
 pub fn Traffic.add(edit self, place: Place) -> Bool {
   ball = @journeys.size
-  if @is_near_other(ball, place) { return false }
-  if @earliest_booking_near(ball, place) is some(leg) { @cancel_legs_from(leg) }
+  if @held.has_near(place) { return false }
+  if @bookings.earliest_near(ball, place) is some(leg) { @cancel_legs_from(leg) }
   @journeys.push(Journey { at: place, destination: place })
-  @holders[place] = ball
+  @held.add(place)
   true
 }
 
@@ -59,11 +64,11 @@ pub fn Traffic.send(edit self, ball: Int, destination: Place) {
 
 // Later legs go too, since they relied on where that one would leave its ball.
 fn Traffic.cancel_legs_from(edit self, leg: Int) {
-  for ball, edit journey in @journeys {
+  for edit journey in @journeys {
     while journey.ahead.size > journey.held_count
         and journey.ahead.last() is some(last)
         and last.leg >= leg {
-      unbook(edit @bookings, ball, last)
+      @bookings.remove(last.place, last.leg)
       _ = journey.ahead.pop_back()
     }
   }
@@ -76,13 +81,20 @@ pub fn Traffic.plan(edit self) {
   if not @needs_plan { return }
   @needs_plan = false
 
-  var terrain = Terrain.new(@grid)
-  for place, _ in @bookings { terrain.mark_around(place, :busy) }
+  var terrain = Terrain.new(@held.grid)
+  for journey in @journeys {
+    for waypoint in journey.ahead { terrain.mark_around(waypoint.place, :busy) }
+  }
+
   trips = @journeys.map(journey => Trip { from: journey.end(), to: journey.destination })
   for leg in planner.plan(terrain, trips) {
     for place in leg.route {
-      @journeys[leg.ball].ahead.push_back(Waypoint { place, leg: @next_leg })
-      @bookings.get_or_insert(place, []).push(Booking { ball: leg.ball, leg: @next_leg })
+      may_meet = @bookings.pins.has_near(place)
+      @journeys[leg.ball].ahead.push_back(Waypoint { place, leg: @next_leg, may_meet })
+    }
+
+    for place in leg.route {
+      @bookings.add(Booking { place, ball: leg.ball, leg: @next_leg })
     }
 
     @next_leg += 1
@@ -91,13 +103,17 @@ pub fn Traffic.plan(edit self) {
 
 // Returns the pin that a ball may hop to, or none if it has to wait or has nowhere to go.
 pub fn Traffic.next_hop(edit self, ball: Int) -> Place? {
-  if @journeys[ball].held_count == 0 {
-    length = try @free_stretch(ball)
-    for i in 0..length { @holders[@journeys[ball].ahead[i].place] = ball }
-    @journeys[ball].held_count = length
+  edit journey = @journeys[ball]
+  next = try journey.ahead.first()?.place
+  if journey.held_count == 0 {
+    // This leaves only other balls' pins in the set.
+    @held.remove(journey.at)
+    journey.held_count = journey.free_stretch(ball, @held, @bookings)
+    @held.add(journey.at)
+    for i in 0..journey.held_count { @held.add(journey.ahead[i].place) }
   }
 
-  @journeys[ball].ahead[0].place
+  if journey.held_count > 0 { next } else { none }
 }
 
 // Records that a ball has rolled onto the pin that `next_hop` gave it.
@@ -107,18 +123,18 @@ pub fn Traffic.finish_hop(edit self, ball: Int) {
   left = journey.at
   journey.at = reached.place
   journey.held_count -= 1
-  unbook(edit @bookings, ball, reached)
+  @bookings.remove(reached.place, reached.leg)
 
   // A ball that steps aside may come back over the same pins, within the one stretch.
   for i in 0..journey.held_count {
     if journey.ahead[i].place == left { return }
   }
 
-  _ = @holders.swap_remove(left)
+  @held.remove(left)
 }
 
 // Whether any ball is going to move, or may yet be found a route.
-pub fn Traffic.is_busy(self) -> Bool { @needs_plan or not @bookings.is_empty() }
+pub fn Traffic.is_busy(self) -> Bool { @needs_plan or @bookings.count > 0 }
 
 pub fn Traffic.place_of(self, ball: Int) -> Place { @journeys[ball].at }
 
@@ -131,35 +147,15 @@ pub fn Traffic.is_blocked(self, ball: Int) -> Bool {
   not @needs_plan and @journeys[ball].end() != @journeys[ball].destination
 }
 
-// How many waypoints it is to the next one where the ball may stop, if nobody is in the way.
-fn Traffic.free_stretch(self, ball: Int) -> Size? {
-  for i, waypoint in @journeys[ball].ahead {
-    if @is_near_other(ball, waypoint.place) { return none }
-    earliest = @earliest_booking_near(ball, waypoint.place) else return i + 1
-    if earliest > waypoint.leg { return i + 1 }
+// How many waypoints it is to the next one where the ball may stop, or 0 if another is in the way.
+inline fn Journey.free_stretch(self, ball: Int, held: PinSet, bookings: Bookings) -> Size {
+  for i in 0..@ahead.size {
+    Waypoint { place, leg, may_meet } = @ahead[i]
+    if held.has_near(place) { return 0 }
+    if not may_meet { return i + 1 }
+    earliest = bookings.earliest_near(ball, place) else return i + 1
+    if earliest > leg { return i + 1 }
   }
 
-  none
-}
-
-fn Traffic.is_near_other(self, ball: Int, place: Place) -> Bool {
-  place.with_neighbors().any(near => @holders.get(near) is some(holder) and holder != ball)
-}
-
-// The earliest leg of another ball that has still to pass this pin or one beside it.
-fn Traffic.earliest_booking_near(self, ball: Int, place: Place) -> Int? {
-  var earliest: Int? = none
-  for near in place.with_neighbors() {
-    for booking in @bookings.get(near) else continue {
-      if booking.ball != ball { earliest = min(booking.leg, earliest else booking.leg) }
-    }
-  }
-
-  earliest
-}
-
-fn unbook(edit bookings: Map<Place, List<Booking>>, ball: Int, waypoint: Waypoint) {
-  edit here = bookings.get(waypoint.place) else panic("every waypoint is booked")
-  here.retain(booking => booking != Booking { ball, leg: waypoint.leg })
-  if here.is_empty() { _ = bookings.swap_remove(waypoint.place) }
+  0
 }

@@ -1,4 +1,5 @@
 import random
+import ./samples { places }
 
 // Balls whose hops start and finish when the test says.
 type Yard { traffic: Traffic, pins: List<List<Place>> = [] }
@@ -105,7 +106,7 @@ test "whatever the timing and the changes of plan, balls neither touch nor deadl
 
   _ = yard.finish()
   traffic = yard.traffic
-  expect traffic.holders.size == yard.pins.size
+  expect places(traffic.held.grid).count(place => traffic.held.has(place)) == yard.pins.size
   for ball, journey in traffic.journeys {
     expect yard.pins[ball] == [journey.at]
     expect traffic.has_arrived(ball) != traffic.is_blocked(ball)
