@@ -1,5 +1,6 @@
 // Plans routes for all the balls, as if they moved one at a time. traffic.stet overlaps them.
 import ./grid { Place }
+import ./pin_set { PinSet }
 import ./route { Terrain }
 
 // A ball that's to stay where it is has the same place for both.
@@ -14,22 +15,24 @@ pub data Leg { ball: Int, route: List<Place> }
 // exponential in the number of balls.
 const redraft_spacings = [0, 0, 0, 3, 3, 3, 4, 4, 4]
 
-// Returns legs that deliver as many balls as it could find a way for. The terrain says which pins
-// are busy already. A ball that's at its destination is never moved.
-pub fn plan(terrain: Terrain, trips: [Trip]) -> List<Leg> {
-  start = Draft { terrain, trips: copy trips }
-  var order = List.filled_by(trips.size, ball => ball), latest = start
-  latest.deliver_in_order(order)
+// Returns legs that deliver as many balls as it could find a way for. The booked pins are those
+// that earlier legs have still to pass. A ball that's at its destination is never moved.
+pub fn plan(edit terrain: Terrain, booked: PinSet, trips: [Trip]) -> List<Leg> {
+  var order = List.filled_by(trips.size, ball => ball), latest = Draft { booked, trips: copy trips }
+  latest.deliver_in_order(edit terrain, order)
+  if latest.stranded_count() == 0 { return latest.legs }
 
+  start = Draft { booked, trips: copy trips }
   var best = latest
   for spacing in redraft_spacings {
-    unlucky =
-      Set.of(order.filter(ball => not latest.trips[ball].is_done() and start.has_hope(ball)))
+    unlucky = Set.of(
+      order.filter(ball => not latest.trips[ball].is_done() and start.has_hope(edit terrain, ball))
+    )
     if unlucky.is_empty() { break }
     order.sort_by(ball => not unlucky.has(ball))
     latest = start
-    if spacing > 0 { latest.spread_out(spacing) }
-    latest.deliver_in_order(order)
+    if spacing > 0 { latest.spread_out(edit terrain, spacing) }
+    latest.deliver_in_order(edit terrain, order)
     if latest.stranded_count() < best.stranded_count() { best = latest }
   }
 
@@ -39,20 +42,20 @@ pub fn plan(terrain: Terrain, trips: [Trip]) -> List<Leg> {
 fn Trip.is_done(self) -> Bool { @from == @to }
 
 // Some legs, and the trips that are left after them.
-type Draft { terrain: Terrain, trips: List<Trip>, legs: List<Leg> = [] }
+type Draft { booked: PinSet, trips: List<Trip>, legs: List<Leg> = [] }
 
 // Whether a ball has its destination to itself, and a way past the balls that won't move.
-fn Draft.has_hope(self, ball: Int) -> Bool {
-  Trip { from, to } = @trips[ball]
+fn Draft.has_hope(self, edit terrain: Terrain, ball: Int) -> Bool {
+  to = @trips[ball].to
   @trips.count(trip => trip.to.distance_to(to) < 2) == 1
-    and @terrain_for(ball, trip => trip.is_done()).route_to(from, to) is not none
+    and @route_past(edit terrain, ball, trip => trip.is_done()) is not none
 }
 
-fn Draft.deliver_in_order(edit self, order: [Int]) {
+fn Draft.deliver_in_order(edit self, edit terrain: Terrain, order: [Int]) {
   loop {
     stranded = @stranded_count()
     for ball in order {
-      if not @trips[ball].is_done() { @try_to_deliver(ball) }
+      if not @trips[ball].is_done() { @try_to_deliver(edit terrain, ball) }
     }
 
     if @stranded_count() == stranded { return }
@@ -61,13 +64,13 @@ fn Draft.deliver_in_order(edit self, order: [Int]) {
 
 // Moves each waiting ball, where it can, this far from the other balls and their destinations. The
 // second pass is for those that were shut in during the first.
-fn Draft.spread_out(edit self, spacing: Int) {
+fn Draft.spread_out(edit self, edit terrain: Terrain, spacing: Int) {
   for _ in 0..2 {
     for ball in 0..@trips.size {
       if @trips[ball].is_done() { continue }
       var others = copy @trips
       _ = others.remove(ball)
-      _ = @step_aside(ball, place => others.all(other => {
+      _ = @step_aside(edit terrain, ball, place => others.all(other => {
         place.distance_to(other.from) >= spacing and place.distance_to(other.to) >= spacing
       }))
     }
@@ -76,27 +79,26 @@ fn Draft.spread_out(edit self, spacing: Int) {
 
 fn Draft.stranded_count(self) -> Int { @trips.count(trip => not trip.is_done()) }
 
-fn Draft.try_to_deliver(edit self, ball: Int) {
-  Trip { from, to } = @trips[ball]
-  var route = @terrain_for(ball, _ => true).route_to(from, to)
+fn Draft.try_to_deliver(edit self, edit terrain: Terrain, ball: Int) {
+  var route = @route_past(edit terrain, ball, _ => true)
   if route is none {
     // Balls that have still to leave can be asked to make way.
-    through = @terrain_for(ball, trip => trip.is_done()).route_to(from, to) else return
-    if @make_way(ball, through) { route = through }
+    through = @route_past(edit terrain, ball, trip => trip.is_done()) else return
+    if @make_way(edit terrain, ball, through) { route = through }
   }
 
   @add_leg(ball, route else return)
 }
 
 // Moves every other ball clear of a route. If it can't, it moves none, and returns false.
-fn Draft.make_way(edit self, ball: Int, route: [Place]) -> Bool {
+fn Draft.make_way(edit self, edit terrain: Terrain, ball: Int, route: [Place]) -> Bool {
   lane = Set.of(route.flat_map(place => copy place.with_neighbors()[..]))
   var trial = self
   loop {
     var has_moved = false, is_clear = true
     for other in 0..trial.trips.size {
       if other == ball or not lane.has(trial.trips[other].from) { continue }
-      if trial.step_aside(other, place => not lane.has(place)) {
+      if trial.step_aside(edit terrain, other, place => not lane.has(place)) {
         has_moved = true
       } else {
         is_clear = false
@@ -112,24 +114,38 @@ fn Draft.make_way(edit self, ball: Int, route: [Place]) -> Bool {
 }
 
 // Moves a ball to the nearest clear place, and returns false if it can't reach one.
-fn Draft.step_aside(edit self, ball: Int, is_clear: fn(Place) -> Bool) -> Bool {
-  route = @terrain_for(ball, _ => true).route_to_any(@trips[ball].from, is_clear) else return false
+fn Draft.step_aside(
+  edit self,
+  edit terrain: Terrain,
+  ball: Int,
+  is_clear: fn(Place) -> Bool,
+) -> Bool {
+  @lay_out(edit terrain, ball, _ => true)
+  route = terrain.route_to_any(@trips[ball].from, is_clear) else return false
   if not route.is_empty() { @add_leg(ball, route) }
   true
 }
 
-// The terrain with the chosen ones among the other balls as obstacles.
-fn Draft.terrain_for(self, ball: Int, is_obstacle: fn(Trip) -> Bool) -> Terrain {
-  var terrain = @terrain
-  for other, trip in @trips {
-    if other != ball and is_obstacle(trip) { terrain.mark_around(trip.from, :closed) }
-  }
+// A route to a ball's destination, past the chosen ones among the other balls.
+fn Draft.route_past(
+  self,
+  edit terrain: Terrain,
+  ball: Int,
+  is_obstacle: fn(Trip) -> Bool,
+) -> List<Place>? {
+  @lay_out(edit terrain, ball, is_obstacle)
+  terrain.route_to(@trips[ball].from, @trips[ball].to)
+}
 
-  terrain
+fn Draft.lay_out(self, edit terrain: Terrain, ball: Int, is_obstacle: fn(Trip) -> Bool) {
+  terrain.reset(@booked)
+  for other, trip in @trips {
+    if other != ball and is_obstacle(trip) { terrain.close_around(trip.from) }
+  }
 }
 
 fn Draft.add_leg(edit self, ball: Int, take route: List<Place>) {
-  for place in route { @terrain.mark_around(place, :busy) }
+  for place in route { @booked.add(place) }
   @trips[ball].from = route[route.size - 1]
   @legs.push(Leg { ball, route })
 }

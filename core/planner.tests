@@ -11,7 +11,8 @@ fn trip(x: Int, y: Int, to_x: Int, to_y: Int) -> Trip {
 fn stranded(columns: Int, rows: Int, trips: [Trip]) -> List<Int> {
   layout = Grid { columns, rows }
   var balls = trips.map(each => each.from)
-  for leg in plan(Terrain.new(layout), trips) {
+  var terrain = Terrain.new(layout)
+  for leg in plan(edit terrain, PinSet.new(layout), trips) {
     expect trips[leg.ball].from != trips[leg.ball].to
     for place in leg.route {
       expect layout.has(place) and place.distance_to(balls[leg.ball]) == 1
@@ -22,8 +23,8 @@ fn stranded(columns: Int, rows: Int, trips: [Trip]) -> List<Int> {
 
   left = List.filled_by(trips.size, ball => ball).filter(ball => balls[ball] != trips[ball].to)
   for ball in left {
-    var terrain = Terrain.new(layout)
-    for other in balls.filter(place => place != balls[ball]) { terrain.mark_around(other, :closed) }
+    terrain.reset(PinSet.new(layout))
+    for other in balls.filter(place => place != balls[ball]) { terrain.close_around(other) }
     expect terrain.route_to(balls[ball], trips[ball].to) is none
   }
 

@@ -1,99 +1,215 @@
 // Finds a way across the table for one ball.
+import ./block { bits_below, block_size, store }
 import ./grid { Grid, Place }
+import ./pin_set { PinSet }
 
-// A busy pin is one that another ball has still to pass, so it may mean a wait.
-pub type Ground = open | busy | closed
+// What a cell holds. A busy pin is one that another ball has still to pass, so it may mean a wait.
+// A move onto one counts as two, which is enough to prefer a free lane beside it.
+const open: u8 = 0
+const busy: u8 = 1
+const closed: u8 = 2
 
-// A move onto a busy pin counts as this many, which is enough to prefer a free lane beside it.
-const busy_cost = 2
+// A search adds the direction that it came in by, which is a position in `Place.neighbors`.
+const visited: u8 = 4
 
-pub type Terrain { grid: Grid, ground: List<Ground> }
+// A cell that the search has reached, times 4, plus the direction of the move that reaches it.
+type Lead = Int
 
-pub fn Terrain.new(grid: Grid) -> Terrain {
-  Terrain { grid, ground: List.filled(grid.pin_count(), Ground.open) }
+// Stacks of leads, by how much their estimates of a route's whole cost exceed the lowest.
+type Queue {
+  now: List<Lead> = [],
+  plus_1: List<Lead> = [],
+  plus_2: List<Lead> = [],
+  plus_3: List<Lead> = [],
 }
 
-// Marks a pin and its neighbors. A closed pin stays closed.
-pub fn Terrain.mark_around(edit self, place: Place, mark: Ground) {
-  for near in place.with_neighbors() {
-    if not @grid.has(near) { continue }
-    edit ground = @ground[@grid.index_of(near)]
-    if ground is not :closed { ground = mark }
+// Room for a search, which leaves its marks there. So it has to be reset before each one.
+pub type Terrain {
+  grid: Grid,
+
+  // A cell for each pin, with closed ones all around. Two rows share the one that's between them.
+  cells: List<u8> = [],
+  queue: Queue = Queue {},
+}
+
+pub fn Terrain.new(grid: Grid) -> Terrain { Terrain { grid } }
+
+inline fn Terrain.stride(self) -> Int { @grid.columns + 1 }
+
+inline fn Terrain.cell_of(self, place: Place) -> Int { (place.y + 1) * @stride() + place.x }
+
+inline fn Terrain.place_of(self, cell: Int) -> Place {
+  Place { x: cell % @stride(), y: cell / @stride() - 1 }
+}
+
+// Makes the booked pins and their neighbors busy, and all the others open.
+pub simd fn Terrain.reset(edit self, booked: PinSet) {
+  if @cells.is_empty() {
+    @cells = List.filled((@grid.rows + 2) * @stride() + block_size, closed)
   }
+
+  for y in 0..@grid.rows {
+    for block in 0..@grid.columns.ceil_div(block_size) {
+      x = block * block_size
+      (inside, near) = (bits_below(@grid.columns - x), booked.near_mask(y, block))
+      var cells = [closed; block_size]
+      for k in 0..block_size {
+        ground = if (near >> k) & 1 != 0 { busy } else { open }
+        cells[k] = if (inside >> k) & 1 != 0 { ground } else { closed }
+      }
+
+      store(edit @cells, @cell_of(Place { x, y }), cells)
+    }
+  }
+}
+
+// Closes a pin and its neighbors.
+pub fn Terrain.close_around(edit self, place: Place) {
+  for near in place.with_neighbors() { @cells[@cell_of(near)] = closed }
 }
 
 // Returns the cheapest route, without its start, or none if there's no way through.
-pub fn Terrain.route_to(self, from: Place, to: Place) -> List<Place>? {
+pub fn Terrain.route_to(edit self, from: Place, to: Place) -> List<Place>? {
+  if from == to { return [] }
+
   // A search would only find this out after it had covered the table.
-  if from != to and @ground[@grid.index_of(to)] is :closed { return none }
-  @search(from, to, place => place == to)
+  if @cells[@cell_of(to)] == closed { return none }
+
+  // An A* search, which follows the newest lead among those with the lowest estimate.
+  @start_at(from)
+  while not follow_leads(edit @cells, edit @queue, @stride(), to) {
+    if not @queue.advance() { return none }
+  }
+
+  @trace_back(from, to)
 }
 
 // The same, to whichever goal is cheapest to reach.
-pub fn Terrain.route_to_any(self, from: Place, is_goal: fn(Place) -> Bool) -> List<Place>? {
-  @search(from, none, is_goal)
-}
-
-// A pin that the search has reached, by a move in one of the directions of `Place.neighbors`.
-data Lead { place: Place, direction: u8 }
-
-const unvisited: u8 = 255
-
-// A move adds at most its cost, and 1 for heading away, to the estimate of a route's whole cost.
-const bucket_count = busy_cost + 2
-
-// An A* search, which has no estimate of the cost that's left if `toward` is none. Its queue is a
-// ring of stacks, one for each estimate, so among equals it follows the newest lead.
-fn Terrain.search(self, from: Place, toward: Place?, is_goal: fn(Place) -> Bool) -> List<Place>? {
-  var entered_by = List.filled(@grid.pin_count(), unvisited)
-  var buckets = List.filled(bucket_count, List<Lead>()), current = 0
-  buckets[current].push(Lead { place: from, direction: 0 })
+pub fn Terrain.route_to_any(edit self, from: Place, is_goal: fn(Place) -> Bool) -> List<Place>? {
+  @start_at(from)
   loop {
-    Lead { place, direction } = buckets[current].pop() else {
-      if buckets.all(bucket => bucket.is_empty()) { return none }
-      current = (current + 1) % bucket_count
-      continue
+    while @queue.now.pop() is some(lead) {
+      if not visit(edit @cells, lead) { continue }
+      place = @place_of(lead >> 2)
+      if is_goal(place) { return @trace_back(from, place) }
+      for direction in [2, 3, 0, 1] {
+        next = @cell_of(place.neighbors()[direction])
+        push(@cells, 4 * next + direction, edit @queue.plus_1, edit @queue.plus_2)
+      }
     }
 
-    if entered_by[@grid.index_of(place)] != unvisited { continue }
-    entered_by[@grid.index_of(place)] = direction
-    if is_goal(place) { return @trace_back(entered_by, from, place) }
-
-    for onward in directions_at(place, toward) {
-      next = place.neighbors()[onward]
-      if not @grid.has(next) or entered_by[@grid.index_of(next)] != unvisited { continue }
-      cost = match @ground[@grid.index_of(next)] {
-        :open => 1
-        :busy => busy_cost
-        :closed => continue
-      }
-
-      detour = if toward is some(goal) {
-        next.distance_to(goal) - place.distance_to(goal)
-      } else {
-        0
-      }
-
-      buckets[(current + cost + detour) % bucket_count].push(Lead {
-        place: next,
-        direction: onward,
-      })
-    }
+    if not @queue.advance() { return none }
   }
 }
 
-// The axis with further to go comes last, and so is followed first. That makes a ball cut a corner
-// where it could have gone around it.
-fn directions_at(place: Place, toward: Place?) -> [u8; 4] {
-  goal = toward else place
-  if (goal.x - place.x).abs() >= (goal.y - place.y).abs() { [2, 3, 0, 1] } else { [0, 1, 2, 3] }
+fn Terrain.start_at(edit self, place: Place) {
+  @queue.now.clear()
+  @queue.plus_1.clear()
+  @queue.plus_2.clear()
+  @queue.plus_3.clear()
+  @cells[@cell_of(place)] = open
+  @queue.now.push(4 * @cell_of(place))
 }
 
-fn Terrain.trace_back(self, entered_by: [u8], from: Place, to: Place) -> List<Place> {
+// Moves on to the next estimate once `now` is empty. Returns false if no lead is left.
+fn Queue.advance(edit self) -> Bool {
+  swap(edit @now, edit @plus_1)
+  swap(edit @plus_1, edit @plus_2)
+  swap(edit @plus_2, edit @plus_3)
+  @now.size + @plus_1.size + @plus_2.size > 0
+}
+
+// Takes a lead, unless its cell has been visited since it was found.
+inline fn visit(edit cells: [u8], lead: Lead) -> Bool {
+  if cells[lead >> 2] >= visited { return false }
+  cells[lead >> 2] = visited + u8(lead & 3)
+  true
+}
+
+inline fn push(cells: [u8], lead: Lead, edit if_open: List<Lead>, edit if_busy: List<Lead>) {
+  ground = cells[lead >> 2]
+  if ground > busy { return }
+  if ground == open { if_open.push(lead) } else { if_busy.push(lead) }
+}
+
+// The moves along one axis, as what each adds to 4 times a cell's number. Where the goal is level
+// on this axis, both lead away from it, and `toward` is the one that's tried first.
+data Axis { distance: Int, toward: Int, away: Int }
+
+inline fn Axis.new(offset: Int, stride: Int, first_direction: Int) -> Axis {
+  (back, forward) = (first_direction - 4 * stride, first_direction + 1 + 4 * stride)
+  if offset > 0 {
+    Axis { distance: offset, toward: forward, away: back }
+  } else {
+    Axis { distance: -offset, toward: back, away: forward }
+  }
+}
+
+// Follows every lead that has the lowest estimate, and returns true if one reaches the goal.
+fn follow_leads(edit cells: [u8], edit queue: Queue, stride: Int, goal: Place) -> Bool {
+  while queue.now.pop() is some(lead) {
+    if not visit(edit cells, lead) { continue }
+    var at = lead & ~3
+    var across = Axis.new(goal.x - (lead >> 2) % stride, 1, 0)
+    var down = Axis.new(goal.y + 1 - (lead >> 2) / stride, stride, 2)
+
+    // The axis with further to go is followed first. That makes a ball cut a corner where it could
+    // have gone around it.
+    loop {
+      if across.distance >= down.distance {
+        if across.distance == 0 { return true }
+        if not advance(edit cells, edit queue, edit at, edit across, edit down) { break }
+      } else {
+        if not advance(edit cells, edit queue, edit at, edit down, edit across) { break }
+      }
+    }
+  }
+
+  false
+}
+
+// Queues the leads from a cell. If one has the lowest estimate, this takes it at once, and returns
+// true. A move away from the goal adds 2 to the estimate, and one onto a busy pin adds 1.
+inline fn advance(
+  edit cells: [u8],
+  edit queue: Queue,
+  edit at: Int,
+  edit long: Axis,
+  edit short: Axis,
+) -> Bool {
+  (ahead, aside) = (at + long.toward, at + short.toward)
+  var aside_ground = cells[aside >> 2]
+  if short.distance == 0 {
+    push(cells, aside, edit queue.plus_2, edit queue.plus_3)
+    aside_ground = closed
+  }
+
+  push(cells, at + short.away, edit queue.plus_2, edit queue.plus_3)
+  push(cells, at + long.away, edit queue.plus_2, edit queue.plus_3)
+  if aside_ground == busy { queue.plus_1.push(aside) }
+  ground = cells[ahead >> 2]
+  var lead = ahead
+  if ground == open {
+    if aside_ground == open { queue.now.push(aside) }
+    long.distance -= 1
+  } else {
+    if ground == busy { queue.plus_1.push(ahead) }
+    if aside_ground != open { return false }
+    short.distance -= 1
+    lead = aside
+  }
+
+  cells[lead >> 2] = visited + u8(lead & 3)
+  at = lead & ~3
+  true
+}
+
+fn Terrain.trace_back(self, from: Place, to: Place) -> List<Place> {
   var route = List<Place>(), place = to
+  route.reserve(from.distance_to(to))
   while place != from {
     route.push(place)
-    opposite = entered_by[@grid.index_of(place)] ^ 1
+    opposite = (@cells[@cell_of(place)] - visited) ^ 1
     place = place.neighbors()[opposite]
   }
 

@@ -3,29 +3,37 @@ import ./samples { places }
 
 fn at(x: Int, y: Int) -> Place { Place { x, y } }
 
+fn terrain_with(layout: Grid, booked: [Place], balls: [Place]) -> Terrain {
+  var terrain = Terrain.new(layout), pins = PinSet.new(layout)
+  for place in booked { pins.add(place) }
+  terrain.reset(pins)
+  for place in balls { terrain.close_around(place) }
+  terrain
+}
+
+// Searches a copy, so that the terrain can be used again.
+fn route_on(take terrain: Terrain, from: Place, to: Place) -> List<Place>? {
+  terrain.route_to(from, to)
+}
+
 test "on an empty table, a route runs along the longer side and then cuts the corner" {
-  terrain = Terrain.new(Grid { columns: 9, rows: 9 })
-  expect terrain.route_to(at(4, 4), at(4, 4)) is some([])
-  route = terrain.route_to(at(0, 0), at(5, 3)) else panic("the table is empty")
+  terrain = terrain_with(Grid { columns: 9, rows: 9 }, [], [])
+  expect route_on(terrain, at(4, 4), at(4, 4)) is some([])
+  route = route_on(terrain, at(0, 0), at(5, 3)) else panic("the table is empty")
   expect route.size == 8 and route[1] == at(2, 0) and route[3] == at(3, 1) and route[5] == at(4, 2)
 }
 
 test "a route keeps a pin's distance from a ball, or there's no route" {
-  var terrain = Terrain.new(Grid { columns: 7, rows: 3 })
-  terrain.mark_around(at(3, 0), :closed)
-  terrain.mark_around(at(3, 1), :busy)
-  expect terrain.route_to(at(0, 0), at(6, 0)) is some(route) and route.has(at(3, 2))
-  terrain.mark_around(at(3, 2), :closed)
-  expect terrain.route_to(at(0, 0), at(6, 0)) is none
+  var terrain = terrain_with(Grid { columns: 7, rows: 3 }, [at(3, 1)], [at(3, 0)])
+  expect route_on(terrain, at(0, 0), at(6, 0)) is some(route) and route.has(at(3, 2))
+  terrain.close_around(at(3, 2))
+  expect route_on(terrain, at(0, 0), at(6, 0)) is none
   expect terrain.route_to_any(at(0, 0), place => place.y == 2) is some([_, _])
 }
 
 fn Terrain.cost_of(self, place: Place) -> Int? {
-  match @ground[@grid.index_of(place)] {
-    :open => 1
-    :busy => 2
-    :closed => none
-  }
+  ground = @cells[@cell_of(place)]
+  if ground == closed { none } else { 1 + Int(ground == busy) }
 }
 
 // Improves the cost of reaching each pin, until none gets better.
@@ -51,12 +59,15 @@ test "a route is found if there is one, and is the cheapest" (
   seed: u16,
 ) {
   layout = Grid { columns, rows }
-  var rng = random.new(seed), terrain = Terrain.new(layout)
-  for edit ground in terrain.ground { ground = Ground.all[[0, 0, 1, 1, 2][rng.below(5)]] }
+  var rng = random.new(seed), terrain = terrain_with(layout, [], [])
+  for place in places(layout) {
+    terrain.cells[terrain.cell_of(place)] = [open, open, busy, busy, closed][rng.below(5)]
+  }
+
   from = at(rng.below(columns), rng.below(rows))
   costs = terrain.plain_costs(from)
   for to in places(layout) {
-    route = terrain.route_to(from, to)
+    route = route_on(terrain, from, to)
     expect (route is not none) == costs.has(to)
 
     var last = from, total = 0

@@ -35,12 +35,13 @@ pub type Traffic {
   // The pins that balls are on, or have been cleared to pass.
   held: PinSet,
   bookings: Bookings,
+  terrain: Terrain,
   next_leg: Int = 0,
   needs_plan: Bool = false,
 }
 
 pub fn Traffic.new(grid: Grid) -> Traffic {
-  Traffic { held: PinSet.new(grid), bookings: Bookings.new(grid) }
+  Traffic { held: PinSet.new(grid), bookings: Bookings.new(grid), terrain: Terrain.new(grid) }
 }
 
 // Adds the next ball, or returns false if another holds the place or one beside it.
@@ -81,13 +82,8 @@ pub fn Traffic.plan(edit self) {
   if not @needs_plan { return }
   @needs_plan = false
 
-  var terrain = Terrain.new(@held.grid)
-  for journey in @journeys {
-    for waypoint in journey.ahead { terrain.mark_around(waypoint.place, :busy) }
-  }
-
   trips = @journeys.map(journey => Trip { from: journey.end(), to: journey.destination })
-  for leg in planner.plan(terrain, trips) {
+  for leg in planner.plan(edit @terrain, @bookings.pins, trips) {
     for place in leg.route {
       may_meet = @bookings.pins.has_near(place)
       @journeys[leg.ball].ahead.push_back(Waypoint { place, leg: @next_leg, may_meet })
