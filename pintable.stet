@@ -7,9 +7,11 @@ pub module
 
 import ./core/bus
 import ./core/grid { Grid, HeightMap }
+import ./core/hollow { Hollow }
 import ./core/motion { Limits }
 import ./core/relief
 import ./core/surface { Surface }
+import ./core/timers { Timers }
 import ./core/traffic { Traffic }
 
 // The ticks that a hop, or a new hollow, may take before the animation is held for it. Pins always
@@ -88,9 +90,6 @@ pub data Delivery { ball: Int, place: Place, sent_at: Int, delivered_at: Int }
 
 type Errand = none_yet | sent(Int) | delivered(Int)
 
-// `moved_at` is when the ball's last hop began, or else when it was added.
-type BallRecord { errand: Errand, moved_at: Int }
-
 // A frame is only fitted to the step when it's first shown, since a busy bus skips most of them.
 type Frame { map: HeightMap, is_fitted: Bool = false }
 
@@ -116,8 +115,14 @@ pub type Table {
   traffic: Traffic,
   animation: Animation? = none,
 
-  // A ball has the same number here, in the surface and in the traffic.
-  records: List<BallRecord> = [],
+  // A ball has the same number in these, in the surface and in the traffic.
+  timers: Timers = Timers.new(),
+  errands: List<Errand> = [],
+
+  // What `balls` returns. Adding or sending one ball can change any other's status, so after that
+  // this is out of date until the next tick.
+  report: List<Ball> = [],
+  has_new_errands: Bool = false,
 }
   tested claim @surface.bus.allowance == @settings.rows_per_tick
 
@@ -166,59 +171,68 @@ pub fn Table.add_ball(edit self, place: Place) -> Int fails Refusal {
   if not @surface.pins.grid.has(place) { fail :off_table(place) }
   if not @traffic.add(place) { fail :too_near_a_ball(place) }
   @surface.add_hollow(place)
-  @records.push(BallRecord { errand: :none_yet, moved_at: @now })
-  @records.size - 1
+  @timers.start(@errands.size, @now)
+  @errands.push(:none_yet)
+  @report.push(Ball { place, status: :placing })
+  @has_new_errands = true
+  @errands.size - 1
 }
 
 // Gives a ball a destination, in place of any that it has. Routes are planned in the next tick, so
 // balls that are sent together can take each other's places.
 pub fn Table.send(edit self, ball: Int, destination: Place) fails Refusal {
-  if not 0 <= ball < @records.size { fail :no_such_ball(ball) }
+  if not 0 <= ball < @errands.size { fail :no_such_ball(ball) }
   if not @surface.pins.grid.has(destination) { fail :off_table(destination) }
   @traffic.send(ball, destination)
-  @records[ball].errand = :sent(@now)
+  @errands[ball] = :sent(@now)
+  @has_new_errands = true
 }
 
 // Runs the table for one tick, and returns the deliveries that were made in it.
-pub fn Table.tick(edit self) -> ignorable List<Delivery> {
+pub simd fn Table.tick(edit self) -> ignorable List<Delivery> {
   @traffic.plan()
   @start_hops()
-  if @surface.is_ready_for_relief() and not @has_late_ball() { @show_due_frame() }
+  is_late = @timers.is_any_moving_since(@now - patience)
+  if not is_late and @surface.is_ready_for_relief() { @show_due_frame() }
   @surface.tick()
   @now += 1
   @note_arrivals()
 }
 
-simd fn Table.start_hops(edit self) {
-  for ball, edit record in @records {
-    is_due = @now - record.moved_at >= @settings.ticks_per_pin
-    if is_due and @surface.hollows[ball].stage is :resting and @traffic.next_hop(ball) is some(to) {
-      @surface.start_hop(ball, to)
-      record.moved_at = @now
-    }
-  }
+inline fn Table.start_hops(edit self) {
+  @timers.offer_hops(@now, @settings.ticks_per_pin, ball => {
+    to = @traffic.next_hop(ball) else return false
+    @surface.start_hop(ball, to)
+    true
+  })
 }
 
-fn Table.has_late_ball(self) -> Bool {
-  for ball, hollow in @surface.hollows {
-    if hollow.stage is not :resting and @now - @records[ball].moved_at >= patience { return true }
+inline fn Table.note_arrivals(edit self) -> List<Delivery> {
+  for ball in @surface.newly_resting {
+    @timers.rest(ball)
+    if @surface.hollows[ball].ball != @traffic.place_of(ball) { @traffic.finish_hop(ball) }
   }
 
-  false
-}
-
-fn Table.note_arrivals(edit self) -> List<Delivery> {
   var deliveries = List<Delivery>()
-  for ball, hollow in @surface.hollows {
-    if hollow.stage is not :resting { continue }
-    if hollow.ball != @traffic.place_of(ball) { @traffic.finish_hop(ball) }
-    if @records[ball].errand is :sent(sent_at) and @traffic.has_arrived(ball) {
-      deliveries.push(Delivery { ball, place: hollow.ball, sent_at, delivered_at: @now })
-      @records[ball].errand = :delivered(@now)
+  if replace(edit @has_new_errands, false) {
+    for ball in 0..@errands.size { @update_ball(ball, edit deliveries) }
+  } else {
+    for position in 0..@surface.newly_resting.size {
+      @update_ball(@surface.newly_resting[position], edit deliveries)
     }
   }
 
   deliveries
+}
+
+fn Table.update_ball(edit self, ball: Int, edit deliveries: List<Delivery>) {
+  Hollow { ball: place, stage } = @surface.hollows[ball]
+  if @traffic.has_arrived(ball) and stage is :resting and @errands[ball] is :sent(sent_at) {
+    deliveries.push(Delivery { ball, place, sent_at, delivered_at: @now })
+    @errands[ball] = :delivered(@now)
+  }
+
+  @report[ball] = Ball { place, status: @status_of(ball) }
 }
 
 fn Table.show_due_frame(edit self) {
@@ -237,7 +251,8 @@ pub fn Table.heights(self) -> [u8] { @surface.pins.heights() }
 
 // Returns none if the place is off the table.
 pub fn Table.height_at(self, place: Place) -> u8? {
-  if @surface.pins.grid.has(place) { @surface.pins.at(place) } else { none }
+  layout = @surface.pins.grid
+  if layout.has(place) { @heights()[layout.index_of(place)] } else { none }
 }
 
 // What the bus carried in the last tick, in order.
@@ -249,15 +264,14 @@ pub fn Table.commands(self) -> List<Command> {
 
 // Each ball's place and status, by its number.
 pub fn Table.balls(self) -> List<Ball> {
-  List.filled_by(@records.size, ball => {
-    Ball { place: @surface.hollows[ball].ball, status: @status_of(ball) }
-  })
+  if not @has_new_errands { return @report }
+  List.filled_by(@report.size, ball => Ball { ..@report[ball], status: @status_of(ball) })
 }
 
 // Whether any ball is being placed or moved. If nothing more is added or sent, this becomes false
 // in the end, and each ball that was sent is then either delivered or blocked.
 pub fn Table.is_carrying(self) -> Bool {
-  for ball in 0..@records.size {
+  for ball in 0..@errands.size {
     if @status_of(ball) is :placing | :traveling { return true }
   }
 
@@ -267,7 +281,7 @@ pub fn Table.is_carrying(self) -> Bool {
 
 fn Table.status_of(self, ball: Int) -> Status {
   if @surface.hollows[ball].stage is :forming { return :placing }
-  match @records[ball].errand {
+  match @errands[ball] {
     :none_yet => :idle
     :sent(_) => if @traffic.is_blocked(ball) { :blocked } else { :traveling }
     :delivered(tick) => :delivered(tick)

@@ -2,7 +2,7 @@
 // rise by max_step.
 import ./cover { Span }
 import ./grid { Grid, HeightMap, Place }
-import ./hollow { Hollow, lowest_wall }
+import ./hollow { Hollow }
 
 // Some rows and columns of the table.
 pub data Patch { columns: Span, rows: Span }
@@ -27,40 +27,44 @@ pub data Dent { bottom: Funnel, shelf: Funnel }
 // The dent that a hollow makes if no other is near. Where the relief is low, it's only as deep as
 // the pins can go, and on a slope it has to be deeper to be below its walls.
 pub inline fn Dent.alone(hollow: Hollow, relief: HeightMap, depth: u8) -> Dent {
-  bottom = hollow.bottom()
-  shelf = hollow.shelf() else bottom
-  surface = relief.at(shelf)
-  var dent = Dent {
-    bottom: Funnel { center: bottom, level: relief.at(bottom).saturating_sub(depth) },
-    shelf: Funnel {
-      center: shelf,
-      level: min(surface, surface.saturating_sub(depth).saturating_add(1)),
-    },
+  (bottom, shelf) = (hollow.bottom(), hollow.shelf())
+  (over_bottom, around_bottom) = relief.grid.heights_around(relief.bytes, bottom)
+  (over_shelf, around_shelf) = relief.grid.heights_around(relief.bytes, shelf)
+  is_bottom = [bottom.x < shelf.x, bottom.x > shelf.x, bottom.y < shelf.y, bottom.y > shelf.y]
+  var bottom_level = max(over_bottom - depth, 0)
+  var shelf_level = min(max(over_shelf - depth, 0) + 1, over_shelf)
+  for side in 0..4 {
+    bottom_level = min(bottom_level, around_bottom[side] - 1)
+    shelf_level = min(shelf_level, around_shelf[side] - 1 + 256 * Int(is_bottom[side]))
   }
 
-  _ = dent.sink(relief.grid, place => relief.at(place))
-  dent
+  Dent.new(bottom, bottom_level, shelf, shelf_level)
+}
+
+// The bottom is put below the shelf, if it isn't already.
+inline fn Dent.new(bottom: Place, bottom_level: Int, shelf: Place, shelf_level: Int) -> Dent {
+  has_shelf = (shelf.x != bottom.x) | (shelf.y != bottom.y)
+  Dent {
+    bottom: Funnel { center: bottom, level: u8(min(bottom_level, shelf_level - Int(has_shelf))) },
+    shelf: Funnel { center: shelf, level: u8(shelf_level) },
+  }
 }
 
 // Goes deeper if another dent has lowered this one's walls, and returns true if it had to.
-pub inline fn Dent.sink_beside(edit self, other: Dent, grid: Grid, max_step: u8) -> Bool {
-  // The walls are within 2 of this bottom, and the other's shelf is within 1 of its own.
-  distance = @bottom.center.distance_to(other.bottom.center)
-  if other.bottom.level + (distance - 3) * max_step > @shelf.level { return false }
-  @sink(grid, place => {
-    min(other.bottom.height_at(place, max_step), other.shelf.height_at(place, max_step))
-  })
+pub inline fn Dent.sink_beside(edit self, other: Dent, max_step: u8) -> Bool {
+  bottom_level = min(other.lowest_beside(@bottom.center, max_step) - 1, Int(@bottom.level))
+
+  // If the shelf's lowest neighbor is the bottom, and not a wall, this still leaves the shelf's
+  // funnel no lower than the bottom's.
+  shelf_level = min(other.lowest_beside(@shelf.center, max_step) - 1, Int(@shelf.level))
+  if (bottom_level == @bottom.level) & (shelf_level == @shelf.level) { return false }
+  self = Dent.new(@bottom.center, bottom_level, @shelf.center, shelf_level)
+  true
 }
 
-// Puts both pins below their walls, and the bottom below the shelf. Returns true if either moved.
-inline fn Dent.sink(edit self, grid: Grid, height_at: fn(Place) -> Int) -> Bool {
-  (bottom, shelf) = (@bottom.center, @shelf.center)
-  shelf_level = min(Int(@shelf.level), lowest_wall(grid, shelf, bottom, height_at) - 1)
-  ceiling = min(lowest_wall(grid, bottom, shelf, height_at) - 1, shelf_level - Int(shelf != bottom))
-  has_moved = (shelf_level < @shelf.level) | (ceiling < @bottom.level)
-  @shelf.level = u8(shelf_level)
-  @bottom.level = u8(min(Int(@bottom.level), ceiling))
-  has_moved
+// The dent's height at the lowest neighbor of a place outside its hollow.
+inline fn Dent.lowest_beside(self, place: Place, max_step: u8) -> Int {
+  min(@bottom.height_at(place, max_step), @shelf.height_at(place, max_step)) - max_step
 }
 
 // The rows in which the dent lowers any pin. The relief is no steeper than a funnel, so it's enough

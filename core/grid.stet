@@ -37,6 +37,21 @@ pub fn Grid.index_of(self, place: Place) -> Int {
   place.y * @columns + place.x
 }
 
+// A pin's height, and its neighbors' in the order of `Place.neighbors`. One that's off the table is
+// higher than any pin can go.
+pub inline fn Grid.heights_around(self, heights: [u8], place: Place) -> (Int, [Int; 4]) {
+  at = @index_of(place)
+  (
+    Int(heights[at]),
+    [
+      if place.x > 0 { Int(heights[at - 1]) } else { 256 },
+      if place.x < @columns - 1 { Int(heights[at + 1]) } else { 256 },
+      if place.y > 0 { Int(heights[at - @columns]) } else { 256 },
+      if place.y < @rows - 1 { Int(heights[at + @columns]) } else { 256 },
+    ],
+  )
+}
+
 // One byte for each pin, with one row after another.
 pub data HeightMap { grid: Grid, bytes: List<u8> }
 

@@ -16,19 +16,19 @@ pub fn Hollow.bottom(self) -> Place {
   if @stage is :tipping(to) { to } else { @ball }
 }
 
-// The hollow's other pin, if it has two.
-pub fn Hollow.shelf(self) -> Place? {
-  match @stage {
-    :forming | :resting => none
-    :digging(to) => to
-    :tipping(_) => @ball
-  }
+// The pin that the ball is being passed to, or else its own.
+pub inline fn Hollow.next_pin(self) -> Place {
+  if @stage is :digging(to) | :tipping(to) { to } else { @ball }
+}
+
+// The hollow's other pin, if it has two, or else its bottom.
+pub inline fn Hollow.shelf(self) -> Place {
+  if @stage is :digging(to) { to } else { @ball }
 }
 
 // The rows that have the hollow's pins or its walls.
 pub inline fn Hollow.rows(self, grid: Grid) -> Span {
-  a = @bottom().y
-  b = @shelf()?.y else a
+  (a, b) = (@ball.y, @next_pin().y)
   Span { start: max(min(a, b) - 1, 0), end: min(max(a, b) + 2, grid.rows) }
 }
 
@@ -39,39 +39,37 @@ pub inline fn kept_below(next: u8, wall: u8) -> u8 { min(next, wall.saturating_s
 pub inline fn kept_above(next: u8, floor: u8) -> u8 { max(next, floor.saturating_add(1)) }
 
 // Lets the ball roll, and returns the hollow at its next stage if the pins are ready for that.
-pub inline fn Hollow.settled(self, grid: Grid, height_at: fn(Place) -> Int) -> Hollow? {
-  here = height_at(@ball)
+pub inline fn Hollow.settled(self, grid: Grid, heights: [u8]) -> Hollow? {
+  next = @next_pin()
+  (here, around) = grid.heights_around(heights, @ball)
+  (there, around_next) = grid.heights_around(heights, next)
   if @stage is :forming {
-    if lowest_wall(grid, @ball, @ball, height_at) <= here { return none }
-    return Hollow { ball: @ball, stage: :resting }
+    return if count_below(around, here + 1) == 0 {
+      Hollow { ball: @ball, stage: :resting }
+    } else {
+      none
+    }
   }
 
-  // Gravity knows nothing of the plan, and takes the ball to its lowest neighbor.
-  to = if @stage is :tipping(place) { place } else { @ball }
-  wall = lowest_wall(grid, @ball, to, height_at)
-  if wall < here { panic("a ball's walls stay above it") }
-  if height_at(to) < here { return Hollow { ball: to, stage: :resting } }
+  // Gravity knows nothing of the plan, and would take the ball to any lower neighbor.
+  rolls = (@stage is :tipping(_)) & (there < here)
+  if count_below(around, here) != Int(rolls) { panic("a ball's walls stay above it") }
 
-  :digging(next) = @stage else return none
-  if lowest_wall(grid, next, @ball, height_at) <= height_at(next) { return none }
-  Hollow { ball: @ball, stage: :tipping(next) }
+  // The next pin has its walls once the ball's own is the only neighbor that isn't above it.
+  tips = (@stage is :digging(_)) & (count_below(around_next, there + 1) == Int(here <= there))
+  if not (rolls | tips) { return none }
+  if rolls {
+    Hollow { ball: next, stage: :resting }
+  } else {
+    Hollow { ball: @ball, stage: :tipping(next) }
+  }
 }
 
-// The height of the lowest pin beside a place, leaving out one of them. It's 256 if there's none.
-pub inline fn lowest_wall(
-  grid: Grid,
-  place: Place,
-  except: Place,
-  height_at: fn(Place) -> Int,
-) -> Int {
-  var lowest = 256
-  for other in place.neighbors() {
-    if not grid.has(other) { continue }
-    is_left_out = (other.x == except.x) & (other.y == except.y)
-    lowest = min(lowest, height_at(other) + 256 * Int(is_left_out))
-  }
-
-  lowest
+inline fn count_below(heights: [Int; 4], level: Int) -> Int {
+  Int(heights[0] < level)
+    + Int(heights[1] < level)
+    + Int(heights[2] < level)
+    + Int(heights[3] < level)
 }
 
 // A pin that goes no further than `next`, on its way from `height` to `target`.

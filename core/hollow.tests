@@ -3,7 +3,7 @@ const right = Place { x: 2, y: 0 }
 
 fn settled(stage: Stage, pins: [u8]) -> Hollow {
   hollow = Hollow { ball: left, stage }
-  hollow.settled(Grid { columns: pins.size, rows: 1 }, place => pins[place.x]) else hollow
+  hollow.settled(Grid { columns: pins.size, rows: 1 }, pins) else hollow
 }
 
 test "a hollow takes its ball once every wall is higher" {

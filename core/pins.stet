@@ -8,7 +8,7 @@ import ./block {
   Block, all_if, bit_for, bits_below, blend, block_size, differences, each_bit, load, store,
 }
 import ./bus { Offer }
-import ./grid { Grid, Place }
+import ./grid { Grid }
 import ./hollow { kept_above, kept_below }
 import ./motion { Limits, move_pin }
 import ./pin_set { PinSet }
@@ -70,8 +70,6 @@ pub fn Pins.flat(grid: Grid, height: u8, limits: Limits, rows_per_tick: Int) -> 
 
 // One row after another.
 pub inline fn Pins.heights(self) -> [u8] { @bytes[block_size..@bytes.size - block_size] }
-
-pub inline fn Pins.at(self, place: Place) -> u8 { @bytes[block_size + @grid.index_of(place)] }
 
 pub inline fn Pins.row(self, y: Int) -> [u8] {
   @bytes[block_size + y * @grid.columns..][..@grid.columns]

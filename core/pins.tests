@@ -1,5 +1,5 @@
 import random
-import ./grid { HeightMap }
+import ./grid { HeightMap, Place }
 import ./relief
 import ./samples { Columns, Rows, rough_picture, steepest_step }
 

@@ -116,7 +116,7 @@ simd fn Press.sink_with_near(edit self, number: Size) {
   for position in 0..@near.size {
     for (sinking, other) in [(number, @near[position]), (@near[position], number)] {
       beside = @pressed[other].dent
-      if not @pressed[sinking].dent.sink_beside(beside, @relief.grid, @max_step) { continue }
+      if not @pressed[sinking].dent.sink_beside(beside, @max_step) { continue }
       @measure(sinking)
       @note_change(sinking)
       if not replace(edit @pressed[sinking].is_crowded, true) { @crowded.push(sinking) }

@@ -30,7 +30,7 @@ fn plain_press(shape: HeightMap, hollows: [Hollow], max_step: Int, depth: Int) -
     before = heights
     for i, place in places(layout) {
       is_bottom = hollows.any(each => each.bottom() == place)
-      shelf_of = hollows.first_where(each => each.shelf() == place)
+      shelf_of = hollows.first_where(each => each.shelf() == place and not is_bottom)
       full_depth = max(Int(shape.bytes[i]) - depth, 0)
       if is_bottom { heights[i] = min(heights[i], full_depth) }
       if shelf_of is not none { heights[i] = min(heights[i], full_depth + 1) }
@@ -54,7 +54,7 @@ fn change_hollows(edit press: Press, edit hollows: List<Hollow>, edit rng: rando
     to = ball.neighbors()[rng.below(4)]
     var taken = List<Place>()
     for other, each in hollows {
-      if other != number { taken.extend([each.bottom(), each.shelf() else each.ball]) }
+      if other != number { taken.extend([each.bottom(), each.shelf()]) }
     }
 
     if not layout.has(to) { continue }

@@ -1,4 +1,5 @@
 // The pins, the shape that they're heading for, and the bus that gets them there.
+import ./block { bit_for, each_bit }
 import ./bus { Bus, Command }
 import ./cover { Cover, Span }
 import ./grid { Count, Grid, HeightMap, Place }
@@ -14,23 +15,32 @@ pub type Surface {
   pub readonly pins: Pins,
   pub readonly bus: Bus,
   pub readonly hollows: List<Hollow> = [],
+
+  // The balls that came to rest in the last tick, in order.
+  pub readonly newly_resting: List<Size> = [],
   shape: Press,
   holding_rows: Cover,
 
   // Masks of the rows that the hollows dented when they were last pressed.
   dented_rows: List<u64>,
 
-  // Whether the relief or a hollow has changed since then.
+  // Masks of the rows in which a hollow may be ready for its next stage. That takes a move in the
+  // row or beside it, unless the hollow has only just started.
+  stirred_rows: List<u64>,
+
+  // Whether the relief or a hollow has changed since the hollows were last pressed.
   is_stale: Bool = false,
 }
 
 pub fn Surface.new(grid: Grid, limits: Limits, rows_per_tick: Count, hollow_depth: u8) -> Surface {
+  no_rows = List.filled(grid.rows.ceil_div(64), u64(0))
   Surface {
     pins: Pins.flat(grid, rest_height, limits, rows_per_tick),
     bus: Bus.new(grid.rows, rows_per_tick),
     shape: Press.flat(grid, rest_height, limits.max_step, hollow_depth),
     holding_rows: Cover.new(grid.rows),
-    dented_rows: List.filled(grid.rows.ceil_div(64), u64(0)),
+    dented_rows: no_rows,
+    stirred_rows: no_rows,
   }
 }
 
@@ -55,6 +65,7 @@ pub fn Surface.add_hollow(edit self, place: Place) {
   @hollows.push(hollow)
   @shape.add(place)
   @holding_rows.move(Span { start: place.y, end: place.y }, hollow.rows(@pins.grid))
+  @stirred_rows[place.y >> 6] |= bit_for(place.y)
   @is_stale = true
 }
 
@@ -63,6 +74,7 @@ pub inline fn Surface.start_hop(edit self, ball: Int, to: Place) {
   require @hollows[ball].stage is :resting, @hollows[ball].ball.distance_to(to) == 1
 
   @change_hollow(ball, Hollow { ball: @hollows[ball].ball, stage: :digging(to) })
+  @stirred_rows[to.y >> 6] |= bit_for(to.y)
 }
 
 inline fn Surface.change_hollow(edit self, ball: Int, hollow: Hollow) {
@@ -75,7 +87,7 @@ inline fn Surface.change_hollow(edit self, ball: Int, hollow: Hollow) {
 pub simd fn Surface.tick(edit self) {
   if @is_stale { @reshape() }
   @move_pins()
-  for ball in 0..@hollows.size { @settle(ball) }
+  @settle_hollows()
 }
 
 simd fn Surface.reshape(edit self) {
@@ -100,14 +112,35 @@ simd fn Surface.move_pins(edit self) {
   @pins.run_motors()
 
   // A row may have further to go, and may have made room for the rows beside it.
-  for position in 0..@bus.bands.size { @bus.bands[position].dirty |= @bus.near_sent(position) }
+  for position in 0..@bus.bands.size {
+    near = @bus.near_sent(position)
+    @bus.bands[position].dirty |= near
+    @stirred_rows[position] |= near
+  }
+}
+
+inline fn Surface.settle_hollows(edit self) {
+  @newly_resting.clear()
+  for first in 0..@hollows.size by 64 {
+    var stirred: u64 = 0
+    for bit, hollow in @hollows[first..].first_items(64) {
+      (a, b) = (hollow.ball.y, hollow.next_pin().y)
+      stirred |= (((@stirred_rows[a >> 6] >> (a & 63)) | (@stirred_rows[b >> 6] >> (b & 63))) & 1)
+        << bit
+    }
+
+    each_bit(stirred, bit => @settle(first + bit))
+  }
+
+  @stirred_rows.fill(0)
 }
 
 inline fn Surface.settle(edit self, ball: Int) {
   before = @hollows[ball]
-  after = before.settled(@pins.grid, place => @pins.at(place)) else return
+  after = before.settled(@pins.grid, @pins.heights()) else return
   @pins.floors.add(after.bottom())
   if after.ball != before.ball { @pins.floors.remove(before.ball) }
+  if after.stage is :resting { @newly_resting.push(ball) }
   @change_hollow(ball, after)
 }
 

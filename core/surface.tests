@@ -38,7 +38,7 @@ fn Surface.start_random_hop(edit self, edit rng: random.Rng) {
   to = @hollows[ball].ball.neighbors()[rng.below(4)]
   if @hollows[ball].stage is not :resting or not layout.has(to) { return }
   for other, each in @hollows {
-    pins = [each.bottom(), each.shelf() else each.ball]
+    pins = [each.bottom(), each.shelf()]
     if other != ball and pins.any(pin => pin.distance_to(to) < 2) { return }
   }
 
