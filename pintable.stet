@@ -240,7 +240,7 @@ fn Table.show_due_frame(edit self) {
   due = animation.frame_due(@now)
   if animation.shown == due { return }
   edit frame = animation.frames[due]
-  if not frame.is_fitted { relief.fit_in_place(edit frame.map, @settings.max_step) }
+  if not frame.is_fitted { relief.fit(edit frame.map, @settings.max_step) }
   frame.is_fitted = true
   @surface.show(frame.map)
   animation.shown = due

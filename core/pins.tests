@@ -1,7 +1,6 @@
 import random
 import ./grid { HeightMap, Place }
-import ./relief
-import ./samples { Columns, Rows, rough_picture, steepest_step }
+import ./samples { fitted, Columns, Rows, rough_picture, steepest_step }
 
 type Positive = u8 where it >= 1
 
@@ -44,8 +43,8 @@ test "a row moves as the plain version's does" (
 ) {
   var rng = random.new(seed)
   grid = Grid { columns, rows }
-  pins = relief.fit(rough_picture(grid, edit rng), limits.max_step)
-  target = relief.fit(rough_picture(grid, edit rng), limits.max_step)
+  pins = fitted(rough_picture(grid, edit rng), limits.max_step)
+  target = fitted(rough_picture(grid, edit rng), limits.max_step)
   y = rng.below(rows)
   var moved = pins_at(pins, limits)
   moved.move_row(y, target)
@@ -62,9 +61,9 @@ test "rows that move in any order reach the target" (
 ) {
   grid = Grid { columns: 5, rows: 4 }
   var rng = random.new(seed), order: List<Int> = [0, 1, 2, 3]
-  start = relief.fit(rough_picture(grid, edit rng), max_step)
+  start = fitted(rough_picture(grid, edit rng), max_step)
   var pins = pins_at(start, Limits { max_step, max_travel })
-  target = relief.fit(rough_picture(grid, edit rng), max_step)
+  target = fitted(rough_picture(grid, edit rng), max_step)
   while pins.map() != target {
     before = pins.map()
     rng.shuffle(edit order)

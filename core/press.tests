@@ -1,8 +1,7 @@
 import random
 import ./grid { Grid }
 import ./hollow { Stage }
-import ./relief
-import ./samples { places, rough_picture }
+import ./samples { fitted, places, rough_picture }
 
 fn pressed_strip(take bytes: List<u8>, depth: u8, stage: Stage) -> List<u8> {
   strip = HeightMap { grid: Grid { columns: bytes.size, rows: 1 }, bytes }
@@ -87,7 +86,7 @@ test "pressing agrees with the plain version, and reports each row that it chang
     before = press.target
     var reported = Set<Int>()
     if rng.below(3) > 0 {
-      shape = relief.fit(rough_picture(layout, edit rng), max_step)
+      shape = fitted(rough_picture(layout, edit rng), max_step)
       press.set_relief(shape, y => { reported.add(y) })
     }
 

@@ -1,9 +1,9 @@
 import random
 import ./grid { Grid }
-import ./samples { Columns, Rows, places, rough_picture, steepest_step }
+import ./samples { fitted, Columns, Rows, places, rough_picture, steepest_step }
 
 fn fit_row(take bytes: List<u8>, max_step: u8) -> List<u8> {
-  fit(HeightMap { grid: Grid { columns: bytes.size, rows: 1 }, bytes }, max_step).bytes
+  fitted(HeightMap { grid: Grid { columns: bytes.size, rows: 1 }, bytes }, max_step).bytes
 }
 
 expect fit_row([10, 10, 10, 50, 50, 50], 10) == [15, 20, 25, 35, 40, 45]
@@ -30,8 +30,8 @@ fn plain_fit(picture: HeightMap, max_step: Int) -> List<u8> {
 test "a fitted picture is the plain version's" (columns: Columns, rows: Rows, step: u8, seed: u16) {
   var rng = random.new(seed)
   picture = rough_picture(Grid { columns, rows }, edit rng)
-  relief = fit(picture, step)
+  relief = fitted(picture, step)
   expect relief.bytes == plain_fit(picture, step)
   expect steepest_step(relief) <= step
-  expect fit(relief, step) == relief
+  expect fitted(relief, step) == relief
 }

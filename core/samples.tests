@@ -1,6 +1,7 @@
 // What the tests of several modules share.
 import random
 import ./grid { Grid, HeightMap, Place }
+import ./relief
 
 // Wide enough for a row to fill a block and leave some pins over.
 pub type Columns = Int where 1 <= it <= 70
@@ -19,6 +20,11 @@ pub fn rough_picture(grid: Grid, edit rng: random.Rng) -> HeightMap {
     pin = height
   }
 
+  picture
+}
+
+pub fn fitted(take picture: HeightMap, max_step: u8) -> HeightMap {
+  relief.fit(edit picture, max_step)
   picture
 }
 

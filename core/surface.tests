@@ -1,7 +1,6 @@
 import random
 import ./bus { Offer }
-import ./relief
-import ./samples { rough_picture }
+import ./samples { fitted, rough_picture }
 
 const layout = Grid { columns: 6, rows: 9 }
 
@@ -85,7 +84,7 @@ test "holding rows go first while balls wander, and then the pins reach their ta
   for (x, y) in [(0, 0), (1, 1), (3, 2)] { surface.add_hollow(Place { x, y }) }
   for _ in 0..60 {
     if rng.below(8) == 0 {
-      surface.show(relief.fit(rough_picture(layout, edit rng), max_step))
+      surface.show(fitted(rough_picture(layout, edit rng), max_step))
     }
 
     surface.start_random_hop(edit rng)
