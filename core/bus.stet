@@ -52,7 +52,7 @@ pub fn Bus.start_sweep(edit self) {
 pub fn Bus.is_sweeping(self) -> Bool { @bands.any(band => band.unswept != 0) }
 
 // Some rows of a band that are to have their turns in order, until `room` of them have been sent.
-pub data Offer { first_row: Size, rows: u64, room: Count, is_holding: Bool }
+pub data Offer { first_row: Size, rows: u64, room: Count }
 
 // Gives the dirty rows their turns for a tick, and marks them clean. `accept` returns the mask of
 // the offered rows that are to be sent.
@@ -79,7 +79,7 @@ inline fn Bus.take_turns(
     first_row = 64 * position
     var turns = band.dirty & reached & (if is_holding { band.holding } else { ~band.holding })
     rows = turns & band.awake
-    sent = if rows == 0 { 0 } else { accept(Offer { first_row, rows, room, is_holding }) }
+    sent = if rows == 0 { 0 } else { accept(Offer { first_row, rows, room }) }
     if sent.count_ones() > room { panic("an offer's room was exceeded") }
     if sent.count_ones() == room { turns &= bits_below(sent.bit_width()) }
     each_bit(sent, bit => @sent.push(first_row + bit))

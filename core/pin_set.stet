@@ -21,6 +21,10 @@ pub inline fn PinSet.remove(edit self, place: Place) {
   @masks[@position_of(place.y, place.x >> 6)] &= ~bit_for(place.x)
 }
 
+pub inline fn PinSet.set(edit self, place: Place, is_in: Bool) {
+  if is_in { @add(place) } else { @remove(place) }
+}
+
 pub inline fn PinSet.has(self, place: Place) -> Bool {
   @masks[@position_of(place.y, place.x >> 6)] & bit_for(place.x) != 0
 }
@@ -30,12 +34,16 @@ pub inline fn PinSet.has_near(self, place: Place) -> Bool {
   @near_mask(place.y, place.x >> 6) & bit_for(place.x) != 0
 }
 
-pub inline fn PinSet.mask(self, y: Int, block: Int) -> u64 { @masks[@position_of(y, block)] }
+// For the pins of a block, whether each is in the set, and whether each of its neighbors is, in the
+// order of `Place.neighbors`.
+pub inline fn PinSet.masks_at(self, y: Int, block: Int) -> (u64, [u64; 4]) {
+  at = @position_of(y, block)
+  (above, row, below) = (@masks[at - @stride], @masks[at - 1..][..3], @masks[at + @stride])
+  (row[1], [(row[1] <<% 1) | (row[0] >> 63), (row[1] >> 1) | (row[2] <<% 63), above, below])
+}
 
 // The pins of a block that are in the set, or beside one that is.
 pub inline fn PinSet.near_mask(self, y: Int, block: Int) -> u64 {
-  at = @position_of(y, block)
-  row = @masks[at - 1..][..3]
-  sideways = (row[0] >> 63) | (row[1] <<% 1) | (row[1] >> 1) | (row[2] <<% 63)
-  row[1] | sideways | @masks[at - @stride] | @masks[at + @stride]
+  (own, around) = @masks_at(y, block)
+  own | around[0] | around[1] | around[2] | around[3]
 }

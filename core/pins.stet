@@ -8,7 +8,7 @@ import ./block {
   Block, all_if, bit_for, bits_below, blend, block_size, differences, each_bit, load, store,
 }
 import ./bus { Offer }
-import ./grid { Grid }
+import ./grid { Grid, Place }
 import ./hollow { kept_above, kept_below }
 import ./motion { Limits, move_pin }
 import ./pin_set { PinSet }
@@ -20,35 +20,38 @@ pub type Pins {
   pub readonly grid: Grid,
   limits: Limits,
 
-  // The heights, with a spare block at each end, so that a block can be read at or beside any pin.
+  // The heights, between margins that let a block be read at or beside any pin. At an edge of the
+  // table, a pin stands in for its missing neighbor, so the first and last rows are there twice.
   bytes: List<u8>,
 
-  // The pins that must stay below their neighbors, unless those are floors too.
-  pub floors: PinSet,
+  // The pins that must stay below their neighbors, unless those are floors too. A floor at an edge
+  // stands in for its missing neighbor here as well.
+  floors: PinSet,
 
   // Row y's masks are at y + 1, between empty ones. Only a block that's off its target can move,
   // and one that has been found unable to sleeps until something around it changes.
   off_target: List<u64>,
   awake: List<u64>,
 
+  // The blocks that may have a floor or a wall, at the same positions.
+  walled: List<u64>,
+
   // These are the same in every row.
   edges: List<Edges>,
 
-  // This tick's moves, as the bits to flip in the block at each position of `bytes`.
-  flips: List<Block>,
-  positions: List<Size>,
+  // This tick's moves, as the bits to flip in the block that starts at each of some pins. A
+  // block that can't move is listed too, since the next store would have to wait to find that out.
+  flips: List<Block> = [],
+  positions: List<Size> = [],
   move_count: Size = 0,
 
-  // Each row that moves in this tick, and the mask of its blocks that do.
-  moved: List<(Size, u64)>,
-  moved_count: Size = 0,
+  // For each row that has been planned in this tick, the mask of its blocks that move.
+  moved: List<u64>,
 }
 
-pub fn Pins.flat(grid: Grid, height: u8, limits: Limits, rows_per_tick: Int) -> Pins {
+pub fn Pins.flat(grid: Grid, height: u8, limits: Limits) -> Pins {
   blocks_per_row = grid.columns.ceil_div(block_size)
   masks = List.filled(grid.rows.round_up(64) + 2, u64(0))
-  most_rows = min(rows_per_tick, grid.rows)
-  most_moves = most_rows * blocks_per_row
   edges = List.filled_by(blocks_per_row, block => {
     left = grid.columns - block * block_size
     Edges { inside: bits_below(left), has_left: ~u64(block == 0), has_right: bits_below(left - 1) }
@@ -57,33 +60,44 @@ pub fn Pins.flat(grid: Grid, height: u8, limits: Limits, rows_per_tick: Int) -> 
   Pins {
     grid,
     limits,
-    bytes: List.filled(grid.pin_count() + 2 * block_size, height),
+    bytes: List.filled(grid.pin_count() + 2 * margin_of(grid), height),
     floors: PinSet.new(grid),
     off_target: masks,
     awake: masks,
+    walled: masks,
     edges,
-    flips: List.filled(most_moves, [u8(0); block_size]),
-    positions: List.filled(most_moves, Size(0)),
-    moved: List.filled(most_rows, (Size(0), u64(0))),
+    moved: List.filled(grid.rows, u64(0)),
   }
 }
 
-// One row after another.
-pub inline fn Pins.heights(self) -> [u8] { @bytes[block_size..@bytes.size - block_size] }
+inline fn margin_of(grid: Grid) -> Int { grid.columns.round_up(block_size) + block_size }
 
-pub inline fn Pins.row(self, y: Int) -> [u8] {
-  @bytes[block_size + y * @grid.columns..][..@grid.columns]
+// One row after another.
+pub inline fn Pins.heights(self) -> [u8] { @bytes[margin_of(@grid)..][..@grid.pin_count()] }
+
+pub inline fn Pins.row(self, y: Int) -> [u8] { @heights()[y * @grid.columns..][..@grid.columns] }
+
+// Its block and those of its neighbors have to be woken before the next row is planned.
+pub inline fn Pins.set_floor(edit self, place: Place, is_floor: Bool) {
+  @floors.set(place, is_floor)
+  if (0 < place.x < @grid.columns - 1) and (0 < place.y < @grid.rows - 1) { return }
+  for beside in place.neighbors() {
+    if not @grid.has(beside) { @floors.set(beside, is_floor) }
+  }
 }
 
+// Any floors and walls in the row have to be woken again after this.
 pub fn Pins.note_new_target(edit self, y: Size) {
   @off_target[y + 1] = bits_below(@edges.size)
   @awake[y + 1] = @off_target[y + 1]
+  @walled[y + 1] = 0
 }
 
 // Call this for a block whose floors or walls have changed, or its target.
 pub inline fn Pins.wake(edit self, y: Size, block: Size, has_new_target: Bool) {
   @off_target[y + 1] |= u64(has_new_target) << (block & 63)
   @awake[y + 1] |= @off_target[y + 1] & bit_for(block)
+  @walled[y + 1] |= bit_for(block)
 }
 
 // A bit for each of the rows from `64 * word` on. A row whose bit is clear has no move to make.
@@ -98,96 +112,96 @@ pub inline fn Pins.awake_rows(self, word: Size) -> u64 {
 }
 
 // Works out the moves of the offered rows for `run_motors`, and returns the mask of those that have
-// any. A row can be planned once in a tick. Only a holding row may have floors or walls.
-pub inline fn Pins.plan_rows(edit self, offer: Offer, target: [u8]) -> u64 {
-  if offer.is_holding { @plan_holding(offer, target) } else { @plan_decorative(offer, target) }
-}
-
-simd fn Pins.plan_holding(edit self, offer: Offer, target: [u8]) -> u64 {
+// any. A row can be planned once in a tick.
+pub simd fn Pins.plan_rows(edit self, offer: Offer, target: [u8]) -> u64 {
   hint.no_inline()
   simd512.enable()
-  @plan_each(offer, target, has_walls: true)
-}
+  most_moves = @move_count + offer.rows.count_ones() * @edges.size
+  if most_moves > @positions.size { @make_room(most_moves) }
 
-simd fn Pins.plan_decorative(edit self, offer: Offer, target: [u8]) -> u64 {
-  hint.no_inline()
-  simd512.enable()
-  @plan_each(offer, target, has_walls: false)
-}
+  view = View.new(@bytes, margin_of(@grid), @grid.columns, target)
+  edit awake_masks = @awake[offer.first_row + 1..][..64]
+  walled_masks = @walled[offer.first_row + 1..][..64]
+  edit off_target_masks = @off_target[offer.first_row + 1..][..64]
+  edit positions = @positions[..]
+  edit flips = @flips[..positions.size]
 
-inline fn Pins.plan_each(edit self, offer: Offer, target: [u8], has_walls: Bool) -> u64 {
-  var rest = offer.rows, sent: u64 = 0
-  full = @moved_count + offer.room
-  while rest != 0 and @moved_count < full {
-    bit = rest.trailing_zeros()
-    rest &= rest - 1
-    y = offer.first_row + bit
-    moved = @plan_row(y, target, has_walls)
-    @moved[@moved_count] = (y, moved)
-    @moved_count += Int(moved != 0)
-    sent |= u64(moved != 0) << bit
-  }
-
-  sent
-}
-
-// Returns the mask of the row's blocks that move.
-inline fn Pins.plan_row(edit self, y: Size, target: [u8], has_walls: Bool) -> u64 {
-  // At an edge of the table, a pin stands in for its missing neighbor.
-  (up, down) = (max(y - 1, 0), min(y + 1, @grid.rows - 1))
-  width = @edges.size * block_size
-  start = y * @grid.columns + block_size
-  row = @bytes[start - 1..][..width + 2]
-  above = @bytes[up * @grid.columns + block_size..][..width]
-  below = @bytes[down * @grid.columns + block_size..][..width]
-  goal = target[start - block_size..][..width]
-
-  var rest = replace(edit @awake[y + 1], 0)
-  var off_target = @off_target[y + 1] & ~rest, moved: u64 = 0
-  while rest != 0 {
-    bit = rest.trailing_zeros()
-    rest &= rest - 1
-    var block = bit
-    while block < @edges.size {
-      x = block * block_size
+  var rows = offer.rows, sent: u64 = 0, room = offer.room, move_count = @move_count
+  while rows != 0 and room > 0 {
+    row = rows.trailing_zeros()
+    rows &= rows - 1
+    y = offer.first_row + row
+    start = y * @grid.columns
+    (awake, walled) = (replace(edit awake_masks[row], 0), walled_masks[row])
+    var off_target = off_target_masks[row] & ~awake, moved: u64 = 0
+    each_block(awake, walled, @edges.size, (block, has_walls) => {
+      at = start + block * block_size
       edges = @edges[block]
-      heights = load(row, x + 1)
-      goals = load(goal, x)
-      around = [
-        blend(edges.has_left, load(row, x), heights),
-        blend(edges.has_right, load(row, x + 2), heights),
-        load(above, x),
-        load(below, x),
-      ]
-
+      (heights, around, goals) = view.blocks_at(at, edges)
       var next = move_block(heights, goals, around, @limits)
       if has_walls {
-        floors = @floors.mask(y, block)
-        keep_walls(edit next, around, floors, [
-          blend_bits(edges.has_left, (floors <<% 1) | (@floors.mask(y, block - 1) >> 63), floors),
-          blend_bits(edges.has_right, (floors >> 1) | (@floors.mask(y, block + 1) <<% 63), floors),
-          @floors.mask(up, block),
-          @floors.mask(down, block),
-        ])
+        (floors, floors_around) = @floors.masks_at(y, block)
+        keep_walls(edit next, around, floors, floors_around)
       }
 
       next = blend(edges.inside, next, heights)
       moves = differences(next, heights) != 0
-      for k in 0..block_size { @flips[@move_count][k] = next[k] ^ heights[k] }
-      @positions[@move_count] = start + x
-      @move_count += Int(moves)
-      moved |= u64(moves) << bit
-      off_target |= u64(differences(next, goals) & edges.inside != 0) << bit
-      block += 64
-    }
+      for k in 0..block_size { flips[move_count][k] = next[k] ^ heights[k] }
+      positions[move_count] = at
+      move_count += 1
+      moved |= u64(moves) << (block & 63)
+      off_target |= u64(differences(next, goals) & edges.inside != 0) << (block & 63)
+    })
+
+    off_target_masks[row] = off_target
+    @moved[y] = moved
+    sent |= u64(moved != 0) << row
+    room -= Int(moved != 0)
   }
 
-  @off_target[y + 1] = off_target
-  moved
+  @move_count = move_count
+  sent
 }
 
-inline fn blend_bits(mask: u64, chosen: u64, others: u64) -> u64 {
-  (chosen & mask) | (others & ~mask)
+fn Pins.make_room(edit self, moves: Size) {
+  hint.no_inline()
+  @flips.grow_to(moves, [0; block_size])
+  @positions.grow_to(moves, 0)
+}
+
+// Visits the awake blocks of a row, and says whether each may have walls.
+inline fn each_block(awake: u64, walled: u64, count: Size, visit: fn(Size, Bool)) {
+  each_bit(awake & walled, bit => visit(bit, true))
+  each_bit(awake & ~walled, bit => visit(bit, false))
+  for first in 64..count by 64 {
+    each_bit(awake & bits_below(count - first), bit => visit(first + bit, true))
+  }
+}
+
+// The same position in each of these is a pin, one of its neighbors, or its target.
+data View { heights: [u8], left: [u8], right: [u8], above: [u8], below: [u8], target: [u8] }
+
+inline fn View.new(bytes: [u8], margin: Int, columns: Int, target: [u8]) -> View {
+  View {
+    heights: bytes[margin..][..target.size],
+    left: bytes[margin - 1..][..target.size],
+    right: bytes[margin + 1..][..target.size],
+    above: bytes[margin - columns..][..target.size],
+    below: bytes[margin + columns..][..target.size],
+    target,
+  }
+}
+
+inline fn View.blocks_at(self, at: Int, edges: Edges) -> (Block, [Block; 4], Block) {
+  heights = load(@heights, at)
+  around = [
+    blend(edges.has_left, load(@left, at), heights),
+    blend(edges.has_right, load(@right, at), heights),
+    load(@above, at),
+    load(@below, at),
+  ]
+
+  (heights, around, load(@target, at))
 }
 
 inline fn move_block(heights: Block, goals: Block, around: [Block; 4], limits: Limits) -> Block {
@@ -203,37 +217,75 @@ inline fn move_block(heights: Block, goals: Block, around: [Block; 4], limits: L
 // Shortens any move that would open a wall. This works as the step limit does, by where the pins
 // stand now, so it too holds whichever other rows move.
 inline fn keep_walls(edit next: Block, around: [Block; 4], floors: u64, floors_around: [u64; 4]) {
-  var as_floor = copy next, as_wall = copy next
+  var lowest_wall = [u8(255); block_size], highest_floor = [u8(0); block_size], walls: u64 = 0
   for side in 0..4 {
+    (is_floor, is_wall) = (floors_around[side], ~floors_around[side])
+    walls |= is_floor
     for k in 0..block_size {
-      is_floor = (floors_around[side] >> k) & 1 != 0
-      as_floor[k] = if is_floor { as_floor[k] } else { kept_below(as_floor[k], around[side][k]) }
-      as_wall[k] = if is_floor { kept_above(as_wall[k], around[side][k]) } else { as_wall[k] }
+      beside = around[side][k]
+      lowest_wall[k] = if (is_wall >> k) & 1 != 0 {
+        min(lowest_wall[k], beside)
+      } else {
+        lowest_wall[k]
+      }
+
+      highest_floor[k] = if (is_floor >> k) & 1 != 0 {
+        max(highest_floor[k], beside)
+      } else {
+        highest_floor[k]
+      }
     }
   }
 
-  next = blend(floors, as_floor, as_wall)
+  (floors_with_walls, only_walls) = (
+    floors & ~(floors_around[0] & floors_around[1] & floors_around[2] & floors_around[3]),
+    walls & ~floors,
+  )
+  for k in 0..block_size {
+    next[k] = if (floors_with_walls >> k) & 1 != 0 {
+      kept_below(next[k], lowest_wall[k])
+    } else {
+      next[k]
+    }
+
+    next[k] = if (only_walls >> k) & 1 != 0 {
+      kept_above(next[k], highest_floor[k])
+    } else {
+      next[k]
+    }
+  }
 }
 
 // Makes the moves that have been planned. They were all worked out before any pin moved, since the
 // motors run at once.
-pub simd fn Pins.run_motors(edit self) {
+pub simd fn Pins.run_motors(edit self, rows: [Int]) {
+  hint.no_inline()
+  simd512.enable()
   flips = @flips[..@move_count]
+  edit bytes = @bytes[margin_of(@grid)..]
   for move, at in @positions[..@move_count] {
-    var heights = load(@bytes, at)
+    var heights = load(bytes, at)
     for k in 0..block_size { heights[k] ^= flips[move][k] }
-    store(edit @bytes, at, heights)
+    store(edit bytes, at, heights)
   }
 
-  // A block may have further to go, and may have made room for the blocks beside it.
-  for (y, moved) in @moved[..@moved_count] {
+  @move_count = 0
+  for y in rows {
+    // A block may have further to go, and may have made room for the blocks beside it.
+    moved = @moved[y]
     edit awake = @awake[y..][..3]
     off_target = @off_target[y..][..3]
     awake[0] |= off_target[0] & moved
     awake[1] |= off_target[1] & (moved | moved.rotate_left(1) | moved.rotate_right(1))
     awake[2] |= off_target[2] & moved
+    if y == 0 or y == @grid.rows - 1 { @repeat_edge_row(y) }
   }
+}
 
-  @move_count = 0
-  @moved_count = 0
+fn Pins.repeat_edge_row(edit self, y: Int) {
+  hint.no_inline()
+  columns = @grid.columns
+  start = margin_of(@grid) + y * columns
+  if y == 0 { @bytes.copy_items(start, start - columns, columns) }
+  if y == @grid.rows - 1 { @bytes.copy_items(start, start + columns, columns) }
 }

@@ -5,16 +5,20 @@ import ./samples { fitted, Columns, Rows, rough_picture, steepest_step }
 type Positive = u8 where it >= 1
 
 fn pins_at(map: HeightMap, limits: Limits) -> Pins {
-  var pins = Pins.flat(map.grid, 0, limits, map.grid.rows)
-  pins.bytes[block_size..][..map.bytes.size].copy_from(map.bytes)
-  for y in 0..map.grid.rows { pins.note_new_target(y) }
+  var pins = Pins.flat(map.grid, 0, limits)
+  pins.bytes[margin_of(map.grid)..][..map.bytes.size].copy_from(map.bytes)
+  for y in 0..map.grid.rows {
+    pins.note_new_target(y)
+    pins.repeat_edge_row(y)
+  }
+
   pins
 }
 
 fn Pins.move_row(edit self, y: Int, target: HeightMap) {
-  offer = Offer { first_row: y, rows: 1, room: 1, is_holding: true }
+  offer = Offer { first_row: 0, rows: u64(1) << y, room: 1 }
   _ = @plan_rows(offer, target.bytes + List.filled(block_size, u8(0)))
-  @run_motors()
+  @run_motors([y])
 }
 
 fn Pins.map(self) -> HeightMap { HeightMap { grid: @grid, bytes: copy @heights() } }
@@ -80,7 +84,8 @@ test "rows that move in any order reach the target" (
 fn kept(floors: [Int], take heights: List<u8>, take goals: List<u8>) -> List<u8> {
   grid = Grid { columns: heights.size, rows: 1 }
   var pins = pins_at(HeightMap { grid, bytes: heights }, Limits { max_step: 99, max_travel: 99 })
-  for x in floors { pins.floors.add(Place { x, y: 0 }) }
+  for x in floors { pins.set_floor(Place { x, y: 0 }, true) }
+  pins.wake(0, 0, true)
   pins.move_row(0, HeightMap { grid, bytes: goals })
   copy pins.heights()
 }

@@ -35,7 +35,7 @@ pub type Surface {
 pub fn Surface.new(grid: Grid, limits: Limits, rows_per_tick: Count, hollow_depth: u8) -> Surface {
   no_rows = List.filled(grid.rows.ceil_div(64), u64(0))
   Surface {
-    pins: Pins.flat(grid, rest_height, limits, rows_per_tick),
+    pins: Pins.flat(grid, rest_height, limits),
     bus: Bus.new(grid.rows, rows_per_tick),
     shape: Press.flat(grid, rest_height, limits.max_step, hollow_depth),
     holding_rows: Cover.new(grid.rows),
@@ -109,7 +109,7 @@ simd fn Surface.move_pins(edit self) {
   }
 
   @bus.fill(offer => @pins.plan_rows(offer, @shape.target.bytes))
-  @pins.run_motors()
+  @pins.run_motors(@bus.sent)
 
   // A row may have further to go, and may have made room for the rows beside it.
   for position in 0..@bus.bands.size {
@@ -138,8 +138,8 @@ inline fn Surface.settle_hollows(edit self) {
 inline fn Surface.settle(edit self, ball: Int) {
   before = @hollows[ball]
   after = before.settled(@pins.grid, @pins.heights()) else return
-  @pins.floors.add(after.bottom())
-  if after.ball != before.ball { @pins.floors.remove(before.ball) }
+  @pins.set_floor(after.bottom(), true)
+  if after.ball != before.ball { @pins.set_floor(before.ball, false) }
   if after.stage is :resting { @newly_resting.push(ball) }
   @change_hollow(ball, after)
 }

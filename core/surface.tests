@@ -11,7 +11,8 @@ fn Surface.movable_rows(self) -> List<Int> {
   List.filled_by(layout.rows, y => y).filter(y => {
     var pins = @pins
     pins.note_new_target(y)
-    offer = Offer { first_row: y, rows: 1, room: 1, is_holding: true }
+    pins.wake(y, 0, true)
+    offer = Offer { first_row: 0, rows: u64(1) << y, room: 1 }
     pins.plan_rows(offer, shape.target.bytes) != 0
   })
 }
