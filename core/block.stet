@@ -32,6 +32,14 @@ pub inline fn bits_below(end: Int) -> u64 { all_if(end > 0) >> (64 - end.clamp(1
 // A number's bit in its own word of a long mask.
 pub inline fn bit_for(number: Int) -> u64 { u64(1) << (number & 63) }
 
+// One word of a long mask, with the bits on either side of each set bit added.
+pub inline fn widened(word_count: Size, position: Int, word_at: fn(Int) -> u64) -> u64 {
+  word = word_at(position)
+  before = if position > 0 { word_at(position - 1) >> 63 } else { 0 }
+  after = if position + 1 < word_count { word_at(position + 1) <<% 63 } else { 0 }
+  word | (word <<% 1) | (word >> 1) | before | after
+}
+
 pub inline fn each_bit(mask: u64, visit: fn(Int)) {
   var rest = mask
   while rest != 0 {

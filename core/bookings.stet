@@ -4,10 +4,11 @@ import ./pin_set { PinSet }
 
 pub data Booking { place: Place, ball: Int, leg: Int }
 
-// `next` links the entries of a bucket, or the unused ones.
+// `next` links the entries of a bucket, or the unused ones. An unused one has the leg `no_leg`.
 type Entry { booking: Booking, next: Int }
 
 const no_entry = -1
+const no_leg = Int.max_value()
 
 // A hash table with a chain for each bucket, so that no booking needs a list of its own.
 pub type Bookings {
@@ -62,6 +63,7 @@ pub fn Bookings.remove(edit self, place: Place, leg: Int) {
     if (booking.place == place) & (booking.leg == leg) {
       if previous == no_entry { @buckets[bucket] = next } else { @entries[previous].next = next }
       @entries[position].next = replace(edit @first_unused, position)
+      @entries[position].booking.leg = no_leg
       @count -= 1
     } else {
       others += Int(booking.place == place)
@@ -75,19 +77,38 @@ pub fn Bookings.remove(edit self, place: Place, leg: Int) {
   if others == 0 { @pins.remove(place) }
 }
 
-// The earliest leg of another ball that has still to pass this pin or one beside it.
-pub fn Bookings.earliest_near(self, ball: Int, place: Place) -> Int? {
-  var earliest = Int.max_value()
-  for near in place.with_neighbors() {
+// Whether another ball has still to pass a pin or one beside it, on a leg that's earlier than the
+// booking's. `hint` is where such a booking was last found, and may be any number that isn't
+// negative.
+pub inline fn Bookings.has_earlier_near(self, own: Booking, edit hint: Size) -> Bool {
+  if @entries.get(hint) is some(entry) and is_earlier_near(entry.booking, own) { return true }
+  hint = @find_earlier_near(own) else return false
+  true
+}
+
+inline fn is_earlier_near(other: Booking, own: Booking) -> Bool {
+  (other.leg < own.leg) & (other.ball != own.ball) & (other.place.distance_to(own.place) < 2)
+}
+
+fn Bookings.find_earlier_near(self, own: Booking) -> Size? {
+  for near in own.place.with_neighbors() {
     if not @pins.has(near) { continue }
     var position = @buckets[@bucket_of(near)]
     while position != no_entry {
-      Entry { booking, next } = @entries[position]
-      is_other = (booking.place.x == near.x) & (booking.place.y == near.y) & (booking.ball != ball)
-      earliest = min(earliest, if is_other { booking.leg } else { earliest })
-      position = next
+      if is_earlier_near(@entries[position].booking, own) { return position }
+      position = @entries[position].next
     }
   }
 
-  if earliest == Int.max_value() { none } else { earliest }
+  none
+}
+
+// The earliest leg of any other ball that has still to pass this pin or one beside it.
+pub fn Bookings.earliest_near(self, ball: Int, place: Place) -> Int? {
+  var earliest: Int? = none
+  while @find_earlier_near(Booking { place, ball, leg: earliest else no_leg }) is some(position) {
+    earliest = @entries[position].booking.leg
+  }
+
+  earliest
 }

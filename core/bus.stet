@@ -1,5 +1,5 @@
 // The bus to the pins' motors, and the order in which rows get to use it.
-import ./block { bit_for, bits_below, each_bit }
+import ./block { bit_for, bits_below, each_bit, widened }
 import ./grid { Count }
 
 // Tells the motors of one row where to go. It has a height for each column.
@@ -96,8 +96,5 @@ inline fn Bus.take_turns(
 
 // The rows of a band that were sent in this tick, or are beside one that was.
 pub inline fn Bus.near_sent(self, position: Size) -> u64 {
-  Band { rows, sent, .. } = @bands[position]
-  before = if position > 0 { @bands[position - 1].sent >> 63 } else { 0 }
-  after = if position + 1 < @bands.size { @bands[position + 1].sent <<% 63 } else { 0 }
-  (sent | (sent <<% 1) | (sent >> 1) | before | after) & rows
+  widened(@bands.size, position, at => @bands[at].sent) & @bands[position].rows
 }

@@ -3,7 +3,6 @@
 // A ball rolls to the lowest pin beside it, if that's lower than its own. So it's held as long as
 // the pins around it, its walls, stay higher. To move it, the hollow is dug out to two pins, and
 // only tipped toward the second once that has walls of its own.
-import ./cover { Span }
 import ./grid { Grid, Place }
 
 // A hollow that's forming doesn't have its ball yet.
@@ -24,12 +23,6 @@ pub inline fn Hollow.next_pin(self) -> Place {
 // The hollow's other pin, if it has two, or else its bottom.
 pub inline fn Hollow.shelf(self) -> Place {
   if @stage is :digging(to) { to } else { @ball }
-}
-
-// The rows that have the hollow's pins or its walls.
-pub inline fn Hollow.rows(self, grid: Grid) -> Span {
-  (a, b) = (@ball.y, @next_pin().y)
-  Span { start: max(min(a, b) - 1, 0), end: min(max(a, b) + 2, grid.rows) }
 }
 
 // A floor is the pin under a ball, or the one that it's being tipped toward. These two shorten a

@@ -20,14 +20,3 @@ test "the ball rolls once the next pin is lower than its own" {
   expect settled(:tipping(right), [9, 5, 5, 9]) == Hollow { ball: left, stage: :tipping(right) }
   expect settled(:tipping(right), [9, 5, 4, 9]) == Hollow { ball: right, stage: :resting }
 }
-
-test "the rows that hold a ball are those of its hollow and its walls" {
-  grid = Grid { columns: 3, rows: 9 }
-  ball = Place { x: 1, y: 4 }
-  expect Hollow { ball }.rows(grid) == Span { start: 3, end: 6 }
-  expect Hollow { ball, stage: :digging(Place { x: 1, y: 5 }) }.rows(grid)
-    == Span { start: 3, end: 7 }
-  expect Hollow { ball, stage: :tipping(Place { x: 1, y: 3 }) }.rows(grid)
-    == Span { start: 2, end: 6 }
-  expect Hollow { ball: left }.rows(Grid { columns: 3, rows: 1 }) == Span { start: 0, end: 1 }
-}

@@ -1,7 +1,6 @@
 // The pins, the shape that they're heading for, and the bus that gets them there.
-import ./block { bit_for, each_bit }
+import ./block { bit_for, each_bit, widened }
 import ./bus { Bus, Command }
-import ./cover { Cover, Span }
 import ./grid { Count, Grid, HeightMap, Place }
 import ./hollow { Hollow }
 import ./motion { Limits }
@@ -19,7 +18,10 @@ pub type Surface {
   // The balls that came to rest in the last tick, in order.
   pub readonly newly_resting: List<Size> = [],
   shape: Press,
-  holding_rows: Cover,
+
+  // How many of the hollows' pins each row has, and masks of the rows that have any.
+  hollow_pins: List<Int>,
+  hollow_rows: List<u64>,
 
   // Masks of the rows that the hollows dented when they were last pressed.
   dented_rows: List<u64>,
@@ -38,7 +40,8 @@ pub fn Surface.new(grid: Grid, limits: Limits, rows_per_tick: Count, hollow_dept
     pins: Pins.flat(grid, rest_height, limits),
     bus: Bus.new(grid.rows, rows_per_tick),
     shape: Press.flat(grid, rest_height, limits.max_step, hollow_depth),
-    holding_rows: Cover.new(grid.rows),
+    hollow_pins: List.filled(grid.rows, 0),
+    hollow_rows: no_rows,
     dented_rows: no_rows,
     stirred_rows: no_rows,
   }
@@ -61,10 +64,9 @@ pub fn Surface.is_ready_for_relief(self) -> Bool { not @bus.is_sweeping() }
 
 // The place mustn't be on or beside a pin of another hollow.
 pub fn Surface.add_hollow(edit self, place: Place) {
-  hollow = Hollow { ball: place }
-  @hollows.push(hollow)
+  @hollows.push(Hollow { ball: place })
   @shape.add(place)
-  @holding_rows.move(Span { start: place.y, end: place.y }, hollow.rows(@pins.grid))
+  @count_pins(place.y, 1)
   @stirred_rows[place.y >> 6] |= bit_for(place.y)
   @is_stale = true
 }
@@ -74,14 +76,20 @@ pub inline fn Surface.start_hop(edit self, ball: Int, to: Place) {
   require @hollows[ball].stage is :resting, @hollows[ball].ball.distance_to(to) == 1
 
   @change_hollow(ball, Hollow { ball: @hollows[ball].ball, stage: :digging(to) })
+  @count_pins(to.y, 1)
   @stirred_rows[to.y >> 6] |= bit_for(to.y)
 }
 
 inline fn Surface.change_hollow(edit self, ball: Int, hollow: Hollow) {
-  before = replace(edit @hollows[ball], hollow)
-  @holding_rows.move(before.rows(@pins.grid), hollow.rows(@pins.grid))
+  @hollows[ball] = hollow
   @shape.note_change(ball)
   @is_stale = true
+}
+
+inline fn Surface.count_pins(edit self, y: Int, added: Int) {
+  @hollow_pins[y] += added
+  edit mask = @hollow_rows[y >> 6]
+  mask = (mask & ~bit_for(y)) | (u64(@hollow_pins[y] > 0) << (y & 63))
 }
 
 pub simd fn Surface.tick(edit self) {
@@ -97,7 +105,7 @@ simd fn Surface.reshape(edit self) {
   for position, edit band in @bus.bands {
     dented = @shape.dented.mask(position)
     band.dirty |= band.holding | dented | replace(edit @dented_rows[position], dented)
-    band.holding = @holding_rows.mask(position)
+    band.holding = widened(@hollow_rows.size, position, at => @hollow_rows[at]) & band.rows
   }
 
   @is_stale = false
@@ -138,8 +146,13 @@ inline fn Surface.settle_hollows(edit self) {
 inline fn Surface.settle(edit self, ball: Int) {
   before = @hollows[ball]
   after = before.settled(@pins.grid, @pins.heights()) else return
-  @pins.set_floor(after.bottom(), true)
-  if after.ball != before.ball { @pins.set_floor(before.ball, false) }
+  if after.ball == before.ball {
+    @pins.set_floor(after.bottom(), true)
+  } else {
+    @pins.set_floor(before.ball, false)
+    @count_pins(before.ball.y, -1)
+  }
+
   if after.stage is :resting { @newly_resting.push(ball) }
   @change_hollow(ball, after)
 }

@@ -60,6 +60,28 @@ test "a hop passes the ball to the next pin, and the relief heals behind it" {
   expect surface.pins.row(4) == [128, 128, 128, 118, 128, 128]
 }
 
+// The first and last holding rows, in the tick after a ball starts to hop.
+fn holding_rows(rows: Int, y: Int, to_y: Int?) -> (Int, Int) {
+  var surface = Surface.new(Grid { columns: 3, rows }, Limits { max_step: 9, max_travel: 9 }, 9, 9)
+  surface.add_hollow(Place { x: 1, y })
+  surface.tick()
+  if to_y is some(next) { surface.start_hop(0, Place { x: 1, y: next }) }
+  surface.tick()
+  holding = List.filled_by(128, row => row).filter(row => {
+    surface.bus.bands.get(row / 64) is some(band) and band.holding & bit_for(row) != 0
+  })
+
+  (holding[0], holding[holding.size - 1])
+}
+
+test "the rows that hold a ball are those of its hollow and its walls" {
+  expect holding_rows(9, 4, none) == (3, 5)
+  expect holding_rows(9, 4, 5) == (3, 6)
+  expect holding_rows(9, 4, 3) == (2, 5)
+  expect holding_rows(1, 0, none) == (0, 0)
+  expect holding_rows(70, 62, 63) == (61, 64) and holding_rows(70, 64, none) == (63, 65)
+}
+
 test "each command has its own row's heights" {
   var surface =
     Surface.new(Grid { columns: 2, rows: 3 }, Limits { max_step: 9, max_travel: 9 }, 2, 1)

@@ -14,7 +14,7 @@ import ./planner { Trip }
 import ./route { Terrain }
 
 // A waypoint that had no booking near it when it was planned can never meet an earlier leg.
-data Waypoint { place: Place, leg: Int, may_meet: Bool }
+data Waypoint { place: Place, leg: Int, may_meet: Bool, hint: Size = 0 }
 
 type Journey {
   // During a hop, this is the pin that the ball is leaving.
@@ -144,13 +144,14 @@ pub fn Traffic.is_blocked(self, ball: Int) -> Bool {
 }
 
 // How many waypoints it is to the next one where the ball may stop, or 0 if another is in the way.
-inline fn Journey.free_stretch(self, ball: Int, held: PinSet, bookings: Bookings) -> Size {
+inline fn Journey.free_stretch(edit self, ball: Int, held: PinSet, bookings: Bookings) -> Size {
   for i in 0..@ahead.size {
-    Waypoint { place, leg, may_meet } = @ahead[i]
-    if held.has_near(place) { return 0 }
-    if not may_meet { return i + 1 }
-    earliest = bookings.earliest_near(ball, place) else return i + 1
-    if earliest > leg { return i + 1 }
+    edit waypoint = @ahead[i]
+    if held.has_near(waypoint.place) { return 0 }
+    own = Booking { place: waypoint.place, ball, leg: waypoint.leg }
+    if not (waypoint.may_meet and bookings.has_earlier_near(own, edit waypoint.hint)) {
+      return i + 1
+    }
   }
 
   0
