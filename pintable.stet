@@ -226,7 +226,7 @@ inline fn Table.note_arrivals(edit self) -> List<Delivery> {
 }
 
 fn Table.update_ball(edit self, ball: Int, edit deliveries: List<Delivery>) {
-  Hollow { ball: place, stage } = @surface.hollows[ball]
+  Hollow { ball: place, stage, .. } = @surface.hollows[ball]
   if @traffic.has_arrived(ball) and stage is :resting and @errands[ball] is :sent(sent_at) {
     deliveries.push(Delivery { ball, place, sent_at, delivered_at: @now })
     @errands[ball] = :delivered(@now)

@@ -27,7 +27,7 @@ pub data Dent { bottom: Funnel, shelf: Funnel }
 // The dent that a hollow makes if no other is near. Where the relief is low, it's only as deep as
 // the pins can go, and on a slope it has to be deeper to be below its walls.
 pub inline fn Dent.alone(hollow: Hollow, relief: HeightMap, depth: u8) -> Dent {
-  (bottom, shelf) = (hollow.bottom(), hollow.shelf())
+  (bottom, shelf) = hollow.bottom_and_shelf()
   (over_bottom, around_bottom) = relief.grid.heights_around(relief.bytes, bottom)
   (over_shelf, around_shelf) = relief.grid.heights_around(relief.bytes, shelf)
   is_bottom = [bottom.x < shelf.x, bottom.x > shelf.x, bottom.y < shelf.y, bottom.y > shelf.y]

@@ -6,23 +6,21 @@
 import ./grid { Grid, Place }
 
 // A hollow that's forming doesn't have its ball yet.
-pub type Stage = forming | resting | digging(Place) | tipping(Place)
+pub type Stage = forming | resting | digging | tipping
 
-pub data Hollow { ball: Place, stage: Stage = :forming }
+// `next` is the pin that the ball is being passed to, or else its own.
+pub data Hollow { ball: Place, next: Place, stage: Stage }
 
-// The pin that should become the hollow's lowest.
-pub fn Hollow.bottom(self) -> Place {
-  if @stage is :tipping(to) { to } else { @ball }
+pub inline fn Hollow.at(place: Place, stage: Stage) -> Hollow {
+  Hollow { ball: place, next: place, stage }
 }
 
-// The pin that the ball is being passed to, or else its own.
-pub inline fn Hollow.next_pin(self) -> Place {
-  if @stage is :digging(to) | :tipping(to) { to } else { @ball }
-}
-
-// The hollow's other pin, if it has two, or else its bottom.
-pub inline fn Hollow.shelf(self) -> Place {
-  if @stage is :digging(to) { to } else { @ball }
+// The pin that should become the hollow's lowest, and its other pin. Those are the same if it has
+// only one. This has no branch, since the stages come in no order that a processor could predict.
+pub inline fn Hollow.bottom_and_shelf(self) -> (Place, Place) {
+  pins = [@ball, @next]
+  tipped = Int(@stage is :tipping)
+  (pins[tipped], pins[1 - tipped])
 }
 
 // A floor is the pin under a ball, or the one that it's being tipped toward. These two shorten a
@@ -33,29 +31,20 @@ pub inline fn kept_above(next: u8, floor: u8) -> u8 { max(next, floor.saturating
 
 // Lets the ball roll, and returns the hollow at its next stage if the pins are ready for that.
 pub inline fn Hollow.settled(self, grid: Grid, heights: [u8]) -> Hollow? {
-  next = @next_pin()
   (here, around) = grid.heights_around(heights, @ball)
-  (there, around_next) = grid.heights_around(heights, next)
+  (there, around_next) = grid.heights_around(heights, @next)
   if @stage is :forming {
-    return if count_below(around, here + 1) == 0 {
-      Hollow { ball: @ball, stage: :resting }
-    } else {
-      none
-    }
+    return if count_below(around, here + 1) == 0 { Hollow.at(@ball, :resting) } else { none }
   }
 
   // Gravity knows nothing of the plan, and would take the ball to any lower neighbor.
-  rolls = (@stage is :tipping(_)) & (there < here)
+  rolls = (@stage is :tipping) & (there < here)
   if count_below(around, here) != Int(rolls) { panic("a ball's walls stay above it") }
 
   // The next pin has its walls once the ball's own is the only neighbor that isn't above it.
-  tips = (@stage is :digging(_)) & (count_below(around_next, there + 1) == Int(here <= there))
+  tips = (@stage is :digging) & (count_below(around_next, there + 1) == Int(here <= there))
   if not (rolls | tips) { return none }
-  if rolls {
-    Hollow { ball: next, stage: :resting }
-  } else {
-    Hollow { ball: @ball, stage: :tipping(next) }
-  }
+  if rolls { Hollow.at(@next, :resting) } else { Hollow { ..self, stage: :tipping } }
 }
 
 inline fn count_below(heights: [Int; 4], level: Int) -> Int {

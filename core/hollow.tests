@@ -2,7 +2,7 @@ const left = Place { x: 1, y: 0 }
 const right = Place { x: 2, y: 0 }
 
 fn settled(stage: Stage, pins: [u8]) -> Hollow {
-  hollow = Hollow { ball: left, stage }
+  hollow = Hollow { ball: left, next: if stage is :forming { left } else { right }, stage }
   hollow.settled(Grid { columns: pins.size, rows: 1 }, pins) else hollow
 }
 
@@ -12,11 +12,11 @@ test "a hollow takes its ball once every wall is higher" {
 }
 
 test "a hollow is only tipped once the next pin has walls" {
-  expect settled(:digging(right), [9, 5, 7, 7]).stage == :digging(right)
-  expect settled(:digging(right), [9, 5, 7, 8]).stage == :tipping(right)
+  expect settled(:digging, [9, 5, 7, 7]).stage == :digging
+  expect settled(:digging, [9, 5, 7, 8]).stage == :tipping
 }
 
 test "the ball rolls once the next pin is lower than its own" {
-  expect settled(:tipping(right), [9, 5, 5, 9]) == Hollow { ball: left, stage: :tipping(right) }
-  expect settled(:tipping(right), [9, 5, 4, 9]) == Hollow { ball: right, stage: :resting }
+  expect settled(:tipping, [9, 5, 5, 9]) == Hollow { ball: left, next: right, stage: :tipping }
+  expect settled(:tipping, [9, 5, 4, 9]) == Hollow.at(right, :resting)
 }

@@ -5,7 +5,12 @@ import ./samples { fitted, places, rough_picture }
 
 fn pressed_strip(take bytes: List<u8>, depth: u8, stage: Stage) -> List<u8> {
   strip = HeightMap { grid: Grid { columns: bytes.size, rows: 1 }, bytes }
-  hollow = Hollow { ball: Place { x: 2, y: 0 }, stage }
+  hollow = Hollow {
+    ball: Place { x: 2, y: 0 },
+    next: Place { x: if stage is :resting { 2 } else { 3 }, y: 0 },
+    stage,
+  }
+
   var press = Press.flat(strip.grid, 128, 10, depth)
   press.set_relief(strip, _ => {})
   press.add(hollow.ball)
@@ -13,13 +18,19 @@ fn pressed_strip(take bytes: List<u8>, depth: u8, stage: Stage) -> List<u8> {
   copy press.target.row(0)
 }
 
-const next = Place { x: 3, y: 0 }
-
 expect pressed_strip([50, 50, 50, 50, 50, 50], 15, :resting) == [50, 45, 35, 45, 50, 50]
-expect pressed_strip([50, 50, 50, 50, 50, 50], 15, :digging(next)) == [50, 45, 35, 36, 46, 50]
-expect pressed_strip([50, 50, 50, 50, 50, 50], 15, :tipping(next)) == [50, 46, 36, 35, 45, 50]
-expect pressed_strip([2, 2, 2, 2, 2, 2], 15, :tipping(next)) == [2, 2, 1, 0, 2, 2]
+expect pressed_strip([50, 50, 50, 50, 50, 50], 15, :digging) == [50, 45, 35, 36, 46, 50]
+expect pressed_strip([50, 50, 50, 50, 50, 50], 15, :tipping) == [50, 46, 36, 35, 45, 50]
+expect pressed_strip([2, 2, 2, 2, 2, 2], 15, :tipping) == [2, 2, 1, 0, 2, 2]
 expect pressed_strip([20, 30, 40, 50, 55, 55], 5, :resting) == [20, 30, 29, 39, 49, 55]
+
+fn Hollow.bottom(self) -> Place {
+  if @stage is :tipping { @next } else { @ball }
+}
+
+fn Hollow.shelf(self) -> Place {
+  if @stage is :tipping { @ball } else { @next }
+}
 
 // Lowers any pin that breaks a rule, until none does.
 fn plain_press(shape: HeightMap, hollows: [Hollow], max_step: Int, depth: Int) -> List<u8> {
@@ -53,18 +64,19 @@ fn change_hollows(edit press: Press, edit hollows: List<Hollow>, edit rng: rando
     to = ball.neighbors()[rng.below(4)]
     var taken = List<Place>()
     for other, each in hollows {
-      if other != number { taken.extend([each.bottom(), each.shelf()]) }
+      if other != number { taken.extend([each.ball, each.next]) }
     }
 
     if not layout.has(to) { continue }
     if taken.any(other => other.distance_to(ball) < 2 or other.distance_to(to) < 2) { continue }
-    stages: [Stage; 3] = [:resting, :digging(to), :tipping(to)]
+    stages: [Stage; 3] = [:resting, :digging, :tipping]
     if number == hollows.size {
-      hollows.push(Hollow { ball })
+      hollows.push(Hollow.at(ball, :forming))
       press.add(ball)
     }
 
-    hollows[number] = Hollow { ball, stage: stages[rng.below(3)] }
+    stage = stages[rng.below(3)]
+    hollows[number] = Hollow { ball, next: if stage is :resting { ball } else { to }, stage }
     press.note_change(number)
   }
 }

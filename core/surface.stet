@@ -64,7 +64,7 @@ pub fn Surface.is_ready_for_relief(self) -> Bool { not @bus.is_sweeping() }
 
 // The place mustn't be on or beside a pin of another hollow.
 pub fn Surface.add_hollow(edit self, place: Place) {
-  @hollows.push(Hollow { ball: place })
+  @hollows.push(Hollow.at(place, :forming))
   @shape.add(place)
   @count_pins(place.y, 1)
   @stirred_rows[place.y >> 6] |= bit_for(place.y)
@@ -75,7 +75,7 @@ pub fn Surface.add_hollow(edit self, place: Place) {
 pub inline fn Surface.start_hop(edit self, ball: Int, to: Place) {
   require @hollows[ball].stage is :resting, @hollows[ball].ball.distance_to(to) == 1
 
-  @change_hollow(ball, Hollow { ball: @hollows[ball].ball, stage: :digging(to) })
+  @change_hollow(ball, Hollow { ball: @hollows[ball].ball, next: to, stage: :digging })
   @count_pins(to.y, 1)
   @stirred_rows[to.y >> 6] |= bit_for(to.y)
 }
@@ -132,7 +132,7 @@ inline fn Surface.settle_hollows(edit self) {
   for first in 0..@hollows.size by 64 {
     var stirred: u64 = 0
     for bit, hollow in @hollows[first..].first_items(64) {
-      (a, b) = (hollow.ball.y, hollow.next_pin().y)
+      (a, b) = (hollow.ball.y, hollow.next.y)
       stirred |= (((@stirred_rows[a >> 6] >> (a & 63)) | (@stirred_rows[b >> 6] >> (b & 63))) & 1)
         << bit
     }
@@ -147,7 +147,7 @@ inline fn Surface.settle(edit self, ball: Int) {
   before = @hollows[ball]
   after = before.settled(@pins.grid, @pins.heights()) else return
   if after.ball == before.ball {
-    @pins.set_floor(after.bottom(), true)
+    @pins.set_floor(after.next, true)
   } else {
     @pins.set_floor(before.ball, false)
     @count_pins(before.ball.y, -1)

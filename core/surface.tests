@@ -18,10 +18,7 @@ fn Surface.movable_rows(self) -> List<Int> {
 }
 
 fn Surface.is_holding(self, y: Int) -> Bool {
-  @hollows.any(each => {
-    (each.ball.y - y).abs() <= 1
-      or (each.stage is :digging(to) | :tipping(to) and (to.y - y).abs() <= 1)
-  })
+  @hollows.any(each => { (each.ball.y - y).abs() <= 1 or (each.next.y - y).abs() <= 1 })
 }
 
 // The bus is as full as it could be, with the holding rows at the front and none left behind.
@@ -38,7 +35,7 @@ fn Surface.start_random_hop(edit self, edit rng: random.Rng) {
   to = @hollows[ball].ball.neighbors()[rng.below(4)]
   if @hollows[ball].stage is not :resting or not layout.has(to) { return }
   for other, each in @hollows {
-    pins = [each.bottom(), each.shelf()]
+    pins = [each.ball, each.next]
     if other != ball and pins.any(pin => pin.distance_to(to) < 2) { return }
   }
 
