@@ -15,12 +15,17 @@ const visited: u8 = 4
 // A cell that the search has reached, times 4, plus the direction of the move that reaches it.
 type Lead = Int
 
+const least_to_prune = 1024
+
 // Stacks of leads, by how much their estimates of a route's whole cost exceed the lowest.
 type Queue {
   now: List<Lead> = [],
   plus_1: List<Lead> = [],
   plus_2: List<Lead> = [],
   plus_3: List<Lead> = [],
+
+  // The size at which `plus_2` is next pruned.
+  prune_at: Size = least_to_prune,
 }
 
 // Room for a search, which leaves its marks there. So it has to be reset before each one.
@@ -116,7 +121,15 @@ fn Queue.advance(edit self) -> Bool {
   swap(edit @now, edit @plus_1)
   swap(edit @plus_1, edit @plus_2)
   swap(edit @plus_2, edit @plus_3)
+  @prune_at = least_to_prune
   @now.size + @plus_1.size + @plus_2.size > 0
+}
+
+// Most moves away from the goal lead to a cell that's soon reached by a cheaper way. Left on the
+// stack, they would take eight times as much room as the cells do.
+fn Queue.prune(edit self, cells: [u8]) {
+  @plus_2.retain(lead => cells[lead >> 2] < visited)
+  @prune_at = least_to_prune + 4 * @plus_2.size
 }
 
 // Takes a lead, unless its cell has been visited since it was found.
@@ -149,6 +162,7 @@ inline fn Axis.new(offset: Int, stride: Int, first_direction: Int) -> Axis {
 fn follow_leads(edit cells: [u8], edit queue: Queue, stride: Int, goal: Place) -> Bool {
   while queue.now.pop() is some(lead) {
     if not visit(edit cells, lead) { continue }
+    if queue.plus_2.size >= queue.prune_at { queue.prune(cells) }
     var at = lead & ~3
     var across = Axis.new(goal.x - (lead >> 2) % stride, 1, 0)
     var down = Axis.new(goal.y + 1 - (lead >> 2) / stride, stride, 2)

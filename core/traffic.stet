@@ -13,8 +13,9 @@ import ./pin_set { PinSet }
 import ./planner { Trip }
 import ./route { Terrain }
 
-// A waypoint that had no booking near it when it was planned can never meet an earlier leg.
-data Waypoint { place: Place, leg: Int, may_meet: Bool, hint: Size = 0 }
+// `hint` is for `Bookings.has_earlier_near`. It's negative if the waypoint had no booking near it
+// when it was planned, and so can never meet an earlier leg.
+data Waypoint { place: Place, leg: Int, hint: Int }
 
 type Journey {
   // During a hop, this is the pin that the ball is leaving.
@@ -84,9 +85,12 @@ pub fn Traffic.plan(edit self) {
 
   trips = @journeys.map(journey => Trip { from: journey.end(), to: journey.destination })
   for leg in planner.plan(edit @terrain, @bookings.pins, trips) {
+    edit ahead = @journeys[leg.ball].ahead
+    if ahead.is_empty() { ahead = Deque() }  // Otherwise it would keep room for its longest route.
+    ahead.reserve(leg.route.size)
     for place in leg.route {
-      may_meet = @bookings.pins.has_near(place)
-      @journeys[leg.ball].ahead.push_back(Waypoint { place, leg: @next_leg, may_meet })
+      hint = if @bookings.pins.has_near(place) { 0 } else { -1 }
+      ahead.push_back(Waypoint { place, leg: @next_leg, hint })
     }
 
     for place in leg.route {
@@ -149,9 +153,7 @@ inline fn Journey.free_stretch(edit self, ball: Int, held: PinSet, bookings: Boo
     edit waypoint = @ahead[i]
     if held.has_near(waypoint.place) { return 0 }
     own = Booking { place: waypoint.place, ball, leg: waypoint.leg }
-    if not (waypoint.may_meet and bookings.has_earlier_near(own, edit waypoint.hint)) {
-      return i + 1
-    }
+    if waypoint.hint < 0 or not bookings.has_earlier_near(own, edit waypoint.hint) { return i + 1 }
   }
 
   0
