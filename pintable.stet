@@ -124,7 +124,7 @@ pub type Table {
   report: List<Ball> = [],
   has_new_errands: Bool = false,
 }
-  tested claim @surface.bus.allowance == @settings.rows_per_tick
+  claim @surface.bus.allowance == @settings.rows_per_tick
 
 // Returns a flat table, with every pin at height 128.
 pub fn Table.new(settings: Settings) -> Table fails Refusal {
@@ -257,7 +257,7 @@ pub fn Table.height_at(self, place: Place) -> u8? {
 
 // What the bus carried in the last tick, in order.
 pub fn Table.commands(self) -> List<Command> {
-  tested claim result.size <= @settings.rows_per_tick
+  claim result.size <= @settings.rows_per_tick
 
   List.filled_by(@surface.bus.sent.size, position => @surface.command(position))
 }

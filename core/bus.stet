@@ -1,5 +1,5 @@
 // The bus to the pins' motors, and the order in which rows get to use it.
-import ./block { bit_for, bits_below, each_bit, widened }
+import ./block { bit_for, bits_below, widened }
 import ./grid { Count }
 
 // Tells the motors of one row where to go. It has a height for each column.
@@ -35,7 +35,7 @@ pub type Bus {
   // The rows of this tick's commands, in order.
   pub readonly sent: List<Int> = [],
 }
-  tested claim @sent.size <= @allowance
+  claim @sent.size <= @allowance
 
 pub fn Bus.new(rows: Count, allowance: Count) -> Bus {
   bands = List.filled_by(rows.ceil_div(64), band => Band { rows: bits_below(rows - 64 * band) })
@@ -54,13 +54,60 @@ pub fn Bus.is_sweeping(self) -> Bool { @bands.any(band => band.unswept != 0) }
 // Some rows of a band that are to have their turns in order, until `room` of them have been sent.
 pub data Offer { first_row: Size, rows: u64, room: Count }
 
+// The dirty rows of one kind.
+inline fn Band.waiting(self, is_holding: Bool) -> u64 {
+  @dirty & (if is_holding { @holding } else { ~@holding })
+}
+
+// Whether all that has happened to a band is that dirty rows of one kind have had turns.
+spec fn Band.follows(self, before: Band, is_holding: Bool) -> Bool {
+  @holding == before.holding
+    and @dirty & ~before.dirty == 0
+    and @waiting(not is_holding) == before.waiting(not is_holding)
+    and @sent & ~(before.sent | before.waiting(is_holding)) == 0
+}
+
+proof fn turns_add_up(first: Band, second: Band, third: Band, is_holding: Bool) {
+  require second.follows(first, is_holding), third.follows(second, is_holding)
+
+  claim third.follows(first, is_holding)
+}
+
 // Gives the dirty rows their turns for a tick, and marks them clean. `accept` returns the mask of
 // the offered rows that are to be sent.
 pub inline fn Bus.fill(edit self, accept: fn(Offer) -> u64) {
+  claim @bands.size == (old @bands).size
+
+  // None of the allowance is left while a row waits.
+  claim if @sent.size < @allowance {
+    every i in 0..@bands.size {
+      @bands[i].waiting(true) == 0 and @bands[i].waiting(false) == 0
+    }
+  }
+
+  // While a holding row is left waiting, no decorative row has had a turn.
+  claim every i in 0..@bands.size, j in 0..@bands.size {
+    @bands[i].waiting(true) == 0
+      or (@bands[j].waiting(false) == (old @bands)[j].waiting(false)
+        and @bands[j].sent & ~@bands[j].holding == 0)
+  }
+
+  // Only dirty rows are sent.
+  claim every i in 0..@bands.size { @bands[i].sent & ~(old @bands)[i].dirty == 0 }
+
   @sent.clear()
-  for edit band in @bands { band.sent = 0 }
+  for position in 0..@bands.size {
+    invariant every i in 0..@bands.size {
+      @bands[i] == if i < position { Band { ..(old @bands)[i], sent: 0 } } else { (old @bands)[i] }
+    }
+
+    @bands[position].sent = 0
+  }
+
   @next_holding = @take_turns(true, @next_holding, accept)
-  @next_decorative = @take_turns(false, @next_decorative, accept)
+  if @sent.size < @allowance {
+    @next_decorative = @take_turns(false, @next_decorative, accept)
+  }
 }
 
 // Goes once around the rows of one kind, or until the bus is full, and returns where to start next.
@@ -70,28 +117,73 @@ inline fn Bus.take_turns(
   start: Size,
   accept: fn(Offer) -> u64,
 ) -> Size {
-  var next = start, position = start / 64, reached = ~bits_below(start % 64)
-  for _ in 0..=@bands.size {
-    room = @allowance - @sent.size
-    if room == 0 { break }
-    if position == @bands.size { position = 0 }
-    edit band = @bands[position]
-    first_row = 64 * position
-    var turns = band.dirty & reached & (if is_holding { band.holding } else { ~band.holding })
-    rows = turns & band.awake
-    sent = if rows == 0 { 0 } else { accept(Offer { first_row, rows, room }) }
-    if sent.count_ones() > room { panic("an offer's room was exceeded") }
-    if sent.count_ones() == room { turns &= bits_below(sent.bit_width()) }
-    each_bit(sent, bit => @sent.push(first_row + bit))
-    band.sent |= sent
-    band.dirty &= ~turns
-    band.unswept &= ~turns
-    if turns != 0 { next = first_row + turns.bit_width() }
-    position += 1
-    reached = u64.max_value()
+  claim @bands.size == (old @bands).size
+  claim every i in 0..@bands.size { @bands[i].follows((old @bands)[i], is_holding) }
+  claim every i in 0..@bands.size {
+    @sent.size == @allowance or @bands[i].waiting(is_holding) == 0
+  }
+
+  var next = start
+  for position in start / 64..@bands.size {
+    invariant every i in 0..@bands.size { @bands[i].follows((old @bands)[i], is_holding) }
+
+    reached = ~bits_below(start - 64 * position)
+    spec before = @bands[position]
+    next = @take_band(position, reached, is_holding, accept) else next
+    proof {
+      turns_add_up((old @bands)[position], before, @bands[position], is_holding)
+    }
+  }
+
+  for position in 0..@bands.size {
+    invariant every i in 0..@bands.size { @bands[i].follows((old @bands)[i], is_holding) }
+    invariant every i in 0..position {
+      @sent.size == @allowance or @bands[i].waiting(is_holding) == 0
+    }
+
+    spec before = @bands[position]
+    next = @take_band(position, u64.max_value(), is_holding, accept) else next
+    proof {
+      turns_add_up((old @bands)[position], before, @bands[position], is_holding)
+    }
   }
 
   next
+}
+
+// Gives turns to some rows of one band, and returns the row after the last that had one.
+inline fn Bus.take_band(
+  edit self,
+  position: Size,
+  reached: u64,
+  is_holding: Bool,
+  accept: fn(Offer) -> u64,
+) -> Size? {
+  claim @bands.size == (old @bands).size, @sent.size >= (old @sent).size
+  claim every i in 0..@bands.size { i == position or @bands[i] == (old @bands)[i] }
+  claim @bands[position].follows((old @bands)[position], is_holding)
+  claim @sent.size == @allowance or @bands[position].waiting(is_holding) & reached == 0
+
+  room = @allowance - @sent.size
+  var turns = @bands[position].waiting(is_holding) & reached
+  if room == 0 or turns == 0 { return none }
+  first_row = 64 * position
+  rows = turns & @bands[position].awake
+  sent = if rows == 0 { 0 } else { accept(Offer { first_row, rows, room }) }
+  if sent & ~rows != 0 { panic("only the offered rows are sent") }
+  var rest = sent
+  while rest != 0 {
+    if @sent.size == @allowance { panic("no more rows are sent than the offer had room for") }
+    @sent.push(first_row + rest.trailing_zeros())
+    rest &= rest - 1
+  }
+
+  if @sent.size == @allowance { turns &= bits_below(sent.bit_width()) }
+  edit band = @bands[position]
+  band.sent |= sent
+  band.dirty &= ~turns
+  band.unswept &= ~turns
+  first_row + turns.bit_width()
 }
 
 // The rows of a band that were sent in this tick, or are beside one that was.
