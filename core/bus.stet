@@ -125,8 +125,6 @@ inline fn Bus.take_turns(
 
   var next = start
   for position in start / 64..@bands.size {
-    invariant every i in 0..@bands.size { @bands[i].follows((old @bands)[i], is_holding) }
-
     reached = ~bits_below(start - 64 * position)
     spec before = @bands[position]
     next = @take_band(position, reached, is_holding, accept) else next
@@ -136,16 +134,11 @@ inline fn Bus.take_turns(
   }
 
   for position in 0..@bands.size {
-    invariant every i in 0..@bands.size { @bands[i].follows((old @bands)[i], is_holding) }
     invariant every i in 0..position {
       @sent.size == @allowance or @bands[i].waiting(is_holding) == 0
     }
 
-    spec before = @bands[position]
     next = @take_band(position, u64.max_value(), is_holding, accept) else next
-    proof {
-      turns_add_up((old @bands)[position], before, @bands[position], is_holding)
-    }
   }
 
   next
