@@ -189,7 +189,7 @@ pub fn Table.send(edit self, ball: Int, destination: Place) fails Refusal {
 }
 
 // Runs the table for one tick, and returns the deliveries that were made in it.
-pub simd fn Table.tick(edit self) -> ignorable List<Delivery> {
+pub fn Table.tick(edit self) -> ignorable List<Delivery> {
   @traffic.plan()
   @start_hops()
   is_late = @timers.is_any_moving_since(@now - patience)
@@ -199,7 +199,7 @@ pub simd fn Table.tick(edit self) -> ignorable List<Delivery> {
   @note_arrivals()
 }
 
-inline fn Table.start_hops(edit self) {
+simd fn Table.start_hops(edit self) {
   @timers.offer_hops(@now, @settings.ticks_per_pin, ball => {
     to = @traffic.next_hop(ball) else return false
     @surface.start_hop(ball, to)

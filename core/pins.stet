@@ -2,7 +2,6 @@
 //
 // A row's mask has a bit for each of its blocks. In a row of more than 64, blocks that are 64 apart
 // share a bit.
-import hint
 import cpu/simd512
 import ./block {
   Block, all_if, bit_for, bits_below, blend, block_size, differences, each_bit, load, store,
@@ -114,7 +113,6 @@ pub inline fn Pins.awake_rows(self, word: Size) -> u64 {
 // Works out the moves of the offered rows for `run_motors`, and returns the mask of those that have
 // any. A row can be planned once in a tick.
 pub simd fn Pins.plan_rows(edit self, offer: Offer, target: [u8]) -> u64 {
-  hint.no_inline()
   simd512.enable()
   most_moves = @move_count + offer.rows.count_ones() * @edges.size
   if most_moves > @positions.size { @make_room(most_moves) }
@@ -164,7 +162,6 @@ pub simd fn Pins.plan_rows(edit self, offer: Offer, target: [u8]) -> u64 {
 }
 
 fn Pins.make_room(edit self, moves: Size) {
-  hint.no_inline()
   @flips.grow_to(moves, [0; block_size])
   @positions.grow_to(moves, 0)
 }
@@ -259,7 +256,6 @@ inline fn keep_walls(edit next: Block, around: [Block; 4], floors: u64, floors_a
 // Makes the moves that have been planned. They were all worked out before any pin moved, since the
 // motors run at once.
 pub simd fn Pins.run_motors(edit self, rows: [Int]) {
-  hint.no_inline()
   simd512.enable()
   flips = @flips[..@move_count]
   edit bytes = @bytes[margin_of(@grid)..]
@@ -283,7 +279,6 @@ pub simd fn Pins.run_motors(edit self, rows: [Int]) {
 }
 
 fn Pins.repeat_edge_row(edit self, y: Int) {
-  hint.no_inline()
   columns = @grid.columns
   start = margin_of(@grid) + y * columns
   if y == 0 { @bytes.copy_items(start, start - columns, columns) }

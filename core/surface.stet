@@ -1,4 +1,5 @@
 // The pins, the shape that they're heading for, and the bus that gets them there.
+import cpu/simd512
 import ./block { bit_for, each_bit, widened }
 import ./bus { Bus, Command }
 import ./grid { Count, Grid, HeightMap, Place }
@@ -92,7 +93,7 @@ inline fn Surface.count_pins(edit self, y: Int, added: Int) {
   mask = (mask & ~bit_for(y)) | (u64(@hollow_pins[y] > 0) << (y & 63))
 }
 
-pub simd fn Surface.tick(edit self) {
+pub fn Surface.tick(edit self) {
   if @is_stale { @reshape() }
   @move_pins()
   @settle_hollows()
@@ -111,11 +112,9 @@ simd fn Surface.reshape(edit self) {
   @is_stale = false
 }
 
-simd fn Surface.move_pins(edit self) {
-  for position, edit band in @bus.bands {
-    if band.dirty != 0 { band.awake = @pins.awake_rows(position) }
-  }
-
+// This isn't a `simd fn`, or the pins' loops would be inlined here and lose their AVX-512 versions.
+fn Surface.move_pins(edit self) {
+  @mark_awake_rows()
   @bus.fill(offer => @pins.plan_rows(offer, @shape.target.bytes))
   @pins.run_motors(@bus.sent)
 
@@ -127,7 +126,14 @@ simd fn Surface.move_pins(edit self) {
   }
 }
 
-inline fn Surface.settle_hollows(edit self) {
+simd fn Surface.mark_awake_rows(edit self) {
+  simd512.enable()
+  for position, edit band in @bus.bands {
+    if band.dirty != 0 { band.awake = @pins.awake_rows(position) }
+  }
+}
+
+simd fn Surface.settle_hollows(edit self) {
   @newly_resting.clear()
   for first in 0..@hollows.size by 64 {
     var stirred: u64 = 0

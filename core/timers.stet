@@ -28,7 +28,7 @@ pub inline fn Timers.start(edit self, ball: Size, now: Int) {
 pub inline fn Timers.rest(edit self, ball: Size) { @groups[ball / 64].resting |= bit_for(ball) }
 
 // Whether a ball that began to move by this time has still to come to rest.
-pub inline fn Timers.is_any_moving_since(self, time: Int) -> Bool {
+pub simd fn Timers.is_any_moving_since(self, time: Int) -> Bool {
   @groups.any(group => group.moved_by(time) & ~group.resting != 0)
 }
 
