@@ -146,7 +146,7 @@ inline fn push(cells: [u8], lead: Lead, edit if_open: List<Lead>, edit if_busy: 
 }
 
 // The moves along one axis, as what each adds to 4 times a cell's number. Where the goal is level
-// on this axis, both lead away from it, and `toward` is the one that's tried first.
+// on this axis, both lead away from it.
 data Axis { distance: Int, toward: Int, away: Int }
 
 inline fn Axis.new(offset: Int, stride: Int, first_direction: Int) -> Axis {
@@ -194,11 +194,13 @@ inline fn advance(
   (ahead, aside) = (at + long.toward, at + short.toward)
   var aside_ground = cells[aside >> 2]
   if short.distance == 0 {
-    push(cells, aside, edit queue.plus_2, edit queue.plus_3)
+    push(cells, at + min(short.toward, short.away), edit queue.plus_2, edit queue.plus_3)
+    push(cells, at + max(short.toward, short.away), edit queue.plus_2, edit queue.plus_3)
     aside_ground = closed
+  } else {
+    push(cells, at + short.away, edit queue.plus_2, edit queue.plus_3)
   }
 
-  push(cells, at + short.away, edit queue.plus_2, edit queue.plus_3)
   push(cells, at + long.away, edit queue.plus_2, edit queue.plus_3)
   if aside_ground == busy { queue.plus_1.push(aside) }
   ground = cells[ahead >> 2]

@@ -1,4 +1,5 @@
 import random
+import /tests/plain/route as plain_route
 import ./samples { places }
 
 fn at(x: Int, y: Int) -> Place { Place { x, y } }
@@ -79,4 +80,29 @@ test "a route is found if there is one, and is the cheapest" (
 
     expect last == to and costs.get(to) == total
   }
+}
+
+// Whether a search takes the plain version's route, among all that are equally cheap.
+fn matches_plain(layout: Grid, seed: Int) -> Bool {
+  var rng = random.new(seed), plain = plain_route.Terrain.new(layout)
+  spots = places(layout)
+  booked = rng.sample(spots, rng.below(1 + spots.size / 8))
+  balls = rng.sample(spots, rng.below(1 + spots.size / 20))
+  for place in booked { plain.mark_around(place, :busy) }
+  for place in balls { plain.mark_around(place, :closed) }
+  var terrain = terrain_with(layout, booked, balls)
+  from = spots[rng.below(spots.size)]
+  goals = rng.sample(spots, min(spots.size, 12))
+  goals.all(to => route_on(terrain, from, to) == plain.route_to(from, to))
+    and terrain.route_to_any(from, place => goals.has(place))
+      == plain.route_to_any(from, place => goals.has(place))
+}
+
+test "a route is the plain version's" (columns: Side, rows: Side, seed: u16) {
+  expect matches_plain(Grid { columns: columns + 3, rows: rows + 3 }, seed)
+}
+
+test "a search that comes level with its goal tries the left before the right" {
+  terrain = terrain_with(Grid { columns: 7, rows: 7 }, [], [at(2, 4), at(4, 1), at(0, 1)])
+  expect route_on(terrain, at(0, 0), at(2, 6)) is some(route) and route.has(at(0, 4))
 }

@@ -20,7 +20,7 @@ const shapes = [
 ]
 
 fn main() {
-  rounds = Env.args().first()?.to_int() else 4
+  rounds = Env.args().first()?.to_int() else 6
   for seed in 0..rounds {
     var rng = random.new(seed)
     for (columns, rows, most_balls) in shapes {
