@@ -55,7 +55,7 @@ pub fn Bus.is_sweeping(self) -> Bool { @bands.any(band => band.unswept != 0) }
 pub data Offer { first_row: Size, rows: u64, room: Count }
 
 // The dirty rows of one kind.
-inline fn Band.waiting(self, is_holding: Bool) -> u64 {
+spec fn Band.waiting(self, is_holding: Bool) -> u64 {
   @dirty & (if is_holding { @holding } else { ~@holding })
 }
 
@@ -158,10 +158,11 @@ inline fn Bus.take_band(
   claim @sent.size == @allowance or @bands[position].waiting(is_holding) & reached == 0
 
   room = @allowance - @sent.size
-  var turns = @bands[position].waiting(is_holding) & reached
+  Band { dirty, holding, awake, .. } = @bands[position]
+  var turns = dirty & reached & (if is_holding { holding } else { ~holding })
   if room == 0 or turns == 0 { return none }
   first_row = 64 * position
-  rows = turns & @bands[position].awake
+  rows = turns & awake
   sent = if rows == 0 { 0 } else { accept(Offer { first_row, rows, room }) }
   if sent & ~rows != 0 { panic("only the offered rows are sent") }
   var rest = sent
