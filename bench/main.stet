@@ -27,7 +27,6 @@ fn measure(side: Int, rows_per_tick: Int, ball_count: Int) {
 
   start = Clock.monotonic()
   table.play(frames, 4)
-  fitted = Clock.monotonic()
   for ball in 0..ball_count {
     _ = table.add_ball(random_place(side, ball, ball_count, edit rng))
     table.send(ball, random_place(side, ball, ball_count, edit rng))
@@ -45,9 +44,8 @@ fn measure(side: Int, rows_per_tick: Int, ball_count: Int) {
     slowest = max(slowest, Clock.monotonic() - tick_start)
   }
 
-  per_tick = F64((Clock.monotonic() - fitted).micros()) / F64(tick_count)
+  per_tick = F64((Clock.monotonic() - start).micros()) / F64(tick_count)
   Console.print("{side} x {side} pins, {rows_per_tick} rows a tick, {ball_count} balls")
-  Console.print("  {((fitted - start) / frame_count).micros()} us to fit a frame")
   Console.print("  {per_tick.to_fixed(1)} us a tick, and {slowest.micros()} us for the slowest")
   Console.print("  {rows_sent} rows sent, {delivered} deliveries")
 }
