@@ -31,6 +31,8 @@ pub inline fn kept_above(next: u8, floor: u8) -> u8 { max(next, floor.saturating
 
 // Lets the ball roll, and returns the hollow at its next stage if the pins are ready for that.
 pub inline fn Hollow.settled(self, grid: Grid, heights: [u8]) -> Hollow? {
+  require grid.has(@ball), grid.has(@next)
+
   (here, around) = grid.heights_around(heights, @ball)
   (there, around_next) = grid.heights_around(heights, @next)
   if @stage is :forming {

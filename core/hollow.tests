@@ -2,6 +2,8 @@ const left = Place { x: 1, y: 0 }
 const right = Place { x: 2, y: 0 }
 
 fn settled(stage: Stage, pins: [u8]) -> Hollow {
+  require pins.size > right.x
+
   hollow = Hollow { ball: left, next: if stage is :forming { left } else { right }, stage }
   hollow.settled(Grid { columns: pins.size, rows: 1 }, pins) else hollow
 }

@@ -113,6 +113,8 @@ pub inline fn Pins.awake_rows(self, word: Size) -> u64 {
 // Works out the moves of the offered rows for `run_motors`, and returns the mask of those that have
 // any. A row can be planned once in a tick.
 pub simd fn Pins.plan_rows(edit self, offer: Offer, target: [u8]) -> u64 {
+  require target.size == @grid.pin_count() + block_size
+
   simd512.enable()
   most_moves = @move_count + offer.rows.count_ones() * @edges.size
   if most_moves > @positions.size { @make_room(most_moves) }
