@@ -95,3 +95,22 @@ test "a command can't lift a ball to its walls, or sink the walls to the ball" {
   expect kept([1], [9, 5, 8, 9], [3, 1, 2, 3]) == [6, 1, 6, 3]
   expect kept([1, 2], [9, 5, 7, 9], [3, 2, 1, 3]) == [6, 2, 1, 8]
 }
+
+// At 4,096 and 8,192, the two blocks have the last bit and the first bit of their row's mask.
+test "a pin that waits for one in the next block goes on once that has moved" {
+  seam = each(64, 4032, 4096, 4160, 8192)
+  (leader, follower) = each((seam - 1, seam), (seam, seam - 1))
+  grid = Grid { columns: 8300, rows: 1 }
+  var heights = List.filled_by(grid.columns, x => {
+    u8(if (x < seam) == (leader < seam) { 100 } else { 104 })
+  })
+
+  heights[follower] = 102
+  var pins = pins_at(HeightMap { grid, bytes: heights }, Limits { max_step: 2, max_travel: 9 })
+  var target = pins.map()
+  (target.bytes[leader], target.bytes[follower]) = (102, 104)
+  pins.move_row(0, target)
+  expect pins.heights()[leader] == 102 and pins.heights()[follower] == 102
+  pins.move_row(0, target)
+  expect pins.map() == target
+}
