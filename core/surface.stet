@@ -18,7 +18,7 @@ pub type Surface {
 
   // The balls that came to rest in the last tick, in order.
   pub readonly newly_resting: List<Size> = [],
-  shape: Press,
+  pub readonly shape: Press,
 
   // How many of the hollows' pins each row has, and masks of the rows that have any.
   hollow_pins: List<Int>,
