@@ -17,7 +17,7 @@ data Edges { inside: u64, has_left: u64, has_right: u64 }
 
 pub type Pins {
   pub readonly grid: Grid,
-  limits: Limits,
+  pub readonly limits: Limits,
 
   // The heights, between margins that let a block be read at or beside any pin. At an edge of the
   // table, a pin stands in for its missing neighbor, so the first and last rows are there twice.

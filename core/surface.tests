@@ -1,39 +1,19 @@
 import random
-import ./bus { Offer }
 import ./samples { fitted, rough_picture }
+import ./watch
 
 const layout = Grid { columns: 6, rows: 9 }
 
-// The rows that have a move to make, found without the masks of dirty rows and awake blocks.
-fn Surface.movable_rows(self) -> List<Int> {
-  var shape = @shape
-  shape.update(@hollows, (_, _, _) => {})
-  List.filled_by(layout.rows, y => y).filter(y => {
-    var pins = @pins
-    pins.note_new_target(y)
-    pins.wake(y, 0, true)
-    offer = Offer { first_row: 0, rows: u64(1) << y, room: 1 }
-    pins.plan_rows(offer, shape.target.bytes) != 0
-  })
-}
-
-fn Surface.is_holding(self, y: Int) -> Bool {
-  @hollows.any(each => { (each.ball.y - y).abs() <= 1 or (each.next.y - y).abs() <= 1 })
-}
-
-// The bus is as full as it could be, with the holding rows at the front and none left behind.
 fn Surface.checked_tick(edit self) {
-  movable = @movable_rows()
-  holding = movable.filter(y => @is_holding(y))
+  start = watch.start_of(self)
   @tick()
-  expect @bus.sent.size == min(movable.size, @bus.allowance)
-  expect @bus.sent.first_items(holding.size).all(y => holding.has(y))
+  watch.check_tick(start, self)
 }
 
 fn Surface.start_random_hop(edit self, edit rng: random.Rng) {
   ball = rng.below(@hollows.size)
   to = @hollows[ball].ball.neighbors()[rng.below(4)]
-  if @hollows[ball].stage is not :resting or not layout.has(to) { return }
+  if @hollows[ball].stage is not :resting or not @pins.grid.has(to) { return }
   for other, each in @hollows {
     pins = [each.ball, each.next]
     if other != ball and pins.any(pin => pin.distance_to(to) < 2) { return }
@@ -92,6 +72,28 @@ type Step = u8 where it >= 2
 type Travel = u8 where it >= 1
 type Allowance = Int where 1 <= it <= 9
 
+// Three balls start at and around a place, and hop at random while the relief changes.
+fn Surface.wander(edit self, around: Place, ticks: Int, seed: Int) {
+  grid = @pins.grid
+  var rng = random.new(seed)
+  for (x, y) in [(-1, -1), (0, 0), (2, 1)] {
+    @add_hollow(Place { x: around.x + x, y: around.y + y })
+  }
+
+  for _ in 0..ticks {
+    if rng.below(8) == 0 {
+      @show(fitted(rough_picture(grid, edit rng), @pins.limits.max_step))
+    }
+
+    @start_random_hop(edit rng)
+    @checked_tick()
+  }
+
+  while @is_stale or not @bus.sent.is_empty() { @tick() }
+  expect @pins.heights() == @shape.target.bytes[..grid.pin_count()]
+  expect @hollows.all(each => each.stage is :resting)
+}
+
 test "holding rows go first while balls wander, and then the pins reach their target" (
   max_step: Step,
   max_travel: Travel,
@@ -99,19 +101,30 @@ test "holding rows go first while balls wander, and then the pins reach their ta
   depth: u8,
   seed: u16,
 ) {
-  var rng = random.new(seed)
   var surface = Surface.new(layout, Limits { max_step, max_travel }, allowance, depth)
-  for (x, y) in [(0, 0), (1, 1), (3, 2)] { surface.add_hollow(Place { x, y }) }
-  for _ in 0..60 {
-    if rng.below(8) == 0 {
-      surface.show(fitted(rough_picture(layout, edit rng), max_step))
-    }
+  surface.wander(Place { x: 1, y: 1 }, 60, seed)
+}
 
-    surface.start_random_hop(edit rng)
-    surface.checked_tick()
-  }
+test "the same holds where two blocks or two bands meet" (
+  max_step: Step,
+  max_travel: Travel,
+  allowance: Allowance,
+  depth: u8,
+  is_wide: Bool,
+  seed: u16,
+) {
+  set_time_limit(120s)
+  grid = if is_wide { Grid { columns: 67, rows: 3 } } else { Grid { columns: 4, rows: 67 } }
+  var surface = Surface.new(grid, Limits { max_step, max_travel }, allowance, depth)
+  surface.wander(if is_wide { Place { x: 64, y: 1 } } else { Place { x: 1, y: 64 } }, 40, seed)
+}
 
-  while surface.is_stale or not surface.bus.sent.is_empty() { surface.tick() }
-  expect surface.pins.heights() == surface.shape.target.bytes[..layout.pin_count()]
-  expect surface.hollows.all(each => each.stage is :resting)
+test "the same holds on tables of many blocks and bands" {
+  set_time_limit(120s)
+  (grid, around) = each(
+    (Grid { columns: 130, rows: 130 }, Place { x: 64, y: 128 }),
+    (Grid { columns: 4200, rows: 3 }, Place { x: 4096, y: 1 }),
+  )
+  var surface = Surface.new(grid, Limits { max_step: 20, max_travel: 255 }, grid.rows / 3 + 1, 30)
+  surface.wander(around, 40, 1)
 }

@@ -2,7 +2,6 @@
 // targets, hollows and commands, and none of the masks that the real code goes by.
 import ./grid { Grid, Place }
 import ./hollow { Hollow }
-import ./motion { Limits }
 import ./surface { Surface }
 
 // What a tick started from.
@@ -12,11 +11,11 @@ pub fn start_of(surface: Surface) -> Start {
   Start { heights: copy surface.pins.heights(), hollows: surface.hollows }
 }
 
-pub fn check_tick(start: Start, surface: Surface, limits: Limits) {
+pub fn check_tick(start: Start, surface: Surface) {
   walls = walls_of(start.hollows, surface.pins.grid)
   check_walls(walls, start.heights, surface.pins.heights())
 
-  goals = next_heights(start.heights, surface, walls, limits)
+  goals = next_heights(start.heights, surface, walls)
   Grid { columns, rows } = surface.pins.grid
   movable = List.filled_by(rows, y => y).filter(y => {
     goals[y * columns..][..columns] != start.heights[y * columns..][..columns]
@@ -66,8 +65,8 @@ fn check_walls(walls: [Wall], before: [u8], after: [u8]) {
 }
 
 // Where each pin would go if its row were sent.
-fn next_heights(heights: [u8], surface: Surface, walls: [Wall], limits: Limits) -> List<u8> {
-  grid = surface.pins.grid
+fn next_heights(heights: [u8], surface: Surface, walls: [Wall]) -> List<u8> {
+  (grid, limits) = (surface.pins.grid, surface.pins.limits)
   var next = List.filled_by(heights.size, at => {
     var ceiling = Int(heights[at]) + limits.max_travel, floor = Int(heights[at]) - limits.max_travel
     for place in Place { x: at % grid.columns, y: at / grid.columns }.neighbors() {

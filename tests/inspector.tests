@@ -1,7 +1,6 @@
 // Checks NOTES.md's rules on every tick. Most take only what a caller can see, but priority and the
 // walls depend on where the pins and the balls are heading, so core/watch.tests checks those.
 import pintable { Ball, Delivery, Place, Table, surface_of }
-import /core/motion { Limits }
 import /core/watch
 
 // Runs one tick, and checks it.
@@ -14,8 +13,7 @@ pub fn checked_tick(edit table: Table) -> ignorable List<Delivery> {
   check_steps(table, before)
   check_balls(table, balls_before)
   check_deliveries(table, balls_before, deliveries)
-  limits = Limits { max_step: table.settings.max_step, max_travel: table.settings.max_travel }
-  watch.check_tick(start, surface_of(table), limits)
+  watch.check_tick(start, surface_of(table))
   deliveries
 }
 
