@@ -125,6 +125,16 @@ pub type Table {
   has_new_errands: Bool = false,
 }
   claim @surface.bus.allowance == @settings.rows_per_tick
+  claim @surface.pins.grid == Grid { columns: @settings.columns, rows: @settings.rows }
+
+  // A call that's refused changes nothing.
+  claim every pub method except [tick] {
+    if fails { identical(self, old self) }
+  }
+
+spec fn Settings.has(self, place: Place) -> Bool {
+  0 <= place.x < @columns and 0 <= place.y < @rows
+}
 
 // Returns a flat table, with every pin at height 128.
 pub fn Table.new(settings: Settings) -> Table fails Refusal {
@@ -149,6 +159,10 @@ pub fn Table.play(
   ticks_per_frame: Count,
   repeats: Bool = true,
 ) fails Refusal {
+  spec pin_count = (old @settings).columns * (old @settings).rows
+
+  claim fails == ((old frames).is_empty() or (old frames).any(frame => frame.size != pin_count))
+
   layout = @surface.pins.grid
   if frames.is_empty() { fail :no_frames }
   if frames.find_where(frame => frame.size != layout.pin_count()) is some(position) {
@@ -164,7 +178,11 @@ pub fn Table.play(
 }
 
 // Shows one frame. To make an animation as it plays, call this with each new frame.
-pub fn Table.show(edit self, take frame: List<u8>) fails Refusal { @play([frame], 1) }
+pub fn Table.show(edit self, take frame: List<u8>) fails Refusal {
+  claim fails == ((old frame).size != @settings.columns * @settings.rows)
+
+  @play([frame], 1)
+}
 
 // Adds a ball, and returns its number. The first is 0.
 pub fn Table.add_ball(edit self, place: Place) -> Int fails Refusal {
@@ -181,6 +199,8 @@ pub fn Table.add_ball(edit self, place: Place) -> Int fails Refusal {
 // Gives a ball a destination, in place of any that it has. Routes are planned in the next tick, so
 // balls that are sent together can take each other's places.
 pub fn Table.send(edit self, ball: Int, destination: Place) fails Refusal {
+  claim succeeds == (0 <= ball < @errands.size and @settings.has(destination))
+
   if not 0 <= ball < @errands.size { fail :no_such_ball(ball) }
   if not @surface.pins.grid.has(destination) { fail :off_table(destination) }
   @traffic.send(ball, destination)
