@@ -59,3 +59,30 @@ pub inline fn blend(mask: u64, chosen: Block, others: Block) -> Block {
 }
 
 pub inline fn all_if(condition: Bool) -> u64 { 0 -% u64(condition) }
+
+// One step of a loop over a mask's bits.
+pub proof fn lowest_bit(mask: u64) {
+  require mask != 0
+
+  spec (lowest, rest) = (mask.trailing_zeros(), mask & (mask - 1))
+
+  claim 0 <= lowest < 64, has_bit(mask, lowest), rest.count_ones() == mask.count_ones() - 1
+  claim every k in 0..64 { has_bit(mask, k) == (k == lowest or has_bit(rest, k)) }
+  claim every k in 0..64 {
+    if has_bit(rest, k) { k > lowest }
+  }
+}
+
+// One step of a loop that builds a mask.
+pub proof fn one_more_bit(mask: u64, bit: Int, is_set: Bool) {
+  require 0 <= bit < 64
+
+  spec next = mask | (u64(is_set) << bit)
+
+  claim every k in 0..64 {
+    has_bit(next, k) == (has_bit(mask, k) or (is_set and k == bit))
+  }
+
+  claim next.count_ones() == mask.count_ones() + Int(is_set and not has_bit(mask, bit))
+  claim (next != 0) == (mask != 0 or is_set)
+}

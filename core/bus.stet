@@ -1,6 +1,7 @@
 // The bus to the pins' motors, and the order in which rows get to use it.
-import ./block { bit_for, bits_below, widened }
+import ./block { bit_for, bits_below, lowest_bit, widened }
 import ./grid { Count }
+import ./pins { Offer, Pins }
 
 // Tells the motors of one row where to go. It has a height for each column.
 pub data Command { row: Int, heights: [u8] }
@@ -51,49 +52,97 @@ pub fn Bus.start_sweep(edit self) {
 
 pub fn Bus.is_sweeping(self) -> Bool { @bands.any(band => band.unswept != 0) }
 
-// Some rows of a band that are to have their turns in order, until `room` of them have been sent.
-pub data Offer { first_row: Size, rows: u64, room: Count }
-
-// The dirty rows of one kind.
-spec fn Band.waiting(self, is_holding: Bool) -> u64 {
-  @dirty & (if is_holding { @holding } else { ~@holding })
+// A row's bits in its band's masks.
+pub spec data Marks {
+  is_dirty: Bool,
+  is_unswept: Bool,
+  is_holding: Bool,
+  is_awake: Bool,
+  is_sent: Bool,
 }
 
-// Whether all that has happened to a band is that dirty rows of one kind have had turns.
-spec fn Band.follows(self, before: Band, is_holding: Bool) -> Bool {
-  @holding == before.holding
-    and @dirty & ~before.dirty == 0
-    and @waiting(not is_holding) == before.waiting(not is_holding)
-    and @sent & ~(before.sent | before.waiting(is_holding)) == 0
+pub spec fn Bus.marks(self, row: Int) -> Marks { marks_of(@bands, row) }
+
+spec fn marks_of(bands: [Band], row: Int) -> Marks {
+  opaque
+
+  band = if 0 <= row < 64 * bands.size { bands[row / 64] } else { Band { rows: 0 } }
+  Marks {
+    is_dirty: has_bit(band.dirty, row % 64),
+    is_unswept: has_bit(band.unswept, row % 64),
+    is_holding: has_bit(band.holding, row % 64),
+    is_awake: has_bit(band.awake, row % 64),
+    is_sent: has_bit(band.sent, row % 64),
+  }
 }
 
-proof fn turns_add_up(first: Band, second: Band, third: Band, is_holding: Bool) {
-  require second.follows(first, is_holding), third.follows(second, is_holding)
+spec fn Marks.waits(self, is_holding: Bool) -> Bool { @is_dirty and @is_holding == is_holding }
 
-  claim third.follows(first, is_holding)
+// Whether all that has happened to a row is that it may have had a turn, as a row of one kind.
+spec fn Marks.follows(self, before: Marks, is_holding: Bool) -> Bool {
+  self == before
+    or (before.waits(is_holding)
+      and self == Marks { ..before, is_dirty: false, is_unswept: false, is_sent: @is_sent })
 }
 
-// Gives the dirty rows their turns for a tick, and marks them clean. `accept` returns the mask of
-// the offered rows that are to be sent.
-pub inline fn Bus.fill(edit self, accept: fn(Offer) -> u64) {
-  claim @bands.size == (old @bands).size
+// Whether the commands are the rows that are marked as sent, each of them once.
+pub spec fn Bus.lists_sent_rows(self) -> Bool {
+  (every row: Int { @marks(row).is_sent == @sent.has(row) })
+    and every j in 0..@sent.size, i in 0..j { @sent[i] != @sent[j] }
+}
+
+spec fn Bus.is_filling(self) -> Bool {
+  @lists_sent_rows() and every row: Int { not (@marks(row).is_sent and @marks(row).is_dirty) }
+}
+
+// Whether rows of one kind have had turns since `before`, and nothing else has happened.
+spec fn Bus.follows(self, before: Bus, is_holding: Bool) -> Bool {
+  @bands.size == before.bands.size
+    and (every row: Int { @marks(row).follows(before.marks(row), is_holding) })
+    and @sent.size >= before.sent.size
+    and (every i in 0..before.sent.size { @sent[i] == before.sent[i] })
+    and every i in before.sent.size..@sent.size { @marks(@sent[i]).is_holding == is_holding }
+}
+
+// Gives the dirty rows their turns for a tick, and marks them clean. Those that can move toward
+// the target are sent, and their moves are planned.
+pub inline fn Bus.fill(edit self, edit pins: Pins, target: [u8]) {
+  claim @bands.size == (old @bands).size, pins.grid == old pins.grid
+  claim @lists_sent_rows()
+  claim every row: Int { @marks(row).is_holding == (old self).marks(row).is_holding }
 
   // None of the allowance is left while a row waits.
   claim if @sent.size < @allowance {
-    every i in 0..@bands.size {
-      @bands[i].waiting(true) == 0 and @bands[i].waiting(false) == 0
-    }
+    every row: Int { not @marks(row).is_dirty }
+  }
+
+  // The holding rows come first.
+  claim every j in 0..@sent.size, i in 0..j {
+    if @marks(@sent[j]).is_holding { @marks(@sent[i]).is_holding }
   }
 
   // While a holding row is left waiting, no decorative row has had a turn.
-  claim every i in 0..@bands.size, j in 0..@bands.size {
-    @bands[i].waiting(true) == 0
-      or (@bands[j].waiting(false) == (old @bands)[j].waiting(false)
-        and @bands[j].sent & ~@bands[j].holding == 0)
+  claim every waiting: Int, row: Int {
+    if @marks(waiting).waits(true) and not @marks(row).is_holding {
+      @marks(row) == Marks { ..(old self).marks(row), is_sent: false }
+    }
   }
 
   // Only dirty rows are sent.
-  claim every i in 0..@bands.size { @bands[i].sent & ~(old @bands)[i].dirty == 0 }
+  claim every row in @sent { (old self).marks(row).is_dirty }
+
+  @start_tick()
+  @next_holding = @take_turns(true, @next_holding, edit pins, target)
+  if @sent.size < @allowance {
+    @next_decorative = @take_turns(false, @next_decorative, edit pins, target)
+  }
+}
+
+inline fn Bus.start_tick(edit self) {
+  claim @bands.size == (old @bands).size, @sent.size == 0
+  claim every row: Int {
+    @marks(row) == Marks { ..(old self).marks(row), is_sent: false }
+  }
 
   @sent.clear()
   for position in 0..@bands.size {
@@ -103,11 +152,6 @@ pub inline fn Bus.fill(edit self, accept: fn(Offer) -> u64) {
 
     @bands[position].sent = 0
   }
-
-  @next_holding = @take_turns(true, @next_holding, accept)
-  if @sent.size < @allowance {
-    @next_decorative = @take_turns(false, @next_decorative, accept)
-  }
 }
 
 // Goes once around the rows of one kind, or until the bus is full, and returns where to start next.
@@ -115,69 +159,134 @@ inline fn Bus.take_turns(
   edit self,
   is_holding: Bool,
   start: Size,
-  accept: fn(Offer) -> u64,
+  edit pins: Pins,
+  target: [u8],
 ) -> Size {
-  claim @bands.size == (old @bands).size
-  claim every i in 0..@bands.size { @bands[i].follows((old @bands)[i], is_holding) }
-  claim every i in 0..@bands.size {
-    @sent.size == @allowance or @bands[i].waiting(is_holding) == 0
+  proved require @is_filling()
+
+  claim @is_filling(), @follows(old self, is_holding), pins.grid == old pins.grid
+  claim every row: Int {
+    @sent.size == @allowance or not @marks(row).waits(is_holding)
   }
 
   var next = start
   for position in start / 64..@bands.size {
-    reached = ~bits_below(start - 64 * position)
-    spec before = @bands[position]
-    next = @take_band(position, reached, is_holding, accept) else next
-    proof {
-      turns_add_up((old @bands)[position], before, @bands[position], is_holding)
-    }
+    invariant @is_filling(), @follows(old self, is_holding), pins.grid == old pins.grid
+
+    next = @take_band(position, start - 64 * position, is_holding, edit pins, target) else next
   }
 
   for position in 0..@bands.size {
-    invariant every i in 0..position {
-      @sent.size == @allowance or @bands[i].waiting(is_holding) == 0
+    invariant @is_filling(), @follows(old self, is_holding), pins.grid == old pins.grid
+    invariant every row in 0..64 * position {
+      @sent.size == @allowance or not @marks(row).waits(is_holding)
     }
 
-    next = @take_band(position, u64.max_value(), is_holding, accept) else next
+    next = @take_band(position, 0, is_holding, edit pins, target) else next
   }
 
   next
 }
 
-// Gives turns to some rows of one band, and returns the row after the last that had one.
+// Gives turns to a band's rows, apart from its first few, and returns the row after the last that
+// had one.
 inline fn Bus.take_band(
   edit self,
   position: Size,
-  reached: u64,
+  skipped: Int,
   is_holding: Bool,
-  accept: fn(Offer) -> u64,
+  edit pins: Pins,
+  target: [u8],
 ) -> Size? {
-  claim @bands.size == (old @bands).size, @sent.size >= (old @sent).size
-  claim every i in 0..@bands.size { i == position or @bands[i] == (old @bands)[i] }
-  claim @bands[position].follows((old @bands)[position], is_holding)
-  claim @sent.size == @allowance or @bands[position].waiting(is_holding) & reached == 0
+  proved require @is_filling()
+
+  claim @is_filling(), @follows(old self, is_holding), pins.grid == old pins.grid
+  claim every row in 64 * position + max(skipped, 0)..64 * position + 64 {
+    @sent.size == @allowance or not @marks(row).waits(is_holding)
+  }
 
   room = @allowance - @sent.size
   Band { dirty, holding, awake, .. } = @bands[position]
-  var turns = dirty & reached & (if is_holding { holding } else { ~holding })
-  if room == 0 or turns == 0 { return none }
+  var turns = dirty & ~bits_below(skipped) & (if is_holding { holding } else { ~holding })
   first_row = 64 * position
-  rows = turns & awake
-  sent = if rows == 0 { 0 } else { accept(Offer { first_row, rows, room }) }
-  if sent & ~rows != 0 { panic("only the offered rows are sent") }
-  var rest = sent
-  while rest != 0 {
-    if @sent.size == @allowance { panic("no more rows are sent than the offer had room for") }
-    @sent.push(first_row + rest.trailing_zeros())
-    rest &= rest - 1
+  prove every row: Int {
+    has_bit(turns, row - first_row)
+      == (first_row + max(skipped, 0) <= row < first_row + 64 and @marks(row).waits(is_holding))
   }
 
-  if @sent.size == @allowance { turns &= bits_below(sent.bit_width()) }
+  if room == 0 or turns == 0 { return none }
+  rows = turns & awake
+  sent = if rows == 0 { 0 } else { pins.plan_rows(Offer { first_row, rows, room }, target) }
+  if sent.count_ones() == room { turns &= bits_below(sent.bit_width()) }
+  prove every k in 0..64 {
+    if has_bit(sent, k) { has_bit(turns, k) }
+  }
+
+  @end_turns(position, turns, sent)
+  first_row + turns.bit_width()
+}
+
+// Marks the rows of a band that have had turns as clean, and lists those that are sent.
+inline fn Bus.end_turns(edit self, position: Size, turns: u64, sent: u64) {
+  proved require @sent.size + sent.count_ones() <= @allowance
+
+  claim @bands.size == (old @bands).size
+  claim lists_bits(@sent, old @sent, 64 * position, sent)
+  claim every row: Int {
+    @marks(row) == Marks {
+      ..(old self).marks(row),
+      is_dirty: (old self).marks(row).is_dirty and not has_bit(turns, row - 64 * position),
+      is_unswept: (old self).marks(row).is_unswept and not has_bit(turns, row - 64 * position),
+      is_sent: (old self).marks(row).is_sent or has_bit(sent, row - 64 * position),
+    }
+  }
+
+  push_bits(edit @sent, 64 * position, sent)
   edit band = @bands[position]
   band.sent |= sent
   band.dirty &= ~turns
   band.unswept &= ~turns
-  first_row + turns.bit_width()
+}
+
+// Whether a list is an earlier one followed by a mask's rows, in order.
+spec fn lists_bits(rows: [Int], before: [Int], first_row: Int, mask: u64) -> Bool {
+  rows.size == before.size + mask.count_ones()
+    and (every i in 0..before.size { rows[i] == before[i] })
+    and (every i in before.size..rows.size { has_bit(mask, rows[i] - first_row) })
+    and (every j in before.size..rows.size, i in before.size..j { rows[i] < rows[j] })
+    and every row: Int {
+      rows.has(row) == (before.has(row) or has_bit(mask, row - first_row))
+    }
+}
+
+inline fn push_bits(edit rows: List<Int>, first_row: Int, mask: u64) {
+  claim lists_bits(rows, old rows, first_row, mask)
+
+  var rest = mask
+  while rest != 0 {
+    invariant rows.size >= (old rows).size,
+      rows.size + rest.count_ones() == (old rows).size + mask.count_ones()
+    invariant every k in 0..64 {
+      if has_bit(rest, k) { has_bit(mask, k) }
+    }
+
+    invariant every i in 0..(old rows).size { rows[i] == (old rows)[i] }
+    invariant every i in (old rows).size..rows.size { has_bit(mask, rows[i] - first_row) }
+    invariant every i in (old rows).size..rows.size, k in 0..64 {
+      if has_bit(rest, k) { rows[i] < first_row + k }
+    }
+
+    invariant every j in (old rows).size..rows.size, i in (old rows).size..j { rows[i] < rows[j] }
+    invariant every row: Int {
+      rows.has(row)
+        == ((old rows).has(row)
+          or (has_bit(mask, row - first_row) and not has_bit(rest, row - first_row)))
+    }
+
+    proof lowest_bit(rest)
+    rows.push(first_row + rest.trailing_zeros())
+    rest &= rest - 1
+  }
 }
 
 // The rows of a band that were sent in this tick, or are beside one that was.

@@ -4,10 +4,10 @@
 // share a bit.
 import cpu/simd512
 import ./block {
-  Block, all_if, bit_for, bits_below, blend, block_size, differences, each_bit, load, store,
+  Block, all_if, bit_for, bits_below, blend, block_size, differences, load, lowest_bit,
+  one_more_bit, store,
 }
-import ./bus { Offer }
-import ./grid { Grid, Place }
+import ./grid { Count, Grid, Place }
 import ./hollow { kept_above, kept_below }
 import ./motion { Limits, move_pin }
 import ./pin_set { PinSet }
@@ -110,71 +110,100 @@ pub inline fn Pins.awake_rows(self, word: Size) -> u64 {
   mask
 }
 
+// Some rows of a band that are to have their turns in order, until `room` of them have been sent.
+pub data Offer { first_row: Size, rows: u64, room: Count }
+
 // Works out the moves of the offered rows for `run_motors`, and returns the mask of those that have
 // any. A row can be planned once in a tick.
 pub simd fn Pins.plan_rows(edit self, offer: Offer, target: [u8]) -> u64 {
   require target.size == @grid.pin_count() + block_size
 
+  claim every k in 0..64 {
+    if has_bit(result, k) { has_bit(offer.rows, k) }
+  }
+
+  claim result.count_ones() <= offer.room
+
   simd512.enable()
   most_moves = @move_count + offer.rows.count_ones() * @edges.size
   if most_moves > @positions.size { @make_room(most_moves) }
 
-  view = View.new(@bytes, margin_of(@grid), @grid.columns, target)
-  edit awake_masks = @awake[offer.first_row + 1..][..64]
-  walled_masks = @walled[offer.first_row + 1..][..64]
-  edit off_target_masks = @off_target[offer.first_row + 1..][..64]
-  edit positions = @positions[..]
-  edit flips = @flips[..positions.size]
-
-  var rows = offer.rows, sent: u64 = 0, room = offer.room, move_count = @move_count
+  var rows = offer.rows, sent: u64 = 0, room = offer.room
   while rows != 0 and room > 0 {
+    invariant every k in 0..64 {
+      if has_bit(rows, k) or has_bit(sent, k) { has_bit(offer.rows, k) }
+    }
+
+    invariant every k in 0..64 { not has_bit(rows, k) or not has_bit(sent, k) }
+    invariant room >= 0, sent.count_ones() + room == offer.room
+
     row = rows.trailing_zeros()
+    proof lowest_bit(rows)
     rows &= rows - 1
-    y = offer.first_row + row
-    start = y * @grid.columns
-    (awake, walled) = (replace(edit awake_masks[row], 0), walled_masks[row])
-    var off_target = off_target_masks[row] & ~awake, moved: u64 = 0
-    each_block(awake, walled, @edges.size, (block, has_walls) => {
-      at = start + block * block_size
-      edges = @edges[block]
-      (heights, around, goals) = view.blocks_at(at, edges)
-      var next = move_block(heights, goals, around, @limits)
-      if has_walls {
-        (floors, floors_around) = @floors.masks_at(y, block)
-        keep_walls(edit next, around, floors, floors_around)
-      }
-
-      next = blend(edges.inside, next, heights)
-      moves = differences(next, heights) != 0
-      for k in 0..block_size { flips[move_count][k] = next[k] ^ heights[k] }
-      positions[move_count] = at
-      move_count += 1
-      moved |= u64(moves) << (block & 63)
-      off_target |= u64(differences(next, goals) & edges.inside != 0) << (block & 63)
-    })
-
-    off_target_masks[row] = off_target
-    @moved[y] = moved
-    sent |= u64(moved != 0) << row
-    room -= Int(moved != 0)
+    moves = @plan_row(offer.first_row + row, target)
+    proof one_more_bit(sent, row, moves)
+    sent |= u64(moves) << row
+    room -= Int(moves)
   }
 
-  @move_count = move_count
   sent
+}
+
+// Masks of the blocks in a row that have been found to move, and to stay off their target.
+data Findings { moved: u64, off_target: u64 }
+
+inline fn Pins.plan_row(edit self, y: Size, target: [u8]) -> Bool {
+  claim @grid == old @grid
+
+  (awake, walled) = (replace(edit @awake[y + 1], 0), @walled[y + 1])
+  var found = Findings { moved: 0, off_target: @off_target[y + 1] & ~awake }
+  @plan_blocks(y, 0, awake & walled, true, target, edit found)
+  @plan_blocks(y, 0, awake & ~walled, false, target, edit found)
+  for first in 64..@edges.size by 64 {
+    @plan_blocks(y, first, awake & bits_below(@edges.size - first), true, target, edit found)
+  }
+
+  @off_target[y + 1] = found.off_target
+  @moved[y] = found.moved
+  found.moved != 0
+}
+
+inline fn Pins.plan_blocks(
+  edit self,
+  y: Size,
+  first: Size,
+  mask: u64,
+  has_walls: Bool,
+  target: [u8],
+  edit found: Findings,
+) {
+  view = View.new(@bytes, margin_of(@grid), @grid.columns, target)
+  var rest = mask
+  while rest != 0 {
+    bit = rest.trailing_zeros()
+    rest &= rest - 1
+    block = first + bit
+    at = y * @grid.columns + block * block_size
+    edges = @edges[block]
+    (heights, around, goals) = view.blocks_at(at, edges)
+    var next = move_block(heights, goals, around, @limits)
+    if has_walls {
+      (floors, floors_around) = @floors.masks_at(y, block)
+      keep_walls(edit next, around, floors, floors_around)
+    }
+
+    next = blend(edges.inside, next, heights)
+    for k in 0..block_size { @flips[@move_count][k] = next[k] ^ heights[k] }
+    @positions[@move_count] = at
+    @move_count += 1
+    found.moved |= u64(differences(next, heights) != 0) << bit
+    found.off_target |= u64(differences(next, goals) & edges.inside != 0) << bit
+  }
 }
 
 fn Pins.make_room(edit self, moves: Size) {
   @flips.grow_to(moves, [0; block_size])
   @positions.grow_to(moves, 0)
-}
-
-// Visits the awake blocks of a row, and says whether each may have walls.
-inline fn each_block(awake: u64, walled: u64, count: Size, visit: fn(Size, Bool)) {
-  each_bit(awake & walled, bit => visit(bit, true))
-  each_bit(awake & ~walled, bit => visit(bit, false))
-  for first in 64..count by 64 {
-    each_bit(awake & bits_below(count - first), bit => visit(first + bit, true))
-  }
 }
 
 // The same position in each of these is a pin, one of its neighbors, or its target.

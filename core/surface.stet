@@ -115,7 +115,7 @@ simd fn Surface.reshape(edit self) {
 // This isn't a `simd fn`, or the pins' loops would be inlined here and lose their AVX-512 versions.
 fn Surface.move_pins(edit self) {
   @mark_awake_rows()
-  @bus.fill(offer => @pins.plan_rows(offer, @shape.target.bytes))
+  @bus.fill(edit @pins, @shape.target.bytes)
   @pins.run_motors(@bus.sent)
 
   // A row may have further to go, and may have made room for the rows beside it.
