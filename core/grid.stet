@@ -22,6 +22,12 @@ pub fn Place.with_neighbors(self) -> [Place; 5] {
 // The fewest moves from pin to pin that lead to the other place.
 pub fn Place.distance_to(self, other: Place) -> Int { (@x - other.x).abs() + (@y - other.y).abs() }
 
+// Whether two places share a side.
+pub spec fn Place.is_beside(self, other: Place) -> Bool {
+  (@y == other.y and (@x == other.x + 1 or @x + 1 == other.x))
+    or (@x == other.x and (@y == other.y + 1 or @y + 1 == other.y))
+}
+
 pub type Count = Int where it >= 1
 
 pub data Grid { columns: Count, rows: Count }
@@ -35,6 +41,20 @@ pub fn Grid.index_of(self, place: Place) -> Int {
   require @has(place)
 
   place.y * @columns + place.x
+}
+
+// A pin's height in a list that has one row after another.
+pub spec fn Grid.height(self, heights: [u8], place: Place) -> u8 {
+  heights.get(place.y * @columns + place.x) else 0
+}
+
+// Whether no two neighbors differ by more than the step.
+pub spec fn Grid.keeps_step(self, heights: [u8], max_step: Int) -> Bool {
+  every a: Place, b: Place {
+    if @has(a) and @has(b) and a.is_beside(b) {
+      @height(heights, a) <= @height(heights, b) + max_step
+    }
+  }
 }
 
 // A pin's height, and its neighbors' in the order of `Place.neighbors`. One that's off the table is
