@@ -126,6 +126,13 @@ pub type Table {
 }
   claim @surface.bus.allowance == @settings.rows_per_tick
   claim @surface.pins.grid == Grid { columns: @settings.columns, rows: @settings.rows }
+  claim @surface.pins.limits.max_step == @settings.max_step
+  claim if @animation is some(animation) {
+    every frame in animation.frames {
+      frame.map.grid == @surface.pins.grid
+        and (not frame.is_fitted or frame.map.keeps_step(@settings.max_step))
+    }
+  }
 
   // A call that's refused changes nothing.
   claim every pub method except [tick] {

@@ -5,6 +5,9 @@ pub const block_size = 64
 pub type Block = [u8; block_size]
 
 pub inline fn load(bytes: [u8], at: Int) -> Block {
+  claim 0 <= at <= bytes.size - block_size
+  claim every k in 0..block_size { result[k] == bytes[at + k] }
+
   part = bytes[at..][..block_size]
   var block = [u8(0); block_size]
   for k in 0..block_size { block[k] = part[k] }
@@ -12,12 +15,20 @@ pub inline fn load(bytes: [u8], at: Int) -> Block {
 }
 
 pub inline fn store(edit bytes: [u8], at: Int, block: Block) {
+  claim 0 <= at <= bytes.size - block_size
+  claim every i in 0..bytes.size {
+    bytes[i] == if at <= i < at + block_size { block[i - at] } else { (old bytes)[i] }
+  }
+
   edit part = bytes[at..][..block_size]
   for k in 0..block_size { part[k] = block[k] }
 }
 
 // The mask of the pins at which two blocks differ.
 pub inline fn differences(a: Block, b: Block) -> u64 {
+  claim every k in 0..block_size { has_bit(result, k) == (a[k] != b[k]) }
+  claim (result == 0) == (a == b)
+
   var mask: u64 = 0
   for k in 0..block_size {
     mask |= if a[k] != b[k] { u64(1) << k } else { 0 }
@@ -27,7 +38,11 @@ pub inline fn differences(a: Block, b: Block) -> u64 {
 }
 
 // The mask of the positions that are less than a number, which may be outside the block.
-pub inline fn bits_below(end: Int) -> u64 { all_if(end > 0) >> (64 - end.clamp(1, 64)) }
+pub inline fn bits_below(end: Int) -> u64 {
+  claim every k in 0..64 { has_bit(result, k) == (k < end) }
+
+  all_if(end > 0) >> (64 - end.clamp(1, 64))
+}
 
 // A number's bit in its own word of a long mask.
 pub inline fn bit_for(number: Int) -> u64 { u64(1) << (number & 63) }
@@ -50,6 +65,10 @@ pub inline fn each_bit(mask: u64, visit: fn(Int)) {
 
 // Takes the pins in the mask from the first block, and the rest from the second.
 pub inline fn blend(mask: u64, chosen: Block, others: Block) -> Block {
+  claim every k in 0..block_size {
+    result[k] == if has_bit(mask, k) { chosen[k] } else { others[k] }
+  }
+
   var block = others
   for k in 0..block_size {
     block[k] = if (mask >> k) & 1 != 0 { chosen[k] } else { others[k] }

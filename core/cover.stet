@@ -3,6 +3,8 @@
 // The numbers from `start` up to `end`, without `end`. It's empty unless `start` is the smaller.
 pub data Span { start: Int, end: Int }
 
+pub spec fn Span.has(self, number: Int) -> Bool { @start <= number < @end }
+
 pub inline fn Span.overlaps(self, other: Span) -> Bool {
   max(@start, other.start) < min(@end, other.end)
 }

@@ -1,11 +1,17 @@
 // The shape that one hollow presses into a relief: a funnel around each of its pins, whose sides
 // rise by max_step.
 import ./cover { Span }
-import ./grid { Grid, HeightMap, Place }
+import ./grid { Grid, HeightMap, Place, steps_add_up }
 import ./hollow { Hollow }
 
 // Some rows and columns of the table.
 pub data Patch { columns: Span, rows: Span }
+
+pub spec fn Patch.has(self, place: Place) -> Bool { @columns.has(place.x) and @rows.has(place.y) }
+
+pub spec fn Patch.is_on(self, grid: Grid) -> Bool {
+  0 <= @columns.start < @columns.end <= grid.columns and 0 <= @rows.start < @rows.end <= grid.rows
+}
 
 pub inline fn Patch.joined(self, other: Patch) -> Patch {
   Patch { columns: @columns.joined(other.columns), rows: @rows.joined(other.rows) }
@@ -17,12 +23,33 @@ pub inline fn Patch.overlaps(self, other: Patch) -> Bool {
 
 pub data Funnel { center: Place, level: u8 }
 
+pub spec fn Funnel.height(self, place: Place, max_step: u8) -> Int {
+  @level + @center.moves_to(place) * max_step
+}
+
 inline fn Funnel.height_at(self, place: Place, max_step: u8) -> Int {
+  claim result == @height(place, max_step)
+
   @level + @center.distance_to(place) * max_step
 }
 
 // A hollow of one pin has the same center for both.
 pub data Dent { bottom: Funnel, shelf: Funnel }
+
+pub spec fn Dent.height(self, place: Place, max_step: u8) -> Int {
+  opaque
+
+  min(@bottom.height(place, max_step), @shelf.height(place, max_step))
+}
+
+pub proof fn dent_keeps_step(dent: Dent, a: Place, b: Place, max_step: u8) {
+  require a.is_beside(b)
+
+  claim dent.height(a, max_step) <= dent.height(b, max_step) + max_step
+
+  mul_monotonic(dent.bottom.center.moves_to(a), dent.bottom.center.moves_to(b) + 1, max_step)
+  mul_monotonic(dent.shelf.center.moves_to(a), dent.shelf.center.moves_to(b) + 1, max_step)
+}
 
 // The dent that a hollow makes if no other is near. Where the relief is low, it's only as deep as
 // the pins can go, and on a slope it has to be deeper to be below its walls.
@@ -70,6 +97,16 @@ inline fn Dent.lowest_beside(self, place: Place, max_step: u8) -> Int {
 // The rows in which the dent lowers any pin. The relief is no steeper than a funnel, so it's enough
 // to look above and below the centers, as far as the first row that's already low enough.
 pub inline fn Dent.lowered_rows(self, relief: HeightMap, max_step: u8) -> Span {
+  proved require relief.keeps_step(max_step)
+
+  claim relief.grid.has(@bottom.center), relief.grid.has(@shelf.center)
+  claim 0 <= result.start, result.end <= relief.grid.rows
+  claim every place: Place {
+    if relief.grid.has(place) and @height(place, max_step) < relief.height(place) {
+      result.has(place.y)
+    }
+  }
+
   first = min(@bottom.center.y, @shelf.center.y)
   last = max(@bottom.center.y, @shelf.center.y)
   Span {
@@ -79,12 +116,40 @@ pub inline fn Dent.lowered_rows(self, relief: HeightMap, max_step: u8) -> Span {
 }
 
 inline fn Dent.count_lowered(self, relief: HeightMap, max_step: u8, y: Int, direction: Int) -> Int {
+  proved require relief.keeps_step(max_step)
+  proved require (direction == -1 and y == min(@bottom.center.y, @shelf.center.y))
+    or (direction == 1 and y == max(@bottom.center.y, @shelf.center.y))
+
+  claim 0 <= y < relief.grid.rows,
+    0 <= result <= if direction < 0 { y + 1 } else { relief.grid.rows - y }
+  claim 0 <= @bottom.center.x < relief.grid.columns, 0 <= @shelf.center.x < relief.grid.columns
+  claim every place: Place {
+    if relief.grid.has(place)
+        and (if direction < 0 { y - place.y } else { place.y - y }) >= result {
+      relief.height(place) <= @height(place, max_step)
+    }
+  }
+
   (a, b) = (Place { x: @bottom.center.x, y }, Place { x: @shelf.center.x, y })
   var a_at = relief.grid.index_of(a), a_level = @bottom.height_at(a, max_step)
   var b_at = relief.grid.index_of(b), b_level = @shelf.height_at(b, max_step)
   rows_left = if direction < 0 { y + 1 } else { relief.grid.rows - y }
   for count in 0..rows_left {
-    if (relief.bytes[a_at] <= a_level) & (relief.bytes[b_at] <= b_level) { return count }
+    spec row = if direction < 0 { y - count } else { y + count }
+
+    invariant a_at == row * relief.grid.columns + a.x, b_at == row * relief.grid.columns + b.x
+    invariant a_level == @bottom.height(a, max_step) + count * max_step
+    invariant b_level == @shelf.height(b, max_step) + count * max_step
+
+    if (relief.bytes[a_at] <= a_level) & (relief.bytes[b_at] <= b_level) {
+      proof {
+        clear_beyond(@bottom, relief, max_step, Place { x: a.x, y: row }, direction)
+        clear_beyond(@shelf, relief, max_step, Place { x: b.x, y: row }, direction)
+      }
+
+      return count
+    }
+
     a_at += direction * relief.grid.columns
     b_at += direction * relief.grid.columns
     a_level += max_step
@@ -94,10 +159,54 @@ inline fn Dent.count_lowered(self, relief: HeightMap, max_step: u8, y: Int, dire
   rows_left
 }
 
+// Once a funnel has come up through the relief, straight above or below its center, it stays there.
+proof fn clear_beyond(
+  funnel: Funnel,
+  relief: HeightMap,
+  max_step: u8,
+  edge: Place,
+  direction: Int,
+) {
+  require relief.keeps_step(max_step), relief.grid.has(edge), edge.x == funnel.center.x
+  require if direction < 0 { edge.y <= funnel.center.y } else { edge.y >= funnel.center.y }
+  require relief.height(edge) <= funnel.height(edge, max_step)
+
+  claim every place: Place {
+    if relief.grid.has(place)
+        and (if direction < 0 { place.y <= edge.y } else { place.y >= edge.y }) {
+      relief.height(place) <= funnel.height(place, max_step)
+    }
+  } by {
+    steps_add_up(relief.grid, relief.bytes, max_step, place, edge)
+    multiply_both_sides(
+      funnel.center.moves_to(place),
+      funnel.center.moves_to(edge) + place.moves_to(edge),
+      max_step,
+    )
+  }
+}
+
 // A patch that has the hollow, its walls, and each pin that it lowers.
 pub inline fn Dent.patch(self, lowered_rows: Span, grid: Grid, max_step: u8) -> Patch {
+  proved require @bottom.level <= @shelf.level, grid.has(@bottom.center), grid.has(@shelf.center)
+  proved require 0 <= lowered_rows.start, lowered_rows.end <= grid.rows
+
+  claim result.is_on(grid)
+  claim every place: Place {
+    if grid.has(place) and lowered_rows.has(place.y) and @height(place, max_step) < 255 {
+      result.has(place)
+    }
+  }
+
   (a, b) = (@bottom.center, @shelf.center)
   reach = max(Int((255 - @bottom.level) / max_step), 1)
+  prove every place: Place {
+    min(a.moves_to(place), b.moves_to(place)) <= reach or @height(place, max_step) >= 255
+  } by {
+    mul_monotonic(reach + 1, max(a.moves_to(place), reach + 1), max_step)
+    mul_monotonic(reach + 1, max(b.moves_to(place), reach + 1), max_step)
+  }
+
   Patch {
     columns: around(a.x, b.x, reach, grid.columns),
     rows: around(a.y, b.y, 1, grid.rows).joined(lowered_rows),

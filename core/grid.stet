@@ -28,6 +28,11 @@ pub spec fn Place.is_beside(self, other: Place) -> Bool {
     or (@x == other.x and (@y == other.y + 1 or @y + 1 == other.y))
 }
 
+// The same as `distance_to`, for any two places.
+pub spec fn Place.moves_to(self, other: Place) -> Int {
+  max(@x - other.x, other.x - @x) + max(@y - other.y, other.y - @y)
+}
+
 pub type Count = Int where it >= 1
 
 pub data Grid { columns: Count, rows: Count }
@@ -57,6 +62,26 @@ pub spec fn Grid.keeps_step(self, heights: [u8], max_step: Int) -> Bool {
   }
 }
 
+// The steps along a path add up.
+pub proof fn steps_add_up(grid: Grid, heights: [u8], max_step: Int, a: Place, b: Place) {
+  require grid.keeps_step(heights, max_step), grid.has(a), grid.has(b)
+  decreases a.moves_to(b)
+
+  claim grid.height(heights, a) <= grid.height(heights, b) + a.moves_to(b) * max_step
+
+  if a != b {
+    next = if a.x != b.x {
+      Place { x: if a.x < b.x { a.x + 1 } else { a.x - 1 }, y: a.y }
+    } else {
+      Place { x: a.x, y: if a.y < b.y { a.y + 1 } else { a.y - 1 } }
+    }
+
+    steps_add_up(grid, heights, max_step, next, b)
+    prove grid.height(heights, a) <= grid.height(heights, next) + max_step
+    multiply_both_sides(a.moves_to(b), next.moves_to(b) + 1, max_step)
+  }
+}
+
 // A pin's height, and its neighbors' in the order of `Place.neighbors`. One that's off the table is
 // higher than any pin can go.
 pub inline fn Grid.heights_around(self, heights: [u8], place: Place) -> (Int, [Int; 4]) {
@@ -80,6 +105,10 @@ pub fn HeightMap.flat(grid: Grid, height: u8) -> HeightMap {
 }
 
 pub fn HeightMap.at(self, place: Place) -> u8 { @bytes[@grid.index_of(place)] }
+
+pub spec fn HeightMap.height(self, place: Place) -> u8 { @grid.height(@bytes, place) }
+
+pub spec fn HeightMap.keeps_step(self, max_step: Int) -> Bool { @grid.keeps_step(@bytes, max_step) }
 
 pub fn HeightMap.row(self, y: Int) -> edit [u8] {
   @bytes[y * @grid.columns..(y + 1) * @grid.columns]

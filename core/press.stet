@@ -1,10 +1,12 @@
 // Presses hollows into a relief, and presses again only those that change.
 import ./block { Block, bits_below, blend, block_size, differences, load, store }
 import ./cover { Cover, Span }
-import ./dent { Dent, Funnel, Patch }
+import ./dent { Dent, Funnel, Patch, dent_keeps_step }
 import ./grid { Grid, HeightMap, Place }
 import ./hollow { Hollow }
-import ./patches { Patches }
+import ./patches { Patches, lists_near }
+
+part proofs/press
 
 // At this distance from its center, even the gentlest funnel is above every pin.
 const max_reach = 128
@@ -15,7 +17,7 @@ type Pressed { dent: Dent, lowered_rows: Span, is_queued: Bool = false, is_crowd
 // A relief, and the same with its hollows, which is the shape that the pins head for. Each map has
 // a spare block at its end, so that a block can be read at any pin.
 pub type Press {
-  max_step: u8 where it >= 2,
+  pub readonly max_step: u8 where it >= 2,
   depth: u8,
   relief: HeightMap,
   pub readonly target: HeightMap,
@@ -37,8 +39,22 @@ pub type Press {
   // Room to list the hollows that are near one.
   near: List<Size> = [],
 }
+  claim @target.grid == @relief.grid, @patches.all.size == @pressed.size
+  claim @relief.bytes.size == @relief.grid.columns * @relief.grid.rows + block_size
+  claim @target.bytes.size == @relief.bytes.size
+  claim @relief.keeps_step(@max_step)
+  claim every i in 0..2 * middle {
+    @rises[i] == min(max(i - middle, middle - i) * @max_step, 255)
+  }
+  claim every patch in @patches.all { patch.is_on(@relief.grid) }
+  claim every method {
+    @max_step == old @max_step and @target.grid == old @target.grid
+  }
 
 pub fn Press.flat(grid: Grid, height: u8, max_step: u8, depth: u8) -> Press {
+  claim result.is_sound(), result.max_step == max_step, result.target.grid == grid
+  claim result.target.keeps_step(max_step)
+
   relief = HeightMap { grid, bytes: List.filled(grid.pin_count() + block_size, height) }
   var rises = [u8(0); 2 * middle]
   for i, edit rise in rises { rise = u8(min((i - middle).abs() * max_step, 255)) }
@@ -48,28 +64,58 @@ pub fn Press.flat(grid: Grid, height: u8, max_step: u8, depth: u8) -> Press {
 // Changes the relief, which must have been fitted to max_step, and reports each row that differs.
 // The target has no hollows in those rows until `update` is called.
 pub fn Press.set_relief(edit self, relief: HeightMap, on_change: fn(Size)) {
-  for y in 0..relief.grid.rows {
+  proved require relief.grid == @target.grid, relief.keeps_step(@max_step), @is_sound()
+
+  claim @is_sound()
+
+  for number in 0..@pressed.size {
+    invariant @is_sound(), @pressed.size == (old @pressed).size
+    invariant every earlier in 0..number { @pressed[earlier].is_queued }
+
+    @note_change(number)
+  }
+
+  spec before = self
+  grid = relief.grid
+  for y in 0..grid.rows {
+    invariant @relief.grid == grid, @target.grid == grid
+    invariant @relief.bytes.size == before.relief.bytes.size,
+      @target.bytes.size == before.relief.bytes.size
+    invariant every place: Place {
+      if grid.has(place) {
+        @relief.height(place) == (if place.y < y { relief } else { before.relief }).height(place)
+          and (@target.height(place) == @relief.height(place)
+            or before.target.height(place) != before.relief.height(place))
+      }
+    }
+
     if @relief.row(y) == relief.row(y) { continue }
     @relief.row(y).copy_from(relief.row(y))
     @target.row(y).copy_from(relief.row(y))
     on_change(y)
   }
-
-  for number in 0..@pressed.size { @note_change(number) }
 }
 
 // Adds the next hollow, which the next `update` presses.
 pub fn Press.add(edit self, place: Place) {
+  require @target.grid.has(place)
+  proved require @is_sound()
+
+  claim @is_sound(), @target == old @target
+
   funnel = Funnel { center: place, level: 255 }
   dent = Dent { bottom: funnel, shelf: funnel }
   lowered_rows = Span { start: place.y, end: place.y }
-  @pressed.push(Pressed { dent, lowered_rows })
   @patches.push(dent.patch(lowered_rows, @relief.grid, @max_step))
-  @note_change(@pressed.size - 1)
+  @queue.push(@pressed.size)
+  @pressed.push(Pressed { dent, lowered_rows, is_queued: true })
 }
 
 // Has the next `update` press a hollow again.
 pub inline fn Press.note_change(edit self, number: Size) {
+  claim if (old self).is_sound() { @is_sound() }
+  claim @target == old @target
+
   if not replace(edit @pressed[number].is_queued, true) { @queue.push(number) }
 }
 
@@ -80,81 +126,229 @@ pub inline fn Press.note_change(edit self, number: Size) {
 // No pin of one hollow may be beside a pin of another. A wall is then at least a step above any
 // other hollow's bottom, which leaves room for two levels below it.
 pub inline fn Press.update(edit self, hollows: [Hollow], on_block: fn(Size, Size, Bool)) {
+  proved require @is_sound()
+
+  claim @is_sound(), @target.keeps_step(@max_step)
+
   // What forced a hollow deeper may have gone.
   while @crowded.pop() is some(number) {
+    invariant @is_sound(), @max_step == old @max_step, @target.grid == old @target.grid
+
     @pressed[number].is_crowded = false
     @note_change(number)
   }
 
+  spec queue = @queue
   for position in 0..@queue.size {
+    invariant @is_sound(), @max_step == old @max_step, @target.grid == old @target.grid
+    invariant @queue.size >= queue.size, every i in 0..queue.size { @queue[i] == queue[i] }
+    invariant every number in 0..@pressed.size {
+      @is_measured(number) or any i in position..queue.size { queue[i] == number }
+    }
+
     number = @queue[position]
-    @pressed[number].dent = Dent.alone(hollows[number], @relief, @depth)
-    @measure(number)
+    @reshape(number, Dent.alone(hollows[number], @relief, @depth))
   }
 
   // From here on dents only get deeper, and each is painted again after it does.
   while @queue.pop() is some(number) {
+    invariant @is_painting(-1), @max_step == old @max_step, @target.grid == old @target.grid
+
     @pressed[number].is_queued = false
     @patches.find_near(number, edit @near)
     if not @near.is_empty() { @sink_with_near(number) }
     if not @pressed[number].is_queued { @paint(number, on_block) }
   }
+
+  proof painted_keeps_step(self)
 }
 
-// Until it's painted, a hollow's patch covers its old dent as well as its new one.
-inline fn Press.measure(edit self, number: Size) {
+// Gives a hollow a new dent, and queues it. Until it's painted, its patch covers its old dent too.
+inline fn Press.reshape(edit self, number: Size, dent: Dent) {
+  proved require dent.bottom.level <= dent.shelf.level
+
+  claim @is_measured(number), @pressed[number].is_queued
+  claim identical(self, Press {
+    ..old self,
+    pressed: @pressed,
+    patches: @patches,
+    queue: @queue,
+    dented: @dented,
+  })
+
+  claim @pressed.size == (old @pressed).size
+  claim every other in 0..@pressed.size {
+    other == number
+      or (@pressed[other] == (old @pressed)[other]
+        and @patches.all[other] == (old @patches).all[other])
+  }
+
+  claim @queue == if (old @pressed)[number].is_queued { old @queue } else { old @queue + [number] }
+  claim every current: Int {
+    if (old self).is_painted_except(current) { @is_painted_except(current) }
+  }
+
+  @note_change(number)
+  rows = dent.lowered_rows(@relief, @max_step)
   edit pressed = @pressed[number]
-  rows = pressed.dent.lowered_rows(@relief, @max_step)
+  pressed.dent = dent
   @dented.move(replace(edit pressed.lowered_rows, rows), rows)
-  patch = pressed.dent.patch(rows, @relief.grid, @max_step)
+  patch = dent.patch(rows, @relief.grid, @max_step)
   @patches.set(number, patch.joined(@patches.all[number]))
 }
 
 // In another hollow's side, a hollow may not be below its walls. Going deeper can lower other
 // hollows' walls in turn.
 simd fn Press.sink_with_near(edit self, number: Size) {
+  proved require @is_painting(number), @knows_near(number)
+
+  claim @is_painting(number), @knows_near(number), @target == old @target
+
   for position in 0..@near.size {
-    for (sinking, other) in [(number, @near[position]), (@near[position], number)] {
-      beside = @pressed[other].dent
-      if not @pressed[sinking].dent.sink_beside(beside, @max_step) { continue }
-      @measure(sinking)
-      @note_change(sinking)
-      if not replace(edit @pressed[sinking].is_crowded, true) { @crowded.push(sinking) }
-    }
+    invariant @is_painting(number), @knows_near(number), @near == old @near
+    invariant @max_step == old @max_step, @target == old @target
+
+    @sink(number, @near[position], proof_only(number))
+    @sink(@near[position], number, proof_only(number))
   }
+}
+
+inline fn Press.sink(edit self, sinking: Size, other: Size, current: ProofOnly<Size>) {
+  proved require @is_painting(current),
+    @knows_near(current),
+    sinking == current or @near.has(sinking)
+
+  claim @is_painting(current), @knows_near(current), @near == old @near, @target == old @target
+
+  var dent = copy @pressed[sinking].dent
+  if not dent.sink_beside(@pressed[other].dent, @max_step) { return }
+  @reshape(sinking, dent)
+  if not replace(edit @pressed[sinking].is_crowded, true) { @crowded.push(sinking) }
 }
 
 // Works out the target afresh in a hollow's patch, from the relief and the dents that reach it.
 inline fn Press.paint(edit self, number: Size, on_block: fn(Size, Size, Bool)) {
+  proved require @is_painting(number), lists_near(@near, @patches.all, number, @pressed.size)
+  proved require not @pressed[number].is_queued
+
+  claim @is_painting(-1)
+
   Patch { columns, rows } = @patches.all[number]
   Pressed { dent, lowered_rows, .. } = @pressed[number]
-  for column in columns.start / block_size..=(columns.end - 1) / block_size {
+  for column in columns.start / block_size..(columns.end - 1) / block_size + 1 {
+    invariant @has_painted(old self, number, column, 0)
+
     x = column * block_size
     inside = bits_below(columns.end - x) & ~bits_below(columns.start - x)
     (bottom, shelf) = (@section(dent.bottom, x), @section(dent.shelf, x))
     for y in rows.start..rows.end {
-      at = y * @relief.grid.columns + x
-      var heights = load(@relief.bytes, at)
-      @lower(edit heights, bottom, y - dent.bottom.center.y)
-      @lower(edit heights, shelf, y - dent.shelf.center.y)
-      for other in @near {
-        beside = @pressed[other].dent
-        @lower(edit heights, @section(beside.bottom, x), y - beside.bottom.center.y)
-        @lower(edit heights, @section(beside.shelf, x), y - beside.shelf.center.y)
-      }
+      invariant @has_painted(old self, number, column, y)
 
-      before = load(@target.bytes, at)
-      heights = blend(inside, heights, before)
-      store(edit @target.bytes, at, heights)
-      on_block(y, column, differences(heights, before) != 0)
+      heights = @pressed_block(number, x, y, bottom, shelf)
+      on_block(y, column, replace_pins(edit @target, x, y, inside, heights))
     }
   }
 
+  proof patch_is_painted(self, old self, number)
+  spec painted = self
   @patches.set(number, dent.patch(lowered_rows, @relief.grid, @max_step))
+  prove @is_measured(number)
+  prove every place: Place {
+    if @relief.grid.has(place) and painted.is_painted(place) { @is_painted(place) }
+  }
+
+  prove every place: Place {
+    if painted.is_waiting(place, -1) { @is_waiting(place, -1) }
+  }
+}
+
+// Writes the pins in a mask, of the block that starts at (x, y). Returns true if any has changed.
+inline fn replace_pins(edit map: HeightMap, x: Int, y: Int, mask: u64, heights: Block) -> Bool {
+  proved require x >= 0,
+    every k in 0..block_size {
+      if has_bit(mask, k) { x + k < map.grid.columns }
+    }
+
+  claim map.grid == old map.grid, map.bytes.size == (old map.bytes).size
+  claim every place: Place {
+    if map.grid.has(place) {
+      map.height(place)
+        == if place.y == y and has_bit(mask, place.x - x) {
+          heights[place.x - x]
+        } else {
+          (old map).height(place)
+        }
+    }
+  }
+
+  at = y * map.grid.columns + x
+  before = load(map.bytes, at)
+  after = blend(mask, heights, before)
+  store(edit map.bytes, at, after)
+  differences(after, before) != 0
+}
+
+// The block that starts at (x, y), with the dents of a hollow and those near it. `bottom` and
+// `shelf` are the sections of its own.
+inline fn Press.pressed_block(
+  self,
+  number: Size,
+  x: Int,
+  y: Int,
+  bottom: Block,
+  shelf: Block,
+) -> Block {
+  proved require number < @pressed.size
+  proved require is_section(bottom, @pressed[number].dent.bottom, x, @max_step)
+  proved require is_section(shelf, @pressed[number].dent.shelf, x, @max_step)
+
+  claim @is_pressed_block(result, x, y, number, @near.size)
+
+  var heights = load(@relief.bytes, y * @relief.grid.columns + x)
+  @lower_to_dent(edit heights, @pressed[number].dent, x, y, bottom, shelf)
+  for position, other in @near {
+    invariant @is_pressed_block(heights, x, y, number, position)
+
+    beside = @pressed[other].dent
+    @lower_to_dent(
+      edit heights,
+      beside,
+      x,
+      y,
+      @section(beside.bottom, x),
+      @section(beside.shelf, x),
+    )
+  }
+
+  heights
+}
+
+inline fn Press.lower_to_dent(
+  self,
+  edit heights: Block,
+  dent: Dent,
+  x: Int,
+  y: Int,
+  bottom: Block,
+  shelf: Block,
+) {
+  proved require is_section(bottom, dent.bottom, x, @max_step),
+    is_section(shelf, dent.shelf, x, @max_step)
+
+  claim every place: Place {
+    if place.y == y and x <= place.x < x + block_size {
+      heights[place.x - x] == min(Int((old heights)[place.x - x]), dent.height(place, @max_step))
+    }
+  }
+
+  @lower(edit heights, bottom, y - dent.bottom.center.y)
+  @lower(edit heights, shelf, y - dent.shelf.center.y)
 }
 
 // A funnel's heights along its own row, in the block that starts at column x.
 inline fn Press.section(self, funnel: Funnel, x: Int) -> Block {
+  claim is_section(result, funnel, x, @max_step)
+
   var heights = load(@rises, middle + (x - funnel.center.x).clamp(-middle, max_reach))
   for k in 0..block_size { heights[k] = heights[k].saturating_add(funnel.level) }
   heights
@@ -162,6 +356,10 @@ inline fn Press.section(self, funnel: Funnel, x: Int) -> Block {
 
 // Lowers a block onto a funnel whose center is some rows away.
 inline fn Press.lower(self, edit heights: Block, section: Block, rows_away: Int) {
+  claim every k in 0..block_size {
+    heights[k] == min(Int((old heights)[k]), section[k] + max(rows_away, -rows_away) * @max_step)
+  }
+
   rise = @rises[middle + rows_away.clamp(-max_reach, max_reach)]
   for k in 0..block_size {
     heights[k] = min(heights[k], section[k].saturating_add(rise))

@@ -34,6 +34,13 @@ pub type Surface {
   // Whether the relief or a hollow has changed since the hollows were last pressed.
   is_stale: Bool = false,
 }
+  claim @shape.is_sound(),
+    @shape.target.grid == @pins.grid,
+    @shape.max_step == @pins.limits.max_step
+  claim @is_stale or @shape.target.keeps_step(@shape.max_step)
+  claim every method {
+    @pins.grid == old @pins.grid and @pins.limits == old @pins.limits
+  }
 
 pub fn Surface.new(grid: Grid, limits: Limits, rows_per_tick: Count, hollow_depth: u8) -> Surface {
   no_rows = List.filled(grid.rows.ceil_div(64), u64(0))
@@ -50,6 +57,8 @@ pub fn Surface.new(grid: Grid, limits: Limits, rows_per_tick: Count, hollow_dept
 
 // Starts the pins toward a relief, which must have been fitted to the step.
 pub fn Surface.show(edit self, relief: HeightMap) {
+  proved require relief.grid == @pins.grid, relief.keeps_step(@pins.limits.max_step)
+
   @shape.set_relief(relief, y => {
     @bus.mark_dirty(y)
     @pins.note_new_target(y)
