@@ -10,6 +10,7 @@ import ./block {
 import ./grid { Count, Grid, Place }
 import ./hollow { kept_above, kept_below }
 import ./motion { Limits, move_pin }
+import ./moves { Moves }
 import ./pin_set { PinSet }
 
 // Which of a block's pins are on the table, and which of those have a neighbor on each side.
@@ -38,11 +39,7 @@ pub type Pins {
   // These are the same in every row.
   edges: List<Edges>,
 
-  // This tick's moves, as the bits to flip in the block that starts at each of some pins. A
-  // block that can't move is listed too, since the next store would have to wait to find that out.
-  flips: List<Block> = [],
-  positions: List<Size> = [],
-  move_count: Size = 0,
+  moves: Moves = Moves.new(),
 
   // For each row that has been planned in this tick, the mask of its blocks that move.
   moved: List<u64>,
@@ -125,8 +122,7 @@ pub simd fn Pins.plan_rows(edit self, offer: Offer, target: [u8]) -> u64 {
   claim result.count_ones() <= offer.room
 
   simd512.enable()
-  most_moves = @move_count + offer.rows.count_ones() * @edges.size
-  if most_moves > @positions.size { @make_room(most_moves) }
+  @moves.reserve(offer.rows.count_ones() * @edges.size)
 
   var rows = offer.rows, sent: u64 = 0, room = offer.room
   while rows != 0 and room > 0 {
@@ -193,17 +189,10 @@ inline fn Pins.plan_blocks(
     }
 
     next = blend(edges.inside, next, heights)
-    for k in 0..block_size { @flips[@move_count][k] = next[k] ^ heights[k] }
-    @positions[@move_count] = at
-    @move_count += 1
+    @moves.add(at, heights, next)
     found.moved |= u64(differences(next, heights) != 0) << bit
     found.off_target |= u64(differences(next, goals) & edges.inside != 0) << bit
   }
-}
-
-fn Pins.make_room(edit self, moves: Size) {
-  @flips.grow_to(moves, [0; block_size])
-  @positions.grow_to(moves, 0)
 }
 
 // The same position in each of these is a pin, one of its neighbors, or its target.
@@ -288,15 +277,7 @@ inline fn keep_walls(edit next: Block, around: [Block; 4], floors: u64, floors_a
 // motors run at once.
 pub simd fn Pins.run_motors(edit self, rows: [Int]) {
   simd512.enable()
-  flips = @flips[..@move_count]
-  edit bytes = @bytes[margin_of(@grid)..]
-  for move, at in @positions[..@move_count] {
-    var heights = load(bytes, at)
-    for k in 0..block_size { heights[k] ^= flips[move][k] }
-    store(edit bytes, at, heights)
-  }
-
-  @move_count = 0
+  @moves.make(edit @bytes[margin_of(@grid)..])
   for y in rows {
     // A block may have further to go, and may have made room for the blocks beside it.
     moved = @moved[y]
