@@ -62,6 +62,15 @@ pub spec fn Grid.keeps_step(self, heights: [u8], max_step: Int) -> Bool {
   }
 }
 
+// The same on the way from one map to another, wherever each of two neighbors has got to.
+pub spec fn Grid.keeps_step_between(self, from: [u8], to: [u8], max_step: Int) -> Bool {
+  every a: Place, b: Place {
+    if @has(a) and @has(b) and a.is_beside(b) {
+      max(@height(from, a), @height(to, a)) <= min(@height(from, b), @height(to, b)) + max_step
+    }
+  }
+}
+
 // The steps along a path add up.
 pub proof fn steps_add_up(grid: Grid, heights: [u8], max_step: Int, a: Place, b: Place) {
   require grid.keeps_step(heights, max_step), grid.has(a), grid.has(b)

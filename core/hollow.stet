@@ -24,10 +24,15 @@ pub inline fn Hollow.bottom_and_shelf(self) -> (Place, Place) {
 }
 
 // A floor is the pin under a ball, or the one that it's being tipped toward. These two shorten a
-// move that would bring a floor up to its wall, or a wall down to its floor.
-pub inline fn kept_below(next: u8, wall: u8) -> u8 { min(next, wall.saturating_sub(1)) }
+// move that would bring a floor up to its wall, or a wall down to its floor. They never lengthen
+// or reverse one, so the step limit doesn't depend on the walls.
+pub inline fn kept_below(next: u8, height: u8, wall: u8) -> u8 {
+  min(next, max(height, wall.saturating_sub(1)))
+}
 
-pub inline fn kept_above(next: u8, floor: u8) -> u8 { max(next, floor.saturating_add(1)) }
+pub inline fn kept_above(next: u8, height: u8, floor: u8) -> u8 {
+  max(next, min(height, floor.saturating_add(1)))
+}
 
 // Lets the ball roll, and returns the hollow at its next stage if the pins are ready for that.
 pub inline fn Hollow.settled(self, grid: Grid, heights: [u8]) -> Hollow? {
@@ -63,8 +68,8 @@ pub data Move { height: u8, next: u8, target: u8 }
 pub proof fn wall_holds_while_moving(floor: Move, wall: Move, floor_now: u8, wall_now: u8) {
   require floor.height < wall.height, floor.target < wall.target
   require floor.next <= max(floor.height, floor.target), wall.next >= min(wall.height, wall.target)
-  require floor_now <= max(floor.height, kept_below(floor.next, wall.height))
-  require wall_now >= min(wall.height, kept_above(wall.next, floor.height))
+  require floor_now <= max(floor.height, kept_below(floor.next, floor.height, wall.height))
+  require wall_now >= min(wall.height, kept_above(wall.next, wall.height, floor.height))
 
   claim floor_now < wall_now
 }

@@ -37,7 +37,7 @@ pub inline fn move_pin(height: u8, target: u8, around: [u8; 4], limits: Limits) 
 
 spec fn gap(a: Int, b: Int) -> Int { max(a - b, b - a) }
 
-spec fn is_between(height: Int, from: Int, to: Int) -> Bool {
+pub spec fn is_between(height: Int, from: Int, to: Int) -> Bool {
   from <= height <= to or to <= height <= from
 }
 

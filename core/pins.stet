@@ -12,6 +12,7 @@ import ./hollow { kept_above, kept_below }
 import ./motion { Limits, move_pin }
 import ./moves { Moves }
 import ./pin_set { PinSet }
+import ./scene { with_walls }
 
 // Which of a block's pins are on the table, and which of those have a neighbor on each side.
 data Edges { inside: u64, has_left: u64, has_right: u64 }
@@ -185,7 +186,7 @@ inline fn Pins.plan_blocks(
     var next = move_block(heights, goals, around, @limits)
     if has_walls {
       (floors, floors_around) = @floors.masks_at(y, block)
-      keep_walls(edit next, around, floors, floors_around)
+      keep_walls(edit next, heights, around, floors, floors_around)
     }
 
     next = blend(edges.inside, next, heights)
@@ -222,6 +223,10 @@ inline fn View.blocks_at(self, at: Int, edges: Edges) -> (Block, [Block; 4], Blo
 }
 
 inline fn move_block(heights: Block, goals: Block, around: [Block; 4], limits: Limits) -> Block {
+  claim every k in 0..block_size {
+    result[k] == move_pin(heights[k], goals[k], lane(around, k), limits)
+  }
+
   var next = [u8(0); block_size]
   for k in 0..block_size {
     neighbors = [around[0][k], around[1][k], around[2][k], around[3][k]]
@@ -233,44 +238,112 @@ inline fn move_block(heights: Block, goals: Block, around: [Block; 4], limits: L
 
 // Shortens any move that would open a wall. This works as the step limit does, by where the pins
 // stand now, so it too holds whichever other rows move.
-inline fn keep_walls(edit next: Block, around: [Block; 4], floors: u64, floors_around: [u64; 4]) {
-  var lowest_wall = [u8(255); block_size], highest_floor = [u8(0); block_size], walls: u64 = 0
-  for side in 0..4 {
-    (is_floor, is_wall) = (floors_around[side], ~floors_around[side])
-    walls |= is_floor
-    for k in 0..block_size {
-      beside = around[side][k]
-      lowest_wall[k] = if (is_wall >> k) & 1 != 0 {
-        min(lowest_wall[k], beside)
-      } else {
-        lowest_wall[k]
-      }
+inline fn keep_walls(
+  edit next: Block,
+  heights: Block,
+  around: [Block; 4],
+  floors: u64,
+  floors_around: [u64; 4],
+) {
+  claim every k in 0..block_size {
+    next[k] == with_walls(
+      (old next)[k],
+      heights[k],
+      lane(around, k),
+      has_bit(floors, k),
+      bit_lane(floors_around, k),
+    )
+  }
 
-      highest_floor[k] = if (is_floor >> k) & 1 != 0 {
-        max(highest_floor[k], beside)
-      } else {
-        highest_floor[k]
-      }
+  var lowest_wall = [u8(255); block_size], highest_floor = [u8(0); block_size]
+  note_side(edit lowest_wall, edit highest_floor, around[0], floors_around[0])
+  note_side(edit lowest_wall, edit highest_floor, around[1], floors_around[1])
+  note_side(edit lowest_wall, edit highest_floor, around[2], floors_around[2])
+  note_side(edit lowest_wall, edit highest_floor, around[3], floors_around[3])
+
+  [left, right, above, below] = floors_around
+  floors_with_walls = floors & ~(left & right & above & below)
+  only_walls = (left | right | above | below) & ~floors
+  keep_apart(edit next, heights, floors_with_walls, lowest_wall, only_walls, highest_floor)
+}
+
+inline fn note_side(
+  edit lowest_wall: Block,
+  edit highest_floor: Block,
+  beside: Block,
+  floors: u64,
+) {
+  claim every k in 0..block_size {
+    if has_bit(floors, k) {
+      lowest_wall[k] == (old lowest_wall)[k]
+        and highest_floor[k] == max((old highest_floor)[k], beside[k])
+    } else {
+      lowest_wall[k] == min((old lowest_wall)[k], beside[k])
+        and highest_floor[k] == (old highest_floor)[k]
     }
   }
 
-  (floors_with_walls, only_walls) = (
-    floors & ~(floors_around[0] & floors_around[1] & floors_around[2] & floors_around[3]),
-    walls & ~floors,
-  )
+  walls = ~floors
   for k in 0..block_size {
-    next[k] = if (floors_with_walls >> k) & 1 != 0 {
-      kept_below(next[k], lowest_wall[k])
+    lowest_wall[k] = if (walls >> k) & 1 != 0 {
+      min(lowest_wall[k], beside[k])
+    } else {
+      lowest_wall[k]
+    }
+
+    highest_floor[k] = if (floors >> k) & 1 != 0 {
+      max(highest_floor[k], beside[k])
+    } else {
+      highest_floor[k]
+    }
+  }
+}
+
+inline fn keep_apart(
+  edit next: Block,
+  heights: Block,
+  floors: u64,
+  lowest_wall: Block,
+  walls: u64,
+  highest_floor: Block,
+) {
+  proved require floors & walls == 0
+
+  claim every k in 0..block_size {
+    next[k]
+      == if has_bit(floors, k) {
+        kept_below((old next)[k], heights[k], lowest_wall[k])
+      } else if has_bit(walls, k) {
+        kept_above((old next)[k], heights[k], highest_floor[k])
+      } else {
+        (old next)[k]
+      }
+  }
+
+  for k in 0..block_size {
+    next[k] = if (floors >> k) & 1 != 0 {
+      kept_below(next[k], heights[k], lowest_wall[k])
     } else {
       next[k]
     }
 
-    next[k] = if (only_walls >> k) & 1 != 0 {
-      kept_above(next[k], highest_floor[k])
+    next[k] = if (walls >> k) & 1 != 0 {
+      kept_above(next[k], heights[k], highest_floor[k])
     } else {
       next[k]
     }
   }
+}
+
+// One pin's part of what's known about its four neighbors.
+spec fn lane(around: [Block; 4], k: Int) -> [u8; 4] {
+  require 0 <= k < block_size
+
+  [around[0][k], around[1][k], around[2][k], around[3][k]]
+}
+
+spec fn bit_lane(around: [u64; 4], k: Int) -> [Bool; 4] {
+  [has_bit(around[0], k), has_bit(around[1], k), has_bit(around[2], k), has_bit(around[3], k)]
 }
 
 // Makes the moves that have been planned. They were all worked out before any pin moved, since the
