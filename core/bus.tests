@@ -4,7 +4,7 @@ import ./motion { Limits }
 // Fills the bus from 256 rows of one pin each, which can all move but the still ones.
 fn Bus.fill_except(edit self, still: [Int]) {
   var pins = Pins.flat(Grid { columns: 1, rows: 256 }, 10, Limits { max_step: 2, max_travel: 2 })
-  for y in 0..256 { pins.note_new_target(y) }
+  for y in 0..256 { pins.alarms.note_new_row(y) }
   @fill(edit pins, List.filled_by(256 + 64, y => u8(if still.has(y) { 10 } else { 11 })))
 }
 

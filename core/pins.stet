@@ -1,8 +1,6 @@
-// The pins' heights, and which blocks of them may have a move to make.
-//
-// A row's mask has a bit for each of its blocks. In a row of more than 64, blocks that are 64 apart
-// share a bit.
+// The pins' heights, and the moves that take them toward a target, a block at a time.
 import cpu/simd512
+import ./alarms { Alarms, RowAlarms }
 import ./block {
   Block, all_if, bit_for, bits_below, blend, block_size, differences, load, lowest_bit,
   one_more_bit, store,
@@ -29,26 +27,24 @@ pub type Pins {
   // stands in for its missing neighbor here as well.
   floors: PinSet,
 
-  // Row y's masks are at y + 1, between empty ones. Only a block that's off its target can move,
-  // and one that has been found unable to sleeps until something around it changes.
-  off_target: List<u64>,
-  awake: List<u64>,
-
-  // The blocks that may have a floor or a wall, at the same positions.
+  // For each row, the mask of those among its first 64 blocks that have a floor or a wall.
   walled: List<u64>,
+
+  // Whoever changes the target has to tell these.
+  pub alarms: Alarms,
 
   // These are the same in every row.
   edges: List<Edges>,
 
   moves: Moves = Moves.new(),
 
-  // For each row that has been planned in this tick, the mask of its blocks that move.
+  // For each row, the mask of its blocks that have a move planned in this tick.
   moved: List<u64>,
 }
 
 pub fn Pins.flat(grid: Grid, height: u8, limits: Limits) -> Pins {
   blocks_per_row = grid.columns.ceil_div(block_size)
-  masks = List.filled(grid.rows.round_up(64) + 2, u64(0))
+  masks = List.filled(grid.rows, u64(0))
   edges = List.filled_by(blocks_per_row, block => {
     left = grid.columns - block * block_size
     Edges { inside: bits_below(left), has_left: ~u64(block == 0), has_right: bits_below(left - 1) }
@@ -59,11 +55,10 @@ pub fn Pins.flat(grid: Grid, height: u8, limits: Limits) -> Pins {
     limits,
     bytes: List.filled(grid.pin_count() + 2 * margin_of(grid), height),
     floors: PinSet.new(grid),
-    off_target: masks,
-    awake: masks,
     walled: masks,
+    alarms: Alarms.new(grid),
     edges,
-    moved: List.filled(grid.rows, u64(0)),
+    moved: masks,
   }
 }
 
@@ -74,38 +69,24 @@ pub inline fn Pins.heights(self) -> [u8] { @bytes[margin_of(@grid)..][..@grid.pi
 
 pub inline fn Pins.row(self, y: Int) -> [u8] { @heights()[y * @grid.columns..][..@grid.columns] }
 
-// Its block and those of its neighbors have to be woken before the next row is planned.
 pub inline fn Pins.set_floor(edit self, place: Place, is_floor: Bool) {
   @floors.set(place, is_floor)
-  if (0 < place.x < @grid.columns - 1) and (0 < place.y < @grid.rows - 1) { return }
-  for beside in place.neighbors() {
-    if not @grid.has(beside) { @floors.set(beside, is_floor) }
-  }
-}
-
-// Any floors and walls in the row have to be woken again after this.
-pub fn Pins.note_new_target(edit self, y: Size) {
-  @off_target[y + 1] = bits_below(@edges.size)
-  @awake[y + 1] = @off_target[y + 1]
-  @walled[y + 1] = 0
-}
-
-// Call this for a block whose floors or walls have changed, or its target.
-pub inline fn Pins.wake(edit self, y: Size, block: Size, has_new_target: Bool) {
-  @off_target[y + 1] |= u64(has_new_target) << (block & 63)
-  @awake[y + 1] |= @off_target[y + 1] & bit_for(block)
-  @walled[y + 1] |= bit_for(block)
-}
-
-// A bit for each of the rows from `64 * word` on. A row whose bit is clear has no move to make.
-pub inline fn Pins.awake_rows(self, word: Size) -> u64 {
-  awake = @awake[64 * word + 1..][..64]
-  var mask: u64 = 0
-  for k in 0..64 {
-    mask |= if awake[k] != 0 { u64(1) << k } else { 0 }
+  if not ((0 < place.x < @grid.columns - 1) and (0 < place.y < @grid.rows - 1)) {
+    for beside in place.neighbors() {
+      if not @grid.has(beside) { @floors.set(beside, is_floor) }
+    }
   }
 
-  mask
+  block = place.x >> 6
+  for y in max(place.y - 1, 0)..min(place.y + 2, @grid.rows) { @note_new_walls(y, block) }
+  if place.x & 63 == 0 and block > 0 { @note_new_walls(place.y, block - 1) }
+  if place.x & 63 == 63 and block + 1 < @edges.size { @note_new_walls(place.y, block + 1) }
+}
+
+inline fn Pins.note_new_walls(edit self, y: Size, block: Size) {
+  @alarms.wake(y, bit_for(block))
+  if block >= 64 { return }
+  @walled[y] = (@walled[y] & ~bit_for(block)) | (u64(@floors.near_mask(y, block) != 0) << block)
 }
 
 // Some rows of a band that are to have their turns in order, until `room` of them have been sent.
@@ -152,15 +133,16 @@ data Findings { moved: u64, off_target: u64 }
 inline fn Pins.plan_row(edit self, y: Size, target: [u8]) -> Bool {
   claim @grid == old @grid
 
-  (awake, walled) = (replace(edit @awake[y + 1], 0), @walled[y + 1])
-  var found = Findings { moved: 0, off_target: @off_target[y + 1] & ~awake }
+  RowAlarms { off_target, awake } = @alarms.row(y)
+  walled = @walled[y]
+  var found = Findings { moved: 0, off_target: off_target & ~awake }
   @plan_blocks(y, 0, awake & walled, true, target, edit found)
   @plan_blocks(y, 0, awake & ~walled, false, target, edit found)
   for first in 64..@edges.size by 64 {
     @plan_blocks(y, first, awake & bits_below(@edges.size - first), true, target, edit found)
   }
 
-  @off_target[y + 1] = found.off_target
+  @alarms.put_to_sleep(y, found.off_target)
   @moved[y] = found.moved
   found.moved != 0
 }
@@ -353,12 +335,10 @@ pub simd fn Pins.run_motors(edit self, rows: [Int]) {
   @moves.make(edit @bytes[margin_of(@grid)..])
   for y in rows {
     // A block may have further to go, and may have made room for the blocks beside it.
-    moved = @moved[y]
-    edit awake = @awake[y..][..3]
-    off_target = @off_target[y..][..3]
-    awake[0] |= off_target[0] & moved
-    awake[1] |= off_target[1] & (moved | moved.rotate_left(1) | moved.rotate_right(1))
-    awake[2] |= off_target[2] & moved
+    moved = replace(edit @moved[y], 0)
+    @alarms.wake(y - 1, moved)
+    @alarms.wake(y, moved | moved.rotate_left(1) | moved.rotate_right(1))
+    @alarms.wake(y + 1, moved)
     if y == 0 or y == @grid.rows - 1 { @repeat_edge_row(y) }
   }
 }

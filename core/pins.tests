@@ -8,7 +8,7 @@ fn pins_at(map: HeightMap, limits: Limits) -> Pins {
   var pins = Pins.flat(map.grid, 0, limits)
   pins.bytes[margin_of(map.grid)..][..map.bytes.size].copy_from(map.bytes)
   for y in 0..map.grid.rows {
-    pins.note_new_target(y)
+    pins.alarms.note_new_row(y)
     pins.repeat_edge_row(y)
   }
 
@@ -85,7 +85,6 @@ fn kept(floors: [Int], take heights: List<u8>, take goals: List<u8>) -> List<u8>
   grid = Grid { columns: heights.size, rows: 1 }
   var pins = pins_at(HeightMap { grid, bytes: heights }, Limits { max_step: 99, max_travel: 99 })
   for x in floors { pins.set_floor(Place { x, y: 0 }, true) }
-  pins.wake(0, 0, true)
   pins.move_row(0, HeightMap { grid, bytes: goals })
   copy pins.heights()
 }

@@ -1,5 +1,6 @@
 // Presses hollows into a relief, and presses again only those that change.
-import ./block { Block, bits_below, blend, block_size, differences, load, store }
+import ./alarms { Alarms }
+import ./block { Block, all_if, bit_for, bits_below, blend, block_size, differences, load, store }
 import ./cover { Cover, Span }
 import ./dent { Dent, Funnel, Patch, dent_keeps_step }
 import ./grid { Grid, HeightMap, Place }
@@ -61,15 +62,21 @@ pub fn Press.flat(grid: Grid, height: u8, max_step: u8, depth: u8) -> Press {
   Press { max_step, depth, relief, target: relief, dented: Cover.new(grid.rows), rises }
 }
 
-// Changes the relief, which must have been fitted to max_step, and reports each row that differs.
+// Changes the relief, which must have been fitted to max_step, and returns the rows that differ.
 // The target has no hollows in those rows until `update` is called.
-pub fn Press.set_relief(edit self, relief: HeightMap, on_change: fn(Size)) {
+pub fn Press.set_relief(edit self, relief: HeightMap) -> List<Size> {
   proved require relief.grid == @target.grid, relief.keeps_step(@max_step), @is_sound()
 
   claim @is_sound()
+  claim every place: Place {
+    if relief.grid.has(place) and not result.has(place.y) {
+      @target.height(place) == (old @target).height(place)
+    }
+  }
 
   for number in 0..@pressed.size {
     invariant @is_sound(), @pressed.size == (old @pressed).size
+    invariant @target == old @target
     invariant every earlier in 0..number { @pressed[earlier].is_queued }
 
     @note_change(number)
@@ -77,6 +84,7 @@ pub fn Press.set_relief(edit self, relief: HeightMap, on_change: fn(Size)) {
 
   spec before = self
   grid = relief.grid
+  var changed = List<Size>()
   for y in 0..grid.rows {
     invariant @relief.grid == grid, @target.grid == grid
     invariant @relief.bytes.size == before.relief.bytes.size,
@@ -89,11 +97,19 @@ pub fn Press.set_relief(edit self, relief: HeightMap, on_change: fn(Size)) {
       }
     }
 
+    invariant every place: Place {
+      if grid.has(place) and not changed.has(place.y) {
+        @target.height(place) == before.target.height(place)
+      }
+    }
+
     if @relief.row(y) == relief.row(y) { continue }
     @relief.row(y).copy_from(relief.row(y))
     @target.row(y).copy_from(relief.row(y))
-    on_change(y)
+    changed.push(y)
   }
+
+  changed
 }
 
 // Adds the next hollow, which the next `update` presses.
@@ -120,19 +136,19 @@ pub inline fn Press.note_change(edit self, number: Size) {
 }
 
 // Makes the target the highest shape under the relief that has the hollows and keeps to the step.
-// For each block around a changed hollow, it reports the row, the block's number in that row, and
-// whether any of its pins changed.
+// It wakes the blocks in which the target changes.
 //
 // No pin of one hollow may be beside a pin of another. A wall is then at least a step above any
 // other hollow's bottom, which leaves room for two levels below it.
-pub inline fn Press.update(edit self, hollows: [Hollow], on_block: fn(Size, Size, Bool)) {
-  proved require @is_sound()
+pub inline fn Press.update(edit self, hollows: [Hollow], edit alarms: Alarms) {
+  proved require @is_sound(), alarms.grid == @target.grid
 
   claim @is_sound(), @target.keeps_step(@max_step)
+  claim alarms.follows(old alarms, @target.bytes, old @target.bytes)
 
   // What forced a hollow deeper may have gone.
   while @crowded.pop() is some(number) {
-    invariant @is_sound(), @max_step == old @max_step, @target.grid == old @target.grid
+    invariant @is_sound(), @max_step == old @max_step, @target == old @target
 
     @pressed[number].is_crowded = false
     @note_change(number)
@@ -140,7 +156,7 @@ pub inline fn Press.update(edit self, hollows: [Hollow], on_block: fn(Size, Size
 
   spec queue = @queue
   for position in 0..@queue.size {
-    invariant @is_sound(), @max_step == old @max_step, @target.grid == old @target.grid
+    invariant @is_sound(), @max_step == old @max_step, @target == old @target
     invariant @queue.size >= queue.size, every i in 0..queue.size { @queue[i] == queue[i] }
     invariant every number in 0..@pressed.size {
       @is_measured(number) or any i in position..queue.size { queue[i] == number }
@@ -153,11 +169,12 @@ pub inline fn Press.update(edit self, hollows: [Hollow], on_block: fn(Size, Size
   // From here on dents only get deeper, and each is painted again after it does.
   while @queue.pop() is some(number) {
     invariant @is_painting(-1), @max_step == old @max_step, @target.grid == old @target.grid
+    invariant alarms.follows(old alarms, @target.bytes, old @target.bytes)
 
     @pressed[number].is_queued = false
     @patches.find_near(number, edit @near)
     if not @near.is_empty() { @sink_with_near(number) }
-    if not @pressed[number].is_queued { @paint(number, on_block) }
+    if not @pressed[number].is_queued { @paint(number, edit alarms) }
   }
 
   proof painted_keeps_step(self)
@@ -227,25 +244,28 @@ inline fn Press.sink(edit self, sinking: Size, other: Size, current: ProofOnly<S
 }
 
 // Works out the target afresh in a hollow's patch, from the relief and the dents that reach it.
-inline fn Press.paint(edit self, number: Size, on_block: fn(Size, Size, Bool)) {
+inline fn Press.paint(edit self, number: Size, edit alarms: Alarms) {
   proved require @is_painting(number), lists_near(@near, @patches.all, number, @pressed.size)
-  proved require not @pressed[number].is_queued
+  proved require not @pressed[number].is_queued, alarms.grid == @target.grid
 
-  claim @is_painting(-1)
+  claim @is_painting(-1), alarms.follows(old alarms, @target.bytes, old @target.bytes)
 
   Patch { columns, rows } = @patches.all[number]
   Pressed { dent, lowered_rows, .. } = @pressed[number]
   for column in columns.start / block_size..(columns.end - 1) / block_size + 1 {
     invariant @has_painted(old self, number, column, 0)
+    invariant alarms.follows(old alarms, @target.bytes, old @target.bytes)
 
     x = column * block_size
     inside = bits_below(columns.end - x) & ~bits_below(columns.start - x)
     (bottom, shelf) = (@section(dent.bottom, x), @section(dent.shelf, x))
     for y in rows.start..rows.end {
       invariant @has_painted(old self, number, column, y)
+      invariant alarms.follows(old alarms, @target.bytes, old @target.bytes)
 
       heights = @pressed_block(number, x, y, bottom, shelf)
-      on_block(y, column, replace_pins(edit @target, x, y, inside, heights))
+      has_changed = replace_pins(edit @target, x, y, inside, heights)
+      alarms.note_new_target(y, all_if(has_changed) & bit_for(column))
     }
   }
 
@@ -280,6 +300,8 @@ inline fn replace_pins(edit map: HeightMap, x: Int, y: Int, mask: u64, heights: 
         }
     }
   }
+
+  claim result or map.bytes == old map.bytes
 
   at = y * map.grid.columns + x
   before = load(map.bytes, at)

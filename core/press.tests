@@ -12,9 +12,10 @@ fn pressed_strip(take bytes: List<u8>, depth: u8, stage: Stage) -> List<u8> {
   }
 
   var press = Press.flat(strip.grid, 128, 10, depth)
-  press.set_relief(strip, _ => {})
+  _ = press.set_relief(strip)
   press.add(hollow.ball)
-  press.update([hollow], (_, _, _) => {})
+  var alarms = Alarms.new(strip.grid)
+  press.update([hollow], edit alarms)
   copy press.target.row(0)
 }
 
@@ -96,20 +97,17 @@ test "pressing agrees with the plain version, and reports each row that it chang
   var press = Press.flat(layout, 128, max_step, depth), hollows = List<Hollow>()
   for _ in 0..3 {
     before = press.target
-    var reported = Set<Int>()
+    var alarms = Alarms.new(layout)
     if rng.below(3) > 0 {
       shape = fitted(rough_picture(layout, edit rng), max_step)
-      press.set_relief(shape, y => { reported.add(y) })
+      for y in press.set_relief(shape) { alarms.note_new_row(y) }
     }
 
     change_hollows(edit press, edit hollows, edit rng)
-    press.update(hollows, (y, _, has_changed) => {
-      if has_changed { reported.add(y) }
-    })
-
+    press.update(hollows, edit alarms)
     expect press.target.bytes[..shape.bytes.size] == plain_press(shape, hollows, max_step, depth)
     for y in 0..rows {
-      expect reported.has(y) or press.target.row(y) == before.row(y)
+      expect alarms.row(y).awake != 0 or press.target.row(y) == before.row(y)
       expect ((press.dented.mask(0) >> y) & 1 == 1) == (press.target.row(y) != shape.row(y))
     }
   }

@@ -37,6 +37,7 @@ pub type Surface {
   claim @shape.is_sound(),
     @shape.target.grid == @pins.grid,
     @shape.max_step == @pins.limits.max_step
+  claim @pins.alarms.grid == @pins.grid
   claim @is_stale or @shape.target.keeps_step(@shape.max_step)
   claim every method {
     @pins.grid == old @pins.grid and @pins.limits == old @pins.limits
@@ -59,10 +60,10 @@ pub fn Surface.new(grid: Grid, limits: Limits, rows_per_tick: Count, hollow_dept
 pub fn Surface.show(edit self, relief: HeightMap) {
   proved require relief.grid == @pins.grid, relief.keeps_step(@pins.limits.max_step)
 
-  @shape.set_relief(relief, y => {
+  for y in @shape.set_relief(relief) {
     @bus.mark_dirty(y)
-    @pins.note_new_target(y)
-  })
+    @pins.alarms.note_new_row(y)
+  }
 
   @bus.start_sweep()
   @is_stale = true
@@ -109,7 +110,7 @@ pub fn Surface.tick(edit self) {
 }
 
 simd fn Surface.reshape(edit self) {
-  @shape.update(@hollows, (y, block, has_changed) => @pins.wake(y, block, has_changed))
+  @shape.update(@hollows, edit @pins.alarms)
 
   // The dented rows may have changed, and a pin that was held up as a wall may be free to move now.
   for position, edit band in @bus.bands {
@@ -138,7 +139,7 @@ fn Surface.move_pins(edit self) {
 simd fn Surface.mark_awake_rows(edit self) {
   simd512.enable()
   for position, edit band in @bus.bands {
-    if band.dirty != 0 { band.awake = @pins.awake_rows(position) }
+    if band.dirty != 0 { band.awake = @pins.alarms.awake_rows(position) }
   }
 }
 
