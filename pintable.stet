@@ -125,8 +125,9 @@ pub type Table {
   has_new_errands: Bool = false,
 }
   claim @surface.bus.allowance == @settings.rows_per_tick
-  claim @surface.pins.grid == Grid { columns: @settings.columns, rows: @settings.rows }
-  claim @surface.pins.limits.max_step == @settings.max_step
+  claim @surface.pins.grid == @settings.grid()
+  claim @surface.pins.limits
+    == Limits { max_step: @settings.max_step, max_travel: @settings.max_travel }
   claim if @animation is some(animation) {
     every frame in animation.frames {
       frame.map.grid == @surface.pins.grid
@@ -139,9 +140,7 @@ pub type Table {
     if fails { identical(self, old self) }
   }
 
-spec fn Settings.has(self, place: Place) -> Bool {
-  0 <= place.x < @columns and 0 <= place.y < @rows
-}
+spec fn Settings.grid(self) -> Grid { Grid { columns: @columns, rows: @rows } }
 
 // Returns a flat table, with every pin at height 128.
 pub fn Table.new(settings: Settings) -> Table fails Refusal {
@@ -206,7 +205,7 @@ pub fn Table.add_ball(edit self, place: Place) -> Int fails Refusal {
 // Gives a ball a destination, in place of any that it has. Routes are planned in the next tick, so
 // balls that are sent together can take each other's places.
 pub fn Table.send(edit self, ball: Int, destination: Place) fails Refusal {
-  claim succeeds == (0 <= ball < @errands.size and @settings.has(destination))
+  claim succeeds == (0 <= ball < @errands.size and @settings.grid().has(destination))
 
   if not 0 <= ball < @errands.size { fail :no_such_ball(ball) }
   if not @surface.pins.grid.has(destination) { fail :off_table(destination) }
@@ -217,6 +216,21 @@ pub fn Table.send(edit self, ball: Int, destination: Place) fails Refusal {
 
 // Runs the table for one tick, and returns the deliveries that were made in it.
 pub fn Table.tick(edit self) -> ignorable List<Delivery> {
+  // Neighbors keep to the step throughout, however fast or late each motor moves.
+  claim @settings.grid().keeps_step_between((old self).heights(), @heights(), @settings.max_step)
+
+  // No pin moves without a command, or further than its motor can go.
+  claim every place: Place {
+    if @settings.grid().has(place) {
+      (from, to) = (
+        @settings.grid().height((old self).heights(), place),
+        @settings.grid().height(@heights(), place),
+      )
+      travel = if @surface.bus.sent.has(place.y) { @settings.max_travel } else { 0 }
+      from - travel <= to <= from + travel
+    }
+  }
+
   @traffic.plan()
   @start_hops()
   is_late = @timers.is_any_moving_since(@now - patience)
@@ -274,7 +288,12 @@ fn Table.show_due_frame(edit self) {
 }
 
 // The height map: each pin's height, with one row after another.
-pub fn Table.heights(self) -> [u8] { @surface.pins.heights() }
+pub fn Table.heights(self) -> [u8] {
+  claim result.size == @settings.columns * @settings.rows
+  claim @settings.grid().keeps_step(result, @settings.max_step)
+
+  @surface.pins.heights()
+}
 
 // Returns none if the place is off the table.
 pub fn Table.height_at(self, place: Place) -> u8? {

@@ -1,7 +1,10 @@
 // The bus to the pins' motors, and the order in which rows get to use it.
+import cpu/simd512
+import ./alarms { Alarms }
 import ./block { bit_for, bits_below, lowest_bit, widened }
-import ./grid { Count }
+import ./grid { Count, Place }
 import ./pins { Offer, Pins }
+import ./scene { Scene }
 
 // Tells the motors of one row where to go. It has a height for each column.
 pub data Command { row: Int, heights: [u8] }
@@ -79,10 +82,13 @@ spec fn marks_of(bands: [Band], row: Int) -> Marks {
 spec fn Marks.waits(self, is_holding: Bool) -> Bool { @is_dirty and @is_holding == is_holding }
 
 // Whether all that has happened to a row is that it may have had a turn, as a row of one kind.
-spec fn Marks.follows(self, before: Marks, is_holding: Bool) -> Bool {
-  self == before
-    or (before.waits(is_holding)
-      and self == Marks { ..before, is_dirty: false, is_unswept: false, is_sent: @is_sent })
+spec fn Marks.follows(self, before: Marks, is_holding: Bool, can_move: Bool) -> Bool {
+  self == before or (before.waits(is_holding) and self == before.after_turn(can_move))
+}
+
+// A row is sent in its turn if it can move. Either way, it leaves the queue.
+pub spec fn Marks.after_turn(self, can_move: Bool) -> Marks {
+  Marks { ..self, is_dirty: false, is_unswept: false, is_sent: can_move }
 }
 
 // Whether the commands are the rows that are marked as sent, each of them once.
@@ -91,25 +97,78 @@ pub spec fn Bus.lists_sent_rows(self) -> Bool {
     and every j in 0..@sent.size, i in 0..j { @sent[i] != @sent[j] }
 }
 
-spec fn Bus.is_filling(self) -> Bool {
-  @lists_sent_rows() and every row: Int { not (@marks(row).is_sent and @marks(row).is_dirty) }
+// Whether no dirty row is wrongly asleep.
+pub spec fn Bus.is_awake_to(self, scene: Scene, target: [u8]) -> Bool {
+  every row: Int {
+    if @marks(row).is_dirty and scene.can_move(row, target) { @marks(row).is_awake }
+  }
+}
+
+spec fn Bus.is_filling(self, pins: Pins, target: [u8]) -> Bool {
+  @lists_sent_rows()
+    and pins.is_planning(target)
+    and @is_awake_to(pins.scene(), target)
+    and every row: Int {
+      @marks(row).is_sent == pins.is_sending(row)
+        and not (@marks(row).is_sent and @marks(row).is_dirty)
+    }
 }
 
 // Whether rows of one kind have had turns since `before`, and nothing else has happened.
-spec fn Bus.follows(self, before: Bus, is_holding: Bool) -> Bool {
+spec fn Bus.follows(self, before: Bus, is_holding: Bool, scene: Scene, target: [u8]) -> Bool {
   @bands.size == before.bands.size
-    and (every row: Int { @marks(row).follows(before.marks(row), is_holding) })
+    and (every row: Int {
+      @marks(row).follows(before.marks(row), is_holding, scene.can_move(row, target))
+    })
     and @sent.size >= before.sent.size
     and (every i in 0..before.sent.size { @sent[i] == before.sent[i] })
     and every i in before.sent.size..@sent.size { @marks(@sent[i]).is_holding == is_holding }
 }
 
+// Call this before each `fill`.
+pub simd fn Bus.mark_awake_rows(edit self, alarms: Alarms) {
+  claim @bands.size == (old @bands).size
+  claim every row: Int {
+    @marks(row) == Marks { ..(old self).marks(row), is_awake: @marks(row).is_awake }
+  }
+
+  claim every place: Place {
+    if @marks(place.y).is_dirty and alarms.is_awake(place) { @marks(place.y).is_awake }
+  }
+
+  simd512.enable()
+  for position in 0..@bands.size {
+    invariant @bands.size == (old @bands).size
+    invariant every i in 0..@bands.size {
+      @bands[i] == Band { ..(old @bands)[i], awake: @bands[i].awake }
+    }
+
+    invariant every place: Place {
+      if place.y < 64 * position and @marks(place.y).is_dirty and alarms.is_awake(place) {
+        @marks(place.y).is_awake
+      }
+    }
+
+    edit band = @bands[position]
+    if band.dirty != 0 { band.awake = alarms.awake_rows(position) }
+  }
+}
+
 // Gives the dirty rows their turns for a tick, and marks them clean. Those that can move toward
 // the target are sent, and their moves are planned.
 pub inline fn Bus.fill(edit self, edit pins: Pins, target: [u8]) {
-  claim @bands.size == (old @bands).size, pins.grid == old pins.grid
-  claim @lists_sent_rows()
-  claim every row: Int { @marks(row).is_holding == (old self).marks(row).is_holding }
+  proved require pins.is_ready(target), @is_awake_to(pins.scene(), target)
+
+  claim @bands.size == (old @bands).size, pins.stands_as(old pins), pins.is_planning(target)
+  claim @lists_sent_rows(), every row: Int { pins.is_sending(row) == @sent.has(row) }
+
+  // A row keeps its place in the queue and in the sweep, unless it's sent or has no move to make.
+  claim every row: Int {
+    before = Marks { ..(old self).marks(row), is_sent: false }
+    @marks(row) == before
+      or (before.is_dirty
+        and @marks(row) == before.after_turn((old pins).scene().can_move(row, target)))
+  }
 
   // None of the allowance is left while a row waits.
   claim if @sent.size < @allowance {
@@ -162,22 +221,25 @@ inline fn Bus.take_turns(
   edit pins: Pins,
   target: [u8],
 ) -> Size {
-  proved require @is_filling()
+  proved require @is_filling(pins, target)
 
-  claim @is_filling(), @follows(old self, is_holding), pins.grid == old pins.grid
+  claim @is_filling(pins, target), pins.stands_as(old pins)
+  claim @follows(old self, is_holding, (old pins).scene(), target)
   claim every row: Int {
     @sent.size == @allowance or not @marks(row).waits(is_holding)
   }
 
   var next = start
   for position in start / 64..@bands.size {
-    invariant @is_filling(), @follows(old self, is_holding), pins.grid == old pins.grid
+    invariant @is_filling(pins, target), pins.stands_as(old pins)
+    invariant @follows(old self, is_holding, (old pins).scene(), target)
 
     next = @take_band(position, start - 64 * position, is_holding, edit pins, target) else next
   }
 
   for position in 0..@bands.size {
-    invariant @is_filling(), @follows(old self, is_holding), pins.grid == old pins.grid
+    invariant @is_filling(pins, target), pins.stands_as(old pins)
+    invariant @follows(old self, is_holding, (old pins).scene(), target)
     invariant every row in 0..64 * position {
       @sent.size == @allowance or not @marks(row).waits(is_holding)
     }
@@ -198,11 +260,20 @@ inline fn Bus.take_band(
   edit pins: Pins,
   target: [u8],
 ) -> Size? {
-  proved require @is_filling()
+  proved require @is_filling(pins, target)
 
-  claim @is_filling(), @follows(old self, is_holding), pins.grid == old pins.grid
+  claim @is_filling(pins, target), pins.stands_as(old pins)
+  claim @follows(old self, is_holding, (old pins).scene(), target)
   claim every row in 64 * position + max(skipped, 0)..64 * position + 64 {
     @sent.size == @allowance or not @marks(row).waits(is_holding)
+  }
+
+  // The rows after the one that fills the bus have no turn, even if they have no move to make.
+  claim every row: Int {
+    if @sent.size == @allowance
+        and (@sent.size == (old @sent).size or row > @sent[@sent.size - 1]) {
+      @marks(row) == (old self).marks(row)
+    }
   }
 
   room = @allowance - @sent.size
@@ -222,7 +293,15 @@ inline fn Bus.take_band(
     if has_bit(sent, k) { has_bit(turns, k) }
   }
 
+  prove every row: Int {
+    if has_bit(turns, row - first_row) {
+      has_bit(sent, row - first_row) == (old pins).scene().can_move(row, target)
+    }
+  }
+
   @end_turns(position, turns, sent)
+  prove sent == 0 or has_bit(sent, sent.bit_width() - 1)
+  prove sent == 0 or @sent[@sent.size - 1] >= first_row + sent.bit_width() - 1
   first_row + turns.bit_width()
 }
 

@@ -7,18 +7,17 @@ type Positive = u8 where it >= 1
 fn pins_at(map: HeightMap, limits: Limits) -> Pins {
   var pins = Pins.flat(map.grid, 0, limits)
   pins.bytes[margin_of(map.grid)..][..map.bytes.size].copy_from(map.bytes)
-  for y in 0..map.grid.rows {
-    pins.alarms.note_new_row(y)
-    pins.repeat_edge_row(y)
-  }
-
+  (first, columns) = (margin_of(map.grid), map.grid.columns)
+  pins.bytes[first - columns..first].copy_from(map.row(0))
+  pins.bytes[first + map.bytes.size..][..columns].copy_from(map.row(map.grid.rows - 1))
+  for y in 0..map.grid.rows { pins.alarms.note_new_row(y) }
   pins
 }
 
 fn Pins.move_row(edit self, y: Int, target: HeightMap) {
   offer = Offer { first_row: 0, rows: u64(1) << y, room: 1 }
   _ = @plan_rows(offer, target.bytes + List.filled(block_size, u8(0)))
-  @run_motors([y])
+  @run_motors([y], proof_only(target.bytes))
 }
 
 fn Pins.map(self) -> HeightMap { HeightMap { grid: @grid, bytes: copy @heights() } }
@@ -84,7 +83,7 @@ test "rows that move in any order reach the target" (
 fn kept(floors: [Int], take heights: List<u8>, take goals: List<u8>) -> List<u8> {
   grid = Grid { columns: heights.size, rows: 1 }
   var pins = pins_at(HeightMap { grid, bytes: heights }, Limits { max_step: 99, max_travel: 99 })
-  for x in floors { pins.set_floor(Place { x, y: 0 }, true) }
+  for x in floors { pins.set_floor(Place { x, y: 0 }, true, proof_only(goals)) }
   pins.move_row(0, HeightMap { grid, bytes: goals })
   copy pins.heights()
 }

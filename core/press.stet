@@ -54,7 +54,9 @@ pub type Press {
 
 pub fn Press.flat(grid: Grid, height: u8, max_step: u8, depth: u8) -> Press {
   claim result.is_sound(), result.max_step == max_step, result.target.grid == grid
-  claim result.target.keeps_step(max_step)
+  claim every place: Place {
+    if grid.has(place) { result.target.height(place) == height }
+  }
 
   relief = HeightMap { grid, bytes: List.filled(grid.pin_count() + block_size, height) }
   var rises = [u8(0); 2 * middle]

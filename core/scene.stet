@@ -22,7 +22,7 @@ pub spec fn Scene.around(self, place: Place) -> [Place; 4] {
   ]
 }
 
-spec fn Scene.pin(self, place: Place, goal: u8) -> Pin {
+pub spec fn Scene.pin(self, place: Place, goal: u8) -> Pin {
   near = @around(place)
   Pin {
     height: @height(place),
@@ -31,25 +31,37 @@ spec fn Scene.pin(self, place: Place, goal: u8) -> Pin {
   }
 }
 
-// Where a pin goes if its row is sent.
-pub spec fn Scene.next(self, place: Place, goal: u8) -> u8 {
-  opaque
-
+pub spec fn Scene.floors_around(self, place: Place) -> [Bool; 4] {
   near = @around(place)
-  floors_around = [
+  [
     @floors.contains(near[0]),
     @floors.contains(near[1]),
     @floors.contains(near[2]),
     @floors.contains(near[3]),
   ]
+}
+
+// Where a pin goes if its row is sent.
+pub spec fn Scene.next(self, place: Place, goal: u8) -> u8 {
+  opaque
+
   pin = @pin(place, goal)
   with_walls(
     move_pin(pin.height, goal, pin.around, @limits),
     pin.height,
     pin.around,
     @floors.contains(place),
-    floors_around,
+    @floors_around(place),
   )
+}
+
+// Whether sending a row would move any of its pins.
+pub spec fn Scene.can_move(self, y: Int, target: [u8]) -> Bool {
+  any place: Place {
+    @grid.has(place)
+      and place.y == y
+      and @next(place, @grid.height(target, place)) != @height(place)
+  }
 }
 
 // Shortens a move that would bring a floor up to a wall, or a wall down to a floor.
@@ -113,6 +125,14 @@ pub proof fn step_holds(scene: Scene, after: [u8], target: [u8]) {
   require scene.may_pass(after, target)
 
   claim scene.grid.keeps_step_between(scene.heights, after, scene.limits.max_step)
+  claim every place: Place {
+    (height, travel) = (scene.height(place), scene.limits.max_travel)
+    if scene.grid.has(place) {
+      height - travel <= scene.grid.height(after, place) <= height + travel
+    }
+  } by {
+    heads_for_goal(scene, place, scene.grid.height(target, place))
+  }
 
   spec grid = scene.grid
   prove every a: Place, b: Place {

@@ -1,5 +1,4 @@
 // The pins, the shape that they're heading for, and the bus that gets them there.
-import cpu/simd512
 import ./block { bit_for, each_bit, widened }
 import ./bus { Bus, Command }
 import ./grid { Count, Grid, HeightMap, Place }
@@ -7,6 +6,7 @@ import ./hollow { Hollow }
 import ./motion { Limits }
 import ./pins { Pins }
 import ./press { Press }
+import ./scene { step_holds }
 
 // The pins start halfway up.
 pub const rest_height: u8 = 128
@@ -38,6 +38,7 @@ pub type Surface {
     @shape.target.grid == @pins.grid,
     @shape.max_step == @pins.limits.max_step
   claim @pins.alarms.grid == @pins.grid
+  claim @pins.is_ready(@shape.target.bytes)
   claim @is_stale or @shape.target.keeps_step(@shape.max_step)
   claim every method {
     @pins.grid == old @pins.grid and @pins.limits == old @pins.limits
@@ -60,7 +61,16 @@ pub fn Surface.new(grid: Grid, limits: Limits, rows_per_tick: Count, hollow_dept
 pub fn Surface.show(edit self, relief: HeightMap) {
   proved require relief.grid == @pins.grid, relief.keeps_step(@pins.limits.max_step)
 
-  for y in @shape.set_relief(relief) {
+  changed = @shape.set_relief(relief)
+  for position, y in changed {
+    invariant identical(@pins, (old @pins).with_alarms(@pins.alarms)),
+      @pins.alarms.includes(old @pins.alarms)
+    invariant every i in 0..position, place: Place {
+      if @pins.grid.has(place) and place.y == changed[i] {
+        @pins.alarms.is_off_target(place) and @pins.alarms.is_awake(place)
+      }
+    }
+
     @bus.mark_dirty(y)
     @pins.alarms.note_new_row(y)
   }
@@ -104,12 +114,29 @@ inline fn Surface.count_pins(edit self, y: Int, added: Int) {
 }
 
 pub fn Surface.tick(edit self) {
+  claim @has_moved_from(old @pins)
+
   if @is_stale { @reshape() }
   @move_pins()
   @settle_hollows()
 }
 
+// Whether the pins have kept to the step all the way, and only those in the commands' rows have
+// moved.
+pub spec fn Surface.has_moved_from(self, before: Pins) -> Bool {
+  (from, to) = (before.scene(), @pins.scene())
+  @pins.grid.keeps_step_between(from.heights, to.heights, @pins.limits.max_step)
+    and every place: Place {
+      if @pins.grid.has(place) {
+        travel = if @bus.sent.has(place.y) { @pins.limits.max_travel } else { 0 }
+        from.height(place) - travel <= to.height(place) <= from.height(place) + travel
+      }
+    }
+}
+
 simd fn Surface.reshape(edit self) {
+  claim not @is_stale, identical(@pins.scene(), (old @pins).scene())
+
   @shape.update(@hollows, edit @pins.alarms)
 
   // The dented rows may have changed, and a pin that was held up as a wall may be free to move now.
@@ -124,9 +151,15 @@ simd fn Surface.reshape(edit self) {
 
 // This isn't a `simd fn`, or the pins' loops would be inlined here and lose their AVX-512 versions.
 fn Surface.move_pins(edit self) {
-  @mark_awake_rows()
+  proved require not @is_stale
+
+  claim @has_moved_from(old @pins)
+
+  spec (scene, target) = (@pins.scene(), @shape.target.bytes)
+  @bus.mark_awake_rows(@pins.alarms)
   @bus.fill(edit @pins, @shape.target.bytes)
-  @pins.run_motors(@bus.sent)
+  @pins.run_motors(@bus.sent, proof_only(target))
+  proof step_holds(scene, @pins.scene().heights, target)
 
   // A row may have further to go, and may have made room for the rows beside it.
   for position in 0..@bus.bands.size {
@@ -136,14 +169,9 @@ fn Surface.move_pins(edit self) {
   }
 }
 
-simd fn Surface.mark_awake_rows(edit self) {
-  simd512.enable()
-  for position, edit band in @bus.bands {
-    if band.dirty != 0 { band.awake = @pins.alarms.awake_rows(position) }
-  }
-}
-
 simd fn Surface.settle_hollows(edit self) {
+  claim @pins.scene().heights == (old @pins).scene().heights, @bus == old @bus
+
   @newly_resting.clear()
   for first in 0..@hollows.size by 64 {
     var stirred: u64 = 0
@@ -160,12 +188,14 @@ simd fn Surface.settle_hollows(edit self) {
 }
 
 inline fn Surface.settle(edit self, ball: Int) {
+  claim @pins.scene().heights == (old @pins).scene().heights, @bus == old @bus
+
   before = @hollows[ball]
   after = before.settled(@pins.grid, @pins.heights()) else return
   if after.ball == before.ball {
-    @pins.set_floor(after.next, true)
+    @pins.set_floor(after.next, true, proof_only(@shape.target.bytes))
   } else {
-    @pins.set_floor(before.ball, false)
+    @pins.set_floor(before.ball, false, proof_only(@shape.target.bytes))
     @count_pins(before.ball.y, -1)
   }
 
