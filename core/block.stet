@@ -47,6 +47,11 @@ pub inline fn bits_below(end: Int) -> u64 {
 // A number's bit in its own word of a long mask.
 pub inline fn bit_for(number: Int) -> u64 { u64(1) << (number & 63) }
 
+// Whether a long mask has a row's bit.
+pub spec fn has_row(masks: [u64], y: Int) -> Bool {
+  0 <= y < 64 * masks.size and has_bit(masks[y / 64], y % 64)
+}
+
 // One word of a long mask, with the bits on either side of each set bit added.
 pub inline fn widened(word_count: Size, position: Int, word_at: fn(Int) -> u64) -> u64 {
   word = word_at(position)

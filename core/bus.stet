@@ -30,7 +30,8 @@ pub data Band {
 
 pub type Bus {
   pub readonly allowance: Count,
-  pub bands: List<Band>,
+  pub readonly row_count: Count,
+  pub readonly bands: List<Band>,
 
   // Each kind of row takes turns, starting after the last of its kind that had one.
   next_holding: Size = 0,
@@ -39,18 +40,78 @@ pub type Bus {
   // The rows of this tick's commands, in order.
   pub readonly sent: List<Int> = [],
 }
-  claim @sent.size <= @allowance
+  claim @sent.size <= @allowance, @bands.size == @row_count.ceil_div(64)
+  claim every position, band in @bands { has_rows_below(band.rows, @row_count - 64 * position) }
+  claim every method {
+    @row_count == old @row_count and @allowance == old @allowance
+  }
 
-pub fn Bus.new(rows: Count, allowance: Count) -> Bus {
-  bands = List.filled_by(rows.ceil_div(64), band => Band { rows: bits_below(rows - 64 * band) })
-  Bus { allowance, bands }
+spec fn has_rows_below(mask: u64, end: Int) -> Bool {
+  every k in 0..64 { has_bit(mask, k) == (k < end) }
 }
 
-pub fn Bus.mark_dirty(edit self, row: Size) { @bands[row / 64].dirty |= bit_for(row) }
+pub fn Bus.new(rows: Count, allowance: Count) -> Bus {
+  claim result.row_count == rows, result.allowance == allowance, result.sent.size == 0
+  claim every row: Int { not result.marks(row).is_holding }
+
+  bands = List.filled_by(rows.ceil_div(64), band => Band { rows: bits_below(rows - 64 * band) })
+  Bus { allowance, row_count: rows, bands }
+}
+
+pub fn Bus.mark_dirty(edit self, row: Size) {
+  claim @sent == old @sent
+  claim every other: Int {
+    @marks(other) == (old self).marks(other).dirtied_if(other == row)
+  }
+
+  @mark_band_dirty(row / 64, bit_for(row))
+}
+
+pub inline fn Bus.mark_band_dirty(edit self, position: Size, rows: u64) {
+  claim @sent == old @sent
+  claim every row: Int {
+    @marks(row) == (old self).marks(row).dirtied_if(has_bit(rows, row - 64 * position))
+  }
+
+  @bands[position].dirty |= rows
+}
+
+// Changes which rows of a band are holding. The old ones become dirty, since a pin that was held up
+// as a wall may be free to move now.
+pub inline fn Bus.set_holding(edit self, position: Size, rows: u64) {
+  claim @sent == old @sent
+  claim every row: Int {
+    before = (old self).marks(row)
+    @marks(row)
+      == if 64 * position <= row < 64 * position + 64 {
+        Marks {
+          ..before.dirtied_if(before.is_holding),
+          is_holding: row < @row_count and has_bit(rows, row - 64 * position),
+        }
+      } else {
+        before
+      }
+  }
+
+  edit band = @bands[position]
+  band.dirty |= replace(edit band.holding, rows & band.rows)
+}
 
 // A sweep lasts until each row that's dirty now has had a turn.
 pub fn Bus.start_sweep(edit self) {
-  for edit band in @bands { band.unswept |= band.dirty }
+  claim @sent == old @sent
+  claim every row: Int {
+    @marks(row) == Marks { ..(old self).marks(row), is_unswept: @marks(row).is_unswept }
+  }
+
+  for position in 0..@bands.size {
+    invariant @bands.size == (old @bands).size
+    invariant every i in 0..@bands.size {
+      @bands[i] == Band { ..(old @bands)[i], unswept: @bands[i].unswept }
+    }
+
+    @bands[position].unswept |= @bands[position].dirty
+  }
 }
 
 pub fn Bus.is_sweeping(self) -> Bool { @bands.any(band => band.unswept != 0) }
@@ -77,6 +138,10 @@ spec fn marks_of(bands: [Band], row: Int) -> Marks {
     is_awake: has_bit(band.awake, row % 64),
     is_sent: has_bit(band.sent, row % 64),
   }
+}
+
+pub spec fn Marks.dirtied_if(self, condition: Bool) -> Marks {
+  Marks { ..self, is_dirty: @is_dirty or condition }
 }
 
 spec fn Marks.waits(self, is_holding: Bool) -> Bool { @is_dirty and @is_holding == is_holding }

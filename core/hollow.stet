@@ -15,6 +15,24 @@ pub inline fn Hollow.at(place: Place, stage: Stage) -> Hollow {
   Hollow { ball: place, next: place, stage }
 }
 
+pub spec fn Hollow.is_hopping(self) -> Bool { @stage is :digging | :tipping }
+
+pub spec fn Hollow.is_on(self, grid: Grid) -> Bool {
+  grid.has(@ball)
+    and grid.has(@next)
+    and if @is_hopping() { @next.is_beside(@ball) } else { @next == @ball }
+}
+
+// How many of the hollow's pins are in a row.
+pub spec fn Hollow.pins_in(self, y: Int) -> Int {
+  Int(@ball.y == y) + Int(@is_hopping() and @next.y == y)
+}
+
+// Whether a row has one of the hollow's pins, or one of their walls.
+pub spec fn Hollow.is_held_by(self, y: Int) -> Bool {
+  y - 1 <= @ball.y <= y + 1 or y - 1 <= @next.y <= y + 1
+}
+
 // The pin that should become the hollow's lowest, and its other pin. Those are the same if it has
 // only one. This has no branch, since the stages come in no order that a processor could predict.
 pub inline fn Hollow.bottom_and_shelf(self) -> (Place, Place) {
@@ -34,9 +52,21 @@ pub inline fn kept_above(next: u8, height: u8, floor: u8) -> u8 {
   max(next, min(height, floor.saturating_add(1)))
 }
 
+// The hollow at its next stage.
+pub spec fn Hollow.advanced(self) -> Hollow {
+  match @stage {
+    :forming => Hollow { ball: @ball, next: @ball, stage: :resting }
+    :resting => self
+    :digging => Hollow { ..self, stage: :tipping }
+    :tipping => Hollow { ball: @next, next: @next, stage: :resting }
+  }
+}
+
 // Lets the ball roll, and returns the hollow at its next stage if the pins are ready for that.
 pub inline fn Hollow.settled(self, grid: Grid, heights: [u8]) -> Hollow? {
   require grid.has(@ball), grid.has(@next)
+
+  claim if result is some(after) { after == @advanced() and @stage is not :resting }
 
   (here, around) = grid.heights_around(heights, @ball)
   (there, around_next) = grid.heights_around(heights, @next)

@@ -1,12 +1,15 @@
 // The pins, the shape that they're heading for, and the bus that gets them there.
-import ./block { bit_for, each_bit, widened }
+import ./block { bit_for, lowest_bit }
 import ./bus { Bus, Command }
 import ./grid { Count, Grid, HeightMap, Place }
 import ./hollow { Hollow }
 import ./motion { Limits }
 import ./pins { Pins }
 import ./press { Press }
+import ./row_counts { RowCounts }
 import ./scene { step_holds }
+
+part proofs/surface
 
 // The pins start halfway up.
 pub const rest_height: u8 = 128
@@ -20,9 +23,8 @@ pub type Surface {
   pub readonly newly_resting: List<Size> = [],
   pub readonly shape: Press,
 
-  // How many of the hollows' pins each row has, and masks of the rows that have any.
-  hollow_pins: List<Int>,
-  hollow_rows: List<u64>,
+  // How many of the hollows' pins each row has.
+  hollow_pins: RowCounts,
 
   // Masks of the rows that the hollows dented when they were last pressed.
   dented_rows: List<u64>,
@@ -40,6 +42,13 @@ pub type Surface {
   claim @pins.alarms.grid == @pins.grid
   claim @pins.is_ready(@shape.target.bytes)
   claim @is_stale or @shape.target.keeps_step(@shape.max_step)
+  claim every hollow in @hollows { hollow.is_on(@pins.grid) }
+  claim @hollow_pins.counts.size == @pins.grid.rows, @bus.row_count == @pins.grid.rows
+  claim every y in 0..@pins.grid.rows { @hollow_pins.counts[y] == pins_in_row(@hollows, y) }
+
+  // The bus's holding rows are the balls' rows.
+  claim @is_stale
+    or every y in 0..@pins.grid.rows { @bus.marks(y).is_holding == is_holding(@hollows, y) }
   claim every method {
     @pins.grid == old @pins.grid and @pins.limits == old @pins.limits
   }
@@ -50,8 +59,7 @@ pub fn Surface.new(grid: Grid, limits: Limits, rows_per_tick: Count, hollow_dept
     pins: Pins.flat(grid, rest_height, limits),
     bus: Bus.new(grid.rows, rows_per_tick),
     shape: Press.flat(grid, rest_height, limits.max_step, hollow_depth),
-    hollow_pins: List.filled(grid.rows, 0),
-    hollow_rows: no_rows,
+    hollow_pins: RowCounts.new(grid.rows),
     dented_rows: no_rows,
     stirred_rows: no_rows,
   }
@@ -60,6 +68,8 @@ pub fn Surface.new(grid: Grid, limits: Limits, rows_per_tick: Count, hollow_dept
 // Starts the pins toward a relief, which must have been fitted to the step.
 pub fn Surface.show(edit self, relief: HeightMap) {
   proved require relief.grid == @pins.grid, relief.keeps_step(@pins.limits.max_step)
+
+  claim @hollows == old @hollows, identical(@pins.scene(), (old @pins).scene())
 
   changed = @shape.set_relief(relief)
   for position, y in changed {
@@ -85,9 +95,13 @@ pub fn Surface.is_ready_for_relief(self) -> Bool { not @bus.is_sweeping() }
 
 // The place mustn't be on or beside a pin of another hollow.
 pub fn Surface.add_hollow(edit self, place: Place) {
+  require @pins.grid.has(place)
+
+  claim @hollows == old @hollows + [Hollow { ball: place, next: place, stage: :forming }]
+
   @hollows.push(Hollow.at(place, :forming))
   @shape.add(place)
-  @count_pins(place.y, 1)
+  @hollow_pins.add(place.y, 1)
   @stirred_rows[place.y >> 6] |= bit_for(place.y)
   @is_stale = true
 }
@@ -95,55 +109,47 @@ pub fn Surface.add_hollow(edit self, place: Place) {
 // Starts passing a ball to the pin beside it, which mustn't be beside a pin of another hollow.
 pub inline fn Surface.start_hop(edit self, ball: Int, to: Place) {
   require @hollows[ball].stage is :resting, @hollows[ball].ball.distance_to(to) == 1
+  require @pins.grid.has(to)
 
-  @change_hollow(ball, Hollow { ball: @hollows[ball].ball, next: to, stage: :digging })
-  @count_pins(to.y, 1)
-  @stirred_rows[to.y >> 6] |= bit_for(to.y)
-}
+  claim @hollows == (old @hollows).with_item_at(ball, Hollow {
+    ball: (old @hollows)[ball].ball,
+    next: to,
+    stage: :digging,
+  })
 
-inline fn Surface.change_hollow(edit self, ball: Int, hollow: Hollow) {
-  @hollows[ball] = hollow
+  claim identical(@pins, old @pins)
+
+  @hollows[ball] = Hollow { ball: @hollows[ball].ball, next: to, stage: :digging }
   @shape.note_change(ball)
+  @hollow_pins.add(to.y, 1)
+  @stirred_rows[to.y >> 6] |= bit_for(to.y)
   @is_stale = true
 }
 
-inline fn Surface.count_pins(edit self, y: Int, added: Int) {
-  @hollow_pins[y] += added
-  edit mask = @hollow_rows[y >> 6]
-  mask = (mask & ~bit_for(y)) | (u64(@hollow_pins[y] > 0) << (y & 63))
-}
-
 pub fn Surface.tick(edit self) {
-  claim @has_moved_from(old @pins)
+  claim @has_moved_from(old @pins), @has_advanced_from(old @hollows)
+  claim @has_shared_bus(old @hollows)
 
   if @is_stale { @reshape() }
   @move_pins()
   @settle_hollows()
 }
 
-// Whether the pins have kept to the step all the way, and only those in the commands' rows have
-// moved.
-pub spec fn Surface.has_moved_from(self, before: Pins) -> Bool {
-  (from, to) = (before.scene(), @pins.scene())
-  @pins.grid.keeps_step_between(from.heights, to.heights, @pins.limits.max_step)
-    and every place: Place {
-      if @pins.grid.has(place) {
-        travel = if @bus.sent.has(place.y) { @pins.limits.max_travel } else { 0 }
-        from.height(place) - travel <= to.height(place) <= from.height(place) + travel
-      }
-    }
-}
-
 simd fn Surface.reshape(edit self) {
-  claim not @is_stale, identical(@pins.scene(), (old @pins).scene())
+  claim not @is_stale, identical(@pins.scene(), (old @pins).scene()), @hollows == old @hollows
 
   @shape.update(@hollows, edit @pins.alarms)
+  proof counts_find_holding(@hollows, @hollow_pins, @pins.grid)
+  for position in 0..@bus.bands.size {
+    invariant @bus.row_count == old @bus.row_count
+    invariant every y in 0..min(64 * position, @pins.grid.rows) {
+      @bus.marks(y).is_holding == is_holding(@hollows, y)
+    }
 
-  // The dented rows may have changed, and a pin that was held up as a wall may be free to move now.
-  for position, edit band in @bus.bands {
+    // The target may have changed in the rows that are dented, and those that were.
     dented = @shape.dented.mask(position)
-    band.dirty |= band.holding | dented | replace(edit @dented_rows[position], dented)
-    band.holding = widened(@hollow_rows.size, position, at => @hollow_rows[at]) & band.rows
+    @bus.mark_band_dirty(position, dented | replace(edit @dented_rows[position], dented))
+    @bus.set_holding(position, @hollow_pins.near_mask(position))
   }
 
   @is_stale = false
@@ -153,7 +159,7 @@ simd fn Surface.reshape(edit self) {
 fn Surface.move_pins(edit self) {
   proved require not @is_stale
 
-  claim @has_moved_from(old @pins)
+  claim @has_moved_from(old @pins), @has_shared_bus(@hollows), @hollows == old @hollows
 
   spec (scene, target) = (@pins.scene(), @shape.target.bytes)
   @bus.mark_awake_rows(@pins.alarms)
@@ -161,34 +167,68 @@ fn Surface.move_pins(edit self) {
   @pins.run_motors(@bus.sent, proof_only(target))
   proof step_holds(scene, @pins.scene().heights, target)
 
+  spec filled = @bus
+
   // A row may have further to go, and may have made room for the rows beside it.
   for position in 0..@bus.bands.size {
+    invariant @bus.row_count == filled.row_count,
+      @bus.allowance == filled.allowance,
+      @bus.sent == filled.sent
+    invariant every y: Int {
+      @bus.marks(y) == filled.marks(y).dirtied_if(@bus.marks(y).is_dirty)
+    }
+
     near = @bus.near_sent(position)
-    @bus.bands[position].dirty |= near
+    @bus.mark_band_dirty(position, near)
     @stirred_rows[position] |= near
   }
 }
 
 simd fn Surface.settle_hollows(edit self) {
-  claim @pins.scene().heights == (old @pins).scene().heights, @bus == old @bus
+  claim @is_settling(old self, @hollows.size)
 
   @newly_resting.clear()
-  for first in 0..@hollows.size by 64 {
-    var stirred: u64 = 0
-    for bit, hollow in @hollows[first..].first_items(64) {
-      (a, b) = (hollow.ball.y, hollow.next.y)
-      stirred |= (((@stirred_rows[a >> 6] >> (a & 63)) | (@stirred_rows[b >> 6] >> (b & 63))) & 1)
-        << bit
+  var first: Size = 0
+  while first < @hollows.size {
+    invariant @is_settling(old self, first)
+
+    var rest = @stirred_hollows(first)
+    spec var done = first
+    while rest != 0 {
+      invariant @is_settling(old self, done), done <= first + 64
+      invariant every k in 0..64 {
+        if has_bit(rest, k) { first + k >= done }
+      }
+
+      proof lowest_bit(rest)
+      ball = first + rest.trailing_zeros()
+      rest &= rest - 1
+      @settle(ball)
+      spec done = ball + 1
     }
 
-    each_bit(stirred, bit => @settle(first + bit))
+    first += 64
   }
 
   @stirred_rows.fill(0)
 }
 
+// A bit for each of 64 hollows, which is set if it has a pin in a stirred row.
+inline fn Surface.stirred_hollows(self, first: Size) -> u64 {
+  var stirred: u64 = 0
+  for bit, hollow in @hollows[first..].first_items(64) {
+    (a, b) = (hollow.ball.y, hollow.next.y)
+    stirred |= (((@stirred_rows[a >> 6] >> (a & 63)) | (@stirred_rows[b >> 6] >> (b & 63))) & 1)
+      << bit
+  }
+
+  stirred
+}
+
 inline fn Surface.settle(edit self, ball: Int) {
-  claim @pins.scene().heights == (old @pins).scene().heights, @bus == old @bus
+  claim @stands_as(old self), 0 <= ball < @hollows.size
+  claim @hollows == old @hollows
+    or @hollows == (old @hollows).with_item_at(ball, (old @hollows)[ball].advanced())
 
   before = @hollows[ball]
   after = before.settled(@pins.grid, @pins.heights()) else return
@@ -196,11 +236,13 @@ inline fn Surface.settle(edit self, ball: Int) {
     @pins.set_floor(after.next, true, proof_only(@shape.target.bytes))
   } else {
     @pins.set_floor(before.ball, false, proof_only(@shape.target.bytes))
-    @count_pins(before.ball.y, -1)
+    @hollow_pins.add(before.ball.y, -1)
   }
 
   if after.stage is :resting { @newly_resting.push(ball) }
-  @change_hollow(ball, after)
+  @hollows[ball] = after
+  @shape.note_change(ball)
+  @is_stale = true
 }
 
 // The command at a position among this tick's. The motors have finished it, so it's the row as it

@@ -1,0 +1,72 @@
+// The words of the surface's claims, and the reasons that they hold.
+part of surface
+
+// Whether the pins have kept to the step all the way, and only those in the commands' rows have
+// moved.
+pub spec fn Surface.has_moved_from(self, before: Pins) -> Bool {
+  (from, to) = (before.scene(), @pins.scene())
+  @pins.grid.keeps_step_between(from.heights, to.heights, @pins.limits.max_step)
+    and every place: Place {
+      if @pins.grid.has(place) {
+        travel = if @bus.sent.has(place.y) { @pins.limits.max_travel } else { 0 }
+        from.height(place) - travel <= to.height(place) <= from.height(place) + travel
+      }
+    }
+}
+
+// Whether a row holds any of the balls.
+pub spec fn is_holding(hollows: [Hollow], y: Int) -> Bool {
+  any number in 0..hollows.size { hollows[number].is_held_by(y) }
+}
+
+// Whether a tick's commands are for rows of the table, each once and with the holding rows first.
+pub spec fn Surface.has_shared_bus(self, hollows: [Hollow]) -> Bool {
+  sent = @bus.sent
+  (every y in sent { 0 <= y < @pins.grid.rows }) and every j in 0..sent.size, i in 0..j {
+    sent[i] != sent[j] and (is_holding(hollows, sent[i]) or not is_holding(hollows, sent[j]))
+  }
+}
+
+spec fn pins_in_row(hollows: [Hollow], y: Int) -> Int { hollows.sum(hollow => hollow.pins_in(y)) }
+
+proof fn pins_in_row_is(hollows: [Hollow], y: Int) {
+  claim pins_in_row(hollows, y) >= 0
+  claim (pins_in_row(hollows, y) > 0)
+    == any number in 0..hollows.size { hollows[number].pins_in(y) > 0 }
+}
+
+proof fn counts_find_holding(hollows: [Hollow], pins: RowCounts, grid: Grid) {
+  require pins.counts.size == grid.rows, every hollow in hollows { hollow.is_on(grid) }
+  require every y in 0..grid.rows { pins.counts[y] == pins_in_row(hollows, y) }
+
+  claim every y in 0..grid.rows {
+    is_holding(hollows, y) == (pins.has(y - 1) or pins.has(y) or pins.has(y + 1))
+  } by {
+    pins_in_row_is(hollows, y - 1)
+    pins_in_row_is(hollows, y)
+    pins_in_row_is(hollows, y + 1)
+  }
+}
+
+// Whether each hollow is as it was, or at its next stage.
+pub spec fn Surface.has_advanced_from(self, before: [Hollow]) -> Bool {
+  @hollows.size == before.size and every number in 0..before.size {
+    @hollows[number] == before[number] or @hollows[number] == before[number].advanced()
+  }
+}
+
+// Whether the heights, the target and the bus are as they were.
+spec fn Surface.stands_as(self, before: Surface) -> Bool {
+  @pins.scene().heights == before.pins.scene().heights
+    and @pins.grid == before.pins.grid
+    and @pins.limits == before.pins.limits
+    and @shape.target == before.shape.target
+    and @bus == before.bus
+}
+
+// Whether only hollows before `end` have been settled.
+spec fn Surface.is_settling(self, before: Surface, end: Int) -> Bool {
+  @stands_as(before)
+    and @has_advanced_from(before.hollows)
+    and every number in max(end, 0)..@hollows.size { @hollows[number] == before.hollows[number] }
+}
