@@ -219,6 +219,10 @@ pub fn Table.tick(edit self) -> ignorable List<Delivery> {
   // Neighbors keep to the step throughout, however fast or late each motor moves.
   claim @settings.grid().keeps_step_between((old self).heights(), @heights(), @settings.max_step)
 
+  // No row that holds a ball waits while a decorative one is sent, and none waits while there's
+  // room.
+  claim @surface.has_shared_bus((old @surface).pins.scene(), old @surface.hollows)
+
   // No pin moves without a command, or further than its motor can go.
   claim every place: Place {
     if @settings.grid().has(place) {
@@ -241,7 +245,11 @@ pub fn Table.tick(edit self) -> ignorable List<Delivery> {
 }
 
 simd fn Table.start_hops(edit self) {
+  claim @surface.has_same_balls(old @surface)
+
   @timers.offer_hops(@now, @settings.ticks_per_pin, ball => {
+    invariant @surface.has_same_balls(old @surface)
+
     to = @traffic.next_hop(ball) else return false
     @surface.start_hop(ball, to)
     true
@@ -277,6 +285,9 @@ fn Table.update_ball(edit self, ball: Int, edit deliveries: List<Delivery>) {
 }
 
 fn Table.show_due_frame(edit self) {
+  claim @surface.hollows == old @surface.hollows,
+    identical(@surface.pins.scene(), (old @surface).pins.scene())
+
   edit animation = @animation else return
   due = animation.frame_due(@now)
   if animation.shown == due { return }
@@ -303,7 +314,13 @@ pub fn Table.height_at(self, place: Place) -> u8? {
 
 // What the bus carried in the last tick, in order.
 pub fn Table.commands(self) -> List<Command> {
-  claim result.size <= @settings.rows_per_tick
+  claim result.size <= @settings.rows_per_tick, result.size == @surface.bus.sent.size
+  claim every position, command in result {
+    start = command.row * @settings.columns
+    command.row == @surface.bus.sent[position]
+      and 0 <= command.row < @settings.rows
+      and command.heights == @heights()[start..start + @settings.columns]
+  }
 
   List.filled_by(@surface.bus.sent.size, position => @surface.command(position))
 }

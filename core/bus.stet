@@ -435,5 +435,10 @@ inline fn push_bits(edit rows: List<Int>, first_row: Int, mask: u64) {
 
 // The rows of a band that were sent in this tick, or are beside one that was.
 pub inline fn Bus.near_sent(self, position: Size) -> u64 {
+  claim every row in 64 * position..min(64 * position + 64, @row_count) {
+    has_bit(result, row - 64 * position)
+      == (@marks(row - 1).is_sent or @marks(row).is_sent or @marks(row + 1).is_sent)
+  }
+
   widened(@bands.size, position, at => @bands[at].sent) & @bands[position].rows
 }

@@ -48,12 +48,16 @@ pub type Press {
     @rises[i] == min(max(i - middle, middle - i) * @max_step, 255)
   }
   claim every patch in @patches.all { patch.is_on(@relief.grid) }
+  claim every y: Int {
+    @dented.count(y) == @pressed.count(pressed => pressed.lowered_rows.has(y))
+  }
   claim every method {
     @max_step == old @max_step and @target.grid == old @target.grid
   }
 
 pub fn Press.flat(grid: Grid, height: u8, max_step: u8, depth: u8) -> Press {
   claim result.is_sound(), result.max_step == max_step, result.target.grid == grid
+  claim every place: Place { not result.is_dented(place) }
   claim every place: Place {
     if grid.has(place) { result.target.height(place) == height }
   }
@@ -71,6 +75,10 @@ pub fn Press.set_relief(edit self, relief: HeightMap) -> List<Size> {
 
   claim @is_sound()
   claim every place: Place {
+    if @is_dented(place) { (old self).is_dented(place) }
+  }
+
+  claim every place: Place {
     if relief.grid.has(place) and not result.has(place.y) {
       @target.height(place) == (old @target).height(place)
     }
@@ -78,7 +86,7 @@ pub fn Press.set_relief(edit self, relief: HeightMap) -> List<Size> {
 
   for number in 0..@pressed.size {
     invariant @is_sound(), @pressed.size == (old @pressed).size
-    invariant @target == old @target
+    invariant @target == old @target, @relief == old @relief
     invariant every earlier in 0..number { @pressed[earlier].is_queued }
 
     @note_change(number)
@@ -119,7 +127,7 @@ pub fn Press.add(edit self, place: Place) {
   require @target.grid.has(place)
   proved require @is_sound()
 
-  claim @is_sound(), @target == old @target
+  claim @is_sound(), @target == old @target, @relief == old @relief
 
   funnel = Funnel { center: place, level: 255 }
   dent = Dent { bottom: funnel, shelf: funnel }
@@ -132,7 +140,7 @@ pub fn Press.add(edit self, place: Place) {
 // Has the next `update` press a hollow again.
 pub inline fn Press.note_change(edit self, number: Size) {
   claim if (old self).is_sound() { @is_sound() }
-  claim @target == old @target
+  claim @target == old @target, @relief == old @relief
 
   if not replace(edit @pressed[number].is_queued, true) { @queue.push(number) }
 }
@@ -147,10 +155,17 @@ pub inline fn Press.update(edit self, hollows: [Hollow], edit alarms: Alarms) {
 
   claim @is_sound(), @target.keeps_step(@max_step)
   claim alarms.follows(old alarms, @target.bytes, old @target.bytes)
+  claim @relief == old @relief
+  claim every place: Place {
+    if @is_dented(place) { @dented.count(place.y) > 0 }
+  }
 
   // What forced a hollow deeper may have gone.
   while @crowded.pop() is some(number) {
-    invariant @is_sound(), @max_step == old @max_step, @target == old @target
+    invariant @is_sound(),
+      @max_step == old @max_step,
+      @target == old @target,
+      @relief == old @relief
 
     @pressed[number].is_crowded = false
     @note_change(number)
@@ -158,7 +173,10 @@ pub inline fn Press.update(edit self, hollows: [Hollow], edit alarms: Alarms) {
 
   spec queue = @queue
   for position in 0..@queue.size {
-    invariant @is_sound(), @max_step == old @max_step, @target == old @target
+    invariant @is_sound(),
+      @max_step == old @max_step,
+      @target == old @target,
+      @relief == old @relief
     invariant @queue.size >= queue.size, every i in 0..queue.size { @queue[i] == queue[i] }
     invariant every number in 0..@pressed.size {
       @is_measured(number) or any i in position..queue.size { queue[i] == number }
@@ -170,7 +188,7 @@ pub inline fn Press.update(edit self, hollows: [Hollow], edit alarms: Alarms) {
 
   // From here on dents only get deeper, and each is painted again after it does.
   while @queue.pop() is some(number) {
-    invariant @is_painting(-1), @max_step == old @max_step, @target.grid == old @target.grid
+    invariant @is_painting(-1), @max_step == old @max_step, @relief == old @relief
     invariant alarms.follows(old alarms, @target.bytes, old @target.bytes)
 
     @pressed[number].is_queued = false
@@ -221,11 +239,11 @@ inline fn Press.reshape(edit self, number: Size, dent: Dent) {
 simd fn Press.sink_with_near(edit self, number: Size) {
   proved require @is_painting(number), @knows_near(number)
 
-  claim @is_painting(number), @knows_near(number), @target == old @target
+  claim @is_painting(number), @knows_near(number), @target == old @target, @relief == old @relief
 
   for position in 0..@near.size {
     invariant @is_painting(number), @knows_near(number), @near == old @near
-    invariant @max_step == old @max_step, @target == old @target
+    invariant @max_step == old @max_step, @target == old @target, @relief == old @relief
 
     @sink(number, @near[position], proof_only(number))
     @sink(@near[position], number, proof_only(number))
@@ -237,7 +255,11 @@ inline fn Press.sink(edit self, sinking: Size, other: Size, current: ProofOnly<S
     @knows_near(current),
     sinking == current or @near.has(sinking)
 
-  claim @is_painting(current), @knows_near(current), @near == old @near, @target == old @target
+  claim @is_painting(current),
+    @knows_near(current),
+    @near == old @near,
+    @target == old @target,
+    @relief == old @relief
 
   var dent = copy @pressed[sinking].dent
   if not dent.sink_beside(@pressed[other].dent, @max_step) { return }
@@ -250,6 +272,7 @@ inline fn Press.paint(edit self, number: Size, edit alarms: Alarms) {
   proved require @is_painting(number), lists_near(@near, @patches.all, number, @pressed.size)
   proved require not @pressed[number].is_queued, alarms.grid == @target.grid
 
+  claim @relief == old @relief
   claim @is_painting(-1), alarms.follows(old alarms, @target.bytes, old @target.bytes)
 
   Patch { columns, rows } = @patches.all[number]

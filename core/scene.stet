@@ -176,3 +176,19 @@ pub proof fn only_neighbors_matter(scene: Scene, other: Scene, place: Place, goa
   unfold scene.next(place, goal)
   unfold other.next(place, goal)
 }
+
+// A row can only begin to move if its target changes, or something in it or in a row beside it.
+pub proof fn still_rows_stay(scene: Scene, before: Scene, target: [u8], old_target: [u8]) {
+  require scene.grid == before.grid, scene.limits == before.limits
+
+  claim every place: Place {
+    if scene.grid.has(place)
+        and scene.is_same_near(before, place)
+        and scene.grid.height(target, place) == scene.grid.height(old_target, place)
+        and not before.can_move(place.y, old_target) {
+      scene.next(place, scene.grid.height(target, place)) == scene.height(place)
+    }
+  } by {
+    only_neighbors_matter(scene, before, place, scene.grid.height(target, place))
+  }
+}

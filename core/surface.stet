@@ -1,5 +1,5 @@
 // The pins, the shape that they're heading for, and the bus that gets them there.
-import ./block { bit_for, lowest_bit }
+import ./block { bit_for, has_row, lowest_bit }
 import ./bus { Bus, Command }
 import ./grid { Count, Grid, HeightMap, Place }
 import ./hollow { Hollow }
@@ -7,7 +7,7 @@ import ./motion { Limits }
 import ./pins { Pins }
 import ./press { Press }
 import ./row_counts { RowCounts }
-import ./scene { step_holds }
+import ./scene { Scene, step_holds, still_rows_stay }
 
 part proofs/surface
 
@@ -49,6 +49,18 @@ pub type Surface {
   // The bus's holding rows are the balls' rows.
   claim @is_stale
     or every y in 0..@pins.grid.rows { @bus.marks(y).is_holding == is_holding(@hollows, y) }
+
+  // No row that can move is left out of the queue. Those beside a new floor or wall are still
+  // marked as holding, so they join it when the hollows are next pressed.
+  claim every y: Int {
+    if @can_move(y) {
+      @bus.marks(y).is_dirty or (@is_stale and @bus.marks(y).is_holding)
+    }
+  }
+  claim @dented_rows.size == @bus.bands.size
+  claim every place: Place {
+    if @shape.is_dented(place) { has_row(@dented_rows, place.y) }
+  }
   claim every method {
     @pins.grid == old @pins.grid and @pins.limits == old @pins.limits
   }
@@ -79,6 +91,12 @@ pub fn Surface.show(edit self, relief: HeightMap) {
       if @pins.grid.has(place) and place.y == changed[i] {
         @pins.alarms.is_off_target(place) and @pins.alarms.is_awake(place)
       }
+    }
+
+    invariant @bus.row_count == old @bus.row_count, @bus.allowance == old @bus.allowance
+    invariant every row: Int {
+      @bus.marks(row)
+        == (old @bus).marks(row).dirtied_if(any i in 0..position { changed[i] == row })
     }
 
     @bus.mark_dirty(y)
@@ -128,7 +146,7 @@ pub inline fn Surface.start_hop(edit self, ball: Int, to: Place) {
 
 pub fn Surface.tick(edit self) {
   claim @has_moved_from(old @pins), @has_advanced_from(old @hollows)
-  claim @has_shared_bus(old @hollows)
+  claim @has_shared_bus((old @pins).scene(), old @hollows)
 
   if @is_stale { @reshape() }
   @move_pins()
@@ -139,6 +157,12 @@ simd fn Surface.reshape(edit self) {
   claim not @is_stale, identical(@pins.scene(), (old @pins).scene()), @hollows == old @hollows
 
   @shape.update(@hollows, edit @pins.alarms)
+  prove every y: Int {
+    if @pins.scene().can_move(y, @shape.target.bytes) {
+      (old self).can_move(y) or has_row(old @dented_rows, y) or @shape.dented.count(y) > 0
+    }
+  }
+
   proof counts_find_holding(@hollows, @hollow_pins, @pins.grid)
   for position in 0..@bus.bands.size {
     invariant @bus.row_count == old @bus.row_count
@@ -146,10 +170,29 @@ simd fn Surface.reshape(edit self) {
       @bus.marks(y).is_holding == is_holding(@hollows, y)
     }
 
+    invariant @dented_rows.size == (old @dented_rows).size
+    invariant every y: Int {
+      before = (old @bus).marks(y)
+      if 0 <= y < 64 * position {
+        has_row(@dented_rows, y) == (@shape.dented.count(y) != 0)
+          and (@bus.marks(y).is_dirty
+            or not (before.is_dirty
+              or before.is_holding
+              or has_row(old @dented_rows, y)
+              or has_row(@dented_rows, y)))
+      } else {
+        @bus.marks(y) == before and has_row(@dented_rows, y) == has_row(old @dented_rows, y)
+      }
+    }
+
     // The target may have changed in the rows that are dented, and those that were.
     dented = @shape.dented.mask(position)
     @bus.mark_band_dirty(position, dented | replace(edit @dented_rows[position], dented))
     @bus.set_holding(position, @hollow_pins.near_mask(position))
+  }
+
+  prove every y: Int {
+    if @can_move(y) { @bus.marks(y).is_dirty }
   }
 
   @is_stale = false
@@ -159,7 +202,8 @@ simd fn Surface.reshape(edit self) {
 fn Surface.move_pins(edit self) {
   proved require not @is_stale
 
-  claim @has_moved_from(old @pins), @has_shared_bus(@hollows), @hollows == old @hollows
+  claim @has_moved_from(old @pins), @hollows == old @hollows, not @is_stale
+  claim @has_shared_bus((old @pins).scene(), @hollows)
 
   spec (scene, target) = (@pins.scene(), @shape.target.bytes)
   @bus.mark_awake_rows(@pins.alarms)
@@ -178,13 +222,24 @@ fn Surface.move_pins(edit self) {
       @bus.marks(y) == filled.marks(y).dirtied_if(@bus.marks(y).is_dirty)
     }
 
+    invariant every y in 0..min(64 * position, @pins.grid.rows) {
+      @bus.marks(y).is_dirty
+        or not (filled.marks(y - 1).is_sent
+          or filled.marks(y).is_sent
+          or filled.marks(y + 1).is_sent)
+    }
+
     near = @bus.near_sent(position)
     @bus.mark_band_dirty(position, near)
     @stirred_rows[position] |= near
   }
+
+  proof still_rows_stay(@pins.scene(), scene, target, target)
 }
 
 simd fn Surface.settle_hollows(edit self) {
+  proved require not @is_stale
+
   claim @is_settling(old self, @hollows.size)
 
   @newly_resting.clear()
@@ -226,6 +281,10 @@ inline fn Surface.stirred_hollows(self, first: Size) -> u64 {
 }
 
 inline fn Surface.settle(edit self, ball: Int) {
+  proved require every y in 0..@pins.grid.rows {
+    if 0 <= ball < @hollows.size and @hollows[ball].is_held_by(y) { @bus.marks(y).is_holding }
+  }
+
   claim @stands_as(old self), 0 <= ball < @hollows.size
   claim @hollows == old @hollows
     or @hollows == (old @hollows).with_item_at(ball, (old @hollows)[ball].advanced())
@@ -239,6 +298,12 @@ inline fn Surface.settle(edit self, ball: Int) {
     @hollow_pins.add(before.ball.y, -1)
   }
 
+  proof still_rows_stay(
+    @pins.scene(),
+    (old @pins).scene(),
+    @shape.target.bytes,
+    @shape.target.bytes,
+  )
   if after.stage is :resting { @newly_resting.push(ball) }
   @hollows[ball] = after
   @shape.note_change(ball)

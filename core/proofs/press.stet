@@ -9,6 +9,10 @@ pub spec fn Press.is_sound(self) -> Bool {
   }
 }
 
+pub spec fn Press.is_dented(self, place: Place) -> Bool {
+  @relief.grid.has(place) and @target.height(place) != @relief.height(place)
+}
+
 // What holds while the queue is emptied. `current` has been taken off it, or is -1.
 spec fn Press.is_painting(self, current: Int) -> Bool {
   @is_painted_except(current) and every number in 0..@pressed.size {
@@ -73,6 +77,9 @@ proof fn painted_keeps_step(press: Press) {
   require press.is_painting(-1), press.queue.size == 0
 
   claim press.target.keeps_step(press.max_step)
+  claim every place: Place {
+    if press.is_dented(place) { press.dented.count(place.y) > 0 }
+  }
 
   spec grid = press.relief.grid
   prove every place: Place {

@@ -15,16 +15,36 @@ pub spec fn Surface.has_moved_from(self, before: Pins) -> Bool {
 }
 
 // Whether a row holds any of the balls.
-pub spec fn is_holding(hollows: [Hollow], y: Int) -> Bool {
+spec fn is_holding(hollows: [Hollow], y: Int) -> Bool {
   any number in 0..hollows.size { hollows[number].is_held_by(y) }
 }
 
-// Whether a tick's commands are for rows of the table, each once and with the holding rows first.
-pub spec fn Surface.has_shared_bus(self, hollows: [Hollow]) -> Bool {
-  sent = @bus.sent
-  (every y in sent { 0 <= y < @pins.grid.rows }) and every j in 0..sent.size, i in 0..j {
-    sent[i] != sent[j] and (is_holding(hollows, sent[i]) or not is_holding(hollows, sent[j]))
+// The same of the last tick, given the hollows from before it. A hop may have begun or ended since.
+spec fn Surface.was_holding(self, before: [Hollow], y: Int) -> Bool {
+  any number in 0..min(before.size, @hollows.size) {
+    y - 1 <= before[number].ball.y <= y + 1 or y - 1 <= @hollows[number].next.y <= y + 1
   }
+}
+
+spec fn Surface.can_move(self, y: Int) -> Bool { @pins.scene().can_move(y, @shape.target.bytes) }
+
+// Whether the bus has been shared out by the rules, in a tick that began with these pins and
+// hollows.
+pub spec fn Surface.has_shared_bus(self, scene: Scene, hollows: [Hollow]) -> Bool {
+  (sent, target) = (@bus.sent, @shape.target.bytes)
+
+  // Only rows that can move are sent, each of them once and with the holding rows first.
+  (every y in sent { scene.can_move(y, target) })
+    and (every j in 0..sent.size, i in 0..j {
+      sent[i] != sent[j] and (@was_holding(hollows, sent[i]) or not @was_holding(hollows, sent[j]))
+    })
+    // A row that can move only waits if the bus is full, and a holding row only for others.
+    and every y: Int {
+      if scene.can_move(y, target) and not sent.has(y) {
+        sent.size == @bus.allowance
+          and (not @was_holding(hollows, y) or every other in sent { @was_holding(hollows, other) })
+      }
+    }
 }
 
 spec fn pins_in_row(hollows: [Hollow], y: Int) -> Int { hollows.sum(hollow => hollow.pins_in(y)) }
@@ -69,4 +89,12 @@ spec fn Surface.is_settling(self, before: Surface, end: Int) -> Bool {
   @stands_as(before)
     and @has_advanced_from(before.hollows)
     and every number in max(end, 0)..@hollows.size { @hollows[number] == before.hollows[number] }
+}
+
+// Whether hops may have started, and that's all.
+pub spec fn Surface.has_same_balls(self, before: Surface) -> Bool {
+  identical(@pins, before.pins)
+    and @bus.allowance == before.bus.allowance
+    and @hollows.size == before.hollows.size
+    and every number in 0..@hollows.size { @hollows[number].ball == before.hollows[number].ball }
 }
