@@ -12,7 +12,7 @@ import ./core/motion { Limits }
 import ./core/relief
 import ./core/surface { Surface }
 import ./core/timers { Timers }
-import ./core/traffic { Traffic }
+import ./core/traffic { Traffic, positions_are_apart }
 
 // The ticks that a hop, or a new hollow, may take before the animation is held for it. Pins always
 // reach a shape that keeps still, but might chase a moving one forever.
@@ -134,11 +134,23 @@ pub type Table {
         and (not frame.is_fitted or frame.map.keeps_step(@settings.max_step))
     }
   }
+  claim @traffic.grid() == @settings.grid(), @traffic.ball_count() == @errands.size
+  claim @surface.hollows.size == @errands.size, @report.size == @errands.size
+  claim every ball in 0..@errands.size { agree_on(ball, @surface, @traffic, @report) }
 
   // A call that's refused changes nothing.
   claim every pub method except [tick] {
     if fails { identical(self, old self) }
   }
+
+// Whether the traffic and the report have a ball where it really is, and it's cleared for any hop
+// that it's making.
+spec fn agree_on(ball: Int, surface: Surface, traffic: Traffic, report: [Ball]) -> Bool {
+  0 <= ball < min(surface.hollows.size, report.size)
+    and traffic.position(ball).at == surface.hollows[ball].ball
+    and traffic.position(ball).has(surface.hollows[ball].next)
+    and report[ball].place == surface.hollows[ball].ball
+}
 
 spec fn Settings.grid(self) -> Grid { Grid { columns: @columns, rows: @rows } }
 
@@ -192,6 +204,8 @@ pub fn Table.show(edit self, take frame: List<u8>) fails Refusal {
 
 // Adds a ball, and returns its number. The first is 0.
 pub fn Table.add_ball(edit self, place: Place) -> Int fails Refusal {
+  claim succeeds == (@settings.grid().has(place) and not (old @traffic).is_reserved(place))
+
   if not @surface.pins.grid.has(place) { fail :off_table(place) }
   if not @traffic.add(place) { fail :too_near_a_ball(place) }
   @surface.add_hollow(place)
@@ -241,6 +255,7 @@ pub fn Table.tick(edit self) -> ignorable List<Delivery> {
   if not is_late and @surface.is_ready_for_relief() { @show_due_frame() }
   @surface.tick()
   @now += 1
+  finish_hops(@surface, edit @traffic, edit @report)
   @note_arrivals()
 }
 
@@ -249,6 +264,8 @@ simd fn Table.start_hops(edit self) {
 
   @timers.offer_hops(@now, @settings.ticks_per_pin, ball => {
     invariant @surface.has_same_balls(old @surface)
+    invariant @traffic.grid() == (old @traffic).grid(), @traffic.ball_count() == @errands.size
+    invariant every each in 0..@errands.size { agree_on(each, @surface, @traffic, @report) }
 
     to = @traffic.next_hop(ball) else return false
     @surface.start_hop(ball, to)
@@ -256,11 +273,42 @@ simd fn Table.start_hops(edit self) {
   })
 }
 
-inline fn Table.note_arrivals(edit self) -> List<Delivery> {
-  for ball in @surface.newly_resting {
-    @timers.rest(ball)
-    if @surface.hollows[ball].ball != @traffic.place_of(ball) { @traffic.finish_hop(ball) }
+// Records where the balls that have just rolled are.
+inline fn finish_hops(surface: Surface, edit traffic: Traffic, edit report: [Ball]) {
+  proved require every ball in 0..report.size {
+    agree_on(ball, surface, traffic, report)
+      or (has_rolled(ball, surface, traffic) and surface.newly_resting.has(ball))
   }
+
+  proved require traffic.ball_count() == report.size
+
+  claim traffic.grid() == (old traffic).grid(), traffic.ball_count() == report.size
+  claim every ball in 0..report.size { agree_on(ball, surface, traffic, report) }
+
+  rested = surface.newly_resting
+  for position, ball in rested {
+    invariant traffic.grid() == (old traffic).grid(), traffic.ball_count() == report.size
+    invariant every each in 0..report.size {
+      agree_on(each, surface, traffic, report)
+        or (has_rolled(each, surface, traffic)
+          and any i in position..rested.size { rested[i] == each })
+    }
+
+    place = surface.hollows[ball].ball
+    report[ball].place = place
+    if place != traffic.place_of(ball) { traffic.finish_hop(ball) }
+  }
+}
+
+spec fn has_rolled(ball: Int, surface: Surface, traffic: Traffic) -> Bool {
+  0 <= ball < surface.hollows.size
+    and traffic.position(ball).next == surface.hollows[ball].ball
+    and traffic.position(ball).at != surface.hollows[ball].ball
+    and surface.hollows[ball].next == surface.hollows[ball].ball
+}
+
+inline fn Table.note_arrivals(edit self) -> List<Delivery> {
+  for ball in @surface.newly_resting { @timers.rest(ball) }
 
   var deliveries = List<Delivery>()
   if replace(edit @has_new_errands, false) {
@@ -327,6 +375,13 @@ pub fn Table.commands(self) -> List<Command> {
 
 // Each ball's place and status, by its number.
 pub fn Table.balls(self) -> List<Ball> {
+  claim result.size == @surface.hollows.size
+  claim every number, ball in result { ball.place == @surface.hollows[number].ball }
+
+  // No two balls touch.
+  claim every a in 0..result.size, b in 0..a { result[a].place.moves_to(result[b].place) >= 2 }
+
+  proof positions_are_apart(@traffic)
   if not @has_new_errands { return @report }
   List.filled_by(@report.size, ball => Ball { ..@report[ball], status: @status_of(ball) })
 }

@@ -28,6 +28,9 @@ pub spec fn Place.is_beside(self, other: Place) -> Bool {
     or (@x == other.x and (@y == other.y + 1 or @y + 1 == other.y))
 }
 
+// Whether balls at two places would touch.
+pub spec fn Place.touches(self, other: Place) -> Bool { self == other or @is_beside(other) }
+
 // The same as `distance_to`, for any two places.
 pub spec fn Place.moves_to(self, other: Place) -> Int {
   max(@x - other.x, other.x - @x) + max(@y - other.y, other.y - @y)

@@ -64,8 +64,8 @@ pub inline fn PinSet.has(self, place: Place) -> Bool {
 
 // Whether the set has a pin or any of its neighbors.
 pub inline fn PinSet.has_near(self, place: Place) -> Bool {
-  claim result or every other: Place {
-    if other == place or other.is_beside(place) { not @contains(other) }
+  claim if @grid.has(place) {
+    result == any other: Place { other.touches(place) and @contains(other) }
   }
 
   @near_mask(place.y, place.x >> 6) & bit_for(place.x) != 0
@@ -98,6 +98,16 @@ pub inline fn PinSet.near_mask(self, y: Int, block: Int) -> u64 {
         and (other == place or other.is_beside(place))
         and @contains(other) {
       has_bit(result, place.x - 64 * block)
+    }
+  }
+
+  claim every place: Place {
+    if @grid.has(place) and place.y == y and has_bit(result, place.x - 64 * block) {
+      @contains(place)
+        or @contains(Place { ..place, x: place.x - 1 })
+        or @contains(Place { ..place, x: place.x + 1 })
+        or @contains(Place { ..place, y: place.y - 1 })
+        or @contains(Place { ..place, y: place.y + 1 })
     }
   }
 

@@ -66,6 +66,9 @@ pub type Surface {
   }
 
 pub fn Surface.new(grid: Grid, limits: Limits, rows_per_tick: Count, hollow_depth: u8) -> Surface {
+  claim result.pins.grid == grid, result.pins.limits == limits
+  claim result.bus.allowance == rows_per_tick, result.hollows.size == 0
+
   no_rows = List.filled(grid.rows.ceil_div(64), u64(0))
   Surface {
     pins: Pins.flat(grid, rest_height, limits),
@@ -288,6 +291,13 @@ inline fn Surface.settle(edit self, ball: Int) {
   claim @stands_as(old self), 0 <= ball < @hollows.size
   claim @hollows == old @hollows
     or @hollows == (old @hollows).with_item_at(ball, (old @hollows)[ball].advanced())
+  claim @newly_resting
+    == old @newly_resting
+      + if @hollows[ball] != (old @hollows)[ball] and @hollows[ball].stage is :resting {
+        [ball]
+      } else {
+        []
+      }
 
   before = @hollows[ball]
   after = before.settled(@pins.grid, @pins.heights()) else return

@@ -13,6 +13,8 @@ import ./pin_set { PinSet }
 import ./planner { Trip }
 import ./route { Terrain }
 
+part proofs/traffic
+
 // `hint` is for `Bookings.has_earlier_near`. It's negative if the waypoint had no booking near it
 // when it was planned, and so can never meet an earlier leg.
 data Waypoint { place: Place, leg: Int, hint: Int }
@@ -40,23 +42,45 @@ pub type Traffic {
   next_leg: Int = 0,
   needs_plan: Bool = false,
 }
+  claim every journey in @journeys { journey.held_count <= journey.ahead.size }
+
+  // No two balls hold the same pin, or pins that are neighbors.
+  claim are_apart(@journeys)
+  claim is_set_of_holds(@held, @journeys)
+  claim every method { @grid() == (old self).grid() }
 
 pub fn Traffic.new(grid: Grid) -> Traffic {
+  claim result.grid() == grid, result.ball_count() == 0
+
   Traffic { held: PinSet.new(grid), bookings: Bookings.new(grid), terrain: Terrain.new(grid) }
 }
 
 // Adds the next ball, or returns false if another holds the place or one beside it.
 pub fn Traffic.add(edit self, place: Place) -> Bool {
+  proved require @grid().has(place)
+
+  claim result == not (old self).is_reserved(place)
+  claim if result {
+    @ball_count() == (old self).ball_count() + 1
+      and @position((old self).ball_count()) == Position { at: place, next: none }
+      and every ball in 0..(old self).ball_count() { @position(ball) == (old self).position(ball) }
+  } else {
+    identical(self, old self)
+  }
+
   ball = @journeys.size
   if @held.has_near(place) { return false }
   if @bookings.earliest_near(ball, place) is some(leg) { @cancel_legs_from(leg) }
   @journeys.push(Journey { at: place, destination: place })
+  prove @journeys[ball].holds(place)
   @held.add(place)
   true
 }
 
 // Replaces a ball's destination. It still goes to the end of the stretch that it holds.
 pub fn Traffic.send(edit self, ball: Int, destination: Place) {
+  claim @holds_as(old self)
+
   edit journey = @journeys[ball]
   if journey.destination == destination { return }
   journey.destination = destination
@@ -66,33 +90,42 @@ pub fn Traffic.send(edit self, ball: Int, destination: Place) {
 
 // Later legs go too, since they relied on where that one would leave its ball.
 fn Traffic.cancel_legs_from(edit self, leg: Int) {
-  for edit journey in @journeys {
-    while journey.ahead.size > journey.held_count
-        and journey.ahead.last() is some(last)
-        and last.leg >= leg {
-      @bookings.remove(last.place, last.leg)
-      _ = journey.ahead.pop_back()
-    }
+  claim @holds_as(old self)
+
+  for ball in 0..@journeys.size {
+    invariant have_same_holds(@journeys, old @journeys)
+
+    @journeys[ball].cancel_legs_from(leg, edit @bookings)
   }
 
   @needs_plan = true
 }
 
+inline fn Journey.cancel_legs_from(edit self, leg: Int, edit bookings: Bookings) {
+  proved require @held_count <= @ahead.size
+
+  claim @holds_as(old self)
+
+  while @ahead.size > @held_count and @ahead.last() is some(last) and last.leg >= leg {
+    invariant @holds_as(old self)
+
+    bookings.remove(last.place, last.leg)
+    _ = @ahead.pop_back()
+  }
+}
+
 // Adds legs for the balls that need them. It only has work to do after an `add` or a `send`.
 pub fn Traffic.plan(edit self) {
+  claim @holds_as(old self)
+
   if not @needs_plan { return }
   @needs_plan = false
 
   trips = @journeys.map(journey => Trip { from: journey.end(), to: journey.destination })
   for leg in planner.plan(edit @terrain, @bookings.pins, trips) {
-    edit ahead = @journeys[leg.ball].ahead
-    if ahead.is_empty() { ahead = Deque() }  // Otherwise it would keep room for its longest route.
-    ahead.reserve(leg.route.size)
-    for place in leg.route {
-      hint = if @bookings.pins.has_near(place) { 0 } else { -1 }
-      ahead.push_back(Waypoint { place, leg: @next_leg, hint })
-    }
+    invariant have_same_holds(@journeys, old @journeys)
 
+    @journeys[leg.ball].add_leg(@next_leg, leg.route, @bookings.pins)
     for place in leg.route {
       @bookings.add(Booking { place, ball: leg.ball, leg: @next_leg })
     }
@@ -101,42 +134,121 @@ pub fn Traffic.plan(edit self) {
   }
 }
 
+inline fn Journey.add_leg(edit self, leg: Int, route: [Place], booked: PinSet) {
+  proved require @held_count <= @ahead.size
+
+  claim @holds_as(old self)
+
+  if @ahead.is_empty() { @ahead = Deque() }  // Otherwise it would keep room for its longest route.
+  @ahead.reserve(route.size)
+  for place in route {
+    invariant @holds_as(old self)
+
+    @ahead.push_back(Waypoint { place, leg, hint: if booked.has_near(place) { 0 } else { -1 } })
+  }
+}
+
 // Returns the pin that a ball may hop to, or none if it has to wait or has nowhere to go.
 pub fn Traffic.next_hop(edit self, ball: Int) -> Place? {
+  claim @position(ball) == Position { at: (old self).position(ball).at, next: result }
+  claim @only_differs_in(old self, ball)
+
   edit journey = @journeys[ball]
   next = try journey.ahead.first()?.place
-  if journey.held_count == 0 {
-    // This leaves only other balls' pins in the set.
-    @held.remove(journey.at)
-    journey.held_count = journey.free_stretch(ball, @held, @bookings)
-    @held.add(journey.at)
-    for i in 0..journey.held_count { @held.add(journey.ahead[i].place) }
+  if journey.held_count == 0 { journey.take_stretch(ball, edit @held, @bookings) }
+  if journey.held_count > 0 { next } else { none }
+}
+
+// Has a ball that holds only its own pin take hold of the next stretch, if that's free.
+inline fn Journey.take_stretch(edit self, ball: Int, edit held: PinSet, bookings: Bookings) {
+  proved require @held_count == 0, held.grid.has(@at)
+
+  claim @at == old @at,
+    @held_count <= @ahead.size,
+    @has_route_of(old self),
+    held.grid == old held.grid
+  claim every place: Place {
+    if @holds(place) { held.grid.has(place) }
   }
 
-  if journey.held_count > 0 { next } else { none }
+  claim every place: Place {
+    if held.spans(place) {
+      held.contains(place) == ((old held).contains(place) or @holds(place))
+    }
+  }
+
+  claim every place: Place, other: Place {
+    if @holds(place) and place != @at and other.touches(place) and other != @at {
+      not (old held).contains(other)
+    }
+  }
+
+  // This leaves only other balls' pins in the set.
+  held.remove(@at)
+  @held_count = @free_stretch(ball, held, bookings)
+  held.add(@at)
+  for i in 0..@held_count {
+    invariant held.grid == old held.grid
+    invariant every place: Place {
+      if held.spans(place) {
+        held.contains(place) == ((old held).contains(place) or @passes(place, i))
+      }
+    }
+
+    held.add(@ahead[i].place)
+  }
 }
 
 // Records that a ball has rolled onto the pin that `next_hop` gave it.
 pub fn Traffic.finish_hop(edit self, ball: Int) {
+  proved require @position(ball).next is some(next) and next != @position(ball).at
+
+  claim (old self).position(ball).next == @position(ball).at, @only_differs_in(old self, ball)
+
   edit journey = @journeys[ball]
-  reached = journey.ahead.pop_front() else panic("the ball was given a hop")
   left = journey.at
-  journey.at = reached.place
-  journey.held_count -= 1
-  @bookings.remove(reached.place, reached.leg)
+  leg = journey.advance()
+  @bookings.remove(journey.at, leg)
 
   // A ball that steps aside may come back over the same pins, within the one stretch.
-  for i in 0..journey.held_count {
-    if journey.ahead[i].place == left { return }
+  if not journey.will_pass(left) { @held.remove(left) }
+}
+
+// Moves on to the next waypoint, and returns its leg.
+inline fn Journey.advance(edit self) -> Int {
+  proved require 0 < @held_count <= @ahead.size
+
+  claim @at == (old @ahead)[0].place, @held_count <= @ahead.size
+  claim every place: Place {
+    (old self).holds(place) == (place == old @at or @holds(place))
   }
 
-  @held.remove(left)
+  reached = @ahead.pop_front() else panic("the ball was given a hop")
+  @at = reached.place
+  @held_count -= 1
+  prove every i in 1..old @held_count { (old @ahead)[i].place == @ahead[i - 1].place }
+  prove every i in 0..@held_count { @ahead[i].place == (old @ahead)[i + 1].place }
+  reached.leg
+}
+
+inline fn Journey.will_pass(self, place: Place) -> Bool {
+  claim @holds(place) == (result or place == @at)
+
+  for i in 0..@held_count {
+    if @ahead[i].place == place { return true }
+  }
+
+  false
 }
 
 // Whether any ball is going to move, or may yet be found a route.
 pub fn Traffic.is_busy(self) -> Bool { @needs_plan or @bookings.count > 0 }
 
-pub fn Traffic.place_of(self, ball: Int) -> Place { @journeys[ball].at }
+pub fn Traffic.place_of(self, ball: Int) -> Place {
+  claim result == @position(ball).at
+
+  @journeys[ball].at
+}
 
 pub fn Traffic.has_arrived(self, ball: Int) -> Bool {
   @journeys[ball].ahead.is_empty() and @journeys[ball].at == @journeys[ball].destination
@@ -149,8 +261,15 @@ pub fn Traffic.is_blocked(self, ball: Int) -> Bool {
 
 // How many waypoints it is to the next one where the ball may stop, or 0 if another is in the way.
 inline fn Journey.free_stretch(edit self, ball: Int, held: PinSet, bookings: Bookings) -> Size {
+  claim @at == old @at, @has_route_of(old self), result <= @ahead.size
+  claim every i in 0..result { is_free(@ahead[i].place, held) }
+
   for i in 0..@ahead.size {
+    invariant @has_route_of(old self),
+      every earlier in 0..i { is_free(@ahead[earlier].place, held) }
+
     edit waypoint = @ahead[i]
+    if not held.grid.has(waypoint.place) { panic("a route stays on the table") }
     if held.has_near(waypoint.place) { return 0 }
     own = Booking { place: waypoint.place, ball, leg: waypoint.leg }
     if waypoint.hint < 0 or not bookings.has_earlier_near(own, edit waypoint.hint) { return i + 1 }

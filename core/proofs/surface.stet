@@ -68,11 +68,15 @@ proof fn counts_find_holding(hollows: [Hollow], pins: RowCounts, grid: Grid) {
   }
 }
 
-// Whether each hollow is as it was, or at its next stage.
+// Whether each hollow is as it was, or at its next stage, and those that have rolled are listed.
 pub spec fn Surface.has_advanced_from(self, before: [Hollow]) -> Bool {
-  @hollows.size == before.size and every number in 0..before.size {
-    @hollows[number] == before[number] or @hollows[number] == before[number].advanced()
-  }
+  @hollows.size == before.size
+    and every number in 0..before.size {
+      @hollows[number] == before[number] or @hollows[number] == before[number].advanced()
+    }
+    and every number in 0..before.size {
+      @hollows[number].ball == before[number].ball or @newly_resting.has(number)
+    }
 }
 
 // Whether the heights, the target and the bus are as they were.
