@@ -42,6 +42,62 @@ pub spec fn Dent.height(self, place: Place, max_step: u8) -> Int {
   min(@bottom.height(place, max_step), @shelf.height(place, max_step))
 }
 
+pub spec fn Dent.is_for(self, hollow: Hollow) -> Bool {
+  is_tipped = hollow.stage is :tipping
+  @bottom.center == (if is_tipped { hollow.next } else { hollow.ball })
+    and @shelf.center == if is_tipped { hollow.ball } else { hollow.next }
+}
+
+// Whether a place has to be higher than the dent's bottom or its shelf, and a height there isn't.
+pub spec fn Dent.is_breached(self, place: Place, height: Int) -> Bool {
+  (place.is_beside(@bottom.center) and height <= @bottom.level)
+    or (place.is_beside(@shelf.center) and place != @bottom.center and height <= @shelf.level)
+}
+
+// Whether the bottom is below the shelf beside it, if it has one, and both are below the relief
+// around them.
+pub spec fn Dent.is_dug_into(self, relief: HeightMap) -> Bool {
+  relief.grid.has(@bottom.center)
+    and relief.grid.has(@shelf.center)
+    and (if @bottom.center == @shelf.center {
+      @bottom.level <= @shelf.level
+    } else {
+      @bottom.center.is_beside(@shelf.center) and @bottom.level < @shelf.level
+    })
+    and every place: Place {
+      if relief.grid.has(place) { not @is_breached(place, relief.height(place)) }
+    }
+}
+
+// Whether another dent leaves this one its walls.
+pub spec fn Dent.is_clear_of(self, other: Dent, grid: Grid, max_step: u8) -> Bool {
+  every place: Place {
+    if grid.has(place) { not @is_breached(place, other.height(place, max_step)) }
+  }
+}
+
+// A dent's own sides rise from its floors.
+pub proof fn dent_has_walls(
+  dent: Dent,
+  relief: HeightMap,
+  hollow: Hollow,
+  floor: Place,
+  wall: Place,
+  max_step: u8,
+) {
+  require dent.is_dug_into(relief), dent.is_for(hollow), max_step > 0
+  require hollow.has_floor(floor), wall.is_beside(floor), not hollow.has_floor(wall)
+
+  spec height = dent.height(floor, max_step)
+
+  claim height < dent.height(wall, max_step), dent.is_breached(wall, height)
+
+  unfold dent.height(floor, max_step)
+  unfold dent.height(wall, max_step)
+  cases dent.bottom.center.moves_to(wall) == 1
+  prove dent.shelf.center.moves_to(wall) <= 2
+}
+
 pub proof fn dent_keeps_step(dent: Dent, a: Place, b: Place, max_step: u8) {
   require a.is_beside(b)
 
@@ -54,6 +110,10 @@ pub proof fn dent_keeps_step(dent: Dent, a: Place, b: Place, max_step: u8) {
 // The dent that a hollow makes if no other is near. Where the relief is low, it's only as deep as
 // the pins can go, and on a slope it has to be deeper to be below its walls.
 pub inline fn Dent.alone(hollow: Hollow, relief: HeightMap, depth: u8) -> Dent {
+  proved require hollow.is_on(relief.grid)
+
+  claim result.is_for(hollow), result.is_dug_into(relief)
+
   (bottom, shelf) = hollow.bottom_and_shelf()
   (over_bottom, around_bottom) = relief.grid.heights_around(relief.bytes, bottom)
   (over_shelf, around_shelf) = relief.grid.heights_around(relief.bytes, shelf)
@@ -79,6 +139,12 @@ inline fn Dent.new(bottom: Place, bottom_level: Int, shelf: Place, shelf_level: 
 
 // Goes deeper if another dent has lowered this one's walls, and returns true if it had to.
 pub inline fn Dent.sink_beside(edit self, other: Dent, max_step: u8) -> Bool {
+  claim @bottom.center == old @bottom.center, @shelf.center == old @shelf.center
+  claim @bottom.level <= old @bottom.level, @shelf.level <= old @shelf.level
+  claim not result or @bottom.level + Int(@bottom.center != @shelf.center) <= @shelf.level
+  claim result or self == old self
+  claim result or every place: Place { not @is_breached(place, other.height(place, max_step)) }
+
   bottom_level = min(other.lowest_beside(@bottom.center, max_step) - 1, Int(@bottom.level))
 
   // If the shelf's lowest neighbor is the bottom, and not a wall, this still leaves the shelf's
@@ -91,6 +157,12 @@ pub inline fn Dent.sink_beside(edit self, other: Dent, max_step: u8) -> Bool {
 
 // The dent's height at the lowest neighbor of a place outside its hollow.
 inline fn Dent.lowest_beside(self, place: Place, max_step: u8) -> Int {
+  claim every near: Place {
+    if near.is_beside(place) { result <= @height(near, max_step) }
+  } by {
+    if near.is_beside(place) { dent_keeps_step(self, place, near, max_step) }
+  }
+
   min(@bottom.height_at(place, max_step), @shelf.height_at(place, max_step)) - max_step
 }
 
@@ -192,6 +264,10 @@ pub inline fn Dent.patch(self, lowered_rows: Span, grid: Grid, max_step: u8) -> 
   proved require 0 <= lowered_rows.start, lowered_rows.end <= grid.rows
 
   claim result.is_on(grid)
+  claim every place: Place {
+    if grid.has(place) and @is_breached(place, 0) { result.has(place) }
+  }
+
   claim every place: Place {
     if grid.has(place) and lowered_rows.has(place.y) and @height(place, max_step) < 255 {
       result.has(place)

@@ -97,6 +97,14 @@ pub proof fn steps_add_up(grid: Grid, heights: [u8], max_step: Int, a: Place, b:
 // A pin's height, and its neighbors' in the order of `Place.neighbors`. One that's off the table is
 // higher than any pin can go.
 pub inline fn Grid.heights_around(self, heights: [u8], place: Place) -> (Int, [Int; 4]) {
+  claim @has(place), result.0 == @height(heights, place)
+  claim every near: Place {
+    if near.is_beside(place) {
+      side = if near.y == place.y { Int(near.x > place.x) } else { 2 + Int(near.y > place.y) }
+      result.1[side] == if @has(near) { Int(@height(heights, near)) } else { 256 }
+    }
+  }
+
   at = @index_of(place)
   (
     Int(heights[at]),

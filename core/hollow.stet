@@ -23,6 +23,25 @@ pub spec fn Hollow.is_on(self, grid: Grid) -> Bool {
     and if @is_hopping() { @next.is_beside(@ball) } else { @next == @ball }
 }
 
+pub spec fn Hollow.has_floor(self, place: Place) -> Bool {
+  (@stage is not :forming and place == @ball) or (@stage is :tipping and place == @next)
+}
+
+// Whether the hollow's floors stay below all their walls on the way from one map to another,
+// wherever each pin has got to.
+pub spec fn Hollow.keeps_walls_between(self, grid: Grid, from: [u8], to: [u8]) -> Bool {
+  every floor: Place, wall: Place {
+    if @has_floor(floor) and grid.has(wall) and wall.is_beside(floor) and not @has_floor(wall) {
+      max(grid.height(from, floor), grid.height(to, floor))
+        < min(grid.height(from, wall), grid.height(to, wall))
+    }
+  }
+}
+
+pub spec fn Hollow.has_walls(self, grid: Grid, heights: [u8]) -> Bool {
+  @keeps_walls_between(grid, heights, heights)
+}
+
 // How many of the hollow's pins are in a row.
 pub spec fn Hollow.pins_in(self, y: Int) -> Int {
   Int(@ball.y == y) + Int(@is_hopping() and @next.y == y)

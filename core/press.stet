@@ -2,7 +2,7 @@
 import ./alarms { Alarms }
 import ./block { Block, all_if, bit_for, bits_below, blend, block_size, differences, load, store }
 import ./cover { Cover, Span }
-import ./dent { Dent, Funnel, Patch, dent_keeps_step }
+import ./dent { Dent, Funnel, Patch, dent_has_walls, dent_keeps_step }
 import ./grid { Grid, HeightMap, Place }
 import ./hollow { Hollow }
 import ./patches { Patches, lists_near }
@@ -56,7 +56,7 @@ pub type Press {
   }
 
 pub fn Press.flat(grid: Grid, height: u8, max_step: u8, depth: u8) -> Press {
-  claim result.is_sound(), result.max_step == max_step, result.target.grid == grid
+  claim result.knows([]), result.is_sound(), result.max_step == max_step, result.target.grid == grid
   claim every place: Place { not result.is_dented(place) }
   claim every place: Place {
     if grid.has(place) { result.target.height(place) == height }
@@ -73,7 +73,7 @@ pub fn Press.flat(grid: Grid, height: u8, max_step: u8, depth: u8) -> Press {
 pub fn Press.set_relief(edit self, relief: HeightMap) -> List<Size> {
   proved require relief.grid == @target.grid, relief.keeps_step(@max_step), @is_sound()
 
-  claim @is_sound()
+  claim @is_sound(), @has_queued_since(old self)
   claim every place: Place {
     if @is_dented(place) { (old self).is_dented(place) }
   }
@@ -85,7 +85,7 @@ pub fn Press.set_relief(edit self, relief: HeightMap) -> List<Size> {
   }
 
   for number in 0..@pressed.size {
-    invariant @is_sound(), @pressed.size == (old @pressed).size
+    invariant @is_sound(), @has_queued_since(old self)
     invariant @target == old @target, @relief == old @relief
     invariant every earlier in 0..number { @pressed[earlier].is_queued }
 
@@ -128,6 +128,8 @@ pub fn Press.add(edit self, place: Place) {
   proved require @is_sound()
 
   claim @is_sound(), @target == old @target, @relief == old @relief
+  claim @pressed.size == (old @pressed).size + 1, @is_queued((old @pressed).size)
+  claim @pressed[..(old @pressed).size] == old @pressed
 
   funnel = Funnel { center: place, level: 255 }
   dent = Dent { bottom: funnel, shelf: funnel }
@@ -141,6 +143,7 @@ pub fn Press.add(edit self, place: Place) {
 pub inline fn Press.note_change(edit self, number: Size) {
   claim if (old self).is_sound() { @is_sound() }
   claim @target == old @target, @relief == old @relief
+  claim @has_queued_since(old self), @is_queued(number)
 
   if not replace(edit @pressed[number].is_queued, true) { @queue.push(number) }
 }
@@ -152,8 +155,10 @@ pub inline fn Press.note_change(edit self, number: Size) {
 // other hollow's bottom, which leaves room for two levels below it.
 pub inline fn Press.update(edit self, hollows: [Hollow], edit alarms: Alarms) {
   proved require @is_sound(), alarms.grid == @target.grid
+  proved require @knows(hollows), every hollow in hollows { hollow.is_on(@target.grid) }
 
-  claim @is_sound(), @target.keeps_step(@max_step)
+  claim @is_sound(), @knows(hollows), @target.keeps_step(@max_step)
+  claim every hollow in hollows { hollow.has_walls(@target.grid, @target.bytes) }
   claim alarms.follows(old alarms, @target.bytes, old @target.bytes)
   claim @relief == old @relief
   claim every place: Place {
@@ -163,6 +168,7 @@ pub inline fn Press.update(edit self, hollows: [Hollow], edit alarms: Alarms) {
   // What forced a hollow deeper may have gone.
   while @crowded.pop() is some(number) {
     invariant @is_sound(),
+      @knows(hollows),
       @max_step == old @max_step,
       @target == old @target,
       @relief == old @relief
@@ -174,12 +180,14 @@ pub inline fn Press.update(edit self, hollows: [Hollow], edit alarms: Alarms) {
   spec queue = @queue
   for position in 0..@queue.size {
     invariant @is_sound(),
+      @knows(hollows),
       @max_step == old @max_step,
       @target == old @target,
       @relief == old @relief
     invariant @queue.size >= queue.size, every i in 0..queue.size { @queue[i] == queue[i] }
     invariant every number in 0..@pressed.size {
-      @is_measured(number) or any i in position..queue.size { queue[i] == number }
+      (@is_measured(number) and @pressed[number].dent.is_for(hollows[number]))
+        or any i in position..queue.size { queue[i] == number }
     }
 
     number = @queue[position]
@@ -189,6 +197,8 @@ pub inline fn Press.update(edit self, hollows: [Hollow], edit alarms: Alarms) {
   // From here on dents only get deeper, and each is painted again after it does.
   while @queue.pop() is some(number) {
     invariant @is_painting(-1), @max_step == old @max_step, @relief == old @relief
+    invariant @pressed.size == hollows.size
+    invariant every each in 0..hollows.size { @pressed[each].dent.is_for(hollows[each]) }
     invariant alarms.follows(old alarms, @target.bytes, old @target.bytes)
 
     @pressed[number].is_queued = false
@@ -198,13 +208,14 @@ pub inline fn Press.update(edit self, hollows: [Hollow], edit alarms: Alarms) {
   }
 
   proof painted_keeps_step(self)
+  proof painted_has_walls(self, hollows)
 }
 
 // Gives a hollow a new dent, and queues it. Until it's painted, its patch covers its old dent too.
 inline fn Press.reshape(edit self, number: Size, dent: Dent) {
-  proved require dent.bottom.level <= dent.shelf.level
+  proved require dent.is_dug_into(@relief)
 
-  claim @is_measured(number), @pressed[number].is_queued
+  claim @is_measured(number), @pressed[number].is_queued, @pressed[number].dent == dent
   claim identical(self, Press {
     ..old self,
     pressed: @pressed,
@@ -239,11 +250,13 @@ inline fn Press.reshape(edit self, number: Size, dent: Dent) {
 simd fn Press.sink_with_near(edit self, number: Size) {
   proved require @is_painting(number), @knows_near(number)
 
-  claim @is_painting(number), @knows_near(number), @target == old @target, @relief == old @relief
+  claim @is_painting(number), @knows_near(number), @target == old @target, @has_ground_of(old self)
+  claim @has_sunk(number, @near.size)
 
   for position in 0..@near.size {
+    invariant @has_sunk(number, position)
     invariant @is_painting(number), @knows_near(number), @near == old @near
-    invariant @max_step == old @max_step, @target == old @target, @relief == old @relief
+    invariant @max_step == old @max_step, @target == old @target, @has_ground_of(old self)
 
     @sink(number, @near[position], proof_only(number))
     @sink(@near[position], number, proof_only(number))
@@ -259,7 +272,11 @@ inline fn Press.sink(edit self, sinking: Size, other: Size, current: ProofOnly<S
     @knows_near(current),
     @near == old @near,
     @target == old @target,
-    @relief == old @relief
+    @has_ground_of(old self)
+  claim @is_queued(sinking) or @is_clear(sinking, other)
+  claim every number in 0..@pressed.size {
+    @pressed[number].is_queued or @pressed[number] == (old @pressed)[number]
+  }
 
   var dent = copy @pressed[sinking].dent
   if not dent.sink_beside(@pressed[other].dent, @max_step) { return }
@@ -270,11 +287,14 @@ inline fn Press.sink(edit self, sinking: Size, other: Size, current: ProofOnly<S
 // Works out the target afresh in a hollow's patch, from the relief and the dents that reach it.
 inline fn Press.paint(edit self, number: Size, edit alarms: Alarms) {
   proved require @is_painting(number), lists_near(@near, @patches.all, number, @pressed.size)
-  proved require not @pressed[number].is_queued, alarms.grid == @target.grid
+  proved require not @pressed[number].is_queued,
+    @has_sunk(number, @near.size),
+    alarms.grid == @target.grid
 
-  claim @relief == old @relief
+  claim @has_ground_of(old self)
   claim @is_painting(-1), alarms.follows(old alarms, @target.bytes, old @target.bytes)
 
+  proof far_dents_are_clear(self, number)
   Patch { columns, rows } = @patches.all[number]
   Pressed { dent, lowered_rows, .. } = @pressed[number]
   for column in columns.start / block_size..(columns.end - 1) / block_size + 1 {

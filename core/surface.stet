@@ -43,6 +43,8 @@ pub type Surface {
   claim @pins.is_ready(@shape.target.bytes)
   claim @is_stale or @shape.target.keeps_step(@shape.max_step)
   claim every hollow in @hollows { hollow.is_on(@pins.grid) }
+  claim @shape.knows(@hollows)
+  claim @is_stale or every hollow in @hollows { hollow.has_walls(@pins.grid, @shape.target.bytes) }
   claim @hollow_pins.counts.size == @pins.grid.rows, @bus.row_count == @pins.grid.rows
   claim every y in 0..@pins.grid.rows { @hollow_pins.counts[y] == pins_in_row(@hollows, y) }
 

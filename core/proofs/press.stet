@@ -4,7 +4,7 @@ part of press
 
 // What holds between calls.
 pub spec fn Press.is_sound(self) -> Bool {
-  @is_painted_except(-1) and every number in 0..@pressed.size {
+  @is_painted_except(-1) and @are_clear_except(-1) and every number in 0..@pressed.size {
     if @pressed[number].is_queued { @queue.has(number) } else { @is_measured(number) }
   }
 }
@@ -15,12 +15,13 @@ pub spec fn Press.is_dented(self, place: Place) -> Bool {
 
 // What holds while the queue is emptied. `current` has been taken off it, or is -1.
 spec fn Press.is_painting(self, current: Int) -> Bool {
-  @is_painted_except(current) and every number in 0..@pressed.size {
+  @is_painted_except(current) and @are_clear_except(current) and every number in 0..@pressed.size {
     @is_measured(number) and (not @pressed[number].is_queued or @queue.has(number))
   }
 }
 
-// Whether a hollow's patch and lowered rows have each pin that its dent lowers.
+// Whether a hollow's patch and lowered rows have each pin that its dent lowers, and its patch has
+// its walls.
 spec fn Press.is_measured(self, number: Int) -> Bool {
   0 <= number < @pressed.size
     and covers(
@@ -33,15 +34,72 @@ spec fn Press.is_measured(self, number: Int) -> Bool {
 }
 
 spec fn covers(patch: Patch, rows: Span, dent: Dent, relief: HeightMap, max_step: u8) -> Bool {
-  dent.bottom.level <= dent.shelf.level
-    and relief.grid.has(dent.bottom.center)
-    and relief.grid.has(dent.shelf.center)
+  dent.is_dug_into(relief)
+    and (every place: Place {
+      if relief.grid.has(place) and dent.is_breached(place, 0) { patch.has(place) }
+    })
     and 0 <= rows.start
     and rows.end <= relief.grid.rows
     and every place: Place {
       if relief.grid.has(place) and dent.height(place, max_step) < relief.height(place) {
         patch.has(place) and rows.has(place.y)
       }
+    }
+}
+
+// Whether the hollows that are done leave each other their walls.
+spec fn Press.are_clear_except(self, current: Int) -> Bool {
+  every a in 0..@pressed.size, b in 0..@pressed.size {
+    a == b
+      or a == current
+      or b == current
+      or @pressed[a].is_queued
+      or @pressed[b].is_queued
+      or @is_clear(a, b)
+  }
+}
+
+spec fn Press.is_clear(self, number: Int, other: Int) -> Bool {
+  0 <= number < @pressed.size
+    and 0 <= other < @pressed.size
+    and @pressed[number].dent.is_clear_of(@pressed[other].dent, @relief.grid, @max_step)
+}
+
+// Whether a hollow and the first few that are near it are clear of each other, or are queued.
+spec fn Press.has_sunk(self, number: Int, count: Int) -> Bool {
+  every i in 0..min(count, @near.size) {
+    @is_queued(number)
+      or @is_queued(@near[i])
+      or (@is_clear(number, @near[i]) and @is_clear(@near[i], number))
+  }
+}
+
+pub spec fn Press.is_queued(self, number: Int) -> Bool {
+  0 <= number < @pressed.size and @pressed[number].is_queued
+}
+
+// Whether each hollow that has changed since it was pressed is queued.
+pub spec fn Press.knows(self, hollows: [Hollow]) -> Bool {
+  @pressed.size == hollows.size and every number in 0..hollows.size {
+    @pressed[number].is_queued or @pressed[number].dent.is_for(hollows[number])
+  }
+}
+
+// Whether hollows have been queued, and that's all that has happened to them.
+pub spec fn Press.has_queued_since(self, before: Press) -> Bool {
+  @pressed.size == before.pressed.size and every number in 0..@pressed.size {
+    @pressed[number].dent == before.pressed[number].dent
+      and (@pressed[number].is_queued or not before.pressed[number].is_queued)
+  }
+}
+
+// Whether the relief is the same, and each dent is where it was.
+spec fn Press.has_ground_of(self, before: Press) -> Bool {
+  @relief == before.relief
+    and @pressed.size == before.pressed.size
+    and every number in 0..@pressed.size {
+      @pressed[number].dent.bottom.center == before.pressed[number].dent.bottom.center
+        and @pressed[number].dent.shelf.center == before.pressed[number].dent.shelf.center
     }
 }
 
@@ -92,6 +150,52 @@ proof fn painted_keeps_step(press: Press) {
     }
   } by {
     dent_keeps_step(press.pressed[number].dent, a, b, press.max_step)
+  }
+}
+
+proof fn painted_has_walls(press: Press, hollows: [Hollow]) {
+  require press.is_painting(-1), press.queue.size == 0, press.knows(hollows)
+
+  spec grid = press.relief.grid
+
+  claim every hollow in hollows { hollow.has_walls(grid, press.target.bytes) }
+
+  prove every place: Place {
+    if grid.has(place) { press.is_painted(place) }
+  }
+
+  prove every number in 0..hollows.size, floor: Place, wall: Place {
+    hollow = hollows[number]
+    if hollow.has_floor(floor)
+        and grid.has(wall)
+        and wall.is_beside(floor)
+        and not hollow.has_floor(wall) {
+      press.target.height(floor) < press.target.height(wall)
+    }
+  } by {
+    dent = press.pressed[number].dent
+    dent_has_walls(dent, press.relief, hollows[number], floor, wall, press.max_step)
+    prove press.target.height(floor) <= dent.height(floor, press.max_step)
+    prove dent.height(floor, press.max_step) < press.relief.height(wall)
+    prove every other in 0..hollows.size {
+      dent.height(floor, press.max_step) < press.dent_height(other, wall)
+    }
+  }
+}
+
+// A dent whose patch is apart from a hollow's is above the relief at that hollow's walls.
+proof fn far_dents_are_clear(press: Press, number: Int) {
+  require press.is_painting(number),
+    press.has_sunk(number, press.near.size),
+    not press.is_queued(number)
+  require lists_near(press.near, press.patches.all, number, press.pressed.size)
+
+  claim press.are_clear_except(-1)
+
+  prove every other in 0..press.pressed.size {
+    other == number
+      or press.patches.all[other].overlaps(press.patches.all[number])
+      or (press.is_clear(number, other) and press.is_clear(other, number))
   }
 }
 
@@ -190,6 +294,7 @@ spec fn Press.has_painted(self, before: Press, number: Int, column: Int, y: Int)
 
 proof fn patch_is_painted(press: Press, before: Press, number: Int) {
   require before.is_painting(number),
+    before.are_clear_except(-1),
     lists_near(before.near, before.patches.all, number, before.pressed.size)
   require press.has_painted(
     before,
