@@ -208,6 +208,11 @@ pub fn Table.add_ball(edit self, place: Place) -> Int fails Refusal {
 
   if not @surface.pins.grid.has(place) { fail :off_table(place) }
   if not @traffic.add(place) { fail :too_near_a_ball(place) }
+  proof positions_are_apart(@traffic)
+  prove every ball in 0..@errands.size { not @surface.hollows[ball].touches(place) } by {
+    prove @traffic.position(@errands.size).has(place)
+  }
+
   @surface.add_hollow(place)
   @timers.start(@errands.size, @now)
   @errands.push(:none_yet)
@@ -232,6 +237,10 @@ pub fn Table.send(edit self, ball: Int, destination: Place) fails Refusal {
 pub fn Table.tick(edit self) -> ignorable List<Delivery> {
   // Neighbors keep to the step throughout, however fast or late each motor moves.
   claim @settings.grid().keeps_step_between((old self).heights(), @heights(), @settings.max_step)
+
+  // Every ball's walls stay above it throughout, and it only ever rolls to the pin beside it.
+  claim @surface.has_kept_walls((old @surface).pins.scene(), old @surface.hollows)
+  claim every ball in 0..@report.size { @report[ball].place.touches((old @report)[ball].place) }
 
   // No row that holds a ball waits while a decorative one is sent, and none waits while there's
   // room.
@@ -268,6 +277,7 @@ simd fn Table.start_hops(edit self) {
     invariant every each in 0..@errands.size { agree_on(each, @surface, @traffic, @report) }
 
     to = @traffic.next_hop(ball) else return false
+    proof positions_are_apart(@traffic)
     @surface.start_hop(ball, to)
     true
   })

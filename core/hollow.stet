@@ -23,6 +23,11 @@ pub spec fn Hollow.is_on(self, grid: Grid) -> Bool {
     and if @is_hopping() { @next.is_beside(@ball) } else { @next == @ball }
 }
 
+// Whether a ball at a place would touch this one, at either end of its hop.
+pub spec fn Hollow.touches(self, place: Place) -> Bool {
+  @ball.touches(place) or @next.touches(place)
+}
+
 pub spec fn Hollow.has_floor(self, place: Place) -> Bool {
   (@stage is not :forming and place == @ball) or (@stage is :tipping and place == @next)
 }
@@ -86,6 +91,11 @@ pub inline fn Hollow.settled(self, grid: Grid, heights: [u8]) -> Hollow? {
   require grid.has(@ball), grid.has(@next)
 
   claim if result is some(after) { after == @advanced() and @stage is not :resting }
+
+  // A stage only begins once its walls are there.
+  claim if @is_on(grid) and @has_walls(grid, heights) and result is some(after) {
+    after.has_walls(grid, heights)
+  }
 
   (here, around) = grid.heights_around(heights, @ball)
   (there, around_next) = grid.heights_around(heights, @next)

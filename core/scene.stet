@@ -1,7 +1,7 @@
 // The rule for a whole table, one pin at a time, and why it's safe. None of this is built:
 // pins.stet is proved to move its blocks by it.
 import ./grid { Grid, Place }
-import ./hollow { kept_above, kept_below }
+import ./hollow { Move, kept_above, kept_below, wall_holds_while_moving }
 import ./motion { Limits, Pin, is_between, move_pin, step_holds_while_moving }
 import ./pin_set { PinSet }
 
@@ -154,6 +154,33 @@ pub proof fn step_holds(scene: Scene, after: [u8], target: [u8]) {
       scene.limits,
     )
   }
+}
+
+// A wall stays above its floor, on their way to a target in which it's above it too.
+pub proof fn wall_holds(scene: Scene, after: [u8], target: [u8], floor: Place, wall: Place) {
+  require scene.keeps_step(), scene.may_pass(after, target)
+  require scene.grid.has(floor), scene.grid.has(wall), wall.is_beside(floor)
+  require scene.floors.contains(floor), not scene.floors.contains(wall)
+  require scene.height(floor) < scene.height(wall),
+    scene.grid.height(target, floor) < scene.grid.height(target, wall)
+
+  spec highest = max(scene.height(floor), scene.grid.height(after, floor))
+  spec lowest = min(scene.height(wall), scene.grid.height(after, wall))
+
+  claim highest < lowest
+
+  (floor_goal, wall_goal) = (scene.grid.height(target, floor), scene.grid.height(target, wall))
+  (floor_next, wall_next) = (scene.next(floor, floor_goal), scene.next(wall, wall_goal))
+  heads_for_goal(scene, floor, floor_goal)
+  heads_for_goal(scene, wall, wall_goal)
+  prove floor_next < scene.height(wall) by { unfold scene.next(floor, floor_goal) }
+  prove wall_next > scene.height(floor) by { unfold scene.next(wall, wall_goal) }
+  wall_holds_while_moving(
+    Move { height: scene.height(floor), next: floor_next, target: floor_goal },
+    Move { height: scene.height(wall), next: wall_next, target: wall_goal },
+    highest,
+    lowest,
+  )
 }
 
 // Whether a pin and its neighbors are the same in two scenes.

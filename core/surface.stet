@@ -7,7 +7,7 @@ import ./motion { Limits }
 import ./pins { Pins }
 import ./press { Press }
 import ./row_counts { RowCounts }
-import ./scene { Scene, step_holds, still_rows_stay }
+import ./scene { Scene, step_holds, still_rows_stay, wall_holds }
 
 part proofs/surface
 
@@ -43,6 +43,8 @@ pub type Surface {
   claim @pins.is_ready(@shape.target.bytes)
   claim @is_stale or @shape.target.keeps_step(@shape.max_step)
   claim every hollow in @hollows { hollow.is_on(@pins.grid) }
+  claim are_apart(@hollows), are_floors_of(@pins.scene(), @hollows)
+  claim every hollow in @hollows { hollow.has_walls(@pins.grid, @pins.scene().heights) }
   claim @shape.knows(@hollows)
   claim @is_stale or every hollow in @hollows { hollow.has_walls(@pins.grid, @shape.target.bytes) }
   claim @hollow_pins.counts.size == @pins.grid.rows, @bus.row_count == @pins.grid.rows
@@ -116,9 +118,9 @@ pub fn Surface.show(edit self, relief: HeightMap) {
 // animation could keep the bus on the holding rows for good.
 pub fn Surface.is_ready_for_relief(self) -> Bool { not @bus.is_sweeping() }
 
-// The place mustn't be on or beside a pin of another hollow.
 pub fn Surface.add_hollow(edit self, place: Place) {
   require @pins.grid.has(place)
+  proved require every hollow in @hollows { not hollow.touches(place) }
 
   claim @hollows == old @hollows + [Hollow { ball: place, next: place, stage: :forming }]
 
@@ -129,10 +131,13 @@ pub fn Surface.add_hollow(edit self, place: Place) {
   @is_stale = true
 }
 
-// Starts passing a ball to the pin beside it, which mustn't be beside a pin of another hollow.
+// Starts passing a ball to the pin beside it.
 pub inline fn Surface.start_hop(edit self, ball: Int, to: Place) {
   require @hollows[ball].stage is :resting, @hollows[ball].ball.distance_to(to) == 1
   require @pins.grid.has(to)
+  proved require every other in 0..@hollows.size {
+    other == ball or not @hollows[other].touches(to)
+  }
 
   claim @hollows == (old @hollows).with_item_at(ball, Hollow {
     ball: (old @hollows)[ball].ball,
@@ -152,6 +157,7 @@ pub inline fn Surface.start_hop(edit self, ball: Int, to: Place) {
 pub fn Surface.tick(edit self) {
   claim @has_moved_from(old @pins), @has_advanced_from(old @hollows)
   claim @has_shared_bus((old @pins).scene(), old @hollows)
+  claim @has_kept_walls((old @pins).scene(), old @hollows)
 
   if @is_stale { @reshape() }
   @move_pins()
@@ -208,13 +214,15 @@ fn Surface.move_pins(edit self) {
   proved require not @is_stale
 
   claim @has_moved_from(old @pins), @hollows == old @hollows, not @is_stale
-  claim @has_shared_bus((old @pins).scene(), @hollows)
+  claim @has_shared_bus((old @pins).scene(), @hollows),
+    @has_kept_walls((old @pins).scene(), @hollows)
 
   spec (scene, target) = (@pins.scene(), @shape.target.bytes)
   @bus.mark_awake_rows(@pins.alarms)
   @bus.fill(edit @pins, @shape.target.bytes)
   @pins.run_motors(@bus.sent, proof_only(target))
   proof step_holds(scene, @pins.scene().heights, target)
+  proof walls_hold(scene, @pins.scene().heights, target, @hollows)
 
   spec filled = @bus
 

@@ -100,5 +100,60 @@ pub spec fn Surface.has_same_balls(self, before: Surface) -> Bool {
   identical(@pins, before.pins)
     and @bus.allowance == before.bus.allowance
     and @hollows.size == before.hollows.size
-    and every number in 0..@hollows.size { @hollows[number].ball == before.hollows[number].ball }
+    and every number in 0..@hollows.size {
+      @hollows[number].ball == before.hollows[number].ball
+        and (@hollows[number] == before.hollows[number]
+          or (before.hollows[number].stage is :resting and @hollows[number].stage is :digging))
+    }
+}
+
+spec fn are_apart(hollows: [Hollow]) -> Bool {
+  every a in 0..hollows.size, b in 0..hollows.size {
+    a == b or not (hollows[a].touches(hollows[b].ball) or hollows[a].touches(hollows[b].next))
+  }
+}
+
+// Whether the floors that the pins go by are those of the hollows.
+spec fn are_floors_of(scene: Scene, hollows: [Hollow]) -> Bool {
+  every place: Place {
+    if scene.grid.has(place) {
+      scene.floors.contains(place)
+        == any number in 0..hollows.size { hollows[number].has_floor(place) }
+    }
+  }
+}
+
+// Whether the hollows kept their walls throughout a tick that began with this scene.
+pub spec fn Surface.has_kept_walls(self, scene: Scene, hollows: [Hollow]) -> Bool {
+  every hollow in hollows {
+    hollow.keeps_walls_between(@pins.grid, scene.heights, @pins.scene().heights)
+  }
+}
+
+proof fn walls_hold(scene: Scene, after: [u8], target: [u8], hollows: [Hollow]) {
+  require scene.keeps_step(),
+    scene.may_pass(after, target),
+    are_apart(hollows),
+    are_floors_of(scene, hollows)
+  require every hollow in hollows {
+    hollow.is_on(scene.grid)
+      and hollow.has_walls(scene.grid, scene.heights)
+      and hollow.has_walls(scene.grid, target)
+  }
+
+  claim every hollow in hollows { hollow.keeps_walls_between(scene.grid, scene.heights, after) }
+
+  spec grid = scene.grid
+  prove every number in 0..hollows.size, floor: Place, wall: Place {
+    hollow = hollows[number]
+    if hollow.has_floor(floor)
+        and grid.has(wall)
+        and wall.is_beside(floor)
+        and not hollow.has_floor(wall) {
+      max(scene.height(floor), grid.height(after, floor))
+        < min(scene.height(wall), grid.height(after, wall))
+    }
+  } by {
+    wall_holds(scene, after, target, floor, wall)
+  }
 }
