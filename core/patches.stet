@@ -34,14 +34,17 @@ inline fn Spans.may_overlap(self, span: Span) -> u32 {
   var mask: u32 = 0
   for k in 0..group_size {
     invariant every lane in 0..k {
-      if @lasts[lane] -% start <= @widths[lane].saturating_add(width) { has_bit32(mask, lane) }
+      if @lasts[lane] -% start <= capped_sum(@widths[lane], width) { has_bit32(mask, lane) }
     }
 
-    mask |= if @lasts[k] -% start <= @widths[k].saturating_add(width) { u32(1) << k } else { 0 }
+    mask |= if @lasts[k] -% start <= capped_sum(@widths[k], width) { u32(1) << k } else { 0 }
   }
 
   mask
 }
+
+// This is `saturating_add`, whose own vector code goes through 64-bit lanes.
+inline fn capped_sum(a: u16, b: u16) -> u16 { min(a, ~b) +% b }
 
 type Group { columns: Spans = Spans {}, rows: Spans = Spans {} }
 
