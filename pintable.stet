@@ -246,6 +246,9 @@ pub fn Table.tick(edit self) -> ignorable List<Delivery> {
   // room.
   claim @surface.has_shared_bus((old @surface).pins.scene(), old @surface.hollows)
 
+  // Each pin of a row that's sent goes as far toward its target as those rules allow.
+  claim @surface.has_followed_rule((old @surface).pins.scene())
+
   // No pin moves without a command, or further than its motor can go.
   claim every place: Place {
     if @settings.grid().has(place) {

@@ -155,6 +155,7 @@ pub inline fn Surface.start_hop(edit self, ball: Int, to: Place) {
 }
 
 pub fn Surface.tick(edit self) {
+  claim @has_followed_rule((old @pins).scene())
   claim @has_moved_from(old @pins), @has_advanced_from(old @hollows)
   claim @has_shared_bus((old @pins).scene(), old @hollows)
   claim @has_kept_walls((old @pins).scene(), old @hollows)
@@ -213,6 +214,7 @@ simd fn Surface.reshape(edit self) {
 fn Surface.move_pins(edit self) {
   proved require not @is_stale
 
+  claim @has_followed_rule((old @pins).scene())
   claim @has_moved_from(old @pins), @hollows == old @hollows, not @is_stale
   claim @has_shared_bus((old @pins).scene(), @hollows),
     @has_kept_walls((old @pins).scene(), @hollows)

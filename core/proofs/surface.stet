@@ -14,6 +14,15 @@ pub spec fn Surface.has_moved_from(self, before: Pins) -> Bool {
     }
 }
 
+// Whether each pin in the commands' rows has gone where the rule says.
+pub spec fn Surface.has_followed_rule(self, scene: Scene) -> Bool {
+  every place: Place {
+    if scene.grid.has(place) and @bus.sent.has(place.y) {
+      @pins.scene().height(place) == scene.next(place, @shape.target.height(place))
+    }
+  }
+}
+
 // Whether a row holds any of the balls.
 spec fn is_holding(hollows: [Hollow], y: Int) -> Bool {
   any number in 0..hollows.size { hollows[number].is_held_by(y) }
