@@ -209,10 +209,6 @@ pub fn Table.add_ball(edit self, place: Place) -> Int fails Refusal {
   if not @surface.pins.grid.has(place) { fail :off_table(place) }
   if not @traffic.add(place) { fail :too_near_a_ball(place) }
   proof positions_are_apart(@traffic)
-  prove every ball in 0..@errands.size { not @surface.hollows[ball].touches(place) } by {
-    prove @traffic.position(@errands.size).has(place)
-  }
-
   @surface.add_hollow(place)
   @timers.start(@errands.size, @now)
   @errands.push(:none_yet)
@@ -275,7 +271,6 @@ simd fn Table.start_hops(edit self) {
   claim @surface.has_same_balls(old @surface)
 
   @timers.offer_hops(@now, @settings.ticks_per_pin, ball => {
-    invariant @surface.has_same_balls(old @surface)
     invariant @traffic.grid() == (old @traffic).grid(), @traffic.ball_count() == @errands.size
     invariant every each in 0..@errands.size { agree_on(each, @surface, @traffic, @report) }
 
@@ -300,7 +295,6 @@ inline fn finish_hops(surface: Surface, edit traffic: Traffic, edit report: [Bal
 
   rested = surface.newly_resting
   for position, ball in rested {
-    invariant traffic.grid() == (old traffic).grid(), traffic.ball_count() == report.size
     invariant every each in 0..report.size {
       agree_on(each, surface, traffic, report)
         or (has_rolled(each, surface, traffic)
@@ -394,6 +388,7 @@ pub fn Table.balls(self) -> List<Ball> {
   // No two balls touch.
   claim every a in 0..result.size, b in 0..a { result[a].place.moves_to(result[b].place) >= 2 }
 
+  // Each is on a pin that it holds in the traffic.
   proof positions_are_apart(@traffic)
   if not @has_new_errands { return @report }
   List.filled_by(@report.size, ball => Ball { ..@report[ball], status: @status_of(ball) })

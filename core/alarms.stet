@@ -116,8 +116,6 @@ pub inline fn Alarms.awake_rows(self, word: Size) -> u64 {
   awake = @awake[64 * word + 1..][..64]
   var mask: u64 = 0
   for k in 0..64 {
-    invariant every j in 0..k { awake[j] == 0 or has_bit(mask, j) }
-
     mask |= if awake[k] != 0 { u64(1) << k } else { 0 }
   }
 

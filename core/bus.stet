@@ -104,14 +104,7 @@ pub fn Bus.start_sweep(edit self) {
     @marks(row) == Marks { ..(old self).marks(row), is_unswept: @marks(row).is_unswept }
   }
 
-  for position in 0..@bands.size {
-    invariant @bands.size == (old @bands).size
-    invariant every i in 0..@bands.size {
-      @bands[i] == Band { ..(old @bands)[i], unswept: @bands[i].unswept }
-    }
-
-    @bands[position].unswept |= @bands[position].dirty
-  }
+  for edit band in @bands { band.unswept |= band.dirty }
 }
 
 pub fn Bus.is_sweeping(self) -> Bool { @bands.any(band => band.unswept != 0) }
@@ -203,11 +196,6 @@ pub simd fn Bus.mark_awake_rows(edit self, alarms: Alarms) {
 
   simd512.enable()
   for position in 0..@bands.size {
-    invariant @bands.size == (old @bands).size
-    invariant every i in 0..@bands.size {
-      @bands[i] == Band { ..(old @bands)[i], awake: @bands[i].awake }
-    }
-
     invariant every place: Place {
       if place.y < 64 * position and @marks(place.y).is_dirty and alarms.is_awake(place) {
         @marks(place.y).is_awake
@@ -269,13 +257,7 @@ inline fn Bus.start_tick(edit self) {
   }
 
   @sent.clear()
-  for position in 0..@bands.size {
-    invariant every i in 0..@bands.size {
-      @bands[i] == if i < position { Band { ..(old @bands)[i], sent: 0 } } else { (old @bands)[i] }
-    }
-
-    @bands[position].sent = 0
-  }
+  for edit band in @bands { band.sent = 0 }
 }
 
 // Goes once around the rows of one kind, or until the bus is full, and returns where to start next.
@@ -296,14 +278,12 @@ inline fn Bus.take_turns(
 
   var next = start
   for position in start / 64..@bands.size {
-    invariant @is_filling(pins, target), pins.stands_as(old pins)
     invariant @follows(old self, is_holding, (old pins).scene(), target)
 
     next = @take_band(position, start - 64 * position, is_holding, edit pins, target) else next
   }
 
   for position in 0..@bands.size {
-    invariant @is_filling(pins, target), pins.stands_as(old pins)
     invariant @follows(old self, is_holding, (old pins).scene(), target)
     invariant every row in 0..64 * position {
       @sent.size == @allowance or not @marks(row).waits(is_holding)
@@ -414,13 +394,11 @@ inline fn push_bits(edit rows: List<Int>, first_row: Int, mask: u64) {
       if has_bit(rest, k) { has_bit(mask, k) }
     }
 
-    invariant every i in 0..(old rows).size { rows[i] == (old rows)[i] }
     invariant every i in (old rows).size..rows.size { has_bit(mask, rows[i] - first_row) }
     invariant every i in (old rows).size..rows.size, k in 0..64 {
       if has_bit(rest, k) { rows[i] < first_row + k }
     }
 
-    invariant every j in (old rows).size..rows.size, i in (old rows).size..j { rows[i] < rows[j] }
     invariant every row: Int {
       rows.has(row)
         == ((old rows).has(row)

@@ -33,15 +33,8 @@ pub inline fn Cover.move(edit self, from: Span, to: Span) {
   }
 
   Span { start, end } = from.joined(to)
-  var first = start
-  while first < end {
-    invariant every y: Int {
-      @count(y)
-        == (old self).count(y) + if y < first { Int(to.has(y)) - Int(from.has(y)) } else { 0 }
-    }
-
+  for first in start..end by window {
     shift_counts(edit @counts[first..][..window], bits_of(from, first), bits_of(to, first))
-    first += window
   }
 }
 

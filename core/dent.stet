@@ -91,20 +91,12 @@ pub proof fn dent_has_walls(
   spec height = dent.height(floor, max_step)
 
   claim height < dent.height(wall, max_step), dent.is_breached(wall, height)
-
-  unfold dent.height(floor, max_step)
-  unfold dent.height(wall, max_step)
-  cases dent.bottom.center.moves_to(wall) == 1
-  prove dent.shelf.center.moves_to(wall) <= 2
 }
 
 pub proof fn dent_keeps_step(dent: Dent, a: Place, b: Place, max_step: u8) {
   require a.is_beside(b)
 
   claim dent.height(a, max_step) <= dent.height(b, max_step) + max_step
-
-  mul_monotonic(dent.bottom.center.moves_to(a), dent.bottom.center.moves_to(b) + 1, max_step)
-  mul_monotonic(dent.shelf.center.moves_to(a), dent.shelf.center.moves_to(b) + 1, max_step)
 }
 
 // The dent that a hollow makes if no other is near. Where the relief is low, it's only as deep as
@@ -159,8 +151,6 @@ pub inline fn Dent.sink_beside(edit self, other: Dent, max_step: u8) -> Bool {
 inline fn Dent.lowest_beside(self, place: Place, max_step: u8) -> Int {
   claim every near: Place {
     if near.is_beside(place) { result <= @height(near, max_step) }
-  } by {
-    if near.is_beside(place) { dent_keeps_step(self, place, near, max_step) }
   }
 
   min(@bottom.height_at(place, max_step), @shelf.height_at(place, max_step)) - max_step
@@ -250,11 +240,6 @@ proof fn clear_beyond(
     }
   } by {
     steps_add_up(relief.grid, relief.bytes, max_step, place, edge)
-    multiply_both_sides(
-      funnel.center.moves_to(place),
-      funnel.center.moves_to(edge) + place.moves_to(edge),
-      max_step,
-    )
   }
 }
 
@@ -276,13 +261,6 @@ pub inline fn Dent.patch(self, lowered_rows: Span, grid: Grid, max_step: u8) -> 
 
   (a, b) = (@bottom.center, @shelf.center)
   reach = max(Int((255 - @bottom.level) / max_step), 1)
-  prove every place: Place {
-    min(a.moves_to(place), b.moves_to(place)) <= reach or @height(place, max_step) >= 255
-  } by {
-    mul_monotonic(reach + 1, max(a.moves_to(place), reach + 1), max_step)
-    mul_monotonic(reach + 1, max(b.moves_to(place), reach + 1), max_step)
-  }
-
   Patch {
     columns: around(a.x, b.x, reach, grid.columns),
     rows: around(a.y, b.y, 1, grid.rows).joined(lowered_rows),

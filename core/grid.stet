@@ -89,8 +89,6 @@ pub proof fn steps_add_up(grid: Grid, heights: [u8], max_step: Int, a: Place, b:
     }
 
     steps_add_up(grid, heights, max_step, next, b)
-    prove grid.height(heights, a) <= grid.height(heights, next) + max_step
-    multiply_both_sides(a.moves_to(b), next.moves_to(b) + 1, max_step)
   }
 }
 

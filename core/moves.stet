@@ -68,7 +68,6 @@ fn Moves.grow_to(edit self, size: Size) {
 
   @flips.grow_to(size, [0; block_size])
   @positions.grow_to(size, 0)
-  proof spare_room_is_ignored(self, old self, @count)
 }
 
 // Adds a block's move. One that moves no pin is listed too, since the next store would have to wait
@@ -109,12 +108,10 @@ pub inline fn Moves.make(edit self, edit heights: [u8]) {
       heights[at] == flipped((old heights)[at], flip_by(@flips, @positions, move, at))
     }
 
-    spec before = heights
     store(edit heights, start, flip_block(load(heights, start), flips[move]))
     prove every at in start..start + block_size {
       heights[at] == flipped((old heights)[at], flip_by(@flips, @positions, move + 1, at))
     } by {
-      prove heights[at] == flipped(before[at], @flips[move][at - start])
       flips_add_up(
         (old heights)[at],
         flip_by(@flips, @positions, move, at),

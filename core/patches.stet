@@ -33,10 +33,6 @@ inline fn Spans.may_overlap(self, span: Span) -> u32 {
   (start, width) = (u16.wrap(span.start), u16(span.end - 1 - span.start))
   var mask: u32 = 0
   for k in 0..group_size {
-    invariant every lane in 0..k {
-      if @lasts[lane] -% start <= capped_sum(@widths[lane], width) { has_bit32(mask, lane) }
-    }
-
     mask |= if @lasts[k] -% start <= capped_sum(@widths[k], width) { u32(1) << k } else { 0 }
   }
 
@@ -102,8 +98,6 @@ pub inline fn Patches.find_near(self, number: Size, edit near: List<Size>) {
   patch = @all[number]
   near.clear()
   for position, group in @groups {
-    invariant lists_near(near, @all, number, position * group_size)
-
     first = position * group_size
     own = u64(number / group_size == position) << (number % group_size)
     hits = group.columns.may_overlap(patch.columns) & group.rows.may_overlap(patch.rows)
@@ -116,7 +110,6 @@ pub inline fn Patches.find_near(self, number: Size, edit near: List<Size>) {
         }
       }
 
-      proof lowest_bit(rest)
       hit = first + rest.trailing_zeros()
       rest &= rest - 1
       if @all.get(hit) is some(other) and other.overlaps(patch) { near.push(hit) }

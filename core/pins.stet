@@ -58,8 +58,6 @@ pub fn Pins.flat(grid: Grid, height: u8, limits: Limits) -> Pins {
   claim every place: Place { not result.scene().floors.contains(place) }
   claim every place: Place {
     if grid.has(place) { result.scene().next(place, height) == height }
-  } by {
-    heads_for_goal(result.scene(), place, height)
   }
 
   blocks_per_row = grid.columns.ceil_div(block_size)
@@ -219,7 +217,6 @@ pub simd fn Pins.plan_rows(edit self, offer: Offer, target: [u8]) -> u64 {
       }
     }
 
-    invariant @is_planning(target), @stands_as(old self)
     invariant every y: Int {
       @is_sending(y) == ((old self).is_sending(y) or has_bit(sent, y - offer.first_row))
     }
@@ -259,7 +256,6 @@ inline fn Pins.plan_row(edit self, y: Size, target: [u8]) -> Bool {
   @plan_blocks(y, 0, awake & ~walled, false, target, edit found)
   var first: Size = 64
   while first < @edges.size {
-    invariant first % 64 == 0, first >= 64
     invariant @is_planned_up_to(old self, y, first, awake, target, found, start)
 
     @plan_blocks(y, first, awake & bits_below(@edges.size - first), true, target, edit found)
@@ -316,7 +312,6 @@ inline fn Pins.plan_block(
   moves = differences(next, heights) != 0
   stays_off = differences(next, goals) & @edges[block].inside != 0
   prove if moves { (old self).scene().can_move(y, target) } by {
-    lowest_bit(differences(next, heights))
     place = Place { x: block * block_size + differences(next, heights).trailing_zeros(), y }
     prove @grid.has(place), (old self).next(place, target) != (old self).scene().height(place)
   }
@@ -561,8 +556,6 @@ pub simd fn Pins.run_motors(edit self, rows: [Int], target: ProofOnly<[u8]>) {
   @make_moves(target)
   spec moved = self
   for position, y in rows {
-    invariant identical(self, Pins { ..moved, alarms: @alarms, moved: @moved })
-    invariant @alarms.includes(moved.alarms)
     invariant every row in 0..@grid.rows {
       (@moved[row] == 0 and @has_woken(moved, row))
         or (@moved[row] == moved.moved[row] and any i in position..rows.size { rows[i] == row })
@@ -608,8 +601,6 @@ inline fn Pins.make_moves(edit self, target: ProofOnly<[u8]>) {
   last = first + (@grid.rows - 1) * columns
   @moves.make(edit @bytes[first..])
   prove @has_moved(old self, target)
-  prove @is_sending(0) or @repeats_row(0, -1)
-  prove @is_sending(@grid.rows - 1) or @repeats_row(@grid.rows - 1, @grid.rows)
   spec heights = @scene().heights
   if @moved[0] != 0 { @bytes.copy_items(first, first - columns, columns) }
   if @moved[@grid.rows - 1] != 0 { @bytes.copy_items(last, last + columns, columns) }

@@ -85,8 +85,6 @@ pub fn Press.set_relief(edit self, relief: HeightMap) -> List<Size> {
   }
 
   for number in 0..@pressed.size {
-    invariant @is_sound(), @has_queued_since(old self)
-    invariant @target == old @target, @relief == old @relief
     invariant every earlier in 0..number { @pressed[earlier].is_queued }
 
     @note_change(number)
@@ -104,12 +102,6 @@ pub fn Press.set_relief(edit self, relief: HeightMap) -> List<Size> {
         @relief.height(place) == (if place.y < y { relief } else { before.relief }).height(place)
           and (@target.height(place) == @relief.height(place)
             or before.target.height(place) != before.relief.height(place))
-      }
-    }
-
-    invariant every place: Place {
-      if grid.has(place) and not changed.has(place.y) {
-        @target.height(place) == before.target.height(place)
       }
     }
 
@@ -255,8 +247,6 @@ simd fn Press.sink_with_near(edit self, number: Size) {
 
   for position in 0..@near.size {
     invariant @has_sunk(number, position)
-    invariant @is_painting(number), @knows_near(number), @near == old @near
-    invariant @max_step == old @max_step, @target == old @target, @has_ground_of(old self)
 
     @sink(number, @near[position], proof_only(number))
     @sink(@near[position], number, proof_only(number))
@@ -298,9 +288,6 @@ inline fn Press.paint(edit self, number: Size, edit alarms: Alarms) {
   Patch { columns, rows } = @patches.all[number]
   Pressed { dent, lowered_rows, .. } = @pressed[number]
   for column in columns.start / block_size..(columns.end - 1) / block_size + 1 {
-    invariant @has_painted(old self, number, column, 0)
-    invariant alarms.follows(old alarms, @target.bytes, old @target.bytes)
-
     x = column * block_size
     inside = bits_below(columns.end - x) & ~bits_below(columns.start - x)
     (bottom, shelf) = (@section(dent.bottom, x), @section(dent.shelf, x))
@@ -317,13 +304,8 @@ inline fn Press.paint(edit self, number: Size, edit alarms: Alarms) {
   proof patch_is_painted(self, old self, number)
   spec painted = self
   @patches.set(number, dent.patch(lowered_rows, @relief.grid, @max_step))
-  prove @is_measured(number)
   prove every place: Place {
     if @relief.grid.has(place) and painted.is_painted(place) { @is_painted(place) }
-  }
-
-  prove every place: Place {
-    if painted.is_waiting(place, -1) { @is_waiting(place, -1) }
   }
 }
 
@@ -374,6 +356,7 @@ inline fn Press.pressed_block(
   var heights = load(@relief.bytes, y * @relief.grid.columns + x)
   @lower_to_dent(edit heights, @pressed[number].dent, x, y, bottom, shelf)
   for position, other in @near {
+    // Each pin is the lowest of the relief and the dents so far.
     invariant @is_pressed_block(heights, x, y, number, position)
 
     beside = @pressed[other].dent

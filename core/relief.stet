@@ -20,7 +20,6 @@ pub simd fn fit(edit map: HeightMap, max_step: u8) {
   grid = map.grid
   var has_cliff = false
   for y in 0..grid.rows {
-    invariant map.grid == grid, map.bytes.size == (old map.bytes).size
     invariant has_cliff or is_smooth(grid, map.bytes, 0, y, max_step)
 
     raise_row(edit map.bytes, grid, y)
@@ -72,7 +71,7 @@ simd fn smooth(edit cut: [u8], grid: Grid, max_step: u8) {
   simd512.enable()
   var filled = cut.map(height => ~height), cutter = RowCutter.new(grid.columns, max_step)
   for y in 0..grid.rows {
-    invariant cutter.columns == grid.columns, cutter.max_step == max_step, filled.size == cut.size
+    // The rows that are done only have cliffs that fall toward the next row.
     invariant is_cut_down(grid, cut, y, max_step), is_cut_down(grid, filled, y, max_step)
 
     cutter.cut_down(edit cut, grid, y)
@@ -80,8 +79,6 @@ simd fn smooth(edit cut: [u8], grid: Grid, max_step: u8) {
   }
 
   for y in reverse 0..grid.rows {
-    invariant filled.size == cut.size
-    invariant is_cut_down(grid, cut, y, max_step), is_cut_down(grid, filled, y, max_step)
     invariant is_averaged_from(grid, cut, filled, y, max_step)
 
     if y > 0 {
@@ -115,12 +112,9 @@ inline fn RowCutter.cut_down(edit self, edit bytes: [u8], grid: Grid, y: Size) {
 
   (start, size) = (y * grid.columns, grid.columns)
   @cut_along(edit bytes[start..start + size])
-  prove only_row_differs(grid, bytes, old bytes, y)
-  prove is_smooth(grid, bytes, y, y + 1, @max_step)
   if y > 0 {
     spec before = bytes
     cut_beside(edit bytes[start..start + size], bytes[start - size..start], @max_step)
-    prove is_cut_by(grid, bytes, before, y, y - 1, @max_step)
     proof cut_keeps_smooth(grid, bytes, before, y, y - 1, @max_step)
   }
 }
@@ -134,9 +128,8 @@ inline fn RowCutter.cut_along(edit self, edit heights: [u8]) {
   (size, margin) = (@columns, @margin)
   @row[margin..][..size].copy_from(heights)
   var shift = 1
-  proof cut_starts(heights, @max_step)
   while shift <= margin {
-    invariant shift >= 1, has_margins(@row, size, margin), has_margins(@spare, size, margin)
+    // Each pass doubles the distance from which a pin has been cut.
     invariant is_cut_within(@row[margin..][..size], heights, shift, @max_step)
 
     cut_shifted(edit @spare[margin..][..size], @row, margin, shift, u8(shift * @max_step))
@@ -171,7 +164,6 @@ inline fn cut_up(edit bytes: [u8], grid: Grid, y: Size, max_step: u8) {
 
   (start, size) = (y * grid.columns, grid.columns)
   cut_beside(edit bytes[start - size..start], bytes[start..start + size], max_step)
-  prove is_cut_by(grid, bytes, old bytes, y - 1, y, max_step)
   proof cut_keeps_smooth(grid, bytes, old bytes, y - 1, y, max_step)
 }
 

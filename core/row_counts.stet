@@ -28,11 +28,5 @@ pub inline fn RowCounts.near_mask(self, word: Size) -> u64 {
     has_bit(result, y - 64 * word) == (@has(y - 1) or @has(y) or @has(y + 1))
   }
 
-  mask = widened(@masks.size, word, at => @masks[at])
-  prove every y in 64 * word..64 * word + 64 {
-    has_bit(mask, y - 64 * word)
-      == (has_row(@masks, y - 1) or has_row(@masks, y) or has_row(@masks, y + 1))
-  }
-
-  mask
+  widened(@masks.size, word, at => @masks[at])
 }

@@ -92,9 +92,6 @@ pub proof fn heads_for_goal(scene: Scene, place: Place, goal: u8) {
   claim is_between(next, pin.height, goal)
   claim pin.height - scene.limits.max_travel <= next <= pin.height + scene.limits.max_travel
   claim is_between(next, pin.height, move_pin(pin.height, goal, pin.around, scene.limits))
-
-  unfold scene.next(place, goal)
-  neighbors_are_close(scene, place, goal)
 }
 
 proof fn neighbors_are_close(scene: Scene, place: Place, goal: u8) {
@@ -130,8 +127,6 @@ pub proof fn step_holds(scene: Scene, after: [u8], target: [u8]) {
     if scene.grid.has(place) {
       height - travel <= scene.grid.height(after, place) <= height + travel
     }
-  } by {
-    heads_for_goal(scene, place, scene.grid.height(target, place))
   }
 
   spec grid = scene.grid
@@ -173,8 +168,10 @@ pub proof fn wall_holds(scene: Scene, after: [u8], target: [u8], floor: Place, w
   (floor_next, wall_next) = (scene.next(floor, floor_goal), scene.next(wall, wall_goal))
   heads_for_goal(scene, floor, floor_goal)
   heads_for_goal(scene, wall, wall_goal)
-  prove floor_next < scene.height(wall) by { unfold scene.next(floor, floor_goal) }
-  prove wall_next > scene.height(floor) by { unfold scene.next(wall, wall_goal) }
+  prove floor_next < scene.height(wall)
+  prove wall_next > scene.height(floor)
+
+  // Each stops short of where the other stands, and their targets keep them from crossing.
   wall_holds_while_moving(
     Move { height: scene.height(floor), next: floor_next, target: floor_goal },
     Move { height: scene.height(wall), next: wall_next, target: wall_goal },
@@ -199,9 +196,6 @@ pub proof fn only_neighbors_matter(scene: Scene, other: Scene, place: Place, goa
   claim if scene.grid.has(place) and scene.is_same_near(other, place) {
     scene.next(place, goal) == other.next(place, goal)
   }
-
-  unfold scene.next(place, goal)
-  unfold other.next(place, goal)
 }
 
 // A row can only begin to move if its target changes, or something in it or in a row beside it.
@@ -215,7 +209,5 @@ pub proof fn still_rows_stay(scene: Scene, before: Scene, target: [u8], old_targ
         and not before.can_move(place.y, old_target) {
       scene.next(place, scene.grid.height(target, place)) == scene.height(place)
     }
-  } by {
-    only_neighbors_matter(scene, before, place, scene.grid.height(target, place))
   }
 }

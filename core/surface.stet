@@ -100,7 +100,6 @@ pub fn Surface.show(edit self, relief: HeightMap) {
       }
     }
 
-    invariant @bus.row_count == old @bus.row_count, @bus.allowance == old @bus.allowance
     invariant every row: Int {
       @bus.marks(row)
         == (old @bus).marks(row).dirtied_if(any i in 0..position { changed[i] == row })
@@ -177,12 +176,10 @@ simd fn Surface.reshape(edit self) {
 
   proof counts_find_holding(@hollows, @hollow_pins, @pins.grid)
   for position in 0..@bus.bands.size {
-    invariant @bus.row_count == old @bus.row_count
     invariant every y in 0..min(64 * position, @pins.grid.rows) {
       @bus.marks(y).is_holding == is_holding(@hollows, y)
     }
 
-    invariant @dented_rows.size == (old @dented_rows).size
     invariant every y: Int {
       before = (old @bus).marks(y)
       if 0 <= y < 64 * position {
@@ -260,8 +257,6 @@ simd fn Surface.settle_hollows(edit self) {
   @newly_resting.clear()
   var first: Size = 0
   while first < @hollows.size {
-    invariant @is_settling(old self, first)
-
     var rest = @stirred_hollows(first)
     spec var done = first
     while rest != 0 {

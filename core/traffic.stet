@@ -92,12 +92,7 @@ pub fn Traffic.send(edit self, ball: Int, destination: Place) {
 fn Traffic.cancel_legs_from(edit self, leg: Int) {
   claim @holds_as(old self)
 
-  for ball in 0..@journeys.size {
-    invariant have_same_holds(@journeys, old @journeys)
-
-    @journeys[ball].cancel_legs_from(leg, edit @bookings)
-  }
-
+  for edit journey in @journeys { journey.cancel_legs_from(leg, edit @bookings) }
   @needs_plan = true
 }
 
@@ -107,8 +102,6 @@ inline fn Journey.cancel_legs_from(edit self, leg: Int, edit bookings: Bookings)
   claim @holds_as(old self)
 
   while @ahead.size > @held_count and @ahead.last() is some(last) and last.leg >= leg {
-    invariant @holds_as(old self)
-
     bookings.remove(last.place, last.leg)
     _ = @ahead.pop_back()
   }
@@ -123,8 +116,6 @@ pub fn Traffic.plan(edit self) {
 
   trips = @journeys.map(journey => Trip { from: journey.end(), to: journey.destination })
   for leg in planner.plan(edit @terrain, @bookings.pins, trips) {
-    invariant have_same_holds(@journeys, old @journeys)
-
     @journeys[leg.ball].add_leg(@next_leg, leg.route, @bookings.pins)
     for place in leg.route {
       @bookings.add(Booking { place, ball: leg.ball, leg: @next_leg })
@@ -142,8 +133,6 @@ inline fn Journey.add_leg(edit self, leg: Int, route: [Place], booked: PinSet) {
   if @ahead.is_empty() { @ahead = Deque() }  // Otherwise it would keep room for its longest route.
   @ahead.reserve(route.size)
   for place in route {
-    invariant @holds_as(old self)
-
     @ahead.push_back(Waypoint { place, leg, hint: if booked.has_near(place) { 0 } else { -1 } })
   }
 }
@@ -187,16 +176,7 @@ inline fn Journey.take_stretch(edit self, ball: Int, edit held: PinSet, bookings
   held.remove(@at)
   @held_count = @free_stretch(ball, held, bookings)
   held.add(@at)
-  for i in 0..@held_count {
-    invariant held.grid == old held.grid
-    invariant every place: Place {
-      if held.spans(place) {
-        held.contains(place) == ((old held).contains(place) or @passes(place, i))
-      }
-    }
-
-    held.add(@ahead[i].place)
-  }
+  for i in 0..@held_count { held.add(@ahead[i].place) }
 }
 
 // Records that a ball has rolled onto the pin that `next_hop` gave it.
@@ -227,7 +207,6 @@ inline fn Journey.advance(edit self) -> Int {
   @at = reached.place
   @held_count -= 1
   prove every i in 1..old @held_count { (old @ahead)[i].place == @ahead[i - 1].place }
-  prove every i in 0..@held_count { @ahead[i].place == (old @ahead)[i + 1].place }
   reached.leg
 }
 

@@ -140,10 +140,6 @@ proof fn painted_keeps_step(press: Press) {
   }
 
   spec grid = press.relief.grid
-  prove every place: Place {
-    if grid.has(place) { press.is_painted(place) }
-  }
-
   prove every number in 0..press.pressed.size, a: Place, b: Place {
     if grid.has(a) and a.is_beside(b) {
       press.target.height(a) <= press.dent_height(number, b) + press.max_step
@@ -160,10 +156,6 @@ proof fn painted_has_walls(press: Press, hollows: [Hollow]) {
 
   claim every hollow in hollows { hollow.has_walls(grid, press.target.bytes) }
 
-  prove every place: Place {
-    if grid.has(place) { press.is_painted(place) }
-  }
-
   prove every number in 0..hollows.size, floor: Place, wall: Place {
     hollow = hollows[number]
     if hollow.has_floor(floor)
@@ -175,8 +167,6 @@ proof fn painted_has_walls(press: Press, hollows: [Hollow]) {
   } by {
     dent = press.pressed[number].dent
     dent_has_walls(dent, press.relief, hollows[number], floor, wall, press.max_step)
-    prove press.target.height(floor) <= dent.height(floor, press.max_step)
-    prove dent.height(floor, press.max_step) < press.relief.height(wall)
     prove every other in 0..hollows.size {
       dent.height(floor, press.max_step) < press.dent_height(other, wall)
     }
@@ -191,12 +181,6 @@ proof fn far_dents_are_clear(press: Press, number: Int) {
   require lists_near(press.near, press.patches.all, number, press.pressed.size)
 
   claim press.are_clear_except(-1)
-
-  prove every other in 0..press.pressed.size {
-    other == number
-      or press.patches.all[other].overlaps(press.patches.all[number])
-      or (press.is_clear(number, other) and press.is_clear(other, number))
-  }
 }
 
 // A hollow that has been queued again looks for those near it again.

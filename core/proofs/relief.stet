@@ -127,12 +127,6 @@ spec fn is_shifted_cut(next: [u8], row: [u8], shift: Int, rise: Int) -> Bool {
   }
 }
 
-proof fn cut_starts(picture: [u8], max_step: u8) {
-  claim is_cut_within(picture, picture, 1, max_step)
-
-  prove every x in 0..picture.size { picture[x] == limit_from(picture, x, x, max_step) }
-}
-
 proof fn cut_doubles(next: [u8], row: [u8], picture: [u8], shift: Int, max_step: u8) {
   require shift >= 1, is_cut_within(row, picture, shift, max_step)
   require is_shifted_cut(next, row, shift, shift * max_step)
@@ -169,11 +163,6 @@ proof fn held_further(height: Int, picture: [u8], from: Int, x: Int, next: Int, 
   claim if next >= height + max(x - from, from - x) * max_step {
     is_held_down(next, picture, x, max_step)
   }
-
-  prove every source in 0..picture.size {
-    limit_from(picture, source, x, max_step)
-      <= limit_from(picture, source, from, max_step) + max(x - from, from - x) * max_step
-  }
 }
 
 // A pin that's out of reach is off the row, or too far away to hold another down.
@@ -182,15 +171,4 @@ proof fn cut_ends(row: [u8], picture: [u8], reach: Int, max_step: u8) {
   require reach > row.size or reach * max_step > 255
 
   claim is_smooth_row(row, max_step)
-
-  unfold is_cut_within(row, picture, reach, max_step)
-  prove every a in 0..row.size, b in 0..row.size, source in 0..row.size {
-    if (a == b + 1 or b == a + 1) and row[b] >= limit_from(picture, source, b, max_step) {
-      row[a] <= row[b] + max_step
-    }
-  } by {
-    prove limit_from(picture, source, a, max_step)
-      <= limit_from(picture, source, b, max_step) + max_step
-    mul_monotonic(reach, max(reach, max(a - source, source - a)), max_step)
-  }
 }

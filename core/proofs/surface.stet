@@ -72,8 +72,8 @@ proof fn counts_find_holding(hollows: [Hollow], pins: RowCounts, grid: Grid) {
     is_holding(hollows, y) == (pins.has(y - 1) or pins.has(y) or pins.has(y + 1))
   } by {
     pins_in_row_is(hollows, y - 1)
-    pins_in_row_is(hollows, y)
-    pins_in_row_is(hollows, y + 1)
+    pins_in_row_is(hollows, y)      // A row holds a ball if it has one of the hollow's pins,
+    pins_in_row_is(hollows, y + 1)  // or if a row on either side does.
   }
 }
 

@@ -99,8 +99,5 @@ pub proof fn positions_are_apart(traffic: Traffic) {
     if a != b and traffic.position(a).has(place) and traffic.position(b).has(other) {
       not place.touches(other)
     }
-  } by {
-    prove if traffic.position(a).has(place) { traffic.journeys[a].holds(place) }
-    prove if traffic.position(b).has(other) { traffic.journeys[b].holds(other) }
   }
 }
