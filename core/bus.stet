@@ -1,7 +1,7 @@
 // The bus to the pins' motors, and the order in which rows get to use it.
 import cpu/simd512
 import ./alarms { Alarms }
-import ./block { bit_for, bits_below, lowest_bit, widened }
+import ./block { bit_for, bits_below, block_size, lowest_bit, widened }
 import ./grid { Count, Place }
 import ./pins { Offer, Pins }
 import ./scene { Scene }
@@ -210,6 +210,7 @@ pub simd fn Bus.mark_awake_rows(edit self, alarms: Alarms) {
 // Gives the dirty rows their turns for a tick, and marks them clean. Those that can move toward
 // the target are sent, and their moves are planned.
 pub inline fn Bus.fill(edit self, edit pins: Pins, target: [u8]) {
+  require target.size == pins.grid.pin_count() + block_size
   proved require pins.is_ready(target), @is_awake_to(pins.scene(), target)
 
   claim @bands.size == (old @bands).size, pins.stands_as(old pins), pins.is_planning(target)
