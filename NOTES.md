@@ -15,6 +15,7 @@ SPEC.md is silent on these. Each has the answer that the package gives today.
 4. A ball never escapes from its hollow, and never touches another ball.
 5. A ball that's sent gets there, whatever is playing, and its delivery time is the tick in which it arrived. It's only left, and reported as blocked, if other balls end up barring every way.
 6. A still relief ends up shown as it was given, apart from hollows and slopes that are too steep.
+7. A call that's refused changes nothing.
 
 ## Other rules
 - The pins start at height 128, and the first tick is tick 1.

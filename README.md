@@ -72,28 +72,51 @@ first frame. The larger table takes a new frame about once in 90 ticks.
 
 ## How it works
 Each module in core/ explains its part. For the picture, `relief` fits frames to the step, `press`
-adds each hollow's `dent`, `pins` moves blocks of 64 pins by the rule in `motion`, `bus` picks the
-rows, and `surface` joins those. For the balls, `route` and `planner` find the ways, `traffic` and
-its `bookings` say who may go, and `hollow` holds each ball and passes it on. A tick only works on
-the hollows that have changed, and the blocks that may be able to move.
+adds each hollow's `dent`, `pins` plans `moves` for blocks of 64 pins by the rule in `motion`, `bus`
+picks the rows, and `surface` joins those. For the balls, `route` and `planner` find the ways,
+`traffic` and its `bookings` say who may go, and `hollow` holds each ball and passes it on. A tick
+only works on the hollows that have changed, and the blocks that `alarms` says may be able to move.
+
+`scene` states where each pin goes, one pin at a time, and core/proofs/ has the other words and
+lemmas that the claims use. Neither is built. `stet doc core/pins.stet --code` prints a module
+without its proofs.
 
 ## What's proved, and what's tested
-**Proved**
-- A tick never has more commands than `rows_per_tick`.
-- In the bus's masks, only dirty rows are sent, no decorative row has a turn in a tick that leaves a
-  holding row waiting, and no row is left waiting while there's room. That the right rows are marked
-  as dirty, awake and holding, that none loses its turn, and that the commands follow the masks with
-  the holding rows first, is only tested.
-- The rule that moves a pin keeps two neighbors within the step at every point of their moves, if
-  they and their targets start within it. The rule that guards a wall likewise keeps it above the
-  ball's pin. That the targets are sound, and that whole rows follow these rules, is only tested.
+**Proved,** for any table and any series of calls. The claims are on `Table` and its methods in
+pintable.stet. They cover the calls that return: that none panics or runs forever is only tested.
+- **The step.** Neighbors never differ by more than `max_step`, at any point of a tick, however fast
+  or late each motor moves. That includes fitting frames, pressing hollows, and the blocks that a
+  tick really moves, at the table's edges and where two blocks meet.
+- **The allowance.** A tick has at most `rows_per_tick` commands, for different rows. Each has its
+  row's new heights and moves at least one pin. No pin moves without a command, or by more than
+  `max_travel`.
+- **Priority.** Rows that hold a ball come first among the commands, and none that could move waits
+  while a decorative row is sent. No row that could move waits while the bus has room, and one that
+  waits stays in the queue (`Bus.fill`). A row could move if the rule in core/scene.stet would take
+  one of its pins toward its target, and a row that's sent follows that rule exactly. That waiting
+  rows take their turns in rotation is only tested.
+- **The walls.** Once a ball has been set down, the pins beside it stay above its own at every point
+  of a tick, apart from the one that it's being tipped toward. That one has walls too.
+- **The balls.** No two are ever on the same or neighboring pins, even in the middle of their hops,
+  and none moves by more than one pin in a tick.
+- **Refusals.** A refused `play`, `show`, `add_ball` or `send` changes nothing. They only refuse no
+  frames, a frame of the wrong size, an unknown ball, a place off the table, or a new ball on or
+  beside a pin that another holds. Which `Refusal` they give is only tested.
 
-**Checked whenever a pin near a ball moves:** a ball rolls by the pins' heights alone, and the
-package panics if that could ever take it anywhere but the next pin of its route.
+The targets are proved to keep to the step and to give each ball its walls. That they show your
+frame, with hollows of the depth that you asked for, is only tested.
 
-**Only tested,** on generated tables and animations: balls keep apart, never deadlock, and are
-delivered at the time that's reported. The commands alone reproduce the height map, and a still
-relief ends up shown exactly. Fitting, pressing, moving a row and finding a route each agree with a
-slow, plain version. tests/plain has a plain version of the whole package too, and under random calls
-the two give the same commands, heights, balls and deliveries. For a longer search, build
-test/plain.stet and give it a number of rounds, such as 500.
+**Checked as it runs,** with a panic: a route stays on the table and goes from a pin to its
+neighbor. Whenever a pin near a ball moves, the heights alone mustn't take that ball anywhere but the
+next pin of its route.
+
+**Only tested,** on generated tables and animations: a ball rolls as soon as its next pin is lower.
+Balls never deadlock, get there unless they're reported as blocked, and are delivered at the time
+that's reported. A still relief ends up shown exactly, and frames keep time.
+- In the tests of whole tables' rules, tests/inspector.tests checks each tick. Its check of priority
+  and walls, core/watch.tests, works pin by pin without the masks. That also runs on tables of
+  several blocks and bands.
+- Fitting, pressing, moving a row and finding a route each agree with a slow, plain version.
+- tests/plain has a plain version of the whole package too, and under random calls the two give the
+  same commands, heights, balls and deliveries. For a longer search, build test/plain.stet and give
+  it a number of rounds, such as 500.
