@@ -137,6 +137,16 @@ pub type Table {
   claim @traffic.grid() == @settings.grid(), @traffic.ball_count() == @errands.size
   claim @surface.hollows.size == @errands.size, @report.size == @errands.size
   claim every ball in 0..@errands.size { agree_on(ball, @surface, @traffic, @report) }
+  claim every pub method { @settings == old @settings }
+
+  // Only a tick moves pins or balls, or sends commands.
+  claim every pub method except [tick] {
+    @heights() == (old self).heights()
+      and @surface.bus.sent == old @surface.bus.sent
+      and every ball in 0..(old @report).size {
+        @report.get(ball)?.place == (old @report)[ball].place
+      }
+  }
 
   // A call that's refused changes nothing.
   claim every pub method except [tick] {
