@@ -1,5 +1,6 @@
 // A show never stops sending balls, so nothing may have to wait for the table to fall quiet.
 import pintable { Place, Settings, Table }
+import random
 
 fn at(x: Int, y: Int) -> Place { Place { x, y } }
 
@@ -69,4 +70,59 @@ test "a frame is shown while balls with slow motors leave most of the bus free" 
   show.run(120)
   show.table.show(List.filled(6 * 20, u8(140)))
   expect show.reaches(2000, table => table.height_at(at(0, 19)) == 140)
+}
+
+// Two plateaus, with a cliff between them that runs along a row.
+fn terraces(settings: Settings, edit rng: random.Rng) -> List<u8> {
+  (edge, upper, lower) = (rng.below(settings.rows), u8(rng.below(256)), u8(rng.below(256)))
+  List.filled_by(settings.columns * settings.rows, i => {
+    if i / settings.columns < edge { upper } else { lower }
+  })
+}
+
+test "a ball with a row to itself gets there, whatever is playing and however slow the bus" (
+  seed: u16,
+) {
+  var rng = random.new(seed)
+  settings = Settings {
+    columns: 5,
+    rows: 16,
+    max_step: u8(8 + rng.below(40)),
+    rows_per_tick: 1 + rng.below(3),
+    hollow_depth: u8(rng.below(60)),
+    ticks_per_pin: 1 + rng.below(8),
+  }
+
+  var show = Show.new(settings)
+  for lane in 0..1 + rng.below(4) { show.add_shuttle(at(0, 2 * lane), at(4, 2 * lane)) }
+  ball = show.table.add_ball(at(0, 14))
+  show.table.play(List.filled_by(3, _ => terraces(settings, edit rng)), 1 + rng.below(20))
+  show.run(rng.below(50))
+  show.table.send(ball, at(4, 14))
+  expect show.delivers(ball, 5000)
+}
+
+test "a bus with room for every row shows a new frame, however the balls' hops overlap" (
+  seed: u16,
+) {
+  var rng = random.new(seed)
+  settings = Settings {
+    columns: 5,
+    rows: 24,
+    max_step: u8(40 + rng.below(100)),
+    rows_per_tick: 24,
+    max_travel: u8(1 + rng.below(3)),
+    hollow_depth: u8(rng.below(100)),
+    ticks_per_pin: 1 + rng.below(150),
+  }
+
+  var show = Show.new(settings)
+  for lane in 0..1 + rng.below(10) {
+    show.add_shuttle(at(0, 2 * lane), at(4, 2 * lane))
+    show.run(rng.below(40))
+  }
+
+  show.run(settings.ticks_per_pin)
+  show.table.show(List.filled(5 * 24, u8(140)))
+  expect show.reaches(1000, table => table.height_at(at(0, 23)) == 140)
 }
