@@ -22,7 +22,8 @@ SPEC.md is silent on these. Each has the answer that the package gives today.
 - `max_step` is at least 2, since with 1 a hollow's walls would have no slack to move in.
 - Heights 0 and 1 in a frame are shown as 2, to leave room for a hollow. In a low relief, hollows are shallower than `hollow_depth`.
 - A slope that's too steep becomes a ramp centered on it, so peaks are lowered and pits are raised alike.
-- A new frame is taken only after every row has had a turn at the last one, and not while a ball's hop or new hollow has taken 16 ticks or more.
+- A new frame is taken only after every row has had a turn at the last one, and not while a ball is late, which is once its hop or new hollow has taken 16 ticks.
+- While a ball is late, no other starts a hop if holding rows took the whole bus in the last tick. Nor does one start if balls have been late, without a break, for four times as long as the bus takes to move every pin through its whole range.
 - A row is sent at most once in a tick, and only if one of its pins will move. The motors finish their moves within the tick.
 - A ball sits on one pin, and two balls are never on neighboring pins. The table's edge is a fence.
 - A new ball's first hop starts no sooner than `ticks_per_pin` after it was added. A ball can't be taken off the table.

@@ -119,6 +119,9 @@ pub type Table {
   timers: Timers = Timers.new(),
   errands: List<Errand> = [],
 
+  // For how many ticks in a row some hop or new hollow has taken longer than `patience`.
+  late_ticks: Int = 0,
+
   // What `balls` returns. Adding or sending one ball can change any other's status, so after that
   // this is out of date until the next tick.
   report: List<Ball> = [],
@@ -268,13 +271,24 @@ pub fn Table.tick(edit self) -> ignorable List<Delivery> {
   }
 
   @traffic.plan()
-  @start_hops()
   is_late = @timers.is_any_moving_since(@now - patience)
+  @late_ticks = if is_late { @late_ticks + 1 } else { 0 }
+  if not (is_late and @should_hops_wait()) { @start_hops() }
   if not is_late and @surface.is_ready_for_relief() { @show_due_frame() }
   @surface.tick()
   @now += 1
   finish_hops(@surface, edit @traffic, edit @report)
   @note_arrivals()
+}
+
+// Whether new hops should wait for one that's late. It may need decorative rows to move, which they
+// could keep off the bus. They could also be late in turn, and so hold the animation for good. But
+// always waiting would take most of the balls' speed, so with room on the bus they only wait after
+// a few times as long as it takes to move every pin through its whole range.
+fn Table.should_hops_wait(self) -> Bool {
+  Settings { rows, rows_per_tick, max_step, max_travel, .. } = @settings
+  range_ticks = 255.ceil_div(Int(min(max_step, max_travel))) * rows.ceil_div(rows_per_tick)
+  @surface.bus.is_full_of_holding() or @late_ticks > 4 * range_ticks
 }
 
 simd fn Table.start_hops(edit self) {

@@ -109,6 +109,12 @@ pub fn Bus.start_sweep(edit self) {
 
 pub fn Bus.is_sweeping(self) -> Bool { @bands.any(band => band.unswept != 0) }
 
+// Whether holding rows took all of the last tick's allowance.
+pub fn Bus.is_full_of_holding(self) -> Bool {
+  last = @sent.get(@allowance - 1) else return false
+  @bands[last / 64].holding & bit_for(last) != 0
+}
+
 // A row's bits in its band's masks.
 pub spec data Marks {
   is_dirty: Bool,

@@ -124,5 +124,5 @@ test "a bus with room for every row shows a new frame, however the balls' hops o
 
   show.run(settings.ticks_per_pin)
   show.table.show(List.filled(5 * 24, u8(140)))
-  expect show.reaches(1000, table => table.height_at(at(0, 23)) == 140)
+  expect show.reaches(2000, table => table.height_at(at(0, 23)) == 140)
 }

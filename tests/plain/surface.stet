@@ -47,6 +47,11 @@ pub fn Surface.show(edit self, relief: HeightMap) {
 // animation could keep the bus on the holding rows for good.
 pub fn Surface.is_ready_for_relief(self) -> Bool { not @bus.is_sweeping() }
 
+// Whether the holding rows left any of the last tick's allowance.
+pub fn Surface.had_spare_room(self) -> Bool {
+  @bus.sent.count(y => @holding_rows.has(y)) < @bus.allowance
+}
+
 // The place mustn't be on or beside a pin of another hollow.
 pub fn Surface.add_hollow(edit self, place: Place) {
   @hollows.push(Hollow { ball: place })

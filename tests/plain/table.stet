@@ -35,6 +35,9 @@ pub type PlainTable {
   animation: Animation? = none,
 
   records: List<BallRecord> = [],
+
+  // The last time that no ball was late.
+  on_time_at: Int = 0,
 }
 
 pub fn PlainTable.new(settings: Settings) -> PlainTable {
@@ -78,7 +81,10 @@ pub fn PlainTable.send(edit self, ball: Int, destination: Place) {
 
 pub fn PlainTable.tick(edit self) -> ignorable List<Delivery> {
   @traffic.plan()
-  @start_hops()
+  if not @has_late_ball() { @on_time_at = @now }
+  turns = 255.ceil_div(Int(min(@settings.max_step, @settings.max_travel)))
+  is_overdue = @now - @on_time_at > 4 * turns * @settings.rows.ceil_div(@settings.rows_per_tick)
+  if not @has_late_ball() or (@surface.had_spare_room() and not is_overdue) { @start_hops() }
   if @surface.is_ready_for_relief() and not @has_late_ball() { @show_due_frame() }
   @surface.tick()
   @now += 1
