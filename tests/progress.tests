@@ -2,6 +2,8 @@
 import pintable { Place, Settings, Table }
 import random
 
+const roomy = Settings { columns: 12, rows: 12, max_step: 16, rows_per_tick: 12, hollow_depth: 8 }
+
 fn at(x: Int, y: Int) -> Place { Place { x, y } }
 
 // A table on which some balls go back and forth for good.
@@ -125,4 +127,21 @@ test "a bus with room for every row shows a new frame, however the balls' hops o
   show.run(settings.ticks_per_pin)
   show.table.show(List.filled(5 * 24, u8(140)))
   expect show.reaches(2000, table => table.height_at(at(0, 23)) == 140)
+}
+
+// The first ball follows a hand that keeps changing its mind, and each of its routes is in the way.
+test "a ball gets there while another keeps being redirected" {
+  var table = Table.new(roomy)
+  steered = table.add_ball(at(6, 6))
+  ball = table.add_ball(at(9, 0))
+  table.send(ball, at(6, 10))
+  for tick in 0..1000 {
+    if tick % 8 == 0 {
+      table.send(steered, if tick % 16 == 0 { at(11, 6) } else { at(0, 6) })
+    }
+
+    table.tick()
+  }
+
+  expect table.balls()[ball].status is :delivered(_)
 }
