@@ -1,6 +1,8 @@
 // A show never stops sending balls, so nothing may have to wait for the table to fall quiet.
 import pintable { Place, Settings, Table }
 import random
+import /core/grid { Grid }
+import /core/samples { spaced_places }
 
 const roomy = Settings { columns: 12, rows: 12, max_step: 16, rows_per_tick: 12, hollow_depth: 8 }
 
@@ -144,4 +146,28 @@ test "a ball gets there while another keeps being redirected" {
   }
 
   expect table.balls()[ball].status is :delivered(_)
+}
+
+test "a ball gets there while any of the others are steered or sent back and forth" (seed: u16) {
+  var rng = random.new(seed)
+  settings = Settings { ..roomy, ticks_per_pin: 2 + rng.below(3) }
+  (count, period) = (2 + rng.below(4), settings.ticks_per_pin * (1 + rng.below(2)))
+  places = spaced_places(Grid { columns: 12, rows: 12 }, 3 * count, edit rng)
+  ball = rng.below(count)
+  var show = Show.new(settings), steered = List<Int>()
+  for number in 0..count {
+    if number != ball and rng.chance(0.3) {
+      show.add_shuttle(places[3 * number], places[3 * number + 1])
+    } else {
+      show.table.send(show.table.add_ball(places[3 * number]), places[3 * number + 1])
+      if number != ball { steered.push(number) }
+    }
+  }
+
+  for turn in 0..2000 / period {
+    if show.delivers(ball, period) { break }
+    for number in steered { show.table.send(number, places[3 * number + 2 - turn % 2]) }
+  }
+
+  expect show.table.balls()[ball].status is :delivered(_)
 }
