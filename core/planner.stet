@@ -3,8 +3,8 @@ import ./grid { Place }
 import ./pin_set { PinSet }
 import ./route { Terrain }
 
-// A ball that's to stay where it is has the same place for both.
-pub data Trip { from: Place, to: Place }
+// A ball that's to stay where it is has the same place for both. The lowest ticket is tried first.
+pub data Trip { from: Place, to: Place, ticket: Int = 0 }
 
 // One ball's move, which keeps clear of where all the others stand by then.
 pub data Leg { ball: Int, route: List<Place> }
@@ -19,6 +19,7 @@ const redraft_spacings = [0, 0, 0, 3, 3, 3, 4, 4, 4]
 // that earlier legs have still to pass. A ball that's at its destination is never moved.
 pub fn plan(edit terrain: Terrain, booked: PinSet, trips: [Trip]) -> List<Leg> {
   var order = List.filled_by(trips.size, ball => ball), latest = Draft { booked, trips: copy trips }
+  order.sort_by(ball => trips[ball].ticket)
   latest.deliver_in_order(edit terrain, order)
   if latest.stranded_count() == 0 { return latest.legs }
 

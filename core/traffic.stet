@@ -23,6 +23,10 @@ type Journey {
   // During a hop, this is the pin that the ball is leaving.
   at: Place,
   destination: Place,
+
+  // Balls are planned in the order they were sent. So one that keeps being redirected goes last,
+  // where it can't keep canceling the others' legs and getting in ahead of them.
+  ticket: Int = 0,
   ahead: Deque<Waypoint> = Deque(),
 
   // How many of the waypoints ahead the ball holds.
@@ -40,6 +44,7 @@ pub type Traffic {
   bookings: Bookings,
   terrain: Terrain,
   next_leg: Int = 0,
+  next_ticket: Int = 0,
   needs_plan: Bool = false,
 }
   claim every journey in @journeys { journey.held_count <= journey.ahead.size }
@@ -84,6 +89,8 @@ pub fn Traffic.send(edit self, ball: Int, destination: Place) {
   edit journey = @journeys[ball]
   if journey.destination == destination { return }
   journey.destination = destination
+  journey.ticket = @next_ticket
+  @next_ticket += 1
   @needs_plan = true
   if journey.ahead.get(journey.held_count)?.leg is some(leg) { @cancel_legs_from(leg) }
 }
@@ -114,7 +121,12 @@ pub fn Traffic.plan(edit self) {
   if not @needs_plan { return }
   @needs_plan = false
 
-  trips = @journeys.map(journey => Trip { from: journey.end(), to: journey.destination })
+  trips = @journeys.map(journey => Trip {
+    from: journey.end(),
+    to: journey.destination,
+    ticket: journey.ticket,
+  })
+
   for leg in planner.plan(edit @terrain, @bookings.pins, trips) {
     @journeys[leg.ball].add_leg(@next_leg, leg.route, @bookings.pins)
     for place in leg.route {

@@ -15,10 +15,11 @@ pub data Leg { ball: Int, route: List<Place> }
 const redraft_spacings = [0, 0, 0, 3, 3, 3, 4, 4, 4]
 
 // Returns legs that deliver as many balls as it could find a way for. The terrain says which pins
-// are busy already. A ball that's at its destination is never moved.
-pub fn plan(terrain: Terrain, trips: [Trip]) -> List<Leg> {
+// are busy already, and `queue` which order to try first. A ball that's at its destination is never
+// moved.
+pub fn plan(terrain: Terrain, trips: [Trip], queue: [Int]) -> List<Leg> {
   start = Draft { terrain, trips: copy trips }
-  var order = List.filled_by(trips.size, ball => ball), latest = start
+  var order = copy queue, latest = start
   latest.deliver_in_order(order)
 
   var best = latest

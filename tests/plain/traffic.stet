@@ -30,6 +30,9 @@ fn Journey.end(self) -> Place { @ahead.last()?.place else @at }
 pub type Traffic {
   grid: Grid,
   journeys: List<Journey> = [],
+
+  // The balls that have been sent, with the latest last.
+  queue: List<Int> = [],
   holders: Map<Place, Int> = Map(),
   bookings: Map<Place, List<Booking>> = Map(),
   next_leg: Int = 0,
@@ -53,6 +56,8 @@ pub fn Traffic.send(edit self, ball: Int, destination: Place) {
   edit journey = @journeys[ball]
   if journey.destination == destination { return }
   journey.destination = destination
+  @queue.retain(other => other != ball)
+  @queue.push(ball)
   @needs_plan = true
   if journey.ahead.get(journey.held_count)?.leg is some(leg) { @cancel_legs_from(leg) }
 }
@@ -79,7 +84,7 @@ pub fn Traffic.plan(edit self) {
   var terrain = Terrain.new(@grid)
   for place, _ in @bookings { terrain.mark_around(place, :busy) }
   trips = @journeys.map(journey => Trip { from: journey.end(), to: journey.destination })
-  for leg in planner.plan(terrain, trips) {
+  for leg in planner.plan(terrain, trips, @queue) {
     for place in leg.route {
       @journeys[leg.ball].ahead.push_back(Waypoint { place, leg: @next_leg })
       @bookings.get_or_insert(place, []).push(Booking { ball: leg.ball, leg: @next_leg })
