@@ -171,3 +171,13 @@ test "a ball gets there while any of the others are steered or sent back and for
 
   expect show.table.balls()[ball].status is :delivered(_)
 }
+
+// Each trip of the first ball ends clear of the last one's route, but passes its next pin.
+test "a ball gets there while another keeps crossing in front of it" {
+  var show = Show.new(Settings { ..roomy, columns: 11, rows: 11, ticks_per_pin: 2 })
+  show.add_shuttle(at(9, 8), at(8, 9))
+  for place in [at(9, 10), at(5, 7)] { _ = show.table.add_ball(place) }
+  ball = show.table.add_ball(at(6, 8))
+  show.table.send(ball, at(7, 7))
+  expect show.delivers(ball, 1000)
+}
