@@ -181,3 +181,18 @@ test "a ball gets there while another keeps crossing in front of it" {
   show.table.send(ball, at(7, 7))
   expect show.delivers(ball, 1000)
 }
+
+// Few layouts keep a ball waiting for long, so each seed tries many.
+test "on a crowded table, a ball gets there or is blocked while others go back and forth" (
+  seed: u16,
+) {
+  var rng = random.new(seed)
+  for _ in 0..40 {
+    places = spaced_places(Grid { columns: 5, rows: 5 }, 8, edit rng)
+    var show = Show.new(Settings { ..roomy, columns: 5, rows: 5, ticks_per_pin: 2 })
+    ball = places.size / 2 - 1
+    for number in 0..ball { show.add_shuttle(places[2 * number], places[2 * number + 1]) }
+    show.table.send(show.table.add_ball(places[2 * ball]), places[2 * ball + 1])
+    expect show.reaches(1000, table => table.balls()[ball].status is :delivered(_) | :blocked)
+  }
+}
