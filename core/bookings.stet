@@ -81,7 +81,7 @@ pub fn Bookings.remove(edit self, place: Place, leg: Int) {
 // booking's. `hint` is where such a booking was last found, and may be any number.
 pub inline fn Bookings.has_earlier_near(self, own: Booking, edit hint: Int) -> Bool {
   if @entries.get(hint) is some(entry) and is_earlier_near(entry.booking, own) { return true }
-  hint = @find_earlier_near(own) else return false
+  hint = @find_earlier_near(own, _ => true) else return false
   true
 }
 
@@ -89,12 +89,14 @@ inline fn is_earlier_near(other: Booking, own: Booking) -> Bool {
   (other.leg < own.leg) & (other.ball != own.ball) & (other.place.distance_to(own.place) < 2)
 }
 
-fn Bookings.find_earlier_near(self, own: Booking) -> Size? {
+// Looks among the same bookings for one that's wanted, and returns where it's kept.
+pub fn Bookings.find_earlier_near(self, own: Booking, is_wanted: fn(Booking) -> Bool) -> Size? {
   for near in own.place.with_neighbors() {
     if not @pins.has(near) { continue }
     var position = @buckets[@bucket_of(near)]
     while position != no_entry {
-      if is_earlier_near(@entries[position].booking, own) { return position }
+      other = @entries[position].booking
+      if is_earlier_near(other, own) and is_wanted(other) { return position }
       position = @entries[position].next
     }
   }
@@ -105,9 +107,9 @@ fn Bookings.find_earlier_near(self, own: Booking) -> Size? {
 // The earliest leg of any other ball that has still to pass this pin or one beside it.
 pub fn Bookings.earliest_near(self, ball: Int, place: Place) -> Int? {
   var earliest: Int? = none
-  while @find_earlier_near(Booking { place, ball, leg: earliest else no_leg }) is some(position) {
+  loop {
+    own = Booking { place, ball, leg: earliest else no_leg }
+    position = @find_earlier_near(own, _ => true) else return earliest
     earliest = @entries[position].booking.leg
   }
-
-  earliest
 }

@@ -6,7 +6,8 @@
 //
 // A ball takes hold of a whole stretch at once, up to the first pin that's clear of the bookings of
 // earlier legs. So it can cross ahead of an earlier leg, but never stops in its way. The earliest
-// leg then only ever waits for balls that are moving, so there's no deadlock.
+// leg then only ever waits for balls that are moving, so there's no deadlock. Nor may a ball cross
+// at an earlier leg's very next pin, or a stream of them could keep it waiting for good.
 import ./bookings { Booking, Bookings }
 import ./grid { Grid, Place }
 import ./pin_set { PinSet }
@@ -154,10 +155,28 @@ pub fn Traffic.next_hop(edit self, ball: Int) -> Place? {
   claim @position(ball) == Position { at: (old self).position(ball).at, next: result }
   claim @only_differs_in(old self, ball)
 
-  edit journey = @journeys[ball]
-  next = try journey.ahead.first()?.place
-  if journey.held_count == 0 { journey.take_stretch(ball, edit @held, @bookings) }
-  if journey.held_count > 0 { next } else { none }
+  next = try @journeys[ball].ahead.first()?.place
+  if @journeys[ball].held_count == 0 and not @would_cut_in(ball) {
+    @journeys[ball].take_stretch(ball, edit @held, @bookings)
+  }
+
+  if @journeys[ball].held_count > 0 { next } else { none }
+}
+
+// Whether a ball's next stretch is on or beside the next pin of an earlier leg.
+fn Traffic.would_cut_in(self, ball: Int) -> Bool {
+  for waypoint in @journeys[ball].ahead {
+    own = Booking { place: waypoint.place, ball, leg: waypoint.leg }
+    var hint = waypoint.hint
+    if hint < 0 or not @bookings.has_earlier_near(own, edit hint) { return false }
+    if @bookings.find_earlier_near(own, other => @is_next(other)) is not none { return true }
+  }
+
+  false
+}
+
+inline fn Traffic.is_next(self, booking: Booking) -> Bool {
+  @journeys[booking.ball].ahead[0].place == booking.place
 }
 
 // Has a ball that holds only its own pin take hold of the next stretch, if that's free.

@@ -6,7 +6,8 @@
 //
 // A ball takes hold of a whole stretch at once, up to the first pin that's clear of the bookings of
 // earlier legs. So it can cross ahead of an earlier leg, but never stops in its way. The earliest
-// leg then only ever waits for balls that are moving, so there's no deadlock.
+// leg then only ever waits for balls that are moving, so there's no deadlock. Nor may a ball cross
+// at an earlier leg's very next pin, or a stream of them could keep it waiting for good.
 import /core/grid { Grid, Place }
 import ./planner { Trip }
 import ./route { Terrain }
@@ -139,12 +140,24 @@ pub fn Traffic.is_blocked(self, ball: Int) -> Bool {
 // How many waypoints it is to the next one where the ball may stop, if nobody is in the way.
 fn Traffic.free_stretch(self, ball: Int) -> Size? {
   for i, waypoint in @journeys[ball].ahead {
-    if @is_near_other(ball, waypoint.place) { return none }
+    if @is_near_other(ball, waypoint.place) or @is_awaited(ball, waypoint) { return none }
     earliest = @earliest_booking_near(ball, waypoint.place) else return i + 1
     if earliest > waypoint.leg { return i + 1 }
   }
 
   none
+}
+
+// Whether a waypoint touches the pin that another ball is to hop to next, and has booked earlier.
+fn Traffic.is_awaited(self, ball: Int, waypoint: Waypoint) -> Bool {
+  for other, journey in @journeys {
+    next = journey.ahead.first() else continue
+    if other != ball and next.leg < waypoint.leg and next.place.distance_to(waypoint.place) < 2 {
+      return true
+    }
+  }
+
+  false
 }
 
 fn Traffic.is_near_other(self, ball: Int, place: Place) -> Bool {
