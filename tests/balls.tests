@@ -63,6 +63,14 @@ test "a ball is blocked until the one at its destination is sent away" {
   expect table.balls().map(ball => ball.place) == [at(4, 5), at(0, 0)]
 }
 
+// The first ball's destination seals the corner, so it has to go last.
+test "one of two balls that are sent to the same corner gets there" {
+  var table = Table.new(roomy)
+  table.send(table.add_ball(at(5, 5)), at(1, 1))
+  for place in [at(8, 0), at(0, 8)] { table.send(table.add_ball(place), at(0, 0)) }
+  expect finish(edit table).map(delivery => delivery.place) == [at(0, 0), at(1, 1)]
+}
+
 test "bad places and numbers are refused" {
   var table = Table.new(roomy)
   ball = table.add_ball(at(4, 4))
