@@ -1,0 +1,43 @@
+// Balls come from far off to form a tight figure in a corner. Its outer pins shut off the inner
+// ones, but it can always be filled from the inside out, so no pin of it may be left empty.
+import pintable { Place, Settings, Table }
+import random
+import /core/grid { Grid }
+import /core/samples { spaced_places }
+
+const settings = Settings {
+  columns: 20,
+  rows: 20,
+  max_step: 16,
+  rows_per_tick: 20,
+  ticks_per_pin: 2,
+}
+
+fn any_figure(edit rng: random.Rng) -> List<Place> {
+  spaced_places(Grid { columns: 4, rows: 4 }, 2 + rng.below(4), edit rng)
+}
+
+fn table_with_balls(count: Int, edit rng: random.Rng) -> Table {
+  var table = Table.new(settings)
+  for place in spaced_places(Grid { columns: 20, rows: 6 }, count, edit rng) {
+    _ = table.add_ball(Place { x: place.x, y: place.y + 14 })
+  }
+
+  table
+}
+
+fn expect_filled(edit table: Table, figure: [Place]) {
+  while table.is_carrying() { table.tick() }
+  delivered = table.balls().filter(ball => ball.status is :delivered(_))
+  expect Set.of(delivered.map(ball => ball.place)) == Set.of(figure)
+}
+
+test "a figure is filled, however many balls are sent to each of its pins" (seed: u16) {
+  var rng = random.new(seed)
+  figure = any_figure(edit rng)
+  var destinations = figure.flat_map(place => List.filled(1 + rng.below(2), place))
+  rng.shuffle(edit destinations)
+  var table = table_with_balls(destinations.size, edit rng)
+  for ball, place in destinations { table.send(ball, place) }
+  expect_filled(edit table, figure)
+}
