@@ -27,7 +27,7 @@ pub fn plan(edit terrain: Terrain, booked: PinSet, trips: [Trip]) -> List<Leg> {
   var best = latest
   for spacing in redraft_spacings {
     unlucky = Set.of(
-      order.filter(ball => not latest.trips[ball].is_done() and start.has_hope(edit terrain, ball))
+      order.filter(ball => latest.is_vacant(trips[ball].to) and start.has_hope(edit terrain, ball))
     )
     if unlucky.is_empty() { break }
     order.sort_by(ball => not unlucky.has(ball))
@@ -45,11 +45,14 @@ fn Trip.is_done(self) -> Bool { @from == @to }
 // Some legs, and the trips that are left after them.
 type Draft { booked: PinSet, trips: List<Trip>, legs: List<Leg> = [] }
 
-// Whether a ball has its destination to itself, and a way past the balls that won't move.
+// Whether no ball has been delivered on or beside a place.
+fn Draft.is_vacant(self, place: Place) -> Bool {
+  not @trips.any(trip => trip.is_done() and trip.to.distance_to(place) < 2)
+}
+
+// Whether a ball has a way past the balls that won't move.
 fn Draft.has_hope(self, edit terrain: Terrain, ball: Int) -> Bool {
-  to = @trips[ball].to
-  @trips.count(trip => trip.to.distance_to(to) < 2) == 1
-    and @route_past(edit terrain, ball, trip => trip.is_done()) is not none
+  @route_past(edit terrain, ball, trip => trip.is_done()) is not none
 }
 
 fn Draft.deliver_in_order(edit self, edit terrain: Terrain, order: [Int]) {

@@ -24,8 +24,9 @@ pub fn plan(terrain: Terrain, trips: [Trip], queue: [Int]) -> List<Leg> {
 
   var best = latest
   for spacing in redraft_spacings {
-    unlucky =
-      Set.of(order.filter(ball => not latest.trips[ball].is_done() and start.has_hope(ball)))
+    unlucky = Set.of(
+      order.filter(ball => not latest.trips[ball].is_done() and start.has_hope(ball, latest))
+    )
     if unlucky.is_empty() { break }
     order.sort_by(ball => not unlucky.has(ball))
     latest = start
@@ -42,10 +43,11 @@ fn Trip.is_done(self) -> Bool { @from == @to }
 // Some legs, and the trips that are left after them.
 type Draft { terrain: Terrain, trips: List<Trip>, legs: List<Leg> = [] }
 
-// Whether a ball has its destination to itself, and a way past the balls that won't move.
-fn Draft.has_hope(self, ball: Int) -> Bool {
+// Whether the latest draft left a ball's destination free, and it has a way past the balls that
+// won't move.
+fn Draft.has_hope(self, ball: Int, latest: Draft) -> Bool {
   Trip { from, to } = @trips[ball]
-  @trips.count(trip => trip.to.distance_to(to) < 2) == 1
+  latest.trips.all(trip => not trip.is_done() or trip.from.distance_to(to) >= 2)
     and @terrain_for(ball, trip => trip.is_done()).route_to(from, to) is not none
 }
 
