@@ -71,6 +71,17 @@ test "one of two balls that are sent to the same corner gets there" {
   expect finish(edit table).map(delivery => delivery.place) == [at(0, 0), at(1, 1)]
 }
 
+test "a ball isn't shut in, or out, by one that was sent earlier and is still far away" {
+  (from, to) = each((at(0, 0), at(8, 0)), (at(8, 0), at(0, 0)))
+  var table = Table.new(roomy)
+  ball = table.add_ball(from)
+  table.send(table.add_ball(at(8, 8)), at(1, 1))
+  checked_tick(edit table)
+  table.send(ball, to)
+  _ = finish(edit table)
+  expect table.balls().map(each => each.place) == [to, at(1, 1)]
+}
+
 test "bad places and numbers are refused" {
   var table = Table.new(roomy)
   ball = table.add_ball(at(4, 4))
