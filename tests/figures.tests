@@ -41,3 +41,16 @@ test "a figure is filled, however many balls are sent to each of its pins" (seed
   for ball, place in destinations { table.send(ball, place) }
   expect_filled(edit table, figure)
 }
+
+// No ball gets near the figure before the last has been sent.
+test "a figure is filled, whatever order and ticks its balls are sent in" (seed: u16) {
+  var rng = random.new(seed)
+  figure = any_figure(edit rng)
+  var table = table_with_balls(figure.size, edit rng)
+  for ball, place in figure {
+    table.send(ball, place)
+    for _ in 0..rng.below(4) { table.tick() }
+  }
+
+  expect_filled(edit table, figure)
+}
