@@ -29,6 +29,7 @@ SPEC.md is silent on these. Each has the answer that the package gives today.
 - A new ball's first hop starts no sooner than `ticks_per_pin` after it was added. A ball can't be taken off the table.
 - A ball that's idle or delivered is never moved, so it can block others. One that's traveling or blocked may be moved aside for another.
 - Routes are planned in the order that the balls were sent, and a redirected ball goes to the back. The order only changes to get more balls through.
+- If a ball would be shut in or out by others that are still on their way, all the routes are planned again, as long as that blocks no other. It isn't done for the same ball twice while any of those others is still on its way.
 - Of two balls that are on their way to the same or neighboring pins, one is delivered and the other is blocked.
 - The planner tries a few orders, and not every one. On a crowded table it can leave a ball blocked that cleverer moves would have delivered.
 - A redirected ball first finishes the stretch that it has been cleared for, which is usually one pin. `add_ball` refuses a place on or beside that stretch.

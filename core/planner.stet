@@ -27,7 +27,9 @@ pub fn plan(edit terrain: Terrain, booked: PinSet, trips: [Trip]) -> List<Leg> {
   var best = latest
   for spacing in redraft_spacings {
     unlucky = Set.of(
-      order.filter(ball => latest.is_vacant(trips[ball].to) and start.has_hope(edit terrain, ball))
+      order.filter(
+        ball => is_vacant(trips[ball].to, latest.trips) and start.has_hope(edit terrain, ball)
+      )
     )
     if unlucky.is_empty() { break }
     order.sort_by(ball => not unlucky.has(ball))
@@ -40,15 +42,28 @@ pub fn plan(edit terrain: Terrain, booked: PinSet, trips: [Trip]) -> List<Leg> {
   best.legs
 }
 
+// Whether another plan for the trips might deliver any of some balls, as well as those that are
+// done in `left`.
+pub fn could_help(
+  edit terrain: Terrain,
+  booked: PinSet,
+  trips: [Trip],
+  left: [Trip],
+  balls: [Int],
+) -> Bool {
+  start = Draft { booked, trips: copy trips }
+  balls.any(ball => is_vacant(trips[ball].to, left) and start.has_hope(edit terrain, ball))
+}
+
 fn Trip.is_done(self) -> Bool { @from == @to }
+
+// Whether no ball has been delivered on or beside a place.
+fn is_vacant(place: Place, trips: [Trip]) -> Bool {
+  not trips.any(trip => trip.is_done() and trip.to.distance_to(place) < 2)
+}
 
 // Some legs, and the trips that are left after them.
 type Draft { booked: PinSet, trips: List<Trip>, legs: List<Leg> = [] }
-
-// Whether no ball has been delivered on or beside a place.
-fn Draft.is_vacant(self, place: Place) -> Bool {
-  not @trips.any(trip => trip.is_done() and trip.to.distance_to(place) < 2)
-}
 
 // Whether a ball has a way past the balls that won't move.
 fn Draft.has_hope(self, edit terrain: Terrain, ball: Int) -> Bool {

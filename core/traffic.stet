@@ -37,6 +37,11 @@ type Journey {
 // Where the ball will be when it has done all that's planned.
 fn Journey.end(self) -> Place { @ahead.last()?.place else @at }
 
+// Where it would stop if all its legs were canceled.
+fn Journey.end_of_stretch(self) -> Place { @ahead.get(@held_count - 1)?.place else @at }
+
+fn Journey.trip_from(self, from: Place) -> Trip { Trip { from, to: @destination, ticket: @ticket } }
+
 pub type Traffic {
   journeys: List<Journey> = [],
 
@@ -46,6 +51,9 @@ pub type Traffic {
   terrain: Terrain,
   next_leg: Int = 0,
   next_ticket: Int = 0,
+
+  // What `next_ticket` was when a ball last overtook the others.
+  overtook_at: Map<Int, Int> = Map(),
   needs_plan: Bool = false,
 }
   claim every journey in @journeys { journey.held_count <= journey.ahead.size }
@@ -120,14 +128,57 @@ pub fn Traffic.plan(edit self) {
   claim @holds_as(old self)
 
   if not @needs_plan { return }
-  @needs_plan = false
+  had_legs = @bookings.count > 0
+  @add_legs()
+  if had_legs { @try_to_overtake() }
+}
 
-  trips = @journeys.map(journey => Trip {
-    from: journey.end(),
-    to: journey.destination,
-    ticket: journey.ticket,
+// New legs come after the old ones, whose balls may have shut a way by then. So this plans them all
+// again, if that unblocks a ball and blocks no other.
+fn Traffic.try_to_overtake(edit self) {
+  claim @holds_as(old self)
+
+  hopefuls = @balls_that_may_overtake()
+  if hopefuls.is_empty() { return }
+  trips = @journeys.map(journey => journey.trip_from(journey.end_of_stretch()))
+  left = @journeys.map(journey => journey.trip_from(journey.end()))
+  if not planner.could_help(edit @terrain, @bookings.pins, trips, left, hopefuls) { return }
+
+  var afresh = copy self
+  afresh.cancel_legs_from(0)
+  afresh.add_legs()
+  for ball in 0..@journeys.size {
+    if afresh.is_blocked(ball) and not @is_blocked(ball) { return }
+  }
+
+  helped = hopefuls.filter(ball => not afresh.is_blocked(ball))
+  if helped.is_empty() { return }
+  self = afresh
+  for ball in helped { @overtook_at[ball] = @next_ticket }
+}
+
+// The blocked balls, apart from those that have already overtaken one that's still on its way.
+// Otherwise a ball that went in and out of a corner could hold back its neighbor for good.
+fn Traffic.balls_that_may_overtake(self) -> List<Int> {
+  on_their_way = @journeys.filter_map(journey => {
+    if not journey.ahead.is_empty() and journey.end() == journey.destination {
+      journey.ticket
+    } else {
+      none
+    }
   })
 
+  oldest = on_their_way.min() else return []
+  List
+    .filled_by(@journeys.size, ball => ball)
+    .filter(ball => @is_blocked(ball) and (@overtook_at.get(ball) else 0) <= oldest)
+}
+
+fn Traffic.add_legs(edit self) {
+  claim @holds_as(old self)
+
+  @needs_plan = false
+  trips = @journeys.map(journey => journey.trip_from(journey.end()))
   for leg in planner.plan(edit @terrain, @bookings.pins, trips) {
     @journeys[leg.ball].add_leg(@next_leg, leg.route, @bookings.pins)
     for place in leg.route {

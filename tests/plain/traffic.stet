@@ -23,6 +23,9 @@ type Journey {
 
   // How many of the waypoints ahead the ball holds.
   held_count: Size = 0,
+
+  // The balls that the plan has been started over for, since this one was sent.
+  overtaken_by: List<Int> = [],
 }
 
 // Where the ball will be when it has done all that's planned.
@@ -59,6 +62,7 @@ pub fn Traffic.send(edit self, ball: Int, destination: Place) {
   journey.destination = destination
   @queue.retain(other => other != ball)
   @queue.push(ball)
+  journey.overtaken_by.clear()
   @needs_plan = true
   if journey.ahead.get(journey.held_count)?.leg is some(leg) { @cancel_legs_from(leg) }
 }
@@ -80,6 +84,30 @@ fn Traffic.cancel_legs_from(edit self, leg: Int) {
 // Adds legs for the balls that need them. It only has work to do after an `add` or a `send`.
 pub fn Traffic.plan(edit self) {
   if not @needs_plan { return }
+  had_legs = not @bookings.is_empty()
+  @add_legs()
+  balls = List.filled_by(@journeys.size, ball => ball)
+  moving = balls.filter(ball => not @is_blocked(ball) and not @journeys[ball].ahead.is_empty())
+  hopefuls = balls.filter(ball => {
+    @is_blocked(ball) and moving.all(other => not @journeys[other].overtaken_by.has(ball))
+  })
+
+  if not had_legs or moving.is_empty() or hopefuls.is_empty() { return }
+
+  // Starting over has to help one ball, and harm none.
+  var afresh = copy self
+  afresh.cancel_legs_from(0)
+  afresh.add_legs()
+  helped = hopefuls.filter(ball => not afresh.is_blocked(ball))
+  if helped.is_empty() or balls.any(ball => afresh.is_blocked(ball) and not @is_blocked(ball)) {
+    return
+  }
+
+  self = afresh
+  for edit journey in @journeys { journey.overtaken_by.extend(helped) }
+}
+
+fn Traffic.add_legs(edit self) {
   @needs_plan = false
 
   var terrain = Terrain.new(@grid)
