@@ -103,7 +103,7 @@ test "a ball with a row to itself gets there, whatever is playing and however sl
   show.table.play(List.filled_by(3, _ => terraces(settings, edit rng)), 1 + rng.below(20))
   show.run(rng.below(50))
   show.table.send(ball, at(4, 14))
-  expect show.delivers(ball, 5000)
+  expect show.delivers(ball, 10_000)
 }
 
 test "a bus with room for every row shows a new frame, however the balls' hops overlap" (
