@@ -169,6 +169,8 @@ spec fn Settings.grid(self) -> Grid { Grid { columns: @columns, rows: @rows } }
 
 // Returns a flat table, with every pin at height 128.
 pub fn Table.new(settings: Settings) -> Table fails Refusal {
+  claim if succeeds { result.settings == settings }
+
   pin_count = settings.columns.checked_mul(settings.rows) else fail :too_many_pins
   if Size.of(pin_count) is none { fail :too_many_pins }
 
@@ -387,6 +389,13 @@ pub fn Table.heights(self) -> [u8] {
 
 // Returns none if the place is off the table.
 pub fn Table.height_at(self, place: Place) -> u8? {
+  // The other claims use `Grid.has` for "on the table", so this one spells that out.
+  claim if 0 <= place.x < @settings.columns and 0 <= place.y < @settings.rows {
+    result == @heights()[place.y * @settings.columns + place.x]
+  } else {
+    result is none
+  }
+
   layout = @surface.pins.grid
   if layout.has(place) { @heights()[layout.index_of(place)] } else { none }
 }
