@@ -64,11 +64,15 @@ animations, since the table keeps one while the caller draws the next.
 
 | Pins | Rows a tick | Balls | Ticks | Time | With only AVX2 | Peak memory |
 |-|-|-|-|-|-|-|
-| 256 × 256 | 32 | 48 | 200,000 | 0.9 s | 1.0 s | 11 MB |
-| 1024 × 1024 | 128 | 64 | 20,000 | 0.6 s | 0.9 s | 147 MB |
+| 256 × 256 | 32 | 48 | 200,000 | 1.2 s | 1.3 s | 11 MB |
+| 1024 × 1024 | 128 | 64 | 20,000 | 0.6 s | 0.7 s | 147 MB |
 
-Those balls need more rows than the smaller table's bus has, so its animation never gets past the
-first frame. The larger table takes a new frame about once in 90 ticks.
+Those balls need more rows than the smaller table's bus has, so it only takes a new frame about
+once in 440 ticks. The larger table takes one about once in 90.
+
+Planning is far slower if a destination is walled in by other balls, since it takes a search of the
+whole table to find that out. On 1024 × 1024 pins, a tight block of 64 balls takes 0.3 s to plan,
+and one of 256 takes 9 s. While 16 balls are blocked that way, the tick after any `send` takes 1 s.
 
 ## How it works
 Each module in core/ explains its part. For the picture, `relief` fits frames to the step, `press`
@@ -112,7 +116,11 @@ next pin of its route.
 
 **Only tested,** on generated tables and animations: a ball rolls as soon as its next pin is lower.
 Balls never deadlock, get there unless they're reported as blocked, and are delivered at the time
-that's reported. A still relief ends up shown exactly, and frames keep time.
+that's reported. A still relief ends up shown exactly, and frames keep time. NOTES.md's open
+questions say where those stop.
+- tests/progress.tests keeps sending and redirecting the other balls, and checks that a ball still
+  arrives and a frame still appears. tests/figures.tests checks that no ball is wrongly blocked from
+  a small, tight figure.
 - In the tests of whole tables' rules, tests/inspector.tests checks each tick. Its check of priority
   and walls, core/watch.tests, works pin by pin without the masks. That also runs on tables of
   several blocks and bands.

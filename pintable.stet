@@ -77,7 +77,7 @@ pub type Status =
   | idle
   | traveling
 
-  // No way was found past the other balls. It's tried again when one is added or sent elsewhere.
+  // No way was found past the other balls. It's tried again when any is sent somewhere new.
   | blocked
 
   // It arrived in this tick, and stays until it's sent somewhere else.
