@@ -1,25 +1,28 @@
 # Notes
 
 ## Open questions
-SPEC.md is silent on these. Each has the answer that the package gives today.
-- **Are diagonal pins neighbors?** No. Pins are neighbors if they share a side, and balls roll only between those.
-- **Which rows hold a ball?** The rows of the pin under it, of the pin that it's being passed to, and of their neighbors, which are its walls.
-- **What if a holding row can't move until a decorative row has?** The step limit wins. The holding row isn't sent, since its command would change nothing, and the decorative row may go.
-- **What is the bus's allowance counted in?** Whole rows in each tick. What a tick doesn't use isn't saved up.
-- **What gives way when the bus is too slow?** The animation. It skips frames, and stands still for as long as the balls use the whole bus and none is late. Even a still relief waits then. A share of the bus for the picture would slow the balls.
-- **How hard must the planner look?** It tries a few orders, and not every one. On a crowded or narrow table it can leave a ball blocked that cleverer moves would have delivered, as with (17, 0) to (12, 1) and (1, 0) to (16, 1) on 20 by 3 pins. A complete search takes time that's exponential in the number of balls.
-- **What if a ball would shut in another that keeps being redirected?** It waits until that one has got past, which may be never. Otherwise the other would be blocked.
-- **How long may a tick take?** There's no limit. README.md has times for plans with many balls to fit in.
-- **How large may a table be?** `too_many_pins` is only for more than a list can hold. A smaller table that doesn't fit in memory ends the program.
+There are none.
 
 ## Rules that must always hold
 1. No two neighboring pins ever differ by more than the allowed step, however fast or late each motor moves.
 2. The bus never carries more rows in a tick than its allowance, and no pin moves without a command.
 3. A row that holds a ball never waits while a decorative row is sent.
 4. A ball never escapes from its hollow, and never touches another ball.
-5. A ball that's sent gets there, whatever is playing and however often other balls are sent, and its delivery time is the tick in which it arrived. It's only left, and reported as blocked, if other balls end up barring every way. The open questions have the one case in which it may wait for good.
+5. A ball that's sent gets there, whatever is playing and however often other balls are sent, and its delivery time is the tick in which it arrived. It's only left, and reported as blocked, if other balls end up barring every way, and never because its way is long or a search was cut short. The settled rules have the one case in which it may wait for good.
 6. If the balls leave room on the bus, a still relief ends up shown as it was given, apart from hollows and slopes that are too steep.
 7. A call that's refused changes nothing.
+
+## Settled rules
+SPEC.md is silent on these, and the owner has accepted them. README.md's Limits has more on the last four.
+- Only pins that share a side are neighbors, and balls roll only between those.
+- The rows that hold a ball are those of the pin under it, of the pin that it's being passed to, and of their neighbors, which are its walls.
+- The step limit wins over priority. A holding row that can't move until a decorative row has isn't sent, and the decorative row may go.
+- The allowance is in whole rows for each tick. What a tick doesn't use isn't saved up.
+- The animation gives way when the bus is too slow. It skips frames, and stands still for as long as the balls use the whole bus and none is late. Even a still relief waits then.
+- The planner tries a few orders and not all, so it may miss a plan on a narrow or crowded table.
+- A ball may wait for good if it would shut in one that's redirected forever.
+- A table that doesn't fit in memory ends the program.
+- A tick has no fixed limit of time.
 
 ## Other rules
 - The pins start at height 128, and the first tick is tick 1.

@@ -45,6 +45,16 @@ fn main() {
 ball has first call on three or four rows, so if the animation stutters, raise `rows_per_tick` or
 `ticks_per_pin`. NOTES.md has the finer rules.
 
+## Limits
+- **The planner may miss a plan.** It tries a few orders, and not every one. On a narrow or crowded
+  table it can leave a ball blocked that cleverer moves would have delivered, as with (17, 0) to
+  (12, 1) and (1, 0) to (16, 1) on 20 × 3 pins.
+- **A ball may wait for good** if it would shut in one that's redirected forever, since it waits
+  until that one has got past.
+- **A table that doesn't fit in memory ends the program.** `too_many_pins` is only for more pins than
+  a list can hold.
+- **A tick has no fixed limit of time.** The slowest are those that plan many long routes (below).
+
 ## Demo and speed
 `stet build demo/main.stet -o tmp/demo && tmp/demo` sends four balls across ripples, and
 `tmp/demo watch` plays that in color. The benchmarks are built the same way, and gave these times on
@@ -116,8 +126,8 @@ next pin of its route.
 
 **Only tested,** on generated tables and animations: a ball rolls as soon as its next pin is lower.
 Balls never deadlock, get there unless they're reported as blocked, and are delivered at the time
-that's reported. A still relief ends up shown exactly, and frames keep time. NOTES.md's open
-questions say where those stop.
+that's reported. A still relief ends up shown exactly, and frames keep time. NOTES.md's settled
+rules say where those stop.
 - tests/progress.tests keeps sending and redirecting the other balls, and checks that a ball still
   arrives and a frame still appears. tests/figures.tests checks that no ball is wrongly blocked from
   a small, tight figure.
