@@ -1,5 +1,6 @@
 // Balls whose destinations are walled in mustn't make other balls' sends slow.
-import pintable { Table }
+import pintable { Place, Table }
+import random
 import /tests/stopwatch { at, blocked_count, finish, square_table, timed_tick }
 
 const side = 1024
@@ -41,4 +42,53 @@ fn sixteen_pockets() {
   check_short_sends(edit table, last, "Sixteen pockets")
 }
 
-fn main() { sixteen_pockets() }
+fn is_on_table(place: Place) -> Bool { 0 <= place.x < side and 0 <= place.y < side }
+
+// The pins that a random walk passes.
+fn any_pocket(start: Place, edit rng: random.Rng) -> List<Place> {
+  var pocket: List<Place> = [start]
+  var place = start
+  for _ in 0..rng.below(80) {
+    next = place.neighbors()[rng.below(4)]
+    if is_on_table(next) { place = next }
+    pocket.push_unique(place)
+  }
+
+  pocket
+}
+
+// Puts a ball on every other pin, from two to three pins out. That leaves no gap, whatever the
+// shape.
+fn wall_in(edit table: Table, pocket: [Place]) {
+  var near = Set.of(pocket)
+  for distance in 1..=3 {
+    for place in near.keys().flat_map(inner => copy inner.neighbors()[..]) {
+      if near.has(place) or not is_on_table(place) { continue }
+      near.add(place)
+      if distance >= 2 and (place.x + place.y) % 2 == 0 { _ = table.add_ball(place) }
+    }
+  }
+}
+
+// There's a pocket in each corner, at each edge and in the middle, with a ball shut out or in.
+fn pockets_of_any_shape(seed: Int) {
+  var table = square_table(side), rng = random.new(seed)
+  lines = [0, 400 + rng.below(200), side - 1]
+  for i in 0..9 {
+    pocket = any_pocket(at(lines[i % 3], lines[i / 3]), edit rng)
+    wall_in(edit table, pocket)
+    (inside, outside) = (pocket[rng.below(pocket.size)], at(100 + rng.below(800), 100 + 10 * i))
+    (from, to) = if rng.below(4) == 0 { (inside, outside) } else { (outside, inside) }
+    table.send(table.add_ball(from), to)
+  }
+
+  last = table.add_ball(at(800, 800))
+  finish(edit table)
+  if blocked_count(table) != 9 { panic("each pocket should block its ball") }
+  check_short_sends(edit table, last, "Pockets from seed {seed}")
+}
+
+fn main() {
+  for seed in 0..8 { pockets_of_any_shape(seed) }
+  sixteen_pockets()
+}
