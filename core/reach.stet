@@ -1,0 +1,73 @@
+// Finds out whether a ball has any way to a place, without looking for the best one.
+//
+// A search only knows that there's none when it has covered all that it can reach, which is usually
+// the whole table. This walks straight toward the place instead, and follows any wall that it meets
+// until that brings it closer. If there's a way, a walk straight on through the wall would come out
+// beside the same wall, at a closer pin. So if no pin all around the wall is closer, there's none.
+// The answer is exact, and its time depends on the lengths of the trip and of those walls.
+import ./grid { Place }
+import ./pin_set { PinSet }
+
+// Whether there's a way that stays on the table, and never moves onto or beside one of the balls.
+pub fn has_way(balls: PinSet, from: Place, to: Place) -> Bool {
+  is_connected(from, to, place => balls.grid.has(place) and not balls.has_near(place))
+}
+
+// The start counts as open. Every place far enough from it has to be closed.
+inline fn is_connected(from: Place, to: Place, is_open: fn(Place) -> Bool) -> Bool {
+  var at = from
+  while at != to {
+    move = Move.toward(at, to)
+    if is_open(move.from(at)) {
+      at = move.from(at)
+    } else {
+      start = Follower { place: at, wall: move }
+      at = start.find_closer(to, place => place == from or is_open(place)) else return false
+    }
+  }
+
+  true
+}
+
+// From a pin to one of its neighbors.
+data Move { x: Int, y: Int }
+
+inline fn Move.toward(from: Place, to: Place) -> Move {
+  if from.x != to.x {
+    Move { x: (to.x - from.x).sign(), y: 0 }
+  } else {
+    Move { x: 0, y: (to.y - from.y).sign() }
+  }
+}
+
+inline fn Move.from(self, place: Place) -> Place { Place { x: place.x + @x, y: place.y + @y } }
+
+// A quarter turn, which is 1 for one way and -1 for the other.
+inline fn Move.turned(self, turn: Int) -> Move { Move { x: -turn * @y, y: turn * @x } }
+
+// An open place, and a move from it that runs into the wall.
+data Follower { place: Place, wall: Move }
+
+// Follows the wall both ways by turns, until the two meet. A wall that touches the table's edge
+// takes in all of that edge, so going only one way could mean going all around the table.
+fn Follower.find_closer(self, to: Place, is_open: fn(Place) -> Bool) -> Place? {
+  distance = @place.distance_to(to)
+  var one = self, other = self, turn = 1
+  loop {
+    one = one.next(turn, is_open)
+    if one.place.distance_to(to) < distance { return one.place }
+    if one == other { return none }
+    swap(edit one, edit other)
+    turn = -turn
+  }
+}
+
+// The wall bends toward the follower, runs straight on, or bends away. The opposite turn undoes
+// this step, which is why two followers have to meet.
+inline fn Follower.next(self, turn: Int, is_open: fn(Place) -> Bool) -> Follower {
+  along = @wall.turned(turn)
+  ahead = along.from(@place)
+  if not is_open(ahead) { return Follower { place: @place, wall: along } }
+  if not is_open(@wall.from(ahead)) { return Follower { place: ahead, wall: @wall } }
+  Follower { place: @wall.from(ahead), wall: @wall.turned(-turn) }
+}
