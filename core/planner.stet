@@ -1,6 +1,7 @@
 // Plans routes for all the balls, as if they moved one at a time. traffic.stet overlaps them.
 import ./grid { Place }
 import ./pin_set { PinSet }
+import ./reach
 import ./route { Terrain }
 
 // A ball that's to stay where it is has the same place for both. The lowest ticket is tried first.
@@ -18,19 +19,16 @@ const redraft_spacings = [0, 0, 0, 3, 3, 3, 4, 4, 4]
 // Returns legs that deliver as many balls as it could find a way for. The booked pins are those
 // that earlier legs have still to pass. A ball that's at its destination is never moved.
 pub fn plan(edit terrain: Terrain, booked: PinSet, trips: [Trip]) -> List<Leg> {
-  var order = List.filled_by(trips.size, ball => ball), latest = Draft { booked, trips: copy trips }
+  var order = List.filled_by(trips.size, ball => ball), latest = Draft.new(booked, trips)
   order.sort_by(ball => trips[ball].ticket)
   latest.deliver_in_order(edit terrain, order)
   if latest.stranded_count() == 0 { return latest.legs }
 
-  start = Draft { booked, trips: copy trips }
+  start = Draft.new(booked, trips)
   var best = latest
   for spacing in redraft_spacings {
-    unlucky = Set.of(
-      order.filter(
-        ball => is_vacant(trips[ball].to, latest.trips) and start.has_hope(edit terrain, ball)
-      )
-    )
+    unlucky =
+      Set.of(order.filter(ball => is_vacant(trips[ball].to, latest.trips) and start.has_hope(ball)))
     if unlucky.is_empty() { break }
     order.sort_by(ball => not unlucky.has(ball))
     latest = start
@@ -44,15 +42,9 @@ pub fn plan(edit terrain: Terrain, booked: PinSet, trips: [Trip]) -> List<Leg> {
 
 // Whether another plan for the trips might deliver any of some balls, as well as those that are
 // done in `left`.
-pub fn could_help(
-  edit terrain: Terrain,
-  booked: PinSet,
-  trips: [Trip],
-  left: [Trip],
-  balls: [Int],
-) -> Bool {
-  start = Draft { booked, trips: copy trips }
-  balls.any(ball => is_vacant(trips[ball].to, left) and start.has_hope(edit terrain, ball))
+pub fn could_help(booked: PinSet, trips: [Trip], left: [Trip], balls: [Int]) -> Bool {
+  start = Draft.new(booked, trips)
+  balls.any(ball => is_vacant(trips[ball].to, left) and start.has_hope(ball))
 }
 
 fn Trip.is_done(self) -> Bool { @from == @to }
@@ -63,11 +55,38 @@ fn is_vacant(place: Place, trips: [Trip]) -> Bool {
 }
 
 // Some legs, and the trips that are left after them.
-type Draft { booked: PinSet, trips: List<Trip>, legs: List<Leg> = [] }
+type Draft {
+  booked: PinSet,
+  trips: List<Trip>,
+
+  // Where the trips start from.
+  balls: PinSet,
+  legs: List<Leg> = [],
+}
+
+fn Draft.new(booked: PinSet, trips: [Trip]) -> Draft {
+  var balls = PinSet.new(booked.grid)
+  for trip in trips { balls.add(trip.from) }
+  Draft { booked, trips: copy trips, balls }
+}
+
+// Whether a ball has a way past all the others.
+fn Draft.has_way(edit self, ball: Int) -> Bool {
+  Trip { from, to, .. } = @trips[ball]
+  @balls.remove(from)
+  has_way = reach.has_way(@balls, from, to)
+  @balls.add(from)
+  has_way
+}
 
 // Whether a ball has a way past the balls that won't move.
-fn Draft.has_hope(self, edit terrain: Terrain, ball: Int) -> Bool {
-  @route_past(edit terrain, ball, trip => trip.is_done()) is not none
+fn Draft.has_hope(self, ball: Int) -> Bool {
+  var staying = PinSet.new(@balls.grid)
+  for trip in @trips {
+    if trip.is_done() { staying.add(trip.from) }
+  }
+
+  reach.has_way(staying, @trips[ball].from, @trips[ball].to)
 }
 
 fn Draft.deliver_in_order(edit self, edit terrain: Terrain, order: [Int]) {
@@ -99,14 +118,13 @@ fn Draft.spread_out(edit self, edit terrain: Terrain, spacing: Int) {
 fn Draft.stranded_count(self) -> Int { @trips.count(trip => not trip.is_done()) }
 
 fn Draft.try_to_deliver(edit self, edit terrain: Terrain, ball: Int) {
-  var route = @route_past(edit terrain, ball, _ => true)
-  if route is none {
+  if @has_way(ball) {
+    @add_leg(ball, @route_past(edit terrain, ball, _ => true))
+  } else if @has_hope(ball) {
     // Balls that have still to leave can be asked to make way.
-    through = @route_past(edit terrain, ball, trip => trip.is_done()) else return
-    if @make_way(edit terrain, ball, through) { route = through }
+    through = @route_past(edit terrain, ball, trip => trip.is_done())
+    if @make_way(edit terrain, ball, through) { @add_leg(ball, through) }
   }
-
-  @add_leg(ball, route else return)
 }
 
 // Moves every other ball clear of a route. If it can't, it moves none, and returns false.
@@ -145,15 +163,16 @@ fn Draft.step_aside(
   true
 }
 
-// A route to a ball's destination, past the chosen ones among the other balls.
+// A route to a ball's destination, past the chosen ones among the other balls. There has to be one,
+// since a search that fails may cover the whole table.
 fn Draft.route_past(
   self,
   edit terrain: Terrain,
   ball: Int,
   is_obstacle: fn(Trip) -> Bool,
-) -> List<Place>? {
+) -> List<Place> {
   @lay_out(edit terrain, ball, is_obstacle)
-  terrain.route_to(@trips[ball].from, @trips[ball].to)
+  terrain.route_to(@trips[ball].from, @trips[ball].to) else panic("the ball has a way")
 }
 
 fn Draft.lay_out(self, edit terrain: Terrain, ball: Int, is_obstacle: fn(Trip) -> Bool) {
@@ -165,6 +184,12 @@ fn Draft.lay_out(self, edit terrain: Terrain, ball: Int, is_obstacle: fn(Trip) -
 
 fn Draft.add_leg(edit self, ball: Int, take route: List<Place>) {
   for place in route { @booked.add(place) }
-  @trips[ball].from = route[route.size - 1]
+  @move(ball, route[route.size - 1])
   @legs.push(Leg { ball, route })
+}
+
+fn Draft.move(edit self, ball: Int, to: Place) {
+  @balls.remove(@trips[ball].from)
+  @balls.add(to)
+  @trips[ball].from = to
 }

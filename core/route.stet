@@ -73,12 +73,10 @@ pub fn Terrain.close_around(edit self, place: Place) {
   for near in place.with_neighbors() { @cells[@cell_of(near)] = closed }
 }
 
-// Returns the cheapest route, without its start, or none if there's no way through.
+// Returns the cheapest route, without its start, or none if there's no way through. It covers all
+// that it can reach before it returns none, so ask `reach.has_way` first.
 pub fn Terrain.route_to(edit self, from: Place, to: Place) -> List<Place>? {
   if from == to { return [] }
-
-  // A search would only find this out after it had covered the table.
-  if @cells[@cell_of(to)] == closed { return none }
 
   // An A* search, which follows the newest lead among those with the lowest estimate.
   @start_at(from)

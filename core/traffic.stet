@@ -142,7 +142,7 @@ fn Traffic.try_to_overtake(edit self) {
   if hopefuls.is_empty() { return }
   trips = @journeys.map(journey => journey.trip_from(journey.end_of_stretch()))
   left = @journeys.map(journey => journey.trip_from(journey.end()))
-  if not planner.could_help(edit @terrain, @bookings.pins, trips, left, hopefuls) { return }
+  if not planner.could_help(@bookings.pins, trips, left, hopefuls) { return }
 
   var afresh = copy self
   afresh.cancel_legs_from(0)
