@@ -25,7 +25,7 @@ pub fn timed_tick(edit table: Table) -> Duration {
   min(least, time_of(() => table.tick()))
 }
 
-pub fn time_of(work: fn()) -> Duration {
+fn time_of(work: fn()) -> Duration {
   start = Clock.monotonic()
   work()
   Clock.monotonic() - start

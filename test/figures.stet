@@ -1,0 +1,68 @@
+// A tight figure, whose outer places wall in its inner ones, mustn't take much longer to plan than
+// a loose one.
+import pintable { Place, Table }
+import /tests/stopwatch { at, finish, square_table, timed_tick }
+
+fn table_with_balls(side: Int, count: Int) -> Table {
+  var table = square_table(side)
+  for i in 0..count { _ = table.add_ball(at(4 * (i % 16), 4 * (i / 16))) }
+  table
+}
+
+// A ball's place in a block of 16 by 16, in the middle of the table.
+fn block_place(side: Int, gap: Int, ball: Int) -> Place {
+  k = 37 * ball % 256
+  at(side / 2 + gap * (k % 16), side / 2 + gap * (k / 16))
+}
+
+fn check_all_delivered(table: Table, last_tick: Int) {
+  if table.balls().any(ball => ball.status is not :delivered(_)) { panic("a ball was left") }
+  if table.now != last_tick { panic("the balls took another number of ticks") }
+}
+
+fn check_first_ticks(title: Str, tight: Duration, loose: Duration) {
+  Console.print("{title}: {tight.ms()} ms to plan if it's tight, and {loose.ms()} ms if it's loose")
+  if tight > loose * 3 { panic("a tight figure froze the table") }
+}
+
+// Returns the time of the first tick.
+fn block_at_once(gap: Int, last_tick: Int) -> Duration {
+  var table = table_with_balls(1024, 256)
+  for ball in 0..256 { table.send(ball, block_place(1024, gap, ball)) }
+  time = timed_tick(edit table)
+  finish(edit table)
+  check_all_delivered(table, last_tick)
+  time
+}
+
+// Returns the time of the whole run.
+fn block_by_ticks(gap: Int, last_tick: Int) -> Duration {
+  var table = table_with_balls(256, 256)
+  start = Clock.monotonic()
+  for ball in 0..256 {
+    table.send(ball, block_place(256, gap, ball))
+    table.tick()
+  }
+
+  finish(edit table)
+  time = Clock.monotonic() - start
+  check_all_delivered(table, last_tick)
+  time
+}
+
+// The limit is 10 s on a machine where the loose block takes 2 s, and more on a slower one. Other
+// work on the machine can spoil a run this long, so there are three tries.
+fn check_block_by_ticks() {
+  for _ in 0..3 {
+    (tight, loose) = (block_by_ticks(2, 3680), block_by_ticks(6, 4836))
+    Console.print("A ball a tick: {tight.ms()} ms if it's tight, and {loose.ms()} ms if it's loose")
+    if tight < max(10s, loose * 5) { return }
+  }
+
+  panic("a tight figure froze the table")
+}
+
+fn main() {
+  check_first_ticks("A block", block_at_once(2, 10_544), block_at_once(6, 11_452))
+  check_block_by_ticks()
+}
