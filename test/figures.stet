@@ -1,6 +1,7 @@
 // A tight figure, whose outer places wall in its inner ones, mustn't take much longer to plan than
 // a loose one.
 import pintable { Place, Table }
+import random
 import /tests/stopwatch { at, finish, square_table, timed_tick }
 
 fn table_with_balls(side: Int, count: Int) -> Table {
@@ -62,7 +63,37 @@ fn check_block_by_ticks() {
   panic("a tight figure froze the table")
 }
 
+// Places in a patch, in any order, of which most are as close together as balls can be.
+fn any_figure(edit rng: random.Rng) -> List<Place> {
+  (width, height) = (14 + rng.below(8), 14 + rng.below(8))
+  var figure = List
+    .filled_by(width * height, i => at(i % width, i / width))
+    .filter(place => (place.x + place.y) % 2 == 0 and rng.chance(0.8))
+  rng.shuffle(edit figure)
+  figure
+}
+
+// Returns the time of the first tick. The figure spreads up and to the left from its corner.
+fn figure_at_once(figure: [Place], corner: Place, scale: Int) -> Duration {
+  var table = table_with_balls(384, figure.size)
+  for ball, place in figure {
+    table.send(ball, at(corner.x - scale * place.x, corner.y - scale * place.y))
+  }
+
+  timed_tick(edit table)
+}
+
+// They're in the open, at an edge and in a corner by turns.
+fn check_any_figure(seed: Int) {
+  var rng = random.new(seed)
+  figure = any_figure(edit rng)
+  corner = [at(300, 300), at(383, 300), at(383, 383)][seed % 3]
+  (tight, loose) = (figure_at_once(figure, corner, 1), figure_at_once(figure, corner, 3))
+  check_first_ticks("The figure from seed {seed}", tight, loose)
+}
+
 fn main() {
+  for seed in 0..6 { check_any_figure(seed) }
   check_first_ticks("A block", block_at_once(2, 10_544), block_at_once(6, 11_452))
   check_block_by_ticks()
 }
