@@ -22,22 +22,22 @@ pub fn plan(edit terrain: Terrain, booked: PinSet, trips: [Trip]) -> List<Leg> {
   var order = List.filled_by(trips.size, ball => ball), latest = Draft.new(booked, trips)
   order.sort_by(ball => trips[ball].ticket)
   latest.deliver_in_order(edit terrain, order)
-  if latest.stranded_count() == 0 { return latest.legs }
+  if latest.stranded_count() == 0 { return latest.finish(edit terrain) }
 
   start = Draft.new(booked, trips)
-  var best = latest
+  var best = copy latest
   for spacing in redraft_spacings {
     unlucky =
       Set.of(order.filter(ball => is_vacant(trips[ball].to, latest.trips) and start.has_hope(ball)))
     if unlucky.is_empty() { break }
     order.sort_by(ball => not unlucky.has(ball))
-    latest = start
+    latest = copy start
     if spacing > 0 { latest.spread_out(edit terrain, spacing) }
     latest.deliver_in_order(edit terrain, order)
-    if latest.stranded_count() < best.stranded_count() { best = latest }
+    if latest.stranded_count() < best.stranded_count() { best = copy latest }
   }
 
-  best.legs
+  best.finish(edit terrain)
 }
 
 // Whether another plan for the trips might deliver any of some balls, as well as those that are
@@ -54,7 +54,14 @@ fn is_vacant(place: Place, trips: [Trip]) -> Bool {
   not trips.any(trip => trip.is_done() and trip.to.distance_to(place) < 2)
 }
 
-// Some legs, and the trips that are left after them.
+// A ball that's counted as delivered from a place, and is known to have a way.
+data Promise { ball: Int, from: Place }
+
+// Some legs, then some promises, and the trips that are left after those.
+//
+// Routes take nearly all of the time, and most drafts are dropped. Whether a ball gets through only
+// depends on where the others stand, so its route is put off until the draft is chosen, or until a
+// ball has to step aside. Where that one goes depends on the pins that every earlier route booked.
 type Draft {
   booked: PinSet,
   trips: List<Trip>,
@@ -62,12 +69,28 @@ type Draft {
   // Where the trips start from.
   balls: PinSet,
   legs: List<Leg> = [],
+  promises: List<Promise> = [],
 }
 
 fn Draft.new(booked: PinSet, trips: [Trip]) -> Draft {
   var balls = PinSet.new(booked.grid)
   for trip in trips { balls.add(trip.from) }
   Draft { booked, trips: copy trips, balls }
+}
+
+// Hands over all of the legs, with their routes.
+fn Draft.finish(edit self, edit terrain: Terrain) -> List<Leg> {
+  @keep_promises(edit terrain)
+  replace(edit @legs, [])
+}
+
+// Takes the promised balls back, and finds each one's route as the table stands at its turn.
+fn Draft.keep_promises(edit self, edit terrain: Terrain) {
+  promises = replace(edit @promises, [])
+  for promise in reverse promises { @move(promise.ball, promise.from) }
+  for promise in promises {
+    @add_leg(promise.ball, @route_past(edit terrain, promise.ball, _ => true))
+  }
 }
 
 // Whether a ball has a way past all the others.
@@ -119,9 +142,11 @@ fn Draft.stranded_count(self) -> Int { @trips.count(trip => not trip.is_done()) 
 
 fn Draft.try_to_deliver(edit self, edit terrain: Terrain, ball: Int) {
   if @has_way(ball) {
-    @add_leg(ball, @route_past(edit terrain, ball, _ => true))
+    @promises.push(Promise { ball, from: @trips[ball].from })
+    @move(ball, @trips[ball].to)
   } else if @has_hope(ball) {
     // Balls that have still to leave can be asked to make way.
+    @keep_promises(edit terrain)
     through = @route_past(edit terrain, ball, trip => trip.is_done())
     if @make_way(edit terrain, ball, through) { @add_leg(ball, through) }
   }
@@ -157,9 +182,9 @@ fn Draft.step_aside(
   ball: Int,
   is_clear: fn(Place) -> Bool,
 ) -> Bool {
+  if is_clear(@trips[ball].from) { return true }
   @lay_out(edit terrain, ball, _ => true)
-  route = terrain.route_to_any(@trips[ball].from, is_clear) else return false
-  if not route.is_empty() { @add_leg(ball, route) }
+  @add_leg(ball, terrain.route_to_any(@trips[ball].from, is_clear) else return false)
   true
 }
 
@@ -176,6 +201,8 @@ fn Draft.route_past(
 }
 
 fn Draft.lay_out(self, edit terrain: Terrain, ball: Int, is_obstacle: fn(Trip) -> Bool) {
+  require @promises.is_empty()
+
   terrain.reset(@booked)
   for other, trip in @trips {
     if other != ball and is_obstacle(trip) { terrain.close_around(trip.from) }

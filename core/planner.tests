@@ -1,4 +1,6 @@
 import random
+import /tests/plain/planner as plain_planner
+import /tests/plain/route as plain_route
 import ./grid { Grid }
 import ./samples { spaced_places }
 
@@ -71,4 +73,26 @@ test "on a roomy table, a sample of trips for four balls are all delivered" {
     var rng = random.new(u16(seed))
     expect stranded(layout.columns, layout.rows, random_trips(layout, 4, edit rng)) == []
   }
+}
+
+// Both patches are crowded, so balls are shut in and out, step aside, and need several drafts.
+test "a plan from one tight patch to another is the plain version's" (
+  shift_x: Side,
+  shift_y: Side,
+  seed: u16,
+) {
+  layout = Grid { columns: 14, rows: 14 }
+  var rng = random.new(seed), terrain = Terrain.new(layout)
+  trips = random_trips(Grid { columns: 6, rows: 6 }, 4 + rng.below(10), edit rng).map(each => {
+    Trip { from: each.from, to: Place { x: each.to.x + shift_x, y: each.to.y + shift_y } }
+  })
+
+  legs = plan(edit terrain, PinSet.new(layout), trips)
+  plain_legs = plain_planner.plan(
+    plain_route.Terrain.new(layout),
+    trips.map(each => plain_planner.Trip { from: each.from, to: each.to }),
+    List.filled_by(trips.size, ball => ball),
+  )
+
+  expect legs.map(leg => (leg.ball, leg.route)) == plain_legs.map(leg => (leg.ball, leg.route))
 }
