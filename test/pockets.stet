@@ -16,7 +16,7 @@ fn check_short_sends(edit table: Table, ball: Int, title: Str) {
     destination = at(home.x - 1 - turn % 2, home.y)
     table.send(ball, destination)
     slowest = max(slowest, timed_tick(edit table))
-    while table.balls()[ball].status is :traveling { table.tick() }
+    while table.balls()[ball].status is :placing | :traveling { table.tick() }
     if table.balls()[ball].place != destination { panic("the ball wasn't delivered") }
     if blocked_count(table) != blocked { panic("the same balls should stay blocked") }
   }
@@ -88,7 +88,27 @@ fn pockets_of_any_shape(seed: Int) {
   check_short_sends(edit table, last, "Pockets from seed {seed}")
 }
 
+// Two pockets at the top edge share a mouth, which a ball in either of them closes. The ball that's
+// blocked would have a way if it went first, so each send has the whole plan drafted again, with
+// the routes of a crowd that's still on its way.
+fn pockets_with_one_mouth() {
+  var table = square_table(side)
+  for wall in [at(898, 1), at(902, 1)] { _ = table.add_ball(wall) }
+  table.send(table.add_ball(at(0, 900)), at(899, 0))
+  table.send(table.add_ball(at(4, 900)), at(901, 0))
+  for i in 0..64 {
+    (x, y) = (i % 8, i / 8)
+    table.send(table.add_ball(at(4 * x, 4 * y)), at(554 - 6 * x, 554 - 6 * y))
+  }
+
+  last = table.add_ball(at(1022, 1022))
+  table.tick()
+  if blocked_count(table) != 1 { panic("only one of the pockets can be filled") }
+  check_short_sends(edit table, last, "Pockets with one mouth")
+}
+
 fn main() {
   for seed in 0..8 { pockets_of_any_shape(seed) }
   sixteen_pockets()
+  pockets_with_one_mouth()
 }
