@@ -16,28 +16,28 @@ pub data Leg { ball: Int, route: List<Place> }
 // exponential in the number of balls.
 const redraft_spacings = [0, 0, 0, 3, 3, 3, 4, 4, 4]
 
-// Returns legs that deliver as many balls as it could find a way for. The booked pins are those
+// Returns a draft that delivers as many balls as it could find a way for. The booked pins are those
 // that earlier legs have still to pass. A ball that's at its destination is never moved.
-pub fn plan(edit terrain: Terrain, booked: PinSet, trips: [Trip]) -> List<Leg> {
+pub fn plan(edit terrain: Terrain, booked: PinSet, trips: [Trip]) -> Draft {
   var order = List.filled_by(trips.size, ball => ball), latest = Draft.new(booked, trips)
   order.sort_by(ball => trips[ball].ticket)
   latest.deliver_in_order(edit terrain, order)
-  if latest.stranded_count() == 0 { return latest.finish(edit terrain) }
+  if latest.stranded_count() == 0 { return latest }
 
   start = Draft.new(booked, trips)
-  var best = copy latest
+  var best = latest
   for spacing in redraft_spacings {
     unlucky =
       Set.of(order.filter(ball => is_vacant(trips[ball].to, latest.trips) and start.has_hope(ball)))
     if unlucky.is_empty() { break }
     order.sort_by(ball => not unlucky.has(ball))
-    latest = copy start
+    latest = start
     if spacing > 0 { latest.spread_out(edit terrain, spacing) }
     latest.deliver_in_order(edit terrain, order)
-    if latest.stranded_count() < best.stranded_count() { best = copy latest }
+    if latest.stranded_count() < best.stranded_count() { best = latest }
   }
 
-  best.finish(edit terrain)
+  best
 }
 
 // Whether another plan for the trips might deliver any of some balls, as well as those that are
@@ -62,7 +62,7 @@ data Promise { ball: Int, from: Place }
 // Routes take nearly all of the time, and most drafts are dropped. Whether a ball gets through only
 // depends on where the others stand, so its route is put off until the draft is chosen, or until a
 // ball has to step aside. Where that one goes depends on the pins that every earlier route booked.
-type Draft {
+pub type Draft {
   booked: PinSet,
   trips: List<Trip>,
 
@@ -78,10 +78,12 @@ fn Draft.new(booked: PinSet, trips: [Trip]) -> Draft {
   Draft { booked, trips: copy trips, balls }
 }
 
+pub fn Draft.delivers(self, ball: Int) -> Bool { @trips[ball].is_done() }
+
 // Hands over all of the legs, with their routes.
-fn Draft.finish(edit self, edit terrain: Terrain) -> List<Leg> {
+pub fn Draft.finish(take self, edit terrain: Terrain) -> List<Leg> {
   @keep_promises(edit terrain)
-  replace(edit @legs, [])
+  take @legs
 }
 
 // Takes the promised balls back, and finds each one's route as the table stands at its turn.

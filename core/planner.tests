@@ -14,7 +14,7 @@ fn stranded(columns: Int, rows: Int, trips: [Trip]) -> List<Int> {
   layout = Grid { columns, rows }
   var balls = trips.map(each => each.from)
   var terrain = Terrain.new(layout)
-  for leg in plan(edit terrain, PinSet.new(layout), trips) {
+  for leg in plan(edit terrain, PinSet.new(layout), trips).finish(edit terrain) {
     expect trips[leg.ball].from != trips[leg.ball].to
     for place in leg.route {
       expect layout.has(place) and place.distance_to(balls[leg.ball]) == 1
@@ -87,7 +87,7 @@ test "a plan from one tight patch to another is the plain version's" (
     Trip { from: each.from, to: Place { x: each.to.x + shift_x, y: each.to.y + shift_y } }
   })
 
-  legs = plan(edit terrain, PinSet.new(layout), trips)
+  legs = plan(edit terrain, PinSet.new(layout), trips).finish(edit terrain)
   plain_legs = plain_planner.plan(
     plain_route.Terrain.new(layout),
     trips.map(each => plain_planner.Trip { from: each.from, to: each.to }),

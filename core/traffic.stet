@@ -11,7 +11,7 @@
 import ./bookings { Booking, Bookings }
 import ./grid { Grid, Place }
 import ./pin_set { PinSet }
-import ./planner { Trip }
+import ./planner { Draft, Trip }
 import ./route { Terrain }
 
 part proofs/traffic
@@ -129,7 +129,7 @@ pub fn Traffic.plan(edit self) {
 
   if not @needs_plan { return }
   had_legs = @bookings.count > 0
-  @add_legs()
+  @add_legs(@draft())
   if had_legs { @try_to_overtake() }
 }
 
@@ -146,14 +146,15 @@ fn Traffic.try_to_overtake(edit self) {
 
   var afresh = copy self
   afresh.cancel_legs_from(0)
-  afresh.add_legs()
+  draft = afresh.draft()
   for ball in 0..@journeys.size {
-    if afresh.is_blocked(ball) and not @is_blocked(ball) { return }
+    if not draft.delivers(ball) and not @is_blocked(ball) { return }
   }
 
-  helped = hopefuls.filter(ball => not afresh.is_blocked(ball))
+  helped = hopefuls.filter(ball => draft.delivers(ball))
   if helped.is_empty() { return }
   self = afresh
+  @add_legs(draft)
   for ball in helped { @overtook_at[ball] = @next_ticket }
 }
 
@@ -174,12 +175,19 @@ fn Traffic.balls_that_may_overtake(self) -> List<Int> {
     .filter(ball => @is_blocked(ball) and (@overtook_at.get(ball) else 0) <= oldest)
 }
 
-fn Traffic.add_legs(edit self) {
+// Plans what would follow the legs that are already booked.
+fn Traffic.draft(edit self) -> Draft {
+  claim @holds_as(old self)
+
+  trips = @journeys.map(journey => journey.trip_from(journey.end()))
+  planner.plan(edit @terrain, @bookings.pins, trips)
+}
+
+fn Traffic.add_legs(edit self, take draft: Draft) {
   claim @holds_as(old self)
 
   @needs_plan = false
-  trips = @journeys.map(journey => journey.trip_from(journey.end()))
-  for leg in planner.plan(edit @terrain, @bookings.pins, trips) {
+  for leg in draft.finish(edit @terrain) {
     @journeys[leg.ball].add_leg(@next_leg, leg.route, @bookings.pins)
     for place in leg.route {
       @bookings.add(Booking { place, ball: leg.ball, leg: @next_leg })
