@@ -1,4 +1,5 @@
 // Finds a way across the table for one ball.
+import hint
 import ./block { bits_below, block_size, store }
 import ./grid { Grid, Place }
 import ./pin_set { PinSet }
@@ -143,6 +144,20 @@ inline fn push(cells: [u8], lead: Lead, edit if_open: List<Lead>, edit if_busy: 
   if ground == open { if_open.push(lead) } else { if_busy.push(lead) }
 }
 
+// Queues both moves along an axis. `first` is the cell, with the first of the axis's directions.
+inline fn push_pair(cells: [u8], edit queue: Queue, first: Lead, stride: Int, goal_offset: Int) {
+  push_move(cells, edit queue, first - 4 * stride, goal_offset < 0)
+  push_move(cells, edit queue, first + 1 + 4 * stride, goal_offset > 0)
+}
+
+inline fn push_move(cells: [u8], edit queue: Queue, lead: Lead, is_toward_goal: Bool) {
+  if is_toward_goal {
+    push(cells, lead, edit queue.now, edit queue.plus_1)
+  } else {
+    push(cells, lead, edit queue.plus_2, edit queue.plus_3)
+  }
+}
+
 // The moves along one axis, as what each adds to 4 times a cell's number. Where the goal is level
 // on this axis, both lead away from it.
 data Axis { distance: Int, toward: Int, away: Int }
@@ -158,12 +173,30 @@ inline fn Axis.new(offset: Int, stride: Int, first_direction: Int) -> Axis {
 
 // Follows every lead that has the lowest estimate, and returns true if one reaches the goal.
 fn follow_leads(edit cells: [u8], edit queue: Queue, stride: Int, goal: Place) -> Bool {
+  hint.no_inline()
   while queue.now.pop() is some(lead) {
+    was_busy = cells[lead >> 2] == busy
     if not visit(edit cells, lead) { continue }
     if queue.plus_2.size >= queue.prune_at { queue.prune(cells) }
     var at = lead & ~3
-    var across = Axis.new(goal.x - (lead >> 2) % stride, 1, 0)
-    var down = Axis.new(goal.y + 1 - (lead >> 2) / stride, stride, 2)
+    (x_offset, y_offset) = (goal.x - (lead >> 2) % stride, goal.y + 1 - (lead >> 2) / stride)
+
+    // Busy pins mostly lie among others, where no move can be taken at once. It's quicker to just
+    // queue the leads there, which comes to the same.
+    if was_busy {
+      if x_offset.abs() >= y_offset.abs() {
+        if x_offset == 0 { return true }
+        push_pair(cells, edit queue, at + 2, stride, y_offset)
+        push_pair(cells, edit queue, at, 1, x_offset)
+      } else {
+        push_pair(cells, edit queue, at, 1, x_offset)
+        push_pair(cells, edit queue, at + 2, stride, y_offset)
+      }
+
+      continue
+    }
+
+    var across = Axis.new(x_offset, 1, 0), down = Axis.new(y_offset, stride, 2)
 
     // The axis with further to go is followed first. That makes a ball cut a corner where it could
     // have gone around it.
@@ -223,8 +256,14 @@ fn Terrain.trace_back(self, from: Place, to: Place) -> List<Place> {
   route.reserve(from.distance_to(to))
   while place != from {
     route.push(place)
-    opposite = (@cells[@cell_of(place)] - visited) ^ 1
-    place = place.neighbors()[opposite]
+
+    // With branches, the next cell can be read before this one has been.
+    match @cells[@cell_of(place)] - visited {
+      0 => place.x += 1
+      1 => place.x -= 1
+      2 => place.y += 1
+      else => place.y -= 1
+    }
   }
 
   route.reverse()
