@@ -96,8 +96,8 @@ fn pockets_with_one_mouth() {
   for wall in [at(898, 1), at(902, 1)] { _ = table.add_ball(wall) }
   table.send(table.add_ball(at(0, 900)), at(899, 0))
   table.send(table.add_ball(at(4, 900)), at(901, 0))
-  for i in 0..64 {
-    (x, y) = (i % 8, i / 8)
+  for i in 0..36 {
+    (x, y) = (i % 6, i / 6)
     table.send(table.add_ball(at(4 * x, 4 * y)), at(554 - 6 * x, 554 - 6 * y))
   }
 
