@@ -1,5 +1,4 @@
 // Finds a way across the table for one ball.
-import hint
 import ./block { bits_below, block_size, store }
 import ./grid { Grid, Place }
 import ./pin_set { PinSet }
@@ -173,7 +172,6 @@ inline fn Axis.new(offset: Int, stride: Int, first_direction: Int) -> Axis {
 
 // Follows every lead that has the lowest estimate, and returns true if one reaches the goal.
 fn follow_leads(edit cells: [u8], edit queue: Queue, stride: Int, goal: Place) -> Bool {
-  hint.no_inline()
   while queue.now.pop() is some(lead) {
     was_busy = cells[lead >> 2] == busy
     if not visit(edit cells, lead) { continue }
