@@ -80,16 +80,33 @@ animations, since the table keeps one while the caller draws the next.
 Those balls need more rows than the smaller table's bus has, so it only takes a new frame about
 once in 440 ticks. The larger table takes one about once in 90.
 
-Planning is far slower if a destination is walled in by other balls, since it takes a search of the
-whole table to find that out. On 1024 × 1024 pins, a tight block of 64 balls takes 0.3 s to plan,
-and one of 256 takes 9 s. While 16 balls are blocked that way, the tick after any `send` takes 1 s.
+A destination that's walled in costs a walk around its wall. So a plan's time is mostly that of the
+routes it keeps, which take longer the more they cross each other's lanes. test/pockets.stet and
+test/figures.stet print these times.
+
+| Pins | What's sent | Time |
+|-|-|-|
+| 1024 × 1024 | One ball by one pin, while 16 are blocked | 0.1 to 0.6 ms for the next tick |
+| 1024 × 1024 | 256 balls at once, to a block with places 6 apart | 0.5 s for the next tick |
+| 1024 × 1024 | The same, with places 2 apart | 0.5 s for the next tick |
+| 256 × 256 | 256 balls, one in each tick, to places 6 apart | 1.5 s for the whole run |
+| 256 × 256 | The same, with places 2 apart | 5.5 s for the whole run |
+
+Two things are still slow, because the answers depend on them.
+- If a ball would be shut out by others that are on their way, all of their routes are found again.
+  That happens 82 times in the last run above, in ticks of up to 80 ms. So send a figure's balls
+  together.
+- If balls have to make way for each other, each order that the planner tries needs its routes, since
+  they decide who steps aside. Taking the 256 balls from one tight block to another takes 2.8 s to
+  plan on 1024 × 1024 pins.
 
 ## How it works
 Each module in core/ explains its part. For the picture, `relief` fits frames to the step, `press`
 adds each hollow's `dent`, `pins` plans `moves` for blocks of 64 pins by the rule in `motion`, `bus`
-picks the rows, and `surface` joins those. For the balls, `route` and `planner` find the ways,
-`traffic` and its `bookings` say who may go, and `hollow` holds each ball and passes it on. A tick
-only works on the hollows that have changed, and the blocks that `alarms` says may be able to move.
+picks the rows, and `surface` joins those. For the balls, `reach` says whether there's a way, `route`
+and `planner` find the ways, `traffic` and its `bookings` say who may go, and `hollow` holds each ball
+and passes it on. A tick only works on the hollows that have changed, and the blocks that `alarms`
+says may be able to move.
 
 `scene` states where each pin goes, one pin at a time, and core/proofs/ has the other words and
 lemmas that the claims use. Neither is built. `stet doc core/pins.stet --code` prints a module
@@ -121,8 +138,8 @@ The targets are proved to keep to the step and to give each ball its walls. That
 frame, with hollows of the depth that you asked for, is only tested.
 
 **Checked as it runs,** with a panic: a route stays on the table and goes from a pin to its
-neighbor. Whenever a pin near a ball moves, the heights alone mustn't take that ball anywhere but the
-next pin of its route.
+neighbor, and a ball that was said to have a way is found a route. Whenever a pin near a ball moves,
+the heights alone mustn't take that ball anywhere but the next pin of its route.
 
 **Only tested,** on generated tables and animations: a ball rolls as soon as its next pin is lower.
 Balls never deadlock, get there unless they're reported as blocked, and are delivered at the time
@@ -134,7 +151,10 @@ rules say where those stop.
 - In the tests of whole tables' rules, tests/inspector.tests checks each tick. Its check of priority
   and walls, core/watch.tests, works pin by pin without the masks. That also runs on tables of
   several blocks and bands.
-- Fitting, pressing, moving a row and finding a route each agree with a slow, plain version.
+- Fitting, pressing, moving a row, telling whether there's a way, finding a route and planning each
+  agree with a slow, plain version.
+- test/pockets.stet and test/figures.stet time the planning for pockets and tight figures of many
+  shapes, in the open, at an edge and in a corner.
 - tests/plain has a plain version of the whole package too, and under random calls the two give the
   same commands, heights, balls and deliveries. For a longer search, build test/plain.stet and give
   it a number of rounds, such as 500.
