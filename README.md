@@ -81,8 +81,8 @@ Those balls need more rows than the smaller table's bus has, so it only takes a 
 once in 440 ticks. The larger table takes one about once in 90.
 
 A destination that's walled in costs a walk around its wall. So a plan's time is mostly that of the
-routes it keeps, which take longer the more they cross each other's lanes. test/pockets.stet and
-test/figures.stet print these times.
+routes it keeps, which take longer the more they cross each other's lanes. bench/pockets.stet and
+bench/figures.stet print these times.
 
 | Pins | What's sent | Time |
 |-|-|-|
@@ -153,8 +153,8 @@ rules say where those stop.
   several blocks and bands.
 - Fitting, pressing, moving a row, telling whether there's a way, finding a route and planning each
   agree with a slow, plain version.
-- test/pockets.stet and test/figures.stet time the planning for pockets and tight figures of many
-  shapes, in the open, at an edge and in a corner.
+- test/planning.sh runs bench/pockets.stet and bench/figures.stet, which fail if planning is slow for
+  pockets or tight figures of many shapes, in the open, at an edge or in a corner.
 - tests/plain has a plain version of the whole package too, and under random calls the two give the
   same commands, heights, balls and deliveries. For a longer search, build test/plain.stet and give
   it a number of rounds, such as 500.

@@ -1,4 +1,4 @@
-// What the tests of planning's time share. Only a script has a real clock.
+// What the tests of planning share. Only a built program has a real clock.
 import pintable { Place, Settings, Table }
 
 pub fn at(x: Int, y: Int) -> Place { Place { x, y } }
