@@ -8,9 +8,12 @@ There are none.
 2. The bus never carries more rows in a tick than its allowance, and no pin moves without a command.
 3. A row that holds a ball never waits while a decorative row is sent.
 4. A ball never escapes from its hollow, and never touches another ball.
-5. A ball that's sent gets there, whatever is playing and however often other balls are sent, and its delivery time is the tick in which it arrived. It's only left, and reported as blocked, if other balls end up barring every way, and never because its way is long or a search was cut short. The settled rules have the one case in which it may wait for good.
-6. If the balls leave room on the bus, a still relief ends up shown as it was given, apart from hollows and slopes that are too steep.
+5. A ball that's sent gets there, whatever is playing, whatever the limit on the picture's wait and however often other balls are sent, and its delivery time is the tick in which it arrived. It's only left, and reported as blocked, if other balls end up barring every way, and never because its way is long or a search was cut short. The settled rules have the one case in which it may wait for good.
+6. If the balls leave room on the bus, or the picture's wait has a limit, a still relief ends up shown as it was given, apart from hollows and slopes that are too steep.
 7. A call that's refused changes nothing.
+8. With any limit, however small, a picture that goes on waiting advances in the end.
+9. The report of the picture tells the truth about the pins.
+10. When every frame is played, none is skipped, or left before it has formed and had its time.
 
 ## Settled rules
 SPEC.md is silent on these, and the owner has accepted them. README.md's Limits has more on the last four.
@@ -18,7 +21,7 @@ SPEC.md is silent on these, and the owner has accepted them. README.md's Limits 
 - The rows that hold a ball are those of the pin under it, of the pin that it's being passed to, and of their neighbors, which are its walls.
 - The step limit wins over priority. A holding row that can't move until a decorative row has isn't sent, and the decorative row may go.
 - The allowance is in whole rows for each tick. What a tick doesn't use isn't saved up.
-- The animation gives way when the bus is too slow. It skips frames, and stands still for as long as the balls use the whole bus and none is late. Even a still relief waits then.
+- The animation gives way when the bus is too slow. It skips frames, unless every frame is being played. With no limit on its wait, it stands still for as long as the balls use the whole bus and none is late. Even a still relief waits then.
 - The planner tries a few orders and not all, so it may miss a plan on a narrow or crowded table.
 - A ball may wait for good if it would shut in one that's redirected forever.
 - A table that doesn't fit in memory ends the program.
@@ -31,6 +34,12 @@ SPEC.md is silent on these, and the owner has accepted them. README.md's Limits 
 - A slope that's too steep becomes a ramp centered on it, so peaks are lowered and pits are raised alike.
 - A new frame is taken only after every row has had a turn at the last one, and not while a ball is late, which is once its hop or new hollow has taken 16 ticks.
 - While a ball is late, no other starts a hop if holding rows took the whole bus in the last tick. Nor does one start if balls have been late, without a break, for four times as long as the bus takes to move every pin through its whole range.
+- A frame *forms* in the first tick that ends with every pin where the smoothed frame and the hollows, as shaped in that tick, put it. It stays formed until a frame is next taken.
+- Once a new animation is given, no frame is on show until one of its own is taken. So the old frame can't form any more, even if the pins reach it.
+- The picture *waits* in a tick if, at its start, the frame that's due isn't on show, or the one on show hasn't formed. With no animation, it doesn't wait. It *advances* if a frame is taken or forms.
+- With a limit of N, no ball starts a hop in a tick in which the picture waits, if it also waited through each of the N ticks before without advancing. Those count whether or not a limit was set, and a new animation doesn't restart the count.
+- The limit does nothing else. Hops that are under way finish, new balls are placed, and a ball that's held back keeps its status and its route.
+- When every frame is played, the first is due at once. If one formed in tick F, with T ticks a frame, the next is due from tick F + T until it's taken. A lone frame is taken only once, even if it repeats.
 - A row is sent at most once in a tick, and only if one of its pins will move. The motors finish their moves within the tick.
 - A ball sits on one pin, and two balls are never on neighboring pins. The table's edge is a fence.
 - A new ball's first hop starts no sooner than `ticks_per_pin` after it was added. A ball can't be taken off the table.
