@@ -88,6 +88,11 @@ pub data Ball { place: Place, status: Status }
 // The times are values of `Table.now`.
 pub data Delivery { ball: Int, place: Place, sent_at: Int, delivered_at: Int }
 
+// The frame that's on show, by its number in the animation. The times are values of `Table.now`.
+// A frame forms in the first tick that ends with every pin where the smoothed frame and the hollows
+// put it, and then counts as formed for as long as it's on show.
+pub data Picture { frame: Int, taken_at: Int, formed_at: Int? = none }
+
 type Errand = none_yet | sent(Int) | delivered(Int)
 
 // A frame is only fitted to the step when it's first shown, since a busy bus skips most of them.
@@ -98,7 +103,7 @@ type Animation {
   ticks_per_frame: Count,
   repeats: Bool,
   started_at: Int,
-  shown: Int? = none,
+  shown: Picture? = none,
 }
 
 fn Animation.frame_due(self, now: Int) -> Int {
@@ -279,6 +284,7 @@ pub fn Table.tick(edit self) -> ignorable List<Delivery> {
   if not is_late and @surface.is_ready_for_relief() { @show_due_frame() }
   @surface.tick()
   @now += 1
+  @note_forming()
   finish_hops(@surface, edit @traffic, edit @report)
   @note_arrivals()
 }
@@ -371,13 +377,23 @@ fn Table.show_due_frame(edit self) {
 
   edit animation = @animation else return
   due = animation.frame_due(@now)
-  if animation.shown == due { return }
+  if animation.shown?.frame == due { return }
   edit frame = animation.frames[due]
   if not frame.is_fitted { relief.fit(edit frame.map, @settings.max_step) }
   frame.is_fitted = true
   @surface.show(frame.map)
-  animation.shown = due
+  animation.shown = Picture { frame: due, taken_at: @now + 1 }
 }
+
+fn Table.note_forming(edit self) {
+  edit animation = @animation else return
+  edit shown = animation.shown else return
+  if shown.formed_at is none and @surface.has_formed() { shown.formed_at = @now }
+}
+
+// Returns none on a new table, and from when an animation is given until one of its frames is
+// taken.
+pub fn Table.picture(self) -> Picture? { @animation?.shown }
 
 // The height map: each pin's height, with one row after another.
 pub fn Table.heights(self) -> [u8] {

@@ -94,6 +94,17 @@ pub inline fn Pins.heights(self) -> [u8] {
 
 pub inline fn Pins.row(self, y: Int) -> [u8] { @heights()[y * @grid.columns..][..@grid.columns] }
 
+// Whether every pin stands at its target. The alarms only say which rows may not, since they aren't
+// cleared until a row has had its turn.
+pub fn Pins.is_at(self, target: [u8]) -> Bool {
+  for y in 0..@grid.rows {
+    if @alarms.row(y).off_target == 0 { continue }
+    if @row(y) != target[y * @grid.columns..][..@grid.columns] { return false }
+  }
+
+  true
+}
+
 pub inline fn Pins.set_floor(edit self, place: Place, is_floor: Bool, target: ProofOnly<[u8]>) {
   proved require @is_ready(target), @grid.has(place)
 

@@ -117,6 +117,9 @@ pub fn Surface.show(edit self, relief: HeightMap) {
 // animation could keep the bus on the holding rows for good.
 pub fn Surface.is_ready_for_relief(self) -> Bool { not @bus.is_sweeping() }
 
+// Whether the last tick ended with every pin where the relief and that tick's hollows put it.
+pub fn Surface.has_formed(self) -> Bool { @pins.is_at(@shape.target.bytes) }
+
 pub fn Surface.add_hollow(edit self, place: Place) {
   require @pins.grid.has(place)
   proved require every hollow in @hollows { not hollow.touches(place) }

@@ -1,6 +1,6 @@
 // Checks NOTES.md's rules on every tick. Most take only what a caller can see, but priority and the
 // walls depend on where the pins and the balls are heading, so core/watch.tests checks those.
-import pintable { Ball, Delivery, Place, Table, surface_of }
+import pintable { Ball, Delivery, Picture, Place, Table, surface_of }
 import /core/watch
 
 // Runs one tick, and checks it.
@@ -8,11 +8,13 @@ pub fn checked_tick(edit table: Table) -> ignorable List<Delivery> {
   start = watch.start_of(surface_of(table))
   before = start.heights
   balls_before = table.balls()
+  picture_before = table.picture()
   deliveries = table.tick()
   check_bus(table, before)
   check_steps(table, before)
   check_balls(table, balls_before)
   check_deliveries(table, balls_before, deliveries)
+  check_picture(table, picture_before)
   watch.check_tick(start, surface_of(table))
   deliveries
 }
@@ -94,6 +96,25 @@ fn check_deliveries(table: Table, before: [Ball], deliveries: [Delivery]) {
     expect table.balls()[delivery.ball]
       == Ball { place: delivery.place, status: :delivered(table.now) }
   }
+}
+
+// The report only changes when a frame is taken, or the pins first reach its shape.
+fn check_picture(table: Table, before: Picture?) {
+  picture = table.picture() else {
+    expect before is none
+    return
+  }
+
+  heights = table.heights()
+  is_in_shape = heights == surface_of(table).shape.target.bytes[..heights.size]
+  start = if picture.taken_at == table.now {
+    Picture { frame: picture.frame, taken_at: table.now }
+  } else {
+    before else panic("a frame is on show, but was never taken")
+  }
+
+  forms = is_in_shape and start.formed_at is none
+  expect picture == if forms { Picture { ..start, formed_at: table.now } } else { start }
 }
 
 fn lower_neighbors(table: Table, place: Place) -> List<Place> {

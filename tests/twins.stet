@@ -53,6 +53,7 @@ fn Twins.compare(self) {
   if @table.commands() != @plain.commands() { panic("the commands differ") }
   if @table.heights() != @plain.heights() { panic("the heights differ") }
   if @table.balls() != @plain.balls() { panic("the balls differ") }
+  if @table.picture() != @plain.picture() { panic("the pictures differ") }
   if @table.is_carrying() != @plain.is_carrying() { panic("only one table is carrying") }
 }
 

@@ -47,6 +47,8 @@ pub fn Surface.show(edit self, relief: HeightMap) {
 // animation could keep the bus on the holding rows for good.
 pub fn Surface.is_ready_for_relief(self) -> Bool { not @bus.is_sweeping() }
 
+pub fn Surface.is_at_target(self) -> Bool { @pins.bytes == @shape.target.bytes }
+
 // Whether the holding rows left any of the last tick's allowance.
 pub fn Surface.had_spare_room(self) -> Bool {
   @bus.sent.count(y => @holding_rows.has(y)) < @bus.allowance

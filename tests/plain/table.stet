@@ -1,6 +1,6 @@
 // The plain version of the package, which the tests compare it with. It does all of a tick's work
 // afresh, in the most direct way. Its callers don't make mistakes, so it refuses very little.
-import pintable { Ball, Command, Count, Delivery, Place, Settings, Status }
+import pintable { Ball, Command, Count, Delivery, Picture, Place, Settings, Status }
 import /core/grid { Grid, HeightMap }
 import ./traffic { Traffic }
 import ./motion { Limits }
@@ -19,6 +19,8 @@ type Animation {
   repeats: Bool,
   started_at: Int,
   shown: Int? = none,
+  taken_at: Int = 0,
+  formed_at: Int? = none,
 }
 
 fn Animation.frame_due(self, now: Int) -> Int {
@@ -88,6 +90,10 @@ pub fn PlainTable.tick(edit self) -> ignorable List<Delivery> {
   if @surface.is_ready_for_relief() and not @has_late_ball() { @show_due_frame() }
   @surface.tick()
   @now += 1
+  if edit @animation is some(animation) and animation.shown is not none {
+    if animation.formed_at is none and @surface.is_at_target() { animation.formed_at = @now }
+  }
+
   @note_arrivals()
 }
 
@@ -129,6 +135,17 @@ fn PlainTable.show_due_frame(edit self) {
   if animation.shown == due { return }
   @surface.show(animation.frames[due])
   animation.shown = due
+  animation.taken_at = @now + 1
+  animation.formed_at = none
+}
+
+pub fn PlainTable.picture(self) -> Picture? {
+  animation = try @animation
+  Picture {
+    frame: try animation.shown,
+    taken_at: animation.taken_at,
+    formed_at: animation.formed_at,
+  }
 }
 
 pub fn PlainTable.heights(self) -> [u8] { @surface.pins.bytes }

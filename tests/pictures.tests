@@ -1,0 +1,85 @@
+// What the table reports of its picture.
+import pintable { Picture, Place, Settings, Table }
+import ./inspector { checked_tick, run }
+
+fn small_table(rows_per_tick: Int) -> Table {
+  Table.new(Settings { columns: 4, rows: 8, max_step: 24, rows_per_tick })
+}
+
+fn flat(height: u8) -> List<u8> { List.filled(4 * 8, height) }
+
+fn three_frames() -> List<List<u8>> { [flat(140), flat(150), flat(130)] }
+
+fn formed(frame: Int, taken_at: Int, formed_at: Int) -> Picture {
+  Picture { frame, taken_at, formed_at }
+}
+
+// Runs some ticks, and returns the last report of each frame that was on show.
+fn pictures_in(edit table: Table, ticks: Int) -> List<Picture> {
+  var pictures = Map<Int, Picture>()
+  for _ in 0..ticks {
+    checked_tick(edit table)
+    if table.picture() is some(picture) { pictures[picture.taken_at] = picture }
+  }
+
+  pictures.values()
+}
+
+test "a still frame is reported as taken, and then as formed" {
+  var table = small_table(2)
+  expect table.picture() is none
+  table.show(flat(140))
+  expect table.picture() is none
+  for tick in 1..=6 {
+    checked_tick(edit table)
+    expect table.picture()
+      == if tick < 4 { Picture { frame: 0, taken_at: 1 } } else { formed(0, 1, 4) }
+  }
+
+  table.show(flat(140))
+  expect table.picture() is none
+  expect pictures_in(edit table, 1) == [formed(0, 7, 7)]
+  expect table.show([140]) fails :wrong_frame_size(0)
+  expect table.picture() == formed(0, 7, 7)
+}
+
+test "a frame that's skipped is never reported" {
+  var table = small_table(2)
+  table.play(three_frames(), 2, repeats: false)
+  expect pictures_in(edit table, 30) == [formed(0, 1, 4), formed(2, 5, 8)]
+}
+
+test "on a fast bus, each frame forms in the tick that takes it" {
+  var table = small_table(8)
+  table.play(three_frames(), 2, repeats: false)
+  expect pictures_in(edit table, 30) == [formed(0, 1, 1), formed(1, 3, 3), formed(2, 5, 5)]
+}
+
+test "the frame of an earlier animation isn't reported, even when the pins reach it" {
+  var table = small_table(2)
+  table.show(flat(140))
+  run(edit table, 1)
+  table.show(flat(150))
+  expect pictures_in(edit table, 3) == [] and table.heights() == flat(140)
+  expect pictures_in(edit table, 4) == [formed(0, 5, 8)]
+}
+
+// The second frame leaves the last row where it has got to, and the first row fills the bus.
+test "a frame forms even if rows that needn't move are still waiting for their turns" {
+  settings = Settings { columns: 1, rows: 2, max_step: 24, rows_per_tick: 1, max_travel: 1 }
+  var table = Table.new(settings)
+  table.show([140, 140])
+  run(edit table, 2)
+  table.show([130, 129])
+  expect pictures_in(edit table, 1) == [formed(0, 3, 3)]
+}
+
+test "a frame forms with its slopes smoothed and its hollows, and stays formed as a ball rolls" {
+  var table = Table.new(Settings { columns: 6, rows: 1, max_step: 24, rows_per_tick: 1 })
+  ball = table.add_ball(Place { x: 0, y: 0 })
+  table.show([128, 128, 128, 128, 128, 176])
+  expect pictures_in(edit table, 2) == [formed(0, 1, 2)]
+  expect table.heights() == [104, 128, 128, 128, 140, 164]
+  table.send(ball, Place { x: 3, y: 0 })
+  expect pictures_in(edit table, 40) == [formed(0, 1, 2)] and not table.is_carrying()
+}
