@@ -111,6 +111,12 @@ fn Animation.frame_due(self, now: Int) -> Int {
   if @repeats { elapsed % @frames.size } else { min(elapsed, @frames.size - 1) }
 }
 
+// Whether the frame that's due isn't on show, or hasn't formed.
+fn Animation.is_waiting(self, now: Int) -> Bool {
+  shown = @shown else return true
+  shown.formed_at is none or shown.frame != @frame_due(now)
+}
+
 pub type Table {
   pub readonly settings: Settings,
 
@@ -126,6 +132,10 @@ pub type Table {
 
   // For how many ticks in a row some hop or new hollow has taken longer than `patience`.
   late_ticks: Int = 0,
+
+  // For how many ticks in a row the picture has waited without advancing, and how many it may.
+  waited_ticks: Int = 0,
+  wait_limit: Count? = none,
 
   // What `balls` returns. Adding or sending one ball can change any other's status, so after that
   // this is out of date until the next tick.
@@ -222,6 +232,10 @@ pub fn Table.show(edit self, take frame: List<u8>) fails Refusal {
   @play([frame], 1)
 }
 
+// Once the picture has waited this many ticks for a frame to be taken or to form, no ball starts a
+// hop until one does. With none, as on a new table, busy balls may keep it waiting for good.
+pub fn Table.set_wait_limit(edit self, ticks: Count?) { @wait_limit = ticks }
+
 // Adds a ball, and returns its number. The first is 0.
 pub fn Table.add_ball(edit self, place: Place) -> Int fails Refusal {
   claim succeeds == (@settings.grid().has(place) and not (old @traffic).is_reserved(place))
@@ -280,11 +294,14 @@ pub fn Table.tick(edit self) -> ignorable List<Delivery> {
   @traffic.plan()
   is_late = @timers.is_any_moving_since(@now - patience)
   @late_ticks = if is_late { @late_ticks + 1 } else { 0 }
-  if not (is_late and @should_hops_wait()) { @start_hops() }
+  is_waiting = @animation is some(animation) and animation.is_waiting(@now)
+  is_overdue = is_waiting and @wait_limit is some(limit) and @waited_ticks >= limit
+  if not is_overdue and not (is_late and @should_hops_wait()) { @start_hops() }
   if not is_late and @surface.is_ready_for_relief() { @show_due_frame() }
   @surface.tick()
   @now += 1
   @note_forming()
+  @waited_ticks = if is_waiting and not @has_picture_advanced() { @waited_ticks + 1 } else { 0 }
   finish_hops(@surface, edit @traffic, edit @report)
   @note_arrivals()
 }
@@ -389,6 +406,10 @@ fn Table.note_forming(edit self) {
   edit animation = @animation else return
   edit shown = animation.shown else return
   if shown.formed_at is none and @surface.has_formed() { shown.formed_at = @now }
+}
+
+fn Table.has_picture_advanced(self) -> Bool {
+  @picture() is some(shown) and (shown.taken_at == @now or shown.formed_at == @now)
 }
 
 // Returns none on a new table, and from when an animation is given until one of its frames is

@@ -24,10 +24,13 @@ fn main() {
   for seed in 0..rounds {
     var rng = random.new(seed)
     for (columns, rows, most_balls) in shapes {
-      var twins = Twins.new(random_settings(columns, rows, edit rng), seed)
-      twins.run(ticks: 500, most_balls, calm: [10, 60][seed % 2])
+      settings = random_settings(columns, rows, edit rng)
+      for favors_picture in [false, true] {
+        var twins = Twins.new(settings, seed, favors_picture)
+        twins.run(ticks: 500, most_balls, calm: [10, 60][seed % 2])
+      }
     }
   }
 
-  Console.print("{rounds * shapes.size} tables gave the plain version's answers")
+  Console.print("{2 * rounds * shapes.size} tables gave the plain version's answers")
 }

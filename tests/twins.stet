@@ -1,13 +1,15 @@
 // Gives the same random calls to a table and to the plain version, and panics if a caller could
 // tell them apart.
-import pintable { Place, Settings, Table }
+import pintable { Count, Place, Settings, Table }
 import random
 import ./plain/table { PlainTable }
 
-pub type Twins { table: Table, plain: PlainTable, rng: random.Rng }
+// Unless `favors_picture` is set, the picture's wait never has a limit.
+pub type Twins { table: Table, plain: PlainTable, rng: random.Rng, favors_picture: Bool }
 
-pub fn Twins.new(settings: Settings, seed: Int) -> Twins {
-  Twins { table: Table.new(settings), plain: PlainTable.new(settings), rng: random.new(seed) }
+pub fn Twins.new(settings: Settings, seed: Int, favors_picture: Bool = false) -> Twins {
+  (table, plain) = (Table.new(settings), PlainTable.new(settings))
+  Twins { table, plain, rng: random.new(seed), favors_picture }
 }
 
 // The numbers that matter most are small, so those come up more often.
@@ -29,6 +31,7 @@ pub fn Twins.run(edit self, ticks: Int, most_balls: Int, calm: Int) {
   @send_all()
   for _ in 0..ticks {
     while @rng.below(calm) == 0 {
+      if @favors_picture and @rng.chance(0.5) { @set_wait_limit() }
       match @rng.below(12) {
         0 | 1 | 2 => if @table.balls().size < most_balls { @add_ball() }
         3 | 4 | 5 | 6 => @send(@rng.below(@table.balls().size), @any_place())
@@ -83,6 +86,13 @@ fn Twins.send(edit self, ball: Int, place: Place) {
 
 fn Twins.send_all(edit self) {
   for ball in 0..@table.balls().size { @send(ball, @any_place()) }
+}
+
+fn Twins.set_wait_limit(edit self) {
+  ticks = 1 + @rng.below([2, 8, 40][@rng.below(3)])
+  limit: Count? = if @rng.chance(0.8) { ticks } else { none }
+  @table.set_wait_limit(limit)
+  @plain.set_wait_limit(limit)
 }
 
 fn Twins.play(edit self) {

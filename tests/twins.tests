@@ -10,6 +10,12 @@ test "a small, crowded table gives the plain version's answers" (
   twins.run(ticks: 60, most_balls: 5, calm: 8)
 }
 
+test "so does one that favors the picture" (columns: Side, rows: Side, seed: u16) {
+  var rng = random.new(seed)
+  var twins = Twins.new(random_settings(columns, rows, edit rng), seed, favors_picture: true)
+  twins.run(ticks: 100, most_balls: 5, calm: 12)
+}
+
 // A longer search found this run, in which a ball once took another of two equally cheap routes.
 test "a tall table gives the plain version's answers" {
   settings = Settings {

@@ -40,6 +40,11 @@ pub type PlainTable {
 
   // The last time that no ball was late.
   on_time_at: Int = 0,
+
+  wait_limit: Count? = none,
+
+  // For each tick so far, whether the picture waited through it without advancing.
+  stalls: List<Bool> = [],
 }
 
 pub fn PlainTable.new(settings: Settings) -> PlainTable {
@@ -69,6 +74,8 @@ pub fn PlainTable.play(
 
 pub fn PlainTable.show(edit self, take frame: List<u8>) { @play([frame], 1) }
 
+pub fn PlainTable.set_wait_limit(edit self, ticks: Count?) { @wait_limit = ticks }
+
 pub fn PlainTable.add_ball(edit self, place: Place) -> Int? {
   if not @traffic.add(place) { return none }
   @surface.add_hollow(place)
@@ -82,11 +89,13 @@ pub fn PlainTable.send(edit self, ball: Int, destination: Place) {
 }
 
 pub fn PlainTable.tick(edit self) -> ignorable List<Delivery> {
+  (before, waits) = (@picture(), @is_picture_waiting())
   @traffic.plan()
   if not @has_late_ball() { @on_time_at = @now }
   turns = 255.ceil_div(Int(min(@settings.max_step, @settings.max_travel)))
   is_overdue = @now - @on_time_at > 4 * turns * @settings.rows.ceil_div(@settings.rows_per_tick)
-  if not @has_late_ball() or (@surface.had_spare_room() and not is_overdue) { @start_hops() }
+  may_hop = not @has_late_ball() or (@surface.had_spare_room() and not is_overdue)
+  if may_hop and not (waits and @has_reached_limit()) { @start_hops() }
   if @surface.is_ready_for_relief() and not @has_late_ball() { @show_due_frame() }
   @surface.tick()
   @now += 1
@@ -94,7 +103,18 @@ pub fn PlainTable.tick(edit self) -> ignorable List<Delivery> {
     if animation.formed_at is none and @surface.is_at_target() { animation.formed_at = @now }
   }
 
+  @stalls.push(waits and @picture() == before)
   @note_arrivals()
+}
+
+fn PlainTable.is_picture_waiting(self) -> Bool {
+  animation = @animation else return false
+  animation.shown != animation.frame_due(@now) or animation.formed_at is none
+}
+
+fn PlainTable.has_reached_limit(self) -> Bool {
+  limit = @wait_limit else return false
+  @stalls.size >= limit and @stalls.last_items(limit).all(stalled => stalled)
 }
 
 fn PlainTable.start_hops(edit self) {
