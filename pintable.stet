@@ -102,13 +102,22 @@ type Animation {
   frames: List<Frame>,
   ticks_per_frame: Count,
   repeats: Bool,
+  plays_every_frame: Bool,
   started_at: Int,
   shown: Picture? = none,
 }
 
+// The frame that's due in the tick after `now`.
 fn Animation.frame_due(self, now: Int) -> Int {
-  elapsed = (now - @started_at) / @ticks_per_frame
-  if @repeats { elapsed % @frames.size } else { min(elapsed, @frames.size - 1) }
+  position = if @plays_every_frame { @turn(now) } else { (now - @started_at) / @ticks_per_frame }
+  if @repeats { position % @frames.size } else { min(position, @frames.size - 1) }
+}
+
+// When every frame is played, each keeps its turn until it has formed and had its time.
+fn Animation.turn(self, now: Int) -> Int {
+  shown = @shown else return 0
+  has_had_time = shown.formed_at is some(tick) and now + 1 - tick >= @ticks_per_frame
+  if has_had_time { shown.frame + 1 } else { shown.frame }
 }
 
 // Whether the frame that's due isn't on show, or hasn't formed.
@@ -201,11 +210,16 @@ pub fn Table.new(settings: Settings) -> Table fails Refusal {
 // Starts an animation in place of the one that's playing. A frame has a height for each pin, with
 // one row after another. Slopes that are steeper than max_step are smoothed, and frames that the
 // bus has no time for are skipped. An animation that doesn't repeat stays on its last frame.
+//
+// With `plays_every_frame`, it runs slow and skips nothing: the next frame is only due
+// `ticks_per_frame` after the last one formed. Busy balls can put that off, so see
+// `set_wait_limit`.
 pub fn Table.play(
   edit self,
   take frames: List<List<u8>>,
   ticks_per_frame: Count,
   repeats: Bool = true,
+  plays_every_frame: Bool = false,
 ) fails Refusal {
   spec pin_count = (old @settings).columns * (old @settings).rows
 
@@ -217,7 +231,14 @@ pub fn Table.play(
     fail :wrong_frame_size(position)
   }
 
-  var animation = Animation { frames: [], ticks_per_frame, repeats, started_at: @now }
+  var animation = Animation {
+    frames: [],
+    ticks_per_frame,
+    repeats,
+    plays_every_frame,
+    started_at: @now,
+  }
+
   for bytes in take frames {
     animation.frames.push(Frame { map: HeightMap { grid: layout, bytes } })
   }

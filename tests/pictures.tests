@@ -1,4 +1,4 @@
-// What the table reports of its picture.
+// What the table reports of its picture, and playing every frame.
 import pintable { Picture, Place, Settings, Table }
 import ./inspector { checked_tick, run }
 
@@ -51,7 +51,7 @@ test "a frame that's skipped is never reported" {
 
 test "on a fast bus, each frame forms in the tick that takes it" {
   var table = small_table(8)
-  table.play(three_frames(), 2, repeats: false)
+  table.play(three_frames(), 2, repeats: false, plays_every_frame: each(false, true))
   expect pictures_in(edit table, 30) == [formed(0, 1, 1), formed(1, 3, 3), formed(2, 5, 5)]
 }
 
@@ -82,4 +82,37 @@ test "a frame forms with its slopes smoothed and its hollows, and stays formed a
   expect table.heights() == [104, 128, 128, 128, 140, 164]
   table.send(ball, Place { x: 3, y: 0 })
   expect pictures_in(edit table, 40) == [formed(0, 1, 2)] and not table.is_carrying()
+}
+
+test "when every frame is played, each has its time after it has formed" {
+  var once = small_table(2), looping = small_table(2)
+  once.play(three_frames(), 2, repeats: false, plays_every_frame: true)
+  looping.play(three_frames(), 2, plays_every_frame: true)
+  lap = [formed(0, 1, 4), formed(1, 6, 9), formed(2, 11, 14)]
+  expect pictures_in(edit once, 40) == lap
+  expect pictures_in(edit looping, 19) == [lap[0], lap[1], lap[2], formed(0, 16, 19)]
+}
+
+test "a lone frame is taken only once" {
+  var table = small_table(2)
+  table.play([flat(140)], 1, repeats: each(true, false), plays_every_frame: true)
+  expect pictures_in(edit table, 20) == [formed(0, 1, 4)]
+}
+
+test "a frame's time may be as long as an Int" {
+  var table = small_table(2)
+  table.play(three_frames(), Int.max_value(), plays_every_frame: true)
+  expect pictures_in(edit table, 20) == [formed(0, 1, 4)]
+}
+
+test "playing every frame goes on after a refusal, and gives way to a new animation" {
+  var table = small_table(2)
+  table.play(three_frames(), 2, plays_every_frame: true)
+  run(edit table, 4)
+  expect table.play([], 1, plays_every_frame: true) fails :no_frames
+  expect table.play([[1]], 1, plays_every_frame: true) fails :wrong_frame_size(0)
+  run(edit table, 2)
+  expect table.picture() == Picture { frame: 1, taken_at: 6 }
+  table.show(flat(160))
+  expect pictures_in(edit table, 20) == [formed(0, 10, 13)] and table.heights() == flat(160)
 }

@@ -4,7 +4,7 @@ import pintable { Count, Place, Settings, Table }
 import random
 import ./plain/table { PlainTable }
 
-// Unless `favors_picture` is set, the picture's wait never has a limit.
+// Unless `favors_picture` is set, the picture's wait never has a limit, and frames may be skipped.
 pub type Twins { table: Table, plain: PlainTable, rng: random.Rng, favors_picture: Bool }
 
 pub fn Twins.new(settings: Settings, seed: Int, favors_picture: Bool = false) -> Twins {
@@ -98,8 +98,9 @@ fn Twins.set_wait_limit(edit self) {
 fn Twins.play(edit self) {
   frames = List.filled_by(1 + @rng.below(3), _ => @any_frame())
   (ticks_per_frame, repeats) = (1 + @rng.below(6), @rng.chance(0.7))
-  @table.play(frames, ticks_per_frame, repeats)
-  @plain.play(frames, ticks_per_frame, repeats)
+  plays_every_frame = @favors_picture and @rng.chance(0.6)
+  @table.play(frames, ticks_per_frame, repeats, plays_every_frame)
+  @plain.play(frames, ticks_per_frame, repeats, plays_every_frame)
 }
 
 fn Twins.show(edit self) {

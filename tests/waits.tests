@@ -1,5 +1,5 @@
 // The limit on the picture's wait.
-import pintable { Ball, Count, Place, Settings, Table }
+import pintable { Ball, Count, Picture, Place, Settings, Table }
 import ./inspector { checked_tick, run }
 
 fn at(x: Int, y: Int) -> Place { Place { x, y } }
@@ -167,4 +167,28 @@ fn still_forms_by(limit: Count?, last_tick: Int) -> Bool {
 
 test "a limit lets a still frame form among busy balls" {
   expect still_forms_by(32, 160) and not still_forms_by(none, 1200)
+}
+
+test "with a limit, every frame is played in order among busy balls" {
+  var crossing = Crossing.new(32), taken = 0
+  crossing.table.play(eight_frames(), 4, plays_every_frame: true)
+  for _ in 0..2400 {
+    before = crossing.table.picture()
+    crossing.tick()
+    if crossing.taken_at < crossing.table.now { continue }
+    expect crossing.table.picture()?.frame == taken % 8
+    expect taken == 0 or (before?.formed_at is some(tick) and tick + 4 <= crossing.taken_at)
+    taken += 1
+  }
+
+  expect crossing.delivered == 12 and taken > 16
+}
+
+test "with no limit, a frame that's played waits for as long as the balls keep it from forming" {
+  var crossing = Crossing.new(none)
+  crossing.table.play(eight_frames(), 4, plays_every_frame: true)
+  while crossing.delivered == 0 { crossing.tick() }
+  expect crossing.table.picture() == Picture { frame: 0, taken_at: 1 }
+  for _ in 0..100 { crossing.tick() }
+  expect crossing.taken_at > 1
 }

@@ -17,6 +17,7 @@ type Animation {
   frames: List<HeightMap>,
   ticks_per_frame: Count,
   repeats: Bool,
+  plays_every_frame: Bool,
   started_at: Int,
   shown: Int? = none,
   taken_at: Int = 0,
@@ -24,6 +25,14 @@ type Animation {
 }
 
 fn Animation.frame_due(self, now: Int) -> Int {
+  if @plays_every_frame {
+    shown = @shown else return 0
+    formed_at = @formed_at else return shown
+    if now + 1 < formed_at + @ticks_per_frame { return shown }
+    if shown + 1 < @frames.size { return shown + 1 }
+    return if @repeats { 0 } else { shown }
+  }
+
   elapsed = (now - @started_at) / @ticks_per_frame
   if @repeats { elapsed % @frames.size } else { min(elapsed, @frames.size - 1) }
 }
@@ -62,6 +71,7 @@ pub fn PlainTable.play(
   take frames: List<List<u8>>,
   ticks_per_frame: Count,
   repeats: Bool = true,
+  plays_every_frame: Bool = false,
 ) {
   layout = @surface.pins.grid
   var fitted = List<HeightMap>()
@@ -69,7 +79,13 @@ pub fn PlainTable.play(
     fitted.push(relief.fit(HeightMap { grid: layout, bytes }, @settings.max_step))
   }
 
-  @animation = Animation { frames: fitted, ticks_per_frame, repeats, started_at: @now }
+  @animation = Animation {
+    frames: fitted,
+    ticks_per_frame,
+    repeats,
+    plays_every_frame,
+    started_at: @now,
+  }
 }
 
 pub fn PlainTable.show(edit self, take frame: List<u8>) { @play([frame], 1) }
