@@ -1,7 +1,7 @@
 # Notes
 
 ## Open questions
-There are none.
+**Should the count of the picture's wait go on when a loop comes back to the frame on show?** The ticket asks for two things that clash there: that a waiting picture always advances in the end, and that the limit only holds balls back after N ticks of waiting in a row. If busy balls keep the next frame from being taken after one has formed, the picture stops waiting each time that the loop comes back to that one. A short loop can then freeze for good, whatever the limit (tests/progress.tests has two). For now the first wins, as late as it reasonably can: see the backstop under Other rules. So such a loop may still stand still for thousands of ticks with slow motors. Counting on through the laps would end that, but would hold balls back more often.
 
 ## Rules that must always hold
 1. No two neighboring pins ever differ by more than the allowed step, however fast or late each motor moves.
@@ -11,7 +11,7 @@ There are none.
 5. A ball that's sent gets there, whatever is playing, whatever the limit on the picture's wait and however often other balls are sent, and its delivery time is the tick in which it arrived. It's only left, and reported as blocked, if other balls end up barring every way, and never because its way is long or a search was cut short. The settled rules have the one case in which it may wait for good.
 6. If the balls leave room on the bus, or the picture's wait has a limit, a still relief ends up shown as it was given, apart from hollows and slopes that are too steep.
 7. A call that's refused changes nothing.
-8. With any limit, however small, a picture that goes on waiting advances in the end.
+8. With any limit, however small, a waiting picture advances in the end.
 9. The report of the picture tells the truth about the pins.
 10. When every frame is played, none is skipped, or left before it has formed and had its time.
 
@@ -38,6 +38,7 @@ SPEC.md is silent on these, and the owner has accepted them. README.md's Limits 
 - Once a new animation is given, no frame is on show until one of its own is taken. So the old frame can't form any more, even if the pins reach it.
 - The picture *waits* in a tick if, at its start, the frame that's due isn't on show, or the one on show hasn't formed. With no animation, it doesn't wait. It *advances* if a frame is taken or forms.
 - With a limit of N, no ball starts a hop in a tick in which the picture waits, if it also waited through each of the N ticks before without advancing. Those count whether or not a limit was set, and a new animation doesn't restart the count.
+- As a backstop for short loops, the ticks in which the picture waits under a limit are also added up until it advances. Once they pass the limit by more than four times as long as the bus takes to move every pin through its whole range, no ball starts a hop until it does advance, even in a tick in which it doesn't wait.
 - The limit does nothing else. Hops that are under way finish, new balls are placed, and a ball that's held back keeps its status and its route.
 - When every frame is played, the first is due at once. If one formed in tick F, with T ticks a frame, the next is due from tick F + T until it's taken. A lone frame is taken only once, even if it repeats.
 - A row is sent at most once in a tick, and only if one of its pins will move. The motors finish their moves within the tick.

@@ -146,6 +146,9 @@ pub type Table {
   waited_ticks: Int = 0,
   wait_limit: Count? = none,
 
+  // For how many ticks it has waited under a limit since it last advanced, in a row or not.
+  total_wait: Int = 0,
+
   // What `balls` returns. Adding or sending one ball can change any other's status, so after that
   // this is out of date until the next tick.
   report: List<Ball> = [],
@@ -316,13 +319,12 @@ pub fn Table.tick(edit self) -> ignorable List<Delivery> {
   is_late = @timers.is_any_moving_since(@now - patience)
   @late_ticks = if is_late { @late_ticks + 1 } else { 0 }
   is_waiting = @animation is some(animation) and animation.is_waiting(@now)
-  is_overdue = is_waiting and @wait_limit is some(limit) and @waited_ticks >= limit
-  if not is_overdue and not (is_late and @should_hops_wait()) { @start_hops() }
+  if not @is_picture_overdue(is_waiting) and not (is_late and @should_hops_wait()) { @start_hops() }
   if not is_late and @surface.is_ready_for_relief() { @show_due_frame() }
   @surface.tick()
   @now += 1
   @note_forming()
-  @waited_ticks = if is_waiting and not @has_picture_advanced() { @waited_ticks + 1 } else { 0 }
+  @count_wait(is_waiting)
   finish_hops(@surface, edit @traffic, edit @report)
   @note_arrivals()
 }
@@ -332,9 +334,21 @@ pub fn Table.tick(edit self) -> ignorable List<Delivery> {
 // always waiting would take most of the balls' speed, so with room on the bus they only wait after
 // a few times as long as it takes to move every pin through its whole range.
 fn Table.should_hops_wait(self) -> Bool {
-  Settings { rows, rows_per_tick, max_step, max_travel, .. } = @settings
-  range_ticks = 255.ceil_div(Int(min(max_step, max_travel))) * rows.ceil_div(rows_per_tick)
-  @surface.bus.is_full_of_holding() or @late_ticks > 4 * range_ticks
+  @surface.bus.is_full_of_holding() or @late_ticks > 4 * @settings.range_ticks()
+}
+
+// How long the bus takes to move every pin through its whole range.
+fn Settings.range_ticks(self) -> Int {
+  255.ceil_div(Int(min(@max_step, @max_travel))) * @rows.ceil_div(@rows_per_tick)
+}
+
+// Whether new hops should wait for the picture. It stops waiting whenever a loop comes back to a
+// frame that has formed, so a short loop might never wait long enough in a row, and freeze for
+// good. So they also wait once its waits add up to far more than the limit, and then until it
+// advances.
+fn Table.is_picture_overdue(self, is_waiting: Bool) -> Bool {
+  limit = @wait_limit else return false
+  (is_waiting and @waited_ticks >= limit) or @total_wait - limit > 4 * @settings.range_ticks()
 }
 
 simd fn Table.start_hops(edit self) {
@@ -429,8 +443,15 @@ fn Table.note_forming(edit self) {
   if shown.formed_at is none and @surface.has_formed() { shown.formed_at = @now }
 }
 
-fn Table.has_picture_advanced(self) -> Bool {
-  @picture() is some(shown) and (shown.taken_at == @now or shown.formed_at == @now)
+fn Table.count_wait(edit self, has_waited: Bool) {
+  if @picture() is some(shown) and (shown.taken_at == @now or shown.formed_at == @now) {
+    (@waited_ticks, @total_wait) = (0, 0)
+  } else if has_waited {
+    @waited_ticks += 1
+    if @wait_limit is not none { @total_wait += 1 }
+  } else {
+    @waited_ticks = 0
+  }
 }
 
 // Returns none on a new table, and from when an animation is given until one of its frames is

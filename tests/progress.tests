@@ -76,6 +76,29 @@ test "a frame is shown while balls with slow motors leave most of the bus free" 
   expect show.reaches(2000, table => table.height_at(at(0, 19)) == 140)
 }
 
+// Each loop comes back to a frame that has formed, which restarts the count of ticks in a row. In
+// the first, that's before the limit is reached. In the second, it's before the hops have all
+// finished.
+test "a limit keeps a short loop from freezing for good" {
+  (rows, rows_per_tick, ticks_per_pin, lanes, limit, period) =
+    each((12, 2, 3, 2, 21, 5), (11, 1, 4, 3, 7, 4))
+  var show = Show.new(Settings {
+    columns: 5,
+    rows,
+    max_step: 24,
+    rows_per_tick,
+    max_travel: 3,
+    hollow_depth: 2,
+    ticks_per_pin,
+  })
+
+  show.table.set_wait_limit(limit)
+  for lane in 0..lanes { show.add_shuttle(at(0, 2 * lane), at(4, 2 * lane)) }
+  show.table.play(List.filled_by(4, i => List.filled(5 * rows, u8(128 + 4 * i))), period)
+  show.run(300)
+  expect show.reaches(6000, table => table.picture()?.taken_at == table.now)
+}
+
 // Two plateaus, with a cliff between them that runs along a row.
 fn terraces(settings: Settings, edit rng: random.Rng) -> List<u8> {
   (edge, upper, lower) = (rng.below(settings.rows), u8(rng.below(256)), u8(rng.below(256)))
@@ -104,6 +127,31 @@ test "a ball with a row to itself gets there, whatever is playing and however sl
   show.run(rng.below(50))
   show.table.send(ball, at(4, 14))
   expect show.delivers(ball, 10_000)
+}
+
+test "with any limit, the picture keeps advancing and a ball gets there" (seed: u16) {
+  var rng = random.new(seed)
+  settings = Settings {
+    columns: 5,
+    rows: 10,
+    max_step: u8(16 + rng.below(40)),
+    rows_per_tick: 1 + rng.below(3),
+    max_travel: u8([8, 255][rng.below(2)]),
+    hollow_depth: u8(rng.below(40)),
+    ticks_per_pin: 1 + rng.below(8),
+  }
+
+  var show = Show.new(settings)
+  show.table.set_wait_limit(1 + rng.below([2, 40][rng.below(2)]))
+  for lane in 0..1 + rng.below(3) { show.add_shuttle(at(0, 2 * lane), at(4, 2 * lane)) }
+  frames = List.filled_by(2 + rng.below(3), _ => terraces(settings, edit rng))
+  show.table.play(frames, 1 + rng.below(8), plays_every_frame: rng.chance(0.5))
+  ball = show.table.add_ball(at(0, 8))
+  show.table.send(ball, at(4, 8))
+  expect show.delivers(ball, 10_000)
+  for _ in 0..5 {
+    expect show.reaches(10_000, table => table.picture()?.taken_at == table.now)
+  }
 }
 
 test "a bus with room for every row shows a new frame, however the balls' hops overlap" (

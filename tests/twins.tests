@@ -31,3 +31,41 @@ test "a tall table gives the plain version's answers" {
   var twins = Twins.new(settings, 20)
   twins.run(ticks: 130, most_balls: 12, calm: 10)
 }
+
+// Random runs are too short to reach the backstop.
+test "a short loop that freezes under a limit gives the plain version's answers" {
+  settings = Settings {
+    columns: 5,
+    rows: 12,
+    max_step: 24,
+    rows_per_tick: 2,
+    max_travel: 3,
+    hollow_depth: 2,
+    ticks_per_pin: 3,
+  }
+
+  var twins = Twins.new(settings, 0), longest_gap = 0
+  frames = List.filled_by(4, i => List.filled(5 * 12, u8(128 + 4 * i)))
+  twins.table.play(frames, 5)
+  twins.plain.play(frames, 5)
+  twins.table.set_wait_limit(21)
+  twins.plain.set_wait_limit(21)
+  for ball in 0..2 {
+    _ = twins.table.add_ball(Place { x: 0, y: 2 * ball })
+    _ = twins.plain.add_ball(Place { x: 0, y: 2 * ball })
+    twins.send(ball, Place { x: 4, y: 2 * ball })
+  }
+
+  for _ in 0..3500 {
+    twins.plain.tick()
+    for delivery in twins.table.tick() {
+      twins.send(delivery.ball, Place { x: 4 - delivery.place.x, y: delivery.place.y })
+    }
+
+    twins.compare()
+    longest_gap = max(longest_gap, twins.table.now - (twins.table.picture()?.taken_at else 0))
+  }
+
+  // The picture waits in three ticks of four, and the backstop is at 21 + 2,040 of those.
+  expect 2700 < longest_gap < 2850
+}

@@ -54,6 +54,9 @@ pub type PlainTable {
 
   // For each tick so far, whether the picture waited through it without advancing.
   stalls: List<Bool> = [],
+
+  // The ticks since it last advanced in which it waited, and a limit was set.
+  limited_stalls: List<Int> = [],
 }
 
 pub fn PlainTable.new(settings: Settings) -> PlainTable {
@@ -109,9 +112,11 @@ pub fn PlainTable.tick(edit self) -> ignorable List<Delivery> {
   @traffic.plan()
   if not @has_late_ball() { @on_time_at = @now }
   turns = 255.ceil_div(Int(min(@settings.max_step, @settings.max_travel)))
-  is_overdue = @now - @on_time_at > 4 * turns * @settings.rows.ceil_div(@settings.rows_per_tick)
+  long_time = 4 * turns * @settings.rows.ceil_div(@settings.rows_per_tick)
+  is_overdue = @now - @on_time_at > long_time
   may_hop = not @has_late_ball() or (@surface.had_spare_room() and not is_overdue)
-  if may_hop and not (waits and @has_reached_limit()) { @start_hops() }
+  is_frozen = @wait_limit is some(limit) and @limited_stalls.size > limit + long_time
+  if may_hop and not (waits and @has_reached_limit()) and not is_frozen { @start_hops() }
   if @surface.is_ready_for_relief() and not @has_late_ball() { @show_due_frame() }
   @surface.tick()
   @now += 1
@@ -120,6 +125,8 @@ pub fn PlainTable.tick(edit self) -> ignorable List<Delivery> {
   }
 
   @stalls.push(waits and @picture() == before)
+  if waits and @wait_limit is not none { @limited_stalls.push(@now) }
+  if @picture() != before { @limited_stalls.clear() }
   @note_arrivals()
 }
 
