@@ -2,7 +2,8 @@
 //
 // With the argument `check`, the checksums cover every height that's read, and not just a sample.
 // That's slower, and is for comparing two builds. `small` or `large` runs only one of the tables.
-import pintable { Place, Settings, Table }
+// A number sets a limit on the picture's wait.
+import pintable { Count, Place, Settings, Table }
 import random
 import ./reliefs { frame_count }
 
@@ -20,6 +21,10 @@ type Exhibition {
   reads_all: Bool,
   checksum: u64 = 0,
   delivered: Int = 0,
+
+  // When a frame was last taken, and the most ticks that have passed without another.
+  taken_at: Int = 0,
+  longest_gap: Int = 0,
 }
 
 fn Exhibition.free_place(edit self) -> Place {
@@ -73,6 +78,8 @@ fn Exhibition.run_act(edit self, act: Int, take frames: List<List<u8>>) {
     }
 
     @read_table()
+    @longest_gap = max(@longest_gap, @table.now - @taken_at)
+    @taken_at = @table.picture()?.taken_at else @taken_at
   }
 
   @slides = []
@@ -99,9 +106,17 @@ inline fn Exhibition.read(self, heights: [u8]) -> Int {
 
 fn mixed(sum: u64, number: Int) -> u64 { sum.rotate_left(5) +% u64.wrap(number) *% 0x9e37_79b9 }
 
-fn measure(side: Int, rows_per_tick: Int, ball_count: Int, ticks: Int, reads_all: Bool) {
+fn measure(
+  side: Int,
+  rows_per_tick: Int,
+  ball_count: Int,
+  ticks: Int,
+  reads_all: Bool,
+  limit: Count?,
+) {
   table = Table.new(Settings { columns: side, rows: side, max_step: 24, rows_per_tick })
   var show = Exhibition { table, rng: random.new(1), reads_all }, spent = 0s
+  show.table.set_wait_limit(limit)
   for _ in 0..ball_count {
     place = show.free_place()
     _ = show.table.add_ball(place)
@@ -117,11 +132,13 @@ fn measure(side: Int, rows_per_tick: Int, ball_count: Int, ticks: Int, reads_all
 
   Log.line("{side} x {side} pins: {ticks} ticks in {spent.ms()} ms")
   Console.print("{show.delivered} deliveries, checksum {show.checksum.hex(16)}")
+  Console.print("{show.longest_gap} ticks in the longest gap between frames")
 }
 
 fn main() {
   words = Env.args().map(word => "{word}")
   reads_all = words.has("check")
-  if not words.has("large") { measure(256, 32, 48, 200_000, reads_all) }
-  if not words.has("small") { measure(1024, 128, 64, 20_000, reads_all) }
+  limit: Count? = words.filter_map(word => word.to_int()).first()
+  if not words.has("large") { measure(256, 32, 48, 200_000, reads_all, limit) }
+  if not words.has("small") { measure(1024, 128, 64, 20_000, reads_all, limit) }
 }
