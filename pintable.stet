@@ -98,6 +98,11 @@ type Errand = none_yet | sent(Int) | delivered(Int)
 // A frame is only fitted to the step when it's first shown, since a busy bus skips most of them.
 type Frame { map: HeightMap, is_fitted: Bool = false }
 
+spec fn Frame.suits(self, surface: Surface) -> Bool {
+  @map.grid == surface.pins.grid
+    and (not @is_fitted or @map.keeps_step(surface.pins.limits.max_step))
+}
+
 type Animation {
   frames: List<Frame>,
   ticks_per_frame: Count,
@@ -159,15 +164,24 @@ pub type Table {
   claim @surface.pins.limits
     == Limits { max_step: @settings.max_step, max_travel: @settings.max_travel }
   claim if @animation is some(animation) {
-    every frame in animation.frames {
-      frame.map.grid == @surface.pins.grid
-        and (not frame.is_fitted or frame.map.keeps_step(@settings.max_step))
-    }
+    every frame in animation.frames { frame.suits(@surface) }
   }
   claim @traffic.grid() == @settings.grid(), @traffic.ball_count() == @errands.size
   claim @surface.hollows.size == @errands.size, @report.size == @errands.size
   claim every ball in 0..@errands.size { agree_on(ball, @surface, @traffic, @report) }
   claim every pub method { @settings == old @settings }
+  claim if @animation is some(animation) and animation.shown is some(shown) {
+    0 <= shown.frame < animation.frames.size
+      and shown.taken_at <= (shown.formed_at else @now) <= @now
+  }
+
+  // Only a tick or a new animation changes the picture, and only a tick counts toward its wait.
+  claim every pub method except [tick, play, show] { @picture() == (old self).picture() }
+  claim every pub method except [tick] { @waited_ticks == old @waited_ticks }
+
+  // The limit, and how an animation is played, stay as the caller gave them.
+  claim every pub method except [set_wait_limit] { @wait_limit == old @wait_limit }
+  claim every pub method except [play, show] { @playback() == (old self).playback() }
 
   // Only a tick moves pins or balls, or sends commands.
   claim every pub method except [tick] {
@@ -190,6 +204,44 @@ spec fn agree_on(ball: Int, surface: Surface, traffic: Traffic, report: [Ball]) 
     and traffic.position(ball).at == surface.hollows[ball].ball
     and traffic.position(ball).has(surface.hollows[ball].next)
     and report[ball].place == surface.hollows[ball].ball
+}
+
+spec fn Table.playback(self) -> (Int, Int, Bool, Bool)? {
+  animation = try @animation
+  (animation.frames.size, animation.ticks_per_frame, animation.repeats, animation.plays_every_frame)
+}
+
+spec fn Table.is_in_shape(self) -> Bool { @surface.pins.scene().is_at(@surface.shape.target.bytes) }
+
+spec fn Table.has_taken(self) -> Bool { @picture()?.taken_at == @now }
+
+// Whether the report is right for the last tick, given the one from before it.
+spec fn Table.has_reported_from(self, before: Picture?) -> Bool {
+  shown = @picture() else return before is none
+  if not @has_taken() and before?.formed_at is not none { return shown == before }
+  (@has_taken() or before == Picture { frame: shown.frame, taken_at: shown.taken_at })
+    and if @is_in_shape() { shown.formed_at == @now } else { shown.formed_at is none }
+}
+
+// Whether taking a frame in a tick skips none, and cuts none short.
+spec fn Animation.may_take(self, frame: Int?, tick: Int) -> Bool {
+  shown = @shown else return frame == 0
+  formed_at = shown.formed_at else return false
+  tick >= formed_at + @ticks_per_frame
+    and frame != shown.frame
+    and if shown.frame + 1 < @frames.size {
+      frame == shown.frame + 1
+    } else {
+      @repeats and frame == 0
+    }
+}
+
+// Whether the frame that's due in the next tick has still to be taken, or to form.
+spec fn Table.is_waiting(self) -> Bool {
+  animation = @animation else return false
+  not (@picture() is some(shown)
+    and shown.frame == animation.frame_due(@now)
+    and shown.formed_at is not none)
 }
 
 spec fn Settings.grid(self) -> Grid { Grid { columns: @columns, rows: @rows } }
@@ -227,6 +279,10 @@ pub fn Table.play(
   spec pin_count = (old @settings).columns * (old @settings).rows
 
   claim fails == ((old frames).is_empty() or (old frames).any(frame => frame.size != pin_count))
+  claim if succeeds {
+    @picture() is none
+      and @playback() == ((old frames).size, ticks_per_frame, repeats, plays_every_frame)
+  }
 
   layout = @surface.pins.grid
   if frames.is_empty() { fail :no_frames }
@@ -252,13 +308,18 @@ pub fn Table.play(
 // Shows one frame. To make an animation as it plays, call this with each new frame.
 pub fn Table.show(edit self, take frame: List<u8>) fails Refusal {
   claim fails == ((old frame).size != @settings.columns * @settings.rows)
+  claim if succeeds { @picture() is none }
 
   @play([frame], 1)
 }
 
 // Once the picture has waited this many ticks for a frame to be taken or to form, no ball starts a
 // hop until one does. With none, as on a new table, busy balls may keep it waiting for good.
-pub fn Table.set_wait_limit(edit self, ticks: Count?) { @wait_limit = ticks }
+pub fn Table.set_wait_limit(edit self, ticks: Count?) {
+  claim @wait_limit == ticks
+
+  @wait_limit = ticks
+}
 
 // Adds a ball, and returns its number. The first is 0.
 pub fn Table.add_ball(edit self, place: Place) -> Int fails Refusal {
@@ -315,17 +376,39 @@ pub fn Table.tick(edit self) -> ignorable List<Delivery> {
     }
   }
 
+  // The report only changes when a frame is taken, or when the pins first stand at their targets.
+  claim @has_reported_from((old self).picture())
+
+  // When every frame is played, none is skipped, or left before it has formed and had its time.
+  claim if old @animation is some(animation) and animation.plays_every_frame and @has_taken() {
+    animation.may_take(@picture()?.frame, @now)
+  }
+
+  // No ball starts a hop while the picture waits, once it has done so for as long as its limit.
+  spec waits = (old self).is_waiting()
+
+  claim @waited_ticks
+    == if waits and @picture() == (old self).picture() { old @waited_ticks + 1 } else { 0 }
+  claim if waits and old @wait_limit is some(limit) and old @waited_ticks >= limit {
+    every ball, hollow in old @surface.hollows {
+      if hollow.stage is :resting { @surface.hollows[ball] == hollow }
+    }
+  }
+
   @traffic.plan()
   is_late = @timers.is_any_moving_since(@now - patience)
   @late_ticks = if is_late { @late_ticks + 1 } else { 0 }
   is_waiting = @animation is some(animation) and animation.is_waiting(@now)
   if not @is_picture_overdue(is_waiting) and not (is_late and @should_hops_wait()) { @start_hops() }
-  if not is_late and @surface.is_ready_for_relief() { @show_due_frame() }
+  if not is_late and @surface.is_ready_for_relief() and edit @animation is some(animation) {
+    animation.show_due_frame(edit @surface, @now)
+  }
+
   @surface.tick()
   @now += 1
+  finish_hops(@surface, edit @traffic, edit @report)
   @note_forming()
   @count_wait(is_waiting)
-  finish_hops(@surface, edit @traffic, edit @report)
   @note_arrivals()
 }
 
@@ -423,21 +506,30 @@ fn Table.update_ball(edit self, ball: Int, edit deliveries: List<Delivery>) {
   @report[ball] = Ball { place, status: @status_of(ball) }
 }
 
-fn Table.show_due_frame(edit self) {
-  claim @surface.hollows == old @surface.hollows,
-    identical(@surface.pins.scene(), (old @surface).pins.scene())
+inline fn Animation.show_due_frame(edit self, edit surface: Surface, now: Int) {
+  proved require every frame in @frames { frame.suits(surface) }
 
-  edit animation = @animation else return
-  due = animation.frame_due(@now)
-  if animation.shown?.frame == due { return }
-  edit frame = animation.frames[due]
-  if not frame.is_fitted { relief.fit(edit frame.map, @settings.max_step) }
+  claim surface.hollows == old surface.hollows,
+    identical(surface.pins.scene(), (old surface).pins.scene())
+
+  due = @frame_due(now)
+  if @shown?.frame == due { return }
+  edit frame = @frames[due]
+  if not frame.is_fitted { relief.fit(edit frame.map, surface.pins.limits.max_step) }
   frame.is_fitted = true
-  @surface.show(frame.map)
-  animation.shown = Picture { frame: due, taken_at: @now + 1 }
+  surface.show(frame.map)
+  @shown = Picture { frame: due, taken_at: now + 1 }
 }
 
 fn Table.note_forming(edit self) {
+  claim identical(self, Table { ..old self, animation: @animation })
+  claim @picture()
+    == if (old self).picture() is some(shown) and shown.formed_at is none and @is_in_shape() {
+      Picture { ..shown, formed_at: @now }
+    } else {
+      (old self).picture()
+    }
+
   edit animation = @animation else return
   edit shown = animation.shown else return
   if shown.formed_at is none and @surface.has_formed() { shown.formed_at = @now }

@@ -97,9 +97,23 @@ pub inline fn Pins.row(self, y: Int) -> [u8] { @heights()[y * @grid.columns..][.
 // Whether every pin stands at its target. The alarms only say which rows may not, since they aren't
 // cleared until a row has had its turn.
 pub fn Pins.is_at(self, target: [u8]) -> Bool {
+  proved require @is_ready(target)
+
+  claim result == @scene().is_at(target)
+
   for y in 0..@grid.rows {
+    invariant every place: Place {
+      if @grid.has(place) and place.y < y { @scene().height(place) == @grid.height(target, place) }
+    }
+
     if @alarms.row(y).off_target == 0 { continue }
-    if @row(y) != target[y * @grid.columns..][..@grid.columns] { return false }
+    goals = target[y * @grid.columns..][..@grid.columns]
+    prove every x in 0..@grid.columns {
+      @row(y)[x] == @scene().height(Place { x, y })
+        and goals[x] == @grid.height(target, Place { x, y })
+    }
+
+    if @row(y) != goals { return false }
   }
 
   true

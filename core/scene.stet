@@ -12,6 +12,12 @@ pub spec fn Scene.height(self, place: Place) -> u8 { @grid.height(@heights, plac
 
 pub spec fn Scene.keeps_step(self) -> Bool { @grid.keeps_step(@heights, @limits.max_step) }
 
+pub spec fn Scene.is_at(self, target: [u8]) -> Bool {
+  every place: Place {
+    if @grid.has(place) { @height(place) == @grid.height(target, place) }
+  }
+}
+
 // A pin's neighbors, in the order of `Place.neighbors`. It stands in for any that's off the table.
 pub spec fn Scene.around(self, place: Place) -> [Place; 4] {
   [
