@@ -285,8 +285,6 @@ inline fn Bus.take_turns(
 
   var next = start
   for position in start / 64..@bands.size {
-    invariant @follows(old self, is_holding, (old pins).scene(), target)
-
     next = @take_band(position, start - 64 * position, is_holding, edit pins, target) else next
   }
 

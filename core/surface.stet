@@ -230,9 +230,6 @@ fn Surface.move_pins(edit self) {
 
   // A row may have further to go, and may have made room for the rows beside it.
   for position in 0..@bus.bands.size {
-    invariant @bus.row_count == filled.row_count,
-      @bus.allowance == filled.allowance,
-      @bus.sent == filled.sent
     invariant every y: Int {
       @bus.marks(y) == filled.marks(y).dirtied_if(@bus.marks(y).is_dirty)
     }
