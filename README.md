@@ -31,19 +31,63 @@ fn main() {
 
 | Call | What it does |
 |-|-|
-| `play(frames, ticks_per_frame, repeats)` | Starts an animation. Slopes that are too steep are smoothed. |
+| `play(frames, ticks_per_frame, repeats, plays_every_frame)` | Starts an animation. Slopes that are too steep are smoothed. |
 | `show(frame)` | Shows one frame, for a still relief or an animation that's made as it plays. |
+| `set_wait_limit(ticks)` | Limits how long balls may keep the picture waiting. `none` clears the limit. |
 | `add_ball(place)` | Presses a hollow, sets a ball in it, and returns the ball's number. |
 | `send(ball, place)` | Gives a ball a destination, in place of any that it has. |
 | `tick()` | Runs one tick, and returns its deliveries. |
 | `heights()`, `height_at(place)` | The height map. |
 | `balls()` | Each ball's place, and whether it's placing, idle, traveling, blocked or delivered. |
+| `picture()` | The frame on show, the tick that took it, and the tick in which it formed, if it has. |
 | `commands()` | The rows that the bus carried in the last tick, in order, with their heights. |
 | `is_carrying()` | Whether any ball is still being placed or moved. |
 
 `Settings` also has the motors' speed, the hollows' depth and the balls' pace (pintable.stet). Each
 ball has first call on three or four rows, so if the animation stutters, raise `rows_per_tick` or
-`ticks_per_pin`. NOTES.md has the finer rules.
+limit the picture's wait. NOTES.md has the finer rules.
+
+## Keeping the picture moving
+This plays a title while a ball crosses the table, and gives a cue as each frame is seen whole.
+
+```stet
+import art/pintable { Place, Settings, Table }
+
+fn main() {
+  var table = Table.new(Settings { columns: 16, rows: 12, max_step: 20, rows_per_tick: 2 })
+  title = List.filled_by(3, frame => List.filled(16 * 12, u8(140 + 10 * frame)))
+  table.set_wait_limit(32)
+  table.play(title, ticks_per_frame: 10, repeats: false, plays_every_frame: true)
+  table.send(table.add_ball(Place { x: 1, y: 1 }), Place { x: 14, y: 9 })
+
+  for _ in 0..400 {
+    table.tick()
+    if table.picture() is some(picture) and picture.formed_at == table.now {
+      Console.print("Frame {picture.frame}, taken in tick {picture.taken_at}, is whole in {table.now}")
+    }
+  }
+}
+```
+
+- **The report.** A frame *forms* in the first tick that ends with every pin where the smoothed frame
+  and the hollows put it. `picture()` is none on a new table, and from a `play` or `show` until one
+  of its frames is taken.
+- **The limit.** The picture *waits* while the frame that's due isn't on show, or hasn't formed. Once
+  it has waited that many ticks in a row, no ball starts a hop until a frame is taken or forms. The
+  pins still need time to move after that, so a gap between frames can be longer than the limit.
+- **Playing every frame.** The next frame is only due `ticks_per_frame` after the last one formed, so
+  the animation runs slow and skips nothing. With no limit, busy balls can hold it up for good.
+
+A lower limit costs deliveries. These are for the exhibition on 256 × 256 pins (below), which takes a
+limit as an argument, as in `small 64`.
+
+| Limit | Deliveries | Longest gap between frames, in ticks |
+|-|-|-|
+| None | 4,166 | 16,985 |
+| 256 | 3,756 | 304 |
+| 64 | 1,968 | 147 |
+| 16 | 1,033 | 129 |
+| 1 | 761 | 131 |
 
 ## Limits
 - **The planner may miss a plan.** It tries a few orders, and not every one. On a narrow or crowded
@@ -51,6 +95,10 @@ ball has first call on three or four rows, so if the animation stutters, raise `
   (12, 1) and (1, 0) to (16, 1) on 20 × 3 pins.
 - **A ball may wait for good** if it would shut in one that's redirected forever, since it waits
   until that one has got past.
+- **A short loop can stand still for far longer than the limit.** The picture stops waiting whenever
+  the loop comes back to a frame that has formed, which restarts the count. A backstop then holds the
+  balls back, but with slow motors only after thousands of ticks (NOTES.md). Playing every frame
+  avoids this.
 - **A table that doesn't fit in memory ends the program.** `too_many_pins` is only for more pins than
   a list can hold.
 - **A tick has no fixed limit of time.** The slowest are those that plan many long routes (below).
@@ -77,8 +125,8 @@ animations, since the table keeps one while the caller draws the next.
 | 256 × 256 | 32 | 48 | 200,000 | 1.2 s | 1.3 s | 11 MB |
 | 1024 × 1024 | 128 | 64 | 20,000 | 0.6 s | 0.7 s | 147 MB |
 
-Those balls need more rows than the smaller table's bus has, so it only takes a new frame about
-once in 440 ticks. The larger table takes one about once in 90.
+Those balls need more rows than the smaller table's bus has, so with no limit it only takes a new
+frame about once in 440 ticks. The larger table takes one about once in 90.
 
 A destination that's walled in costs a walk around its wall. So a plan's time is mostly that of the
 routes it keeps, which take longer the more they cross each other's lanes. bench/pockets.stet and
@@ -130,6 +178,14 @@ pintable.stet. They cover the calls that return: that none panics or runs foreve
   of a tick, apart from the one that it's being tipped toward. That one has walls too.
 - **The balls.** No two are ever on the same or neighboring pins, even in the middle of their hops,
   and none moves by more than one pin in a tick.
+- **The report.** A frame is reported as formed in just the first tick, from the one that took it,
+  that ends with every pin at its target. A new animation empties the report, and no other call but
+  a tick changes it. That the targets are those of the frame that it names is only tested.
+- **The limit.** No ball starts a hop while the picture waits, once it has waited for as many ticks
+  in a row as the limit. Which frame is due is only tested, and so is that the limit holds balls back
+  at no other time, apart from the backstop for short loops.
+- **Every frame.** When every frame is played, they're taken in order from the first, each no sooner
+  than `ticks_per_frame` after the last one formed. That the next is taken at all is only tested.
 - **Refusals.** A refused `play`, `show`, `add_ball` or `send` changes nothing. They only refuse no
   frames, a frame of the wrong size, an unknown ball, a place off the table, or a new ball on or
   beside a pin that another holds. Which `Refusal` they give is only tested.
@@ -143,8 +199,8 @@ the heights alone mustn't take that ball anywhere but the next pin of its route.
 
 **Only tested,** on generated tables and animations: a ball rolls as soon as its next pin is lower.
 Balls never deadlock, get there unless they're reported as blocked, and are delivered at the time
-that's reported. A still relief ends up shown exactly, and frames keep time. NOTES.md's settled
-rules say where those stop.
+that's reported. A still relief ends up shown exactly, and frames keep time. With a limit, a waiting
+picture advances in the end. NOTES.md's settled rules say where those stop.
 - tests/progress.tests keeps sending and redirecting the other balls, and checks that a ball still
   arrives and a frame still appears. tests/figures.tests checks that no ball is wrongly blocked from
   a small, tight figure.
@@ -155,6 +211,7 @@ rules say where those stop.
   agree with a slow, plain version.
 - test/planning.sh runs bench/pockets.stet and bench/figures.stet, which fail if planning is slow for
   pockets or tight figures of many shapes, in the open, at an edge or in a corner.
+- test/exhibition.sh checks the exhibition's checksums, and its gaps and deliveries with a limit of 64.
 - tests/plain has a plain version of the whole package too, and under random calls the two give the
-  same commands, heights, balls and deliveries. For a longer search, build test/plain.stet and give
-  it a number of rounds, such as 500.
+  same commands, heights, balls, deliveries and pictures. For a longer search, build test/plain.stet
+  and give it a number of rounds, such as 500.
