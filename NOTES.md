@@ -1,7 +1,7 @@
 # Notes
 
 ## Open questions
-**Should the count of the picture's wait go on when a loop comes back to the frame on show?** The ticket asks for two things that clash there: that a waiting picture always advances in the end, and that the limit only holds balls back after N ticks of waiting in a row. If busy balls keep the next frame from being taken after one has formed, the picture stops waiting each time that the loop comes back to that one. A short loop can then freeze for good, whatever the limit (tests/progress.tests has two). For now the first wins, as late as it reasonably can: see the backstop under Other rules. So such a loop may still stand still for thousands of ticks with slow motors. Counting on through the laps would end that, but would hold balls back more often.
+**May balls go on during a pause, once the picture's wait has reached the limit?** The ticket says that no ball then starts a hop until the picture advances. But a picture that's paused on a frame that has formed can't advance, so the balls would stand for the whole pause, and for good if it never ends. That breaks rule 5, which wins: such a picture doesn't wait, even if a later frame was due, and holds no ball back. Its count is kept, so the balls are held again from the resume.
 
 ## Rules that must always hold
 1. No two neighboring pins ever differ by more than the allowed step, however fast or late each motor moves.
@@ -14,6 +14,8 @@
 8. With any limit, however small, a waiting picture advances in the end.
 9. The report of the picture tells the truth about the pins.
 10. When every frame is played, none is skipped, or left before it has formed and had its time.
+11. A paused picture stays on its frame.
+12. A pause takes no time from any frame.
 
 ## Settled rules
 SPEC.md is silent on these, and the owner has accepted them. README.md's Limits has more on the last four.
@@ -22,6 +24,7 @@ SPEC.md is silent on these, and the owner has accepted them. README.md's Limits 
 - The step limit wins over priority. A holding row that can't move until a decorative row has isn't sent, and the decorative row may go.
 - The allowance is in whole rows for each tick. What a tick doesn't use isn't saved up.
 - The animation gives way when the bus is too slow. It skips frames, unless every frame is being played. With no limit on its wait, it stands still for as long as the balls use the whole bus and none is late. Even a still relief waits then.
+- Once a new animation is given, no frame is on show until one of its own is taken. So the old frame can't form any more, even if the pins reach it.
 - The planner tries a few orders and not all, so it may miss a plan on a narrow or crowded table.
 - A ball may wait for good if it would shut in one that's redirected forever.
 - A table that doesn't fit in memory ends the program.
@@ -35,12 +38,15 @@ SPEC.md is silent on these, and the owner has accepted them. README.md's Limits 
 - A new frame is taken only after every row has had a turn at the last one, and not while a ball is late, which is once its hop or new hollow has taken 16 ticks.
 - While a ball is late, no other starts a hop if holding rows took the whole bus in the last tick. Nor does one start if balls have been late, without a break, for four times as long as the bus takes to move every pin through its whole range.
 - A frame *forms* in the first tick that ends with every pin where the smoothed frame and the hollows, as shaped in that tick, put it. It stays formed until a frame is next taken.
-- Once a new animation is given, no frame is on show until one of its own is taken. So the old frame can't form any more, even if the pins reach it.
 - The picture *waits* in a tick if, at its start, the frame that's due isn't on show, or the one on show hasn't formed. With no animation, it doesn't wait. It *advances* if a frame is taken or forms.
-- With a limit of N, no ball starts a hop in a tick in which the picture waits, if it also waited through each of the N ticks before without advancing. Those count whether or not a limit was set, and a new animation doesn't restart the count.
-- As a backstop for short loops, the ticks in which the picture waits under a limit are also added up until it advances. Once they pass the limit by more than four times as long as the bus takes to move every pin through its whole range, no ball starts a hop until it does advance, even in a tick in which it doesn't wait.
+- The ticks in which the picture waits add up until it advances, in a row or not, and whether or not a limit is set. A new animation, a pause or a resume doesn't restart the count.
+- Once the count reaches the limit, no ball starts a hop until the picture advances, even in a tick in which it doesn't wait. The one exception is while it's paused on a frame that has formed.
 - The limit does nothing else. Hops that are under way finish, new balls are placed, and a ball that's held back keeps its status and its route.
-- When every frame is played, the first is due at once. If one formed in tick F, with T ticks a frame, the next is due from tick F + T until it's taken. A lone frame is taken only once, even if it repeats.
+- When every frame is played, the first is due at once. With T ticks a frame, the next is due from the Tth unpaused tick after the last one formed, until it's taken. A lone frame is taken only once, even if it repeats.
+- While the animation is paused, the frame on show is the one that's due, and it may still form. If none is on show yet, the one that was due at the pause is still taken.
+- Paused ticks don't count toward any frame's time, so after a resume the frame that's due is the one that would be if they hadn't run. All reported times are still the table's own.
+- Pausing when paused, resuming when not, and either with no animation do nothing. A still frame, or an animation that has reached its end, can be paused like any other.
+- A new animation or still frame ends the pause, unless it's refused.
 - A row is sent at most once in a tick, and only if one of its pins will move. The motors finish their moves within the tick.
 - A ball sits on one pin, and two balls are never on neighboring pins. The table's edge is a fence.
 - A new ball's first hop starts no sooner than `ticks_per_pin` after it was added. A ball can't be taken off the table.
