@@ -73,8 +73,9 @@ fn main() {
   and the hollows put it. `picture()` is none on a new table, and from a `play` or `show` until one
   of its frames is taken.
 - **The limit.** The picture *waits* while the frame that's due isn't on show, or hasn't formed. Once
-  it has waited that many ticks in a row, no ball starts a hop until a frame is taken or forms. The
-  pins still need time to move after that, so a gap between frames can be longer than the limit.
+  it has waited that many ticks, in a row or not, no ball starts a hop until a frame is taken or
+  forms. The pins still need time to move after that, so a gap between frames can be longer than
+  the limit.
 - **Playing every frame.** The next frame is only due `ticks_per_frame` after the last one formed, so
   the animation runs slow and skips nothing. With no limit, busy balls can hold it up for good.
 
@@ -95,10 +96,6 @@ limit as an argument, as in `small 64`.
   (12, 1) and (1, 0) to (16, 1) on 20 × 3 pins.
 - **A ball may wait for good** if it would shut in one that's redirected forever, since it waits
   until that one has got past.
-- **A short loop can stand still for far longer than the limit.** The picture stops waiting whenever
-  the loop comes back to a frame that has formed, which restarts the count. A backstop then holds the
-  balls back, but with slow motors only after thousands of ticks (NOTES.md). Playing every frame
-  avoids this.
 - **A table that doesn't fit in memory ends the program.** `too_many_pins` is only for more pins than
   a list can hold.
 - **A tick has no fixed limit of time.** The slowest are those that plan many long routes (below).
@@ -181,9 +178,9 @@ pintable.stet. They cover the calls that return: that none panics or runs foreve
 - **The report.** A frame is reported as formed in just the first tick, from the one that took it,
   that ends with every pin at its target. A new animation empties the report, and no other call but
   a tick changes it. That the targets are those of the frame that it names is only tested.
-- **The limit.** No ball starts a hop while the picture waits, once it has waited for as many ticks
-  in a row as the limit. Which frame is due is only tested, and so is that the limit holds balls back
-  at no other time, apart from the backstop for short loops.
+- **The limit.** The picture's waits add up until it advances, and no ball starts a hop once they
+  reach the limit. Which frame is due is only tested, and so is that the limit holds balls back at no
+  other time.
 - **Every frame.** When every frame is played, they're taken in order from the first, each no sooner
   than `ticks_per_frame` after the last one formed. That the next is taken at all is only tested.
 - **Refusals.** A refused `play`, `show`, `add_ball` or `send` changes nothing. They only refuse no

@@ -147,12 +147,10 @@ pub type Table {
   // For how many ticks in a row some hop or new hollow has taken longer than `patience`.
   late_ticks: Int = 0,
 
-  // For how many ticks in a row the picture has waited without advancing, and how many it may.
+  // For how many ticks the picture has waited since it last advanced, and how many it may. They
+  // needn't be in a row, since it stops waiting whenever a loop comes back to the frame on show.
   waited_ticks: Int = 0,
   wait_limit: Count? = none,
-
-  // For how many ticks it has waited under a limit since it last advanced, in a row or not.
-  total_wait: Int = 0,
 
   // What `balls` returns. Adding or sending one ball can change any other's status, so after that
   // this is out of date until the next tick.
@@ -313,8 +311,9 @@ pub fn Table.show(edit self, take frame: List<u8>) fails Refusal {
   @play([frame], 1)
 }
 
-// Once the picture has waited this many ticks for a frame to be taken or to form, no ball starts a
-// hop until one does. With none, as on a new table, busy balls may keep it waiting for good.
+// Once the picture has waited this many ticks for a frame to be taken or to form, in a row or not,
+// no ball starts a hop until one does. With none, as on a new table, busy balls may keep it waiting
+// for good.
 pub fn Table.set_wait_limit(edit self, ticks: Count?) {
   claim @wait_limit == ticks
 
@@ -384,12 +383,12 @@ pub fn Table.tick(edit self) -> ignorable List<Delivery> {
     animation.may_take(@picture()?.frame, @now)
   }
 
-  // No ball starts a hop while the picture waits, once it has done so for as long as its limit.
+  // The picture's waits add up until it advances, and no ball starts a hop once they reach a limit.
   spec waits = (old self).is_waiting()
 
   claim @waited_ticks
-    == if waits and @picture() == (old self).picture() { old @waited_ticks + 1 } else { 0 }
-  claim if waits and old @wait_limit is some(limit) and old @waited_ticks >= limit {
+    == if @picture() == (old self).picture() { old @waited_ticks + Int(waits) } else { 0 }
+  claim if old @wait_limit is some(limit) and old @waited_ticks >= limit {
     every ball, hollow in old @surface.hollows {
       if hollow.stage is :resting { @surface.hollows[ball] == hollow }
     }
@@ -399,7 +398,7 @@ pub fn Table.tick(edit self) -> ignorable List<Delivery> {
   is_late = @timers.is_any_moving_since(@now - patience)
   @late_ticks = if is_late { @late_ticks + 1 } else { 0 }
   is_waiting = @animation is some(animation) and animation.is_waiting(@now)
-  if not @is_picture_overdue(is_waiting) and not (is_late and @should_hops_wait()) { @start_hops() }
+  if not @is_picture_overdue() and not (is_late and @should_hops_wait()) { @start_hops() }
   if not is_late and @surface.is_ready_for_relief() and edit @animation is some(animation) {
     animation.show_due_frame(edit @surface, @now)
   }
@@ -425,14 +424,8 @@ fn Settings.range_ticks(self) -> Int {
   255.ceil_div(Int(min(@max_step, @max_travel))) * @rows.ceil_div(@rows_per_tick)
 }
 
-// Whether new hops should wait for the picture. It stops waiting whenever a loop comes back to a
-// frame that has formed, so a short loop might never wait long enough in a row, and freeze for
-// good. So they also wait once its waits add up to far more than the limit, and then until it
-// advances.
-fn Table.is_picture_overdue(self, is_waiting: Bool) -> Bool {
-  limit = @wait_limit else return false
-  (is_waiting and @waited_ticks >= limit) or @total_wait - limit > 4 * @settings.range_ticks()
-}
+// Whether new hops should wait for the picture.
+fn Table.is_picture_overdue(self) -> Bool { @wait_limit is some(limit) and @waited_ticks >= limit }
 
 simd fn Table.start_hops(edit self) {
   claim @surface.has_same_balls(old @surface)
@@ -537,12 +530,9 @@ fn Table.note_forming(edit self) {
 
 fn Table.count_wait(edit self, has_waited: Bool) {
   if @picture() is some(shown) and (shown.taken_at == @now or shown.formed_at == @now) {
-    (@waited_ticks, @total_wait) = (0, 0)
+    @waited_ticks = 0
   } else if has_waited {
     @waited_ticks += 1
-    if @wait_limit is not none { @total_wait += 1 }
-  } else {
-    @waited_ticks = 0
   }
 }
 

@@ -11,5 +11,5 @@ echo "$free" | grep -qx "77 deliveries, checksum fa8a2c0b47c1eb05"
 
 limited=$(tmp/exhibition small 64)
 echo "$limited"
-test "$(echo "$limited" | awk '/deliveries/ { print $1 }')" -ge 1800
-test "$(echo "$limited" | awk '/longest gap/ { print $1 }')" -le 170
+echo "$limited" | grep -q "^1968 deliveries,"
+echo "$limited" | grep -qx "147 ticks in the longest gap between frames"

@@ -76,9 +76,8 @@ test "a frame is shown while balls with slow motors leave most of the bus free" 
   expect show.reaches(2000, table => table.height_at(at(0, 19)) == 140)
 }
 
-// Each loop comes back to a frame that has formed, which restarts the count of ticks in a row. In
-// the first, that's before the limit is reached. In the second, it's before the hops have all
-// finished.
+// Each loop comes back to a frame that has formed, and so stops waiting for a while. In the first,
+// that's before the limit is reached. In the second, it's before the hops have all finished.
 test "a limit keeps a short loop from freezing for good" {
   (rows, rows_per_tick, ticks_per_pin, lanes, limit, period) =
     each((12, 2, 3, 2, 21, 5), (11, 1, 4, 3, 7, 4))
@@ -96,7 +95,9 @@ test "a limit keeps a short loop from freezing for good" {
   for lane in 0..lanes { show.add_shuttle(at(0, 2 * lane), at(4, 2 * lane)) }
   show.table.play(List.filled_by(4, i => List.filled(5 * rows, u8(128 + 4 * i))), period)
   show.run(300)
-  expect show.reaches(6000, table => table.picture()?.taken_at == table.now)
+  for _ in 0..100 {
+    expect show.reaches(60, table => table.picture()?.taken_at == table.now)
+  }
 }
 
 // Two plateaus, with a cliff between them that runs along a row.

@@ -32,8 +32,8 @@ test "a tall table gives the plain version's answers" {
   twins.run(ticks: 130, most_balls: 12, calm: 10)
 }
 
-// Random runs are too short to reach the backstop.
-test "a short loop that freezes under a limit gives the plain version's answers" {
+// The picture waits in three ticks of four, and never for 21 in a row.
+test "a short loop keeps moving under a limit, and gives the plain version's answers" {
   settings = Settings {
     columns: 5,
     rows: 12,
@@ -44,7 +44,7 @@ test "a short loop that freezes under a limit gives the plain version's answers"
     ticks_per_pin: 3,
   }
 
-  var twins = Twins.new(settings, 0), longest_gap = 0
+  var twins = Twins.new(settings, 0), longest_gap = 0, delivered = 0
   frames = List.filled_by(4, i => List.filled(5 * 12, u8(128 + 4 * i)))
   twins.table.play(frames, 5)
   twins.plain.play(frames, 5)
@@ -60,12 +60,12 @@ test "a short loop that freezes under a limit gives the plain version's answers"
     twins.plain.tick()
     for delivery in twins.table.tick() {
       twins.send(delivery.ball, Place { x: 4 - delivery.place.x, y: delivery.place.y })
+      delivered += 1
     }
 
     twins.compare()
     longest_gap = max(longest_gap, twins.table.now - (twins.table.picture()?.taken_at else 0))
   }
 
-  // The picture waits in three ticks of four, and the backstop is at 21 + 2,040 of those.
-  expect 2700 < longest_gap < 2850
+  expect longest_gap <= 40 and delivered >= 400
 }

@@ -52,11 +52,8 @@ pub type PlainTable {
 
   wait_limit: Count? = none,
 
-  // For each tick so far, whether the picture waited through it without advancing.
-  stalls: List<Bool> = [],
-
-  // The ticks since it last advanced in which it waited, and a limit was set.
-  limited_stalls: List<Int> = [],
+  // The ticks in which the picture has waited since it last advanced.
+  stalls: List<Int> = [],
 }
 
 pub fn PlainTable.new(settings: Settings) -> PlainTable {
@@ -115,8 +112,7 @@ pub fn PlainTable.tick(edit self) -> ignorable List<Delivery> {
   long_time = 4 * turns * @settings.rows.ceil_div(@settings.rows_per_tick)
   is_overdue = @now - @on_time_at > long_time
   may_hop = not @has_late_ball() or (@surface.had_spare_room() and not is_overdue)
-  is_frozen = @wait_limit is some(limit) and @limited_stalls.size > limit + long_time
-  if may_hop and not (waits and @has_reached_limit()) and not is_frozen { @start_hops() }
+  if may_hop and not @has_reached_limit() { @start_hops() }
   if @surface.is_ready_for_relief() and not @has_late_ball() { @show_due_frame() }
   @surface.tick()
   @now += 1
@@ -124,9 +120,8 @@ pub fn PlainTable.tick(edit self) -> ignorable List<Delivery> {
     if animation.formed_at is none and @surface.is_at_target() { animation.formed_at = @now }
   }
 
-  @stalls.push(waits and @picture() == before)
-  if waits and @wait_limit is not none { @limited_stalls.push(@now) }
-  if @picture() != before { @limited_stalls.clear() }
+  if waits { @stalls.push(@now) }
+  if @picture() != before { @stalls.clear() }
   @note_arrivals()
 }
 
@@ -137,7 +132,7 @@ fn PlainTable.is_picture_waiting(self) -> Bool {
 
 fn PlainTable.has_reached_limit(self) -> Bool {
   limit = @wait_limit else return false
-  @stalls.size >= limit and @stalls.last_items(limit).all(stalled => stalled)
+  @stalls.size >= limit
 }
 
 fn PlainTable.start_hops(edit self) {
