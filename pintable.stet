@@ -108,27 +108,39 @@ type Animation {
   ticks_per_frame: Count,
   repeats: Bool,
   plays_every_frame: Bool,
-  started_at: Int,
   shown: Picture? = none,
+  is_paused: Bool = false,
+
+  // The animation's clock: how many unpaused ticks have run since it was given, and since it last
+  // had a frame form.
+  played_ticks: Int = 0,
+  formed_ticks: Int = 0,
 }
 
-// The frame that's due in the tick after `now`.
-fn Animation.frame_due(self, now: Int) -> Int {
-  position = if @plays_every_frame { @turn(now) } else { (now - @started_at) / @ticks_per_frame }
+// The frame that's due in the next tick.
+fn Animation.frame_due(self) -> Int {
+  if @is_paused and @shown is some(shown) { return shown.frame }
+  position = if @plays_every_frame { @turn() } else { @played_ticks / @ticks_per_frame }
   if @repeats { position % @frames.size } else { min(position, @frames.size - 1) }
 }
 
 // When every frame is played, each keeps its turn until it has formed and had its time.
-fn Animation.turn(self, now: Int) -> Int {
+fn Animation.turn(self) -> Int {
   shown = @shown else return 0
-  has_had_time = shown.formed_at is some(tick) and now + 1 - tick >= @ticks_per_frame
+  has_had_time = shown.formed_at is not none and @formed_ticks + 1 >= @ticks_per_frame
   if has_had_time { shown.frame + 1 } else { shown.frame }
 }
 
 // Whether the frame that's due isn't on show, or hasn't formed.
-fn Animation.is_waiting(self, now: Int) -> Bool {
+fn Animation.is_waiting(self) -> Bool {
   shown = @shown else return true
-  shown.formed_at is none or shown.frame != @frame_due(now)
+  shown.formed_at is none or shown.frame != @frame_due()
+}
+
+fn Animation.count_tick(edit self) {
+  if @is_paused { return }
+  @played_ticks += 1
+  @formed_ticks += 1
 }
 
 pub type Table {
@@ -238,7 +250,7 @@ spec fn Animation.may_take(self, frame: Int?, tick: Int) -> Bool {
 spec fn Table.is_waiting(self) -> Bool {
   animation = @animation else return false
   not (@picture() is some(shown)
-    and shown.frame == animation.frame_due(@now)
+    and shown.frame == animation.frame_due()
     and shown.formed_at is not none)
 }
 
@@ -288,14 +300,7 @@ pub fn Table.play(
     fail :wrong_frame_size(position)
   }
 
-  var animation = Animation {
-    frames: [],
-    ticks_per_frame,
-    repeats,
-    plays_every_frame,
-    started_at: @now,
-  }
-
+  var animation = Animation { frames: [], ticks_per_frame, repeats, plays_every_frame }
   for bytes in take frames {
     animation.frames.push(Frame { map: HeightMap { grid: layout, bytes } })
   }
@@ -310,6 +315,20 @@ pub fn Table.show(edit self, take frame: List<u8>) fails Refusal {
 
   @play([frame], 1)
 }
+
+// Stops the animation's clock, and keeps the frame on show, which may still form. If none is on
+// show yet, the one that's due is still taken. The balls go on. The pause lasts until `resume`, or
+// a new animation or still frame. With no animation, this does nothing.
+pub fn Table.pause(edit self) {
+  if edit @animation is some(animation) { animation.is_paused = true }
+}
+
+// Goes on from where the animation was paused, if it was.
+pub fn Table.resume(edit self) {
+  if edit @animation is some(animation) { animation.is_paused = false }
+}
+
+pub fn Table.is_paused(self) -> Bool { @animation is some(animation) and animation.is_paused }
 
 // Once the picture has waited this many ticks for a frame to be taken or to form, in a row or not,
 // no ball starts a hop until one does. With none, as on a new table, busy balls may keep it waiting
@@ -397,7 +416,7 @@ pub fn Table.tick(edit self) -> ignorable List<Delivery> {
   @traffic.plan()
   is_late = @timers.is_any_moving_since(@now - patience)
   @late_ticks = if is_late { @late_ticks + 1 } else { 0 }
-  is_waiting = @animation is some(animation) and animation.is_waiting(@now)
+  is_waiting = @animation is some(animation) and animation.is_waiting()
   if not @is_picture_overdue() and not (is_late and @should_hops_wait()) { @start_hops() }
   if not is_late and @surface.is_ready_for_relief() and edit @animation is some(animation) {
     animation.show_due_frame(edit @surface, @now)
@@ -405,6 +424,7 @@ pub fn Table.tick(edit self) -> ignorable List<Delivery> {
 
   @surface.tick()
   @now += 1
+  if edit @animation is some(animation) { animation.count_tick() }
   finish_hops(@surface, edit @traffic, edit @report)
   @note_forming()
   @count_wait(is_waiting)
@@ -505,7 +525,7 @@ inline fn Animation.show_due_frame(edit self, edit surface: Surface, now: Int) {
   claim surface.hollows == old surface.hollows,
     identical(surface.pins.scene(), (old surface).pins.scene())
 
-  due = @frame_due(now)
+  due = @frame_due()
   if @shown?.frame == due { return }
   edit frame = @frames[due]
   if not frame.is_fitted { relief.fit(edit frame.map, surface.pins.limits.max_step) }
@@ -525,7 +545,10 @@ fn Table.note_forming(edit self) {
 
   edit animation = @animation else return
   edit shown = animation.shown else return
-  if shown.formed_at is none and @surface.has_formed() { shown.formed_at = @now }
+  if shown.formed_at is none and @surface.has_formed() {
+    shown.formed_at = @now
+    animation.formed_ticks = 0
+  }
 }
 
 fn Table.count_wait(edit self, has_waited: Bool) {

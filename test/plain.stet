@@ -25,12 +25,12 @@ fn main() {
     var rng = random.new(seed)
     for (columns, rows, most_balls) in shapes {
       settings = random_settings(columns, rows, edit rng)
-      for favors_picture in [false, true] {
-        var twins = Twins.new(settings, seed, favors_picture)
+      for (favors_picture, pauses) in [(false, false), (true, false), (true, true)] {
+        var twins = Twins.new(settings, seed, favors_picture, pauses)
         twins.run(ticks: 500, most_balls, calm: [10, 60][seed % 2])
       }
     }
   }
 
-  Console.print("{2 * rounds * shapes.size} tables gave the plain version's answers")
+  Console.print("{3 * rounds * shapes.size} tables gave the plain version's answers")
 }

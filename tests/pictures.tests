@@ -1,4 +1,4 @@
-// What the table reports of its picture, and playing every frame.
+// What the table reports of its picture, playing every frame, and pausing.
 import pintable { Picture, Place, Settings, Table }
 import ./inspector { checked_tick, run }
 
@@ -115,4 +115,124 @@ test "playing every frame goes on after a refusal, and gives way to a new animat
   expect table.picture() == Picture { frame: 1, taken_at: 6 }
   table.show(flat(160))
   expect pictures_in(edit table, 20) == [formed(0, 10, 13)] and table.heights() == flat(160)
+}
+
+// Plays the three frames at 4 ticks each on a fast bus, and pauses halfway through the second.
+fn paused_after_tick_6(plays_every_frame: Bool = false) -> Table {
+  var table = small_table(8)
+  table.play(three_frames(), 4, plays_every_frame: plays_every_frame)
+  run(edit table, 6)
+  expect not table.is_paused()
+  table.pause()
+  table
+}
+
+test "a pause keeps the frame on show, which has the rest of its time afterward" {
+  var table = paused_after_tick_6(plays_every_frame: each(false, true))
+  repeats_calls = each(false, true)
+  for tick in 7..=16 {
+    checked_tick(edit table)
+    expect table.is_paused() and table.commands() == [] and table.picture() == formed(1, 5, 5)
+    if repeats_calls and tick == 10 { table.pause() }
+  }
+
+  table.resume()
+  expect not table.is_paused() and pictures_in(edit table, 1) == [formed(1, 5, 5)]
+  if repeats_calls { table.resume() }
+  expect pictures_in(edit table, 6) == [formed(1, 5, 5), formed(2, 19, 19), formed(0, 23, 23)]
+}
+
+test "the first frame is still taken if the pause comes before it" {
+  (plays_every_frame, next_at) = each((false, 15), (true, 14))
+  var table = small_table(8)
+  table.play(three_frames(), 4, plays_every_frame: plays_every_frame)
+  table.pause()
+  expect pictures_in(edit table, 10) == [formed(0, 1, 1)]
+  table.resume()
+  expect pictures_in(edit table, 5) == [formed(0, 1, 1), formed(1, next_at, next_at)]
+}
+
+// The bus is busy with the still frame until tick 4.
+test "with no frame on show, a pause takes the one that was due when it began" {
+  var table = small_table(2)
+  table.show(flat(160))
+  run(edit table, 1)
+  table.play(three_frames(), 1)
+  expect pictures_in(edit table, 1) == []
+  table.pause()
+  expect pictures_in(edit table, 20) == [formed(1, 5, 8)]
+}
+
+test "a paused frame forms and stays, even if a later one was already due" {
+  var table = small_table(2)
+  table.play(three_frames(), 2, repeats: false)
+  run(edit table, 3)
+  table.pause()
+  expect pictures_in(edit table, 7) == [formed(0, 1, 4)]
+  table.resume()
+  expect pictures_in(edit table, 20) == [formed(1, 11, 14), formed(2, 15, 18)]
+}
+
+test "when every frame is played, one that forms in a pause has its time after the resume" {
+  var table = small_table(2)
+  table.play(three_frames(), 2, repeats: false, plays_every_frame: true)
+  run(edit table, 2)
+  table.pause()
+  expect pictures_in(edit table, 8) == [formed(0, 1, 4)]
+  table.resume()
+  expect pictures_in(edit table, 20) == [formed(0, 1, 4), formed(1, 12, 15), formed(2, 17, 20)]
+}
+
+test "a still frame ends the pause, unless it's refused" {
+  var table = paused_after_tick_6()
+  run(edit table, 1)
+  expect table.show([160]) fails :wrong_frame_size(0)
+  expect table.is_paused() and pictures_in(edit table, 1) == [formed(1, 5, 5)]
+  table.show(flat(160))
+  expect not table.is_paused() and pictures_in(edit table, 1) == [formed(0, 9, 9)]
+  table.pause()
+  expect table.is_paused()
+}
+
+test "so does a new animation, which starts from its beginning" {
+  var table = paused_after_tick_6()
+  expect table.play([], 4) fails :no_frames
+  expect table.is_paused() and pictures_in(edit table, 4) == [formed(1, 5, 5)]
+  table.play(three_frames(), 4)
+  expect not table.is_paused()
+  expect pictures_in(edit table, 5) == [formed(0, 11, 11), formed(1, 15, 15)]
+}
+
+test "with no animation, there's nothing to pause or resume" {
+  var table = small_table(8)
+  if each(true, false) { table.pause() } else { table.resume() }
+  expect not table.is_paused()
+  table.play(three_frames(), 4)
+  expect pictures_in(edit table, 9) == [formed(0, 1, 1), formed(1, 5, 5), formed(2, 9, 9)]
+}
+
+test "a ball keeps its pace through a pause" {
+  var table = Table.new(Settings { columns: 16, rows: 8, max_step: 24, rows_per_tick: 8 })
+  table.play(three_frames().map(frame => List.filled(16 * 8, frame[0])), 4)
+  table.send(table.add_ball(Place { x: 1, y: 2 }), Place { x: 11, y: 2 })
+  run(edit table, 6)
+  table.pause()
+  expect pictures_in(edit table, 100).map(picture => (picture.frame, picture.taken_at)) == [(1, 5)]
+  expect table.balls()[0].status is :delivered(82)
+}
+
+test "without its paused ticks, a show is the same as one that was never paused" (
+  pauses: List<Bool>,
+) {
+  var table = small_table(8)
+  table.play(three_frames(), 3, plays_every_frame: each(false, true))
+  run(edit table, 1)
+  var unpaused = copy table
+  for is_paused in pauses {
+    if is_paused { table.pause() } else { table.resume() }
+    checked_tick(edit table)
+    if not is_paused { unpaused.tick() }
+    expect table.picture()?.frame == unpaused.picture()?.frame
+    expect table.heights() == unpaused.heights()
+  }
 }

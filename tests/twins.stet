@@ -5,11 +5,23 @@ import random
 import ./plain/table { PlainTable }
 
 // Unless `favors_picture` is set, the picture's wait never has a limit, and frames may be skipped.
-pub type Twins { table: Table, plain: PlainTable, rng: random.Rng, favors_picture: Bool }
+// Unless `pauses` is, the animation is never paused.
+pub type Twins {
+  table: Table,
+  plain: PlainTable,
+  rng: random.Rng,
+  favors_picture: Bool,
+  pauses: Bool,
+}
 
-pub fn Twins.new(settings: Settings, seed: Int, favors_picture: Bool = false) -> Twins {
+pub fn Twins.new(
+  settings: Settings,
+  seed: Int,
+  favors_picture: Bool = false,
+  pauses: Bool = false,
+) -> Twins {
   (table, plain) = (Table.new(settings), PlainTable.new(settings))
-  Twins { table, plain, rng: random.new(seed), favors_picture }
+  Twins { table, plain, rng: random.new(seed), favors_picture, pauses }
 }
 
 // The numbers that matter most are small, so those come up more often.
@@ -43,6 +55,7 @@ pub fn Twins.run(edit self, ticks: Int, most_balls: Int, calm: Int) {
       @compare()
     }
 
+    while @pauses and @rng.below(calm) < 2 { @pause_or_resume() }
     deliveries = @table.tick()
     if deliveries != @plain.tick() { panic("the deliveries differ") }
     @compare()
@@ -57,6 +70,7 @@ fn Twins.compare(self) {
   if @table.heights() != @plain.heights() { panic("the heights differ") }
   if @table.balls() != @plain.balls() { panic("the balls differ") }
   if @table.picture() != @plain.picture() { panic("the pictures differ") }
+  if @table.is_paused() != @plain.is_paused() { panic("only one table is paused") }
   if @table.is_carrying() != @plain.is_carrying() { panic("only one table is carrying") }
 }
 
@@ -93,6 +107,18 @@ fn Twins.set_wait_limit(edit self) {
   limit: Count? = if @rng.chance(0.8) { ticks } else { none }
   @table.set_wait_limit(limit)
   @plain.set_wait_limit(limit)
+}
+
+fn Twins.pause_or_resume(edit self) {
+  if @rng.chance(0.5) {
+    @table.pause()
+    @plain.pause()
+  } else {
+    @table.resume()
+    @plain.resume()
+  }
+
+  @compare()
 }
 
 fn Twins.play(edit self) {

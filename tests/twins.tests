@@ -16,6 +16,13 @@ test "so does one that favors the picture" (columns: Side, rows: Side, seed: u16
   twins.run(ticks: 100, most_balls: 5, calm: 12)
 }
 
+test "so does one that's paused and resumed" (columns: Side, rows: Side, seed: u16) {
+  var rng = random.new(seed)
+  settings = random_settings(columns, rows, edit rng)
+  var twins = Twins.new(settings, seed, favors_picture: true, pauses: true)
+  twins.run(ticks: 100, most_balls: 5, calm: 12)
+}
+
 // A longer search found this run, in which a ball once took another of two equally cheap routes.
 test "a tall table gives the plain version's answers" {
   settings = Settings {

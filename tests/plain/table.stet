@@ -22,18 +22,28 @@ type Animation {
   shown: Int? = none,
   taken_at: Int = 0,
   formed_at: Int? = none,
+  is_paused: Bool = false,
+
+  // The ticks that ran while it was paused.
+  paused_ticks: List<Int> = [],
+}
+
+// How many ticks after one, and up to another, weren't paused.
+fn Animation.unpaused_ticks(self, after: Int, last: Int) -> Int {
+  last - after - @paused_ticks.count(tick => after < tick <= last)
 }
 
 fn Animation.frame_due(self, now: Int) -> Int {
+  if @is_paused and @shown is some(shown) { return shown }
   if @plays_every_frame {
     shown = @shown else return 0
     formed_at = @formed_at else return shown
-    if now + 1 < formed_at + @ticks_per_frame { return shown }
+    if @unpaused_ticks(formed_at, now + 1) < @ticks_per_frame { return shown }
     if shown + 1 < @frames.size { return shown + 1 }
     return if @repeats { 0 } else { shown }
   }
 
-  elapsed = (now - @started_at) / @ticks_per_frame
+  elapsed = @unpaused_ticks(@started_at, now) / @ticks_per_frame
   if @repeats { elapsed % @frames.size } else { min(elapsed, @frames.size - 1) }
 }
 
@@ -90,6 +100,16 @@ pub fn PlainTable.play(
 
 pub fn PlainTable.show(edit self, take frame: List<u8>) { @play([frame], 1) }
 
+pub fn PlainTable.pause(edit self) {
+  if edit @animation is some(animation) { animation.is_paused = true }
+}
+
+pub fn PlainTable.resume(edit self) {
+  if edit @animation is some(animation) { animation.is_paused = false }
+}
+
+pub fn PlainTable.is_paused(self) -> Bool { @animation?.is_paused else false }
+
 pub fn PlainTable.set_wait_limit(edit self, ticks: Count?) { @wait_limit = ticks }
 
 pub fn PlainTable.add_ball(edit self, place: Place) -> Int? {
@@ -116,6 +136,10 @@ pub fn PlainTable.tick(edit self) -> ignorable List<Delivery> {
   if @surface.is_ready_for_relief() and not @has_late_ball() { @show_due_frame() }
   @surface.tick()
   @now += 1
+  if edit @animation is some(animation) and animation.is_paused {
+    animation.paused_ticks.push(@now)
+  }
+
   if edit @animation is some(animation) and animation.shown is not none {
     if animation.formed_at is none and @surface.is_at_target() { animation.formed_at = @now }
   }
