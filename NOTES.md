@@ -1,7 +1,7 @@
 # Notes
 
 ## Open questions
-**May balls go on during a pause, once the picture's wait has reached the limit?** The ticket says that no ball then starts a hop until the picture advances. But a picture that's paused on a frame that has formed can't advance, so the balls would stand for the whole pause, and for good if it never ends. That breaks rule 5, which wins: such a picture doesn't wait, even if a later frame was due, and holds no ball back. Its count is kept, so the balls are held again from the resume.
+**May balls go on during a pause, once the picture's wait has reached the limit?** The ticket says that no ball then starts a hop until the picture advances. But a picture that's paused on a frame that has formed can't advance, so the balls would stand for the whole pause, and for good if it never ends. That breaks rule 5, which wins. If the balls went on at once, though, frequent pauses could keep them busy and freeze the picture, which breaks rule 8. So such a pause holds them for as long as the picture had been overdue, which is usually a few ticks, and then lets them go until the resume. Other rules has the details.
 
 ## Rules that must always hold
 1. No two neighboring pins ever differ by more than the allowed step, however fast or late each motor moves.
@@ -40,7 +40,8 @@ SPEC.md is silent on these, and the owner has accepted them. README.md's Limits 
 - A frame *forms* in the first tick that ends with every pin where the smoothed frame and the hollows, as shaped in that tick, put it. It stays formed until a frame is next taken.
 - The picture *waits* in a tick if, at its start, the frame that's due isn't on show, or the one on show hasn't formed. With no animation, it doesn't wait. It *advances* if a frame is taken or forms.
 - The ticks in which the picture waits add up until it advances, in a row or not, and whether or not a limit is set. A new animation, a pause or a resume doesn't restart the count.
-- Once the count reaches the limit, no ball starts a hop until the picture advances, even in a tick in which it doesn't wait. The one exception is while it's paused on a frame that has formed.
+- Once the count reaches the limit, no ball starts a hop until the picture advances, even in a tick in which it doesn't wait.
+- A picture that's paused on a frame that has formed doesn't wait, even if a later one was due. The limit only holds balls back then until the paused ticks in a row number as many as those that the picture has waited with its limit already reached, since it last advanced. They're held again from the resume.
 - The limit does nothing else. Hops that are under way finish, new balls are placed, and a ball that's held back keeps its status and its route.
 - When every frame is played, the first is due at once. With T ticks a frame, the next is due from the Tth unpaused tick after the last one formed, until it's taken. A lone frame is taken only once, even if it repeats.
 - While the animation is paused, the frame on show is the one that's due, and it may still form. If none is on show yet, the one that was due at the pause is still taken.

@@ -115,6 +115,9 @@ type Animation {
   // had a frame form.
   played_ticks: Int = 0,
   formed_ticks: Int = 0,
+
+  // How many paused ticks have run since the last that wasn't.
+  paused_ticks: Int = 0,
 }
 
 // The frame that's due in the next tick.
@@ -138,9 +141,13 @@ fn Animation.is_waiting(self) -> Bool {
 }
 
 fn Animation.count_tick(edit self) {
-  if @is_paused { return }
-  @played_ticks += 1
-  @formed_ticks += 1
+  if @is_paused {
+    @paused_ticks += 1
+  } else {
+    @paused_ticks = 0
+    @played_ticks += 1
+    @formed_ticks += 1
+  }
 }
 
 pub type Table {
@@ -163,6 +170,9 @@ pub type Table {
   // needn't be in a row, since it stops waiting whenever a loop comes back to the frame on show.
   waited_ticks: Int = 0,
   wait_limit: Count? = none,
+
+  // For how many of those ticks it had already reached its limit.
+  overdue_ticks: Int = 0,
 
   // What `balls` returns. Adding or sending one ball can change any other's status, so after that
   // this is out of date until the next tick.
@@ -332,7 +342,7 @@ pub fn Table.is_paused(self) -> Bool { @animation is some(animation) and animati
 
 // Once the picture has waited this many ticks for a frame to be taken or to form, in a row or not,
 // no ball starts a hop until one does. With none, as on a new table, busy balls may keep it waiting
-// for good.
+// for good. A pause doesn't strand the balls that are held back (NOTES.md).
 pub fn Table.set_wait_limit(edit self, ticks: Count?) {
   claim @wait_limit == ticks
 
@@ -402,12 +412,14 @@ pub fn Table.tick(edit self) -> ignorable List<Delivery> {
     animation.may_take(@picture()?.frame, @now)
   }
 
-  // The picture's waits add up until it advances, and no ball starts a hop once they reach a limit.
+  // The picture's waits add up until it advances, and no ball starts a hop once they reach a limit,
+  // unless it's paused on a frame that has formed.
   spec waits = (old self).is_waiting()
+  spec is_at_rest = (old self).is_paused() and (old self).picture()?.formed_at is not none
 
   claim @waited_ticks
     == if @picture() == (old self).picture() { old @waited_ticks + Int(waits) } else { 0 }
-  claim if old @wait_limit is some(limit) and old @waited_ticks >= limit {
+  claim if not is_at_rest and old @wait_limit is some(limit) and old @waited_ticks >= limit {
     every ball, hollow in old @surface.hollows {
       if hollow.stage is :resting { @surface.hollows[ball] == hollow }
     }
@@ -417,7 +429,7 @@ pub fn Table.tick(edit self) -> ignorable List<Delivery> {
   is_late = @timers.is_any_moving_since(@now - patience)
   @late_ticks = if is_late { @late_ticks + 1 } else { 0 }
   is_waiting = @animation is some(animation) and animation.is_waiting()
-  if not @is_picture_overdue() and not (is_late and @should_hops_wait()) { @start_hops() }
+  if not @does_picture_hold_hops() and not (is_late and @should_hops_wait()) { @start_hops() }
   if not is_late and @surface.is_ready_for_relief() and edit @animation is some(animation) {
     animation.show_due_frame(edit @surface, @now)
   }
@@ -444,8 +456,17 @@ fn Settings.range_ticks(self) -> Int {
   255.ceil_div(Int(min(@max_step, @max_travel))) * @rows.ceil_div(@rows_per_tick)
 }
 
-// Whether new hops should wait for the picture.
 fn Table.is_picture_overdue(self) -> Bool { @wait_limit is some(limit) and @waited_ticks >= limit }
+
+// Whether new hops should wait for the picture. One that's paused on a frame that has formed can't
+// advance, so they mustn't wait for the whole pause. But if they didn't wait at all, frequent
+// pauses could keep them busy and freeze it. So they wait for as long as it had been overdue, which
+// grows until it covers such pauses.
+fn Table.does_picture_hold_hops(self) -> Bool {
+  if not @is_picture_overdue() { return false }
+  animation = @animation else return true
+  not animation.is_paused or animation.is_waiting() or animation.paused_ticks < @overdue_ticks
+}
 
 simd fn Table.start_hops(edit self) {
   claim @surface.has_same_balls(old @surface)
@@ -553,8 +574,9 @@ fn Table.note_forming(edit self) {
 
 fn Table.count_wait(edit self, has_waited: Bool) {
   if @picture() is some(shown) and (shown.taken_at == @now or shown.formed_at == @now) {
-    @waited_ticks = 0
+    (@waited_ticks, @overdue_ticks) = (0, 0)
   } else if has_waited {
+    if @is_picture_overdue() { @overdue_ticks += 1 }
     @waited_ticks += 1
   }
 }

@@ -100,6 +100,79 @@ test "a limit keeps a short loop from freezing for good" {
   }
 }
 
+const narrow = Settings {
+  columns: 5,
+  rows: 12,
+  max_step: 24,
+  rows_per_tick: 2,
+  max_travel: 3,
+  hollow_depth: 2,
+  ticks_per_pin: 3,
+}
+
+// Flat frames take turns, while balls go back and forth in every other row.
+fn flat_loop(settings: Settings, lanes: Int, limit: Int, frames: Int, period: Int) -> Show {
+  var show = Show.new(settings)
+  show.table.set_wait_limit(limit)
+  for lane in 0..lanes { show.add_shuttle(at(0, 2 * lane), at(4, 2 * lane)) }
+  show.table.play(
+    List.filled_by(frames, i => List.filled(5 * settings.rows, u8(128 + 4 * i))),
+    period,
+  )
+  show
+}
+
+// The picture's wait reaches its limit every 30 ticks or so, sometimes on a frame that has formed.
+fn short_loop() -> Show { flat_loop(narrow, lanes: 2, limit: 21, frames: 4, period: 5) }
+
+test "balls keep moving during a pause, whenever it begins" {
+  var show = short_loop()
+  for _ in 0..300 {
+    show.tick()
+    var paused = copy show
+    paused.table.pause()
+    paused.run(100)
+    for ball in 0..2 {
+      place = paused.table.balls()[ball].place
+      expect paused.reaches(100, table => table.balls()[ball].place != place)
+    }
+  }
+}
+
+test "a limit that's set during a pause on a frame that has formed holds no ball back" {
+  var show = short_loop()
+  show.run(270)
+  expect show.table.picture()?.formed_at == 252
+  show.table.pause()
+  var free = copy show
+  show.table.set_wait_limit(1)
+  free.table.set_wait_limit(none)
+  for _ in 0..100 {
+    show.tick()
+    free.tick()
+    expect show.table.balls() == free.table.balls()
+  }
+}
+
+// The first freezes if a pause lets the balls go at once, and the second if it lets them go as soon
+// as the table could take a frame.
+test "frequent pauses don't keep the picture from advancing" {
+  quick = Settings { ..narrow, rows: 14, rows_per_tick: 1, max_travel: 8 }
+  slow = Settings { ..quick, rows_per_tick: 3, max_travel: 1, hollow_depth: 24, ticks_per_pin: 4 }
+  (start, paused, unpaused) = each(
+    (flat_loop(quick, lanes: 4, limit: 20, frames: 4, period: 7), 1, 1),
+    (flat_loop(slow, lanes: 4, limit: 23, frames: 2, period: 1), 90, 10),
+  )
+  var show = copy start
+  while show.table.now < 6000 {
+    show.table.pause()
+    show.run(paused)
+    show.table.resume()
+    show.run(unpaused)
+    expect show.table.now - (show.table.picture()?.taken_at else 0) < 2000
+  }
+}
+
 // Two plateaus, with a cliff between them that runs along a row.
 fn terraces(settings: Settings, edit rng: random.Rng) -> List<u8> {
   (edge, upper, lower) = (rng.below(settings.rows), u8(rng.below(256)), u8(rng.below(256)))
@@ -153,6 +226,23 @@ test "with any limit, the picture keeps advancing and a ball gets there" (seed: 
   for _ in 0..5 {
     expect show.reaches(10_000, table => table.picture()?.taken_at == table.now)
   }
+}
+
+test "with any limit, a ball gets there during a pause, and the picture goes on after it" (
+  seed: u16,
+) {
+  var rng = random.new(seed)
+  var show = short_loop()
+  show.table.set_wait_limit(1 + rng.below(40))
+  frames = List.filled_by(2 + rng.below(3), _ => terraces(show.table.settings, edit rng))
+  show.table.play(frames, 1 + rng.below(8), plays_every_frame: rng.chance(0.5))
+  ball = show.table.add_ball(at(0, 10))
+  show.run(rng.below(300))
+  show.table.pause()
+  show.table.send(ball, at(4, 10))
+  expect show.delivers(ball, 10_000)
+  show.table.resume()
+  expect show.reaches(10_000, table => table.picture()?.taken_at == table.now)
 }
 
 test "a bus with room for every row shows a new frame, however the balls' hops overlap" (

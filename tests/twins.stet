@@ -55,7 +55,7 @@ pub fn Twins.run(edit self, ticks: Int, most_balls: Int, calm: Int) {
       @compare()
     }
 
-    while @pauses and @rng.below(calm) < 2 { @pause_or_resume() }
+    while @pauses and @rng.below(calm) < 2 { @set_paused(@rng.chance(0.5)) }
     deliveries = @table.tick()
     if deliveries != @plain.tick() { panic("the deliveries differ") }
     @compare()
@@ -109,8 +109,8 @@ fn Twins.set_wait_limit(edit self) {
   @plain.set_wait_limit(limit)
 }
 
-fn Twins.pause_or_resume(edit self) {
-  if @rng.chance(0.5) {
+fn Twins.set_paused(edit self, is_paused: Bool) {
+  if is_paused {
     @table.pause()
     @plain.pause()
   } else {

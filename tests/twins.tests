@@ -40,7 +40,7 @@ test "a tall table gives the plain version's answers" {
 }
 
 // The picture waits in three ticks of four, and never for 21 in a row.
-test "a short loop keeps moving under a limit, and gives the plain version's answers" {
+fn short_loop() -> Twins {
   settings = Settings {
     columns: 5,
     rows: 12,
@@ -51,7 +51,7 @@ test "a short loop keeps moving under a limit, and gives the plain version's ans
     ticks_per_pin: 3,
   }
 
-  var twins = Twins.new(settings, 0), longest_gap = 0, delivered = 0
+  var twins = Twins.new(settings, 0)
   frames = List.filled_by(4, i => List.filled(5 * 12, u8(128 + 4 * i)))
   twins.table.play(frames, 5)
   twins.plain.play(frames, 5)
@@ -63,16 +63,39 @@ test "a short loop keeps moving under a limit, and gives the plain version's ans
     twins.send(ball, Place { x: 4, y: 2 * ball })
   }
 
-  for _ in 0..3500 {
-    twins.plain.tick()
-    for delivery in twins.table.tick() {
-      twins.send(delivery.ball, Place { x: 4 - delivery.place.x, y: delivery.place.y })
-      delivered += 1
-    }
+  twins
+}
 
-    twins.compare()
+// Runs a tick, sends back the balls that were delivered, and returns how many were.
+fn Twins.shuttle(edit self) -> ignorable Int {
+  deliveries = @table.tick()
+  expect deliveries == @plain.tick()
+  for delivery in deliveries {
+    @send(delivery.ball, Place { x: 4 - delivery.place.x, y: delivery.place.y })
+  }
+
+  @compare()
+  deliveries.size
+}
+
+test "a short loop keeps moving under a limit, and gives the plain version's answers" {
+  var twins = short_loop(), longest_gap = 0, delivered = 0
+  for _ in 0..3500 {
+    delivered += twins.shuttle()
     longest_gap = max(longest_gap, twins.table.now - (twins.table.picture()?.taken_at else 0))
   }
 
   expect longest_gap <= 40 and delivered >= 400
+}
+
+// Random calls seldom pause a picture that has formed and is overdue, as this is by tick 280.
+test "a short loop that's paused under a limit gives the plain version's answers" {
+  var twins = short_loop()
+  for _ in 0..each(274..284) { twins.shuttle() }
+  for ticks in [each(1, 10), 20, 20] {
+    twins.set_paused(true)
+    for _ in 0..ticks { twins.shuttle() }
+    twins.set_paused(false)
+    twins.shuttle()
+  }
 }

@@ -64,6 +64,9 @@ pub type PlainTable {
 
   // The ticks in which the picture has waited since it last advanced.
   stalls: List<Int> = [],
+
+  // Those of them that began with the limit reached.
+  overdue_stalls: List<Int> = [],
 }
 
 pub fn PlainTable.new(settings: Settings) -> PlainTable {
@@ -132,7 +135,8 @@ pub fn PlainTable.tick(edit self) -> ignorable List<Delivery> {
   long_time = 4 * turns * @settings.rows.ceil_div(@settings.rows_per_tick)
   is_overdue = @now - @on_time_at > long_time
   may_hop = not @has_late_ball() or (@surface.had_spare_room() and not is_overdue)
-  if may_hop and not @has_reached_limit() { @start_hops() }
+  if @has_reached_limit() and waits { @overdue_stalls.push(@now) }
+  if may_hop and (@is_long_at_rest() or not @has_reached_limit()) { @start_hops() }
   if @surface.is_ready_for_relief() and not @has_late_ball() { @show_due_frame() }
   @surface.tick()
   @now += 1
@@ -145,7 +149,7 @@ pub fn PlainTable.tick(edit self) -> ignorable List<Delivery> {
   }
 
   if waits { @stalls.push(@now) }
-  if @picture() != before { @stalls.clear() }
+  if @picture() != before { (@stalls, @overdue_stalls) = ([], []) }
   @note_arrivals()
 }
 
@@ -157,6 +161,14 @@ fn PlainTable.is_picture_waiting(self) -> Bool {
 fn PlainTable.has_reached_limit(self) -> Bool {
   limit = @wait_limit else return false
   @stalls.size >= limit
+}
+
+// Whether it's paused on a frame that has formed, and has been for as long as it was overdue.
+fn PlainTable.is_long_at_rest(self) -> Bool {
+  animation = @animation else return false
+  animation.is_paused
+    and animation.formed_at is not none
+    and animation.unpaused_ticks(@now - @overdue_stalls.size, @now) == 0
 }
 
 fn PlainTable.start_hops(edit self) {
