@@ -193,6 +193,7 @@ pub type Table {
   claim if @animation is some(animation) and animation.shown is some(shown) {
     0 <= shown.frame < animation.frames.size
       and shown.taken_at <= (shown.formed_at else @now) <= @now
+      and if shown.formed_at is some(tick) { animation.formed_ticks <= @now - tick }
   }
 
   // Only a tick or a new animation changes the picture, and only a tick counts toward its wait.
@@ -202,6 +203,12 @@ pub type Table {
   // The limit, and how an animation is played, stay as the caller gave them.
   claim every pub method except [set_wait_limit] { @wait_limit == old @wait_limit }
   claim every pub method except [play, show] { @playback() == (old self).playback() }
+
+  // A pause lasts until the caller ends it, and only a tick or a new animation changes the clock.
+  claim every pub method except [play, show, pause, resume] {
+    @is_paused() == (old self).is_paused()
+  }
+  claim every pub method except [tick, play, show] { @clock() == (old self).clock() }
 
   // Only a tick moves pins or balls, or sends commands.
   claim every pub method except [tick] {
@@ -231,6 +238,11 @@ spec fn Table.playback(self) -> (Int, Int, Bool, Bool)? {
   (animation.frames.size, animation.ticks_per_frame, animation.repeats, animation.plays_every_frame)
 }
 
+spec fn Table.clock(self) -> (Int, Int)? {
+  animation = try @animation
+  (animation.played_ticks, animation.formed_ticks)
+}
+
 spec fn Table.is_in_shape(self) -> Bool { @surface.pins.scene().is_at(@surface.shape.target.bytes) }
 
 spec fn Table.has_taken(self) -> Bool { @picture()?.taken_at == @now }
@@ -248,12 +260,20 @@ spec fn Animation.may_take(self, frame: Int?, tick: Int) -> Bool {
   shown = @shown else return frame == 0
   formed_at = shown.formed_at else return false
   tick >= formed_at + @ticks_per_frame
+    and @formed_ticks + 1 >= @ticks_per_frame
     and frame != shown.frame
     and if shown.frame + 1 < @frames.size {
       frame == shown.frame + 1
     } else {
       @repeats and frame == 0
     }
+}
+
+// Whether the unpaused ticks so far have come to a frame's time, if frames may be skipped.
+spec fn Animation.is_time_for(self, frame: Int?) -> Bool {
+  elapsed = @played_ticks / @ticks_per_frame
+  frame
+    == if @repeats or elapsed < @frames.size { elapsed % @frames.size } else { @frames.size - 1 }
 }
 
 // Whether the frame that's due in the next tick has still to be taken, or to form.
@@ -302,6 +322,8 @@ pub fn Table.play(
   claim if succeeds {
     @picture() is none
       and @playback() == ((old frames).size, ticks_per_frame, repeats, plays_every_frame)
+      and @clock() == (0, 0)
+      and not @is_paused()
   }
 
   layout = @surface.pins.grid
@@ -321,7 +343,7 @@ pub fn Table.play(
 // Shows one frame. To make an animation as it plays, call this with each new frame.
 pub fn Table.show(edit self, take frame: List<u8>) fails Refusal {
   claim fails == ((old frame).size != @settings.columns * @settings.rows)
-  claim if succeeds { @picture() is none }
+  claim if succeeds { @picture() is none and not @is_paused() }
 
   @play([frame], 1)
 }
@@ -330,11 +352,15 @@ pub fn Table.show(edit self, take frame: List<u8>) fails Refusal {
 // show yet, the one that's due is still taken. The balls go on. The pause lasts until `resume`, or
 // a new animation or still frame. With no animation, this does nothing.
 pub fn Table.pause(edit self) {
+  claim @is_paused() == (@animation is not none)
+
   if edit @animation is some(animation) { animation.is_paused = true }
 }
 
 // Goes on from where the animation was paused, if it was.
 pub fn Table.resume(edit self) {
+  claim not @is_paused()
+
   if edit @animation is some(animation) { animation.is_paused = false }
 }
 
@@ -410,6 +436,24 @@ pub fn Table.tick(edit self) -> ignorable List<Delivery> {
   // When every frame is played, none is skipped, or left before it has formed and had its time.
   claim if old @animation is some(animation) and animation.plays_every_frame and @has_taken() {
     animation.may_take(@picture()?.frame, @now)
+  }
+
+  // Otherwise a frame is only taken in its own time, by the animation's clock.
+  claim if old @animation is some(animation) and not animation.plays_every_frame and @has_taken() {
+    animation.is_time_for(@picture()?.frame)
+  }
+
+  // A paused picture stays on its frame.
+  claim if (old self).is_paused() and (old self).picture() is some(shown) {
+    @picture()?.frame == shown.frame and @picture()?.taken_at == shown.taken_at
+  }
+
+  // A pause takes no time from any frame: the clock counts just the unpaused ticks.
+  claim if old @animation is some(before) and @animation is some(after) {
+    ticks = if before.is_paused { 0 } else { 1 }
+    after.played_ticks == before.played_ticks + ticks
+      and after.formed_ticks
+        == if @picture()?.formed_at == @now { 0 } else { before.formed_ticks + ticks }
   }
 
   // The picture's waits add up until it advances, and no ball starts a hop once they reach a limit,
