@@ -33,6 +33,8 @@ fn main() {
 |-|-|
 | `play(frames, ticks_per_frame, repeats, plays_every_frame)` | Starts an animation. Slopes that are too steep are smoothed. |
 | `show(frame)` | Shows one frame, for a still relief or an animation that's made as it plays. |
+| `pause()`, `resume()` | Stops the animation on its frame, and goes on from the same place. |
+| `is_paused()` | Whether the animation is paused. |
 | `set_wait_limit(ticks)` | Limits how long balls may keep the picture waiting. `none` clears the limit. |
 | `add_ball(place)` | Presses a hollow, sets a ball in it, and returns the ball's number. |
 | `send(ball, place)` | Gives a ball a destination, in place of any that it has. |
@@ -89,6 +91,36 @@ limit as an argument, as in `small 64`.
 | 64 | 1,968 | 147 |
 | 16 | 1,033 | 129 |
 | 1 | 761 | 131 |
+
+## Pausing
+This stops the picture for ten ticks, halfway through its second frame.
+
+```stet
+import art/pintable { Settings, Table }
+
+fn main() {
+  var table = Table.new(Settings { columns: 4, rows: 8, max_step: 24, rows_per_tick: 8 })
+  frames = List.filled_by(3, frame => List.filled(4 * 8, u8(140 + 10 * frame)))
+  table.play(frames, ticks_per_frame: 4)
+
+  for _ in 0..24 {
+    if table.now == 6 { table.pause() }
+    if table.now == 16 { table.resume() }
+    table.tick()
+    if table.picture() is some(picture) and picture.taken_at == table.now {
+      Console.print("Frame {picture.frame} in tick {table.now}")  // Ticks 1, 5, 19 and 23.
+    }
+  }
+}
+```
+
+- **The frame on show stays,** even if a later one was already due, and it may form during the pause.
+  If none is on show yet, the one that's due is still taken.
+- **Only the animation's clock stops.** Paused ticks don't count toward any frame's time. Keep calling
+  `tick`: the pins and the balls go on, and all reported times are still the table's own.
+- **A new `play` or `show` ends the pause,** unless it's refused. With no animation, `pause` does nothing.
+- **A limit doesn't strand the balls.** If it's holding them back and the paused frame has formed, they
+  go on once the pause has lasted as long as the picture had been overdue (NOTES.md).
 
 ## Limits
 - **The planner may miss a plan.** It tries a few orders, and not every one. On a narrow or crowded
@@ -179,10 +211,15 @@ pintable.stet. They cover the calls that return: that none panics or runs foreve
   that ends with every pin at its target. A new animation empties the report, and no other call but
   a tick changes it. That the targets are those of the frame that it names is only tested.
 - **The limit.** The picture's waits add up until it advances, and no ball starts a hop once they
-  reach the limit. Which frame is due is only tested, and so is that the limit holds balls back at no
-  other time.
+  reach the limit, unless it's paused on a frame that has formed. What the limit does then is only
+  tested. So is which frame the picture waits for, and that the limit holds balls back at no other time.
 - **Every frame.** When every frame is played, they're taken in order from the first, each no sooner
   than `ticks_per_frame` after the last one formed. That the next is taken at all is only tested.
+- **The pause.** A paused picture takes no other frame, and the pause lasts until a `resume`, or a
+  `play` or `show` that isn't refused. Only unpaused ticks count toward a frame's time: a frame that's
+  taken is the one that they've come to, or when every frame is played, comes no sooner than
+  `ticks_per_frame` of them after the last one formed. That the picture goes on after a resume, and
+  the balls during a pause, is only tested.
 - **Refusals.** A refused `play`, `show`, `add_ball` or `send` changes nothing. They only refuse no
   frames, a frame of the wrong size, an unknown ball, a place off the table, or a new ball on or
   beside a pin that another holds. Which `Refusal` they give is only tested.
@@ -210,5 +247,5 @@ picture advances in the end. NOTES.md's settled rules say where those stop.
   pockets or tight figures of many shapes, in the open, at an edge or in a corner.
 - test/exhibition.sh checks the exhibition's checksums, and its gaps and deliveries with a limit of 64.
 - tests/plain has a plain version of the whole package too, and under random calls the two give the
-  same commands, heights, balls, deliveries and pictures. For a longer search, build test/plain.stet
-  and give it a number of rounds, such as 500.
+  same commands, heights, balls, deliveries, pictures and pauses. For a longer search, build
+  test/plain.stet and give it a number of rounds, such as 500.
