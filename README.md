@@ -192,40 +192,43 @@ without its proofs.
 ## What's proved, and what's tested
 **Proved,** for any table and any series of calls. The claims are on `Table` and its methods in
 pintable.stet. They cover the calls that return: that none panics or runs forever is only tested.
-- **The step.** Neighbors never differ by more than `max_step`, at any point of a tick, however fast
-  or late each motor moves. That includes fitting frames, pressing hollows, and the blocks that a
-  tick really moves, at the table's edges and where two blocks meet.
+
+A pin's *target* is the height that it's heading for. The targets are proved to keep to the step and
+to give each ball its walls. That they show the frame that `picture()` names, with hollows of the
+depth that you asked for, is only tested. So the rules about frames below are proved of what
+`picture()` reports, and only tested of what the pins show.
+
+- **The step.** Neighbors never differ by more than `max_step`, at any point of a tick. Each motor may
+  move at any speed and start late, but it has to finish before the next tick.
 - **The allowance.** A tick has at most `rows_per_tick` commands, for different rows. Each has its
   row's new heights and moves at least one pin. No pin moves without a command, or by more than
-  `max_travel`.
+  `max_travel` in a tick.
 - **Priority.** Rows that hold a ball come first among the commands, and none that could move waits
-  while a decorative row is sent. No row that could move waits while the bus has room, and one that
-  waits stays in the queue (`Bus.fill`). A row could move if the rule in core/scene.stet would take
-  one of its pins toward its target, and a row that's sent follows that rule exactly. That waiting
-  rows take their turns in rotation is only tested.
+  while a decorative row is sent. No row that could move waits while the bus has room. A row could
+  move if the step and the walls let one of its pins go toward its target (core/scene.stet). That
+  waiting rows take turns is only tested.
 - **The walls.** Once a ball has been set down, the pins beside it stay above its own at every point
   of a tick, apart from the one that it's being tipped toward. That one has walls too.
 - **The balls.** No two are ever on the same or neighboring pins, even in the middle of their hops,
   and none moves by more than one pin in a tick.
-- **The report.** A frame is reported as formed in just the first tick, from the one that took it,
-  that ends with every pin at its target. A new animation empties the report, and no other call but
-  a tick changes it. That the targets are those of the frame that it names is only tested.
-- **The limit.** The picture's waits add up until it advances, and no ball starts a hop once they
-  reach the limit, unless it's paused on a frame that has formed. What the limit does then is only
-  tested. So is which frame the picture waits for, and that the limit holds balls back at no other time.
-- **Every frame.** When every frame is played, they're taken in order from the first, each no sooner
-  than `ticks_per_frame` after the last one formed. That the next is taken at all is only tested.
-- **The pause.** A paused picture takes no other frame, and the pause lasts until a `resume`, or a
-  `play` or `show` that isn't refused. Only unpaused ticks count toward a frame's time: a frame that's
-  taken is the one that they've come to, or when every frame is played, comes no sooner than
-  `ticks_per_frame` of them after the last one formed. That the picture goes on after a resume, and
-  the balls during a pause, is only tested.
-- **Refusals.** A refused `play`, `show`, `add_ball` or `send` changes nothing. They only refuse no
-  frames, a frame of the wrong size, an unknown ball, a place off the table, or a new ball on or
-  beside a pin that another holds. Which `Refusal` they give is only tested.
-
-The targets are proved to keep to the step and to give each ball its walls. That they show your
-frame, with hollows of the depth that you asked for, is only tested.
+- **The report.** A frame that's been taken is reported as formed in the first tick that ends with
+  every pin at its target, and no sooner. A new animation empties the report. Otherwise only a tick
+  changes it.
+- **The limit.** The picture's waits add up until it advances. Once they reach the limit, no ball
+  starts a hop, unless the picture is paused on a frame that has formed. What happens in such a pause
+  is only tested. So is which frame the picture waits for, and that the limit holds balls back at no
+  other time.
+- **Frame times.** When frames may be skipped, one is only taken during its own time. When every
+  frame is played, they're taken in order from the first, each at least `ticks_per_frame` after the
+  last one formed. Both count only unpaused ticks. That a frame that's due is taken at all is only
+  tested.
+- **The pause.** A paused picture takes no other frame. The pause lasts until a `resume`, or a `play`
+  or `show` that isn't refused. That the balls go on during a pause, and the picture after it, is
+  only tested.
+- **Refusals.** A refused `play`, `show`, `add_ball` or `send` changes nothing. They refuse only an
+  empty animation, a frame of the wrong size, an unknown ball, a place off the table, or a new ball
+  that's on or beside another or the stretch that another has been cleared to roll along. Nothing is
+  proved of how long that stretch is, and which `Refusal` they give is only tested.
 
 **Checked as it runs,** with a panic: a route stays on the table and goes from a pin to its
 neighbor, and a ball that was said to have a way is found a route. Whenever a pin near a ball moves,
