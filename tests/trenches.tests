@@ -1,5 +1,6 @@
 // With a limit, the pins that a hollow has left go back to the frame on show.
 import pintable { Count, Picture, Place, Settings, Table }
+import random
 
 fn at(x: Int, y: Int) -> Place { Place { x, y } }
 
@@ -76,4 +77,88 @@ test "with no limit, no ball waits for the pins behind it" {
   show.run_until(5000)
   expect show.table.balls()[4].status == :delivered(135) and show.deliveries.sum() == 72
   expect show.table.picture() == Picture { frame: 0, taken_at: 1 }
+}
+
+fn any_settings(edit rng: random.Rng) -> Settings {
+  Settings {
+    columns: 6,
+    rows: 24,
+    max_step: u8(20 + rng.below(40)),
+    rows_per_tick: 1 + rng.below(3),
+    max_travel: u8([12, 255][rng.below(2)]),
+    hollow_depth: u8(20 + rng.below(50)),
+    ticks_per_pin: 1 + rng.below(8),
+  }
+}
+
+// Leaves a flat frame of 140 on show, as a still, a paused, a long or a last one.
+fn Show.stay_on_frame(edit self, kind: Int) {
+  size = @table.heights().size
+  (frame, other) = (List.filled(size, u8(140)), List.filled(size, u8(130)))
+  match kind {
+    0 => @table.show(frame)
+    1 => {
+      @table.play([frame, other], 1)
+      @table.pause()
+    }
+    2 => @table.play([frame, other], 1_000_000)
+    else => @table.play([other, frame], 5, repeats: false)
+  }
+
+  while @table.picture()?.formed_at is none or @table.picture()?.frame != Int(kind == 3) {
+    @run_until(@table.now + 1)
+  }
+}
+
+// Whether no hollow could lower a pin, whichever way its ball is being passed.
+fn is_clear_of_hollows(table: Table, place: Place) -> Bool {
+  reach = Int(table.settings.hollow_depth).ceil_div(table.settings.max_step)
+  table.balls().all(ball => ball.place.distance_to(place) > reach)
+}
+
+// How long the bus takes to move every pin through a hollow's depth.
+fn depth_ticks(settings: Settings) -> Int {
+  Int(settings.hollow_depth).ceil_div(min(settings.max_step, settings.max_travel))
+    * settings.rows.ceil_div(settings.rows_per_tick)
+}
+
+// A hop under way may need that time twice, and then the pins behind it need it once.
+test "with any limit, each pin that a hollow has left is soon back, and the ball arrives" (
+  seed: u16,
+) {
+  var rng = random.new(seed)
+  (settings, limit) = (any_settings(edit rng), 1 + rng.below([2, 60][rng.below(2)]))
+  var show = Show.new(settings, limit, [0, 3, 6].first_items(1 + rng.below(3)))
+  ball = show.table.add_ball(at(rng.below(6), 23))
+  show.stay_on_frame(rng.below(4))
+  show.table.send(ball, at(rng.below(6), 12))
+
+  var late_ticks = List.filled(6 * 24, 0), last_tick = Int.max_value()
+  allowed = limit + 3 * depth_ticks(settings)
+  while show.table.now < last_tick {
+    show.run_until(show.table.now + 4)
+    for i, height in show.table.heights() {
+      is_late = height != 140 and is_clear_of_hollows(show.table, at(i % 6, i / 6))
+      late_ticks[i] = if is_late { late_ticks[i] + 4 } else { 0 }
+    }
+
+    expect late_ticks.all(ticks => ticks <= allowed) and show.table.now < 20_000
+    if show.table.balls()[ball].status is :delivered(tick) { last_tick = tick + allowed + 8 }
+  }
+}
+
+test "if the bus has room for every row, a frame that has formed holds no ball back" (seed: u16) {
+  var rng = random.new(seed)
+  settings = Settings { ..any_settings(edit rng), rows_per_tick: 24 }
+  var show = Show.new(settings, 1, [0, 3])
+  ball = show.table.add_ball(at(0, 23))
+  show.stay_on_frame(rng.below(4))
+  show.table.send(ball, at(5, 12))
+  var free = copy show
+  free.table.set_wait_limit(none)
+  for tick in show.table.now..show.table.now + 100 {
+    show.run_until(tick)
+    free.run_until(tick)
+    expect show.table.heights() == free.table.heights()
+  }
 }
