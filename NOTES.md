@@ -9,7 +9,7 @@
 3. A row that holds a ball never waits while a decorative row is sent.
 4. A ball never escapes from its hollow, and never touches another ball.
 5. A ball that's sent gets there, whatever is playing, whatever the limit on the picture's wait and however often other balls are sent, and its delivery time is the tick in which it arrived. It's only left, and reported as blocked, if other balls end up barring every way, and never because its way is long or a search was cut short. The settled rules have the one case in which it may wait for good.
-6. If the balls leave room on the bus, or the picture's wait has a limit, a still relief ends up shown as it was given, apart from hollows and slopes that are too steep.
+6. If the balls leave room on the bus, or the picture's wait has a limit, a still relief ends up shown as it was given, apart from hollows and slopes that are too steep. With a limit, the pins that a hollow has left go back to any frame that stays on show, within the limit plus the time for hops under way to finish and for the pins to move.
 7. A call that's refused changes nothing.
 8. With any limit, however small, a waiting picture advances in the end.
 9. The report of the picture tells the truth about the pins.
@@ -41,7 +41,8 @@ SPEC.md is silent on these, and the owner has accepted them. README.md's Limits 
 - The picture *waits* in a tick if, at its start, the frame that's due isn't on show, or the one on show hasn't formed. With no animation, it doesn't wait. It *advances* if a frame is taken or forms.
 - The ticks in which the picture waits add up until it advances, in a row or not, and whether or not a limit is set. A new animation, a pause or a resume doesn't restart the count.
 - Once the count reaches the limit, no ball starts a hop until the picture advances, even in a tick in which it doesn't wait.
-- A picture that's paused on a frame that has formed doesn't wait, even if a later one was due. The limit only holds balls back then until the paused ticks in a row number as many as those that the picture has waited with its limit already reached, since it last advanced. They're held again from the resume.
+- A picture that's paused on a frame that has formed doesn't wait, even if a later one was due. Its wait only holds balls back then until the paused ticks in a row number as many as those that the picture has waited with its limit already reached, since it last advanced. They're held again from the resume.
+- While there's a limit and the frame on show has formed, paused or not, a decorative row *waits* in each tick whose allowance all goes to other rows, if it has a pin that a hollow has left too low. Its waits add up until it has no such pin. Once any row's reach the limit, no ball starts a hop until every pin is in place again, or the frame is no longer on show. The report doesn't change.
 - The limit does nothing else. Hops that are under way finish, new balls are placed, and a ball that's held back keeps its status and its route.
 - When every frame is played, the first is due at once. With T ticks a frame, the next is due from the Tth unpaused tick after the last one formed, until it's taken. A lone frame is taken only once, even if it repeats.
 - While the animation is paused, the frame on show is the one that's due, and it may still form. If none is on show yet, the one that was due at the pause is still taken.

@@ -78,6 +78,10 @@ fn main() {
   it has waited that many ticks, in a row or not, no ball starts a hop until a frame is taken or
   forms. The pins still need time to move after that, so a gap between frames can be longer than
   the limit.
+- **No trenches.** After a frame has formed, the limit also covers the pins that a hollow has left.
+  If the bus has kept a row of those waiting that long, no ball starts a hop until the frame is whole
+  again. The report keeps the tick in which it first formed. With no limit, busy balls can leave a
+  trench for as long as they fill the bus.
 - **Playing every frame.** The next frame is only due `ticks_per_frame` after the last one formed, so
   the animation runs slow and skips nothing. With no limit, busy balls can hold it up for good.
 
@@ -180,7 +184,7 @@ Two things are still slow, because the answers depend on them.
 ## How it works
 Each module in core/ explains its part. For the picture, `relief` fits frames to the step, `press`
 adds each hollow's `dent`, `pins` plans `moves` for blocks of 64 pins by the rule in `motion`, `bus`
-picks the rows, and `surface` joins those. For the balls, `reach` says whether there's a way, `route`
+picks the rows, `surface` joins those, and `trenches` times the pins that hollows have left. For the balls, `reach` says whether there's a way, `route`
 and `planner` find the ways, `traffic` and its `bookings` say who may go, and `hollow` holds each ball
 and passes it on. A tick only works on the hollows that have changed, and the blocks that `alarms`
 says may be able to move.
@@ -216,8 +220,8 @@ depth that you asked for, is only tested. So the rules about frames below are pr
   changes it.
 - **The limit.** The picture's waits add up until it advances. Once they reach the limit, no ball
   starts a hop, unless the picture is paused on a frame that has formed. What happens in such a pause
-  is only tested. So is which frame the picture waits for, and that the limit holds balls back at no
-  other time.
+  is only tested. So is which frame the picture waits for, that balls are held back for a trench,
+  and that the limit holds them back at no other time.
 - **Frame times.** When frames may be skipped, one is only taken during its own time. When every
   frame is played, they're taken in order from the first, each at least `ticks_per_frame` after the
   last one formed. Both count only unpaused ticks. That a frame that's due is taken at all is only
@@ -237,7 +241,8 @@ the heights alone mustn't take that ball anywhere but the next pin of its route.
 **Only tested,** on generated tables and animations: a ball rolls as soon as its next pin is lower.
 Balls never deadlock, get there unless they're reported as blocked, and are delivered at the time
 that's reported. A still relief ends up shown exactly, and frames keep time. With a limit, a waiting
-picture advances in the end. NOTES.md's settled rules say where those stop.
+picture advances in the end, and the pins that a hollow has left go back in time. NOTES.md's settled
+rules say where those stop.
 - tests/progress.tests keeps sending and redirecting the other balls, and checks that a ball still
   arrives and a frame still appears. tests/figures.tests checks that no ball is wrongly blocked from
   a small, tight figure.

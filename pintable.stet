@@ -13,6 +13,7 @@ import ./core/relief
 import ./core/surface { Surface }
 import ./core/timers { Timers }
 import ./core/traffic { Traffic, positions_are_apart }
+import ./core/trenches { Trenches }
 
 // The ticks that a hop, or a new hollow, may take before the animation is held for it. Pins always
 // reach a shape that keeps still, but might chase a moving one forever.
@@ -174,6 +175,9 @@ pub type Table {
   // For how many of those ticks it had already reached its limit.
   overdue_ticks: Int = 0,
 
+  // These are only counted while there's a limit, and the frame on show has formed.
+  trenches: Trenches,
+
   // What `balls` returns. Adding or sending one ball can change any other's status, so after that
   // this is out of date until the next tick.
   report: List<Ball> = [],
@@ -299,6 +303,7 @@ pub fn Table.new(settings: Settings) -> Table fails Refusal {
     settings,
     surface: Surface.new(layout, limits, settings.rows_per_tick, settings.hollow_depth),
     traffic: Traffic.new(layout),
+    trenches: Trenches.new(settings.rows),
   }
 }
 
@@ -369,6 +374,8 @@ pub fn Table.is_paused(self) -> Bool { @animation is some(animation) and animati
 // Once the picture has waited this many ticks for a frame to be taken or to form, in a row or not,
 // no ball starts a hop until one does. With none, as on a new table, busy balls may keep it waiting
 // for good. A pause doesn't strand the balls that are held back (NOTES.md).
+//
+// After a frame has formed, the same limit applies to the pins that a hollow has left.
 pub fn Table.set_wait_limit(edit self, ticks: Count?) {
   claim @wait_limit == ticks
 
@@ -473,7 +480,8 @@ pub fn Table.tick(edit self) -> ignorable List<Delivery> {
   is_late = @timers.is_any_moving_since(@now - patience)
   @late_ticks = if is_late { @late_ticks + 1 } else { 0 }
   is_waiting = @animation is some(animation) and animation.is_waiting()
-  if not @does_picture_hold_hops() and not (is_late and @should_hops_wait()) { @start_hops() }
+  is_held = @does_picture_hold_hops() or @is_trench_overdue() or (is_late and @should_hops_wait())
+  if not is_held { @start_hops() }
   if not is_late and @surface.is_ready_for_relief() and edit @animation is some(animation) {
     animation.show_due_frame(edit @surface, @now)
   }
@@ -484,6 +492,7 @@ pub fn Table.tick(edit self) -> ignorable List<Delivery> {
   finish_hops(@surface, edit @traffic, edit @report)
   @note_forming()
   @count_wait(is_waiting)
+  if @trench_limit() is none { @trenches.clear() } else { @trenches.count_tick(@surface) }
   @note_arrivals()
 }
 
@@ -510,6 +519,15 @@ fn Table.does_picture_hold_hops(self) -> Bool {
   if not @is_picture_overdue() { return false }
   animation = @animation else return true
   not animation.is_paused or animation.is_waiting() or animation.paused_ticks < @overdue_ticks
+}
+
+// Until the frame on show has formed, the picture's own wait covers the pins that hollows leave.
+fn Table.trench_limit(self) -> Count? {
+  if @picture()?.formed_at is none { none } else { @wait_limit }
+}
+
+fn Table.is_trench_overdue(self) -> Bool {
+  @trench_limit() is some(limit) and @trenches.longest_wait >= limit
 }
 
 simd fn Table.start_hops(edit self) {

@@ -115,6 +115,12 @@ pub fn Bus.is_full_of_holding(self) -> Bool {
   @bands[last / 64].holding & bit_for(last) != 0
 }
 
+// Whether a row is decorative, and the last tick's allowance all went to others.
+pub inline fn Bus.has_passed_over(self, row: Size) -> Bool {
+  Band { holding, sent, .. } = @bands[row / 64]
+  @sent.size == @allowance and (holding | sent) & bit_for(row) == 0
+}
+
 // A row's bits in its band's masks.
 pub spec data Marks {
   is_dirty: Bool,

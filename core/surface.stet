@@ -120,6 +120,18 @@ pub fn Surface.is_ready_for_relief(self) -> Bool { not @bus.is_sweeping() }
 // Whether the last tick ended with every pin where the relief and that tick's hollows put it.
 pub fn Surface.has_formed(self) -> Bool { @pins.is_at(@shape.target.bytes) }
 
+// Whether the last tick ended with any of a row's pins lower than that.
+pub simd fn Surface.has_low_pin(self, y: Size) -> Bool {
+  if @pins.alarms.row(y).off_target == 0 { return false }
+  (heights, goals) = (@pins.row(y), @shape.target.row(y))
+  var deepest: u8 = 0
+  for x in 0..heights.size {
+    deepest = max(deepest, max(goals[x], heights[x]) - heights[x])
+  }
+
+  deepest > 0
+}
+
 pub fn Surface.add_hollow(edit self, place: Place) {
   require @pins.grid.has(place)
   proved require every hollow in @hollows { not hollow.touches(place) }

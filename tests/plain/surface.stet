@@ -49,6 +49,18 @@ pub fn Surface.is_ready_for_relief(self) -> Bool { not @bus.is_sweeping() }
 
 pub fn Surface.is_at_target(self) -> Bool { @pins.bytes == @shape.target.bytes }
 
+pub fn Surface.is_below_target(self, y: Int) -> Bool {
+  for x, height in @pins.row(y) {
+    if height < @shape.target.row(y)[x] { return true }
+  }
+
+  false
+}
+
+pub fn Surface.was_passed_over(self, y: Int) -> Bool {
+  @bus.sent.size == @bus.allowance and not @bus.sent.has(y) and not @holding_rows.has(y)
+}
+
 // Whether the holding rows left any of the last tick's allowance.
 pub fn Surface.had_spare_room(self) -> Bool {
   @bus.sent.count(y => @holding_rows.has(y)) < @bus.allowance

@@ -67,6 +67,12 @@ pub type PlainTable {
 
   // Those of them that began with the limit reached.
   overdue_stalls: List<Int> = [],
+
+  // A row for each tick in which it was passed over, if it still has a pin that a hollow has left.
+  passed_over: List<Int> = [],
+
+  // The most times that one row has been in that list since the pins were last at their targets.
+  longest_trench_wait: Int = 0,
 }
 
 pub fn PlainTable.new(settings: Settings) -> PlainTable {
@@ -136,7 +142,10 @@ pub fn PlainTable.tick(edit self) -> ignorable List<Delivery> {
   is_overdue = @now - @on_time_at > long_time
   may_hop = not @has_late_ball() or (@surface.had_spare_room() and not is_overdue)
   if @has_reached_limit() and waits { @overdue_stalls.push(@now) }
-  if may_hop and (@is_long_at_rest() or not @has_reached_limit()) { @start_hops() }
+  if may_hop and (@is_long_at_rest() or not @has_reached_limit()) and not @is_mending() {
+    @start_hops()
+  }
+
   if @surface.is_ready_for_relief() and not @has_late_ball() { @show_due_frame() }
   @surface.tick()
   @now += 1
@@ -150,7 +159,27 @@ pub fn PlainTable.tick(edit self) -> ignorable List<Delivery> {
 
   if waits { @stalls.push(@now) }
   if @picture() != before { (@stalls, @overdue_stalls) = ([], []) }
+  @note_trenches()
   @note_arrivals()
+}
+
+fn PlainTable.note_trenches(edit self) {
+  if @wait_limit is none or @picture()?.formed_at is none or @surface.is_at_target() {
+    (@passed_over, @longest_trench_wait) = ([], 0)
+    return
+  }
+
+  rows = List.filled_by(@settings.rows, y => y).filter(y => @surface.is_below_target(y))
+  @passed_over.retain(y => rows.has(y))
+  for y in rows {
+    if @surface.was_passed_over(y) { @passed_over.push(y) }
+    @longest_trench_wait = max(@longest_trench_wait, @passed_over.count(row => row == y))
+  }
+}
+
+fn PlainTable.is_mending(self) -> Bool {
+  limit = @wait_limit else return false
+  @picture() is not none and @longest_trench_wait >= limit
 }
 
 fn PlainTable.is_picture_waiting(self) -> Bool {
