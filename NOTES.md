@@ -1,7 +1,7 @@
 # Notes
 
 ## Open questions
-**May balls go on during a pause, once the picture's wait has reached the limit?** The ticket says that no ball then starts a hop until the picture advances. But a picture that's paused on a frame that has formed can't advance, so the balls would stand for the whole pause, and for good if it never ends. That breaks rule 5, which wins. If the balls went on at once, though, frequent pauses could keep them busy and freeze the picture, which breaks rule 8. So such a pause holds them for as long as the picture had been overdue, which is usually a few ticks, and then lets them go until the resume. Other rules has the details.
+None.
 
 ## Rules that must always hold
 1. No two neighboring pins ever differ by more than the allowed step, however fast or late each motor moves.
@@ -25,6 +25,7 @@ SPEC.md is silent on these, and the owner has accepted them. README.md's Limits 
 - The allowance is in whole rows for each tick. What a tick doesn't use isn't saved up.
 - The animation gives way when the bus is too slow. It skips frames, unless every frame is being played. With no limit on its wait, it stands still for as long as the balls use the whole bus and none is late. Even a still relief waits then.
 - Once a new animation is given, no frame is on show until one of its own is taken. So the old frame can't form any more, even if the pins reach it.
+- Balls go on during a pause, even once the picture's wait has reached the limit. If the paused frame has formed, they're first held for as long as the picture had been overdue, so that frequent pauses can't freeze it. They may also be held during a pause for the pins that a hollow has left.
 - The planner tries a few orders and not all, so it may miss a plan on a narrow or crowded table.
 - A ball may wait for good if it would shut in one that's redirected forever.
 - A table that doesn't fit in memory ends the program.
