@@ -1,12 +1,9 @@
 // Balls whose destinations are walled in mustn't make other balls' sends slow.
 import pintable { Place, Table }
 import random
-import /tests/stopwatch { at, blocked_count, finish, square_table, timed_tick }
+import /tests/stopwatch { at, blocked_count, finish, frame_time, square_table, timed_tick }
 
 const side = 1024
-
-// About one frame of a show.
-const limit = 20ms
 
 // Sends a ball one pin at a time, along the row that it's in, and checks the tick after each send.
 fn check_short_sends(edit table: Table, ball: Int, title: Str) {
@@ -22,7 +19,7 @@ fn check_short_sends(edit table: Table, ball: Int, title: Str) {
   }
 
   Console.print("{title}: {blocked} blocked, and {slowest} for the slowest tick after a send")
-  if slowest >= limit { panic("a send froze the table") }
+  if slowest >= frame_time { panic("a send froze the table") }
 }
 
 fn sixteen_pockets() {

@@ -1,5 +1,8 @@
-// What the tests of planning share. Only a built program has a real clock.
-import pintable { Place, Settings, Table }
+// What the tests of speed share. Only a built program has a real clock.
+import pintable { Delivery, Place, Refusal, Settings, Table }
+
+// About one frame of a show.
+pub const frame_time = 20ms
 
 pub fn at(x: Int, y: Int) -> Place { Place { x, y } }
 
@@ -29,4 +32,45 @@ fn time_of(work: fn()) -> Duration {
   start = Clock.monotonic()
   work()
   Clock.monotonic() - start
+}
+
+// Times the ticks of a show, and keeps the least that each has taken in any try.
+pub type Stopwatch {
+  limit: Duration,
+  times: List<Duration> = [],
+  count: Int = 0,
+  spent: Duration = 0s,
+}
+
+pub fn Stopwatch.tick(edit self, edit table: Table) -> ignorable List<Delivery> {
+  start = Clock.monotonic()
+  deliveries = table.tick()
+  time = Clock.monotonic() - start
+  if @count == @times.size { @times.push(time) }
+  @times[@count] = min(@times[@count], time)
+  @count += 1
+  @spent += time
+  if @spent > @limit * 5 { panic("the show is far over its limit of time") }
+  deliveries
+}
+
+// Checks that a show keeps to a limit, and that each of its ticks fits in a frame, apart from the
+// first few. It gets three tries, and has to be the same in each.
+pub fn check_show(
+  title: Str,
+  limit: Duration,
+  first_ticks: Int,
+  show: fn(edit Stopwatch) fails Refusal,
+) {
+  var watch = Stopwatch { limit }
+  for _ in 0..3 {
+    (watch.count, watch.spent) = (0, 0s)
+    show(edit watch)
+    total = Duration.from_ms(watch.times.sum(time => time.micros()) / 1000)
+    slowest = watch.times[first_ticks..].max() else panic("the show has no later ticks")
+    Console.print("{title}: {total} in all, and {slowest} for the slowest later tick")
+    if total < limit and slowest < frame_time { return }
+  }
+
+  panic("the show crawls")
 }
