@@ -16,8 +16,8 @@ import ./route { Terrain }
 
 part proofs/traffic
 
-// `hint` is for `Bookings.has_earlier_near`. It's negative if the waypoint had no booking near it
-// when it was planned, and so can never meet an earlier leg.
+// `hint` is for `Bookings.has_earlier_near`. It's negative if no other ball had a booking near the
+// waypoint when it was planned, so that it can never meet an earlier leg.
 data Waypoint { place: Place, leg: Int, hint: Int }
 
 type Journey {
@@ -188,7 +188,7 @@ fn Traffic.add_legs(edit self, take draft: Draft) {
 
   @needs_plan = false
   for leg in draft.finish(edit @terrain) {
-    @journeys[leg.ball].add_leg(@next_leg, leg.route, @bookings.pins)
+    @journeys[leg.ball].add_leg(leg.ball, @next_leg, leg.route, @bookings)
     for place in leg.route {
       @bookings.add(Booking { place, ball: leg.ball, leg: @next_leg })
     }
@@ -197,7 +197,7 @@ fn Traffic.add_legs(edit self, take draft: Draft) {
   }
 }
 
-inline fn Journey.add_leg(edit self, leg: Int, route: [Place], booked: PinSet) {
+inline fn Journey.add_leg(edit self, ball: Int, leg: Int, route: [Place], bookings: Bookings) {
   proved require @held_count <= @ahead.size
 
   claim @holds_as(old self)
@@ -205,7 +205,14 @@ inline fn Journey.add_leg(edit self, leg: Int, route: [Place], booked: PinSet) {
   if @ahead.is_empty() { @ahead = Deque() }  // Otherwise it would keep room for its longest route.
   @ahead.reserve(route.size)
   for place in route {
-    @ahead.push_back(Waypoint { place, leg, hint: if booked.has_near(place) { 0 } else { -1 } })
+    own = Booking { place, ball, leg }
+    hint = if bookings.pins.has_near(place) {
+      bookings.find_earlier_near(own, _ => true)
+    } else {
+      none
+    }
+
+    @ahead.push_back(Waypoint { place, leg, hint: hint else -1 })
   }
 }
 
@@ -215,19 +222,25 @@ pub fn Traffic.next_hop(edit self, ball: Int) -> Place? {
   claim @only_differs_in(old self, ball)
 
   next = try @journeys[ball].ahead.first()?.place
-  if @journeys[ball].held_count == 0 and not @would_cut_in(ball) {
-    @journeys[ball].take_stretch(ball, edit @held, @bookings)
+  if @journeys[ball].held_count == 0 {
+    // A waiting ball asks in every tick, and it's usually for a held pin, so that's tested first.
+    count = @journeys[ball].look_ahead(ball, edit @held, @bookings)
+    if count == 0 or @would_cut_in(ball, count) { return none }
+    @journeys[ball].take_stretch(count, edit @held)
   }
 
-  if @journeys[ball].held_count > 0 { next } else { none }
+  next
 }
 
-// Whether a ball's next stretch is on or beside the next pin of an earlier leg.
-fn Traffic.would_cut_in(self, ball: Int) -> Bool {
-  for waypoint in @journeys[ball].ahead {
-    own = Booking { place: waypoint.place, ball, leg: waypoint.leg }
-    var hint = waypoint.hint
-    if hint < 0 or not @bookings.has_earlier_near(own, edit hint) { return false }
+// Whether a free stretch is on or beside the next pin of an earlier leg. Its last pin is clear of
+// them all.
+fn Traffic.would_cut_in(self, ball: Int, count: Size) -> Bool {
+  for i in 0..count - 1 {
+    Waypoint { place, leg, .. } = @journeys[ball].ahead[i]
+
+    // A leg's next pin is beside the one that its ball holds.
+    if not place.neighbors().any(near => @held.grid.has(near) and @held.has_near(near)) { continue }
+    own = Booking { place, ball, leg }
     if @bookings.find_earlier_near(own, other => @is_next(other)) is not none { return true }
   }
 
@@ -238,35 +251,42 @@ inline fn Traffic.is_next(self, booking: Booking) -> Bool {
   @journeys[booking.ball].ahead[0].place == booking.place
 }
 
-// Has a ball that holds only its own pin take hold of the next stretch, if that's free.
-inline fn Journey.take_stretch(edit self, ball: Int, edit held: PinSet, bookings: Bookings) {
-  proved require @held_count == 0, held.grid.has(@at)
+// The same as `free_stretch`, for a ball that holds only its own pin, which is in the set too.
+inline fn Journey.look_ahead(edit self, ball: Int, edit held: PinSet, bookings: Bookings) -> Size {
+  proved require @held_count == 0, held.grid.has(@at), held.contains(@at)
 
-  claim @at == old @at,
-    @held_count <= @ahead.size,
-    @has_route_of(old self),
-    held.grid == old held.grid
+  claim @holds_as(old self), @has_route_of(old self), result <= @ahead.size
+  claim held.grid == old held.grid
   claim every place: Place {
-    if @holds(place) { held.grid.has(place) }
+    if held.spans(place) { held.contains(place) == (old held).contains(place) }
   }
 
+  claim every i in 0..result {
+    held.grid.has(@ahead[i].place) and every other: Place {
+      if other.touches(@ahead[i].place) and other != @at { not held.contains(other) }
+    }
+  }
+
+  held.remove(@at)
+  count = @free_stretch(ball, held, bookings)
+  held.add(@at)
+  count
+}
+
+// Has a ball that holds only its own pin take hold of some waypoints.
+inline fn Journey.take_stretch(edit self, count: Size, edit held: PinSet) {
+  proved require @held_count == 0, count <= @ahead.size, held.contains(@at)
+  proved require every i in 0..count { held.grid.has(@ahead[i].place) }
+
+  claim @at == old @at, @held_count == count, @has_route_of(old self), held.grid == old held.grid
   claim every place: Place {
     if held.spans(place) {
       held.contains(place) == ((old held).contains(place) or @holds(place))
     }
   }
 
-  claim every place: Place, other: Place {
-    if @holds(place) and place != @at and other.touches(place) and other != @at {
-      not (old held).contains(other)
-    }
-  }
-
-  // This leaves only other balls' pins in the set.
-  held.remove(@at)
-  @held_count = @free_stretch(ball, held, bookings)
-  held.add(@at)
-  for i in 0..@held_count { held.add(@ahead[i].place) }
+  @held_count = count
+  for i in 0..count { held.add(@ahead[i].place) }
 }
 
 // Records that a ball has rolled onto the pin that `next_hop` gave it.
