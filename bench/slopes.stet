@@ -1,0 +1,43 @@
+// Hollows that force each other deeper, as a tight figure's do on a slope, mustn't slow a ball that
+// leaves them as they are.
+import pintable { Settings, Table }
+import /tests/stopwatch { at, check_show }
+
+const side = 256
+
+fn settle(edit table: Table, height_at: fn(Int, Int) -> Int) {
+  table.show(List.filled_by(side * side, i => u8(height_at(i % side, i / side).clamp(0, 255))))
+  while table.picture()?.formed_at is none or table.is_carrying() { table.tick() }
+}
+
+// Sends the last ball to the right end of its row, and returns the tick of its delivery.
+fn check_trip(title: Str, start: Table) -> ignorable Int {
+  var table = copy start
+  ball = start.balls().size - 1
+  check_show(title, 1s, 0, (edit watch) => {
+    table = start
+    table.send(ball, at(side - 1, start.balls()[ball].place.y))
+    while table.is_carrying() { watch.tick(edit table) }
+  })
+
+  :delivered(tick) = table.balls()[ball].status else panic("the ball was left")
+  tick
+}
+
+fn check_block(title: Str, sent_at: Int, delivered_at: Int, height_at: fn(Int, Int) -> Int) {
+  var table = Table.new(Settings { columns: side, rows: side, max_step: 8, rows_per_tick: 32 })
+  for i in 0..256 {
+    _ = table.add_ball(at(112 + 2 * (i % 16), 112 + 2 * (i / 16)))
+  }
+
+  _ = table.add_ball(at(0, 0))
+  settle(edit table, height_at)
+  if (table.now, check_trip(title, table)) != (sent_at, delivered_at) {
+    panic("the ball took another number of ticks")
+  }
+}
+
+fn main() {
+  check_block("A block on a ramp", 129, 2166, (x, y) => 128 + 8 * (256 - x - y))
+  check_block("A block on a cliff", 96, 2141, (x, _) => if x < 128 { 60 } else { 220 })
+}
