@@ -56,10 +56,10 @@ fn plain_press(shape: HeightMap, hollows: [Hollow], max_step: Int, depth: Int) -
   }
 }
 
-// Adds or replaces as many as 12 hollows, as close together as they may be.
-fn change_hollows(edit press: Press, edit hollows: List<Hollow>, edit rng: random.Rng) {
+// Adds or replaces some hollows, as close together as they may be.
+fn change_hollows(edit press: Press, edit hollows: List<Hollow>, most: Int, edit rng: random.Rng) {
   layout = press.target.grid
-  for _ in 0..rng.below(13) {
+  for _ in 0..rng.below(most + 1) {
     number = min(rng.below(2 * hollows.size + 1), hollows.size)
     ball = Place { x: rng.below(layout.columns), y: rng.below(layout.rows) }
     to = ball.neighbors()[rng.below(4)]
@@ -85,6 +85,26 @@ fn change_hollows(edit press: Press, edit hollows: List<Hollow>, edit rng: rando
 type Side = Int where 1 <= it <= 8
 type Step = u8 where it >= 2
 
+// A hollow that's forced deeper has to rise again when the cause has gone, however far off that
+// was.
+test "pressing agrees with the plain version as a tight figure on a slope changes bit by bit" (
+  seed: u16,
+) {
+  layout = Grid { columns: 12, rows: 3 }
+  var rng = random.new(seed)
+  (max_step, depth) = (u8(2 + rng.below(4)), u8(rng.below(30)))
+  rise = rng.between(-Int(max_step), max_step)
+  shape = HeightMap { grid: layout, bytes: places(layout).map(place => u8(128 + rise * place.x)) }
+  var press = Press.flat(layout, 128, max_step, depth), hollows = List<Hollow>()
+  var alarms = Alarms.new(layout)
+  _ = press.set_relief(shape)
+  for most in [60, 60] + List.filled(12, 3) {
+    change_hollows(edit press, edit hollows, most, edit rng)
+    press.update(hollows, edit alarms)
+    expect press.target.bytes[..shape.bytes.size] == plain_press(shape, hollows, max_step, depth)
+  }
+}
+
 test "pressing agrees with the plain version, and reports each row that it changes" (
   columns: Side,
   rows: Side,
@@ -103,7 +123,7 @@ test "pressing agrees with the plain version, and reports each row that it chang
       for y in press.set_relief(shape) { alarms.note_new_row(y) }
     }
 
-    change_hollows(edit press, edit hollows, edit rng)
+    change_hollows(edit press, edit hollows, 12, edit rng)
     press.update(hollows, edit alarms)
     expect press.target.bytes[..shape.bytes.size] == plain_press(shape, hollows, max_step, depth)
     for y in 0..rows {

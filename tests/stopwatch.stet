@@ -54,13 +54,14 @@ pub fn Stopwatch.tick(edit self, edit table: Table) -> ignorable List<Delivery> 
   deliveries
 }
 
-// Checks that a show keeps to a limit, and that each of its ticks fits in a frame, apart from the
+// Checks that a show keeps to a limit, and that each of its ticks keeps to another, apart from the
 // first few. It gets three tries, and has to be the same in each.
 pub fn check_show(
   title: Str,
   limit: Duration,
   first_ticks: Int,
   show: fn(edit Stopwatch) fails Refusal,
+  tick_limit: Duration = frame_time,
 ) {
   var watch = Stopwatch { limit }
   for _ in 0..3 {
@@ -69,7 +70,7 @@ pub fn check_show(
     total = Duration.from_ms(watch.times.sum(time => time.micros()) / 1000)
     slowest = watch.times[first_ticks..].max() else panic("the show has no later ticks")
     Console.print("{title}: {total} in all, and {slowest} for the slowest later tick")
-    if total < limit and slowest < frame_time { return }
+    if total < limit and slowest < tick_limit { return }
   }
 
   panic("the show crawls")
