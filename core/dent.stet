@@ -147,6 +147,12 @@ pub inline fn Dent.sink_beside(edit self, other: Dent, max_step: u8) -> Bool {
   true
 }
 
+// Whether another dent leaves this one no room to rise.
+pub inline fn Dent.is_held_down_by(self, other: Dent, max_step: u8) -> Bool {
+  other.lowest_beside(@bottom.center, max_step) - 1 <= @bottom.level
+    or other.lowest_beside(@shelf.center, max_step) - 1 <= @shelf.level
+}
+
 // The dent's height at the lowest neighbor of a place outside its hollow.
 inline fn Dent.lowest_beside(self, place: Place, max_step: u8) -> Int {
   claim every near: Place {

@@ -13,7 +13,14 @@ part proofs/press
 const max_reach = 128
 const middle = max_reach + block_size
 
-type Pressed { dent: Dent, lowered_rows: Span, is_queued: Bool = false, is_crowded: Bool = false }
+type Pressed {
+  dent: Dent,
+  lowered_rows: Span,
+  is_queued: Bool = false,
+
+  // Whether it has forced another hollow deeper, since it was last pressed afresh.
+  has_sunk_another: Bool = false,
+}
 
 // A relief, and the same with its hollows, which is the shape that the pins head for. Each map has
 // a spare block at its end, so that a block can be read at any pin.
@@ -33,9 +40,8 @@ pub type Press {
   pressed: List<Pressed> = [],
   patches: Patches = Patches.new(),
 
-  // The hollows that have to be pressed again, and those that others have forced deeper.
+  // The hollows that have to be pressed again.
   queue: List<Size> = [],
-  crowded: List<Size> = [],
 
   // Room to list the hollows that are near one.
   near: List<Size> = [],
@@ -157,33 +163,23 @@ pub inline fn Press.update(edit self, hollows: [Hollow], edit alarms: Alarms) {
     if @is_dented(place) { @dented.count(place.y) > 0 }
   }
 
-  // What forced a hollow deeper may have gone.
-  while @crowded.pop() is some(number) {
+  // The queue grows as this goes.
+  var position = 0
+  while position < @queue.size {
     invariant @is_sound(),
       @knows(hollows),
       @max_step == old @max_step,
       @target == old @target,
       @relief == old @relief
-
-    @pressed[number].is_crowded = false
-    @note_change(number)
-  }
-
-  spec queue = @queue
-  for position in 0..@queue.size {
-    invariant @is_sound(),
-      @knows(hollows),
-      @max_step == old @max_step,
-      @target == old @target,
-      @relief == old @relief
-    invariant @queue.size >= queue.size, every i in 0..queue.size { @queue[i] == queue[i] }
     invariant every number in 0..@pressed.size {
       (@is_measured(number) and @pressed[number].dent.is_for(hollows[number]))
-        or any i in position..queue.size { queue[i] == number }
+        or any i in position..@queue.size { @queue[i] == number }
     }
 
     number = @queue[position]
+    if @pressed[number].has_sunk_another { @queue_held_down(number) }
     @reshape(number, Dent.alone(hollows[number], @relief, @depth))
+    position += 1
   }
 
   // From here on dents only get deeper, and each is painted again after it does.
@@ -201,6 +197,30 @@ pub inline fn Press.update(edit self, hollows: [Hollow], edit alarms: Alarms) {
 
   proof painted_keeps_step(self)
   proof painted_has_walls(self, hollows)
+}
+
+// Queues the hollows that may rise once one's dent has gone. Any other was forced to its depth by
+// dents that are still there, or is queued in turn along with one of those.
+simd fn Press.queue_held_down(edit self, number: Size) {
+  proved require @is_sound()
+
+  claim @is_sound(), @has_queued_since(old self), @target == old @target, @relief == old @relief
+  claim @patches.all == (old @patches).all
+  claim every each in 0..@pressed.size {
+    @pressed[each].lowered_rows == (old @pressed)[each].lowered_rows
+  }
+
+  claim @queue.size >= (old @queue).size,
+    every i in 0..(old @queue).size { @queue[i] == (old @queue)[i] }
+
+  @pressed[number].has_sunk_another = false
+  @patches.find_near(number, edit @near)
+  for position in 0..@near.size {
+    other = @near[position]
+    if @pressed[other].dent.is_held_down_by(@pressed[number].dent, @max_step) {
+      @note_change(other)
+    }
+  }
 }
 
 // Gives a hollow a new dent, and queues it. Until it's painted, its patch covers its old dent too.
@@ -265,13 +285,15 @@ inline fn Press.sink(edit self, sinking: Size, other: Size, current: ProofOnly<S
     @has_ground_of(old self)
   claim @is_queued(sinking) or @is_clear(sinking, other)
   claim every number in 0..@pressed.size {
-    @pressed[number].is_queued or @pressed[number] == (old @pressed)[number]
+    @pressed[number].is_queued
+      or (not (old @pressed)[number].is_queued
+        and @pressed[number].dent == (old @pressed)[number].dent)
   }
 
   var dent = copy @pressed[sinking].dent
   if not dent.sink_beside(@pressed[other].dent, @max_step) { return }
   @reshape(sinking, dent)
-  if not replace(edit @pressed[sinking].is_crowded, true) { @crowded.push(sinking) }
+  @pressed[other].has_sunk_another = true
 }
 
 // Works out the target afresh in a hollow's patch, from the relief and the dents that reach it.
