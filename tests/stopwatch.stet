@@ -42,6 +42,12 @@ pub type Stopwatch {
   spent: Duration = 0s,
 }
 
+pub fn Stopwatch.new(limit: Duration) -> Stopwatch { Stopwatch { limit } }
+
+pub fn Stopwatch.total(self) -> Duration {
+  Duration.from_ms(@times.sum(time => time.micros()) / 1000)
+}
+
 pub fn Stopwatch.tick(edit self, edit table: Table) -> ignorable List<Delivery> {
   start = Clock.monotonic()
   deliveries = table.tick()
@@ -63,11 +69,11 @@ pub fn check_show(
   show: fn(edit Stopwatch) fails Refusal,
   tick_limit: Duration = frame_time,
 ) {
-  var watch = Stopwatch { limit }
+  var watch = Stopwatch.new(limit)
   for _ in 0..3 {
     (watch.count, watch.spent) = (0, 0s)
     show(edit watch)
-    total = Duration.from_ms(watch.times.sum(time => time.micros()) / 1000)
+    total = watch.total()
     slowest = watch.times[first_ticks..].max() else panic("the show has no later ticks")
     Console.print("{title}: {total} in all, and {slowest} for the slowest later tick")
     if total < limit and slowest < tick_limit { return }

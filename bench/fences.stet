@@ -1,0 +1,68 @@
+// Balls that are fenced in, and can't take each other's places, mustn't slow the show outside.
+import pintable { Place, Table }
+import /tests/stopwatch { Stopwatch, at, blocked_count, check_show, square_table }
+
+// The fence's balls are never sent.
+type Pen { fence: List<Place>, balls: List<Place> }
+
+// Each ball is sent to the next one's place, or else out of its pen. Either way it's blocked.
+fn table_with_pens(pens: [Pen], is_trading: Bool) -> Table {
+  var table = square_table(1024)
+  for pen in pens {
+    for place in pen.fence { _ = table.add_ball(place) }
+    for i, place in pen.balls {
+      next = pen.balls[(i + 1) % pen.balls.size]
+      table.send(table.add_ball(place), if is_trading { next } else { at(9 + 3 * i, 9 + 3 * i) })
+    }
+  }
+
+  table.tick()
+  table
+}
+
+fn destination(k: Int) -> Place { at(20 + 389 * k % 997, 20 + 607 * k % 991) }
+
+// Adds 128 balls, and sends each on when it's delivered. Returns how many deliveries there were.
+fn run_show(edit table: Table, ticks: Int, edit watch: Stopwatch) -> Int {
+  for i in 0..128 {
+    table.send(table.add_ball(at(20 + 4 * (i % 16), 20 + 4 * (i / 16))), destination(i + 1))
+  }
+
+  var delivered = 0
+  for _ in 0..ticks {
+    for delivery in watch.tick(edit table) {
+      delivered += 1
+      table.send(delivery.ball, destination(128 + delivered))
+    }
+  }
+
+  delivered
+}
+
+// Returns the table after the show in which the balls were to trade places, and its deliveries.
+fn check_pens(title: Str, pens: [Pen], ticks: Int) -> ignorable (Table, Int) {
+  var table = table_with_pens(pens, false), watch = Stopwatch.new(1h)
+  delivered = run_show(edit table, ticks, edit watch)
+  Console.print("{title}, sent out: {watch.total()} in all")
+  check_show("{title}, trading", watch.total() * 3, 20, (edit other_watch) => {
+    table = table_with_pens(pens, true)
+    if run_show(edit table, ticks, edit other_watch) != delivered { panic("the shows differ") }
+  })
+
+  if blocked_count(table) != pens.sum(pen => pen.balls.size) { panic("a ball got through") }
+  (table, delivered)
+}
+
+fn check_corner() {
+  pen = Pen { fence: [at(1, 2), at(3, 1)], balls: [at(0, 0), at(2, 0)] }
+  var (table, delivered) = check_pens("Two in a corner", [pen], 20_000)
+  if delivered != 362 { panic("the show had another number of deliveries") }
+
+  table.send(1, at(30, 1))
+  while table.is_carrying() { table.tick() }
+  if table.balls()[2..4].map(ball => ball.place) != pen.balls.reversed() {
+    panic("the balls didn't trade places once the fence was open")
+  }
+}
+
+fn main() { check_corner() }
