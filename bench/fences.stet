@@ -1,5 +1,6 @@
 // Balls that are fenced in, and can't take each other's places, mustn't slow the show outside.
 import pintable { Place, Table }
+import random
 import /tests/stopwatch { Stopwatch, at, blocked_count, check_show, square_table }
 
 // The fence's balls are never sent.
@@ -65,4 +66,25 @@ fn check_corner() {
   }
 }
 
-fn main() { check_corner() }
+// A corridor that's closed at both ends, in which no ball can pass another. It's either full of
+// balls, or has one at each end.
+fn any_pen(left: Int, edit rng: random.Rng) -> Pen {
+  (count, gap) = if rng.chance(0.5) { (2 + rng.below(5), 2) } else { (2, 2 + 2 * rng.below(40)) }
+  (y, length) = ([0, 10, 1023][rng.below(3)], gap * (count - 1))
+  var fence: List<Place> = [at(left - 2, y), at(left + length + 2, y)]
+  for x in left..=left + length by 2 { fence.extend([at(x, y - 2), at(x, y + 2)]) }
+  Pen {
+    fence: fence.filter(place => 0 <= place.y < 1024),
+    balls: List.filled_by(count, i => at(left + gap * i, y)),
+  }
+}
+
+fn main() {
+  for seed in 0..4 {
+    var rng = random.new(seed)
+    pens = List.filled_by(1 + seed, i => any_pen(100 + 200 * i, edit rng))
+    check_pens("Pens from seed {seed}", pens, 10_000)
+  }
+
+  check_corner()
+}
