@@ -50,6 +50,7 @@ fn check_pens(title: Str, pens: [Pen], ticks: Int) -> ignorable (Table, Int) {
     if run_show(edit table, ticks, edit other_watch) != delivered { panic("the shows differ") }
   })
 
+  table.tick()  // No ball is reported as blocked between a send and the next tick.
   if blocked_count(table) != pens.sum(pen => pen.balls.size) { panic("a ball got through") }
   (table, delivered)
 }

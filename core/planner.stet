@@ -14,26 +14,29 @@ pub data Leg { ball: Int, route: List<Place> }
 // is drafted again with those first, and if that fails, with the balls spread out beforehand. This
 // is the distance that each new draft spreads them to. A complete search would take time that's
 // exponential in the number of balls.
-const redraft_spacings = [0, 0, 0, 3, 3, 3, 4, 4, 4]
+const redraft_spacings: List<Int> = [0, 0, 0, 3, 3, 3, 4, 4, 4]
 
 // Returns a draft that delivers as many balls as it could find a way for. The booked pins are those
 // that earlier legs have still to pass. A ball that's at its destination is never moved.
 pub fn plan(edit terrain: Terrain, booked: PinSet, trips: [Trip]) -> Draft {
-  var order = List.filled_by(trips.size, ball => ball), latest = Draft.new(booked, trips)
-  order.sort_by(ball => trips[ball].ticket)
+  var order = by_ticket(trips), latest = Draft.new(booked, trips)
   latest.deliver_in_order(edit terrain, order)
   if latest.stranded_count() == 0 { return latest }
 
   start = Draft.new(booked, trips)
+  if start.unlucky(order, latest).is_empty() { return latest }
+  stranded = order.filter(ball => not latest.delivers(ball))
+  could_gain = start.could_draft(edit terrain, stranded, (room, draft) => {
+    room.count(ball => draft.delivers(ball)) > room.count(ball => latest.delivers(ball))
+  })
+
+  if not could_gain { return latest }
   var best = latest
   for spacing in redraft_spacings {
-    unlucky =
-      Set.of(order.filter(ball => is_vacant(trips[ball].to, latest.trips) and start.has_hope(ball)))
+    unlucky = start.unlucky(order, latest)
     if unlucky.is_empty() { break }
     order.sort_by(ball => not unlucky.has(ball))
-    latest = start
-    if spacing > 0 { latest.spread_out(edit terrain, spacing) }
-    latest.deliver_in_order(edit terrain, order)
+    latest = start.drafted(edit terrain, order, spacing)
     if latest.stranded_count() < best.stranded_count() { best = latest }
   }
 
@@ -42,9 +45,24 @@ pub fn plan(edit terrain: Terrain, booked: PinSet, trips: [Trip]) -> Draft {
 
 // Whether another plan for the trips might deliver any of some balls, as well as those that are
 // done in `left`.
-pub fn could_help(booked: PinSet, trips: [Trip], left: [Trip], balls: [Int]) -> Bool {
+pub fn could_help(
+  edit terrain: Terrain,
+  booked: PinSet,
+  trips: [Trip],
+  left: [Trip],
+  balls: [Int],
+) -> Bool {
   start = Draft.new(booked, trips)
-  balls.any(ball => is_vacant(trips[ball].to, left) and start.has_hope(ball))
+  hopefuls = balls.filter(ball => is_vacant(trips[ball].to, left))
+  if hopefuls.any(ball => start.delivers(ball)) { return true }
+  start.could_draft(edit terrain, hopefuls, (room, draft) => {
+    room.any(ball => draft.delivers(ball) and hopefuls.has(ball))
+      and room.all(ball => draft.delivers(ball) or not left[ball].is_done())
+  })
+}
+
+fn by_ticket(trips: [Trip]) -> List<Int> {
+  List.filled_by(trips.size, ball => ball).sorted_by(ball => trips[ball].ticket)
 }
 
 fn Trip.is_done(self) -> Bool { @from == @to }
@@ -91,7 +109,7 @@ fn Draft.keep_promises(edit self, edit terrain: Terrain) {
   promises = replace(edit @promises, [])
   for promise in reverse promises { @move(promise.ball, promise.from) }
   for promise in promises {
-    @add_leg(promise.ball, @route_past(edit terrain, promise.ball, _ => true))
+    @add_leg(promise.ball, @route_past_all(edit terrain, promise.ball))
   }
 }
 
@@ -104,14 +122,75 @@ fn Draft.has_way(edit self, ball: Int) -> Bool {
   has_way
 }
 
-// Whether a ball has a way past the balls that won't move.
-fn Draft.has_hope(self, ball: Int) -> Bool {
+// Where the balls that won't move are.
+fn Draft.staying(self) -> PinSet {
   var staying = PinSet.new(@balls.grid)
   for trip in @trips {
     if trip.is_done() { staying.add(trip.from) }
   }
 
-  reach.has_way(staying, @trips[ball].from, @trips[ball].to)
+  staying
+}
+
+// Whether a ball has a way past those.
+fn Draft.has_hope(self, ball: Int) -> Bool {
+  reach.has_way(@staying(), @trips[ball].from, @trips[ball].to)
+}
+
+fn Draft.with_hope(self, balls: [Int]) -> List<Int> {
+  staying = @staying()
+  balls.filter(ball => reach.has_way(staying, @trips[ball].from, @trips[ball].to))
+}
+
+// The balls that a later draft has stranded, though they had hope and their destinations are free.
+fn Draft.unlucky(self, balls: [Int], later: Draft) -> Set<Int> {
+  Set.of(@with_hope(balls.filter(ball => is_vacant(@trips[ball].to, later.trips))))
+}
+
+// This draft with some balls spread out, unless the spacing is 0, and then delivered in order.
+fn Draft.drafted(self, edit terrain: Terrain, order: [Int], spacing: Int) -> Draft {
+  var draft = self
+  if spacing > 0 { draft.spread_out(edit terrain, order.sorted(), spacing) }
+  draft.deliver_in_order(edit terrain, order)
+  draft
+}
+
+// Whether any of `plan`'s drafts might be wanted, going by the room of one of some balls.
+//
+// A room is the waiting balls that could meet, past those that stay. What a draft does in one has
+// no effect on another, even when it spreads them out, since a place that's far enough from the
+// walls is as far from all that's beyond them. So a few balls that are fenced in can be tried
+// alone, without finding everyone else's routes.
+fn Draft.could_draft(
+  self,
+  edit terrain: Terrain,
+  balls: [Int],
+  is_wanted: fn([Int], Draft) -> Bool,
+) -> Bool {
+  hopefuls = @with_hope(balls)
+  if hopefuls.is_empty() { return false }
+  waiting = by_ticket(@trips).filter(ball => not @delivers(ball))
+  for room in reach.rooms(@staying(), @trips.map(trip => trip.from), waiting, hopefuls) {
+    if room.size == waiting.size { return true }  // Trying it alone would save nothing.
+    if @any_draft(edit terrain, room, draft => is_wanted(room, draft)) { return true }
+  }
+
+  false
+}
+
+// Tries each of `plan`'s drafts on one room. That includes those after its last unlucky ball has
+// got through, since another room may still have one.
+fn Draft.any_draft(self, edit terrain: Terrain, room: [Int], is_wanted: fn(Draft) -> Bool) -> Bool {
+  var order = copy room, last_order = List<Int>(), last_spacing = 0, unlucky = Set<Int>()
+  for spacing in [0] + redraft_spacings {
+    order.sort_by(ball => not unlucky.has(ball))
+    if order == last_order and spacing == last_spacing { continue }
+    draft = @drafted(edit terrain, order, spacing)
+    if is_wanted(draft) { return true }
+    (last_order, last_spacing, unlucky) = (order, spacing, @unlucky(order, draft))
+  }
+
+  false
 }
 
 fn Draft.deliver_in_order(edit self, edit terrain: Terrain, order: [Int]) {
@@ -127,9 +206,9 @@ fn Draft.deliver_in_order(edit self, edit terrain: Terrain, order: [Int]) {
 
 // Moves each waiting ball, where it can, this far from the other balls and their destinations. The
 // second pass is for those that were shut in during the first.
-fn Draft.spread_out(edit self, edit terrain: Terrain, spacing: Int) {
+fn Draft.spread_out(edit self, edit terrain: Terrain, balls: [Int], spacing: Int) {
   for _ in 0..2 {
-    for ball in 0..@trips.size {
+    for ball in balls {
       if @trips[ball].is_done() { continue }
       var others = copy @trips
       _ = others.remove(ball)
@@ -149,7 +228,7 @@ fn Draft.try_to_deliver(edit self, edit terrain: Terrain, ball: Int) {
   } else if @has_hope(ball) {
     // Balls that have still to leave can be asked to make way.
     @keep_promises(edit terrain)
-    through = @route_past(edit terrain, ball, trip => trip.is_done())
+    through = @route_past_staying(edit terrain, ball)
     if @make_way(edit terrain, ball, through) { @add_leg(ball, through) }
   }
 }
@@ -185,27 +264,37 @@ fn Draft.step_aside(
   is_clear: fn(Place) -> Bool,
 ) -> Bool {
   if is_clear(@trips[ball].from) { return true }
-  @lay_out(edit terrain, ball, _ => true)
-  @add_leg(ball, terrain.route_to_any(@trips[ball].from, is_clear) else return false)
+
+  // Most that have to step aside are shut in, and laying out the table takes far longer than this.
+  from = @trips[ball].from
+  @balls.remove(from)
+  clear = reach.nearest(@balls, from, is_clear)
+  @balls.add(from)
+  if clear is none { return false }
+  terrain.reset(@booked)
+  @close_around(edit terrain, ball, _ => true)
+  @add_leg(ball, terrain.route_to_any(from, is_clear) else panic("the ball has a way"))
   true
 }
 
-// A route to a ball's destination, past the chosen ones among the other balls. There has to be one,
-// since a search that fails may cover the whole table.
-fn Draft.route_past(
-  self,
-  edit terrain: Terrain,
-  ball: Int,
-  is_obstacle: fn(Trip) -> Bool,
-) -> List<Place> {
-  @lay_out(edit terrain, ball, is_obstacle)
+// A route to a ball's destination, past all the other balls. There has to be one, since a search
+// that fails may cover the whole table.
+fn Draft.route_past_all(self, edit terrain: Terrain, ball: Int) -> List<Place> {
+  terrain.reset(@booked)
+  @close_around(edit terrain, ball, _ => true)
   terrain.route_to(@trips[ball].from, @trips[ball].to) else panic("the ball has a way")
 }
 
-fn Draft.lay_out(self, edit terrain: Terrain, ball: Int, is_obstacle: fn(Trip) -> Bool) {
+// The same, past those that stay. A ball that's fenced in may need this again after every send.
+fn Draft.route_past_staying(self, edit terrain: Terrain, ball: Int) -> List<Place> {
+  terrain.reset_rows(@booked, reach.rows_in_reach(@staying(), @trips[ball].from))
+  @close_around(edit terrain, ball, trip => trip.is_done())
+  terrain.route_to(@trips[ball].from, @trips[ball].to) else panic("the ball has hope")
+}
+
+fn Draft.close_around(self, edit terrain: Terrain, ball: Int, is_obstacle: fn(Trip) -> Bool) {
   require @promises.is_empty()
 
-  terrain.reset(@booked)
   for other, trip in @trips {
     if other != ball and is_obstacle(trip) { terrain.close_around(trip.from) }
   }

@@ -75,18 +75,8 @@ test "on a roomy table, a sample of trips for four balls are all delivered" {
   }
 }
 
-// Both patches are crowded, so balls are shut in and out, step aside, and need several drafts.
-test "a plan from one tight patch to another is the plain version's" (
-  shift_x: Side,
-  shift_y: Side,
-  seed: u16,
-) {
-  layout = Grid { columns: 14, rows: 14 }
-  var rng = random.new(seed), terrain = Terrain.new(layout)
-  trips = random_trips(Grid { columns: 6, rows: 6 }, 4 + rng.below(10), edit rng).map(each => {
-    Trip { from: each.from, to: Place { x: each.to.x + shift_x, y: each.to.y + shift_y } }
-  })
-
+fn expect_plain_plan(layout: Grid, trips: [Trip]) {
+  var terrain = Terrain.new(layout)
   legs = plan(edit terrain, PinSet.new(layout), trips).finish(edit terrain)
   plain_legs = plain_planner.plan(
     plain_route.Terrain.new(layout),
@@ -95,4 +85,44 @@ test "a plan from one tight patch to another is the plain version's" (
   )
 
   expect legs.map(leg => (leg.ball, leg.route)) == plain_legs.map(leg => (leg.ball, leg.route))
+}
+
+// Both patches are crowded, so balls are shut in and out, step aside, and need several drafts.
+test "a plan from one tight patch to another is the plain version's" (
+  shift_x: Side,
+  shift_y: Side,
+  seed: u16,
+) {
+  layout = Grid { columns: 14, rows: 14 }
+  var rng = random.new(seed)
+  trips = random_trips(Grid { columns: 6, rows: 6 }, 4 + rng.below(10), edit rng).map(each => {
+    Trip { from: each.from, to: Place { x: each.to.x + shift_x, y: each.to.y + shift_y } }
+  })
+
+  expect_plain_plan(layout, trips)
+}
+
+// About half of the balls stay put, and fence the others in. Those take each other's places.
+fn fenced_trips(layout: Grid, count: Int, edit rng: random.Rng) -> List<Trip> {
+  starts = spaced_places(layout, count, edit rng)
+  staying = starts.size / 2
+  starts.map(from => {
+    near = starts[staying..].filter(place => place.distance_to(from) <= 4)
+    Trip { from, to: if near.has(from) { near[rng.below(near.size)] } else { from } }
+  })
+}
+
+test "a plan for balls that are fenced off from each other is the plain version's" (seed: u16) {
+  layout = Grid { columns: 16, rows: 6 }
+  var rng = random.new(seed)
+  expect_plain_plan(layout, fenced_trips(layout, 10 + rng.below(14), edit rng))
+}
+
+// Two balls make way for each other, in a pen whose rows are laid out without the others.
+test "so is one for a pen in the corner of a large table" {
+  layout = Grid { columns: 200, rows: 200 }
+  fence = [trip(1, 4, 1, 4), trip(3, 3, 3, 3), trip(5, 2, 5, 2), trip(6, 0, 6, 0)]
+  trips = [trip(9, 9, 20, 0), trip(0, 0, 2, 0), trip(2, 0, 0, 0)][..] + fence[..]
+  expect stranded(layout.columns, layout.rows, trips) == []
+  expect_plain_plan(layout, trips)
 }

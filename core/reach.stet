@@ -5,12 +5,59 @@
 // until that brings it closer. If there's a way, a walk straight on through the wall would come out
 // beside the same wall, at a closer pin. So if no pin all around the wall is closer, there's none.
 // The answer is exact, and its time depends on the lengths of the trip and of those walls.
+import ./cover { Span }
 import ./grid { Place }
 import ./pin_set { PinSet }
 
 // Whether there's a way that stays on the table, and never moves onto or beside one of the balls.
 pub fn has_way(balls: PinSet, from: Place, to: Place) -> Bool {
   is_connected(from, to, place => balls.grid.has(place) and not balls.has_near(place))
+}
+
+// The nearest goal that there's such a way to. If there's none, this covers all that it can reach.
+pub fn nearest(balls: PinSet, from: Place, is_goal: fn(Place) -> Bool) -> Place? {
+  var found: List<Place> = [from], seen = PinSet.new(balls.grid), position = 0
+  seen.add(from)
+  while found.get(position) is some(place) {
+    if is_goal(place) { return place }
+    for next in place.neighbors() {
+      if not balls.grid.has(next) or seen.has(next) or balls.has_near(next) { continue }
+      seen.add(next)
+      found.push(next)
+    }
+
+    position += 1
+  }
+
+  none
+}
+
+// Rows that have every pin that there's a way to. It only narrows them down for a space that's so
+// small that looking costs much less than a pass over the table.
+pub fn rows_in_reach(balls: PinSet, from: Place) -> Span {
+  var rows = Span { start: from.y, end: from.y + 1 }, pins_left = balls.grid.pin_count() / 1024
+  too_far = nearest(balls, from, place => {
+    rows = rows.joined(Span { start: place.y, end: place.y + 1 })
+    pins_left -= 1
+    pins_left < 0
+  })
+
+  if too_far is none { rows } else { Span { start: 0, end: balls.grid.rows } }
+}
+
+// For each of the wanted balls, the list of those that have a way to it past the walls, but each
+// list only once. `places` is by the ball's number.
+pub fn rooms(walls: PinSet, places: [Place], balls: [Int], wanted: [Int]) -> List<List<Int>> {
+  var found = List<List<Int>>(), listed = Set<Int>()
+  for ball in wanted {
+    if listed.has(ball) { continue }
+    room =
+      balls.filter(other => not listed.has(other) and has_way(walls, places[ball], places[other]))
+    listed.extend(room)
+    found.push(room)
+  }
+
+  found
 }
 
 // The start counts as open. Every place far enough from it has to be closed.

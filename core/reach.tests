@@ -54,4 +54,7 @@ test "a way keeps a pin's distance from every ball" (rows: Side, seed: u16) {
   closed = Set.of(balls.flat_map(ball => copy ball.with_neighbors()[..]))
   reached = plain_reach(from, place => layout.has(place) and not closed.has(place))
   for to in rng.sample(spots, 50) { expect has_way(set, from, to) == reached.has(to) }
+  for to in rng.sample(spots, 3) {
+    expect (nearest(set, from, place => place == to) == to) == reached.has(to)
+  }
 }

@@ -1,5 +1,6 @@
 // Finds a way across the table for one ball.
 import ./block { bits_below, block_size, store }
+import ./cover { Span }
 import ./grid { Grid, Place }
 import ./pin_set { PinSet }
 
@@ -48,12 +49,17 @@ inline fn Terrain.place_of(self, cell: Int) -> Place {
 }
 
 // Makes the booked pins and their neighbors busy, and all the others open.
-pub simd fn Terrain.reset(edit self, booked: PinSet) {
+pub fn Terrain.reset(edit self, booked: PinSet) {
+  @reset_rows(booked, Span { start: 0, end: @grid.rows })
+}
+
+// The same, for a search that closed pins will keep within some rows.
+pub simd fn Terrain.reset_rows(edit self, booked: PinSet, rows: Span) {
   if @cells.is_empty() {
     @cells = List.filled((@grid.rows + 2) * @stride() + block_size, closed)
   }
 
-  for y in 0..@grid.rows {
+  for y in rows.start..rows.end {
     for block in 0..@grid.columns.ceil_div(block_size) {
       x = block * block_size
       (inside, near) = (bits_below(@grid.columns - x), booked.near_mask(y, block))

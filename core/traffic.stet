@@ -142,7 +142,7 @@ fn Traffic.try_to_overtake(edit self) {
   if hopefuls.is_empty() { return }
   trips = @journeys.map(journey => journey.trip_from(journey.end_of_stretch()))
   left = @journeys.map(journey => journey.trip_from(journey.end()))
-  if not planner.could_help(@bookings.pins, trips, left, hopefuls) { return }
+  if not planner.could_help(edit @terrain, @held_waypoints(), trips, left, hopefuls) { return }
 
   var afresh = copy self
   afresh.cancel_legs_from(0)
@@ -156,6 +156,16 @@ fn Traffic.try_to_overtake(edit self) {
   self = afresh
   @add_legs(draft)
   for ball in helped { @overtook_at[ball] = @next_ticket }
+}
+
+// The pins that would still be booked if all the legs were canceled.
+fn Traffic.held_waypoints(self) -> PinSet {
+  var pins = PinSet.new(@held.grid)
+  for journey in @journeys {
+    for i in 0..journey.held_count { pins.add(journey.ahead[i].place) }
+  }
+
+  pins
 }
 
 // The blocked balls, apart from those that have already overtaken one that's still on its way.
