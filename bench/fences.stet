@@ -6,6 +6,8 @@ import /tests/stopwatch { Stopwatch, at, blocked_count, check_show, square_table
 // The fence's balls are never sent.
 type Pen { fence: List<Place>, balls: List<Place> }
 
+const corner = Pen { fence: [at(1, 2), at(3, 1)], balls: [at(0, 0), at(2, 0)] }
+
 // Each ball is sent to the next one's place, or else out of its pen. Either way it's blocked.
 fn table_with_pens(pens: [Pen], is_trading: Bool) -> Table {
   var table = square_table(1024)
@@ -56,13 +58,12 @@ fn check_pens(title: Str, pens: [Pen], ticks: Int) -> ignorable (Table, Int) {
 }
 
 fn check_corner() {
-  pen = Pen { fence: [at(1, 2), at(3, 1)], balls: [at(0, 0), at(2, 0)] }
-  var (table, delivered) = check_pens("Two in a corner", [pen], 20_000)
+  var (table, delivered) = check_pens("Two in a corner", [corner], 20_000)
   if delivered != 362 { panic("the show had another number of deliveries") }
 
   table.send(1, at(30, 1))
   while table.is_carrying() { table.tick() }
-  if table.balls()[2..4].map(ball => ball.place) != pen.balls.reversed() {
+  if table.balls()[2..4].map(ball => ball.place) != corner.balls.reversed() {
     panic("the balls didn't trade places once the fence was open")
   }
 }
@@ -80,7 +81,31 @@ fn any_pen(left: Int, edit rng: random.Rng) -> Pen {
   }
 }
 
+// Each ball of a tight block is sent in a tick of its own, so they often have to be planned again.
+fn fill_block(edit table: Table, edit watch: Stopwatch) {
+  balls = List.filled_by(64, i => table.add_ball(at(20 + 4 * (i % 8), 20 + 4 * (i / 8))))
+  for i, ball in balls {
+    k = 37 * i % 64
+    table.send(ball, at(200 + 2 * (k % 8), 200 + 2 * (k / 8)))
+    watch.tick(edit table)
+  }
+
+  while table.is_carrying() { watch.tick(edit table) }
+  if blocked_count(table) != 2 { panic("only the two in the corner should be blocked") }
+}
+
+fn check_block() {
+  var table = table_with_pens([corner], false), watch = Stopwatch.new(1h)
+  fill_block(edit table, edit watch)
+  Console.print("A block, with two sent out: {watch.total()} in all")
+  check_show("A block, with two trading", watch.total() * 3, 64, (edit other_watch) => {
+    table = table_with_pens([corner], true)
+    fill_block(edit table, edit other_watch)
+  })
+}
+
 fn main() {
+  check_block()
   for seed in 0..4 {
     var rng = random.new(seed)
     pens = List.filled_by(1 + seed, i => any_pen(100 + 200 * i, edit rng))

@@ -25,18 +25,16 @@ pub fn plan(edit terrain: Terrain, booked: PinSet, trips: [Trip]) -> Draft {
 
   start = Draft.new(booked, trips)
   if start.unlucky(order, latest).is_empty() { return latest }
-  stranded = order.filter(ball => not latest.delivers(ball))
-  could_gain = start.could_draft(edit terrain, stranded, (room, draft) => {
-    room.count(ball => draft.delivers(ball)) > room.count(ball => latest.delivers(ball))
-  })
-
-  if not could_gain { return latest }
+  (fewest, stuck) = start.outlook(edit terrain, latest)
   var best = latest
   for spacing in redraft_spacings {
+    if best.stranded_count() == fewest { break }
     unlucky = start.unlucky(order, latest)
     if unlucky.is_empty() { break }
     order.sort_by(ball => not unlucky.has(ball))
-    latest = start.drafted(edit terrain, order, spacing)
+    latest = start
+    latest.spread_out(edit terrain, order, spacing)
+    latest.deliver_in_order(edit terrain, order.filter(ball => not stuck.has(ball)))
     if latest.stranded_count() < best.stranded_count() { best = latest }
   }
 
@@ -55,10 +53,11 @@ pub fn could_help(
   start = Draft.new(booked, trips)
   hopefuls = balls.filter(ball => is_vacant(trips[ball].to, left))
   if hopefuls.any(ball => start.delivers(ball)) { return true }
-  start.could_draft(edit terrain, hopefuls, (room, draft) => {
-    room.any(ball => draft.delivers(ball) and hopefuls.has(ball))
-      and room.all(ball => draft.delivers(ball) or not left[ball].is_done())
-  })
+  start.rooms_of(start.with_hope(hopefuls))
+    .any(room => start.could_draft(edit terrain, room, draft => {
+      room.any(ball => draft.delivers(ball) and hopefuls.has(ball))
+        and room.all(ball => draft.delivers(ball) or not left[ball].is_done())
+    }))
 }
 
 fn by_ticket(trips: [Trip]) -> List<Int> {
@@ -147,45 +146,51 @@ fn Draft.unlucky(self, balls: [Int], later: Draft) -> Set<Int> {
   Set.of(@with_hope(balls.filter(ball => is_vacant(@trips[ball].to, later.trips))))
 }
 
-// This draft with some balls spread out, unless the spacing is 0, and then delivered in order.
-fn Draft.drafted(self, edit terrain: Terrain, order: [Int], spacing: Int) -> Draft {
-  var draft = self
-  if spacing > 0 { draft.spread_out(edit terrain, order.sorted(), spacing) }
-  draft.deliver_in_order(edit terrain, order)
-  draft
-}
-
-// Whether any of `plan`'s drafts might be wanted, going by the room of one of some balls.
-//
 // A room is the waiting balls that could meet, past those that stay. What a draft does in one has
 // no effect on another, even when it spreads them out, since a place that's far enough from the
 // walls is as far from all that's beyond them. So a few balls that are fenced in can be tried
 // alone, without finding everyone else's routes.
+fn Draft.rooms_of(self, balls: [Int]) -> List<List<Int>> {
+  waiting = by_ticket(@trips).filter(ball => not @delivers(ball))
+  reach.rooms(@staying(), @trips.map(trip => trip.from), waiting, balls)
+}
+
+// Returns a number of balls that every draft strands at least, and some that none delivers.
+fn Draft.outlook(self, edit terrain: Terrain, first: Draft) -> (Int, Set<Int>) {
+  hopefuls = @with_hope(by_ticket(@trips).filter(ball => not first.delivers(ball)))
+  var fewest = first.stranded_count(), stuck = Set<Int>()
+  for room in @rooms_of(hopefuls) {
+    delivered = room.count(ball => first.delivers(ball))
+    if @could_draft(
+      edit terrain,
+      room,
+      draft => room.count(ball => draft.delivers(ball)) > delivered,
+    ) {
+      fewest -= room.count(ball => hopefuls.has(ball))
+    } else if delivered == 0 {
+      stuck.extend(room)
+    }
+  }
+
+  (fewest, stuck)
+}
+
+// Whether any of `plan`'s drafts might be wanted, going by one room. That includes those after its
+// last unlucky ball has got through, since another room may still have one.
 fn Draft.could_draft(
   self,
   edit terrain: Terrain,
-  balls: [Int],
-  is_wanted: fn([Int], Draft) -> Bool,
+  room: [Int],
+  is_wanted: fn(Draft) -> Bool,
 ) -> Bool {
-  hopefuls = @with_hope(balls)
-  if hopefuls.is_empty() { return false }
-  waiting = by_ticket(@trips).filter(ball => not @delivers(ball))
-  for room in reach.rooms(@staying(), @trips.map(trip => trip.from), waiting, hopefuls) {
-    if room.size == waiting.size { return true }  // Trying it alone would save nothing.
-    if @any_draft(edit terrain, room, draft => is_wanted(room, draft)) { return true }
-  }
-
-  false
-}
-
-// Tries each of `plan`'s drafts on one room. That includes those after its last unlucky ball has
-// got through, since another room may still have one.
-fn Draft.any_draft(self, edit terrain: Terrain, room: [Int], is_wanted: fn(Draft) -> Bool) -> Bool {
+  if room.size == @stranded_count() { return true }  // Trying it alone would save nothing.
   var order = copy room, last_order = List<Int>(), last_spacing = 0, unlucky = Set<Int>()
   for spacing in [0] + redraft_spacings {
     order.sort_by(ball => not unlucky.has(ball))
     if order == last_order and spacing == last_spacing { continue }
-    draft = @drafted(edit terrain, order, spacing)
+    var draft = self
+    draft.spread_out(edit terrain, order, spacing)
+    draft.deliver_in_order(edit terrain, order)
     if is_wanted(draft) { return true }
     (last_order, last_spacing, unlucky) = (order, spacing, @unlucky(order, draft))
   }
@@ -207,8 +212,9 @@ fn Draft.deliver_in_order(edit self, edit terrain: Terrain, order: [Int]) {
 // Moves each waiting ball, where it can, this far from the other balls and their destinations. The
 // second pass is for those that were shut in during the first.
 fn Draft.spread_out(edit self, edit terrain: Terrain, balls: [Int], spacing: Int) {
+  if spacing == 0 { return }
   for _ in 0..2 {
-    for ball in balls {
+    for ball in balls.sorted() {
       if @trips[ball].is_done() { continue }
       var others = copy @trips
       _ = others.remove(ball)
