@@ -54,3 +54,18 @@ test "a figure is filled, whatever order and ticks its balls are sent in" (seed:
 
   expect_filled(edit table, figure)
 }
+
+fn at(x: Int, y: Int) -> Place { Place { x, y } }
+
+test "three balls in a corner take each other's places, in any order of sends" {
+  var table = Table.new(Settings { columns: 32, rows: 32, max_step: 24, rows_per_tick: 4 })
+  for i in 0..3 { _ = table.add_ball(at(i, i)) }
+  destinations = [at(2, 2), at(0, 0), at(1, 1)]
+  (first, turn) = (each(0..3), each(1, 2))
+  for i in 0..3 {
+    ball = (first + turn * i) % 3
+    table.send(ball, destinations[ball])
+  }
+
+  expect_filled(edit table, destinations)
+}

@@ -48,6 +48,11 @@ pub fn Stopwatch.total(self) -> Duration {
   Duration.from_ms(@times.sum(time => time.micros()) / 1000)
 }
 
+// The slowest tick, apart from the first few.
+pub fn Stopwatch.slowest(self, first_ticks: Int) -> Duration {
+  @times[first_ticks..].max() else panic("the show has no later ticks")
+}
+
 pub fn Stopwatch.tick(edit self, edit table: Table) -> ignorable List<Delivery> {
   start = Clock.monotonic()
   deliveries = table.tick()
@@ -74,7 +79,7 @@ pub fn check_show(
     (watch.count, watch.spent) = (0, 0s)
     show(edit watch)
     total = watch.total()
-    slowest = watch.times[first_ticks..].max() else panic("the show has no later ticks")
+    slowest = watch.slowest(first_ticks)
     Console.print("{title}: {total} in all, and {slowest} for the slowest later tick")
     if total < limit and slowest < tick_limit { return }
   }
