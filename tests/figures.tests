@@ -3,7 +3,7 @@
 import pintable { Place, Settings, Table }
 import random
 import /core/grid { Grid }
-import /core/samples { spaced_places }
+import /core/samples { places, spaced_places }
 
 const settings = Settings {
   columns: 20,
@@ -68,4 +68,48 @@ test "three balls in a corner take each other's places, in any order of sends" {
   }
 
   expect_filled(edit table, destinations)
+}
+
+// Places in any order, of which most are as close together as balls can be.
+fn any_tight_places(area: Grid, edit rng: random.Rng) -> List<Place> {
+  (parity, share) = (rng.below(2), [0.6, 0.9, 1.0][rng.below(3)])
+  var tight = places(area).filter(place => (place.x + place.y) % 2 == parity and rng.chance(share))
+  rng.shuffle(edit tight)
+  tight
+}
+
+type Width = Int where 4 <= it <= 9
+type Height = Int where 1 <= it <= 5
+
+// The figures reach from edge to edge, and the only room is the least strip that README.md asks
+// for. It's above them, below them or through the middle, or the same on its side.
+test "with room to set them aside, any balls reach any places in any order of sends" (
+  width: Width,
+  height: Height,
+  seed: u16,
+) {
+  var rng = random.new(seed)
+  area = Grid { columns: width, rows: height }
+  (starts, ends) = (any_tight_places(area, edit rng), any_tight_places(area, edit rng))
+  trips = List
+    .filled_by(min(starts.size, ends.size), i => (starts[i], ends[i]))
+    .filter(((from, to)) => from != to)
+
+  strip = 6 + 4 * trips.size.ceil_div(width.ceil_div(4))
+  (strip_top, is_turned) = (rng.below(height + 1), rng.chance(0.5))
+  (columns, rows) = if is_turned { (height + strip, width) } else { (width, height + strip) }
+  var table = Table.new(Settings { ..settings, columns, rows, rows_per_tick: rows })
+  var figure = List<Place>()
+  for (from, to) in trips {
+    ends_of_trip = [from, to].map(place => {
+      y = if place.y < strip_top { place.y } else { place.y + strip }
+      if is_turned { at(y, place.x) } else { at(place.x, y) }
+    })
+
+    table.send(table.add_ball(ends_of_trip[0]), ends_of_trip[1])
+    figure.push(ends_of_trip[1])
+  }
+
+  expect_filled(edit table, figure)
+  expect table.balls().map(ball => ball.place) == figure
 }
