@@ -16,6 +16,7 @@ None.
 10. When every frame is played, none is skipped, or left before it has formed and had its time.
 11. A paused picture stays on its frame.
 12. A pause takes no time from any frame.
+13. Balls that are sent before the same tick, to places where they wouldn't touch, are all delivered in any order of sends, if no ball that stays put is in the way and the table has room to set them aside. README.md says how much room is enough.
 
 ## Settled rules
 SPEC.md is silent on these, and the owner has accepted them. README.md's Limits has more on the last four.
@@ -26,7 +27,7 @@ SPEC.md is silent on these, and the owner has accepted them. README.md's Limits 
 - The animation gives way when the bus is too slow. It skips frames, unless every frame is being played. With no limit on its wait, it stands still for as long as the balls use the whole bus and none is late. Even a still relief waits then.
 - Once a new animation is given, no frame is on show until one of its own is taken. So the old frame can't form any more, even if the pins reach it.
 - Balls go on during a pause, even once the picture's wait has reached the limit. If the paused frame has formed, they're first held for as long as the picture had been overdue, so that frequent pauses can't freeze it. They may also be held during a pause for the pins that a hollow has left.
-- The planner tries a few orders and not all, so it may miss a plan on a narrow or crowded table.
+- With less room than rule 13 needs, the planner may miss a plan.
 - A ball may wait for good if it would shut in one that's redirected forever.
 - A table that doesn't fit in memory ends the program.
 - A tick has no fixed limit of time.
@@ -56,5 +57,6 @@ SPEC.md is silent on these, and the owner has accepted them. README.md's Limits 
 - A ball that's idle or delivered is never moved, so it can block others. One that's traveling or blocked may be moved aside for another.
 - Routes are planned in the order that the balls were sent, and a redirected ball goes to the back. The order only changes to get more balls through.
 - If a ball would be shut in or out by others that are still on their way, all the routes are planned again, as long as that blocks no other. It isn't done for the same ball twice while any of those others is still on its way.
+- Balls are only set aside if one would otherwise be blocked, and if that blocks no other. It's tried first on the balls that have just been planned, and then on all that are on their way, which counts as planning them again.
 - Of two balls that are on their way to the same or neighboring pins, one is delivered and the other is blocked.
 - A redirected ball first finishes the stretch that it has been cleared for, which is usually one pin. `add_ball` refuses a place on or beside that stretch.

@@ -126,10 +126,22 @@ fn main() {
 - **A limit doesn't strand the balls.** If it's holding them back and the paused frame has formed, they
   go on once the pause has lasted as long as the picture had been overdue (NOTES.md).
 
+## Tight figures
+Send a figure's balls before the same tick, to places where they wouldn't touch. If no ball that stays
+put is in the way, and the table has room, then all are delivered, in any order of sends. Where
+direct routes would strand one, the balls are first set aside, four pins apart, so their routes may
+be longer.
+
+**This much room is enough:** a strip right across the table, with no ball and no destination in it.
+It needs 6 rows, and 4 more for each line of balls, where a line has a ball for every 4 columns.
+That's about 16 pins a ball, so 256 balls on a table of 256 columns need 22 rows. A strip of columns
+does as well. Either has to be at least 4 pins long. Any open space that the balls can reach is used,
+so less will often do.
+
 ## Limits
-- **The planner may miss a plan.** It tries a few orders, and not every one. On a narrow or crowded
-  table it can leave a ball blocked that cleverer moves would have delivered, as with (17, 0) to
-  (12, 1) and (1, 0) to (16, 1) on 20 × 3 pins.
+- **With less room, the planner may miss a plan,** and leave a ball blocked that cleverer moves would
+  have delivered. A block of 36 balls, 2 apart, can be shuffled on 32 × 32 pins, but on 24 × 24 some
+  are usually left.
 - **A ball may wait for good** if it would shut in one that's redirected forever, since it waits
   until that one has got past.
 - **A table that doesn't fit in memory ends the program.** `too_many_pins` is only for more pins than
@@ -185,7 +197,7 @@ Two things are still slow, because the answers depend on them.
 Each module in core/ explains its part. For the picture, `relief` fits frames to the step, `press`
 adds each hollow's `dent`, `pins` plans `moves` for blocks of 64 pins by the rule in `motion`, `bus`
 picks the rows, `surface` joins those, and `trenches` times the pins that hollows have left. For the balls, `reach` says whether there's a way, `route`
-and `planner` find the ways, `traffic` and its `bookings` say who may go, and `hollow` holds each ball
+and `planner` find the ways, `parking` sets balls aside when those fail, `traffic` and its `bookings` say who may go, and `hollow` holds each ball
 and passes it on. A tick only works on the hollows that have changed, and the blocks that `alarms`
 says may be able to move.
 
@@ -245,7 +257,7 @@ picture advances in the end, and the pins that a hollow has left go back in time
 rules say where those stop.
 - tests/progress.tests keeps sending and redirecting the other balls, and checks that a ball still
   arrives and a frame still appears. tests/figures.tests checks that no ball is wrongly blocked from
-  a small, tight figure.
+  a small, tight figure, and that drawn figures arrive with just the room that's asked for above.
 - In the tests of whole tables' rules, tests/inspector.tests checks each tick. Its check of priority
   and walls, core/watch.tests, works pin by pin without the masks. That also runs on tables of
   several blocks and bands.

@@ -10,6 +10,11 @@ pub data Trip { from: Place, to: Place, ticket: Int = 0 }
 // One ball's move, which keeps clear of where all the others stand by then.
 pub data Leg { ball: Int, route: List<Place> }
 
+// The same, before it has been given a route.
+pub data Move { ball: Int, from: Place, to: Place }
+
+pub fn Move.reversed(self) -> Move { Move { ball: @ball, from: @to, to: @from } }
+
 // A delivered ball can shut another in or out, as in a corner. So if some are stranded, the plan
 // is drafted again with those first, and if that fails, with the balls spread out beforehand. This
 // is the distance that each new draft spreads them to. A complete search would take time that's
@@ -60,21 +65,26 @@ pub fn could_help(
     }))
 }
 
-fn by_ticket(trips: [Trip]) -> List<Int> {
+// Returns a draft that makes some moves, each of which is known to have a way in its turn.
+pub fn following(booked: PinSet, trips: [Trip], moves: [Move]) -> Draft {
+  var draft = Draft.new(booked, trips)
+  for move in moves { draft.promise(move.ball, move.to) }
+  draft
+}
+
+pub fn by_ticket(trips: [Trip]) -> List<Int> {
   List.filled_by(trips.size, ball => ball).sorted_by(ball => trips[ball].ticket)
 }
 
-fn Trip.is_done(self) -> Bool { @from == @to }
+pub fn Trip.is_done(self) -> Bool { @from == @to }
 
 // Whether no ball has been delivered on or beside a place.
 fn is_vacant(place: Place, trips: [Trip]) -> Bool {
   not trips.any(trip => trip.is_done() and trip.to.distance_to(place) < 2)
 }
 
-// A ball that's counted as delivered from a place, and is known to have a way.
-data Promise { ball: Int, from: Place }
-
-// Some legs, then some promises, and the trips that are left after those.
+// Some legs, then some promises of moves that are known to have a way, and the trips that are left
+// after those.
 //
 // Routes take nearly all of the time, and most drafts are dropped. Whether a ball gets through only
 // depends on where the others stand, so its route is put off until the draft is chosen, or until a
@@ -86,7 +96,7 @@ pub type Draft {
   // Where the trips start from.
   balls: PinSet,
   legs: List<Leg> = [],
-  promises: List<Promise> = [],
+  promises: List<Move> = [],
 }
 
 fn Draft.new(booked: PinSet, trips: [Trip]) -> Draft {
@@ -96,6 +106,14 @@ fn Draft.new(booked: PinSet, trips: [Trip]) -> Draft {
 }
 
 pub fn Draft.delivers(self, ball: Int) -> Bool { @trips[ball].is_done() }
+
+// Leaves out the moves of some balls, which have to be all those of their rooms.
+pub fn Draft.without(take self, balls: [Int]) -> Draft {
+  gone = Set.of(balls)
+  @legs.retain(leg => not gone.has(leg.ball))
+  @promises.retain(promise => not gone.has(promise.ball))
+  self
+}
 
 // Hands over all of the legs, with their routes.
 pub fn Draft.finish(take self, edit terrain: Terrain) -> List<Leg> {
@@ -107,9 +125,12 @@ pub fn Draft.finish(take self, edit terrain: Terrain) -> List<Leg> {
 fn Draft.keep_promises(edit self, edit terrain: Terrain) {
   promises = replace(edit @promises, [])
   for promise in reverse promises { @move(promise.ball, promise.from) }
-  for promise in promises {
-    @add_leg(promise.ball, @route_past_all(edit terrain, promise.ball))
-  }
+  for promise in promises { @add_leg(promise.ball, @route_for(edit terrain, promise)) }
+}
+
+fn Draft.promise(edit self, ball: Int, to: Place) {
+  @promises.push(Move { ball, from: @trips[ball].from, to })
+  @move(ball, to)
 }
 
 // Whether a ball has a way past all the others.
@@ -229,8 +250,7 @@ fn Draft.stranded_count(self) -> Int { @trips.count(trip => not trip.is_done()) 
 
 fn Draft.try_to_deliver(edit self, edit terrain: Terrain, ball: Int) {
   if @has_way(ball) {
-    @promises.push(Promise { ball, from: @trips[ball].from })
-    @move(ball, @trips[ball].to)
+    @promise(ball, @trips[ball].to)
   } else if @has_hope(ball) {
     // Balls that have still to leave can be asked to make way.
     @keep_promises(edit terrain)
@@ -283,15 +303,16 @@ fn Draft.step_aside(
   true
 }
 
-// A route to a ball's destination, past all the other balls. There has to be one, since a search
-// that fails may cover the whole table.
-fn Draft.route_past_all(self, edit terrain: Terrain, ball: Int) -> List<Place> {
+// A route past all the other balls. There has to be one, since a search that fails may cover the
+// whole table.
+fn Draft.route_for(self, edit terrain: Terrain, move: Move) -> List<Place> {
   terrain.reset(@booked)
-  @close_around(edit terrain, ball, _ => true)
-  terrain.route_to(@trips[ball].from, @trips[ball].to) else panic("the ball has a way")
+  @close_around(edit terrain, move.ball, _ => true)
+  terrain.route_to(move.from, move.to) else panic("the ball has a way")
 }
 
-// The same, past those that stay. A ball that's fenced in may need this again after every send.
+// The same to a ball's destination, past those that stay. A ball that's fenced in may need this
+// again after every send.
 fn Draft.route_past_staying(self, edit terrain: Terrain, ball: Int) -> List<Place> {
   terrain.reset_rows(@booked, reach.rows_in_reach(@staying(), @trips[ball].from))
   @close_around(edit terrain, ball, trip => trip.is_done())

@@ -10,8 +10,9 @@
 // at an earlier leg's very next pin, or a stream of them could keep it waiting for good.
 import ./bookings { Booking, Bookings }
 import ./grid { Grid, Place }
+import ./parking { Prospect }
 import ./pin_set { PinSet }
-import ./planner { Draft, Trip }
+import ./planner { Draft, Move, Trip }
 import ./route { Terrain }
 
 part proofs/traffic
@@ -32,13 +33,27 @@ type Journey {
 
   // How many of the waypoints ahead the ball holds.
   held_count: Size = 0,
+
+  // Whether any of its legs has been canceled since the last plan. If that has left it on its
+  // destination, it may only have been passing, and be in the way of the others there.
+  was_cut_short: Bool = false,
 }
 
 // Where the ball will be when it has done all that's planned.
 fn Journey.end(self) -> Place { @ahead.last()?.place else @at }
 
-// Where it would stop if all its legs were canceled.
-fn Journey.end_of_stretch(self) -> Place { @ahead.get(@held_count - 1)?.place else @at }
+// How many waypoints it would have left if the legs from one on were canceled.
+fn Journey.count_before(self, leg: Int) -> Int {
+  if @ahead.get(@held_count) is some(first) and first.leg >= leg { return @held_count }
+  var count = @ahead.size
+  while count > @held_count and @ahead[count - 1].leg >= leg { count -= 1 }
+  count
+}
+
+// Where it would stop then.
+fn Journey.end_before(self, leg: Int) -> Place {
+  @ahead.get(@count_before(leg) - 1)?.place else @at
+}
 
 fn Journey.trip_from(self, from: Place) -> Trip { Trip { from, to: @destination, ticket: @ticket } }
 
@@ -120,6 +135,7 @@ inline fn Journey.cancel_legs_from(edit self, leg: Int, edit bookings: Bookings)
   while @ahead.size > @held_count and @ahead.last() is some(last) and last.leg >= leg {
     bookings.remove(last.place, last.leg)
     _ = @ahead.pop_back()
+    @was_cut_short = true
   }
 }
 
@@ -128,9 +144,73 @@ pub fn Traffic.plan(edit self) {
   claim @holds_as(old self)
 
   if not @needs_plan { return }
-  had_legs = @bookings.count > 0
+  if @bookings.count == 0 { @plan_from_rest() } else { @plan_behind_others() }
+  for edit journey in @journeys { journey.was_cut_short = false }
+}
+
+// With nobody to overtake, the routes that parking replaces needn't be found at all.
+fn Traffic.plan_from_rest(edit self) {
+  claim @holds_as(old self)
+
+  draft = @draft()
+  prospects = List.filled_by(@journeys.size, ball => {
+    if draft.delivers(ball) { @journeys[ball].prospect(@next_leg) } else { Prospect.hopeful }
+  })
+
+  found = parking.plan(@held.grid, @trips_left(), prospects)
+  @add_legs(draft.without(found.balls))
+  @add_moves(found.moves)
+}
+
+fn Traffic.plan_behind_others(edit self) {
+  claim @holds_as(old self)
+
+  first_leg = @next_leg
   @add_legs(@draft())
-  if had_legs { @try_to_overtake() }
+  @try_to_overtake()
+
+  // Parking makes long routes, so it's the last resort, and is first tried on just the new legs.
+  @try_parking(first_leg, @blocked_balls())
+  hopefuls = @balls_that_may_overtake()
+  @try_parking(0, hopefuls)
+  for ball in hopefuls {
+    if not @is_blocked(ball) { @overtook_at[ball] = @next_ticket }
+  }
+}
+
+// Replaces the legs from one on, wherever parking the balls gets one of some blocked balls through
+// and blocks no other.
+fn Traffic.try_parking(edit self, leg: Int, hopefuls: [Int]) {
+  claim @holds_as(old self)
+
+  if hopefuls.is_empty() { return }
+  var prospects = @journeys.map(journey => {
+    if journey.end() == journey.destination { journey.prospect(leg) } else { Prospect.blocked }
+  })
+
+  for ball in hopefuls { prospects[ball] = :hopeful }
+  trips = @journeys.map(journey => journey.trip_from(journey.end_before(leg)))
+  found = parking.plan(@held.grid, trips, prospects)
+
+  // The other balls' legs can stay, since those are in other rooms.
+  for ball in found.balls { @journeys[ball].cancel_legs_from(leg, edit @bookings) }
+  @add_moves(found.moves)
+}
+
+fn Traffic.add_moves(edit self, moves: [Move]) {
+  claim @holds_as(old self)
+
+  if moves.is_empty() { return }
+  @add_legs(planner.following(@bookings.pins, @trips_left(), moves))
+
+  // A ball that's still blocked may have a way now.
+  @add_legs(@draft())
+}
+
+// For a ball that gets there, whether it may be moved if the legs from one on are replaced.
+fn Journey.prospect(self, leg: Int) -> Prospect {
+  is_there = @end() == @destination and @count_before(leg) == @ahead.size
+  if is_there and not @was_cut_short { :staying } else { :arriving }
 }
 
 // New legs come after the old ones, whose balls may have shut a way by then. So this plans them all
@@ -140,8 +220,8 @@ fn Traffic.try_to_overtake(edit self) {
 
   hopefuls = @balls_that_may_overtake()
   if hopefuls.is_empty() { return }
-  trips = @journeys.map(journey => journey.trip_from(journey.end_of_stretch()))
-  left = @journeys.map(journey => journey.trip_from(journey.end()))
+  trips = @journeys.map(journey => journey.trip_from(journey.end_before(0)))
+  left = @trips_left()
   if not planner.could_help(edit @terrain, @held_waypoints(), trips, left, hopefuls) { return }
 
   var afresh = copy self
@@ -180,17 +260,22 @@ fn Traffic.balls_that_may_overtake(self) -> List<Int> {
   })
 
   oldest = on_their_way.min() else return []
-  List
-    .filled_by(@journeys.size, ball => ball)
-    .filter(ball => @is_blocked(ball) and (@overtook_at.get(ball) else 0) <= oldest)
+  @blocked_balls().filter(ball => (@overtook_at.get(ball) else 0) <= oldest)
+}
+
+fn Traffic.blocked_balls(self) -> List<Int> {
+  List.filled_by(@journeys.size, ball => ball).filter(ball => @is_blocked(ball))
+}
+
+fn Traffic.trips_left(self) -> List<Trip> {
+  @journeys.map(journey => journey.trip_from(journey.end()))
 }
 
 // Plans what would follow the legs that are already booked.
 fn Traffic.draft(edit self) -> Draft {
   claim @holds_as(old self)
 
-  trips = @journeys.map(journey => journey.trip_from(journey.end()))
-  planner.plan(edit @terrain, @bookings.pins, trips)
+  planner.plan(edit @terrain, @bookings.pins, @trips_left())
 }
 
 fn Traffic.add_legs(edit self, take draft: Draft) {

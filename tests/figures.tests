@@ -113,3 +113,55 @@ test "with room to set them aside, any balls reach any places in any order of se
   expect_filled(edit table, figure)
   expect table.balls().map(ball => ball.place) == figure
 }
+
+// Each time that one of the last three is redirected, the legs that were planned after its own are
+// canceled. With the last seed, a ball that's being parked is passing over its destination just
+// then.
+test "a tight figure is rearranged while other balls keep being redirected" {
+  var rng = random.new(each(0, 1, 2, 3, 4, 5, 6, 7, 12_277))
+  var table = Table.new(Settings { ..settings, columns: 32, rows: 32 })
+  starts = any_tight_places(Grid { columns: 6, rows: 6 }, edit rng)
+  figure = starts[1..] + starts[..1]
+  for place in starts { _ = table.add_ball(place) }
+  steered = [22, 26, 30].map(x => table.add_ball(at(x, 30)))
+  for i, ball in steered { table.send(ball, at(22 + 4 * i, 24)) }
+  table.tick()
+  for ball, place in figure { table.send(ball, place) }
+  period = 1 + rng.below(12)
+  while table.balls()[..figure.size].any(ball => ball.status is not :delivered(_)) {
+    if table.now % period == 0 {
+      table.send(steered[rng.below(3)], at(22 + rng.below(10), 22 + rng.below(10)))
+    }
+
+    table.tick()
+    expect table.now < 5000
+  }
+}
+
+// Two are fenced in, two are sent to one pin, and two are sent to pockets that share a mouth.
+test "balls that can't all arrive don't keep a figure from arriving" {
+  var rng = random.new(each(0..4))
+  var table = Table.new(Settings { ..settings, columns: 40, rows: 40 })
+  for place in [at(1, 2), at(3, 1), at(28, 1), at(32, 1)] { _ = table.add_ball(place) }
+  for (from, to) in [
+    (at(0, 0), at(2, 0)),
+    (at(2, 0), at(0, 0)),
+    (at(0, 20), at(9, 9)),
+    (at(0, 24), at(9, 9)),
+    (at(0, 28), at(29, 0)),
+    (at(0, 32), at(31, 0)),
+  ] {
+    table.send(table.add_ball(from), to)
+  }
+
+  figure = any_tight_places(Grid { columns: 7, rows: 7 }, edit rng)
+    .map(place => at(39 - place.x, 39 - place.y))
+  for i, place in figure {
+    table.send(table.add_ball(place), figure[(i + 1) % figure.size])
+  }
+
+  while table.is_carrying() { table.tick() }
+  is_delivered = table.balls().map(ball => ball.status is :delivered(_))
+  expect is_delivered[10..].all(is_there => is_there)
+  expect is_delivered[6] != is_delivered[7] and is_delivered[8] != is_delivered[9]
+}

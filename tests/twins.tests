@@ -99,3 +99,28 @@ test "a short loop that's paused under a limit gives the plain version's answers
     twins.shuttle()
   }
 }
+
+// Random calls seldom make a figure so tight that its balls have to be parked.
+test "a tight figure that's sent in two goes gives the plain version's answers" {
+  settings = Settings { columns: 20, rows: 20, max_step: 24, rows_per_tick: 20, ticks_per_pin: 2 }
+  var twins = Twins.new(settings, each(0..4))
+  var figure = List.filled_by(13, i => Place { x: 2 * i % 5, y: 2 * i / 5 })
+  twins.rng.shuffle(edit figure)
+  for place in figure {
+    _ = twins.table.add_ball(place)
+    _ = twins.plain.add_ball(place)
+  }
+
+  first_count = each(0, 4, 9)
+  for ball in 0..13 {
+    if ball == first_count { twins.tick() }
+    twins.send(ball, figure[(ball + 1) % 13])
+  }
+
+  while twins.table.is_carrying() { twins.tick() }
+}
+
+fn Twins.tick(edit self) {
+  expect @table.tick() == @plain.tick()
+  @compare()
+}

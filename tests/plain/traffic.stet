@@ -9,7 +9,8 @@
 // leg then only ever waits for balls that are moving, so there's no deadlock. Nor may a ball cross
 // at an earlier leg's very next pin, or a stream of them could keep it waiting for good.
 import /core/grid { Grid, Place }
-import ./planner { Trip }
+import ./parking
+import ./planner { Leg, Trip }
 import ./route { Terrain }
 
 data Waypoint { place: Place, leg: Int }
@@ -37,6 +38,9 @@ pub type Traffic {
 
   // The balls that have been sent, with the latest last.
   queue: List<Int> = [],
+
+  // The balls that have lost a leg since the last plan.
+  cut_short: Set<Int> = Set(),
   holders: Map<Place, Int> = Map(),
   bookings: Map<Place, List<Booking>> = Map(),
   next_leg: Int = 0,
@@ -69,58 +73,112 @@ pub fn Traffic.send(edit self, ball: Int, destination: Place) {
 
 // Later legs go too, since they relied on where that one would leave its ball.
 fn Traffic.cancel_legs_from(edit self, leg: Int) {
-  for ball, edit journey in @journeys {
-    while journey.ahead.size > journey.held_count
-        and journey.ahead.last() is some(last)
-        and last.leg >= leg {
-      unbook(edit @bookings, ball, last)
-      _ = journey.ahead.pop_back()
-    }
-  }
-
+  for ball in 0..@journeys.size { @cancel_own_legs_from(ball, leg) }
   @needs_plan = true
+}
+
+fn Traffic.cancel_own_legs_from(edit self, ball: Int, leg: Int) {
+  edit journey = @journeys[ball]
+  while journey.ahead.size > journey.held_count
+      and journey.ahead.last() is some(last)
+      and last.leg >= leg {
+    unbook(edit @bookings, ball, last)
+    _ = journey.ahead.pop_back()
+    @cut_short.add(ball)
+  }
 }
 
 // Adds legs for the balls that need them. It only has work to do after an `add` or a `send`.
 pub fn Traffic.plan(edit self) {
   if not @needs_plan { return }
-  had_legs = not @bookings.is_empty()
+  (had_legs, first_leg) = (not @bookings.is_empty(), @next_leg)
   @add_legs()
-  balls = List.filled_by(@journeys.size, ball => ball)
-  moving = balls.filter(ball => not @is_blocked(ball) and not @journeys[ball].ahead.is_empty())
-  hopefuls = balls.filter(ball => {
+  if had_legs { @try_to_overtake() }
+  @try_parking(first_leg, @balls().filter(ball => @is_blocked(ball)))
+  if had_legs {
+    hopefuls = @balls_that_may_overtake()
+    @try_parking(0, hopefuls)
+    @note_overtaking(hopefuls.filter(ball => not @is_blocked(ball)))
+  }
+
+  @cut_short = Set()
+}
+
+fn Traffic.balls(self) -> List<Int> { List.filled_by(@journeys.size, ball => ball) }
+
+fn Traffic.balls_that_may_overtake(self) -> List<Int> {
+  moving = @balls().filter(ball => not @is_blocked(ball) and not @journeys[ball].ahead.is_empty())
+  if moving.is_empty() { return [] }
+  @balls().filter(ball => {
     @is_blocked(ball) and moving.all(other => not @journeys[other].overtaken_by.has(ball))
   })
+}
 
-  if not had_legs or moving.is_empty() or hopefuls.is_empty() { return }
+fn Traffic.note_overtaking(edit self, balls: [Int]) {
+  for edit journey in @journeys { journey.overtaken_by.extend(balls) }
+}
 
-  // Starting over has to help one ball, and harm none.
+// Starting over has to help one ball, and harm none.
+fn Traffic.try_to_overtake(edit self) {
+  hopefuls = @balls_that_may_overtake()
+  if hopefuls.is_empty() { return }
   var afresh = copy self
   afresh.cancel_legs_from(0)
   afresh.add_legs()
   helped = hopefuls.filter(ball => not afresh.is_blocked(ball))
-  if helped.is_empty() or balls.any(ball => afresh.is_blocked(ball) and not @is_blocked(ball)) {
+  if helped.is_empty() or @balls().any(ball => afresh.is_blocked(ball) and not @is_blocked(ball)) {
     return
   }
 
   self = afresh
-  for edit journey in @journeys { journey.overtaken_by.extend(helped) }
+  @note_overtaking(helped)
+}
+
+// So does parking, in place of the legs from one on.
+fn Traffic.try_parking(edit self, leg: Int, hopefuls: [Int]) {
+  if hopefuls.is_empty() { return }
+  var before = copy self
+  before.cancel_legs_from(leg)
+  movable = @queue.filter(ball => @is_blocked(ball) or before.cut_short.has(ball))
+  arriving = movable.filter(ball => not @is_blocked(ball))
+  (balls, moves) = parking.plan(@grid, before.trips(), movable, arriving, hopefuls)
+  if balls.is_empty() { return }
+  for ball in balls { @cancel_own_legs_from(ball, leg) }
+  for (ball, to) in moves {
+    var terrain = @terrain()
+    for other, journey in @journeys {
+      if other != ball { terrain.mark_around(journey.end(), :closed) }
+    }
+
+    route = terrain.route_to(@journeys[ball].end(), to) else panic("each move has a way")
+    @add_leg(Leg { ball, route })
+  }
+
+  @add_legs()
+}
+
+fn Traffic.trips(self) -> List<Trip> {
+  @journeys.map(journey => Trip { from: journey.end(), to: journey.destination })
+}
+
+fn Traffic.terrain(self) -> Terrain {
+  var terrain = Terrain.new(@grid)
+  for place, _ in @bookings { terrain.mark_around(place, :busy) }
+  terrain
 }
 
 fn Traffic.add_legs(edit self) {
   @needs_plan = false
+  for leg in planner.plan(@terrain(), @trips(), @queue) { @add_leg(leg) }
+}
 
-  var terrain = Terrain.new(@grid)
-  for place, _ in @bookings { terrain.mark_around(place, :busy) }
-  trips = @journeys.map(journey => Trip { from: journey.end(), to: journey.destination })
-  for leg in planner.plan(terrain, trips, @queue) {
-    for place in leg.route {
-      @journeys[leg.ball].ahead.push_back(Waypoint { place, leg: @next_leg })
-      @bookings.get_or_insert(place, []).push(Booking { ball: leg.ball, leg: @next_leg })
-    }
-
-    @next_leg += 1
+fn Traffic.add_leg(edit self, leg: Leg) {
+  for place in leg.route {
+    @journeys[leg.ball].ahead.push_back(Waypoint { place, leg: @next_leg })
+    @bookings.get_or_insert(place, []).push(Booking { ball: leg.ball, leg: @next_leg })
   }
+
+  @next_leg += 1
 }
 
 // Returns the pin that a ball may hop to, or none if it has to wait or has nowhere to go.
