@@ -57,12 +57,14 @@ pub fn could_help(
 ) -> Bool {
   start = Draft.new(booked, trips)
   hopefuls = balls.filter(ball => is_vacant(trips[ball].to, left))
+
+  // One that would start at its destination is in no room.
   if hopefuls.any(ball => start.delivers(ball)) { return true }
-  start.rooms_of(start.with_hope(hopefuls))
-    .any(room => start.could_draft(edit terrain, room, draft => {
-      room.any(ball => draft.delivers(ball) and hopefuls.has(ball))
-        and room.all(ball => draft.delivers(ball) or not left[ball].is_done())
-    }))
+  rooms = start.rooms_of(start.with_hope(hopefuls))
+  rooms.any(room => start.could_draft(edit terrain, room, draft => {
+    room.any(ball => draft.delivers(ball) and hopefuls.has(ball))
+      and room.all(ball => draft.delivers(ball) or not left[ball].is_done())
+  }))
 }
 
 // Returns a draft that makes some moves, each of which is known to have a way in its turn.
@@ -152,11 +154,7 @@ fn Draft.staying(self) -> PinSet {
   staying
 }
 
-// Whether a ball has a way past those.
-fn Draft.has_hope(self, ball: Int) -> Bool {
-  reach.has_way(@staying(), @trips[ball].from, @trips[ball].to)
-}
-
+// Those of some balls that have a way past the ones that won't move.
 fn Draft.with_hope(self, balls: [Int]) -> List<Int> {
   staying = @staying()
   balls.filter(ball => reach.has_way(staying, @trips[ball].from, @trips[ball].to))
@@ -181,12 +179,8 @@ fn Draft.outlook(self, edit terrain: Terrain, first: Draft) -> (Int, Set<Int>) {
   hopefuls = @with_hope(by_ticket(@trips).filter(ball => not first.delivers(ball)))
   var fewest = first.stranded_count(), stuck = Set<Int>()
   for room in @rooms_of(hopefuls) {
-    delivered = room.count(ball => first.delivers(ball))
-    if @could_draft(
-      edit terrain,
-      room,
-      draft => room.count(ball => draft.delivers(ball)) > delivered,
-    ) {
+    delivered = first.delivered_count(room)
+    if @could_draft(edit terrain, room, draft => draft.delivered_count(room) > delivered) {
       fewest -= room.count(ball => hopefuls.has(ball))
     } else if delivered == 0 {
       stuck.extend(room)
@@ -248,10 +242,12 @@ fn Draft.spread_out(edit self, edit terrain: Terrain, balls: [Int], spacing: Int
 
 fn Draft.stranded_count(self) -> Int { @trips.count(trip => not trip.is_done()) }
 
+fn Draft.delivered_count(self, balls: [Int]) -> Int { balls.count(ball => @delivers(ball)) }
+
 fn Draft.try_to_deliver(edit self, edit terrain: Terrain, ball: Int) {
   if @has_way(ball) {
     @promise(ball, @trips[ball].to)
-  } else if @has_hope(ball) {
+  } else if not @with_hope([ball]).is_empty() {
     // Balls that have still to leave can be asked to make way.
     @keep_promises(edit terrain)
     through = @route_past_staying(edit terrain, ball)

@@ -62,6 +62,9 @@ pub fn rooms(walls: PinSet, places: [Place], balls: [Int], wanted: [Int]) -> Lis
 
 // The start counts as open. Every place far enough from it has to be closed.
 inline fn is_connected(from: Place, to: Place, is_open: fn(Place) -> Bool) -> Bool {
+  // A pocket of one pin is common, and at an edge it would mean a walk all around the table.
+  if from.distance_to(to) > 1 and not to.neighbors().any(place => is_open(place)) { return false }
+
   var at = from
   while at != to {
     move = Move.toward(at, to)
