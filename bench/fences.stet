@@ -47,7 +47,9 @@ fn check_pens(title: Str, pens: [Pen], ticks: Int) -> ignorable (Table, Int) {
   var table = table_with_pens(pens, false), watch = Stopwatch.new(1h)
   delivered = run_show(edit table, ticks, edit watch)
   Console.print("{title}, sent out: {watch.total()} in all")
-  check_show("{title}, trading", watch.total() * 3, 20, (edit other_watch) => {
+
+  // Each pen is tried again after every send. With one, the show may take three times as long.
+  check_show("{title}, trading", watch.total() * (2 + pens.size), 20, (edit other_watch) => {
     table = table_with_pens(pens, true)
     if run_show(edit table, ticks, edit other_watch) != delivered { panic("the shows differ") }
   })

@@ -51,13 +51,13 @@ fn block_by_ticks(gap: Int, last_tick: Int) -> Duration {
   time
 }
 
-// The limit is 10 s on a machine where the loose block takes 2 s, and more on a slower one. Other
-// work on the machine can spoil a run this long, so there are three tries.
-fn check_block_by_ticks() {
+// The limit is 10 s on a machine that plans the loose block at once in 2/3 s, and more on a slower
+// one. Other work on the machine can spoil a run this long, so there are three tries.
+fn check_block_by_ticks(loose_at_once: Duration) {
   for _ in 0..3 {
     (tight, loose) = (block_by_ticks(2, 3680), block_by_ticks(6, 4836))
     Console.print("A ball a tick: {tight.ms()} ms if it's tight, and {loose.ms()} ms if it's loose")
-    if tight < max(10s, loose * 5) { return }
+    if tight < max(10s, loose_at_once * 15) { return }
   }
 
   panic("a tight figure froze the table")
@@ -94,6 +94,7 @@ fn check_any_figure(seed: Int) {
 
 fn main() {
   for seed in 0..6 { check_any_figure(seed) }
-  check_first_ticks("A block", block_at_once(2, 10_544), block_at_once(6, 11_452))
-  check_block_by_ticks()
+  (tight, loose) = (block_at_once(2, 10_544), block_at_once(6, 11_452))
+  check_first_ticks("A block", tight, loose)
+  check_block_by_ticks(loose)
 }
