@@ -151,55 +151,65 @@ so less will often do.
 ## Demo and speed
 `stet build demo/main.stet -o tmp/demo && tmp/demo` sends four balls across ripples, and
 `tmp/demo watch` plays that in color. The benchmarks are built the same way, and gave these times on
-one core with AVX-512.
+one core of a noisy machine with AVX-512.
 
 bench/main.stet plays waves. Routes are planned in the tick after a `send`, which makes that the
 slowest. A frame is fitted to the step in the tick that first shows it, and not by `play` or `show`.
 
 | Pins | Rows a tick | Balls | Average tick | Slowest tick |
 |-|-|-|-|-|
-| 64 × 64 | 8 | 4 | 0.6 µs | 20 µs |
-| 256 × 256 | 32 | 16 | 3 µs | 0.5 ms |
-| 1024 × 1024 | 128 | 64 | 28 µs | 28 ms |
+| 64 × 64 | 8 | 4 | 0.9 µs | 40 µs |
+| 256 × 256 | 32 | 16 | 4.5 µs | 0.8 ms |
+| 1024 × 1024 | 128 | 64 | 47 µs | 48 ms |
 
 bench/exhibition.stet is a long show, whose balls never rest. Most of its memory is the frames of two
 animations, since the table keeps one while the caller draws the next.
 
 | Pins | Rows a tick | Balls | Ticks | Time | With only AVX2 | Peak memory |
 |-|-|-|-|-|-|-|
-| 256 × 256 | 32 | 48 | 200,000 | 1.2 s | 1.3 s | 11 MB |
-| 1024 × 1024 | 128 | 64 | 20,000 | 0.6 s | 0.7 s | 147 MB |
+| 256 × 256 | 32 | 48 | 200,000 | 1.9 s | 2.1 s | 11 MB |
+| 1024 × 1024 | 128 | 64 | 20,000 | 1.2 s | 1.5 s | 147 MB |
 
 Those balls need more rows than the smaller table's bus has, so with no limit it only takes a new
 frame about once in 440 ticks. The larger table takes one about once in 90.
 
 A destination that's walled in costs a walk around its wall. So a plan's time is mostly that of the
-routes it keeps, which take longer the more they cross each other's lanes. bench/pockets.stet and
-bench/figures.stet print these times.
+routes it keeps, which take longer the more they cross each other's lanes. The other programs in
+bench/ print these times.
 
 | Pins | What's sent | Time |
 |-|-|-|
-| 1024 × 1024 | One ball by one pin, while 16 are blocked | 0.1 to 0.6 ms for the next tick |
-| 1024 × 1024 | 256 balls at once, to a block with places 6 apart | 0.5 s for the next tick |
-| 1024 × 1024 | The same, with places 2 apart | 0.5 s for the next tick |
-| 256 × 256 | 256 balls, one in each tick, to places 6 apart | 1.5 s for the whole run |
-| 256 × 256 | The same, with places 2 apart | 5.5 s for the whole run |
+| 1024 × 1024 | One ball by one pin, while 16 are blocked | 0.3 ms for the next tick |
+| 1024 × 1024 | 256 balls at once, to a block with places 6 apart | 0.9 s for the next tick |
+| 1024 × 1024 | The same, with places 2 apart | 1 s for the next tick |
+| 256 × 256 | 256 balls, one in each tick, to places 6 apart | 0.3 s for the whole run |
+| 256 × 256 | The same, with places 2 apart | 8.5 s for the whole run |
+| 256 × 256 | A tight block of 256 by ten pins, which has to be set aside | 0.3 s for the next tick |
+| 1024 × 1024 | 64 balls to a tight block in the far corner | 0.5 s for the next tick |
+| 512 × 512 | 1,024 balls at once | 5 s for the whole run, and 3 ms at most for a tick after the first |
+| 256 × 256 | One ball along an edge, while 256 rest on a ramp | 4 ms for the trip |
+| 1024 × 1024 | 128 balls again and again, while two in a pen can't trade places | 1.3 s for 20,000 ticks, against 1 s if the two are sent out |
 
-Two things are still slow, because the answers depend on them.
+Three things are still slow.
 - If a ball would be shut out by others that are on their way, all of their routes are found again.
-  That happens 82 times in the last run above, in ticks of up to 80 ms. So send a figure's balls
+  That happens 82 times in the run of 8.5 s above, in ticks of up to 140 ms. So send a figure's balls
   together.
 - If balls have to make way for each other, each order that the planner tries needs its routes, since
-  they decide who steps aside. Taking the 256 balls from one tight block to another takes 2.8 s to
-  plan on 1024 × 1024 pins.
+  they decide who steps aside. Balls are only set aside after that. On 1024 × 1024 pins, taking 256
+  balls from one tight block to another takes 4.7 s to plan, and taking a checkerboard of 242 from
+  corner to corner takes 7.5 s.
+- On a steep slope, a tight figure's hollows force each other deeper. They're all pressed again when
+  a frame is taken, or when a hollow that holds them down changes. For the 256 on the ramp, such a
+  tick takes up to 80 ms.
 
 ## How it works
 Each module in core/ explains its part. For the picture, `relief` fits frames to the step, `press`
 adds each hollow's `dent`, `pins` plans `moves` for blocks of 64 pins by the rule in `motion`, `bus`
-picks the rows, `surface` joins those, and `trenches` times the pins that hollows have left. For the balls, `reach` says whether there's a way, `route`
-and `planner` find the ways, `parking` sets balls aside when those fail, `traffic` and its `bookings` say who may go, and `hollow` holds each ball
-and passes it on. A tick only works on the hollows that have changed, and the blocks that `alarms`
-says may be able to move.
+picks the rows, `surface` joins those, and `trenches` times the pins that hollows have left. For the
+balls, `reach` says whether there's a way, `route` and `planner` find the ways, `parking` sets balls
+aside when those fail, `traffic` and its `bookings` say who may go, and `hollow` holds each ball and
+passes it on. A tick only works on the hollows that have changed, and the blocks that `alarms` says
+may be able to move.
 
 `scene` states where each pin goes, one pin at a time, and core/proofs/ has the other words and
 lemmas that the claims use. Neither is built. `stet doc core/pins.stet --code` prints a module
@@ -252,9 +262,9 @@ the heights alone mustn't take that ball anywhere but the next pin of its route.
 
 **Only tested,** on generated tables and animations: a ball rolls as soon as its next pin is lower.
 Balls never deadlock, get there unless they're reported as blocked, and are delivered at the time
-that's reported. A still relief ends up shown exactly, and frames keep time. With a limit, a waiting
-picture advances in the end, and the pins that a hollow has left go back in time. NOTES.md's settled
-rules say where those stop.
+that's reported. With room, none of a figure is blocked. A still relief ends up shown exactly, and
+frames keep time. With a limit, a waiting picture advances in the end, and the pins that a hollow
+has left go back in time. NOTES.md's settled rules say where those stop.
 - tests/progress.tests keeps sending and redirecting the other balls, and checks that a ball still
   arrives and a frame still appears. tests/figures.tests checks that no ball is wrongly blocked from
   a small, tight figure, and that drawn figures arrive with just the room that's asked for above.
@@ -265,6 +275,9 @@ rules say where those stop.
   agree with a slow, plain version.
 - test/planning.sh runs bench/pockets.stet and bench/figures.stet, which fail if planning is slow for
   pockets or tight figures of many shapes, in the open, at an edge or in a corner.
+- test/shows.sh runs bench/orders.stet, which fails if a large, tight figure is stranded. It also runs
+  crowds.stet, slopes.stet and fences.stet, which fail if a show is slowed by many balls, by a figure
+  on a slope, or by balls that are fenced in.
 - test/exhibition.sh checks the exhibition's checksums, and its gaps and deliveries with a limit of 64.
 - tests/plain has a plain version of the whole package too, and under random calls the two give the
   same commands, heights, balls, deliveries, pictures and pauses. For a longer search, build
