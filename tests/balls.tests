@@ -1,4 +1,4 @@
-import pintable { Ball, Delivery, MaxStep, MaxTravel, Place, Settings, Status, Table }
+import pintable { Ball, Delivery, MaxStep, MaxTravel, Place, Refusal, Settings, Status, Table }
 import random
 import ./inspector { checked_tick, run }
 
@@ -53,6 +53,66 @@ test "a ball can be redirected on its way" {
   expect finish(edit table).map(delivery => (delivery.place, delivery.sent_at)) == [(at(0, 5), 25)]
 }
 
+fn table_of(columns: Int, rows: Int) -> Table {
+  Table.new(Settings { columns, rows, max_step: 24, rows_per_tick: rows })
+}
+
+// The ball's first hop begins in tick 9.
+fn ball_sent_along_a_row() -> Table {
+  var table = table_of(16, 8)
+  table.send(table.add_ball(at(1, 2)), at(11, 2))
+  table
+}
+
+test "a ball that's sent to the same place again is delivered once, from the later send" {
+  var table = ball_sent_along_a_row()
+  run(edit table, 40)
+  place = at(11, 2)
+  table.send(0, place)
+  expect finish(edit table) == [Delivery { ball: 0, place, sent_at: 40, delivered_at: 82 }]
+  table.send(0, place)
+  expect finish(edit table) == [Delivery { ball: 0, place, sent_at: 82, delivered_at: 83 }]
+}
+
+test "a ball can be added beside another's next pin until that hop has begun" {
+  var table = ball_sent_along_a_row()
+  run(edit table, 8)
+  var earlier = copy table
+  expect earlier.add_ball(at(3, 2)) == 1
+  run(edit table, 1)
+  expect table.add_ball(at(3, 2)) fails :too_near_a_ball(_)
+  expect table.add_ball(at(4, 2)) == 1
+}
+
+test "two balls pass each other on a table of three rows" {
+  var table = table_of(20, 3)
+  table.send(table.add_ball(at(17, 0)), at(12, 1))
+  table.send(table.add_ball(at(1, 0)), at(16, 1))
+  _ = finish(edit table)
+  expect statuses(table) == [:delivered(116), :delivered(146)]
+}
+
+test "a ball that's stopped in a crowd finishes a long stretch, and then comes back" {
+  var table = Table.new(Settings { columns: 256, rows: 256, max_step: 24, rows_per_tick: 32 })
+  for i in 0..48 {
+    k = 37 * i % 256
+    ball = table.add_ball(at(4 * (i % 16), 4 * (i / 16)))
+    table.send(ball, at(128 + 6 * (k % 16), 128 + 6 * (k / 16)))
+  }
+
+  for _ in 0..100 { table.tick() }
+  stops = table.balls().map(ball => ball.place)
+  for ball, place in stops { table.send(ball, place) }
+  var furthest = 0
+  while table.is_carrying() {
+    table.tick()
+    furthest = max(furthest, table.balls()[45].place.distance_to(stops[45]))
+  }
+
+  expect stops[45] == at(52, 20) and furthest == 64 and table.now == 1122
+  expect statuses(table).all(status => status is :delivered(_))
+}
+
 test "a ball is blocked until the one at its destination is sent away" {
   var table = Table.new(roomy)
   table.send(table.add_ball(at(0, 0)), at(4, 5))
@@ -91,6 +151,25 @@ test "bad places and numbers are refused" {
   expect table.send(ball, outside) fails :off_table(_)
   expect table.send(each(-1, 1), at(0, 0)) fails :no_such_ball(_)
   expect finish(edit table) == [] and statuses(table) == [:idle]
+}
+
+fn text_of_refusal(call: fn() fails Refusal) -> Text {
+  call() catch refusal { return "{refusal}" }
+  "it wasn't refused"
+}
+
+test "each refusal says what was wrong" {
+  var table = table_of(9, 9)
+  _ = table.add_ball(at(4, 4))
+  expect text_of_refusal(() => table.play([], 1)) == "an animation needs at least one frame"
+  expect text_of_refusal(() => table.play([List.filled(81, u8(128)), [128]], 1))
+    == "frame 1 doesn't have exactly one height for each pin"
+  expect text_of_refusal(() => { _ = table.add_ball(at(9, 0)) }) == "(9, 0) is off the table"
+  expect text_of_refusal(() => { _ = table.add_ball(at(4, 5)) })
+    == "a ball is on or beside (4, 5), or is about to be"
+  expect text_of_refusal(() => table.send(1, at(0, 0))) == "the table has no ball 1"
+  expect text_of_refusal(() => { _ = table_of(1 << 31, 1 << 31) })
+    == "the table has more pins than a list can hold"
 }
 
 // A frame of noise, or of one extreme, or of a steep slope.

@@ -26,6 +26,27 @@ test "a relief is shown a few rows at a time, and then the bus is quiet" {
   expect rows_sent(table) == [] and table.height_at(Place { x: 2, y: 0 }) is none
 }
 
+test "the pins rise by one step a tick, even if they all rise together" {
+  var table = Table.new(Settings { columns: 4, rows: 4, max_step: 24, rows_per_tick: 4 })
+  table.show(List.filled(16, u8(255)))
+  for height in [152, 176, 200, 224, 248, 255] {
+    checked_tick(edit table)
+    expect table.heights() == List.filled(16, u8(height)) and table.commands().size == 4
+  }
+
+  checked_tick(edit table)
+  expect table.commands() == []
+}
+
+test "the lowest relief leaves room for a hollow" {
+  var table = Table.new(Settings { columns: 5, rows: 5, max_step: 24, rows_per_tick: 5 })
+  table.show(List.filled(25, u8(0)))
+  ball = table.add_ball(Place { x: 2, y: 2 })
+  run(edit table, 30)
+  expect table.balls()[ball].status is :idle
+  expect table.heights() == List.filled_by(25, i => u8(if i == 12 { 0 } else { 2 }))
+}
+
 test "frames keep time from when they were given" {
   repeats = each(true, false)
   var table = small_table(3), seen = List<u8>()
