@@ -204,7 +204,7 @@ Three things are still slow.
 
 ## How it works
 Each module in core/ explains its part. For the picture, `relief` fits frames to the step, `press`
-adds each hollow's `dent`, `pins` plans `moves` for blocks of 64 pins by the rule in `motion`, `bus`
+adds each hollow's `dent`, `pins` plans `flips` for blocks of 64 pins by the rule in `motion`, `bus`
 picks the rows, `surface` joins those, and `trenches` times the pins that hollows have left. For the
 balls, `reach` says whether there's a way, `route` and `planner` find the ways, `parking` sets balls
 aside when those fail, `traffic` and its `bookings` say who may go, and `hollow` holds each ball and

@@ -121,10 +121,10 @@ inline fn count_below(heights: [Int; 4], level: Int) -> Int {
 }
 
 // A pin that goes no further than `next`, on its way from `height` to `target`.
-pub data Move { height: u8, next: u8, target: u8 }
+pub data Stroke { height: u8, next: u8, target: u8 }
 
 // A wall stays above the pin beside it, wherever each of them is on its way.
-pub proof fn wall_holds_while_moving(floor: Move, wall: Move, floor_now: u8, wall_now: u8) {
+pub proof fn wall_holds_while_moving(floor: Stroke, wall: Stroke, floor_now: u8, wall_now: u8) {
   require floor.height < wall.height, floor.target < wall.target
   require floor.next <= max(floor.height, floor.target), wall.next >= min(wall.height, wall.target)
   require floor_now <= max(floor.height, kept_below(floor.next, floor.height, wall.height))

@@ -8,7 +8,7 @@ import ./block {
 import ./grid { Count, Grid, Place }
 import ./hollow { kept_above, kept_below }
 import ./motion { Limits, move_pin }
-import ./moves { Moves, flipped }
+import ./flips { Flips, flipped }
 import ./pin_set { PinSet }
 import ./scene { Scene, heads_for_goal, only_neighbors_matter, step_holds, with_walls }
 
@@ -38,7 +38,7 @@ pub type Pins {
   // These are the same in every row.
   edges: List<Edges>,
 
-  moves: Moves = Moves.new(),
+  flips: Flips = Flips.new(),
 
   // For each row, the mask of its blocks that have a move planned in this tick.
   moved: List<u64>,
@@ -223,7 +223,7 @@ pub simd fn Pins.plan_rows(edit self, offer: Offer, target: [u8]) -> u64 {
   }
 
   simd512.enable()
-  @moves.reserve(offer.rows.count_ones() * @edges.size)
+  @flips.reserve(offer.rows.count_ones() * @edges.size)
   var rows = offer.rows, sent: u64 = 0, room = offer.room
   while rows != 0 and room > 0 {
     invariant room >= 0, sent.count_ones() + room == offer.room
@@ -333,7 +333,7 @@ inline fn Pins.plan_block(
   claim @is_planned_since(old self, y, block, 1, target, found, old found)
 
   (heights, next, goals) = @next_block(y, block, has_walls, target)
-  @moves.add(y * @grid.columns + block * block_size, heights, next)
+  @flips.add(y * @grid.columns + block * block_size, heights, next)
   moves = differences(next, heights) != 0
   stays_off = differences(next, goals) & @edges[block].inside != 0
   prove if moves { (old self).scene().can_move(y, target) } by {
@@ -618,13 +618,13 @@ inline fn with_sides(blocks: u64) -> u64 {
 inline fn Pins.make_moves(edit self, target: ProofOnly<[u8]>) {
   proved require @is_planning(target)
 
-  claim identical(self, Pins { ..old self, bytes: @bytes, moves: @moves })
-  claim @moves.is_empty(), @repeats_row(0, -1), @repeats_row(@grid.rows - 1, @grid.rows)
+  claim identical(self, Pins { ..old self, bytes: @bytes, flips: @flips })
+  claim @flips.is_empty(), @repeats_row(0, -1), @repeats_row(@grid.rows - 1, @grid.rows)
   claim @has_moved(old self, target)
 
   (columns, first) = (@grid.columns, margin_of(@grid))
   last = first + (@grid.rows - 1) * columns
-  @moves.make(edit @bytes[first..])
+  @flips.make(edit @bytes[first..])
   prove @has_moved(old self, target)
   spec heights = @scene().heights
   if @moved[0] != 0 { @bytes.copy_items(first, first - columns, columns) }

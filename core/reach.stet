@@ -67,11 +67,11 @@ inline fn is_connected(from: Place, to: Place, is_open: fn(Place) -> Bool) -> Bo
 
   var at = from
   while at != to {
-    move = Move.toward(at, to)
-    if is_open(move.from(at)) {
-      at = move.from(at)
+    direction = Direction.toward(at, to)
+    if is_open(direction.from(at)) {
+      at = direction.from(at)
     } else {
-      start = Follower { place: at, wall: move }
+      start = Follower { place: at, wall: direction }
       at = start.find_closer(to, place => place == from or is_open(place)) else return false
     }
   }
@@ -80,23 +80,25 @@ inline fn is_connected(from: Place, to: Place, is_open: fn(Place) -> Bool) -> Bo
 }
 
 // From a pin to one of its neighbors.
-data Move { x: Int, y: Int }
+data Direction { x: Int, y: Int }
 
-inline fn Move.toward(from: Place, to: Place) -> Move {
+inline fn Direction.toward(from: Place, to: Place) -> Direction {
   if from.x != to.x {
-    Move { x: (to.x - from.x).sign(), y: 0 }
+    Direction { x: (to.x - from.x).sign(), y: 0 }
   } else {
-    Move { x: 0, y: (to.y - from.y).sign() }
+    Direction { x: 0, y: (to.y - from.y).sign() }
   }
 }
 
-inline fn Move.from(self, place: Place) -> Place { Place { x: place.x + @x, y: place.y + @y } }
+inline fn Direction.from(self, place: Place) -> Place { Place { x: place.x + @x, y: place.y + @y } }
 
 // A quarter turn, which is 1 for one way and -1 for the other.
-inline fn Move.turned(self, turn: Int) -> Move { Move { x: -turn * @y, y: turn * @x } }
+inline fn Direction.turned(self, turn: Int) -> Direction {
+  Direction { x: -turn * @y, y: turn * @x }
+}
 
-// An open place, and a move from it that runs into the wall.
-data Follower { place: Place, wall: Move }
+// An open place, and the direction from it that runs into the wall.
+data Follower { place: Place, wall: Direction }
 
 // Follows the wall both ways by turns, until the two meet. A wall that touches the table's edge
 // takes in all of that edge, so going only one way could mean going all around the table.

@@ -1,7 +1,7 @@
 // The rule for a whole table, one pin at a time, and why it's safe. None of this is built:
 // pins.stet is proved to move its blocks by it.
 import ./grid { Grid, Place }
-import ./hollow { Move, kept_above, kept_below, wall_holds_while_moving }
+import ./hollow { Stroke, kept_above, kept_below, wall_holds_while_moving }
 import ./motion { Limits, Pin, is_between, move_pin, step_holds_while_moving }
 import ./pin_set { PinSet }
 
@@ -179,8 +179,8 @@ pub proof fn wall_holds(scene: Scene, after: [u8], target: [u8], floor: Place, w
 
   // Each stops short of where the other stands, and their targets keep them from crossing.
   wall_holds_while_moving(
-    Move { height: scene.height(floor), next: floor_next, target: floor_goal },
-    Move { height: scene.height(wall), next: wall_next, target: wall_goal },
+    Stroke { height: scene.height(floor), next: floor_next, target: floor_goal },
+    Stroke { height: scene.height(wall), next: wall_next, target: wall_goal },
     highest,
     lowest,
   )

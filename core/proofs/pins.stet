@@ -96,7 +96,7 @@ spec fn is_clear(floors: PinSet, place: Place) -> Bool {
 pub spec fn Pins.is_sending(self, y: Int) -> Bool { (@moved.get(y) else 0) != 0 }
 
 pub spec fn Pins.is_still(self) -> Bool {
-  @moves.is_empty() and every y: Int { not @is_sending(y) }
+  @flips.is_empty() and every y: Int { not @is_sending(y) }
 }
 
 // Whether a pin isn't wrongly asleep, or wrongly taken to be at its target.
@@ -112,12 +112,12 @@ pub spec fn Pins.is_ready(self, target: [u8]) -> Bool {
   }
 }
 
-spec fn Pins.flip(self, place: Place) -> u8 { @moves.flip(place.y * @grid.columns + place.x) }
+spec fn Pins.flip(self, place: Place) -> u8 { @flips.flip(place.y * @grid.columns + place.x) }
 
 // What holds while a tick's rows are planned.
 pub spec fn Pins.is_planning(self, target: [u8]) -> Bool {
   @is_in_order()
-    and (every at: Int { at < @grid.columns * @grid.rows or @moves.flip(at) == 0 })
+    and (every at: Int { at < @grid.columns * @grid.rows or @flips.flip(at) == 0 })
     and every place: Place {
       if @grid.has(place) {
         if @is_sending(place.y) {
@@ -136,7 +136,7 @@ pub spec fn Pins.with_alarms(self, alarms: Alarms) -> Pins { Pins { ..self, alar
 
 // Whether only plans and alarms have changed.
 pub spec fn Pins.stands_as(self, before: Pins) -> Bool {
-  identical(self, Pins { ..before, alarms: @alarms, moves: @moves, moved: @moved })
+  identical(self, Pins { ..before, alarms: @alarms, flips: @flips, moved: @moved })
     and @alarms.grid == before.alarms.grid
 }
 
@@ -160,9 +160,9 @@ spec fn Pins.has_added_to(
   found: Findings,
   earlier: Findings,
 ) -> Bool {
-  identical(self, Pins { ..before, moves: @moves })
+  identical(self, Pins { ..before, flips: @flips })
     and (every at: Int {
-      y * @grid.columns <= at < (y + 1) * @grid.columns or @moves.flip(at) == before.moves.flip(at)
+      y * @grid.columns <= at < (y + 1) * @grid.columns or @flips.flip(at) == before.flips.flip(at)
     })
     and (every k in 0..64 {
       if has_bit(earlier.moved, k) { has_bit(found.moved, k) }
@@ -249,7 +249,7 @@ proof fn motors_leave_ready(pins: Pins, before: Pins, target: [u8]) {
   require identical(pins, Pins {
     ..before,
     bytes: pins.bytes,
-    moves: pins.moves,
+    flips: pins.flips,
     alarms: pins.alarms,
     moved: pins.moved,
   })
