@@ -150,41 +150,46 @@ fn Layout.park_one(edit self, balls: [Int]) -> Bool {
 
 fn Layout.try_for_goal(edit self, ball: Int) {
   (from, goal) = (@places[ball], @goals[ball])
-  @place_pins.remove(from)
-  @put(ball, if reach.has_way(@place_pins, from, goal) { goal } else { from })
+  if @place_pins.ask_without(from, others => reach.has_way(others, from, goal)) {
+    @move(ball, goal)
+  }
 }
 
 // Moves a ball to the nearest place to park, unless it's parked already. Returns true if it moved.
 fn Layout.park(edit self, ball: Int) -> Bool {
-  from = @places[ball]
-  @place_pins.remove(from)
-  if @goals.get(ball) is some(goal) { @goal_pins.remove(goal) }
-  to = if @is_clear_around(from) { from } else { @nearest_space(from) else from }
-  if @goals.get(ball) is some(goal) { @goal_pins.add(goal) }
-  @put(ball, to)
-  to != from
+  (from, goal) = (@places[ball], @goals.get(ball))
+  to = @place_pins.ask_without(from, others => {
+    nearest_space(others, from, pin => @goal_pins.has(pin) and pin != goal)
+  })
+
+  @move(ball, to else from)
+  @places[ball] != from
 }
 
-fn Layout.nearest_space(self, from: Place) -> Place? {
-  reach.nearest(@place_pins, from, place => {
-    place.x % spacing == 0 and place.y % spacing == 0 and @is_clear_around(place)
+// A ball that has room where it is stays there, even between the rows and columns for parking.
+fn nearest_space(others: PinSet, from: Place, is_others_goal: fn(Place) -> Bool) -> Place? {
+  if is_clear_around(others, from, is_others_goal) { return from }
+  reach.nearest(others, from, place => {
+    place.x % spacing == 0
+      and place.y % spacing == 0
+      and is_clear_around(others, place, is_others_goal)
   })
 }
 
-fn Layout.is_clear_around(self, place: Place) -> Bool {
-  grid = @place_pins.grid
+fn is_clear_around(others: PinSet, place: Place, is_others_goal: fn(Place) -> Bool) -> Bool {
+  grid = others.grid
   for y in max(place.y - spacing + 1, 0)..min(place.y + spacing, grid.rows) {
     for x in max(place.x - spacing + 1, 0)..min(place.x + spacing, grid.columns) {
-      if @place_pins.has(Place { x, y }) or @goal_pins.has(Place { x, y }) { return false }
+      if others.has(Place { x, y }) or is_others_goal(Place { x, y }) { return false }
     }
   }
 
   true
 }
 
-// Sets down a ball that has been taken out of `place_pins`.
-fn Layout.put(edit self, ball: Int, to: Place) {
+fn Layout.move(edit self, ball: Int, to: Place) {
   from = replace(edit @places[ball], to)
+  @place_pins.remove(from)
   @place_pins.add(to)
   if to != from { @moves.push(Move { ball, from, to }) }
 }

@@ -58,6 +58,14 @@ pub inline fn PinSet.set(edit self, place: Place, is_in: Bool) {
   if is_in { @add(place) } else { @remove(place) }
 }
 
+// Lifts one of the set's pins out, asks about the others, and puts it back.
+pub inline fn PinSet.ask_without<T: Plain>(edit self, place: Place, ask: fn(PinSet) -> T) -> T {
+  @remove(place)
+  answer = ask(self)
+  @add(place)
+  answer
+}
+
 pub inline fn PinSet.has(self, place: Place) -> Bool {
   @masks[@position_of(place.y, place.x >> 6)] & bit_for(place.x) != 0
 }

@@ -138,10 +138,7 @@ fn Draft.promise(edit self, ball: Int, to: Place) {
 // Whether a ball has a way past all the others.
 fn Draft.has_way(edit self, ball: Int) -> Bool {
   Trip { from, to, .. } = @trips[ball]
-  @balls.remove(from)
-  has_way = reach.has_way(@balls, from, to)
-  @balls.add(from)
-  has_way
+  @balls.ask_without(from, others => reach.has_way(others, from, to))
 }
 
 // Where the balls that won't move are.
@@ -289,9 +286,7 @@ fn Draft.step_aside(
 
   // Most that have to step aside are shut in, and laying out the table takes far longer than this.
   from = @trips[ball].from
-  @balls.remove(from)
-  clear = reach.nearest(@balls, from, is_clear)
-  @balls.add(from)
+  clear = @balls.ask_without(from, others => reach.nearest(others, from, is_clear))
   if clear is none { return false }
   terrain.reset(@booked)
   @close_around(edit terrain, ball, _ => true)
