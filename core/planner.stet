@@ -17,29 +17,53 @@ pub fn Move.reversed(self) -> Move { Move { ball: @ball, from: @to, to: @from } 
 
 // A delivered ball can shut another in or out, as in a corner. So if some are stranded, the plan
 // is drafted again with those first, and if that fails, with the balls spread out beforehand. This
-// is the distance that each new draft spreads them to. A complete search would take time that's
+// is the distance that each draft spreads them to. A complete search would take time that's
 // exponential in the number of balls.
-const redraft_spacings: List<Int> = [0, 0, 0, 3, 3, 3, 4, 4, 4]
+const spacings: List<Int> = [0, 0, 0, 0, 3, 3, 3, 4, 4, 4]
+
+// How far that series of drafts has got, for all the balls or for one room's.
+type Series { order: List<Int>, position: Size = 0 }
+
+// Makes the current draft. It doesn't try to deliver the skipped balls.
+fn Series.draft(
+  self,
+  edit terrain: Terrain,
+  take draft: Draft,
+  skipped: Set<Int> = Set(),
+) -> Draft {
+  draft.spread_out(edit terrain, @order, spacings[@position])
+  draft.deliver_in_order(edit terrain, @order.filter(ball => not skipped.has(ball)))
+  draft
+}
+
+// Puts some balls first, and goes on to the next draft that isn't the same as the last. Returns
+// false if none is left.
+fn Series.advance(edit self, first: Set<Int>) -> Bool {
+  (last_order, last_spacing) = (copy @order, spacings[@position])
+  @order.sort_by(ball => not first.has(ball))
+  while @position + 1 < spacings.size {
+    @position += 1
+    if @order != last_order or spacings[@position] != last_spacing { return true }
+  }
+
+  false
+}
 
 // Returns a draft that delivers as many balls as it could find a way for. The booked pins are those
 // that earlier legs have still to pass. A ball that's at its destination is never moved.
 pub fn plan(edit terrain: Terrain, booked: PinSet, trips: [Trip]) -> Draft {
-  var order = by_ticket(trips), latest = Draft.new(booked, trips)
-  latest.deliver_in_order(edit terrain, order)
+  var series = Series { order: by_ticket(trips) }
+  var latest = series.draft(edit terrain, Draft.new(booked, trips))
   if latest.stranded_count() == 0 { return latest }
 
   start = Draft.new(booked, trips)
-  if start.unlucky(order, latest).is_empty() { return latest }
-  (fewest, stuck) = start.outlook(edit terrain, latest)
+  if start.unlucky(series.order, latest).is_empty() { return latest }
+  outlook = start.outlook(edit terrain, latest)
   var best = latest
-  for spacing in redraft_spacings {
-    if best.stranded_count() == fewest { break }
-    unlucky = start.unlucky(order, latest)
-    if unlucky.is_empty() { break }
-    order.sort_by(ball => not unlucky.has(ball))
-    latest = start
-    latest.spread_out(edit terrain, order, spacing)
-    latest.deliver_in_order(edit terrain, order.filter(ball => not stuck.has(ball)))
+  while best.stranded_count() != outlook.fewest_stranded {
+    unlucky = start.unlucky(series.order, latest)
+    if unlucky.is_empty() or not series.advance(unlucky) { break }
+    latest = series.draft(edit terrain, start, skipped: outlook.always_stranded)
     if latest.stranded_count() < best.stranded_count() { best = latest }
   }
 
@@ -171,20 +195,22 @@ fn Draft.rooms_of(self, balls: [Int]) -> List<List<Int>> {
   reach.rooms(@staying(), @trips.map(trip => trip.from), waiting, balls)
 }
 
-// Returns a number of balls that every draft strands at least, and some that none delivers.
-fn Draft.outlook(self, edit terrain: Terrain, first: Draft) -> (Int, Set<Int>) {
+// What the later drafts can't improve on. Each strands at least so many balls, and all of these.
+data Outlook { fewest_stranded: Int, always_stranded: Set<Int> = Set() }
+
+fn Draft.outlook(self, edit terrain: Terrain, first: Draft) -> Outlook {
   hopefuls = @with_hope(by_ticket(@trips).filter(ball => not first.delivers(ball)))
-  var fewest = first.stranded_count(), stuck = Set<Int>()
+  var outlook = Outlook { fewest_stranded: first.stranded_count() }
   for room in @rooms_of(hopefuls) {
     delivered = first.delivered_count(room)
     if @could_draft(edit terrain, room, draft => draft.delivered_count(room) > delivered) {
-      fewest -= room.count(ball => hopefuls.has(ball))
+      outlook.fewest_stranded -= room.count(ball => hopefuls.has(ball))
     } else if delivered == 0 {
-      stuck.extend(room)
+      outlook.always_stranded.extend(room)
     }
   }
 
-  (fewest, stuck)
+  outlook
 }
 
 // Whether any of `plan`'s drafts might be wanted, going by one room. That includes those after its
@@ -196,18 +222,12 @@ fn Draft.could_draft(
   is_wanted: fn(Draft) -> Bool,
 ) -> Bool {
   if room.size == @stranded_count() { return true }  // Trying it alone would save nothing.
-  var order = copy room, last_order = List<Int>(), last_spacing = 0, unlucky = Set<Int>()
-  for spacing in [0] + redraft_spacings {
-    order.sort_by(ball => not unlucky.has(ball))
-    if order == last_order and spacing == last_spacing { continue }
-    var draft = self
-    draft.spread_out(edit terrain, order, spacing)
-    draft.deliver_in_order(edit terrain, order)
+  var series = Series { order: copy room }
+  loop {
+    draft = series.draft(edit terrain, self)
     if is_wanted(draft) { return true }
-    (last_order, last_spacing, unlucky) = (order, spacing, @unlucky(order, draft))
+    if not series.advance(@unlucky(series.order, draft)) { return false }
   }
-
-  false
 }
 
 fn Draft.deliver_in_order(edit self, edit terrain: Terrain, order: [Int]) {
