@@ -21,14 +21,16 @@ pub type Prospect =
   // It gets there, so any other plan has to deliver it too.
   | arriving
 
-  // It's blocked, and another plan is wanted if that delivers it.
-  | hopeful
-  | blocked
+  // It's stranded, and another plan is wanted if that delivers it.
+  | wanted
+
+  // It's stranded, and another plan may move it aside, but needn't deliver it.
+  | stranded
 
 // Moves, to be made one at a time, in place of all that some balls were going to do.
 pub data Plan { balls: List<Int> = [], moves: List<Move> = [] }
 
-// Plans afresh for each room in which that delivers a hopeful ball. A room is the balls that could
+// Plans afresh for each room in which that delivers a wanted ball. A room is the balls that could
 // meet, past those that stay.
 pub fn plan(grid: Grid, trips: [Trip], prospects: [Prospect]) -> Plan {
   var walls = PinSet.new(grid), found = Plan {}
@@ -37,13 +39,13 @@ pub fn plan(grid: Grid, trips: [Trip], prospects: [Prospect]) -> Plan {
   }
 
   movable = planner.by_ticket(trips).filter(ball => prospects[ball] is not :staying)
-  hopefuls = movable.filter(ball => {
-    prospects[ball] is :hopeful and reach.has_way(walls, trips[ball].from, trips[ball].to)
+  wanted = movable.filter(ball => {
+    prospects[ball] is :wanted and reach.has_way(walls, trips[ball].from, trips[ball].to)
   })
 
-  for room in reach.rooms(walls, trips.map(trip => trip.from), movable, hopefuls) {
+  for room in reach.rooms(walls, trips.map(trip => trip.from), movable, wanted) {
     arriving = room.filter(ball => prospects[ball] is :arriving)
-    extras = with_own_places(grid, trips, arriving, hopefuls.filter(ball => room.has(ball)))
+    extras = with_own_places(grid, trips, arriving, wanted.filter(ball => room.has(ball)))
     found.moves.append(plan_room(walls, trips, room, Set.of(arriving), extras) else continue)
     found.balls.extend(room)
   }
@@ -64,8 +66,8 @@ fn with_own_places(grid: Grid, trips: [Trip], arriving: [Int], balls: [Int]) -> 
   chosen
 }
 
-// Returns moves that deliver the arriving balls and at least one of the extras. An extra that gets
-// stuck is given up, so that it doesn't spoil the plan for the others.
+// Returns moves that deliver the arriving balls and at least one of the extras. An extra that's
+// stranded is given up, so that it doesn't spoil the plan for the others.
 fn plan_room(
   walls: PinSet,
   trips: [Trip],
@@ -82,18 +84,18 @@ fn plan_room(
     // A ball that's going nowhere, and couldn't be parked, may be too near another's destination.
     var others = copy walls, ends = copy forward.places
     for ball in room.filter(ball => not destinations.has(ball)) { others.add(ends[ball]) }
-    var stuck = going.filter(ball => others.has_near(destinations[ball]))
-    if stuck.is_empty() {
+    var stranded = going.filter(ball => others.has_near(destinations[ball]))
+    if stranded.is_empty() {
       for ball in going { ends[ball] = destinations[ball] }
       var backward = Layout.new(walls, ends, Map.of(going, ball => (ball, forward.places[ball])))
-      stuck = backward.reach_goals(going)
-      if stuck.is_empty() {
+      stranded = backward.reach_goals(going)
+      if stranded.is_empty() {
         return forward.moves + backward.moves.reversed().map(move => move.reversed())
       }
     }
 
-    if not stuck.any(ball => extras.has(ball)) { break }
-    extras = extras.difference(Set.of(stuck))
+    if not stranded.any(ball => extras.has(ball)) { break }
+    extras = extras.difference(Set.of(stranded))
   }
 
   none

@@ -28,13 +28,13 @@ test "a ring can be made by balls that start inside it" {
   moving = ring[..inside.size]
   trips = List.filled_by(ring.size, i => Trip { from: inside.get(i) else ring[i], to: ring[i] })
   prospects =
-    trips.map(trip => if moving.has(trip.to) { Prospect.hopeful } else { Prospect.staying })
+    trips.map(trip => if moving.has(trip.to) { Prospect.wanted } else { Prospect.staying })
   expect played(layout, trips, prospects) == ring
 }
 
 type Side = Int where 1 <= it <= 14
 
-test "however crowded the table, a plan delivers a hopeful ball and all that were arriving" (
+test "however crowded the table, a plan delivers a wanted ball and all that were arriving" (
   columns: Side,
   rows: Side,
   seed: u16,
@@ -44,9 +44,9 @@ test "however crowded the table, a plan delivers a hopeful ball and all that wer
   count = rng.below(12)
   (starts, ends) = (spaced_places(layout, count, edit rng), spaced_places(layout, count, edit rng))
   trips = List.filled_by(min(starts.size, ends.size), i => Trip { from: starts[i], to: ends[i] })
-  prospects = trips.map(_ => [Prospect.arriving, Prospect.hopeful, Prospect.blocked][rng.below(3)])
+  prospects = trips.map(_ => [Prospect.arriving, Prospect.wanted, Prospect.stranded][rng.below(3)])
   (balls, moved) = (played(layout, trips, prospects), plan(layout, trips, prospects).balls)
   expect moved.all(ball => prospects[ball] is not :arriving or balls[ball] == trips[ball].to)
   expect moved.is_empty()
-    or moved.any(ball => prospects[ball] is :hopeful and balls[ball] == trips[ball].to)
+    or moved.any(ball => prospects[ball] is :wanted and balls[ball] == trips[ball].to)
 }

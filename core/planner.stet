@@ -1,4 +1,7 @@
 // Plans routes for all the balls, as if they moved one at a time. traffic.stet overlaps them.
+//
+// A ball is *stranded* by a plan that doesn't take it to its destination. Another plan still may.
+// It's only *blocked*, as a caller sees it, if it's stranded when all the planning is over.
 import ./grid { Place }
 import ./pin_set { PinSet }
 import ./reach
@@ -57,12 +60,12 @@ pub fn plan(edit terrain: Terrain, booked: PinSet, trips: [Trip]) -> Draft {
   if latest.stranded_count() == 0 { return latest }
 
   start = Draft.new(booked, trips)
-  if start.unlucky(series.order, latest).is_empty() { return latest }
+  if start.to_put_first(series.order, latest).is_empty() { return latest }
   outlook = start.outlook(edit terrain, latest)
   var best = latest
   while best.stranded_count() != outlook.fewest_stranded {
-    unlucky = start.unlucky(series.order, latest)
-    if unlucky.is_empty() or not series.advance(unlucky) { break }
+    first = start.to_put_first(series.order, latest)
+    if first.is_empty() or not series.advance(first) { break }
     latest = series.draft(edit terrain, start, skipped: outlook.always_stranded)
     if latest.stranded_count() < best.stranded_count() { best = latest }
   }
@@ -80,13 +83,13 @@ pub fn could_help(
   balls: [Int],
 ) -> Bool {
   start = Draft.new(booked, trips)
-  hopefuls = balls.filter(ball => is_vacant(trips[ball].to, left))
+  with_vacancy = balls.filter(ball => is_vacant(trips[ball].to, left))
 
   // One that would start at its destination is in no room.
-  if hopefuls.any(ball => start.delivers(ball)) { return true }
-  rooms = start.rooms_of(start.with_hope(hopefuls))
+  if with_vacancy.any(ball => start.delivers(ball)) { return true }
+  rooms = start.rooms_of(start.with_way_past_staying(with_vacancy))
   rooms.any(room => start.could_draft(edit terrain, room, draft => {
-    room.any(ball => draft.delivers(ball) and hopefuls.has(ball))
+    room.any(ball => draft.delivers(ball) and with_vacancy.has(ball))
       and room.all(ball => draft.delivers(ball) or not left[ball].is_done())
   }))
 }
@@ -176,14 +179,15 @@ fn Draft.staying(self) -> PinSet {
 }
 
 // Those of some balls that have a way past the ones that won't move.
-fn Draft.with_hope(self, balls: [Int]) -> List<Int> {
+fn Draft.with_way_past_staying(self, balls: [Int]) -> List<Int> {
   staying = @staying()
   balls.filter(ball => reach.has_way(staying, @trips[ball].from, @trips[ball].to))
 }
 
-// The balls that a later draft has stranded, though they had hope and their destinations are free.
-fn Draft.unlucky(self, balls: [Int], later: Draft) -> Set<Int> {
-  Set.of(@with_hope(balls.filter(ball => is_vacant(@trips[ball].to, later.trips))))
+// Those of some balls that a later draft has stranded, though it leaves their destinations vacant
+// and they had a way past the ones that won't move. They might get through if they went sooner.
+fn Draft.to_put_first(self, balls: [Int], later: Draft) -> Set<Int> {
+  Set.of(@with_way_past_staying(balls.filter(ball => is_vacant(@trips[ball].to, later.trips))))
 }
 
 // A room is the waiting balls that could meet, past those that stay. What a draft does in one has
@@ -199,12 +203,12 @@ fn Draft.rooms_of(self, balls: [Int]) -> List<List<Int>> {
 data Outlook { fewest_stranded: Int, always_stranded: Set<Int> = Set() }
 
 fn Draft.outlook(self, edit terrain: Terrain, first: Draft) -> Outlook {
-  hopefuls = @with_hope(by_ticket(@trips).filter(ball => not first.delivers(ball)))
+  with_way = @with_way_past_staying(by_ticket(@trips).filter(ball => not first.delivers(ball)))
   var outlook = Outlook { fewest_stranded: first.stranded_count() }
-  for room in @rooms_of(hopefuls) {
+  for room in @rooms_of(with_way) {
     delivered = first.delivered_count(room)
     if @could_draft(edit terrain, room, draft => draft.delivered_count(room) > delivered) {
-      outlook.fewest_stranded -= room.count(ball => hopefuls.has(ball))
+      outlook.fewest_stranded -= room.count(ball => with_way.has(ball))
     } else if delivered == 0 {
       outlook.always_stranded.extend(room)
     }
@@ -213,8 +217,8 @@ fn Draft.outlook(self, edit terrain: Terrain, first: Draft) -> Outlook {
   outlook
 }
 
-// Whether any of `plan`'s drafts might be wanted, going by one room. That includes those after its
-// last unlucky ball has got through, since another room may still have one.
+// Whether any of `plan`'s drafts might be wanted, going by one room. That includes those after it
+// has run out of balls to put first, since another room may still have some.
 fn Draft.could_draft(
   self,
   edit terrain: Terrain,
@@ -226,7 +230,7 @@ fn Draft.could_draft(
   loop {
     draft = series.draft(edit terrain, self)
     if is_wanted(draft) { return true }
-    if not series.advance(@unlucky(series.order, draft)) { return false }
+    if not series.advance(@to_put_first(series.order, draft)) { return false }
   }
 }
 
@@ -264,7 +268,7 @@ fn Draft.delivered_count(self, balls: [Int]) -> Int { balls.count(ball => @deliv
 fn Draft.try_to_deliver(edit self, edit terrain: Terrain, ball: Int) {
   if @has_way(ball) {
     @promise(ball, @trips[ball].to)
-  } else if not @with_hope([ball]).is_empty() {
+  } else if not @with_way_past_staying([ball]).is_empty() {
     // Balls that have still to leave can be asked to make way.
     @keep_promises(edit terrain)
     through = @route_past_staying(edit terrain, ball)
@@ -327,7 +331,7 @@ fn Draft.route_for(self, edit terrain: Terrain, move: Move) -> List<Place> {
 fn Draft.route_past_staying(self, edit terrain: Terrain, ball: Int) -> List<Place> {
   terrain.reset_rows(@booked, reach.rows_in_reach(@staying(), @trips[ball].from))
   @close_around(edit terrain, ball, trip => trip.is_done())
-  terrain.route_to(@trips[ball].from, @trips[ball].to) else panic("the ball has hope")
+  terrain.route_to(@trips[ball].from, @trips[ball].to) else panic("the ball has a way")
 }
 
 fn Draft.close_around(self, edit terrain: Terrain, ball: Int, is_obstacle: fn(Trip) -> Bool) {

@@ -154,7 +154,7 @@ fn Traffic.plan_from_rest(edit self) {
 
   draft = @draft()
   prospects = List.filled_by(@journeys.size, ball => {
-    if draft.delivers(ball) { @journeys[ball].prospect(@next_leg) } else { Prospect.hopeful }
+    if draft.delivers(ball) { @journeys[ball].prospect(@next_leg) } else { Prospect.wanted }
   })
 
   found = parking.plan(@held.grid, @trips_left(), prospects)
@@ -171,24 +171,24 @@ fn Traffic.plan_behind_others(edit self) {
 
   // Parking makes long routes, so it's the last resort, and is first tried on just the new legs.
   @try_parking(first_leg, @blocked_balls())
-  hopefuls = @balls_that_may_overtake()
-  @try_parking(0, hopefuls)
-  for ball in hopefuls {
+  overtakers = @balls_that_may_overtake()
+  @try_parking(0, overtakers)
+  for ball in overtakers {
     if not @is_blocked(ball) { @overtook_at[ball] = @next_ticket }
   }
 }
 
 // Replaces the legs from one on, wherever parking the balls gets one of some blocked balls through
 // and blocks no other.
-fn Traffic.try_parking(edit self, leg: Int, hopefuls: [Int]) {
+fn Traffic.try_parking(edit self, leg: Int, wanted: [Int]) {
   claim @holds_as(old self)
 
-  if hopefuls.is_empty() { return }
+  if wanted.is_empty() { return }
   var prospects = @journeys.map(journey => {
-    if journey.end() == journey.destination { journey.prospect(leg) } else { Prospect.blocked }
+    if journey.end() == journey.destination { journey.prospect(leg) } else { Prospect.stranded }
   })
 
-  for ball in hopefuls { prospects[ball] = :hopeful }
+  for ball in wanted { prospects[ball] = :wanted }
   trips = @journeys.map(journey => journey.trip_from(journey.end_before(leg)))
   found = parking.plan(@held.grid, trips, prospects)
 
@@ -218,11 +218,11 @@ fn Journey.prospect(self, leg: Int) -> Prospect {
 fn Traffic.try_to_overtake(edit self) {
   claim @holds_as(old self)
 
-  hopefuls = @balls_that_may_overtake()
-  if hopefuls.is_empty() { return }
+  overtakers = @balls_that_may_overtake()
+  if overtakers.is_empty() { return }
   trips = @journeys.map(journey => journey.trip_from(journey.end_before(0)))
   left = @trips_left()
-  if not planner.could_help(edit @terrain, @held_waypoints(), trips, left, hopefuls) { return }
+  if not planner.could_help(edit @terrain, @held_waypoints(), trips, left, overtakers) { return }
 
   var afresh = copy self
   afresh.cancel_legs_from(0)
@@ -231,7 +231,7 @@ fn Traffic.try_to_overtake(edit self) {
     if not draft.delivers(ball) and not @is_blocked(ball) { return }
   }
 
-  helped = hopefuls.filter(ball => draft.delivers(ball))
+  helped = overtakers.filter(ball => draft.delivers(ball))
   if helped.is_empty() { return }
   self = afresh
   @add_legs(draft)
