@@ -136,6 +136,10 @@ fn Draft.new(booked: PinSet, trips: [Trip]) -> Draft {
 
 pub fn Draft.delivers(self, ball: Int) -> Bool { @trips[ball].is_done() }
 
+pub fn Draft.stranded_balls(self) -> List<Int> {
+  List.filled_by(@trips.size, ball => ball).filter(ball => not @delivers(ball))
+}
+
 // Leaves out the moves of some balls, which have to be all those of their rooms.
 pub fn Draft.without(take self, balls: [Int]) -> Draft {
   gone = Set.of(balls)

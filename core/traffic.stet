@@ -42,6 +42,9 @@ type Journey {
 // Where the ball will be when it has done all that's planned.
 fn Journey.end(self) -> Place { @ahead.last()?.place else @at }
 
+// Whether its legs leave it short of its destination.
+fn Journey.is_stranded(self) -> Bool { @end() != @destination }
+
 // How many waypoints it would have left if the legs from one on were canceled.
 fn Journey.count_before(self, leg: Int) -> Int {
   if @ahead.get(@held_count) is some(first) and first.leg >= leg { return @held_count }
@@ -53,6 +56,11 @@ fn Journey.count_before(self, leg: Int) -> Int {
 // Where it would stop then.
 fn Journey.end_before(self, leg: Int) -> Place {
   @ahead.get(@count_before(leg) - 1)?.place else @at
+}
+
+// Whether the earlier legs are enough to take it to its destination, to stay.
+fn Journey.is_settled_before(self, leg: Int) -> Bool {
+  not @is_stranded() and @count_before(leg) == @ahead.size and not @was_cut_short
 }
 
 fn Journey.trip_from(self, from: Place) -> Trip { Trip { from, to: @destination, ticket: @ticket } }
@@ -146,6 +154,7 @@ pub fn Traffic.plan(edit self) {
   if not @needs_plan { return }
   if @bookings.count == 0 { @plan_from_rest() } else { @plan_behind_others() }
   for edit journey in @journeys { journey.was_cut_short = false }
+  @needs_plan = false
 }
 
 // With nobody to overtake, the routes that parking replaces needn't be found at all.
@@ -153,11 +162,8 @@ fn Traffic.plan_from_rest(edit self) {
   claim @holds_as(old self)
 
   draft = @draft()
-  prospects = List.filled_by(@journeys.size, ball => {
-    if draft.delivers(ball) { @journeys[ball].prospect(@next_leg) } else { Prospect.wanted }
-  })
-
-  found = parking.plan(@held.grid, @trips_left(), prospects)
+  stranded = draft.stranded_balls()
+  found = @parking_plan(@next_leg, stranded, wanted: stranded)
   @add_legs(draft.without(found.balls))
   @add_moves(found.moves)
 }
@@ -167,34 +173,37 @@ fn Traffic.plan_behind_others(edit self) {
 
   first_leg = @next_leg
   @add_legs(@draft())
-  @try_to_overtake()
+  var overtook = @try_drafting_afresh(@balls_that_may_overtake())
 
   // Parking makes long routes, so it's the last resort, and is first tried on just the new legs.
-  @try_parking(first_leg, @blocked_balls())
-  overtakers = @balls_that_may_overtake()
-  @try_parking(0, overtakers)
-  for ball in overtakers {
-    if not @is_blocked(ball) { @overtook_at[ball] = @next_ticket }
-  }
+  _ = @try_parking(first_leg, @stranded_balls())
+  overtook.append(@try_parking(0, @balls_that_may_overtake()))
+  for ball in overtook { @overtook_at[ball] = @next_ticket }
 }
 
-// Replaces the legs from one on, wherever parking the balls gets one of some blocked balls through
-// and blocks no other.
-fn Traffic.try_parking(edit self, leg: Int, wanted: [Int]) {
+// Replaces the legs from one on, wherever parking the balls delivers one that's wanted and strands
+// no other. Returns the wanted balls that are now delivered.
+fn Traffic.try_parking(edit self, leg: Int, wanted: [Int]) -> List<Int> {
   claim @holds_as(old self)
 
-  if wanted.is_empty() { return }
-  var prospects = @journeys.map(journey => {
-    if journey.end() == journey.destination { journey.prospect(leg) } else { Prospect.stranded }
-  })
-
-  for ball in wanted { prospects[ball] = :wanted }
-  trips = @journeys.map(journey => journey.trip_from(journey.end_before(leg)))
-  found = parking.plan(@held.grid, trips, prospects)
+  if wanted.is_empty() { return [] }
+  found = @parking_plan(leg, @stranded_balls(), wanted)
 
   // The other balls' legs can stay, since those are in other rooms.
   for ball in found.balls { @journeys[ball].cancel_legs_from(leg, edit @bookings) }
   @add_moves(found.moves)
+  wanted.filter(ball => not @journeys[ball].is_stranded())
+}
+
+// What parking would do in place of the legs from one on. The wanted balls are among the stranded.
+fn Traffic.parking_plan(self, leg: Int, stranded: [Int], wanted: [Int]) -> parking.Plan {
+  var prospects = @journeys.map(journey => {
+    if journey.is_settled_before(leg) { Prospect.staying } else { Prospect.arriving }
+  })
+
+  for ball in stranded { prospects[ball] = :stranded }
+  for ball in wanted { prospects[ball] = :wanted }
+  parking.plan(@held.grid, @trips_before(leg), prospects)
 }
 
 fn Traffic.add_moves(edit self, moves: [Move]) {
@@ -203,39 +212,28 @@ fn Traffic.add_moves(edit self, moves: [Move]) {
   if moves.is_empty() { return }
   @add_legs(planner.following(@bookings.pins, @trips_left(), moves))
 
-  // A ball that's still blocked may have a way now.
+  // A ball that's still stranded may have a way now.
   @add_legs(@draft())
 }
 
-// For a ball that gets there, whether it may be moved if the legs from one on are replaced.
-fn Journey.prospect(self, leg: Int) -> Prospect {
-  is_there = @end() == @destination and @count_before(leg) == @ahead.size
-  if is_there and not @was_cut_short { :staying } else { :arriving }
-}
-
 // New legs come after the old ones, whose balls may have shut a way by then. So this plans them all
-// again, if that unblocks a ball and blocks no other.
-fn Traffic.try_to_overtake(edit self) {
+// again, if that delivers a ball that's wanted and strands no other. Returns those that it helps.
+fn Traffic.try_drafting_afresh(edit self, wanted: [Int]) -> List<Int> {
   claim @holds_as(old self)
 
-  overtakers = @balls_that_may_overtake()
-  if overtakers.is_empty() { return }
-  trips = @journeys.map(journey => journey.trip_from(journey.end_before(0)))
-  left = @trips_left()
-  if not planner.could_help(edit @terrain, @held_waypoints(), trips, left, overtakers) { return }
+  if wanted.is_empty() { return [] }
+  (trips, left) = (@trips_before(0), @trips_left())
+  if not planner.could_help(edit @terrain, @held_waypoints(), trips, left, wanted) { return [] }
 
   var afresh = copy self
   afresh.cancel_legs_from(0)
   draft = afresh.draft()
-  for ball in 0..@journeys.size {
-    if not draft.delivers(ball) and not @is_blocked(ball) { return }
-  }
-
-  helped = overtakers.filter(ball => draft.delivers(ball))
-  if helped.is_empty() { return }
+  helped = wanted.filter(ball => draft.delivers(ball))
+  harms_any = draft.stranded_balls().any(ball => left[ball].is_done())
+  if helped.is_empty() or harms_any { return [] }
   self = afresh
   @add_legs(draft)
-  for ball in helped { @overtook_at[ball] = @next_ticket }
+  helped
 }
 
 // The pins that would still be booked if all the legs were canceled.
@@ -248,27 +246,28 @@ fn Traffic.held_waypoints(self) -> PinSet {
   pins
 }
 
-// The blocked balls, apart from those that have already overtaken one that's still on its way.
+// The stranded balls, apart from those that have already overtaken one that's still on its way.
 // Otherwise a ball that went in and out of a corner could hold back its neighbor for good.
 fn Traffic.balls_that_may_overtake(self) -> List<Int> {
   on_their_way = @journeys.filter_map(journey => {
-    if not journey.ahead.is_empty() and journey.end() == journey.destination {
-      journey.ticket
-    } else {
-      none
-    }
+    if journey.ahead.is_empty() or journey.is_stranded() { none } else { journey.ticket }
   })
 
   oldest = on_their_way.min() else return []
-  @blocked_balls().filter(ball => (@overtook_at.get(ball) else 0) <= oldest)
+  @stranded_balls().filter(ball => (@overtook_at.get(ball) else 0) <= oldest)
 }
 
-fn Traffic.blocked_balls(self) -> List<Int> {
-  List.filled_by(@journeys.size, ball => ball).filter(ball => @is_blocked(ball))
+fn Traffic.stranded_balls(self) -> List<Int> {
+  List.filled_by(@journeys.size, ball => ball).filter(ball => @journeys[ball].is_stranded())
 }
 
 fn Traffic.trips_left(self) -> List<Trip> {
   @journeys.map(journey => journey.trip_from(journey.end()))
+}
+
+// The trips that would be left if the legs from one on were canceled.
+fn Traffic.trips_before(self, leg: Int) -> List<Trip> {
+  @journeys.map(journey => journey.trip_from(journey.end_before(leg)))
 }
 
 // Plans what would follow the legs that are already booked.
@@ -281,7 +280,6 @@ fn Traffic.draft(edit self) -> Draft {
 fn Traffic.add_legs(edit self, take draft: Draft) {
   claim @holds_as(old self)
 
-  @needs_plan = false
   for leg in draft.finish(edit @terrain) {
     @journeys[leg.ball].add_leg(leg.ball, @next_leg, leg.route, @bookings)
     for place in leg.route {
@@ -440,7 +438,7 @@ pub fn Traffic.has_arrived(self, ball: Int) -> Bool {
 
 // Whether the planner has looked for a way to the ball's destination, and found none.
 pub fn Traffic.is_blocked(self, ball: Int) -> Bool {
-  not @needs_plan and @journeys[ball].end() != @journeys[ball].destination
+  not @needs_plan and @journeys[ball].is_stranded()
 }
 
 // How many waypoints it is to the next one where the ball may stop, or 0 if another is in the way.
