@@ -79,7 +79,7 @@ pub fn Bookings.remove(edit self, place: Place, leg: Int) {
 
 // Whether another ball has still to pass a pin or one beside it, on a leg that's earlier than the
 // booking's. `hint` is where such a booking was last found, and may be any number.
-pub inline fn Bookings.has_earlier_near(self, own: Booking, edit hint: Int) -> Bool {
+pub inline fn Bookings.has_earlier_near(self, own: Booking, edit hint: Size) -> Bool {
   if @entries.get(hint) is some(entry) and is_earlier_near(entry.booking, own) { return true }
   hint = @find_earlier_near(own, _ => true) else return false
   true

@@ -4,7 +4,7 @@ import ./samples { places }
 test "bookings agree with a list that's searched from the start" (seed: u16) {
   layout = Grid { columns: 4, rows: 3 }
   var rng = random.new(seed), bookings = Bookings.new(layout), plain = List<Booking>()
-  var hint = 0
+  var hint: Size = 0
   for leg in 0..40 {
     if plain.is_empty() or rng.below(5) < 3 {
       place = Place { x: rng.below(4), y: rng.below(3) }

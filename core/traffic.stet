@@ -17,9 +17,14 @@ import ./route { Terrain }
 
 part proofs/traffic
 
-// `hint` is for `Bookings.has_earlier_near`. It's negative if no other ball had a booking near the
-// waypoint when it was planned, so that it can never meet an earlier leg.
-data Waypoint { place: Place, leg: Int, hint: Int }
+data Waypoint {
+  place: Place,
+  leg: Int,
+
+  // Where the bookings last had one near this pin, for another ball's earlier leg. It's none if
+  // they had none when the leg was planned, since no earlier leg can be added after that.
+  earlier_booking: Size?,
+}
 
 type Journey {
   // During a hop, this is the pin that the ball is leaving.
@@ -299,13 +304,13 @@ inline fn Journey.add_leg(edit self, ball: Int, leg: Int, route: [Place], bookin
   @ahead.reserve(route.size)
   for place in route {
     own = Booking { place, ball, leg }
-    hint = if bookings.pins.has_near(place) {
+    earlier_booking = if bookings.pins.has_near(place) {
       bookings.find_earlier_near(own, _ => true)
     } else {
       none
     }
 
-    @ahead.push_back(Waypoint { place, leg, hint: hint else -1 })
+    @ahead.push_back(Waypoint { place, leg, earlier_booking })
   }
 }
 
@@ -344,7 +349,8 @@ inline fn Traffic.is_next(self, booking: Booking) -> Bool {
   @journeys[booking.ball].ahead[0].place == booking.place
 }
 
-// The same as `free_stretch`, for a ball that holds only its own pin, which is in the set too.
+// How many waypoints it is to the next one where the ball may stop, or 0 if another is in the way.
+// The ball holds only its own pin.
 inline fn Journey.look_ahead(edit self, ball: Int, edit held: PinSet, bookings: Bookings) -> Size {
   proved require @held_count == 0, held.grid.has(@at), held.contains(@at)
 
@@ -364,6 +370,26 @@ inline fn Journey.look_ahead(edit self, ball: Int, edit held: PinSet, bookings: 
   count = @free_stretch(ball, held, bookings)
   held.add(@at)
   count
+}
+
+// The same, given only the pins that the other balls hold.
+inline fn Journey.free_stretch(edit self, ball: Int, held: PinSet, bookings: Bookings) -> Size {
+  claim @at == old @at, @has_route_of(old self), result <= @ahead.size
+  claim every i in 0..result { is_free(@ahead[i].place, held) }
+
+  for i in 0..@ahead.size {
+    invariant @has_route_of(old self),
+      every earlier in 0..i { is_free(@ahead[earlier].place, held) }
+
+    edit waypoint = @ahead[i]
+    if not held.grid.has(waypoint.place) { panic("a route stays on the table") }
+    if held.has_near(waypoint.place) { return 0 }
+    own = Booking { place: waypoint.place, ball, leg: waypoint.leg }
+    edit hint = waypoint.earlier_booking else return i + 1
+    if not bookings.has_earlier_near(own, edit hint) { return i + 1 }
+  }
+
+  0
 }
 
 // Has a ball that holds only its own pin take hold of some waypoints.
@@ -439,23 +465,4 @@ pub fn Traffic.has_arrived(self, ball: Int) -> Bool {
 // Whether the planner has looked for a way to the ball's destination, and found none.
 pub fn Traffic.is_blocked(self, ball: Int) -> Bool {
   not @needs_plan and @journeys[ball].is_stranded()
-}
-
-// How many waypoints it is to the next one where the ball may stop, or 0 if another is in the way.
-inline fn Journey.free_stretch(edit self, ball: Int, held: PinSet, bookings: Bookings) -> Size {
-  claim @at == old @at, @has_route_of(old self), result <= @ahead.size
-  claim every i in 0..result { is_free(@ahead[i].place, held) }
-
-  for i in 0..@ahead.size {
-    invariant @has_route_of(old self),
-      every earlier in 0..i { is_free(@ahead[earlier].place, held) }
-
-    edit waypoint = @ahead[i]
-    if not held.grid.has(waypoint.place) { panic("a route stays on the table") }
-    if held.has_near(waypoint.place) { return 0 }
-    own = Booking { place: waypoint.place, ball, leg: waypoint.leg }
-    if waypoint.hint < 0 or not bookings.has_earlier_near(own, edit waypoint.hint) { return i + 1 }
-  }
-
-  0
 }
