@@ -207,8 +207,8 @@ Each module in core/ explains its part. For the picture, `relief` fits frames to
 adds each hollow's `dent`, `pins` plans `flips` for blocks of 64 pins by the rule in `motion`, `bus`
 picks the rows, `surface` joins those, and `trenches` times the pins that hollows have left. For the
 balls, `reach` says whether there's a way, `route` and `planner` find the ways, `parking` sets balls
-aside when those fail, `traffic` and its `bookings` say who may go, and `hollow` holds each ball and
-passes it on. A tick only works on the hollows that have changed, and the blocks that `alarms` says
+aside when those fail, `dispatcher` chooses among those, `traffic` and its `bookings` say who may
+go, and `hollow` holds each ball and passes it on. A tick only works on the hollows that have changed, and the blocks that `alarms` says
 may be able to move.
 
 `scene` states where each pin goes, one pin at a time, and core/proofs/ has the other words and

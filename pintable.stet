@@ -6,6 +6,7 @@
 pub module
 
 import ./core/bus
+import ./core/dispatcher { Dispatcher }
 import ./core/grid { Grid, HeightMap }
 import ./core/hollow { Hollow }
 import ./core/motion { Limits }
@@ -158,6 +159,7 @@ pub type Table {
   pub readonly now: Int = 0,
   surface: Surface,
   traffic: Traffic,
+  dispatcher: Dispatcher,
   animation: Animation? = none,
 
   // A ball has the same number in these, in the surface and in the traffic.
@@ -303,6 +305,7 @@ pub fn Table.new(settings: Settings) -> Table fails Refusal {
     settings,
     surface: Surface.new(layout, limits, settings.rows_per_tick, settings.hollow_depth),
     traffic: Traffic.new(layout),
+    dispatcher: Dispatcher.new(layout),
     trenches: Trenches.new(settings.rows),
   }
 }
@@ -476,7 +479,7 @@ pub fn Table.tick(edit self) -> ignorable List<Delivery> {
     }
   }
 
-  @traffic.plan()
+  @dispatcher.plan(edit @traffic)
   is_late = @timers.is_any_moving_since(@now - patience)
   @late_ticks = if is_late { @late_ticks + 1 } else { 0 }
   is_waiting = @animation is some(animation) and animation.is_waiting()

@@ -1,4 +1,5 @@
-// Runs the planner's legs at the same time, like trains on a line with signals.
+// Runs the balls' legs at the same time, like trains on a line with signals. dispatcher.stet
+// decides what those legs are.
 //
 // Legs are numbered in the order they were planned, and each has booked its pins. A ball may only
 // move onto pins that it holds, and nobody holds a pin on or beside another ball's. So balls never
@@ -10,10 +11,7 @@
 // at an earlier leg's very next pin, or a stream of them could keep it waiting for good.
 import ./bookings { Booking, Bookings }
 import ./grid { Grid, Place }
-import ./parking { Prospect }
 import ./pin_set { PinSet }
-import ./planner { Draft, Move, Trip }
-import ./route { Terrain }
 
 part proofs/traffic
 
@@ -26,14 +24,14 @@ data Waypoint {
   earlier_booking: Size?,
 }
 
-type Journey {
+pub type Journey {
   // During a hop, this is the pin that the ball is leaving.
   at: Place,
-  destination: Place,
+  pub readonly destination: Place,
 
   // Balls are planned in the order they were sent. So one that keeps being redirected goes last,
   // where it can't keep canceling the others' legs and getting in ahead of them.
-  ticket: Int = 0,
+  pub readonly ticket: Int = 0,
   ahead: Deque<Waypoint> = Deque(),
 
   // How many of the waypoints ahead the ball holds.
@@ -48,7 +46,10 @@ type Journey {
 fn Journey.end(self) -> Place { @ahead.last()?.place else @at }
 
 // Whether its legs leave it short of its destination.
-fn Journey.is_stranded(self) -> Bool { @end() != @destination }
+pub fn Journey.is_stranded(self) -> Bool { @end() != @destination }
+
+// Whether it has still to go to its destination, and has the legs to get there.
+pub fn Journey.is_on_its_way(self) -> Bool { not @ahead.is_empty() and not @is_stranded() }
 
 // How many waypoints it would have left if the legs from one on were canceled.
 fn Journey.count_before(self, leg: Int) -> Int {
@@ -59,30 +60,26 @@ fn Journey.count_before(self, leg: Int) -> Int {
 }
 
 // Where it would stop then.
-fn Journey.end_before(self, leg: Int) -> Place {
+pub fn Journey.end_before(self, leg: Int) -> Place {
   @ahead.get(@count_before(leg) - 1)?.place else @at
 }
 
 // Whether the earlier legs are enough to take it to its destination, to stay.
-fn Journey.is_settled_before(self, leg: Int) -> Bool {
+pub fn Journey.is_settled_before(self, leg: Int) -> Bool {
   not @is_stranded() and @count_before(leg) == @ahead.size and not @was_cut_short
 }
 
-fn Journey.trip_from(self, from: Place) -> Trip { Trip { from, to: @destination, ticket: @ticket } }
-
 pub type Traffic {
-  journeys: List<Journey> = [],
+  pub readonly journeys: List<Journey> = [],
 
   // The pins that balls are on, or have been cleared to pass.
   held: PinSet,
-  bookings: Bookings,
-  terrain: Terrain,
-  next_leg: Int = 0,
-  next_ticket: Int = 0,
+  pub readonly bookings: Bookings,
+  pub readonly next_leg: Int = 0,
+  pub readonly next_ticket: Int = 0,
 
-  // What `next_ticket` was when a ball last overtook the others.
-  overtook_at: Map<Int, Int> = Map(),
-  needs_plan: Bool = false,
+  // Whether a ball has been sent, or has lost a leg, since planning was last finished.
+  pub readonly needs_plan: Bool = false,
 }
   claim every journey in @journeys { journey.held_count <= journey.ahead.size }
 
@@ -94,7 +91,7 @@ pub type Traffic {
 pub fn Traffic.new(grid: Grid) -> Traffic {
   claim result.grid() == grid, result.ball_count() == 0
 
-  Traffic { held: PinSet.new(grid), bookings: Bookings.new(grid), terrain: Terrain.new(grid) }
+  Traffic { held: PinSet.new(grid), bookings: Bookings.new(grid) }
 }
 
 // Adds the next ball, or returns false if another holds the place or one beside it.
@@ -133,7 +130,7 @@ pub fn Traffic.send(edit self, ball: Int, destination: Place) {
 }
 
 // Later legs go too, since they relied on where that one would leave its ball.
-fn Traffic.cancel_legs_from(edit self, leg: Int) {
+pub fn Traffic.cancel_legs_from(edit self, leg: Int) {
   claim @holds_as(old self)
 
   for edit journey in @journeys { journey.cancel_legs_from(leg, edit @bookings) }
@@ -152,147 +149,20 @@ inline fn Journey.cancel_legs_from(edit self, leg: Int, edit bookings: Bookings)
   }
 }
 
-// Adds legs for the balls that need them. It only has work to do after an `add` or a `send`.
-pub fn Traffic.plan(edit self) {
+// Cancels one ball's legs, and leaves the others'. None of those may rely on them.
+pub fn Traffic.cancel_own_legs_from(edit self, ball: Int, leg: Int) {
   claim @holds_as(old self)
 
-  if not @needs_plan { return }
-  if @bookings.count == 0 { @plan_from_rest() } else { @plan_behind_others() }
-  for edit journey in @journeys { journey.was_cut_short = false }
-  @needs_plan = false
+  @journeys[ball].cancel_legs_from(leg, edit @bookings)
 }
 
-// With nobody to overtake, the routes that parking replaces needn't be found at all.
-fn Traffic.plan_from_rest(edit self) {
+// Books a route, from where the ball's last leg ends.
+pub fn Traffic.add_leg(edit self, ball: Int, route: [Place]) {
   claim @holds_as(old self)
 
-  draft = @draft()
-  stranded = draft.stranded_balls()
-  found = @parking_plan(@next_leg, stranded, wanted: stranded)
-  @add_legs(draft.without(found.balls))
-  @add_moves(found.moves)
-}
-
-fn Traffic.plan_behind_others(edit self) {
-  claim @holds_as(old self)
-
-  first_leg = @next_leg
-  @add_legs(@draft())
-  var overtook = @try_drafting_afresh(@balls_that_may_overtake())
-
-  // Parking makes long routes, so it's the last resort, and is first tried on just the new legs.
-  _ = @try_parking(first_leg, @stranded_balls())
-  overtook.append(@try_parking(0, @balls_that_may_overtake()))
-  for ball in overtook { @overtook_at[ball] = @next_ticket }
-}
-
-// Replaces the legs from one on, wherever parking the balls delivers one that's wanted and strands
-// no other. Returns the wanted balls that are now delivered.
-fn Traffic.try_parking(edit self, leg: Int, wanted: [Int]) -> List<Int> {
-  claim @holds_as(old self)
-
-  if wanted.is_empty() { return [] }
-  found = @parking_plan(leg, @stranded_balls(), wanted)
-
-  // The other balls' legs can stay, since those are in other rooms.
-  for ball in found.balls { @journeys[ball].cancel_legs_from(leg, edit @bookings) }
-  @add_moves(found.moves)
-  wanted.filter(ball => not @journeys[ball].is_stranded())
-}
-
-// What parking would do in place of the legs from one on. The wanted balls are among the stranded.
-fn Traffic.parking_plan(self, leg: Int, stranded: [Int], wanted: [Int]) -> parking.Plan {
-  var prospects = @journeys.map(journey => {
-    if journey.is_settled_before(leg) { Prospect.staying } else { Prospect.arriving }
-  })
-
-  for ball in stranded { prospects[ball] = :stranded }
-  for ball in wanted { prospects[ball] = :wanted }
-  parking.plan(@held.grid, @trips_before(leg), prospects)
-}
-
-fn Traffic.add_moves(edit self, moves: [Move]) {
-  claim @holds_as(old self)
-
-  if moves.is_empty() { return }
-  @add_legs(planner.following(@bookings.pins, @trips_left(), moves))
-
-  // A ball that's still stranded may have a way now.
-  @add_legs(@draft())
-}
-
-// New legs come after the old ones, whose balls may have shut a way by then. So this plans them all
-// again, if that delivers a ball that's wanted and strands no other. Returns those that it helps.
-fn Traffic.try_drafting_afresh(edit self, wanted: [Int]) -> List<Int> {
-  claim @holds_as(old self)
-
-  if wanted.is_empty() { return [] }
-  (trips, left) = (@trips_before(0), @trips_left())
-  if not planner.could_help(edit @terrain, @held_waypoints(), trips, left, wanted) { return [] }
-
-  var afresh = copy self
-  afresh.cancel_legs_from(0)
-  draft = afresh.draft()
-  helped = wanted.filter(ball => draft.delivers(ball))
-  harms_any = draft.stranded_balls().any(ball => left[ball].is_done())
-  if helped.is_empty() or harms_any { return [] }
-  self = afresh
-  @add_legs(draft)
-  helped
-}
-
-// The pins that would still be booked if all the legs were canceled.
-fn Traffic.held_waypoints(self) -> PinSet {
-  var pins = PinSet.new(@held.grid)
-  for journey in @journeys {
-    for i in 0..journey.held_count { pins.add(journey.ahead[i].place) }
-  }
-
-  pins
-}
-
-// The stranded balls, apart from those that have already overtaken one that's still on its way.
-// Otherwise a ball that went in and out of a corner could hold back its neighbor for good.
-fn Traffic.balls_that_may_overtake(self) -> List<Int> {
-  on_their_way = @journeys.filter_map(journey => {
-    if journey.ahead.is_empty() or journey.is_stranded() { none } else { journey.ticket }
-  })
-
-  oldest = on_their_way.min() else return []
-  @stranded_balls().filter(ball => (@overtook_at.get(ball) else 0) <= oldest)
-}
-
-fn Traffic.stranded_balls(self) -> List<Int> {
-  List.filled_by(@journeys.size, ball => ball).filter(ball => @journeys[ball].is_stranded())
-}
-
-fn Traffic.trips_left(self) -> List<Trip> {
-  @journeys.map(journey => journey.trip_from(journey.end()))
-}
-
-// The trips that would be left if the legs from one on were canceled.
-fn Traffic.trips_before(self, leg: Int) -> List<Trip> {
-  @journeys.map(journey => journey.trip_from(journey.end_before(leg)))
-}
-
-// Plans what would follow the legs that are already booked.
-fn Traffic.draft(edit self) -> Draft {
-  claim @holds_as(old self)
-
-  planner.plan(edit @terrain, @bookings.pins, @trips_left())
-}
-
-fn Traffic.add_legs(edit self, take draft: Draft) {
-  claim @holds_as(old self)
-
-  for leg in draft.finish(edit @terrain) {
-    @journeys[leg.ball].add_leg(leg.ball, @next_leg, leg.route, @bookings)
-    for place in leg.route {
-      @bookings.add(Booking { place, ball: leg.ball, leg: @next_leg })
-    }
-
-    @next_leg += 1
-  }
+  @journeys[ball].add_leg(ball, @next_leg, route, @bookings)
+  for place in route { @bookings.add(Booking { place, ball, leg: @next_leg }) }
+  @next_leg += 1
 }
 
 inline fn Journey.add_leg(edit self, ball: Int, leg: Int, route: [Place], bookings: Bookings) {
@@ -312,6 +182,24 @@ inline fn Journey.add_leg(edit self, ball: Int, leg: Int, route: [Place], bookin
 
     @ahead.push_back(Waypoint { place, leg, earlier_booking })
   }
+}
+
+// Records that planning is over. Any ball that it has left stranded is now blocked.
+pub fn Traffic.finish_plan(edit self) {
+  claim @holds_as(old self)
+
+  for edit journey in @journeys { journey.was_cut_short = false }
+  @needs_plan = false
+}
+
+// The pins that would still be booked if all the legs were canceled.
+pub fn Traffic.held_waypoints(self) -> PinSet {
+  var pins = PinSet.new(@held.grid)
+  for journey in @journeys {
+    for i in 0..journey.held_count { pins.add(journey.ahead[i].place) }
+  }
+
+  pins
 }
 
 // Returns the pin that a ball may hop to, or none if it has to wait or has nowhere to go.

@@ -1,11 +1,13 @@
 import random
+import ./dispatcher { Dispatcher }
 import ./samples { places }
 
 // Balls whose hops start and finish when the test says.
-type Yard { traffic: Traffic, pins: List<List<Place>> = [] }
+type Yard { traffic: Traffic, dispatcher: Dispatcher, pins: List<List<Place>> = [] }
 
 fn Yard.new(columns: Int, rows: Int) -> Yard {
-  Yard { traffic: Traffic.new(Grid { columns, rows }) }
+  layout = Grid { columns, rows }
+  Yard { traffic: Traffic.new(layout), dispatcher: Dispatcher.new(layout) }
 }
 
 fn Yard.add(edit self, place: Place) {
@@ -23,7 +25,7 @@ fn Yard.check_spacing(self) {
 
 // Starts or finishes a ball's hop, and returns false if it could do neither.
 fn Yard.step(edit self, ball: Int) -> Bool {
-  @traffic.plan()
+  @dispatcher.plan(edit @traffic)
   if @pins[ball].size == 2 {
     @traffic.finish_hop(ball)
     _ = @pins[ball].remove(0)
@@ -40,7 +42,7 @@ fn Yard.step(edit self, ball: Int) -> Bool {
 // Steps every ball in turn until they've all stopped, and returns how many rounds that took.
 fn Yard.finish(edit self) -> Int {
   var rounds = 0
-  @traffic.plan()
+  @dispatcher.plan(edit @traffic)
   while @traffic.is_busy() {
     var has_moved = false
     for ball in 0..@pins.size {
