@@ -5,12 +5,12 @@
 
 pub module
 
+import ./core/animation { Animation }
 import ./core/bus
 import ./core/dispatcher { Dispatcher }
-import ./core/grid { Grid, HeightMap }
+import ./core/grid { Grid }
 import ./core/hollow { Hollow }
 import ./core/motion { Limits }
-import ./core/relief
 import ./core/surface { Surface }
 import ./core/timers { Timers }
 import ./core/traffic { Traffic, positions_are_apart }
@@ -90,67 +90,13 @@ pub data Ball { place: Place, status: Status }
 // The times are values of `Table.now`.
 pub data Delivery { ball: Int, place: Place, sent_at: Int, delivered_at: Int }
 
-// The frame that's on show, by its number in the animation. The times are values of `Table.now`.
-// A frame forms in the first tick that ends with every pin where the smoothed frame and the hollows
-// put it, and then counts as formed for as long as it's on show.
-pub data Picture { frame: Int, taken_at: Int, formed_at: Int? = none }
+// The `frame` that's on show, by its number in the animation, and the values of `Table.now` that it
+// was `taken_at` and, unless that's none, `formed_at`. A frame forms in the first tick that ends
+// with every pin where the smoothed frame and the hollows put it, and then counts as formed for as
+// long as it's on show.
+pub type Picture = animation.Picture
 
 type Errand = none_yet | sent(Int) | delivered(Int)
-
-// A frame is only fitted to the step when it's first shown, since a busy bus skips most of them.
-type Frame { map: HeightMap, is_fitted: Bool = false }
-
-spec fn Frame.suits(self, surface: Surface) -> Bool {
-  @map.grid == surface.pins.grid
-    and (not @is_fitted or @map.keeps_step(surface.pins.limits.max_step))
-}
-
-type Animation {
-  frames: List<Frame>,
-  ticks_per_frame: Count,
-  repeats: Bool,
-  plays_every_frame: Bool,
-  shown: Picture? = none,
-  is_paused: Bool = false,
-
-  // The animation's clock: how many unpaused ticks have run since it was given, and since it last
-  // had a frame form.
-  played_ticks: Int = 0,
-  formed_ticks: Int = 0,
-
-  // How many paused ticks have run since the last that wasn't.
-  paused_ticks: Int = 0,
-}
-
-// The frame that's due in the next tick.
-fn Animation.frame_due(self) -> Int {
-  if @is_paused and @shown is some(shown) { return shown.frame }
-  position = if @plays_every_frame { @turn() } else { @played_ticks / @ticks_per_frame }
-  if @repeats { position % @frames.size } else { min(position, @frames.size - 1) }
-}
-
-// When every frame is played, each keeps its turn until it has formed and had its time.
-fn Animation.turn(self) -> Int {
-  shown = @shown else return 0
-  has_had_time = shown.formed_at is not none and @formed_ticks + 1 >= @ticks_per_frame
-  if has_had_time { shown.frame + 1 } else { shown.frame }
-}
-
-// Whether the frame that's due isn't on show, or hasn't formed.
-fn Animation.is_waiting(self) -> Bool {
-  shown = @shown else return true
-  shown.formed_at is none or shown.frame != @frame_due()
-}
-
-fn Animation.count_tick(edit self) {
-  if @is_paused {
-    @paused_ticks += 1
-  } else {
-    @paused_ticks = 0
-    @played_ticks += 1
-    @formed_ticks += 1
-  }
-}
 
 pub type Table {
   pub readonly settings: Settings,
@@ -261,27 +207,6 @@ spec fn Table.has_reported_from(self, before: Picture?) -> Bool {
     and if @is_in_shape() { shown.formed_at == @now } else { shown.formed_at is none }
 }
 
-// Whether taking a frame in a tick skips none, and cuts none short.
-spec fn Animation.may_take(self, frame: Int?, tick: Int) -> Bool {
-  shown = @shown else return frame == 0
-  formed_at = shown.formed_at else return false
-  tick >= formed_at + @ticks_per_frame
-    and @formed_ticks + 1 >= @ticks_per_frame
-    and frame != shown.frame
-    and if shown.frame + 1 < @frames.size {
-      frame == shown.frame + 1
-    } else {
-      @repeats and frame == 0
-    }
-}
-
-// Whether the unpaused ticks so far have come to a frame's time, if frames may be skipped.
-spec fn Animation.is_time_for(self, frame: Int?) -> Bool {
-  elapsed = @played_ticks / @ticks_per_frame
-  frame
-    == if @repeats or elapsed < @frames.size { elapsed % @frames.size } else { @frames.size - 1 }
-}
-
 // Whether the frame that's due in the next tick has still to be taken, or to form.
 spec fn Table.is_waiting(self) -> Bool {
   animation = @animation else return false
@@ -340,12 +265,7 @@ pub fn Table.play(
     fail :wrong_frame_size(position)
   }
 
-  var animation = Animation { frames: [], ticks_per_frame, repeats, plays_every_frame }
-  for bytes in take frames {
-    animation.frames.push(Frame { map: HeightMap { grid: layout, bytes } })
-  }
-
-  @animation = animation
+  @animation = Animation.new(layout, frames, ticks_per_frame, repeats, plays_every_frame)
 }
 
 // Shows one frame. To make an animation as it plays, call this with each new frame.
@@ -491,9 +411,8 @@ pub fn Table.tick(edit self) -> ignorable List<Delivery> {
 
   @surface.tick()
   @now += 1
-  if edit @animation is some(animation) { animation.count_tick() }
+  if edit @animation is some(animation) { animation.count_tick(@surface, @now) }
   finish_hops(@surface, edit @traffic, edit @report)
-  @note_forming()
   @count_wait(is_waiting)
   if @trench_limit() is none { @trenches.clear() } else { @trenches.count_tick(@surface) }
   @note_arrivals()
@@ -603,38 +522,6 @@ fn Table.update_ball(edit self, ball: Int, edit deliveries: List<Delivery>) {
   }
 
   @report[ball] = Ball { place, status: @status_of(ball) }
-}
-
-inline fn Animation.show_due_frame(edit self, edit surface: Surface, now: Int) {
-  proved require every frame in @frames { frame.suits(surface) }
-
-  claim surface.hollows == old surface.hollows,
-    identical(surface.pins.scene(), (old surface).pins.scene())
-
-  due = @frame_due()
-  if @shown?.frame == due { return }
-  edit frame = @frames[due]
-  if not frame.is_fitted { relief.fit(edit frame.map, surface.pins.limits.max_step) }
-  frame.is_fitted = true
-  surface.show(frame.map)
-  @shown = Picture { frame: due, taken_at: now + 1 }
-}
-
-fn Table.note_forming(edit self) {
-  claim identical(self, Table { ..old self, animation: @animation })
-  claim @picture()
-    == if (old self).picture() is some(shown) and shown.formed_at is none and @is_in_shape() {
-      Picture { ..shown, formed_at: @now }
-    } else {
-      (old self).picture()
-    }
-
-  edit animation = @animation else return
-  edit shown = animation.shown else return
-  if shown.formed_at is none and @surface.has_formed() {
-    shown.formed_at = @now
-    animation.formed_ticks = 0
-  }
 }
 
 fn Table.count_wait(edit self, has_waited: Bool) {
