@@ -6,6 +6,7 @@
 pub module
 
 import ./core/animation { Animation }
+import ./core/brakes { Brakes, Delays }
 import ./core/bus
 import ./core/dispatcher { Dispatcher }
 import ./core/grid { Grid }
@@ -14,11 +15,6 @@ import ./core/motion { Limits }
 import ./core/surface { Surface }
 import ./core/timers { Timers }
 import ./core/traffic { Traffic, positions_are_apart }
-import ./core/trenches { Trenches }
-
-// The ticks that a hop, or a new hollow, may take before the animation is held for it. Pins always
-// reach a shape that keeps still, but might chase a moving one forever.
-const patience = 16
 
 pub type Place = grid.Place
 pub type Command = bus.Command
@@ -107,24 +103,11 @@ pub type Table {
   traffic: Traffic,
   dispatcher: Dispatcher,
   animation: Animation? = none,
+  brakes: Brakes,
 
   // A ball has the same number in these, in the surface and in the traffic.
   timers: Timers = Timers.new(),
   errands: List<Errand> = [],
-
-  // For how many ticks in a row some hop or new hollow has taken longer than `patience`.
-  late_ticks: Int = 0,
-
-  // For how many ticks the picture has waited since it last advanced, and how many it may. They
-  // needn't be in a row, since it stops waiting whenever a loop comes back to the frame on show.
-  waited_ticks: Int = 0,
-  wait_limit: Count? = none,
-
-  // For how many of those ticks it had already reached its limit.
-  overdue_ticks: Int = 0,
-
-  // These are only counted while there's a limit, and the frame on show has formed.
-  trenches: Trenches,
 
   // What `balls` returns. Adding or sending one ball can change any other's status, so after that
   // this is out of date until the next tick.
@@ -150,10 +133,10 @@ pub type Table {
 
   // Only a tick or a new animation changes the picture, and only a tick counts toward its wait.
   claim every pub method except [tick, play, show] { @picture() == (old self).picture() }
-  claim every pub method except [tick] { @waited_ticks == old @waited_ticks }
+  claim every pub method except [tick] { @brakes.waited_ticks == old @brakes.waited_ticks }
 
   // The limit, and how an animation is played, stay as the caller gave them.
-  claim every pub method except [set_wait_limit] { @wait_limit == old @wait_limit }
+  claim every pub method except [set_wait_limit] { @brakes.wait_limit == old @brakes.wait_limit }
   claim every pub method except [play, show] { @playback() == (old self).playback() }
 
   // A pause lasts until the caller ends it, and only a tick or a new animation changes the clock.
@@ -231,7 +214,7 @@ pub fn Table.new(settings: Settings) -> Table fails Refusal {
     surface: Surface.new(layout, limits, settings.rows_per_tick, settings.hollow_depth),
     traffic: Traffic.new(layout),
     dispatcher: Dispatcher.new(layout),
-    trenches: Trenches.new(settings.rows),
+    brakes: Brakes.new(settings.rows),
   }
 }
 
@@ -300,9 +283,9 @@ pub fn Table.is_paused(self) -> Bool { @animation is some(animation) and animati
 //
 // After a frame has formed, the same limit applies to the pins that a hollow has left.
 pub fn Table.set_wait_limit(edit self, ticks: Count?) {
-  claim @wait_limit == ticks
+  claim @brakes.wait_limit == ticks
 
-  @wait_limit = ticks
+  @brakes.wait_limit = ticks
 }
 
 // Adds a ball, and returns its number. The first is 0.
@@ -391,65 +374,31 @@ pub fn Table.tick(edit self) -> ignorable List<Delivery> {
   spec waits = (old self).is_waiting()
   spec is_at_rest = (old self).is_paused() and (old self).picture()?.formed_at is not none
 
-  claim @waited_ticks
-    == if @picture() == (old self).picture() { old @waited_ticks + Int(waits) } else { 0 }
-  claim if not is_at_rest and old @wait_limit is some(limit) and old @waited_ticks >= limit {
+  claim @brakes.waited_ticks
+    == if @picture() == (old self).picture() { old @brakes.waited_ticks + Int(waits) } else { 0 }
+  claim if not is_at_rest
+      and old @brakes.wait_limit is some(limit)
+      and old @brakes.waited_ticks >= limit {
     every ball, hollow in old @surface.hollows {
       if hollow.stage is :resting { @surface.hollows[ball] == hollow }
     }
   }
 
   @dispatcher.plan(edit @traffic)
-  is_late = @timers.is_any_moving_since(@now - patience)
-  @late_ticks = if is_late { @late_ticks + 1 } else { 0 }
-  is_waiting = @animation is some(animation) and animation.is_waiting()
-  is_held = @does_picture_hold_hops() or @is_trench_overdue() or (is_late and @should_hops_wait())
-  if not is_held { @start_hops() }
-  if not is_late and @surface.is_ready_for_relief() and edit @animation is some(animation) {
+  delays = Delays.find(@timers, @animation, @now)
+  if not @brakes.should_hold_hops(delays, @surface, @animation) { @start_hops() }
+  if not delays.has_late_ball
+      and @surface.is_ready_for_relief()
+      and edit @animation is some(animation) {
     animation.show_due_frame(edit @surface, @now)
   }
 
   @surface.tick()
   @now += 1
   if edit @animation is some(animation) { animation.count_tick(@surface, @now) }
+  @brakes.count_tick(delays, @surface, @picture(), @now)
   finish_hops(@surface, edit @traffic, edit @report)
-  @count_wait(is_waiting)
-  if @trench_limit() is none { @trenches.clear() } else { @trenches.count_tick(@surface) }
   @note_arrivals()
-}
-
-// Whether new hops should wait for one that's late. It may need decorative rows to move, which they
-// could keep off the bus. They could also be late in turn, and so hold the animation for good. But
-// always waiting would take most of the balls' speed, so with room on the bus they only wait after
-// a few times as long as it takes to move every pin through its whole range.
-fn Table.should_hops_wait(self) -> Bool {
-  @surface.bus.is_full_of_holding() or @late_ticks > 4 * @settings.range_ticks()
-}
-
-// How long the bus takes to move every pin through its whole range.
-fn Settings.range_ticks(self) -> Int {
-  255.ceil_div(Int(min(@max_step, @max_travel))) * @rows.ceil_div(@rows_per_tick)
-}
-
-fn Table.is_picture_overdue(self) -> Bool { @wait_limit is some(limit) and @waited_ticks >= limit }
-
-// Whether new hops should wait for the picture. One that's paused on a frame that has formed can't
-// advance, so they mustn't wait for the whole pause. But if they didn't wait at all, frequent
-// pauses could keep them busy and freeze it. So they wait for as long as it had been overdue, which
-// grows until it covers such pauses.
-fn Table.does_picture_hold_hops(self) -> Bool {
-  if not @is_picture_overdue() { return false }
-  animation = @animation else return true
-  not animation.is_paused or animation.is_waiting() or animation.paused_ticks < @overdue_ticks
-}
-
-// Until the frame on show has formed, the picture's own wait covers the pins that hollows leave.
-fn Table.trench_limit(self) -> Count? {
-  if @picture()?.formed_at is none { none } else { @wait_limit }
-}
-
-fn Table.is_trench_overdue(self) -> Bool {
-  @trench_limit() is some(limit) and @trenches.longest_wait >= limit
 }
 
 simd fn Table.start_hops(edit self) {
@@ -522,15 +471,6 @@ fn Table.update_ball(edit self, ball: Int, edit deliveries: List<Delivery>) {
   }
 
   @report[ball] = Ball { place, status: @status_of(ball) }
-}
-
-fn Table.count_wait(edit self, has_waited: Bool) {
-  if @picture() is some(shown) and (shown.taken_at == @now or shown.formed_at == @now) {
-    (@waited_ticks, @overdue_ticks) = (0, 0)
-  } else if has_waited {
-    if @is_picture_overdue() { @overdue_ticks += 1 }
-    @waited_ticks += 1
-  }
 }
 
 // Returns none on a new table, and from when an animation is given until one of its frames is
