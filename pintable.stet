@@ -16,6 +16,8 @@ import ./core/surface { Surface }
 import ./core/timers { Timers }
 import ./core/traffic { Traffic, positions_are_apart }
 
+part core/errands, core/proofs/table
+
 pub type Place = grid.Place
 pub type Command = bus.Command
 pub type Count = grid.Count
@@ -92,8 +94,6 @@ pub data Delivery { ball: Int, place: Place, sent_at: Int, delivered_at: Int }
 // long as it's on show.
 pub type Picture = animation.Picture
 
-type Errand = none_yet | sent(Int) | delivered(Int)
-
 pub type Table {
   pub readonly settings: Settings,
 
@@ -158,47 +158,6 @@ pub type Table {
   claim every pub method except [tick] {
     if fails { identical(self, old self) }
   }
-
-// Whether the traffic and the report have a ball where it really is, and it's cleared for any hop
-// that it's making.
-spec fn agree_on(ball: Int, surface: Surface, traffic: Traffic, report: [Ball]) -> Bool {
-  0 <= ball < min(surface.hollows.size, report.size)
-    and traffic.position(ball).at == surface.hollows[ball].ball
-    and traffic.position(ball).has(surface.hollows[ball].next)
-    and report[ball].place == surface.hollows[ball].ball
-}
-
-spec fn Table.playback(self) -> (Int, Int, Bool, Bool)? {
-  animation = try @animation
-  (animation.frames.size, animation.ticks_per_frame, animation.repeats, animation.plays_every_frame)
-}
-
-spec fn Table.clock(self) -> (Int, Int)? {
-  animation = try @animation
-  (animation.played_ticks, animation.formed_ticks)
-}
-
-spec fn Table.is_in_shape(self) -> Bool { @surface.pins.scene().is_at(@surface.shape.target.bytes) }
-
-spec fn Table.has_taken(self) -> Bool { @picture()?.taken_at == @now }
-
-// Whether the report is right for the last tick, given the one from before it.
-spec fn Table.has_reported_from(self, before: Picture?) -> Bool {
-  shown = @picture() else return before is none
-  if not @has_taken() and before?.formed_at is not none { return shown == before }
-  (@has_taken() or before == Picture { frame: shown.frame, taken_at: shown.taken_at })
-    and if @is_in_shape() { shown.formed_at == @now } else { shown.formed_at is none }
-}
-
-// Whether the frame that's due in the next tick has still to be taken, or to form.
-spec fn Table.is_waiting(self) -> Bool {
-  animation = @animation else return false
-  not (@picture() is some(shown)
-    and shown.frame == animation.frame_due()
-    and shown.formed_at is not none)
-}
-
-spec fn Settings.grid(self) -> Grid { Grid { columns: @columns, rows: @rows } }
 
 // Returns a flat table, with every pin at height 128.
 pub fn Table.new(settings: Settings) -> Table fails Refusal {
@@ -395,82 +354,10 @@ pub fn Table.tick(edit self) -> ignorable List<Delivery> {
 
   @surface.tick()
   @now += 1
+  finish_hops(@surface, edit @traffic, edit @report)
   if edit @animation is some(animation) { animation.count_tick(@surface, @now) }
   @brakes.count_tick(delays, @surface, @picture(), @now)
-  finish_hops(@surface, edit @traffic, edit @report)
   @note_arrivals()
-}
-
-simd fn Table.start_hops(edit self) {
-  claim @surface.has_same_balls(old @surface)
-
-  @timers.offer_hops(@now, @settings.ticks_per_pin, ball => {
-    invariant @traffic.grid() == (old @traffic).grid(), @traffic.ball_count() == @errands.size
-    invariant every each in 0..@errands.size { agree_on(each, @surface, @traffic, @report) }
-
-    to = @traffic.next_hop(ball) else return false
-    proof positions_are_apart(@traffic)
-    @surface.start_hop(ball, to)
-    true
-  })
-}
-
-// Records where the balls that have just rolled are.
-inline fn finish_hops(surface: Surface, edit traffic: Traffic, edit report: [Ball]) {
-  proved require every ball in 0..report.size {
-    agree_on(ball, surface, traffic, report)
-      or (has_rolled(ball, surface, traffic) and surface.newly_resting.has(ball))
-  }
-
-  proved require traffic.ball_count() == report.size
-
-  claim traffic.grid() == (old traffic).grid(), traffic.ball_count() == report.size
-  claim every ball in 0..report.size { agree_on(ball, surface, traffic, report) }
-
-  rested = surface.newly_resting
-  for position, ball in rested {
-    invariant every each in 0..report.size {
-      agree_on(each, surface, traffic, report)
-        or (has_rolled(each, surface, traffic)
-          and any i in position..rested.size { rested[i] == each })
-    }
-
-    place = surface.hollows[ball].ball
-    report[ball].place = place
-    if place != traffic.place_of(ball) { traffic.finish_hop(ball) }
-  }
-}
-
-spec fn has_rolled(ball: Int, surface: Surface, traffic: Traffic) -> Bool {
-  0 <= ball < surface.hollows.size
-    and traffic.position(ball).next == surface.hollows[ball].ball
-    and traffic.position(ball).at != surface.hollows[ball].ball
-    and surface.hollows[ball].next == surface.hollows[ball].ball
-}
-
-inline fn Table.note_arrivals(edit self) -> List<Delivery> {
-  for ball in @surface.newly_resting { @timers.rest(ball) }
-
-  var deliveries = List<Delivery>()
-  if replace(edit @has_new_errands, false) {
-    for ball in 0..@errands.size { @update_ball(ball, edit deliveries) }
-  } else {
-    for position in 0..@surface.newly_resting.size {
-      @update_ball(@surface.newly_resting[position], edit deliveries)
-    }
-  }
-
-  deliveries
-}
-
-fn Table.update_ball(edit self, ball: Int, edit deliveries: List<Delivery>) {
-  Hollow { ball: place, stage, .. } = @surface.hollows[ball]
-  if @traffic.has_arrived(ball) and stage is :resting and @errands[ball] is :sent(sent_at) {
-    deliveries.push(Delivery { ball, place, sent_at, delivered_at: @now })
-    @errands[ball] = :delivered(@now)
-  }
-
-  @report[ball] = Ball { place, status: @status_of(ball) }
 }
 
 // Returns none on a new table, and from when an animation is given until one of its frames is
@@ -534,13 +421,4 @@ pub fn Table.is_carrying(self) -> Bool {
 
   // A blocked ball may still be making way.
   @traffic.is_busy()
-}
-
-fn Table.status_of(self, ball: Int) -> Status {
-  if @surface.hollows[ball].stage is :forming { return :placing }
-  match @errands[ball] {
-    :none_yet => :idle
-    :sent(_) => if @traffic.is_blocked(ball) { :blocked } else { :traveling }
-    :delivered(tick) => :delivered(tick)
-  }
 }

@@ -93,6 +93,11 @@ pub fn Animation.count_tick(edit self, surface: Surface, now: Int) {
       old @shown
     }
 
+  spec ticks = Int(not old @is_paused)
+
+  claim identical(@frames, old @frames), @played_ticks == old @played_ticks + ticks
+  claim @formed_ticks == if @shown == old @shown { old @formed_ticks + ticks } else { 0 }
+
   if @is_paused {
     @paused_ticks += 1
   } else {

@@ -48,6 +48,11 @@ pub fn Brakes.should_hold_hops(
   surface: Surface,
   playing: Animation?,
 ) -> Bool {
+  claim if @is_picture_overdue()
+      and not (playing?.is_paused == true and playing?.shown?.formed_at is not none) {
+    result
+  }
+
   (delays.has_late_ball and @should_hold_for_late_ball(surface))
     or @should_hold_for_picture(playing)
     or @should_hold_for_trench(playing?.shown)
@@ -90,6 +95,13 @@ fn Brakes.trench_limit(self, shown: Picture?) -> Count? {
 
 // Call this when a tick is over, with the delays that it began with.
 pub fn Brakes.count_tick(edit self, delays: Delays, surface: Surface, shown: Picture?, now: Int) {
+  claim @waited_ticks
+    == if shown?.taken_at == now or shown?.formed_at == now {
+      0
+    } else {
+      old @waited_ticks + Int(delays.is_picture_waiting)
+    }
+
   @late_ticks = if delays.has_late_ball { @late_ticks + 1 } else { 0 }
 
   has_advanced = shown is some(picture) and (picture.taken_at == now or picture.formed_at == now)
