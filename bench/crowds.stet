@@ -2,7 +2,8 @@
 // ticks.
 import pintable { Place }
 import random
-import /tests/stopwatch { at, check_show, square_table }
+import /tests/stopwatch { check_show }
+import /tests/tables { at, square_table }
 
 // Ball i is given the place of ball `i * shuffle`, in a block that's further apart than its own.
 fn check_block(shuffle: Int, last_tick: Int) {

@@ -1,7 +1,8 @@
 // Balls that are fenced in, and can't take each other's places, mustn't slow the show outside.
 import pintable { Place, Table }
 import random
-import /tests/stopwatch { Stopwatch, at, blocked_count, check_show, square_table }
+import /tests/stopwatch { Stopwatch, check_show }
+import /tests/tables { at, blocked_count, finish, square_table }
 
 // The fence's balls are never sent.
 type Pen { fence: List<Place>, balls: List<Place> }
@@ -64,7 +65,7 @@ fn check_corner() {
   if delivered != 362 { panic("the show had another number of deliveries") }
 
   table.send(1, at(30, 1))
-  while table.is_carrying() { table.tick() }
+  finish(edit table)
   if table.balls()[2..4].map(ball => ball.place) != corner.balls.reversed() {
     panic("the balls didn't trade places once the fence was open")
   }

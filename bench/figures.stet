@@ -2,7 +2,8 @@
 // a loose one.
 import pintable { Place, Table }
 import random
-import /tests/stopwatch { at, finish, square_table, timed_tick }
+import /tests/stopwatch { timed_tick }
+import /tests/tables { at, finish, square_table }
 
 fn table_with_balls(side: Int, count: Int) -> Table {
   var table = square_table(side)

@@ -2,7 +2,8 @@
 // leaves them as they are.
 import pintable { Settings, Table }
 import random
-import /tests/stopwatch { at, check_show, frame_time }
+import /tests/stopwatch { check_show, frame_time }
+import /tests/tables { at }
 
 const side = 256
 

@@ -1,8 +1,7 @@
 import random
 import /tests/plain/route as plain_route
+import /tests/tables { at }
 import ./samples { places }
-
-fn at(x: Int, y: Int) -> Place { Place { x, y } }
 
 fn terrain_with(layout: Grid, booked: [Place], balls: [Place]) -> Terrain {
   var terrain = Terrain.new(layout), pins = PinSet.new(layout)

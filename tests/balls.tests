@@ -1,29 +1,22 @@
 import pintable { Ball, Delivery, MaxStep, MaxTravel, Place, Refusal, Settings, Status, Table }
 import random
-import ./inspector { checked_tick, run }
+import ./inspector { checked_finish, checked_tick, checked_run }
+import ./tables { at }
 
 const roomy = Settings { columns: 9, rows: 9, max_step: 16, rows_per_tick: 9, hollow_depth: 8 }
 
-fn at(x: Int, y: Int) -> Place { Place { x, y } }
-
 fn statuses(table: Table) -> List<Status> { table.balls().map(ball => ball.status) }
-
-fn finish(edit table: Table) -> List<Delivery> {
-  var deliveries = List<Delivery>()
-  while table.is_carrying() { deliveries.append(checked_tick(edit table)) }
-  deliveries
-}
 
 test "a ball is set down, carried at its pace, and delivered in the tick that it arrives" {
   var table = Table.new(roomy)
   ball = table.add_ball(at(1, 4))
   expect statuses(table) == [:placing]
-  run(edit table, 10)
+  checked_run(edit table, 10)
   expect statuses(table) == [:idle] and table.height_at(at(1, 4)) == 120
 
   // Hops begin after 10, 18 and 26 ticks, and each takes two.
   table.send(ball, at(4, 4))
-  run(edit table, 17)
+  checked_run(edit table, 17)
   expect table.balls() == [Ball { place: at(3, 4), status: :traveling }]
   expect table.tick() == [Delivery { ball, place: at(4, 4), sent_at: 10, delivered_at: 28 }]
   expect statuses(table) == [:delivered(28)] and not table.is_carrying()
@@ -35,22 +28,24 @@ test "a ball's rows go before the relief's, and the relief's still get their tur
   table.play([List.filled(81, u8(130)), List.filled(81, u8(134))], 1)
   checked_tick(edit table)
   expect table.commands().map(command => command.row) == [5, 6, 7]
-  run(edit table, 2)
+  checked_run(edit table, 2)
   expect table.height_at(at(0, 0)) == 130 and table.height_at(at(8, 8)) == 130
 }
 
 test "a ball that's sent to its own place is delivered at once, even on a table of one pin" {
   var table = Table.new(Settings { ..roomy, columns: each(1, 9), rows: 1 })
   table.send(table.add_ball(at(0, 0)), at(0, 0))
-  expect finish(edit table) == [Delivery { ball: 0, place: at(0, 0), sent_at: 0, delivered_at: 1 }]
+  expect checked_finish(edit table)
+    == [Delivery { ball: 0, place: at(0, 0), sent_at: 0, delivered_at: 1 }]
 }
 
 test "a ball can be redirected on its way" {
   var table = Table.new(roomy)
   table.send(table.add_ball(at(0, 0)), at(8, 8))
-  run(edit table, 25)
+  checked_run(edit table, 25)
   table.send(0, at(0, 5))
-  expect finish(edit table).map(delivery => (delivery.place, delivery.sent_at)) == [(at(0, 5), 25)]
+  expect checked_finish(edit table).map(delivery => (delivery.place, delivery.sent_at))
+    == [(at(0, 5), 25)]
 }
 
 fn table_of(columns: Int, rows: Int) -> Table {
@@ -66,20 +61,20 @@ fn ball_sent_along_a_row() -> Table {
 
 test "a ball that's sent to the same place again is delivered once, from the later send" {
   var table = ball_sent_along_a_row()
-  run(edit table, 40)
+  checked_run(edit table, 40)
   place = at(11, 2)
   table.send(0, place)
-  expect finish(edit table) == [Delivery { ball: 0, place, sent_at: 40, delivered_at: 82 }]
+  expect checked_finish(edit table) == [Delivery { ball: 0, place, sent_at: 40, delivered_at: 82 }]
   table.send(0, place)
-  expect finish(edit table) == [Delivery { ball: 0, place, sent_at: 82, delivered_at: 83 }]
+  expect checked_finish(edit table) == [Delivery { ball: 0, place, sent_at: 82, delivered_at: 83 }]
 }
 
 test "a ball can be added beside another's next pin until that hop has begun" {
   var table = ball_sent_along_a_row()
-  run(edit table, 8)
+  checked_run(edit table, 8)
   var earlier = copy table
   expect earlier.add_ball(at(3, 2)) == 1
-  run(edit table, 1)
+  checked_run(edit table, 1)
   expect table.add_ball(at(3, 2)) fails :too_near_a_ball(_)
   expect table.add_ball(at(4, 2)) == 1
 }
@@ -88,7 +83,7 @@ test "two balls pass each other on a table of three rows" {
   var table = table_of(20, 3)
   table.send(table.add_ball(at(17, 0)), at(12, 1))
   table.send(table.add_ball(at(1, 0)), at(16, 1))
-  _ = finish(edit table)
+  checked_finish(edit table)
   expect statuses(table) == [:delivered(116), :delivered(146)]
 }
 
@@ -117,9 +112,9 @@ test "a ball is blocked until the one at its destination is sent away" {
   var table = Table.new(roomy)
   table.send(table.add_ball(at(0, 0)), at(4, 5))
   other = table.add_ball(at(4, 4))
-  expect finish(edit table) == [] and statuses(table) == [:blocked, :idle]
+  expect checked_finish(edit table) == [] and statuses(table) == [:blocked, :idle]
   table.send(other, at(0, 0))
-  expect finish(edit table).size == 2
+  expect checked_finish(edit table).size == 2
   expect table.balls().map(ball => ball.place) == [at(4, 5), at(0, 0)]
 }
 
@@ -128,7 +123,7 @@ test "one of two balls that are sent to the same corner gets there" {
   var table = Table.new(roomy)
   table.send(table.add_ball(at(5, 5)), at(1, 1))
   for place in [at(8, 0), at(0, 8)] { table.send(table.add_ball(place), at(0, 0)) }
-  expect finish(edit table).map(delivery => delivery.place) == [at(0, 0), at(1, 1)]
+  expect checked_finish(edit table).map(delivery => delivery.place) == [at(0, 0), at(1, 1)]
 }
 
 test "a ball isn't shut in, or out, by one that was sent earlier and is still far away" {
@@ -138,7 +133,7 @@ test "a ball isn't shut in, or out, by one that was sent earlier and is still fa
   table.send(table.add_ball(at(8, 8)), at(1, 1))
   checked_tick(edit table)
   table.send(ball, to)
-  _ = finish(edit table)
+  checked_finish(edit table)
   expect table.balls().map(each => each.place) == [to, at(1, 1)]
 }
 
@@ -150,7 +145,7 @@ test "bad places and numbers are refused" {
   expect table.add_ball(each(at(4, 4), at(4, 5))) fails :too_near_a_ball(_)
   expect table.send(ball, outside) fails :off_table(_)
   expect table.send(each(-1, 1), at(0, 0)) fails :no_such_ball(_)
-  expect finish(edit table) == [] and statuses(table) == [:idle]
+  expect checked_finish(edit table) == [] and statuses(table) == [:idle]
 }
 
 fn text_of_refusal(call: fn() fails Refusal) -> Text {
@@ -213,7 +208,7 @@ test "three balls take each other's places, whatever is playing" (
   stations = [at(0, 0), at(5, 2), at(2, 4)]
   for i, station in stations { table.send(table.add_ball(station), stations[(i + 1) % 3]) }
 
-  expect finish(edit table).size == 3
+  expect checked_finish(edit table).size == 3
   expect table.balls().map(ball => ball.place) == [stations[1], stations[2], stations[0]]
 }
 
@@ -243,7 +238,7 @@ test "the rules hold when balls, destinations and frames come at any time" (
     }
   }
 
-  _ = finish(edit table)
+  checked_finish(edit table)
   for number, place in wanted {
     ball = table.balls()[number]
     expect if ball.place == place { ball.status is :delivered(_) } else { ball.status is :blocked }

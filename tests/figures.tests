@@ -4,6 +4,7 @@ import pintable { Place, Settings, Table }
 import random
 import /core/grid { Grid }
 import /core/samples { places, spaced_places }
+import ./tables { at, finish }
 
 const settings = Settings {
   columns: 20,
@@ -27,7 +28,7 @@ fn table_with_balls(count: Int, edit rng: random.Rng) -> Table {
 }
 
 fn expect_filled(edit table: Table, figure: [Place]) {
-  while table.is_carrying() { table.tick() }
+  finish(edit table)
   delivered = table.balls().filter(ball => ball.status is :delivered(_))
   expect Set.of(delivered.map(ball => ball.place)) == Set.of(figure)
 }
@@ -54,8 +55,6 @@ test "a figure is filled, whatever order and ticks its balls are sent in" (seed:
 
   expect_filled(edit table, figure)
 }
-
-fn at(x: Int, y: Int) -> Place { Place { x, y } }
 
 test "three balls in a corner take each other's places, in any order of sends" {
   var table = Table.new(Settings { columns: 32, rows: 32, max_step: 24, rows_per_tick: 4 })
@@ -160,7 +159,7 @@ test "balls that can't all arrive don't keep a figure from arriving" {
     table.send(table.add_ball(place), figure[(i + 1) % figure.size])
   }
 
-  while table.is_carrying() { table.tick() }
+  finish(edit table)
   is_delivered = table.balls().map(ball => ball.status is :delivered(_))
   expect is_delivered[10..].all(is_there => is_there)
   expect is_delivered[6] != is_delivered[7] and is_delivered[8] != is_delivered[9]

@@ -19,8 +19,15 @@ pub fn checked_tick(edit table: Table) -> ignorable List<Delivery> {
   deliveries
 }
 
-pub fn run(edit table: Table, ticks: Int) {
+pub fn checked_run(edit table: Table, ticks: Int) {
   for _ in 0..ticks { checked_tick(edit table) }
+}
+
+// Ticks until nothing is carried.
+pub fn checked_finish(edit table: Table) -> ignorable List<Delivery> {
+  var deliveries = List<Delivery>()
+  while table.is_carrying() { deliveries.append(checked_tick(edit table)) }
+  deliveries
 }
 
 // Motors that know only the commands end up at the height map.

@@ -1,6 +1,6 @@
 // What the table reports of its picture, playing every frame, and pausing.
 import pintable { Picture, Place, Settings, Table }
-import ./inspector { checked_tick, run }
+import ./inspector { checked_tick, checked_run }
 
 fn small_table(rows_per_tick: Int) -> Table {
   Table.new(Settings { columns: 4, rows: 8, max_step: 24, rows_per_tick })
@@ -58,7 +58,7 @@ test "on a fast bus, each frame forms in the tick that takes it" {
 test "the frame of an earlier animation isn't reported, even when the pins reach it" {
   var table = small_table(2)
   table.show(flat(140))
-  run(edit table, 1)
+  checked_run(edit table, 1)
   table.show(flat(150))
   expect pictures_in(edit table, 3) == [] and table.heights() == flat(140)
   expect pictures_in(edit table, 4) == [formed(0, 5, 8)]
@@ -69,7 +69,7 @@ test "a frame forms even if rows that needn't move are still waiting for their t
   settings = Settings { columns: 1, rows: 2, max_step: 24, rows_per_tick: 1, max_travel: 1 }
   var table = Table.new(settings)
   table.show([140, 140])
-  run(edit table, 2)
+  checked_run(edit table, 2)
   table.show([130, 129])
   expect pictures_in(edit table, 1) == [formed(0, 3, 3)]
 }
@@ -108,10 +108,10 @@ test "a frame's time may be as long as an Int" {
 test "playing every frame goes on after a refusal, and gives way to a new animation" {
   var table = small_table(2)
   table.play(three_frames(), 2, plays_every_frame: true)
-  run(edit table, 4)
+  checked_run(edit table, 4)
   expect table.play([], 1, plays_every_frame: true) fails :no_frames
   expect table.play([[1]], 1, plays_every_frame: true) fails :wrong_frame_size(0)
-  run(edit table, 2)
+  checked_run(edit table, 2)
   expect table.picture() == Picture { frame: 1, taken_at: 6 }
   table.show(flat(160))
   expect pictures_in(edit table, 20) == [formed(0, 10, 13)] and table.heights() == flat(160)
@@ -121,7 +121,7 @@ test "playing every frame goes on after a refusal, and gives way to a new animat
 fn paused_after_tick_6(plays_every_frame: Bool = false) -> Table {
   var table = small_table(8)
   table.play(three_frames(), 4, plays_every_frame: plays_every_frame)
-  run(edit table, 6)
+  checked_run(edit table, 6)
   expect not table.is_paused()
   table.pause()
   table
@@ -156,7 +156,7 @@ test "the first frame is still taken if the pause comes before it" {
 test "with no frame on show, a pause takes the one that was due when it began" {
   var table = small_table(2)
   table.show(flat(160))
-  run(edit table, 1)
+  checked_run(edit table, 1)
   table.play(three_frames(), 1)
   expect pictures_in(edit table, 1) == []
   table.pause()
@@ -166,7 +166,7 @@ test "with no frame on show, a pause takes the one that was due when it began" {
 test "a paused frame forms and stays, even if a later one was already due" {
   var table = small_table(2)
   table.play(three_frames(), 2, repeats: false)
-  run(edit table, 3)
+  checked_run(edit table, 3)
   table.pause()
   expect pictures_in(edit table, 7) == [formed(0, 1, 4)]
   table.resume()
@@ -176,7 +176,7 @@ test "a paused frame forms and stays, even if a later one was already due" {
 test "when every frame is played, one that forms in a pause has its time after the resume" {
   var table = small_table(2)
   table.play(three_frames(), 2, repeats: false, plays_every_frame: true)
-  run(edit table, 2)
+  checked_run(edit table, 2)
   table.pause()
   expect pictures_in(edit table, 8) == [formed(0, 1, 4)]
   table.resume()
@@ -185,7 +185,7 @@ test "when every frame is played, one that forms in a pause has its time after t
 
 test "a still frame ends the pause, unless it's refused" {
   var table = paused_after_tick_6()
-  run(edit table, 1)
+  checked_run(edit table, 1)
   expect table.show([160]) fails :wrong_frame_size(0)
   expect table.is_paused() and pictures_in(edit table, 1) == [formed(1, 5, 5)]
   table.show(flat(160))
@@ -215,7 +215,7 @@ test "a ball keeps its pace through a pause" {
   var table = Table.new(Settings { columns: 16, rows: 8, max_step: 24, rows_per_tick: 8 })
   table.play(three_frames().map(frame => List.filled(16 * 8, frame[0])), 4)
   table.send(table.add_ball(Place { x: 1, y: 2 }), Place { x: 11, y: 2 })
-  run(edit table, 6)
+  checked_run(edit table, 6)
   table.pause()
   expect pictures_in(edit table, 100).map(picture => (picture.frame, picture.taken_at)) == [(1, 5)]
   expect table.balls()[0].status is :delivered(82)
@@ -226,7 +226,7 @@ test "without its paused ticks, a show is the same as one that was never paused"
 ) {
   var table = small_table(8)
   table.play(three_frames(), 3, plays_every_frame: each(false, true))
-  run(edit table, 1)
+  checked_run(edit table, 1)
   var unpaused = copy table
   for is_paused in pauses {
     if is_paused { table.pause() } else { table.resume() }

@@ -3,10 +3,9 @@ import pintable { Place, Settings, Table }
 import random
 import /core/grid { Grid }
 import /core/samples { spaced_places }
+import ./tables { at }
 
 const roomy = Settings { columns: 12, rows: 12, max_step: 16, rows_per_tick: 12, hollow_depth: 8 }
-
-fn at(x: Int, y: Int) -> Place { Place { x, y } }
 
 // A table on which some balls go back and forth for good.
 type Show { table: Table, ends: Map<Int, (Place, Place)> = Map() }

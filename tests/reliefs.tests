@@ -1,5 +1,5 @@
 import pintable { MaxStep, Place, Settings, Table }
-import ./inspector { checked_tick, run }
+import ./inspector { checked_tick, checked_run }
 
 fn small_table(rows_per_tick: Int) -> Table {
   Table.new(Settings { columns: 2, rows: 3, max_step: 10, rows_per_tick })
@@ -42,7 +42,7 @@ test "the lowest relief leaves room for a hollow" {
   var table = Table.new(Settings { columns: 5, rows: 5, max_step: 24, rows_per_tick: 5 })
   table.show(List.filled(25, u8(0)))
   ball = table.add_ball(Place { x: 2, y: 2 })
-  run(edit table, 30)
+  checked_run(edit table, 30)
   expect table.balls()[ball].status is :idle
   expect table.heights() == List.filled_by(25, i => u8(if i == 12 { 0 } else { 2 }))
 }
@@ -50,7 +50,7 @@ test "the lowest relief leaves room for a hollow" {
 test "frames keep time from when they were given" {
   repeats = each(true, false)
   var table = small_table(3), seen = List<u8>()
-  run(edit table, 5)
+  checked_run(edit table, 5)
   table.play([level(130), level(132), level(134)], 2, repeats)
   for _ in 0..8 {
     checked_tick(edit table)
@@ -64,9 +64,9 @@ test "frames keep time from when they were given" {
 test "a slow bus skips frames, and doesn't fall behind" {
   var table = small_table(1)
   table.play(List.filled_by(6, i => level(u8(129 + i))), 1)
-  run(edit table, 3)
+  checked_run(edit table, 3)
   expect table.heights() == level(129)
-  run(edit table, 3)
+  checked_run(edit table, 3)
   expect table.heights() == level(132)
 }
 
@@ -94,12 +94,12 @@ test "after any animation, a still relief is shown exactly" (
   var table = Table.new(Settings { columns: 2, rows: 3, max_step, rows_per_tick })
   for frame in frames {
     table.show(copy frame[..])
-    run(edit table, 4)
+    checked_run(edit table, 4)
   }
 
   ramp = List.filled_by(6, i => u8(min(2 + (i % 2 + i / 2) * max_step, 255)))
   table.show(ramp)
-  run(edit table, 4)
+  checked_run(edit table, 4)
   while not table.commands().is_empty() { checked_tick(edit table) }
   expect table.heights() == ramp
 }

@@ -1,20 +1,8 @@
 // What the tests of speed share. Only a built program has a real clock.
-import pintable { Delivery, Place, Refusal, Settings, Table }
+import pintable { Delivery, Refusal, Table }
 
 // About one frame of a show.
 pub const frame_time = 20ms
-
-pub fn at(x: Int, y: Int) -> Place { Place { x, y } }
-
-pub fn square_table(side: Int) -> Table {
-  Table.new(Settings { columns: side, rows: side, max_step: 24, rows_per_tick: side / 8 })
-}
-
-pub fn finish(edit table: Table) {
-  while table.is_carrying() { table.tick() }
-}
-
-pub fn blocked_count(table: Table) -> Int { table.balls().count(ball => ball.status is :blocked) }
 
 // Runs a tick, and returns how long it took. Other work on the machine can only add to that, so
 // this is the least of three tries, of which two are on copies.

@@ -1,8 +1,7 @@
 // With a limit, the pins that a hollow has left go back to the frame on show.
 import pintable { Count, Picture, Place, Settings, Table }
 import random
-
-fn at(x: Int, y: Int) -> Place { Place { x, y } }
+import ./tables { at }
 
 // The first few balls go back and forth along their rows, and keep the bus full.
 type Show { table: Table, shuttle_count: Int, deliveries: List<Int> }

@@ -1,8 +1,7 @@
 // The limit on the picture's wait.
 import pintable { Ball, Count, Picture, Place, Settings, Table }
-import ./inspector { checked_tick, run }
-
-fn at(x: Int, y: Int) -> Place { Place { x, y } }
+import ./inspector { checked_tick, checked_run }
+import ./tables { at }
 
 // A ball crosses a table whose last row takes 100 ticks to rise.
 fn slow_rise(limit: Count?) -> Table {
@@ -74,7 +73,7 @@ test "the limit counts whole ticks, and a hop that has started finishes" {
 
 test "clearing the limit frees the ball at once" {
   var table = slow_rise(20)
-  run(edit table, 50)
+  checked_run(edit table, 50)
   table.set_wait_limit(none)
   expect rolls_until(edit table, 52) == [52]
   expect delivery_tick(edit table) == 108
@@ -82,7 +81,7 @@ test "clearing the limit frees the ball at once" {
 
 test "the ticks before a limit was set count toward it" {
   var table = slow_rise(none)
-  run(edit table, 45)
+  checked_run(edit table, 45)
   table.set_wait_limit(20)
   expect table.balls()[0].place == at(6, 2)
   expect rolls_until(edit table, 102) == [102]
@@ -91,16 +90,16 @@ test "the ticks before a limit was set count toward it" {
 
 test "a new animation doesn't restart the count, but taking its frame does" {
   var table = slow_rise(20)
-  run(edit table, 50)
+  checked_run(edit table, 50)
   table.show(rising_frame())
   expect rolls_until(edit table, 100) == [53, 61, 69]
 }
 
 test "a new ball is placed while the others are held back" {
   var table = slow_rise(1)
-  run(edit table, 30)
+  checked_run(edit table, 30)
   ball = table.add_ball(at(14, 4))
-  run(edit table, 1)
+  checked_run(edit table, 1)
   expect table.balls()[ball].status is :idle
 }
 

@@ -1,6 +1,6 @@
 // A ball is blocked by a wall of other balls for just as long as that has no gap.
 import pintable { Table }
-import ./stopwatch { at, finish, square_table }
+import ./tables { at, finish, square_table }
 
 test "a blocked ball sets off as soon as its pocket is opened" {
   var table = square_table(1024)
