@@ -3,59 +3,28 @@ import pintable { Place, Settings, Table }
 import random
 import /core/grid { Grid }
 import /core/samples { spaced_places }
+import ./shows { FlatLoop, Show, new_show, short_loop }
 import ./tables { at }
 
 const roomy = Settings { columns: 12, rows: 12, max_step: 16, rows_per_tick: 12, hollow_depth: 8 }
 
-// A table on which some balls go back and forth for good.
-type Show { table: Table, ends: Map<Int, (Place, Place)> = Map() }
-
-fn Show.new(settings: Settings) -> Show { Show { table: Table.new(settings) } }
-
-fn Show.add_shuttle(edit self, from: Place, to: Place) {
-  ball = @table.add_ball(from)
-  @table.send(ball, to)
-  @ends[ball] = (from, to)
-}
-
-fn Show.tick(edit self) {
-  for delivery in @table.tick() {
-    (from, to) = @ends.get(delivery.ball) else continue
-    @table.send(delivery.ball, if delivery.place == to { from } else { to })
-  }
-}
-
-fn Show.run(edit self, ticks: Int) {
-  for _ in 0..ticks { @tick() }
-}
-
-// Whether something comes true within so many ticks.
-fn Show.reaches(edit self, ticks: Int, is_done: fn(Table) -> Bool) -> Bool {
-  for _ in 0..ticks {
-    @tick()
-    if is_done(@table) { return true }
-  }
-
-  false
-}
-
-fn Show.delivers(edit self, ball: Int, ticks: Int) -> Bool {
-  @reaches(ticks, table => table.balls()[ball].status is :delivered(_))
+fn delivers(edit show: Show<Table>, ball: Int, ticks: Int) -> Bool {
+  show.reaches(ticks, table => table.balls()[ball].status is :delivered(_))
 }
 
 // The last ball is in a valley, and can't move until the decorative rows beside it have sunk.
 test "a ball gets there while other balls could fill the bus" {
-  var show = Show.new(Settings { columns: 6, rows: 24, max_step: 16, rows_per_tick: 2 })
+  var show = new_show(Settings { columns: 6, rows: 24, max_step: 16, rows_per_tick: 2 })
   for y in [1, 4, 7] { show.add_shuttle(at(0, y), at(5, y)) }
   ball = show.table.add_ball(at(0, 22))
   show.table.show(List.filled_by(6 * 24, i => if i / 6 >= 19 { 60 } else { 128 }))
   show.table.send(ball, at(5, 22))
-  expect show.delivers(ball, 2000)
+  expect delivers(edit show, ball, 2000)
 }
 
 // At any time, one of these balls is late in a hop.
 test "a frame is shown while balls with slow motors leave most of the bus free" {
-  var show = Show.new(Settings {
+  var show = new_show(Settings {
     columns: 6,
     rows: 20,
     max_step: 100,
@@ -78,54 +47,17 @@ test "a frame is shown while balls with slow motors leave most of the bus free" 
 // Each loop comes back to a frame that has formed, and so stops waiting for a while. In the first,
 // that's before the limit is reached. In the second, it's before the hops have all finished.
 test "a limit keeps a short loop from freezing for good" {
-  (rows, rows_per_tick, ticks_per_pin, lanes, limit, period) =
-    each((12, 2, 3, 2, 21, 5), (11, 1, 4, 3, 7, 4))
-  var show = Show.new(Settings {
-    columns: 5,
-    rows,
-    max_step: 24,
-    rows_per_tick,
-    max_travel: 3,
-    hollow_depth: 2,
-    ticks_per_pin,
-  })
-
-  show.table.set_wait_limit(limit)
-  for lane in 0..lanes { show.add_shuttle(at(0, 2 * lane), at(4, 2 * lane)) }
-  show.table.play(List.filled_by(4, i => List.filled(5 * rows, u8(128 + 4 * i))), period)
+  settings = Settings { ..short_loop.settings, rows: 11, rows_per_tick: 1, ticks_per_pin: 4 }
+  var show =
+    each(short_loop, FlatLoop { settings, lanes: 3, limit: 7, frames: 4, period: 4 }).start()
   show.run(300)
   for _ in 0..100 {
     expect show.reaches(60, table => table.picture()?.taken_at == table.now)
   }
 }
 
-const narrow = Settings {
-  columns: 5,
-  rows: 12,
-  max_step: 24,
-  rows_per_tick: 2,
-  max_travel: 3,
-  hollow_depth: 2,
-  ticks_per_pin: 3,
-}
-
-// Flat frames take turns, while balls go back and forth in every other row.
-fn flat_loop(settings: Settings, lanes: Int, limit: Int, frames: Int, period: Int) -> Show {
-  var show = Show.new(settings)
-  show.table.set_wait_limit(limit)
-  for lane in 0..lanes { show.add_shuttle(at(0, 2 * lane), at(4, 2 * lane)) }
-  show.table.play(
-    List.filled_by(frames, i => List.filled(5 * settings.rows, u8(128 + 4 * i))),
-    period,
-  )
-  show
-}
-
-// The picture's wait reaches its limit every 30 ticks or so, sometimes on a frame that has formed.
-fn short_loop() -> Show { flat_loop(narrow, lanes: 2, limit: 21, frames: 4, period: 5) }
-
 test "balls keep moving during a pause, whenever it begins" {
-  var show = short_loop()
+  var show = short_loop.start()
   for _ in 0..300 {
     show.tick()
     var paused = copy show
@@ -139,7 +71,7 @@ test "balls keep moving during a pause, whenever it begins" {
 }
 
 test "a limit that's set during a pause on a frame that has formed holds no ball back" {
-  var show = short_loop()
+  var show = short_loop.start()
   show.run(270)
   expect show.table.picture()?.formed_at == 252
   show.table.pause()
@@ -156,13 +88,13 @@ test "a limit that's set during a pause on a frame that has formed holds no ball
 // The first freezes if a pause lets the balls go at once, and the second if it lets them go as soon
 // as the table could take a frame.
 test "frequent pauses don't keep the picture from advancing" {
-  quick = Settings { ..narrow, rows: 14, rows_per_tick: 1, max_travel: 8 }
+  quick = Settings { ..short_loop.settings, rows: 14, rows_per_tick: 1, max_travel: 8 }
   slow = Settings { ..quick, rows_per_tick: 3, max_travel: 1, hollow_depth: 24, ticks_per_pin: 4 }
-  (start, paused, unpaused) = each(
-    (flat_loop(quick, lanes: 4, limit: 20, frames: 4, period: 7), 1, 1),
-    (flat_loop(slow, lanes: 4, limit: 23, frames: 2, period: 1), 90, 10),
+  (flat_loop, paused, unpaused) = each(
+    (FlatLoop { settings: quick, lanes: 4, limit: 20, frames: 4, period: 7 }, 1, 1),
+    (FlatLoop { settings: slow, lanes: 4, limit: 23, frames: 2, period: 1 }, 90, 10),
   )
-  var show = copy start
+  var show = flat_loop.start()
   while show.table.now < 6000 {
     show.table.pause()
     show.run(paused)
@@ -193,13 +125,13 @@ test "a ball with a row to itself gets there, whatever is playing and however sl
     ticks_per_pin: 1 + rng.below(8),
   }
 
-  var show = Show.new(settings)
+  var show = new_show(settings)
   for lane in 0..1 + rng.below(4) { show.add_shuttle(at(0, 2 * lane), at(4, 2 * lane)) }
   ball = show.table.add_ball(at(0, 14))
   show.table.play(List.filled_by(3, _ => terraces(settings, edit rng)), 1 + rng.below(20))
   show.run(rng.below(50))
   show.table.send(ball, at(4, 14))
-  expect show.delivers(ball, 10_000)
+  expect delivers(edit show, ball, 10_000)
 }
 
 test "with any limit, the picture keeps advancing and a ball gets there" (seed: u16) {
@@ -214,14 +146,14 @@ test "with any limit, the picture keeps advancing and a ball gets there" (seed: 
     ticks_per_pin: 1 + rng.below(8),
   }
 
-  var show = Show.new(settings)
+  var show = new_show(settings)
   show.table.set_wait_limit(1 + rng.below([2, 40][rng.below(2)]))
   for lane in 0..1 + rng.below(3) { show.add_shuttle(at(0, 2 * lane), at(4, 2 * lane)) }
   frames = List.filled_by(2 + rng.below(3), _ => terraces(settings, edit rng))
   show.table.play(frames, 1 + rng.below(8), plays_every_frame: rng.chance(0.5))
   ball = show.table.add_ball(at(0, 8))
   show.table.send(ball, at(4, 8))
-  expect show.delivers(ball, 10_000)
+  expect delivers(edit show, ball, 10_000)
   for _ in 0..5 {
     expect show.reaches(10_000, table => table.picture()?.taken_at == table.now)
   }
@@ -231,7 +163,7 @@ test "with any limit, a ball gets there during a pause, and the picture goes on 
   seed: u16,
 ) {
   var rng = random.new(seed)
-  var show = short_loop()
+  var show = short_loop.start()
   show.table.set_wait_limit(1 + rng.below(40))
   frames = List.filled_by(2 + rng.below(3), _ => terraces(show.table.settings, edit rng))
   show.table.play(frames, 1 + rng.below(8), plays_every_frame: rng.chance(0.5))
@@ -239,7 +171,7 @@ test "with any limit, a ball gets there during a pause, and the picture goes on 
   show.run(rng.below(300))
   show.table.pause()
   show.table.send(ball, at(4, 10))
-  expect show.delivers(ball, 10_000)
+  expect delivers(edit show, ball, 10_000)
   show.table.resume()
   expect show.reaches(10_000, table => table.picture()?.taken_at == table.now)
 }
@@ -258,7 +190,7 @@ test "a bus with room for every row shows a new frame, however the balls' hops o
     ticks_per_pin: 1 + rng.below(150),
   }
 
-  var show = Show.new(settings)
+  var show = new_show(settings)
   for lane in 0..1 + rng.below(10) {
     show.add_shuttle(at(0, 2 * lane), at(4, 2 * lane))
     show.run(rng.below(40))
@@ -292,7 +224,7 @@ test "a ball gets there while any of the others are steered or sent back and for
   (count, period) = (2 + rng.below(4), settings.ticks_per_pin * (1 + rng.below(2)))
   places = spaced_places(Grid { columns: 12, rows: 12 }, 3 * count, edit rng)
   ball = rng.below(count)
-  var show = Show.new(settings), steered = List<Int>()
+  var show = new_show(settings), steered = List<Int>()
   for number in 0..count {
     if number != ball and rng.chance(0.3) {
       show.add_shuttle(places[3 * number], places[3 * number + 1])
@@ -303,7 +235,7 @@ test "a ball gets there while any of the others are steered or sent back and for
   }
 
   for turn in 0..2000 / period {
-    if show.delivers(ball, period) { break }
+    if delivers(edit show, ball, period) { break }
     for number in steered { show.table.send(number, places[3 * number + 2 - turn % 2]) }
   }
 
@@ -312,12 +244,12 @@ test "a ball gets there while any of the others are steered or sent back and for
 
 // Each trip of the first ball ends clear of the last one's route, but passes its next pin.
 test "a ball gets there while another keeps crossing in front of it" {
-  var show = Show.new(Settings { ..roomy, columns: 11, rows: 11, ticks_per_pin: 2 })
+  var show = new_show(Settings { ..roomy, columns: 11, rows: 11, ticks_per_pin: 2 })
   show.add_shuttle(at(9, 8), at(8, 9))
   for place in [at(9, 10), at(5, 7)] { _ = show.table.add_ball(place) }
   ball = show.table.add_ball(at(6, 8))
   show.table.send(ball, at(7, 7))
-  expect show.delivers(ball, 1000)
+  expect delivers(edit show, ball, 1000)
 }
 
 // Few layouts keep a ball waiting for long, so each seed tries many.
@@ -327,7 +259,7 @@ test "on a crowded table, a ball gets there or is blocked while others go back a
   var rng = random.new(seed)
   for _ in 0..40 {
     places = spaced_places(Grid { columns: 5, rows: 5 }, 8, edit rng)
-    var show = Show.new(Settings { ..roomy, columns: 5, rows: 5, ticks_per_pin: 2 })
+    var show = new_show(Settings { ..roomy, columns: 5, rows: 5, ticks_per_pin: 2 })
     ball = places.size / 2 - 1
     for number in 0..ball { show.add_shuttle(places[2 * number], places[2 * number + 1]) }
     show.table.send(show.table.add_ball(places[2 * ball]), places[2 * ball + 1])

@@ -1,80 +1,65 @@
 // With a limit, the pins that a hollow has left go back to the frame on show.
 import pintable { Count, Picture, Place, Settings, Table }
 import random
+import ./shows { Show, new_show }
 import ./tables { at }
 
 // The first few balls go back and forth along their rows, and keep the bus full.
-type Show { table: Table, shuttle_count: Int, deliveries: List<Int> }
-
-fn Show.new(settings: Settings, limit: Count?, rows: [Int]) -> Show {
-  var table = Table.new(settings)
-  table.set_wait_limit(limit)
-  for y in rows {
-    table.send(table.add_ball(at(0, y)), at(settings.columns - 1, y))
-  }
-
-  Show { table, shuttle_count: rows.size, deliveries: List.filled(rows.size, 0) }
+fn busy_show(settings: Settings, limit: Count?, rows: [Int]) -> Show<Table> {
+  var show = new_show(settings)
+  show.table.set_wait_limit(limit)
+  for y in rows { show.add_shuttle(at(0, y), at(settings.columns - 1, y)) }
+  show
 }
 
-fn Show.run_until(edit self, last_tick: Int) {
-  while @table.now < last_tick {
-    for delivery in @table.tick() {
-      if delivery.ball >= @shuttle_count { continue }
-      @deliveries[delivery.ball] += 1
-      @table.send(
-        delivery.ball,
-        at(@table.settings.columns - 1 - delivery.place.x, delivery.place.y),
-      )
-    }
-  }
-}
+fn run_until(edit show: Show<Table>, last_tick: Int) { show.run(last_tick - show.table.now) }
 
 // A fifth ball rolls up from the bottom edge of a flat frame.
-fn five_balls(limit: Count?) -> Show {
+fn five_balls(limit: Count?) -> Show<Table> {
   settings = Settings { columns: 32, rows: 32, max_step: 40, rows_per_tick: 4, hollow_depth: 70 }
-  var show = Show.new(settings, limit, [1, 5, 9, 13])
+  var show = busy_show(settings, limit, [1, 5, 9, 13])
   show.table.show(List.filled(32 * 32, u8(140)))
   show.table.send(show.table.add_ball(at(20, 31)), at(20, 19))
   show
 }
 
-fn Show.expect_only_a_hollow(self) {
+fn expect_only_a_hollow(table: Table) {
   for y in 16..32 {
     for x in 0..32 {
       distance = (x - 20).abs() + (y - 19).abs()
-      expect @table.height_at(at(x, y)) == u8(min(70 + 40 * distance, 140))
+      expect table.height_at(at(x, y)) == u8(min(70 + 40 * distance, 140))
     }
   }
 }
 
 test "a ball leaves no trench in a still or paused relief, and the others keep going" {
   var show = five_balls(32)
-  show.run_until(60)
+  run_until(edit show, 60)
   if each(false, true) { show.table.pause() }
   for tick in [1000, 5000] {
-    show.run_until(tick)
-    show.expect_only_a_hollow()
+    run_until(edit show, tick)
+    expect_only_a_hollow(show.table)
   }
 
   expect show.table.picture() == Picture { frame: 0, taken_at: 1, formed_at: 44 }
-  expect show.deliveries.sum() >= 50
+  expect show.deliveries().sum() >= 50
 }
 
 test "nor does it with a limit of 1" {
   var show = five_balls(1)
-  show.run_until(1000)
-  show.expect_only_a_hollow()
-  show.run_until(2000)
-  show.deliveries.fill(0)
-  show.run_until(5000)
-  show.expect_only_a_hollow()
-  expect show.deliveries.all(count => count > 0)
+  run_until(edit show, 1000)
+  expect_only_a_hollow(show.table)
+  run_until(edit show, 2000)
+  for _, edit shuttle in show.shuttles { shuttle.deliveries = 0 }
+  run_until(edit show, 5000)
+  expect_only_a_hollow(show.table)
+  expect show.deliveries().all(count => count > 0)
 }
 
 test "with no limit, no ball waits for the pins behind it" {
   var show = five_balls(none)
-  show.run_until(5000)
-  expect show.table.balls()[4].status == :delivered(135) and show.deliveries.sum() == 72
+  run_until(edit show, 5000)
+  expect show.table.balls()[4].status == :delivered(135) and show.deliveries().sum() == 72
   expect show.table.picture() == Picture { frame: 0, taken_at: 1 }
 }
 
@@ -91,21 +76,21 @@ fn any_settings(edit rng: random.Rng) -> Settings {
 }
 
 // Leaves a flat frame of 140 on show, as a still, a paused, a long or a last one.
-fn Show.stay_on_frame(edit self, kind: Int) {
-  size = @table.heights().size
+fn stay_on_frame(edit show: Show<Table>, kind: Int) {
+  size = show.table.heights().size
   (frame, other) = (List.filled(size, u8(140)), List.filled(size, u8(130)))
   match kind {
-    0 => @table.show(frame)
+    0 => show.table.show(frame)
     1 => {
-      @table.play([frame, other], 1)
-      @table.pause()
+      show.table.play([frame, other], 1)
+      show.table.pause()
     }
-    2 => @table.play([frame, other], 1_000_000)
-    else => @table.play([other, frame], 5, repeats: false)
+    2 => show.table.play([frame, other], 1_000_000)
+    else => show.table.play([other, frame], 5, repeats: false)
   }
 
-  while @table.picture()?.formed_at is none or @table.picture()?.frame != Int(kind == 3) {
-    @run_until(@table.now + 1)
+  while show.table.picture()?.formed_at is none or show.table.picture()?.frame != Int(kind == 3) {
+    show.tick()
   }
 }
 
@@ -127,15 +112,15 @@ test "with any limit, each pin that a hollow has left is soon back, and the ball
 ) {
   var rng = random.new(seed)
   (settings, limit) = (any_settings(edit rng), 1 + rng.below([2, 60][rng.below(2)]))
-  var show = Show.new(settings, limit, [0, 3, 6].first_items(1 + rng.below(3)))
+  var show = busy_show(settings, limit, [0, 3, 6].first_items(1 + rng.below(3)))
   ball = show.table.add_ball(at(rng.below(6), 23))
-  show.stay_on_frame(rng.below(4))
+  stay_on_frame(edit show, rng.below(4))
   show.table.send(ball, at(rng.below(6), 12))
 
   var late_ticks = List.filled(6 * 24, 0), last_tick = Int.max_value()
   allowed = limit + 3 * depth_ticks(settings)
   while show.table.now < last_tick {
-    show.run_until(show.table.now + 4)
+    show.run(4)
     for i, height in show.table.heights() {
       is_late = height != 140 and is_clear_of_hollows(show.table, at(i % 6, i / 6))
       late_ticks[i] = if is_late { late_ticks[i] + 4 } else { 0 }
@@ -149,15 +134,15 @@ test "with any limit, each pin that a hollow has left is soon back, and the ball
 test "if the bus has room for every row, a frame that has formed holds no ball back" (seed: u16) {
   var rng = random.new(seed)
   settings = Settings { ..any_settings(edit rng), rows_per_tick: 24 }
-  var show = Show.new(settings, 1, [0, 3])
+  var show = busy_show(settings, 1, [0, 3])
   ball = show.table.add_ball(at(0, 23))
-  show.stay_on_frame(rng.below(4))
+  stay_on_frame(edit show, rng.below(4))
   show.table.send(ball, at(5, 12))
   var free = copy show
   free.table.set_wait_limit(none)
   for tick in show.table.now..show.table.now + 100 {
-    show.run_until(tick)
-    free.run_until(tick)
+    run_until(edit show, tick)
+    run_until(edit free, tick)
     expect show.table.heights() == free.table.heights()
   }
 }

@@ -1,8 +1,9 @@
 // Gives the same random calls to a table and to the plain version, and panics if a caller could
 // tell them apart.
-import pintable { Count, Place, Settings, Table }
+import pintable { Count, Delivery, Place, Settings, Table }
 import random
 import ./plain/table { PlainTable }
+import ./shows { Venue }
 
 // Unless `favors_picture` is set, the picture's wait never has a limit, and frames may be skipped.
 // Unless `pauses` is, the animation is never paused.
@@ -24,6 +25,14 @@ pub fn Twins.new(
   Twins { table, plain, rng: random.new(seed), favors_picture, pauses }
 }
 
+Twins is Venue {
+  fn add_ball(edit self, place: Place) -> Int { @add_ball(place) else panic("it was refused") }
+  fn send(edit self, ball: Int, place: Place) { @send(ball, place) }
+  fn set_wait_limit(edit self, limit: Count?) { @set_wait_limit(limit) }
+  fn play(edit self, take frames: List<List<u8>>, period: Count) { @play(frames, period) }
+  fn tick(edit self) -> List<Delivery> { @tick() }
+}
+
 // The numbers that matter most are small, so those come up more often.
 pub fn random_settings(columns: Int, rows: Int, edit rng: random.Rng) -> Settings {
   Settings {
@@ -39,16 +48,16 @@ pub fn random_settings(columns: Int, rows: Int, edit rng: random.Rng) -> Setting
 
 // About one tick in `calm` has a call before it. A ball that arrives is usually sent on.
 pub fn Twins.run(edit self, ticks: Int, most_balls: Int, calm: Int) {
-  for _ in 0..1 + most_balls / 2 { @add_ball() }
+  for _ in 0..1 + most_balls / 2 { @add_ball(@any_place()) }
   @send_all()
   for _ in 0..ticks {
     while @rng.below(calm) == 0 {
-      if @favors_picture and @rng.chance(0.5) { @set_wait_limit() }
+      if @favors_picture and @rng.chance(0.5) { @set_wait_limit(@any_limit()) }
       match @rng.below(12) {
-        0 | 1 | 2 => if @table.balls().size < most_balls { @add_ball() }
+        0 | 1 | 2 => if @table.balls().size < most_balls { @add_ball(@any_place()) }
         3 | 4 | 5 | 6 => @send(@rng.below(@table.balls().size), @any_place())
         7 => @send_all()
-        8 | 9 => @play()
+        8 | 9 => @play_any()
         else => @show()
       }
 
@@ -56,13 +65,17 @@ pub fn Twins.run(edit self, ticks: Int, most_balls: Int, calm: Int) {
     }
 
     while @pauses and @rng.below(calm) < 2 { @set_paused(@rng.chance(0.5)) }
-    deliveries = @table.tick()
-    if deliveries != @plain.tick() { panic("the deliveries differ") }
-    @compare()
-    for delivery in deliveries {
+    for delivery in @tick() {
       if @rng.below(4) > 0 { @send(delivery.ball, @any_place()) }
     }
   }
+}
+
+fn Twins.tick(edit self) -> ignorable List<Delivery> {
+  deliveries = @table.tick()
+  if deliveries != @plain.tick() { panic("the deliveries differ") }
+  @compare()
+  deliveries
 }
 
 fn Twins.compare(self) {
@@ -87,10 +100,11 @@ fn Twins.any_place(edit self) -> Place {
   Place { x: @rng.below(columns), y: @rng.below(rows) }
 }
 
-fn Twins.add_ball(edit self) {
-  place = @any_place()
-  ball = @table.add_ball(place) catch _ { -1 }
-  if ball != (@plain.add_ball(place) else -1) { panic("only one table took the ball") }
+// Returns none if the ball is refused.
+fn Twins.add_ball(edit self, place: Place) -> ignorable Int? {
+  ball: Int? = @table.add_ball(place) catch _ { none }
+  if ball != @plain.add_ball(place) { panic("only one table took the ball") }
+  ball
 }
 
 fn Twins.send(edit self, ball: Int, place: Place) {
@@ -102,9 +116,12 @@ fn Twins.send_all(edit self) {
   for ball in 0..@table.balls().size { @send(ball, @any_place()) }
 }
 
-fn Twins.set_wait_limit(edit self) {
+fn Twins.any_limit(edit self) -> Count? {
   ticks = 1 + @rng.below([2, 8, 40][@rng.below(3)])
-  limit: Count? = if @rng.chance(0.8) { ticks } else { none }
+  if @rng.chance(0.8) { ticks } else { none }
+}
+
+fn Twins.set_wait_limit(edit self, limit: Count?) {
   @table.set_wait_limit(limit)
   @plain.set_wait_limit(limit)
 }
@@ -121,10 +138,20 @@ fn Twins.set_paused(edit self, is_paused: Bool) {
   @compare()
 }
 
-fn Twins.play(edit self) {
+fn Twins.play_any(edit self) {
   frames = List.filled_by(1 + @rng.below(3), _ => @any_frame())
   (ticks_per_frame, repeats) = (1 + @rng.below(6), @rng.chance(0.7))
   plays_every_frame = @favors_picture and @rng.chance(0.6)
+  @play(frames, ticks_per_frame, repeats, plays_every_frame)
+}
+
+fn Twins.play(
+  edit self,
+  frames: List<List<u8>>,
+  ticks_per_frame: Count,
+  repeats: Bool = true,
+  plays_every_frame: Bool = false,
+) {
   @table.play(frames, ticks_per_frame, repeats, plays_every_frame)
   @plain.play(frames, ticks_per_frame, repeats, plays_every_frame)
 }

@@ -1,3 +1,5 @@
+import ./shows { Show, short_loop }
+
 type Side = Int where 1 <= it <= 9
 
 test "a small, crowded table gives the plain version's answers" (
@@ -39,64 +41,28 @@ test "a tall table gives the plain version's answers" {
   twins.run(ticks: 130, most_balls: 12, calm: 10)
 }
 
-// The picture waits in three ticks of four, and never for 21 in a row.
-fn short_loop() -> Twins {
-  settings = Settings {
-    columns: 5,
-    rows: 12,
-    max_step: 24,
-    rows_per_tick: 2,
-    max_travel: 3,
-    hollow_depth: 2,
-    ticks_per_pin: 3,
-  }
-
-  var twins = Twins.new(settings, 0)
-  frames = List.filled_by(4, i => List.filled(5 * 12, u8(128 + 4 * i)))
-  twins.table.play(frames, 5)
-  twins.plain.play(frames, 5)
-  twins.table.set_wait_limit(21)
-  twins.plain.set_wait_limit(21)
-  for ball in 0..2 {
-    _ = twins.table.add_ball(Place { x: 0, y: 2 * ball })
-    _ = twins.plain.add_ball(Place { x: 0, y: 2 * ball })
-    twins.send(ball, Place { x: 4, y: 2 * ball })
-  }
-
-  twins
-}
-
-// Runs a tick, sends back the balls that were delivered, and returns how many were.
-fn Twins.shuttle(edit self) -> ignorable Int {
-  deliveries = @table.tick()
-  expect deliveries == @plain.tick()
-  for delivery in deliveries {
-    @send(delivery.ball, Place { x: 4 - delivery.place.x, y: delivery.place.y })
-  }
-
-  @compare()
-  deliveries.size
-}
+fn twin_short_loop() -> Show<Twins> { short_loop.start_on(Twins.new(short_loop.settings, 0)) }
 
 test "a short loop keeps moving under a limit, and gives the plain version's answers" {
-  var twins = short_loop(), longest_gap = 0, delivered = 0
+  var show = twin_short_loop(), longest_gap = 0
   for _ in 0..3500 {
-    delivered += twins.shuttle()
-    longest_gap = max(longest_gap, twins.table.now - (twins.table.picture()?.taken_at else 0))
+    show.tick()
+    table = show.table.table
+    longest_gap = max(longest_gap, table.now - (table.picture()?.taken_at else 0))
   }
 
-  expect longest_gap <= 40 and delivered >= 400
+  expect longest_gap <= 40 and show.deliveries().sum() >= 400
 }
 
 // Random calls seldom pause a picture that has formed and is overdue, as this is by tick 280.
 test "a short loop that's paused under a limit gives the plain version's answers" {
-  var twins = short_loop()
-  for _ in 0..each(274..284) { twins.shuttle() }
+  var show = twin_short_loop()
+  show.run(each(274..284))
   for ticks in [each(1, 10), 20, 20] {
-    twins.set_paused(true)
-    for _ in 0..ticks { twins.shuttle() }
-    twins.set_paused(false)
-    twins.shuttle()
+    show.table.set_paused(true)
+    show.run(ticks)
+    show.table.set_paused(false)
+    show.tick()
   }
 }
 
@@ -106,10 +72,7 @@ test "a tight figure that's sent in two goes gives the plain version's answers" 
   var twins = Twins.new(settings, each(0..4))
   var figure = List.filled_by(13, i => Place { x: 2 * i % 5, y: 2 * i / 5 })
   twins.rng.shuffle(edit figure)
-  for place in figure {
-    _ = twins.table.add_ball(place)
-    _ = twins.plain.add_ball(place)
-  }
+  for place in figure { expect twins.add_ball(place) is not none }
 
   first_count = each(0, 4, 9)
   for ball in 0..13 {
@@ -118,9 +81,4 @@ test "a tight figure that's sent in two goes gives the plain version's answers" 
   }
 
   while twins.table.is_carrying() { twins.tick() }
-}
-
-fn Twins.tick(edit self) {
-  expect @table.tick() == @plain.tick()
-  @compare()
 }
