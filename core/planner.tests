@@ -119,7 +119,7 @@ test "a plan for balls that are fenced off from each other is the plain version'
 }
 
 // Two balls make way for each other, in a pen whose rows are laid out without the others.
-test "so is one for a pen in the corner of a large table" {
+test "a plan for a pen in the corner of a large table is the plain version's" {
   layout = Grid { columns: 200, rows: 200 }
   fence = [trip(1, 4, 1, 4), trip(3, 3, 3, 3), trip(5, 2, 5, 2), trip(6, 0, 6, 0)]
   trips = [trip(9, 9, 20, 0), trip(0, 0, 2, 0), trip(2, 0, 0, 0)][..] + fence[..]

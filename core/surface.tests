@@ -105,7 +105,7 @@ test "holding rows go first while balls wander, and then the pins reach their ta
   surface.wander(Place { x: 1, y: 1 }, 60, seed)
 }
 
-test "the same holds where two blocks or two bands meet" (
+test "holding rows go first, and the pins reach their target, where two blocks or bands meet" (
   max_step: Step,
   max_travel: Travel,
   allowance: Allowance,
@@ -119,7 +119,7 @@ test "the same holds where two blocks or two bands meet" (
   surface.wander(if is_wide { Place { x: 64, y: 1 } } else { Place { x: 1, y: 64 } }, 40, seed)
 }
 
-test "the same holds on tables of many blocks and bands" {
+test "holding rows go first, and the pins reach their target, with many blocks and bands" {
   set_time_limit(120s)
   (grid, around) = each(
     (Grid { columns: 130, rows: 130 }, Place { x: 64, y: 128 }),

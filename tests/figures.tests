@@ -1,5 +1,4 @@
-// Balls come from far off to form a tight figure in a corner. Its outer pins shut off the inner
-// ones, but it can always be filled from the inside out, so no pin of it may be left empty.
+// Balls that are sent to a tight figure all arrive, though they could shut each other in or out.
 import pintable { Place, Settings, Table }
 import random
 import /core/grid { Grid }
@@ -14,6 +13,8 @@ const settings = Settings {
   ticks_per_pin: 2,
 }
 
+// A small figure in a corner. Its outer pins shut off the inner ones, but balls that come from far
+// off can always fill it from the inside out, so no pin of it may be left empty.
 fn any_figure(edit rng: random.Rng) -> List<Place> {
   spaced_places(Grid { columns: 4, rows: 4 }, 2 + rng.below(4), edit rng)
 }

@@ -194,7 +194,7 @@ test "a still frame ends the pause, unless it's refused" {
   expect table.is_paused()
 }
 
-test "so does a new animation, which starts from its beginning" {
+test "a new animation ends the pause, and starts from its beginning" {
   var table = paused_after_tick_6()
   expect table.play([], 4) fails :no_frames
   expect table.is_paused() and pictures_in(edit table, 4) == [formed(1, 5, 5)]

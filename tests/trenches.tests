@@ -45,7 +45,7 @@ test "a ball leaves no trench in a still or paused relief, and the others keep g
   expect show.deliveries().sum() >= 50
 }
 
-test "nor does it with a limit of 1" {
+test "a ball leaves no trench with a limit of 1, and the others keep going" {
   var show = five_balls(1)
   run_until(edit show, 1000)
   expect_only_a_hollow(show.table)

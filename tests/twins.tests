@@ -12,13 +12,21 @@ test "a small, crowded table gives the plain version's answers" (
   twins.run(ticks: 60, most_balls: 5, calm: 8)
 }
 
-test "so does one that favors the picture" (columns: Side, rows: Side, seed: u16) {
+test "a table that favors the picture gives the plain version's answers" (
+  columns: Side,
+  rows: Side,
+  seed: u16,
+) {
   var rng = random.new(seed)
   var twins = Twins.new(random_settings(columns, rows, edit rng), seed, favors_picture: true)
   twins.run(ticks: 100, most_balls: 5, calm: 12)
 }
 
-test "so does one that's paused and resumed" (columns: Side, rows: Side, seed: u16) {
+test "a table that's paused and resumed gives the plain version's answers" (
+  columns: Side,
+  rows: Side,
+  seed: u16,
+) {
   var rng = random.new(seed)
   settings = random_settings(columns, rows, edit rng)
   var twins = Twins.new(settings, seed, favors_picture: true, pauses: true)
@@ -61,6 +69,7 @@ test "a short loop that's paused under a limit gives the plain version's answers
   for ticks in [each(1, 10), 20, 20] {
     show.table.set_paused(true)
     show.run(ticks)
+    expect show.table.table.is_paused()
     show.table.set_paused(false)
     show.tick()
   }
