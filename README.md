@@ -175,7 +175,7 @@ frame about once in 440 ticks. The larger table takes one about once in 90.
 
 A destination that's walled in costs a walk around its wall. So a plan's time is mostly that of the
 routes it keeps, which take longer the more they cross each other's lanes. The other programs in
-bench/ print these times.
+test/speed print these times.
 
 | Pins | What's sent | Time |
 |-|-|-|
@@ -273,11 +273,8 @@ has left go back in time. NOTES.md's settled rules say where those stop.
   several blocks and bands.
 - Fitting, pressing, moving a row, telling whether there's a way, finding a route and planning each
   agree with a slow, plain version.
-- test/planning.sh runs bench/pockets.stet and bench/figures.stet, which fail if planning is slow for
-  pockets or tight figures of many shapes, in the open, at an edge or in a corner.
-- test/shows.sh runs bench/orders.stet, which fails if a large, tight figure is stranded. It also runs
-  crowds.stet, slopes.stet and fences.stet, which fail if a show is slowed by many balls, by a figure
-  on a slope, or by balls that are fenced in.
+- test/speed.sh runs the programs in test/speed, which fail if planning or a show is too slow, or if
+  a large, tight figure is stranded.
 - test/exhibition.sh checks the exhibition's checksums, and its gaps and deliveries with a limit of 64.
 - tests/plain has a plain version of the whole package too, and under random calls the two give the
   same commands, heights, balls, deliveries, pictures and pauses. For a longer search, build

@@ -1,8 +1,8 @@
 // Balls that are fenced in, and can't take each other's places, mustn't slow the show outside.
 import pintable { Place, Table }
 import random
-import /tests/stopwatch { Stopwatch, check_show }
 import /tests/tables { at, blocked_count, finish, square_table }
+import ./stopwatch { Stopwatch, check_show }
 
 // The fence's balls are never sent.
 type Pen { fence: List<Place>, balls: List<Place> }

@@ -1,4 +1,4 @@
-// What the tests of speed share. Only a built program has a real clock.
+// What the checks of speed share. Only a built program has a real clock.
 import pintable { Delivery, Refusal, Table }
 
 // About one frame of a show.

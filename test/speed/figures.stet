@@ -2,8 +2,8 @@
 // a loose one.
 import pintable { Place, Table }
 import random
-import /tests/stopwatch { timed_tick }
 import /tests/tables { at, finish, square_table }
+import ./stopwatch { timed_tick }
 
 fn table_with_balls(side: Int, count: Int) -> Table {
   var table = square_table(side)

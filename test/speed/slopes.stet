@@ -2,8 +2,8 @@
 // leaves them as they are.
 import pintable { Settings, Table }
 import random
-import /tests/stopwatch { check_show, frame_time }
 import /tests/tables { at }
+import ./stopwatch { check_show, frame_time }
 
 const side = 256
 

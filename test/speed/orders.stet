@@ -1,8 +1,8 @@
 // Large, tight figures on an open table all arrive, in any order of sends, and without a long
 // freeze.
 import pintable { Place }
-import /tests/stopwatch { Stopwatch }
 import /tests/tables { at, blocked_count, square_table }
+import ./stopwatch { Stopwatch }
 
 // Sends the balls in order, and returns the tick in which the last came to rest.
 fn check_figure(

@@ -2,8 +2,8 @@
 // ticks.
 import pintable { Place }
 import random
-import /tests/stopwatch { check_show }
 import /tests/tables { at, square_table }
+import ./stopwatch { check_show }
 
 // Ball i is given the place of ball `i * shuffle`, in a block that's further apart than its own.
 fn check_block(shuffle: Int, last_tick: Int) {

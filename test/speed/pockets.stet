@@ -1,8 +1,8 @@
 // Balls whose destinations are walled in mustn't make other balls' sends slow.
 import pintable { Place, Table }
 import random
-import /tests/stopwatch { frame_time, timed_tick }
 import /tests/tables { at, blocked_count, finish, square_table }
+import ./stopwatch { frame_time, timed_tick }
 
 const side = 1024
 
