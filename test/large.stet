@@ -2,6 +2,7 @@
 // step and the allowance are checked after every tick.
 import pintable { Place, Settings, Table }
 import random
+import /tests/tables { check_all_delivered }
 
 const side = 200
 const ball_count = 40
@@ -38,10 +39,9 @@ fn main() {
     if not keeps_to_step(table.heights()) { panic("two neighbors are too far apart") }
   }
 
+  check_all_delivered(table)
   for number, ball in table.balls() {
-    if ball.status is not :delivered(_) or ball.place != station(ball_count - 1 - number) {
-      panic("a ball wasn't delivered")
-    }
+    if ball.place != station(ball_count - 1 - number) { panic("a ball is at the wrong station") }
   }
 
   Console.print("{ball_count} balls were delivered in {table.now} ticks")

@@ -14,3 +14,11 @@ pub fn finish(edit table: Table) {
 }
 
 pub fn blocked_count(table: Table) -> Int { table.balls().count(ball => ball.status is :blocked) }
+
+// Panics unless every ball has been delivered, and the table has run for just so many ticks.
+pub fn check_all_delivered(table: Table, last_tick: Int? = none) {
+  if table.balls().any(ball => ball.status is not :delivered(_)) { panic("a ball was left") }
+  if last_tick is some(tick) and table.now != tick {
+    panic("the balls took another number of ticks")
+  }
+}

@@ -2,7 +2,7 @@
 // ticks.
 import pintable { Place }
 import random
-import /tests/tables { at, square_table }
+import /tests/tables { at, check_all_delivered, square_table }
 import ./stopwatch { check_show }
 
 // Ball i is given the place of ball `i * shuffle`, in a block that's further apart than its own.
@@ -16,8 +16,7 @@ fn check_block(shuffle: Int, last_tick: Int) {
     }
 
     while table.is_carrying() { watch.tick(edit table) }
-    if table.balls().any(ball => ball.status is not :delivered(_)) { panic("a ball was left") }
-    if table.now != last_tick { panic("the balls took another number of ticks") }
+    check_all_delivered(table, last_tick)
   })
 }
 

@@ -2,8 +2,8 @@
 // a loose one.
 import pintable { Place, Table }
 import random
-import /tests/tables { at, finish, square_table }
-import ./stopwatch { timed_tick }
+import /tests/tables { at, check_all_delivered, finish, square_table }
+import ./stopwatch { best_of_three, timed_tick }
 
 fn table_with_balls(side: Int, count: Int) -> Table {
   var table = square_table(side)
@@ -15,11 +15,6 @@ fn table_with_balls(side: Int, count: Int) -> Table {
 fn block_place(side: Int, gap: Int, ball: Int) -> Place {
   k = 37 * ball % 256
   at(side / 2 + gap * (k % 16), side / 2 + gap * (k / 16))
-}
-
-fn check_all_delivered(table: Table, last_tick: Int) {
-  if table.balls().any(ball => ball.status is not :delivered(_)) { panic("a ball was left") }
-  if table.now != last_tick { panic("the balls took another number of ticks") }
 }
 
 fn check_first_ticks(title: Str, tight: Duration, loose: Duration) {
@@ -53,15 +48,16 @@ fn block_by_ticks(gap: Int, last_tick: Int) -> Duration {
 }
 
 // The limit is 10 s on a machine that plans the loose block at once in 2/3 s, and more on a slower
-// one. Other work on the machine can spoil a run this long, so there are three tries.
+// one.
 fn check_block_by_ticks(loose_at_once: Duration) {
-  for _ in 0..3 {
+  limit = max(10s, loose_at_once * 15)
+  best = best_of_three(limit, () => {
     (tight, loose) = (block_by_ticks(2, 3680), block_by_ticks(6, 4836))
     Console.print("A ball a tick: {tight.ms()} ms if it's tight, and {loose.ms()} ms if it's loose")
-    if tight < max(10s, loose_at_once * 15) { return }
-  }
+    tight
+  })
 
-  panic("a tight figure froze the table")
+  if best >= limit { panic("a tight figure froze the table") }
 }
 
 // Places in a patch, in any order, of which most are as close together as balls can be.

@@ -1,16 +1,17 @@
 // Large, tight figures on an open table all arrive, in any order of sends, and without a long
 // freeze.
 import pintable { Place }
-import /tests/tables { at, blocked_count, square_table }
+import /tests/tables { at, blocked_count, check_all_delivered, square_table }
 import ./stopwatch { Stopwatch }
 
-// Sends the balls in order, and returns the tick in which the last came to rest.
+// Sends the balls in order. `last_tick` is the one in which the last should come to rest.
 fn check_figure(
   title: Str,
   side: Int,
   trips: [(Place, Place)],
   is_reversed: Bool = false,
-) -> ignorable Int {
+  last_tick: Int? = none,
+) {
   var table = square_table(side), watch = Stopwatch.new(1m)
   var sends = trips.map(((from, to)) => (table.add_ball(from), to))
   if is_reversed { sends.reverse() }
@@ -20,9 +21,8 @@ fn check_figure(
   Console.print(
     "{title}: {blocked_count(table)} blocked, {table.now} ticks, {watch.slowest(0)} for the slowest"
   )
-  if table.balls().any(ball => ball.status is not :delivered(_)) { panic("a ball was left") }
+  check_all_delivered(table, last_tick)
   if watch.slowest(0) > 5s { panic("a tight figure froze the table") }
-  table.now
 }
 
 fn check_shift(width: Int, right: Int, down: Int, last_tick_if_reversed: Int) {
@@ -32,9 +32,7 @@ fn check_shift(width: Int, right: Int, down: Int, last_tick_if_reversed: Int) {
   })
 
   check_figure("A block of {trips.size}, shifted", 256, trips)
-  if check_figure("The same, last ball first", 256, trips, true) != last_tick_if_reversed {
-    panic("the balls took another number of ticks")
-  }
+  check_figure("The same, last ball first", 256, trips, true, last_tick_if_reversed)
 }
 
 fn main() {

@@ -4,16 +4,25 @@ import pintable { Delivery, Refusal, Table }
 // About one frame of a show.
 pub const frame_time = 20ms
 
-// Runs a tick, and returns how long it took. Other work on the machine can only add to that, so
-// this is the least of three tries, of which two are on copies.
-pub fn timed_tick(edit table: Table) -> Duration {
+// Other work on the machine can only add to a time, so this returns the least of three tries. It
+// stops at the first that's under `quick_enough`.
+pub fn best_of_three(quick_enough: Duration, attempt: fn() -> Duration fails Refusal) -> Duration {
   var least = forever
-  for _ in 0..2 {
-    var twin = copy table
-    least = min(least, time_of(() => twin.tick()))
+  for _ in 0..3 {
+    least = min(least, attempt())
+    if least < quick_enough { break }
   }
 
-  min(least, time_of(() => table.tick()))
+  least
+}
+
+// Runs a tick, and returns the least that it takes.
+pub fn timed_tick(edit table: Table) -> Duration {
+  before = copy table
+  best_of_three(0s, () => {
+    table = before
+    time_of(() => table.tick())
+  })
 }
 
 fn time_of(work: fn()) -> Duration {
@@ -63,14 +72,14 @@ pub fn check_show(
   tick_limit: Duration = frame_time,
 ) {
   var watch = Stopwatch.new(limit)
-  for _ in 0..3 {
+  best = best_of_three(limit, () => {
     (watch.count, watch.spent) = (0, 0s)
     show(edit watch)
     total = watch.total()
     slowest = watch.slowest(first_ticks)
     Console.print("{title}: {total} in all, and {slowest} for the slowest later tick")
-    if total < limit and slowest < tick_limit { return }
-  }
+    if slowest < tick_limit { total } else { forever }  // A try with a slow tick doesn't count.
+  })
 
-  panic("the show crawls")
+  if best >= limit { panic("the show crawls") }
 }
