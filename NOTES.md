@@ -44,4 +44,3 @@ Neither SPEC.md nor README.md gives these.
 - If a ball would be shut in or out by others that are still on their way, all the routes are planned again, as long as that blocks no other. It isn't done for the same ball twice while any of those others is still on its way.
 - Balls are only set aside if one would otherwise be blocked, and if that blocks no other. It's tried first on the balls that have just been planned, and then on all that are on their way, which counts as planning them again.
 - Of two balls that are on their way to the same or neighboring pins, one is delivered and the other is blocked.
-- A redirected ball first finishes the stretch that it has been cleared for, which is usually one pin.
