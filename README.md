@@ -275,7 +275,8 @@ Three things are still slow.
 | pintable.stet | It has the calls, and the rules that are claimed of them. `stet prove` proves those. |
 | core/ | It has the private modules, with their own tests beside them. |
 | tests/ | It has the tests of whole tables, which `stet test` runs, and their helpers. tests/plain is the slow, plain version. |
-| test/ | It has the scripts that need a built program, which only `stet test --scripts` runs. test/speed.sh runs the checks of speed in test/speed. |
+| test/ | It has the scripts that need a built program, which only `stet test --scripts` runs. |
+| speed/ | Its programs fail if planning or a show is too slow. test/speed.sh runs them all. |
 | bench/ | Its programs only measure. Build them with `stet build`. test/exhibition.sh checks the exhibition's answers. |
 
 For a longer comparison with the plain version, build test/plain.stet and give it a number of rounds,
