@@ -263,8 +263,8 @@ Three things are still slow.
   ticks of up to 140 ms. So send a figure's balls together.
 - If balls have to make way for each other, each order that the planner tries needs its routes, since
   they decide who steps aside. Balls are only set aside after that. On 1024 × 1024 pins, taking 256
-  balls from one tight block to another takes 4.7 s to plan, and taking a checkerboard of 242 from
-  corner to corner takes 7.5 s.
+  balls from one tight block to another takes 4.7 s to plan, or 9 s if they're shuffled and the blocks
+  are in opposite corners. Taking a checkerboard of 242 from corner to corner takes 7.5 s.
 - On a steep slope, a tight figure's hollows force each other deeper. They're all pressed again when
   a frame is taken, or when a hollow that holds them down changes. With 256 balls on a ramp, such a
   tick takes up to 80 ms.
